@@ -1,5 +1,5 @@
 // Joining, signing in, and a user's own account.
-import calls
+import calls { Edit }
 import server/backend { Password, Session, User }
 import ../share/joining { anyone_may_join }
 import ./access { Action }
@@ -9,10 +9,12 @@ import ./state { database, State }
 
 pub type UserName = state.UserName
 
-pub fn name_of(db: State, user_id: Str) -> Text { db.names.get(user_id) else "" }
+pub fn name_of(db: State, user_id: Str) -> UserName {
+  db.names.get(user_id) else "A former colleague"
+}
 
 // `allowed` tells the page which buttons to offer.
-pub data Me { name: Text, role: Role, allowed: List<Action> }
+pub data Me { name: UserName, role: Role, allowed: List<Action> }
 
 export query me(user: User, db: State) -> Me {
   Me {
@@ -20,6 +22,12 @@ export query me(user: User, db: State) -> Me {
     role: roles.with_rank(user.role),
     allowed: Action.all.filter(action => access.may(user, action)),
   }
+}
+
+export mutation rename(user: User, edit db: State, name: Edit<UserName>) -> UserName {
+  new_name = name.over(name_of(db, user.id))
+  db.names.put(user.id, new_name)
+  new_name
 }
 
 // The page calls this twice: the first call mails a code, and the second brings it. Without that, a

@@ -80,3 +80,15 @@ test "nobody joins without the code that was mailed to their address" with scena
     expect anonymous().send(Server.account.sign_in("bo@example.com", "a-password")) fails _
   })
 }
+
+test "the first lead puts in their own name, and signs out" with scenarios, test_tabs {
+  play(() => {
+    tab = signed_in("lead").open_tab("/account")
+    tab.type("The name that colleagues see", "Lea Brandt")
+    tab.click("Change name")
+    expect tab.has_text("Your menu", "Lea Brandt")
+    tab.click("Your menu")
+    tab.click("Sign out")
+    expect tab.is_visible("Sign in")
+  })
+}

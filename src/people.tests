@@ -32,9 +32,11 @@ test "a lead invites a reviewer, makes them a translator, and disables them"
 
     ann = signed_in("ann")
     expect ann.send(Server.account.me()).role is :reviewer
-    office.click("Make ann@example.com translator")
+    office.click("Change ann@example.com")
+    office.click("Make translator")
     expect ann.send(Server.labels.add(:client, "Acme")) fails e and e.kind is :forbidden
-    office.click("Disable ann@example.com")
+    office.click("Change ann@example.com")
+    office.click("Disable")
     expect ann.send(Server.labels.list()) fails e and e.kind is :signed_out
   })
 }

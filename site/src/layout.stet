@@ -1,4 +1,11 @@
 // What the screens share.
+import avatar { Avatar }
+import icons { Icon }
+import router
+import widgets/dialog
+import widgets/menus
+import widgets/toasts
+import ../../src/account { Me }
 import ./sign_in { SignInAgain }
 
 // Goes around every screen.
@@ -6,13 +13,81 @@ pub view Layout(children: view()) {
   <title>"Corrections"</title>
   if Server.session_ended { <SignInAgain/> }
 
-  // Put any header in here too. An invisible screen keeps its typing and its scroll position.
-  <div class.signed-out={Server.session_ended}>
-    <main class="flow narrow">children()</main>
-  </div>
+  // An invisible screen keeps its typing and its scroll position.
+  <div class.signed-out={Server.session_ended}>children()</div>
 
   // The last title wins, and the screen's may be private.
   if Server.session_ended { <title>"Sign in again"</title> }
+}
+
+// Goes around the screens that need an account.
+pub view Shell(children: view()) in Layout {
+  live me = await Server.account.me()
+
+  // Shows what colleagues have logged or ruled meanwhile.
+  task live { await Server.follow_changes() }
+
+  <div class="shell">
+    <header>
+      <a class="brand" href="/"><Icon name={icons.refresh_cw}/>"Corrections"</a>
+      <nav>
+        <NavLink to="/" section=""><Icon name={icons.book_open}/>"Book"</NavLink>
+      </nav>
+      <div class="row"><AccountMenu me={@me}/></div>
+    </header>
+    <main class="flow">children()</main>
+  </div>
+  <dialog.ConfirmDialog/>
+  <toasts.ToastList/>
+}
+
+view NavLink(to: Href, section: Str, children: view()) {
+  live is_current = (router.segments().first() else "") == section
+
+  <a href={to} aria-current={if @is_current { "page" }}>
+    children()
+  </a>
+}
+
+view AccountMenu(me: Me) {
+  <menus.Menu class="ghost" aria-label="Your menu">
+    view label() {
+      <Avatar name={me.name}/>
+      <span class="wide-only">{me.name}</span>
+      <Icon name={icons.chevron_down}/>
+    }
+    if me.role is :lead { <menus.MenuLink href="/people">"People"</menus.MenuLink> }
+    <menus.MenuLink href="/account">"Your account"</menus.MenuLink>
+    <menus.MenuItem on.click={Server.sign_out("/")}>"Sign out"</menus.MenuItem>
+  </menus.Menu>
+}
+
+// Goes around what a visitor sees, and says what the app is for.
+pub view Cover(children: view()) {
+  <main class="cover">
+    <div class="stack">
+      <p class="brand"><Icon name={icons.refresh_cw}/>"Corrections"</p>
+      <p class="motto">
+        <del>"Log in."</del> " "
+        <del>"Sign in."</del> " "
+        <del>"Log in."</del> " "
+        <ins>"Sign in."</ins>
+      </p>
+      <p class="muted">
+        "The agency's book of corrections. It notices when they go in circles, and keeps the ruling that ends each one."
+      </p>
+    </div>
+    <div class="stack">children()</div>
+  </main>
+}
+
+// A screen's title, a sentence about it, and any buttons.
+pub view Heading(title: Str, about: Str, children: view()) {
+  <title>"{title} · Corrections"</title>
+  <header>
+    <hgroup><h1>{title}</h1><p>{about}</p></hgroup>
+    children()
+  </header>
 }
 
 // An input and its label. If what's typed is refused, Stet puts the reason after the label, inside
