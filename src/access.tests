@@ -1,7 +1,7 @@
 import server/access_test { Customer }
 import server/scenarios { anonymous }
 import server/two_worlds
-import ./account { joined, signed_in }
+import ./account { signed_in }
 import ./main { play }
 import ./people { invited }
 
@@ -37,7 +37,7 @@ const for_reviewers = "{for_translators} /_calls/labels/add"
 
 // This is called for each of two groups of users, on one server.
 fn set_up_users(name: Str) -> Customer {
-  (lead, translator) = (signed_in("lead"), joined(name))
+  (lead, translator) = (signed_in("lead"), invited(name).0)
   (reviewer, _) = invited("reviewer-{name}", :reviewer)
   (leaver, leaver_id) = invited("left-{name}", :lead)
   lead.send(Server.people.set_disabled(leaver_id, true))
