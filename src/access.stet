@@ -1,19 +1,51 @@
-// Who may do what. Everyone who is signed in may read the whole book, so this is about changing it.
-// rules.stet holds the same limits over every change, and this explains them to the person.
+// Who may do what. Everyone who is signed in may read the whole book, so this is mostly about
+// changing it. rules.stet holds every change to the same limits, and this explains them.
 import calls
-import server/backend { User }
+import server/backend { Tx }
+import ./model/correction { Correction, Scope }
 import ./roles { Role }
+import ./state { Label, LabelKind, State }
 
-pub type Action = add_label
+pub type Action = log | add_label
 
-table least_role(action: Action) -> Role { :add_label => :reviewer }
+table least_role(action: Action) -> Role { :log or :add_label => :reviewer }
 
 table refusal(action: Action) -> Str {
+  :log       => "Only a reviewer can log a correction."
   :add_label => "Only a reviewer can add a client or a language."
 }
 
-pub fn may(user: User, action: Action) -> Bool { user.role >= least_role(action).rank() }
+pub fn may(rank: Int, action: Action) -> Bool { rank >= least_role(action).rank() }
 
-pub fn permit(user: User, action: Action) {
-  if not may(user, action) { fail calls.forbidden(refusal(action)) }
+pub fn permit(rank: Int, action: Action) {
+  if not may(rank, action) { fail calls.forbidden(refusal(action)) }
+}
+
+pub fn label(db: State, kind: LabelKind, id: Str) -> Label {
+  if db.labels.get(id) is some(found) and found.kind == kind { return found }
+  fail calls.not_found("The book has no such {kind.name}.")
+}
+
+// A scope's corrections, oldest first.
+pub fn corrections(db: State, scope: Scope) -> List<Correction> {
+  _ = (label(db, :client, scope.client_id), label(db, :language, scope.language_id))
+  db.corrections.all_with_key(it => it.scope, (scope.client_id, scope.language_id)).values()
+}
+
+// Returns why this person may not withdraw the correction, or none if they may.
+pub fn withdrawal_refusal(user_id: Str, rank: Int, logged: Correction) -> Str? {
+  is_own = logged.author == :member(user_id) and may(rank, :log)
+  if not is_own and rank < Role.lead.rank() {
+    return "Only the reviewer who logged a correction, or a lead, can withdraw it."
+  }
+
+  none
+}
+
+pub fn permit_withdrawal(db: State, tx: Tx, id: Str) {
+  logged =
+    db.corrections.get(id) else fail calls.not_found("That correction has already been withdrawn.")
+  if withdrawal_refusal(tx.user_id, tx.role, logged) is some(reason) {
+    fail calls.forbidden(reason)
+  }
 }

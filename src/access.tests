@@ -2,8 +2,12 @@ import server/access_test { Customer }
 import server/scenarios { anonymous }
 import server/two_worlds
 import ./account { signed_in }
+import ./agency { Agency }
 import ./main { play }
+import ./model/correction { Scope }
 import ./people { invited }
+import ./labels
+import ./corrections
 
 // The agency shares one book, so this checks that visitors are kept out, and that each role is
 // refused every route but those listed for it below. It finds each export by itself.
@@ -33,7 +37,7 @@ const for_translators = """
   {for_visitors} /_calls/account/* /_calls/labels/list
   """
 
-const for_reviewers = "{for_translators} /_calls/labels/add"
+const for_reviewers = "{for_translators} /_calls/labels/add /_calls/corrections/*"
 
 // This is called for each of two groups of users, on one server.
 fn set_up_users(name: Str) -> Customer {
@@ -41,6 +45,15 @@ fn set_up_users(name: Str) -> Customer {
   (reviewer, _) = invited("reviewer-{name}", :reviewer)
   (leaver, leaver_id) = invited("left-{name}", :lead)
   lead.send(Server.people.set_disabled(leaver_id, true))
+  scope = Scope {
+    client_id: reviewer.send(Server.labels.add(:client, name)),
+    language_id: reviewer.send(Server.labels.add(:language, name)),
+  }
+
+  team = Agency { lead, ann: reviewer, bo: reviewer, scope }
+  team.log(reviewer, "old {name}", "new {name}")
+  team.log(reviewer, "new {name}", "old {name}")
+  reviewer.send(Server.corrections.withdraw(team.logged(reviewer, "typo", name)))
   Customer {
     people: [copy reviewer, copy translator],
     staff: [lead],

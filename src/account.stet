@@ -19,7 +19,7 @@ export query me(user: User, db: State) -> Me {
   Me {
     name: name_of(db, user.id),
     role: roles.with_rank(user.role),
-    allowed: Action.all.filter(action => access.may(user, action)),
+    allowed: Action.all.filter(action => access.may(user.role, action)),
   }
 }
 

@@ -17,13 +17,13 @@ export query list(_: User, db: State) -> List<ListedLabel> {
 }
 
 export mutation add(
-  user: User,
+  _: User,
   edit db: State,
   edit tx: Tx,
   kind: LabelKind,
   name: LabelName,
 ) -> Text {
-  access.permit(user, :add_label)
+  access.permit(tx.role, :add_label)
   id = tx.new_id()
   save(edit db, id, Label { kind, name })
   id

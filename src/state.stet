@@ -1,9 +1,10 @@
 // What the server saves, and the rules that it follows. Rows are held in memory, and each change is
 // synced to a log on disk before the reply is sent.
-import unicode
 import server/members
 import server/saved_state
 import server/store
+import ../share/spelling
+import ./model/correction { Correction }
 import ./roles { Role }
 import ./rules
 
@@ -19,9 +20,7 @@ pub type LabelName = Text
 // A client or a language.
 pub data Label { kind: LabelKind, name: LabelName }
 
-pub fn Label.unique_name(self) -> Text {
-  "{@kind.name} {unicode.name_key(unicode.words(@name).join(" "))}"
-}
+pub fn Label.unique_name(self) -> Text { "{@kind.name} {spelling.loose_key(@name)}" }
 
 pub data LabelIndexes { name: store.Index<Text> }
 
@@ -29,10 +28,19 @@ pub LabelIndexes is store.Indexes<Text, Label> {
   fn add_keys(edit self, _id: Text, label: Label) { @name.add_unique(label.unique_name()) }
 }
 
+pub data CorrectionIndexes { scope: store.Index<(Text, Text)> }
+
+pub CorrectionIndexes is store.Indexes<Text, Correction> {
+  fn add_keys(edit self, _id: Text, row: Correction) {
+    @scope.add((row.scope.client_id, row.scope.language_id))
+  }
+}
+
 // Everyone who is signed in may see all of these rows. Each table is by id.
 pub type State {
   pub names: store.Table<Text, UserName> = store.Table(),
   pub labels: store.Table<Text, Label, store.InMemory, LabelIndexes> = store.Table(),
+  pub corrections: store.Table<Text, Correction, store.InMemory, CorrectionIndexes> = store.Table(),
 }
 
 pub State is store.Tables
@@ -58,7 +66,7 @@ pub State is saved_state.Stored {
   // has `stet prove` show that no mutation can break the rule above it.
   fn rules(before: State, after: State, edit tx: saved_state.Tx) {
     // A new table won't compile until it's listed here, which is the time to give it a rule.
-    State { names: _, labels: _ } = after
+    State { names: _, labels: _, corrections: _ } = after
 
     tx.guard_rule("only a lead can set someone else's name", rules.names_are_own(before, after, tx))
 
@@ -67,5 +75,25 @@ pub State is saved_state.Stored {
       rules.labels_are_guarded(before, after, tx),
     )
     proved require kept_labels
+
+    kept_logging = tx.keeps_rule(
+      "only a reviewer logs a correction, in their own name, and nobody rewrites one",
+      rules.corrections_are_signed(before, after, tx),
+    )
+    proved require kept_logging
+
+    kept_withdrawals = tx.keeps_rule(
+      "only its reviewer or a lead withdraws a correction",
+      rules.withdrawals_are_own(before, after, tx),
+    )
+    proved require kept_withdrawals
+  }
+
+  // A release also tests these on the rows that it starts with.
+  fn invariants(before: State, after: State, edit checks: saved_state.Checks) {
+    checks.guard_rule(
+      "each row is filed under its id, with a real client and language",
+      rules.rows_are_filed(before, after),
+    )
   }
 }

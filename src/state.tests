@@ -1,12 +1,18 @@
 // These tests break each rule in `State.rules` on purpose. The mutations never do, so nothing else
 // would notice if a rule were weakened or removed.
+import ./model/correction { Scope }
+import ./model/examples { correction_at }
 
 fn sample_state() -> State {
   var db = State {}
   db.labels.insert("acme", Label { kind: :client, name: "Acme" })
   db.labels.insert("de", Label { kind: :language, name: "German" })
+  add(edit db, correction_at(1, "Korb", "Wagen", author: "ann"))
+  add(edit db, correction_at(2, "Wagen", "Korb", author: "bo"))
   db
 }
+
+fn add(edit db: State, row: Correction) { db.corrections.put(row.id, row) }
 
 fn is_allowed(user_id: Str, role: Role, make_edit: fn(edit State)) -> Bool {
   before = sample_state()
@@ -30,4 +36,32 @@ test "reviewers add clients and languages, only leads change them, and nobody re
   expect not is_allowed("ann", :reviewer, db => db.labels.put("acme", zenith))
   expect not is_allowed("lea", :lead, db => db.labels.put("de", zenith))
   expect not is_allowed("lea", :lead, db => db.labels.remove("acme"))
+}
+
+test "only a reviewer logs a correction, in their own name, and nobody rewrites one" {
+  anns = correction_at(9, "Tasche", "Korb", author: "ann")
+  expect is_allowed("ann", :reviewer, db => add(edit db, anns))
+  expect not is_allowed("ann", :translator, db => add(edit db, anns))
+  expect not is_allowed("bo", each(Role.reviewer, Role.lead), db => add(edit db, anns))
+  expect not is_allowed("ann", :reviewer, db => add(edit db, Correction {
+    ..anns,
+    author: :sample("Bo"),
+  }))
+
+  expect not is_allowed("ann", :lead, db => add(edit db, correction_at(1, "Korb", "Tasche")))
+}
+
+test "only its reviewer or a lead withdraws a correction" {
+  expect is_allowed("ann", :reviewer, db => db.corrections.remove("0001"))
+  expect is_allowed("lea", :lead, db => db.corrections.remove("0001"))
+  expect not is_allowed("bo", :reviewer, db => db.corrections.remove("0001"))
+  expect not is_allowed("ann", :translator, db => db.corrections.remove("0001"))
+}
+
+test "each row is filed under its id, with a real client and language" {
+  anns = correction_at(9, "Tasche", "Korb")
+  id = each("acme", "de", "missing")
+  misfiled = Correction { ..anns, scope: Scope { client_id: id, language_id: id } }
+  expect not is_allowed("ann", :reviewer, db => add(edit db, misfiled))
+  expect not is_allowed("ann", :reviewer, db => db.corrections.put("other", anns))
 }

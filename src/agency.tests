@@ -1,0 +1,39 @@
+// The cast that most scenes start with.
+import server/scenarios { TestClient }
+import ./account { signed_in }
+import ./corrections { Proposal }
+import ./labels
+import ./model/correction { Scope }
+import ./people { invited }
+
+// Ann and Bo are reviewers, and `scope` is Acme in English.
+pub data Agency { lead: TestClient, ann: TestClient, bo: TestClient, scope: Scope }
+
+pub fn Agency.new() -> Agency {
+  lead = signed_in("lead")
+  scope = Scope {
+    client_id: lead.send(Server.labels.add(:client, "Acme")),
+    language_id: lead.send(Server.labels.add(:language, "English")),
+  }
+
+  Agency { lead, ann: invited("ann", :reviewer).0, bo: invited("bo", :reviewer).0, scope }
+}
+
+pub fn Agency.with_client(self, name: Str) -> Agency {
+  client_id = @lead.send(Server.labels.add(:client, name))
+  Agency { ..self, scope: Scope { ..@scope, client_id } }
+}
+
+pub fn Agency.with_language(self, name: Str) -> Agency {
+  language_id = @lead.send(Server.labels.add(:language, name))
+  Agency { ..self, scope: Scope { ..@scope, language_id } }
+}
+
+pub fn Agency.log(self, reviewer: TestClient, replaced: Str, replacement: Str) {
+  _ = @logged(reviewer, replaced, replacement)
+}
+
+// Returns the new correction's id.
+pub fn Agency.logged(self, reviewer: TestClient, replaced: Str, replacement: Str) -> Text {
+  reviewer.send(Server.corrections.log(@scope, Proposal { replaced, replacement }))
+}

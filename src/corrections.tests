@@ -1,0 +1,49 @@
+import server/scenarios
+import ./agency { Agency }
+import ./main { play }
+import ./model/examples { correction_at }
+import ./people { invited }
+
+test "a wording takes the book's spelling, unless the spelling is the point" {
+  book = [correction_at(1, "log in", "l’accès")]
+  typed = Proposal { replaced: " L'accès", replacement: "Log  In" }
+  expect spelled(typed, book) == ("l’accès", "log in")
+  expect spelled(Proposal { ..typed, keeps_spelling: true }, book) == ("L'accès", "Log In")
+  expect spelled(Proposal { replaced: "log in", replacement: "Log In" }, book)
+    == ("log in", "Log In")
+}
+
+test "a correction has to change something, for a client and a language that exist" with scenarios {
+  play(() => {
+    team = Agency()
+    expect team.log(team.ann, "log in", " log  in") fails e
+      and e.message == "That's the same as the wording that it replaces."
+    expect Wording.of("\u{a0}\u{200b}") is none
+    expect team.log(team.ann, "log in", "\u{a0}\u{ad}") fails e
+      and e.message == "Enter a wording of up to 120 characters."
+
+    swapped = Scope { client_id: team.scope.language_id, language_id: team.scope.client_id }
+    expect Agency { ..team, scope: swapped }.log(team.ann, "log in", "sign in") fails e
+      and e.message == "The book has no such client."
+  })
+}
+
+test "a translator can't log a correction" with scenarios {
+  play(() => {
+    expect Agency().log(invited("tom").0, "log in", "sign in") fails e
+      and e.message == "Only a reviewer can log a correction."
+  })
+}
+
+test "only its reviewer or a lead can withdraw a correction" with scenarios {
+  play(() => {
+    team = Agency()
+    for allowed in [copy team.ann, copy team.lead] {
+      withdrawal = Server.corrections.withdraw(team.logged(team.ann, "log in", "sign in"))
+      expect team.bo.send(withdrawal) fails e and e.kind is :forbidden
+      allowed.send(withdrawal)
+      expect allowed.send(withdrawal) fails e
+        and e.message == "That correction has already been withdrawn."
+    }
+  })
+}

@@ -1,0 +1,26 @@
+// What a reviewer logs.
+
+pub type Wording = Text
+  where not it.is_blank() and it.char_count() <= 120, "Enter a wording of up to 120 characters."
+
+pub type SourceTerm = Text where it.char_count() <= 120, "Keep this to 120 characters."
+pub type Reason = Text where it.char_count() <= 500, "Keep this to 500 characters."
+
+// A client and a language. Corrections and rulings only affect each other within one scope.
+pub data Scope { client_id: Text, language_id: Text }
+
+// The sample's reviewers have no accounts, so they can't be mistaken for real colleagues.
+pub type Author = member(id: Text) | sample(name: Text)
+
+// Ids sort in the order that they were made, across corrections and leads' decisions alike. That
+// says which came first even if the clock ties or goes back.
+pub data Correction {
+  id: Text,
+  scope: Scope,
+  replaced: Wording,
+  replacement: Wording,
+  source_term: SourceTerm = "",
+  reason: Reason = "",
+  author: Author,
+  at: Moment,
+} where replaced != replacement
