@@ -1,0 +1,34 @@
+import ./examples { correction_at, decision_at, ruling_at }
+
+const for_a = ruling_at(10, ["a", "b", "c"], "a")
+
+fn stance(ruling: Ruling, order: Int, replaced: Str, replacement: Str) -> Stance {
+  ruling.stance_of(correction_at(order, replaced, replacement))
+}
+
+test "what came before a ruling is the earlier disagreement, whichever side it took" {
+  expect stance(for_a, 1, "a", "b") is :earlier and stance(for_a, 2, "b", "a") is :earlier
+  expect stance(for_a, 3, "x", "b") is :outside
+}
+
+test "a later correction is a challenge unless it puts in the chosen wording" {
+  (replaced, replacement) = each(("a", "b"), ("a", "x"), ("b", "c"), ("b", "x"), ("x", "b"))
+  expect stance(for_a, 11, replaced, replacement) is :challenge
+  expect stance(for_a, 11, "b", "a") is :support
+  expect stance(for_a, 11, "x", each("a", "y")) is :outside
+}
+
+test "upholding answers a challenge, and the next one is open again" {
+  upheld = for_a.followed_by(decision_at(20, "a"))
+  expect stance(upheld, 1, "a", "b") is :earlier
+  expect stance(upheld, 11, "a", "b") is :answered_challenge
+  expect stance(upheld, 21, "a", "b") is :challenge
+}
+
+test "changing a ruling turns its challenges into history, even if it's changed back" {
+  changed = for_a.followed_by(decision_at(20, "x"))
+  expect changed.wordings == ["a", "b", "c", "x"]
+  expect stance(changed, 11, "a", each("b", "x")) is :earlier
+  expect stance(changed, 21, "b", "a") is :challenge
+  expect stance(changed.followed_by(decision_at(30, "a")), 11, "a", "b") is :earlier
+}
