@@ -24,16 +24,15 @@ export mutation add(
   name: LabelName,
 ) -> Text {
   access.permit(tx.role, :add_label)
-  id = tx.new_id()
-  save(edit db, id, Label { kind, name })
+  (id, label) = (tx.new_id(), Label { kind, name })
+  check_name_is_free(db, id, label)
+  db.labels.insert(id, label)
   id
 }
 
-fn save(edit db: State, id: Str, label: Label) {
-  if db.labels.find(it => it.name, label.unique_name()) is some((other_id, other))
-      and other_id != id {
+fn check_name_is_free(db: State, id: Str, label: Label) {
+  (other_id, other) = db.labels.find(it => it.name, label.unique_name()) else return
+  if other_id != id {
     fail calls.invalid("The book already has {other.name}.", field: "name")
   }
-
-  db.labels.put(id, label)
 }
