@@ -1,4 +1,5 @@
 // Short ways to write the model's values in tests.
+import ./chapter { Chapter }
 import ./correction { Correction, Scope }
 import ./ruling { Decision, Ruling }
 
@@ -27,4 +28,36 @@ pub fn decision_at(order: Int, chosen: Str, lead_id: Str = "lea") -> Decision {
 
 pub fn ruling_at(order: Int, wordings: List<Text>, chosen: Str) -> Ruling {
   Ruling { id: order.zero_pad(4), scope, wordings, latest: decision_at(order, chosen) }
+}
+
+// Reads corrections such as "a>b b>c", which are logged in that order from 0.
+pub fn chapter_of(steps: Str, rulings: List<Ruling> = []) -> Chapter {
+  var corrections = List<Correction>()
+  for step in steps.words() {
+    (replaced, replacement) = step.cut('>')
+    corrections.push(correction_at(corrections.size, replaced, replacement else panic("no >")))
+  }
+
+  Chapter { scope, corrections, rulings }
+}
+
+pub type Letter = a | b | c | d | e | f | g
+
+// More than a dozen corrections among so few wordings would nearly always make one big circle.
+pub fn drawn_chapter(steps: [(Letter, Letter)]) -> Chapter {
+  var changes = steps.filter(step => step.0 != step.1)
+  changes.truncate(12)
+  chapter_of(changes.map(step => "{step.0.name}>{step.1.name}").join(" "))
+}
+
+// A slow, plain way to tell whether one or more corrections lead from one wording to another.
+pub fn leads_to(chapter: Chapter, start: Str, goal: Str) -> Bool {
+  var reached = Set<Text>()
+  for _ in chapter.corrections {
+    for step in chapter.corrections {
+      if step.replaced == start or reached.has(step.replaced) { reached.add(step.replacement) }
+    }
+  }
+
+  reached.has(goal)
 }
