@@ -2,7 +2,9 @@
 // changing it. rules.stet holds every change to the same limits, and this explains them.
 import calls
 import server/backend { Tx }
+import ./model/chapter { Chapter }
 import ./model/correction { Correction, Scope }
+import ./model/ruling { Ruling }
 import ./roles { Role }
 import ./state { Label, LabelKind, State }
 
@@ -26,17 +28,20 @@ pub fn label(db: State, kind: LabelKind, id: Str) -> Label {
   fail calls.not_found("The book has no such {kind.name}.")
 }
 
-// A scope's corrections, oldest first.
-pub fn corrections(db: State, scope: Scope) -> List<Correction> {
+pub fn chapter(db: State, scope: Scope) -> Chapter {
   _ = (label(db, :client, scope.client_id), label(db, :language, scope.language_id))
-  db.corrections.all_with_key(it => it.scope, (scope.client_id, scope.language_id)).values()
+  db.chapter(scope)
 }
 
 // Returns why this person may not withdraw the correction, or none if they may.
-pub fn withdrawal_refusal(user_id: Str, rank: Int, logged: Correction) -> Str? {
+pub fn withdrawal_refusal(user_id: Str, rank: Int, logged: Correction, rulings: [Ruling]) -> Str? {
   is_own = logged.author == :member(user_id) and may(rank, :log)
   if not is_own and rank < Role.lead.rank() {
     return "Only the reviewer who logged a correction, or a lead, can withdraw it."
+  }
+
+  if rulings.any(ruling => ruling.rests_on(logged)) {
+    return "A ruling rests on this correction, so it stays in the book."
   }
 
   none
@@ -45,7 +50,7 @@ pub fn withdrawal_refusal(user_id: Str, rank: Int, logged: Correction) -> Str? {
 pub fn permit_withdrawal(db: State, tx: Tx, id: Str) {
   logged =
     db.corrections.get(id) else fail calls.not_found("That correction has already been withdrawn.")
-  if withdrawal_refusal(tx.user_id, tx.role, logged) is some(reason) {
+  if withdrawal_refusal(tx.user_id, tx.role, logged, db.rulings_in(logged.scope)) is some(reason) {
     fail calls.forbidden(reason)
   }
 }

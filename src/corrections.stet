@@ -23,7 +23,7 @@ export mutation log(
   proposal: Proposal,
 ) -> Text {
   access.permit(tx.role, :log)
-  (replaced, replacement) = spelled(proposal, access.corrections(db, scope))
+  (replaced, replacement) = spelled(proposal, access.chapter(db, scope).corrections)
   id = tx.new_id()
   db.corrections.insert(id, Correction {
     id,

@@ -1,5 +1,6 @@
 // How the saved rows may change. state.stet holds every change to each of these.
 import server/saved_state { Tx }
+import ./model/chapter { Chapter }
 import ./model/correction { Scope }
 import ./roles { Role }
 import ./state { State }
@@ -33,8 +34,49 @@ pub fn withdrawals_are_own(before: State, after: State, tx: Tx) -> Bool {
   })
 }
 
+pub fn rulings_are_by_leads(before: State, after: State, tx: Tx) -> Bool {
+  after.rulings.all_changes(before.rulings, (_, _, new_row) => {
+    is_by(tx, :lead) and new_row?.latest.lead_id == tx.user_id
+  })
+}
+
+pub fn decisions_are_kept(before: State, after: State) -> Bool {
+  after.rulings.all_changes(before.rulings, (_, old_row, new_row) => {
+    ruling = new_row else return false
+    previous = old_row else return ruling.earlier.is_empty()
+    ruling.earlier == previous.earlier + [previous.latest]
+  })
+}
+
+pub fn disagreements_are_kept(before: State, after: State) -> Bool {
+  after.corrections.all_old_rows(before.corrections, logged => {
+    not before.rulings_in(logged.scope).any(ruling => ruling.rests_on(logged))
+  })
+}
+
+pub fn rulings_fit_disputes(before: State, after: State) -> Bool {
+  after.rulings.all_changes(before.rulings, (_, old_row, new_row) => {
+    ruling = new_row else return true
+    others = after.rulings_in(ruling.scope).filter(other => other.id != ruling.id)
+    corrections = after.chapter(ruling.scope).corrections
+    if old_row is some(previous) {
+      if ruling != previous.followed_by(ruling.latest) { return false }
+      chapter = Chapter { scope: ruling.scope, corrections, rulings: others + [previous] }
+      return chapter.choices(:ruled(previous)).has(ruling.latest.chosen)
+    }
+
+    Chapter { scope: ruling.scope, corrections, rulings: others }.outcomes()
+      .has(:unsettled(ruling.wordings))
+  })
+}
+
 pub fn rows_are_filed(before: State, after: State) -> Bool {
-  after.corrections.all_changes(before.corrections, (id, _, new_row) => {
+  are_corrections_filed = after.corrections.all_changes(before.corrections, (id, _, new_row) => {
+    row = new_row else return true
+    row.id == id and has_scope(after, row.scope)
+  })
+
+  are_corrections_filed and after.rulings.all_changes(before.rulings, (id, _, new_row) => {
     row = new_row else return true
     row.id == id and has_scope(after, row.scope)
   })

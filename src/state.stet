@@ -4,7 +4,9 @@ import server/members
 import server/saved_state
 import server/store
 import ../share/spelling
-import ./model/correction { Correction }
+import ./model/chapter { Chapter }
+import ./model/correction { Correction, Scope }
+import ./model/ruling { Ruling }
 import ./roles { Role }
 import ./rules
 
@@ -31,9 +33,13 @@ pub LabelIndexes is store.Indexes<Text, Label> {
 pub data CorrectionIndexes { scope: store.Index<(Text, Text)> }
 
 pub CorrectionIndexes is store.Indexes<Text, Correction> {
-  fn add_keys(edit self, _id: Text, row: Correction) {
-    @scope.add((row.scope.client_id, row.scope.language_id))
-  }
+  fn add_keys(edit self, _id: Text, row: Correction) { @scope.add(row.scope.key()) }
+}
+
+pub data RulingIndexes { scope: store.Index<(Text, Text)> }
+
+pub RulingIndexes is store.Indexes<Text, Ruling> {
+  fn add_keys(edit self, _id: Text, row: Ruling) { @scope.add(row.scope.key()) }
 }
 
 // Everyone who is signed in may see all of these rows. Each table is by id.
@@ -41,9 +47,31 @@ pub type State {
   pub names: store.Table<Text, UserName> = store.Table(),
   pub labels: store.Table<Text, Label, store.InMemory, LabelIndexes> = store.Table(),
   pub corrections: store.Table<Text, Correction, store.InMemory, CorrectionIndexes> = store.Table(),
+  pub rulings: store.Table<Text, Ruling, store.InMemory, RulingIndexes> = store.Table(),
 }
 
 pub State is store.Tables
+
+pub fn State.chapter(self, scope: Scope) -> Chapter {
+  // A chapter has all of its client's and language's rows, and no others.
+  claim every id: Text {
+    if @corrections.row(id) is some(row) { result.corrections.has(row) == (row.scope == scope) }
+  }
+
+  claim every id: Text {
+    if @rulings.row(id) is some(row) { result.rulings.has(row) == (row.scope == scope) }
+  }
+
+  Chapter {
+    scope,
+    corrections: @corrections.all_with_key(it => it.scope, scope.key()).values(),
+    rulings: @rulings_in(scope),
+  }
+}
+
+pub fn State.rulings_in(self, scope: Scope) -> List<Ruling> {
+  @rulings.all_with_key(it => it.scope, scope.key()).values()
+}
 
 pub const database = saved_state.Database<State>.new()
 
@@ -66,7 +94,7 @@ pub State is saved_state.Stored {
   // has `stet prove` show that no mutation can break the rule above it.
   fn rules(before: State, after: State, edit tx: saved_state.Tx) {
     // A new table won't compile until it's listed here, which is the time to give it a rule.
-    State { names: _, labels: _, corrections: _ } = after
+    State { names: _, labels: _, corrections: _, rulings: _ } = after
 
     tx.guard_rule("only a lead can set someone else's name", rules.names_are_own(before, after, tx))
 
@@ -87,6 +115,29 @@ pub State is saved_state.Stored {
       rules.withdrawals_are_own(before, after, tx),
     )
     proved require kept_withdrawals
+
+    kept_rulings = tx.keeps_rule(
+      "only a lead makes or changes a ruling, in their own name",
+      rules.rulings_are_by_leads(before, after, tx),
+    )
+    proved require kept_rulings
+
+    kept_history = tx.keeps_rule(
+      "a ruling is never removed, and keeps its earlier decisions",
+      rules.decisions_are_kept(before, after),
+    )
+    proved require kept_history
+
+    kept_disagreement = tx.keeps_rule(
+      "the disagreement beneath a ruling stays",
+      rules.disagreements_are_kept(before, after),
+    )
+    proved require kept_disagreement
+
+    tx.guard_rule(
+      "a ruling settles one whole circle, and takes no wording from another dispute",
+      rules.rulings_fit_disputes(before, after),
+    )
   }
 
   // A release also tests these on the rows that it starts with.

@@ -1,16 +1,24 @@
 // These tests break each rule in `State.rules` on purpose. The mutations never do, so nothing else
 // would notice if a rule were weakened or removed.
 import ./model/correction { Scope }
-import ./model/examples { correction_at }
+import ./model/examples { correction_at, decision_at, ruling_at }
 
+const standing = ruling_at(5, ["du", "Sie"], "Sie")
+
+// One circle is unsettled, and another has the ruling above.
 fn sample_state() -> State {
   var db = State {}
   db.labels.insert("acme", Label { kind: :client, name: "Acme" })
   db.labels.insert("de", Label { kind: :language, name: "German" })
   add(edit db, correction_at(1, "Korb", "Wagen", author: "ann"))
   add(edit db, correction_at(2, "Wagen", "Korb", author: "bo"))
+  add(edit db, correction_at(3, "du", "Sie", author: "ann"))
+  add(edit db, correction_at(4, "Sie", "du", author: "bo"))
+  save(edit db, standing)
   db
 }
+
+fn save(edit db: State, row: Ruling) { db.rulings.put(row.id, row) }
 
 fn add(edit db: State, row: Correction) { db.corrections.put(row.id, row) }
 
@@ -64,4 +72,33 @@ test "each row is filed under its id, with a real client and language" {
   misfiled = Correction { ..anns, scope: Scope { client_id: id, language_id: id } }
   expect not is_allowed("ann", :reviewer, db => add(edit db, misfiled))
   expect not is_allowed("ann", :reviewer, db => db.corrections.put("other", anns))
+}
+
+test "only a lead makes or changes a ruling, in their own name" {
+  decided =
+    each(ruling_at(9, ["Korb", "Wagen"], "Korb"), standing.followed_by(decision_at(9, "du")))
+  expect is_allowed("lea", :lead, db => save(edit db, decided))
+  expect not is_allowed("lea", :reviewer, db => save(edit db, decided))
+  expect not is_allowed("max", :lead, db => save(edit db, decided))
+}
+
+test "a ruling is never removed, and keeps its earlier decisions and its disagreement" {
+  expect not is_allowed("lea", :lead, db => db.rulings.remove(standing.id))
+  expect not is_allowed("lea", :lead, db => save(edit db, Ruling {
+    ..standing,
+    latest: decision_at(9, "du"),
+  }))
+
+  expect not is_allowed("lea", :lead, db => db.corrections.remove("0003"))
+}
+
+test "a ruling settles one whole circle, and takes no wording from another dispute" {
+  unfit = each(
+    ruling_at(9, ["Korb"], "Korb"),
+    ruling_at(9, ["Korb", "Wagen", "Tasche"], "Tasche"),
+    ruling_at(9, ["du", "Sie"], "du"),
+    standing.followed_by(decision_at(9, "Korb")),
+    Ruling { ..standing.followed_by(decision_at(9, "du")), wordings: ["du"] },
+  )
+  expect not is_allowed("lea", :lead, db => save(edit db, unfit))
 }

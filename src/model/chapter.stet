@@ -53,6 +53,22 @@ pub fn Chapter.outcomes(self) -> List<Outcome> {
     + agreed.map(wording => Outcome.agreed(wording))
 }
 
+// The wordings that a lead may choose from. A ruling can also take up a reviewer's proposal, unless
+// that's in an unsettled circle or has a ruling of its own.
+pub fn Chapter.choices(self, outcome: Outcome) -> List<Text> {
+  match outcome {
+    :agreed(_) => []
+    :unsettled(circle) => circle
+    :ruled(ruling) => {
+      taken = Set.of(@outcomes().filter(it => it is not :agreed(_)).flat_map(it => it.wordings()))
+      proposals = @corrections.filter(
+        it => ruling.wordings.has(it.replaced) and not taken.has(it.replacement)
+      )
+      ruling.wordings + Set.of(proposals.map(it => Text(it.replacement))).keys()
+    }
+  }
+}
+
 // ## What's proved
 
 spec fn Chapter.is_replaced(self, wording: Str) -> Bool {

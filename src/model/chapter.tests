@@ -34,3 +34,9 @@ test "two wordings are in one circle just if each leads to the other" (
     }
   }
 }
+
+test "a ruling can't take up a wording that's in another circle or ruling" {
+  (ruling, other) = (ruling_at(4, ["a", "b"], "a"), ruling_at(5, ["r", "s"], "r"))
+  chapter = chapter_of("a>b b>a r>s s>r p>q q>p a>p a>r a>x b>x y>z", rulings: [ruling, other])
+  expect chapter.choices(:ruled(ruling)) == ["a", "b", "x"]
+}

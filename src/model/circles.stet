@@ -6,5 +6,6 @@ import ./correction { Correction }
 // that share a wording are one, since no ruling could settle either of them alone.
 pub fn find(corrections: [Correction]) -> List<List<Text>> {
   steps = corrections.map(it => (Text(it.replaced), Text(it.replacement)))
-  graph.strongly_connected_components(steps.map(step => step.0), steps).filter(group => group.size > 1)
+  graph.strongly_connected_components(steps.map(step => step.0), steps)
+    .filter(group => group.size > 1)
 }

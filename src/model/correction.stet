@@ -9,6 +9,8 @@ pub type Reason = Text where it.char_count() <= 500, "Keep this to 500 character
 // A client and a language. Corrections and rulings only affect each other within one scope.
 pub data Scope { client_id: Text, language_id: Text }
 
+pub fn Scope.key(self) -> (Text, Text) { (@client_id, @language_id) }
+
 // The sample's reviewers have no accounts, so they can't be mistaken for real colleagues.
 pub type Author = member(id: Text) | sample(name: Text)
 
