@@ -8,6 +8,7 @@ import ./model/correction { Scope }
 import ./people { invited }
 import ./labels
 import ./corrections
+import ./entries
 
 // The agency shares one book, so this checks that visitors are kept out, and that each role is
 // refused every route but those listed for it below. It finds each export by itself.
@@ -34,7 +35,7 @@ test "only a lead can tell what a member's email address is" with scenarios {
 const for_visitors = "/_calls/account/sign_in /_calls/reset/* /_calls/session /_calls/sign_out"
 
 const for_translators = """
-  {for_visitors} /_calls/account/* /_calls/labels/list
+  {for_visitors} /_calls/account/* /_calls/labels/list /_calls/entries/one
   """
 
 const for_reviewers = "{for_translators} /_calls/labels/add /_calls/corrections/*"
@@ -54,6 +55,7 @@ fn set_up_users(name: Str) -> Customer {
   team.log(reviewer, "old {name}", "new {name}")
   team.log(reviewer, "new {name}", "old {name}")
   reviewer.send(Server.corrections.withdraw(team.logged(reviewer, "typo", name)))
+  _ = reviewer.send(Server.entries.one(scope, "old {name}"))
   Customer {
     people: [copy reviewer, copy translator],
     staff: [lead],

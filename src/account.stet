@@ -3,6 +3,7 @@
 import calls { Edit }
 import server/backend { Password, Session, User }
 import ./access { Action }
+import ./model/correction { Author }
 import ./roles { Role }
 import ./state { database, State }
 
@@ -10,6 +11,13 @@ pub type UserName = state.UserName
 
 pub fn name_of(db: State, user_id: Str) -> UserName {
   db.names.get(user_id) else "A former colleague"
+}
+
+pub fn author_name(db: State, author: Author) -> Text {
+  match author {
+    :member(id) => name_of(db, id)
+    :sample(name) => name
+  }
 }
 
 // `allowed` tells the page which buttons to offer.

@@ -2,6 +2,7 @@
 import server/scenarios { TestClient }
 import ./account { signed_in }
 import ./corrections { Proposal }
+import ./entries { Detail }
 import ./labels
 import ./model/correction { Scope }
 import ./people { invited }
@@ -37,3 +38,10 @@ pub fn Agency.log(self, reviewer: TestClient, replaced: Str, replacement: Str) {
 pub fn Agency.logged(self, reviewer: TestClient, replaced: Str, replacement: Str) -> Text {
   reviewer.send(Server.corrections.log(@scope, Proposal { replaced, replacement }))
 }
+
+// The entry as the lead sees it.
+pub fn Agency.entry(self, wording: Str) -> Detail {
+  @lead.send(Server.entries.one(@scope, wording)) else panic("there's no such entry")
+}
+
+pub fn Agency.answer(self, wording: Str) -> Text? { @entry(wording).summary.recommended }

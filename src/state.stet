@@ -52,6 +52,10 @@ pub type State {
 
 pub State is store.Tables
 
+pub fn State.label_name(self, id: Str) -> Text {
+  @labels.get(id)?.name else panic("a label is never removed")
+}
+
 pub fn State.chapter(self, scope: Scope) -> Chapter {
   // A chapter has all of its client's and language's rows, and no others.
   claim every id: Text {

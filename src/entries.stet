@@ -1,0 +1,92 @@
+// One entry in full: its answer, the decisions behind that, and every correction.
+import server/backend { User }
+import ./access
+import ./account
+import ./model/correction { Correction, Scope }
+import ./model/entry { Entry }
+import ./model/ruling { Ruling, Stance }
+import ./state { State }
+import ./summary { Summary }
+
+pub data ShownCorrection {
+  key id: Text,
+  replaced: Text,
+  replacement: Text,
+  reason: Text,
+  reviewer: Text,
+  at: Moment,
+  stance: Stance?,  // toward the entry's ruling, if it has one
+  may_withdraw: Bool,
+}
+
+pub type Verb = ruled | upheld | changed
+
+pub data ShownDecision {
+  key id: Text,
+  verb: Verb,
+  chosen: Text,
+  reason: Text,
+  lead: Text,
+  at: Moment,
+}
+
+// Both lists are oldest first.
+pub data Detail {
+  summary: Summary,
+  corrections: List<ShownCorrection>,
+  decisions: List<ShownDecision>,
+}
+
+// Gives none if no entry has the wording, as when its last correction has been withdrawn.
+export query one(user: User, db: State, scope: Scope, wording: Text) -> Detail? {
+  chapter = access.chapter(db, scope)
+  found = try entry.find(chapter, wording)
+  Detail {
+    summary: Summary(db, found),
+    corrections: found.corrections.map(
+      it => shown_correction(db, user, it, found, chapter.rulings)
+    ),
+    decisions: found.ruling().map(ruling => shown_decisions(db, ruling)) else [],
+  }
+}
+
+fn shown_correction(
+  db: State,
+  user: User,
+  logged: Correction,
+  within: Entry,
+  rulings: [Ruling],
+) -> ShownCorrection {
+  ShownCorrection {
+    id: logged.id,
+    replaced: logged.replaced,
+    replacement: logged.replacement,
+    reason: logged.reason,
+    reviewer: account.author_name(db, logged.author),
+    at: logged.at,
+    stance: within.ruling().map(ruling => ruling.stance_of(logged)),
+    may_withdraw: access.withdrawal_refusal(user.id, user.role, logged, rulings) is none,
+  }
+}
+
+fn shown_decisions(db: State, ruling: Ruling) -> List<ShownDecision> {
+  var shown = List<ShownDecision>()
+  for decision in ruling.earlier + [ruling.latest] {
+    verb: Verb = match shown.last() {
+      none => :ruled
+      some(previous) => if previous.chosen == decision.chosen { :upheld } else { :changed }
+    }
+
+    lead = account.name_of(db, decision.lead_id)
+    shown.push(ShownDecision {
+      id: decision.id,
+      verb,
+      chosen: decision.chosen,
+      reason: decision.reason,
+      lead,
+      at: decision.at,
+    })
+  }
+
+  shown
+}

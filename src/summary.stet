@@ -1,0 +1,87 @@
+// An entry as the page lists it.
+import ./account
+import ./model/correction { Correction, Scope }
+import ./model/entry { Entry }
+import ./state { State }
+
+// A ruling is `challenged` while it has challenges that no lead has answered. It still stands.
+pub type Status = unsettled | challenged | ruled | agreed
+
+// All the corrections from one wording to another.
+pub data Arrow { replaced: Text, replacement: Text, reviewers: List<Text> = [], times: Int = 0 }
+
+pub data Summary {
+  key id: Text,
+  scope: Scope,
+  client: Text,
+  language: Text,
+  status: Status,
+  headword: Text,  // the wording to look it up by
+  recommended: Text?,
+  wordings: List<Text>,
+  leading_in: List<Text>,
+  source_terms: List<Text>,
+  within: List<Arrow>,   // among `wordings`
+  leaving: List<Arrow>,  // from one of `wordings` to any other
+  forks: List<Arrow>,    // from one of `leading_in` to another entry
+  correction_count: Int,
+  challenge_count: Int,
+  updated_at: Moment,
+}
+
+pub fn status_of(entry: Entry) -> Status {
+  match entry.outcome {
+    :agreed(_) => :agreed
+    :unsettled(_) => :unsettled
+    :ruled(_) => if entry.count_of(:challenge) > 0 { :challenged } else { :ruled }
+  }
+}
+
+pub fn last_activity(entry: Entry) -> Moment {
+  logged_at = entry.corrections.map(it => it.at).max() else Moment.epoch()
+  max(logged_at, entry.ruling()?.latest.at else logged_at)
+}
+
+pub fn Summary.new(db: State, entry: Entry) -> Summary {
+  claim result.recommended == entry.outcome.recommended()
+  claim (result.status is :unsettled) == (result.recommended is none)
+  claim if entry.outcome is :ruled(ruling) { result.recommended == ruling.latest.chosen }
+
+  (scope, wordings) = (entry.scope, entry.outcome.wordings())
+  headword = wordings.first() else panic("every outcome has a wording")
+  own = Set.of(wordings)
+  outgoing = arrows(db, entry.corrections.filter(it => own.has(it.replaced)))
+  Summary {
+    id: "{scope.client_id} {scope.language_id} {headword}",
+    scope,
+    client: db.label_name(scope.client_id),
+    language: db.label_name(scope.language_id),
+    status: status_of(entry),
+    headword,
+    recommended: entry.outcome.recommended(),
+    wordings,
+    leading_in: entry.leading_in,
+    source_terms: Set.of(entry.corrections.map(it => Text(it.source_term.trim())))
+      .keys()
+      .filter(term => term != ""),
+    within: outgoing.filter(arrow => own.has(arrow.replacement)),
+    leaving: outgoing.filter(arrow => not own.has(arrow.replacement)),
+    forks: arrows(db, entry.forks()),
+    correction_count: entry.corrections.size,
+    challenge_count: entry.count_of(:challenge),
+    updated_at: last_activity(entry),
+  }
+}
+
+fn arrows(db: State, corrections: [Correction]) -> List<Arrow> {
+  var found = Map<(Text, Text), Arrow>()
+  for correction in corrections {
+    Correction { replaced, replacement, author, .. } = correction
+    edit arrow = found.get_or_insert((replaced, replacement), Arrow { replaced, replacement })
+    arrow.times += 1
+    reviewer = account.author_name(db, author)
+    if not arrow.reviewers.has(reviewer) { arrow.reviewers.push(reviewer) }
+  }
+
+  found.values()
+}
