@@ -8,13 +8,17 @@ import ./model/ruling { Ruling }
 import ./roles { Role }
 import ./state { Label, LabelKind, State }
 
-pub type Action = log | add_label
+pub type Action = log | add_label | rule
 
-table least_role(action: Action) -> Role { :log or :add_label => :reviewer }
+table least_role(action: Action) -> Role {
+  :log or :add_label => :reviewer
+  :rule              => :lead
+}
 
 table refusal(action: Action) -> Str {
   :log       => "Only a reviewer can log a correction."
   :add_label => "Only a reviewer can add a client or a language."
+  :rule      => "Only a lead can make or change a ruling."
 }
 
 pub fn may(rank: Int, action: Action) -> Bool { rank >= least_role(action).rank() }

@@ -56,10 +56,11 @@ fn set_up_users(name: Str) -> Customer {
   team.log(reviewer, "new {name}", "old {name}")
   reviewer.send(Server.corrections.withdraw(team.logged(reviewer, "typo", name)))
   _ = reviewer.send(Server.entries.one(scope, "old {name}"))
+  team.rule("new {name}")
   Customer {
     people: [copy reviewer, copy translator],
     staff: [lead],
-    staff_only: ["/_calls/people/*"],
+    staff_only: ["/_calls/people/*", "/_calls/rulings/*"],
     refused: [
       (leaver, "/_calls/* except {for_visitors}"),
       (translator, "/_calls/* except {for_translators}"),

@@ -1,4 +1,5 @@
 // The cast that most scenes start with.
+import calls { ExportCall, Seen }
 import server/scenarios { TestClient }
 import ./account { signed_in }
 import ./corrections { Proposal }
@@ -6,6 +7,7 @@ import ./entries { Detail }
 import ./labels
 import ./model/correction { Scope }
 import ./people { invited }
+import ./rulings
 
 // Ann and Bo are reviewers, and `scope` is Acme in English.
 pub data Agency { lead: TestClient, ann: TestClient, bo: TestClient, scope: Scope }
@@ -45,3 +47,18 @@ pub fn Agency.entry(self, wording: Str) -> Detail {
 }
 
 pub fn Agency.answer(self, wording: Str) -> Text? { @entry(wording).summary.recommended }
+
+// The call that decides on a wording's entry as it is now.
+pub fn Agency.deciding(self, wording: Str, chosen: Str) -> ExportCall<()> {
+  Server.rulings.decide(Seen.of(@entry(wording).dispute), chosen, "")
+}
+
+pub fn Agency.rule(self, chosen: Str) { @lead.send(@deciding(chosen, chosen)) }
+
+// Ann has replaced "log in" with "sign in", and Bo has put it back.
+pub fn in_a_circle() -> Agency {
+  team = Agency()
+  team.log(team.ann, "log in", "sign in")
+  team.log(team.bo, "sign in", "log in")
+  team
+}

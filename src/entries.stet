@@ -5,6 +5,7 @@ import ./account
 import ./model/correction { Correction, Scope }
 import ./model/entry { Entry }
 import ./model/ruling { Ruling, Stance }
+import ./rulings { Dispute }
 import ./state { State }
 import ./summary { Summary }
 
@@ -30,11 +31,13 @@ pub data ShownDecision {
   at: Moment,
 }
 
-// Both lists are oldest first.
+// The corrections and the decisions are oldest first.
 pub data Detail {
   summary: Summary,
   corrections: List<ShownCorrection>,
   decisions: List<ShownDecision>,
+  dispute: Dispute,
+  choices: List<Text>,  // what this person may rule for, if anything
 }
 
 // Gives none if no entry has the wording, as when its last correction has been withdrawn.
@@ -47,6 +50,8 @@ export query one(user: User, db: State, scope: Scope, wording: Text) -> Detail? 
       it => shown_correction(db, user, it, found, chapter.rulings)
     ),
     decisions: found.ruling().map(ruling => shown_decisions(db, ruling)) else [],
+    dispute: Dispute(found),
+    choices: if access.may(user.role, :rule) { chapter.choices(found.outcome) } else { [] },
   }
 }
 
