@@ -8,17 +8,18 @@ import ./model/ruling { Ruling }
 import ./roles { Role }
 import ./state { Label, LabelKind, State }
 
-pub type Action = log | add_label | rule
+pub type Action = log | add_label | rule | load_sample
 
 table least_role(action: Action) -> Role {
-  :log or :add_label => :reviewer
-  :rule              => :lead
+  :log or :add_label    => :reviewer
+  :rule or :load_sample => :lead
 }
 
 table refusal(action: Action) -> Str {
-  :log       => "Only a reviewer can log a correction."
-  :add_label => "Only a reviewer can add a client or a language."
-  :rule      => "Only a lead can make or change a ruling."
+  :log         => "Only a reviewer can log a correction."
+  :add_label   => "Only a reviewer can add a client or a language."
+  :rule        => "Only a lead can make or change a ruling."
+  :load_sample => "Only a lead can load the sample."
 }
 
 pub fn may(rank: Int, action: Action) -> Bool { rank >= least_role(action).rank() }

@@ -60,7 +60,7 @@ fn set_up_users(name: Str) -> Customer {
   Customer {
     people: [copy reviewer, copy translator],
     staff: [lead],
-    staff_only: ["/_calls/people/*", "/_calls/rulings/*"],
+    staff_only: ["/_calls/people/*", "/_calls/rulings/*", "/_calls/sample/*"],
     refused: [
       (leaver, "/_calls/* except {for_visitors}"),
       (translator, "/_calls/* except {for_translators}"),

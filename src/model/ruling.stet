@@ -19,7 +19,7 @@ pub fn Ruling.followed_by(self, decision: Decision) -> Ruling {
 
   var wordings = copy @wordings
   if not wordings.has(decision.chosen) { wordings.push(decision.chosen) }
-  Ruling { ..self, wordings, latest: decision, earlier: @earlier + [@latest] }
+  Ruling { ..self, wordings, latest: decision, earlier: copy @earlier + [@latest] }
 }
 
 // The id of the decision that made today's choice. Upholding it doesn't move this.
