@@ -38,6 +38,11 @@ pub fn chapter(db: State, scope: Scope) -> Chapter {
   db.chapter(scope)
 }
 
+// Every chapter that has anything in it.
+pub fn chapters(db: State) -> List<Chapter> {
+  Set.of(db.corrections.all().map(row => row.value().scope)).map(scope => db.chapter(scope))
+}
+
 // Returns why this person may not withdraw the correction, or none if they may.
 pub fn withdrawal_refusal(user_id: Str, rank: Int, logged: Correction, rulings: [Ruling]) -> Str? {
   is_own = logged.author == :member(user_id) and may(rank, :log)

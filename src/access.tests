@@ -35,7 +35,7 @@ test "only a lead can tell what a member's email address is" with scenarios {
 const for_visitors = "/_calls/account/sign_in /_calls/reset/* /_calls/session /_calls/sign_out"
 
 const for_translators = """
-  {for_visitors} /_calls/account/* /_calls/labels/list /_calls/entries/one
+  {for_visitors} /_calls/account/* /_calls/labels/list /_calls/entries/one /_calls/book/*
   """
 
 const for_reviewers = "{for_translators} /_calls/labels/add /_calls/corrections/*"

@@ -8,6 +8,7 @@ import ./labels
 import ./model/correction { Scope }
 import ./people { invited }
 import ./rulings
+import ./sample
 
 // Ann and Bo are reviewers, and `scope` is Acme in English.
 pub data Agency { lead: TestClient, ann: TestClient, bo: TestClient, scope: Scope }
@@ -61,4 +62,10 @@ pub fn in_a_circle() -> Agency {
   team.log(team.ann, "log in", "sign in")
   team.log(team.bo, "sign in", "log in")
   team
+}
+
+pub fn lead_with_sample() -> TestClient {
+  lead = signed_in("lead")
+  lead.send(Server.sample.load())
+  lead
 }

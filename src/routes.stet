@@ -3,6 +3,7 @@ import server/backend
 import server/http
 import ./account
 import ./account_mail
+import ./book
 import ./corrections
 import ./entries
 import ./labels
@@ -22,6 +23,7 @@ pub fn config() -> http.Config {
 // A file's add_routes serves its queries and mutations.
 pub fn add(edit router: backend.Router) {
   account.add_routes(edit router)
+  book.add_routes(edit router)
   corrections.add_routes(edit router)
   entries.add_routes(edit router)
   labels.add_routes(edit router)

@@ -1,0 +1,73 @@
+// Searching the book.
+import text_search
+import server/backend { User }
+import ../share/spelling
+import ./access
+import ./model/entry { Entry }
+import ./state { State }
+import ./summary { Status, Summary }
+
+// An empty id stands for every client, or every language.
+pub data Search {
+  words: Text = "",
+  client_id: Text = "",
+  language_id: Text = "",
+  status: Status? = none,
+  page: Int = 1,
+}
+
+pub data StatusCount { key status: Status, count: Int }
+
+// `counts` are of all that was found, before it's narrowed to one status.
+pub data Results { entries: List<Summary>, counts: List<StatusCount>, page: Size, page_count: Size }
+
+const page_size = 20
+
+export query search(_: User, db: State, wanted: Search) -> Results {
+  found = find(db, wanted)
+  shown = found.filter(it => wanted.status is none or wanted.status == summary.status_of(it))
+  page_count = max(1, shown.size.ceil_div(page_size))
+  page = wanted.page.clamp(1, page_count)
+  on_page = shown[(page - 1) * page_size..min(page * page_size, shown.size)]
+  Results {
+    entries: on_page.map(it => Summary(db, it)),
+    counts: Status.all.map(status => StatusCount {
+      status,
+      count: found.count(it => summary.status_of(it) == status),
+    }),
+    page,
+    page_count,
+  }
+}
+
+// Entries that have just the wording that was typed come first, and then the latest.
+fn find(db: State, wanted: Search) -> List<Entry> {
+  typed = folded(wanted.words)
+  var found = access.chapters(db)
+    .filter(chapter => wanted.client_id == "" or wanted.client_id == chapter.scope.client_id)
+    .filter(chapter => wanted.language_id == "" or wanted.language_id == chapter.scope.language_id)
+    .flat_map(entry.all)
+    .filter(it => typed == "" or mentions(it, typed))
+
+  found.sort_by(it => {
+    is_exact = typed != "" and searched_texts(it).has(typed)
+    (not is_exact, -summary.last_activity(it).ms())
+  })
+
+  found
+}
+
+fn mentions(found: Entry, typed: Str) -> Bool {
+  texts = searched_texts(found)
+  typed.words().all(word => texts.any(text => text.contains(word)))
+}
+
+fn searched_texts(found: Entry) -> List<Text> {
+  Set.of(found.corrections.flat_map(it => [
+    Text(it.replaced),
+    Text(it.replacement),
+    Text(it.source_term),
+  ])).map(text => folded(text))
+}
+
+fn folded(text: Str) -> Text { text_search.fold(spelling.loose_key(text)) }
