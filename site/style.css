@@ -33,4 +33,32 @@ ins { color: inherit; background: none; font-weight: 600; text-decoration: none 
 .sign-in-again[open] { display: grid; gap: 1rem }
 .sign-in-again > .row { order: -1 }
 .sign-in-again::backdrop { background: var(--background) }
-fieldset[name=code] { display: contents }
+
+/* Entries, wherever they're drawn */
+.is-unsettled { --tone: var(--pen) }
+.is-challenged { --tone: var(--amber) }
+.is-ruled { --tone: var(--seal) }
+.is-agreed { --tone: var(--border) }
+.wording { font-family: var(--font-heading); font-size: 1.15em; overflow-wrap: anywhere }
+.lead-in { color: var(--muted-foreground); font-weight: 400 }
+.in-dispute { font-weight: 400; text-decoration: underline wavy var(--pen) 1px; text-underline-offset: .2em }
+.advice, .aside { color: var(--muted-foreground); overflow-wrap: anywhere }
+.aside { font-size: .9em }
+.count { color: var(--muted-foreground); font-weight: 400 }
+
+/* The book */
+.search-bar { display: grid; grid-template-columns: 2.5fr 1fr 1fr; gap: 1rem }
+.entries { display: grid; gap: .6rem; margin: 0; padding: 0; list-style: none }
+.entry { position: relative; display: flex; justify-content: space-between; gap: .75rem 2rem; padding: 1rem 1.25rem; border: 1px solid var(--border); border-inline-start: 4px solid var(--tone); border-radius: var(--radius); background: var(--card) }
+.entry:hover { box-shadow: 0 2px 10px #0002 }
+.entry h2 { margin-block-end: .4rem; font-size: 1.55rem; overflow-wrap: anywhere }
+.entry h2 a { color: inherit; text-decoration: none }
+.entry h2 a::after { content: ""; position: absolute; inset: 0 }
+.entry .facts { display: grid; flex: 0 0 34%; gap: .15rem; align-content: start; justify-items: end; color: var(--muted-foreground); text-align: end; overflow-wrap: anywhere }
+
+@media (width < 44rem) {
+  .search-bar { grid-template-columns: 1fr 1fr }
+  .search-bar > :first-child { grid-column: 1 / -1 }
+  .entry { flex-direction: column }
+  .entry .facts { justify-items: start; text-align: start }
+}

@@ -1,6 +1,9 @@
-import server/scenarios { TestClient }
-import ./agency { Agency, lead_with_sample }
+import test_tabs { css }
+import server/scenarios { TestClient, becomes_true }
+import ./account { signed_in }
+import ./agency { Agency, in_a_circle, lead_with_sample }
 import ./main { play }
+import ./people { invited }
 
 with scenarios
 
@@ -29,5 +32,51 @@ test "the exact wording comes first, and no entry falls between two pages" {
     last = headwords(team.bo, Search { words: "Old", page: 99 })
     expect first[0] == "new" and first.size == 20 and last.size == 2
     expect Set.of(first + last).size == 22
+  })
+}
+
+// ## Through the page
+
+test "the book lists each answer, latest first, and counts what's found" with test_tabs {
+  play(() => {
+    toms = invited("tom").0.open_tab("/")
+    expect toms.is_visible("The book is empty") and not toms.is_visible("Load a sample")
+    tab = signed_in("lead").open_tab("/")
+    tab.click("Load a sample")
+    expect tab.texts(css(".entry h2")) == [
+      "einloggen or anmelden?",
+      "Use billete",
+      "mail or e-mail or courriel?",
+      "Use einloggen",
+      "Use Warenkorb",
+      "Use tarjeta de embarque",
+      "Use Überweisung",
+    ]
+    expect tab.texts(css("[role=tab]"))
+      == ["All 7", "Unsettled 2", "Challenged 1", "Ruled 1", "Unopposed 3"]
+
+    tab.type("Client", "Tern Air")
+    tab.type("Language", "Spanish")
+    expect tab.texts(css(".advice")) == ["Instead of pasaje, boleto", "Instead of pase de abordar"]
+    tab.click("Challenged 1")
+    expect tab.texts(css(".facts > *")) == [
+      "Ruled, with 1 challenge",
+      "Tern Air · Spanish · for “ticket”",
+      "4 corrections · 3 days ago",
+    ]
+    tab.type("Search", "embarque")
+    expect becomes_true(2s, () => tab.is_visible("Nothing in the book matches."))
+  })
+}
+
+test "an open book follows a ruling, and a challenge doesn't change its answer" with test_tabs {
+  play(() => {
+    (team, tab) = (in_a_circle(), invited("tom").0.open_tab("/"))
+    expect tab.texts(css(".advice")) == ["None of these is recommended until a lead rules."]
+    team.rule("sign in")
+    team.log(team.bo, "sign in", "log on")
+    expect becomes_true(15s, () => tab.is_visible("Ruled, with 1 challenge"))
+    expect tab.texts(css(".entry h2")) == ["Use sign in"]
+    expect tab.texts(css(".aside")) == ["Proposed, but not adopted: “log on”"]
   })
 }

@@ -2,7 +2,7 @@
 import ../../src/labels
 import ./layout { Shell }
 
-view LabelsScreen() at "/" in Shell {
+view LabelsScreen() at "/clients" in Shell {
   live all = await Server.labels.list()
 
   <h1>"Clients and languages"</h1>
