@@ -56,7 +56,29 @@ ins { color: inherit; background: none; font-weight: 600; text-decoration: none 
 .entry h2 a::after { content: ""; position: absolute; inset: 0 }
 .entry .facts { display: grid; flex: 0 0 34%; gap: .15rem; align-content: start; justify-items: end; color: var(--muted-foreground); text-align: end; overflow-wrap: anywhere }
 
-@media (width < 44rem) {
+/* One entry */
+.answer { display: grid; grid-auto-flow: column; grid-auto-columns: minmax(0, 1fr); gap: 1rem 2rem; align-items: center; padding: clamp(1rem, 3vw, 2rem); border-block-start: 4px solid var(--tone) }
+.answer h1 { font-size: clamp(1.9rem, 4vw, 2.7rem); line-height: 1.3; overflow-wrap: anywhere }
+.verdict { margin: 0; padding-inline-start: 1rem; border-inline-start: 2px solid var(--seal); overflow-wrap: anywhere }
+.verdict p { color: var(--foreground); font: italic 1.2rem var(--font-heading) }
+.verdict footer { display: flex; align-items: center; gap: .4rem; margin-block-start: .3rem; color: var(--seal); font-size: .9em }
+.with-aside { display: grid; grid-template-columns: minmax(0, 3fr) minmax(0, 2fr); gap: 2rem 2.5rem; align-items: start }
+.sections { display: grid; gap: 1.5rem }
+.timeline { margin: 1rem 0 0; padding: 0; list-style: none }
+.timeline li { position: relative; display: flex; align-items: start; gap: .8rem; padding-block-end: 1.1rem }
+.timeline li > div { flex: 1; min-width: 0; overflow-wrap: anywhere }
+.timeline .avatar { width: 2rem; height: 2rem }
+.timeline li:not(:last-child)::before { content: ""; position: absolute; inset-block: 2.3rem .3rem; inset-inline-start: 1rem; border-inline-start: 1px solid var(--border) }
+.timeline .change { font-size: 1.2rem }
+.choices { display: grid; gap: .5rem; padding: 0; border: 0 }
+.choice { display: flex; align-items: center; gap: .75rem; width: auto; padding: .6rem .8rem; border: 1px solid var(--border); border-radius: var(--radius); cursor: pointer }
+.choice:has(:checked) { border-color: var(--primary); box-shadow: 0 0 0 1px var(--primary) }
+.choice > span:first-of-type { display: grid; flex: 1; justify-items: start }
+.choice .wording { font-size: 1.2rem; font-weight: 600 }
+
+@media (width < 52rem) {
+  .answer { grid-auto-flow: row }
+  .with-aside { grid-template-columns: minmax(0, 1fr) }
   .search-bar { grid-template-columns: 1fr 1fr }
   .search-bar > :first-child { grid-column: 1 / -1 }
   .entry { flex-direction: column }

@@ -1,0 +1,98 @@
+// One entry: the book's answer on top, and the corrections beneath it.
+import icons { Icon }
+import locale
+import ../../src/entries { Detail, ShownDecision }
+import ../../src/model/correction { Scope }
+import ./correction_list { CorrectionList }
+import ./entry_parts { Advice, Headline, StatusBadge, place_of }
+import ./layout { Shell }
+import ./ruling_form { RulingForm }
+
+// An entry is found by any of its wordings, so a link to a circle still works once it's ruled on.
+view EntryScreen(client_id: Text, language_id: Text, wording: Text = "") at "/entries/{client_id}/{language_id}" in Shell {
+  live found = await Server.entries.one(Scope { client_id, language_id }, wording)
+
+  <title>"{wording} · Corrections"</title>
+  if @found is some(detail) {
+    <Answer detail={detail}/>
+    <div class="with-aside">
+      <Corrections detail={detail}/>
+      <aside class="stack">
+        if not detail.choices.is_empty() { <RulingForm detail={detail} key={wording}/> }
+        if detail.decisions.size > 1 { <History decisions={detail.decisions}/> }
+      </aside>
+    </div>
+  } else {
+    <div class="empty">
+      <h1>"“{wording}” isn't in the book"</h1>
+      <p>"Its corrections may have been withdrawn."</p>
+      <a href="/">"Go to the book"</a>
+    </div>
+  }
+}
+
+view Answer(detail: Detail) {
+  live entry = detail.summary
+
+  <div class="card answer is-{@entry.status.name}">
+    <div class="stack">
+      <div class="row"><StatusBadge entry={@entry}/><span class="muted">{place_of(@entry)}</span></div>
+      <h1><Headline entry={@entry}/></h1>
+      <div><Advice entry={@entry}/></div>
+      if detail.decisions.last() is some(latest) {
+        <blockquote class="verdict">
+          if not latest.reason.is_blank() { <p dir="auto">{latest.reason}</p> }
+          <footer><Icon name={icons.gavel}/>{signature(latest)}</footer>
+        </blockquote>
+      }
+    </div>
+  </div>
+}
+
+fn signature(decision: ShownDecision) -> Text {
+  verb = match decision.verb {
+    :ruled => "Ruled"
+    :upheld => "Upheld"
+    :changed => "Changed"
+  }
+
+  "{verb} by {decision.lead} on {locale.moment_date(decision.at)}"
+}
+
+view Corrections(detail: Detail) {
+  live all = detail.corrections
+
+  <div class="sections">
+    <CorrectionList
+      id="challenges"
+      title="Challenges"
+      about="These came later and oppose the ruling, which stands until a lead changes it."
+      shown={@all.filter(it => it.stance is some(:challenge | :answered_challenge))}
+    />
+    <CorrectionList id="earlier" title="The earlier disagreement" shown={@all.filter(it => it.stance == :earlier)}/>
+    <CorrectionList id="support" title="In line with the ruling" shown={@all.filter(it => it.stance == :support)}/>
+    <CorrectionList id="related" title="Related corrections" shown={@all.filter(it => it.stance == :outside)}/>
+    <CorrectionList
+      id="corrections"
+      title={if detail.summary.status is :unsettled { "The disagreement" } else { "How it got here" }}
+      shown={@all.filter(it => it.stance is none)}
+    />
+  </div>
+}
+
+view History(decisions: List<ShownDecision>) {
+  <div class="card stack" id="history">
+    <h2>"The ruling's history"</h2>
+    <ol class="list">
+      for decision in decisions.reversed() {
+        <li>
+          <div>
+            <bdi class="wording">{decision.chosen}</bdi>
+            <small>{signature(decision)}</small>
+            if not decision.reason.is_blank() { <p dir="auto">{decision.reason}</p> }
+          </div>
+        </li>
+      }
+    </ol>
+  </div>
+}
