@@ -35,9 +35,9 @@ ins { color: inherit; background: none; font-weight: 600; text-decoration: none 
 .sign-in-again::backdrop { background: var(--background) }
 
 /* Entries, wherever they're drawn */
-.is-unsettled { --tone: var(--pen) }
-.is-challenged { --tone: var(--amber) }
-.is-ruled { --tone: var(--seal) }
+.is-unsettled { --tone: var(--pen); --stroke: var(--pen) }
+.is-challenged { --tone: var(--amber); --stroke: var(--input) }
+.is-ruled { --tone: var(--seal); --stroke: var(--input) }
 .is-agreed { --tone: var(--border) }
 .wording { font-family: var(--font-heading); font-size: 1.15em; overflow-wrap: anywhere }
 .lead-in { color: var(--muted-foreground); font-weight: 400 }

@@ -95,3 +95,21 @@ test "an entry opens whatever characters its wording has" {
     expect tab.texts(css("#corrections .change")) == ["FAQ → Q&A/50% + #1? تم"]
   })
 }
+
+test "the drawing goes round in the order of the corrections, and says who made each" {
+  play(() => {
+    team = in_a_circle()
+    team.log(team.bo, "sign in", "log on")
+    team.log(team.lead, "log on", "log in")
+    team.log(team.ann, "log in", "sign in")
+    team.log(team.ann, "log in", "enter")
+    tab = team.bo.open_tab("/")
+    tab.click("log in or sign in or log on?")
+    expect tab.texts(css(".drawing .wording")) == ["log in", "sign in", "log on"]
+    expect tab.texts(css(".drawing small")) == ["ann ×2", "bo", "Lead reviewer"]
+    expect tab.count(css(".drawing .arrow")) == 4 and tab.count(css(".drawing .chosen")) == 0
+
+    team.rule("sign in")
+    expect becomes_true(15s, () => tab.texts(css(".drawing del")) == ["log in", "log on"])
+  })
+}

@@ -3,6 +3,7 @@ import icons { Icon }
 import locale
 import ../../src/entries { Detail, ShownDecision }
 import ../../src/model/correction { Scope }
+import ./circle_drawing { CircleDrawing }
 import ./correction_list { CorrectionList }
 import ./entry_parts { Advice, Headline, StatusBadge, place_of }
 import ./layout { Shell }
@@ -46,6 +47,7 @@ view Answer(detail: Detail) {
         </blockquote>
       }
     </div>
+    <CircleDrawing entry={@entry}/>
   </div>
 }
 
