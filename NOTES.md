@@ -12,7 +12,7 @@
 - A visitor sees nothing of the book. Only a lead invites people, gives roles, disables accounts and sees email addresses.
 - A translator reads and searches the whole book, and changes nothing in it.
 - A reviewer also logs corrections, withdraws their own, and adds clients and languages.
-- A lead also rules, withdraws anyone's correction, renames clients and languages, archives clients, and loads the sample.
+- A lead also rules, withdraws anyone's correction, renames and archives clients and languages, and loads the sample.
 
 ### Corrections
 - Nobody logs a correction in a colleague's name, and nobody rewrites one.
@@ -42,6 +42,6 @@
 - The same correction can be logged again, and counts each time.
 - A reviewer undoes a colleague when they take out a wording that the colleague was the last to put in, and both corrections are part of one circle, settled or not.
 - No two clients have the same name, whatever its capitals, and no two languages do.
-- An archived client is left out of the book, and takes no corrections or rulings until it's restored.
+- An archived client or language is left out of the book, and takes no corrections or rulings until it's restored.
 - The sample can only be loaded while there are no clients. Its reviewers have no accounts, and archiving its clients puts it away.
 - A draft is checked in the browser, and is neither sent nor stored. The check finds whole wordings in any capitals, prefers the longest, and doesn't know inflected forms.

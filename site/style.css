@@ -12,13 +12,13 @@
   --amber: light-dark(#8f5a00, #f0bd5e);
 }
 
-main.flow { max-width: 72rem }
 h1 { font-size: 2rem }
-h2 { font-size: 1.3rem }
+h2 { font: 700 1.35rem var(--font-heading) }
 .brand { display: flex; align-items: center; gap: .5rem; font: 700 1.25rem var(--font-heading) }
-.brand svg { color: var(--pen) }
+.brand svg { color: var(--pen); background: none }
 .person { display: inline-flex; align-items: center; gap: .5rem }
 .fields { display: grid; grid-template-columns: repeat(auto-fit, minmax(12rem, 1fr)); gap: 1rem; align-items: start }
+.halves { display: grid; grid-template-columns: repeat(auto-fill, minmax(min(26rem, 100%), 1fr)); gap: 1rem; align-items: start }
 del { color: var(--muted-foreground); background: none; text-decoration: line-through var(--pen) .07em }
 ins { color: inherit; background: none; font-weight: 600; text-decoration: none }
 
@@ -42,13 +42,13 @@ ins { color: inherit; background: none; font-weight: 600; text-decoration: none 
 .wording { font-family: var(--font-heading); font-size: 1.15em; overflow-wrap: anywhere }
 .lead-in { color: var(--muted-foreground); font-weight: 400 }
 .in-dispute { font-weight: 400; text-decoration: underline wavy var(--pen) 1px; text-underline-offset: .2em }
-.advice, .aside { color: var(--muted-foreground); overflow-wrap: anywhere }
+.advice, .aside { margin: .2rem 0 0; color: var(--muted-foreground); overflow-wrap: anywhere }
 .aside { font-size: .9em }
 .count { color: var(--muted-foreground); font-weight: 400 }
 
 /* The book */
 .search-bar { display: grid; grid-template-columns: 2.5fr 1fr 1fr; gap: 1rem }
-.entries { display: grid; gap: .6rem; margin: 0; padding: 0; list-style: none }
+.entries { display: grid; gap: .6rem; margin: 1rem 0 0; padding: 0; list-style: none }
 .entry { position: relative; display: flex; justify-content: space-between; gap: .75rem 2rem; padding: 1rem 1.25rem; border: 1px solid var(--border); border-inline-start: 4px solid var(--tone); border-radius: var(--radius); background: var(--card) }
 .entry:hover { box-shadow: 0 2px 10px #0002 }
 .entry h2 { margin-block-end: .4rem; font-size: 1.55rem; overflow-wrap: anywhere }
@@ -62,11 +62,13 @@ ins { color: inherit; background: none; font-weight: 600; text-decoration: none 
 .verdict { margin: 0; padding-inline-start: 1rem; border-inline-start: 2px solid var(--seal); overflow-wrap: anywhere }
 .verdict p { color: var(--foreground); font: italic 1.2rem var(--font-heading) }
 .verdict footer { display: flex; align-items: center; gap: .4rem; margin-block-start: .3rem; color: var(--seal); font-size: .9em }
-.with-aside { display: grid; grid-template-columns: minmax(0, 3fr) minmax(0, 2fr); gap: 2rem 2.5rem; align-items: start }
+.with-aside { display: grid; grid-template-columns: minmax(0, 3fr) minmax(0, 2fr); gap: 2rem 2.5rem; align-items: start; padding-block-start: .75rem }
 .sections { display: grid; gap: 1.5rem }
 .timeline { margin: 1rem 0 0; padding: 0; list-style: none }
 .timeline li { position: relative; display: flex; align-items: start; gap: .8rem; padding-block-end: 1.1rem }
 .timeline li > div { flex: 1; min-width: 0; overflow-wrap: anywhere }
+.timeline p { margin: 0 0 .15rem }
+.timeline button { color: var(--muted-foreground) }
 .timeline .avatar { width: 2rem; height: 2rem }
 .timeline li:not(:last-child)::before { content: ""; position: absolute; inset-block: 2.3rem .3rem; inset-inline-start: 1rem; border-inline-start: 1px solid var(--border) }
 .timeline .change { font-size: 1.2rem }

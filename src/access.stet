@@ -8,18 +8,19 @@ import ./model/ruling { Ruling }
 import ./roles { Role }
 import ./state { Label, LabelKind, State }
 
-pub type Action = log | add_label | rule | load_sample
+pub type Action = log | add_label | change_label | rule | load_sample
 
 table least_role(action: Action) -> Role {
-  :log or :add_label    => :reviewer
-  :rule or :load_sample => :lead
+  :log or :add_label                     => :reviewer
+  :change_label or :rule or :load_sample => :lead
 }
 
 table refusal(action: Action) -> Str {
-  :log         => "Only a reviewer can log a correction."
-  :add_label   => "Only a reviewer can add a client or a language."
-  :rule        => "Only a lead can make or change a ruling."
-  :load_sample => "Only a lead can load the sample."
+  :log          => "Only a reviewer can log a correction."
+  :add_label    => "Only a reviewer can add a client or a language."
+  :change_label => "Only a lead can rename or archive a client or a language."
+  :rule         => "Only a lead can make or change a ruling."
+  :load_sample  => "Only a lead can load the sample."
 }
 
 pub fn may(rank: Int, action: Action) -> Bool { rank >= least_role(action).rank() }
@@ -28,19 +29,33 @@ pub fn permit(rank: Int, action: Action) {
   if not may(rank, action) { fail calls.forbidden(refusal(action)) }
 }
 
-pub fn label(db: State, kind: LabelKind, id: Str) -> Label {
-  if db.labels.get(id) is some(found) and found.kind == kind { return found }
-  fail calls.not_found("The book has no such {kind.name}.")
+pub fn label_to_change(db: State, tx: Tx, id: Str) -> Label {
+  permit(tx.role, :change_label)
+  db.labels.get(id) else fail calls.not_found("The book has no such client or language.")
 }
 
 pub fn chapter(db: State, scope: Scope) -> Chapter {
-  _ = (label(db, :client, scope.client_id), label(db, :language, scope.language_id))
+  check_in_use(db, :client, scope.client_id)
+  check_in_use(db, :language, scope.language_id)
   db.chapter(scope)
 }
 
-// Every chapter that has anything in it.
+fn check_in_use(db: State, kind: LabelKind, id: Str) {
+  if db.labels.get(id)?.kind != kind { fail calls.not_found("The book has no such {kind.name}.") }
+  if is_archived(db, id) {
+    fail calls.not_found("{db.label_name(id)} has been archived.")
+  }
+}
+
+fn is_archived(db: State, id: Str) -> Bool { db.labels.get(id)?.is_archived == true }
+
+// Every chapter that has anything in it, and isn't archived.
 pub fn chapters(db: State) -> List<Chapter> {
-  Set.of(db.corrections.all().map(row => row.value().scope)).map(scope => db.chapter(scope))
+  Set.of(db.corrections.all().map(row => row.value().scope))
+    .filter(
+      scope => not is_archived(db, scope.client_id) and not is_archived(db, scope.language_id)
+    )
+    .map(scope => db.chapter(scope))
 }
 
 // Returns why this person may not withdraw the correction, or none if they may.

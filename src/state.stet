@@ -20,7 +20,7 @@ pub type LabelName = Text
   where not it.is_blank() and it.char_count() <= 60, "Enter a name of up to 60 characters."
 
 // A client or a language.
-pub data Label { kind: LabelKind, name: LabelName }
+pub data Label { kind: LabelKind, name: LabelName, is_archived: Bool = false }
 
 pub fn Label.unique_name(self) -> Text { "{@kind.name} {spelling.loose_key(@name)}" }
 

@@ -8,7 +8,7 @@ view AccountScreen() at "/account" in Shell {
   live me = await Server.account.me()
 
   <Heading title="Your account" about="You're signed in as a {@me.role.name}."/>
-  <div class="fields">
+  <div class="halves">
     <NameForm name={@me.name}/>
     <PasswordForm/>
   </div>

@@ -20,24 +20,46 @@ view BookScreen(
   edit page: Int = 1,
 ) at "/" in Shell {
   live all_labels = await Server.labels.list()
-  live results = await Server.book.search(Search { words: @search, client_id: @client, language_id: @language, status: @status, page: @page })
+  live results = await Server.book.search(Search {
+    words: @search,
+    client_id: @client,
+    language_id: @language,
+    status: @status,
+    page: @page,
+  })
+
   live statuses: List<Status?> = [none, :unsettled, :challenged, :ruled, :agreed]
 
   <Heading title="The book" about="Look a wording up before you hand in your work."/>
   <div class="search-bar" role="search" on.input={@page = 1}>
     <label>
       "Search"
-      <span class="input">
-        <Icon name={icons.search}/>
-        <input type="search" dir="auto" placeholder="A wording, or its source term" value={edit @search}/>
-      </span>
+      <input
+        type="search"
+        dir="auto"
+        placeholder="A wording, or its source term"
+        value={edit @search}
+      />
     </label>
     <LabelSelect kind={:client} labels={@all_labels} blank="All clients" chosen={edit @client}/>
-    <LabelSelect kind={:language} labels={@all_labels} blank="All languages" chosen={edit @language}/>
+    <LabelSelect
+      kind={:language}
+      labels={@all_labels}
+      blank="All languages"
+      chosen={edit @language}
+    />
   </div>
   <div>
-    <tabs.Tabs id="status" aria-label="Status" items={@statuses} selected={@status} on.select={(@status, @page) = (value, 1)}>
-      view label(tab) { "{tab_title(tab)} " <span class="count">"{count_of(@results, tab)}"</span> }
+    <tabs.Tabs
+      id="status"
+      aria-label="Status"
+      items={@statuses}
+      selected={@status}
+      on.select={(@status, @page) = (value, 1)}
+    >
+      view label(tab) {
+        "{tab_title(tab)} " <span class="count">"{count_of(@results, tab)}"</span>
+      }
     </tabs.Tabs>
     <tabs.Panel id="status">
       if not @results.entries.is_empty() {
@@ -57,11 +79,11 @@ view BookScreen(
 }
 
 table tab_title(status: Status?) -> Str {
-  none => "All"
-  some(:unsettled) => "Unsettled"
+  none              => "All"
+  some(:unsettled)  => "Unsettled"
   some(:challenged) => "Challenged"
-  some(:ruled) => "Ruled"
-  some(:agreed) => "Unopposed"
+  some(:ruled)      => "Ruled"
+  some(:agreed)     => "Unopposed"
 }
 
 fn count_of(results: Results, status: Status?) -> Int {
@@ -77,7 +99,10 @@ view EntryRow(entry: Summary) {
     <div class="facts">
       <StatusBadge entry={entry}/>
       <small class="place">{place_of(entry)}</small>
-      <small>"{entry.correction_count.with_noun("correction", "corrections")} · " <RelativeTime at={entry.updated_at} is_past={true}/></small>
+      <small>
+        "{entry.correction_count.with_noun("correction", "corrections")} · "
+        <RelativeTime at={entry.updated_at} is_past={true}/>
+      </small>
     </div>
   </li>
 }

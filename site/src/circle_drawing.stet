@@ -22,14 +22,20 @@ pub view CircleDrawing(entry: Summary) {
         }
       </svg>
       for i, wording in entry.wordings key i {
-        <Caption at={ring.point(F64(i), @count, outset: 12.0)}>
-          if entry.recommended is none or entry.recommended == wording { <bdi class="wording">{wording}</bdi> } else { <del class="wording" dir="auto">{wording}</del> }
+        <Caption at={ring.point(F64(i), @count, outset: 16.0)}>
+          if entry.recommended is none or entry.recommended == wording {
+            <bdi class="wording">{wording}</bdi>
+          } else {
+            <del class="wording" dir="auto">{wording}</del>
+          }
         </Caption>
       }
       for i, arrow in entry.within key i {
         (from, to) = ends(entry, arrow)
         if ring.is_next(from, to, @count) and @count <= 4 {
-          <Caption at={ring.point(F64(from) + 0.5, @count, outset: 8.0)}><small>{credit(arrow)}</small></Caption>
+          <Caption at={ring.point(F64(from) + 0.5, @count, outset: 12.0)}>
+            <small>{credit(arrow)}</small>
+          </Caption>
         }
       }
     </div>
@@ -38,7 +44,13 @@ pub view CircleDrawing(entry: Summary) {
 
 // This is HTML over the picture, so that a long wording wraps and stays readable on a phone.
 view Caption(at: Point, children: view()) {
-  <span class="caption {ring.side_of(at).name}" style.left="{at.x / ring.width * 100.0}%" style.top="{at.y / ring.height * 100.0}%">children()</span>
+  <span
+    class="caption {ring.side_of(at).name}"
+    style.left="{at.x / ring.width * 100.0}%"
+    style.top="{at.y / ring.height * 100.0}%"
+  >
+    children()
+  </span>
 }
 
 fn ends(entry: Summary, arrow: Arrow) -> (Int, Int) {
@@ -52,4 +64,6 @@ fn credit(arrow: Arrow) -> Text {
   if arrow.times > 1 { "{names} ×{arrow.times}" } else { names }
 }
 
-fn describe(arrow: Arrow) -> Text { "{arrow.replaced} to {arrow.replacement}, by {credit(arrow)}" }
+fn describe(arrow: Arrow) -> Text {
+  "{arrow.replaced} to {arrow.replacement}, by {credit(arrow)}"
+}

@@ -19,13 +19,20 @@ pub view CorrectionList(title: Str, about: Str = "", shown: List<ShownCorrection
 }
 
 pub view Change(replaced: Str, replacement: Str) {
-  <span class="change wording"><del dir="auto">{replaced}</del> " → " <ins dir="auto">{replacement}</ins></span>
+  <span class="change wording">
+    <del dir="auto">{replaced}</del> " → " <ins dir="auto">{replacement}</ins>
+  </span>
 }
 
 view CorrectionRow(correction: ShownCorrection) {
   fn withdraw() {
     detail = "“{correction.replaced}” → “{correction.replacement}” will be taken out of the book."
-    if await dialog.confirm("Withdraw this correction?", detail: detail, accept: "Withdraw it", is_destructive: true) {
+    if await dialog.confirm(
+      "Withdraw this correction?",
+      detail: detail,
+      accept: "Withdraw it",
+      is_destructive: true,
+    ) {
       await Server.corrections.withdraw(correction.id)
     }
   }
@@ -35,14 +42,24 @@ view CorrectionRow(correction: ShownCorrection) {
     <div>
       <p class="row">
         <Change replaced={correction.replaced} replacement={correction.replacement}/>
-        if correction.stance == :challenge { <span class="badge warning">"Waiting for a lead"</span> }
+        if correction.stance == :challenge {
+          <span class="badge warning">"Waiting for a lead"</span>
+        }
         if correction.stance == :answered_challenge { <span class="badge">"Ruling upheld"</span> }
       </p>
       if not correction.reason.is_blank() { <p dir="auto">{correction.reason}</p> }
-      <small class="muted">"{correction.reviewer} · " <RelativeTime at={correction.at} is_past={true}/></small>
+      <small class="muted">
+        "{correction.reviewer} · " <RelativeTime at={correction.at} is_past={true}/>
+      </small>
     </div>
     if correction.may_withdraw {
-      <button class="ghost small" aria-label="Withdraw {correction.replaced} → {correction.replacement}" on.click={await withdraw()}>"Withdraw"</button>
+      <button
+        class="ghost small"
+        aria-label="Withdraw {correction.replaced} → {correction.replacement}"
+        on.click={await withdraw()}
+      >
+        "Withdraw"
+      </button>
     }
   </li>
 }

@@ -9,8 +9,13 @@ pub fn entry_link(scope: Scope, wording: Str) -> Href {
 
 pub view StatusBadge(entry: Summary) {
   match entry.status {
-    :unsettled => <span class="badge danger"><Icon name={icons.refresh_cw}/>"Unsettled circle"</span>
-    :challenged => <span class="badge warning"><Icon name={icons.flag}/>"Ruled, with {entry.challenge_count.with_noun("challenge", "challenges")}"</span>
+    :unsettled => <span class="badge danger">
+      <Icon name={icons.refresh_cw}/>"Unsettled circle"
+    </span>
+    :challenged => <span class="badge warning">
+      <Icon name={icons.flag}/>
+      "Ruled, with {entry.challenge_count.with_noun("challenge", "challenges")}"
+    </span>
     :ruled => <span class="badge success"><Icon name={icons.gavel}/>"Ruled"</span>
     :agreed => <span class="badge"><Icon name={icons.check}/>"Unopposed"</span>
   }
@@ -36,7 +41,9 @@ pub view Advice(entry: Summary) {
   <p class="advice">
     if entry.status is :unsettled {
       "None of these is recommended until a lead rules."
-      if not entry.leading_in.is_empty() { " Also corrected: " <Struck wordings={entry.leading_in}/> }
+      if not entry.leading_in.is_empty() {
+        " Also corrected: " <Struck wordings={entry.leading_in}/>
+      }
     } else {
       "Instead of " <Struck wordings={@rejected}/>
     }
@@ -45,7 +52,9 @@ pub view Advice(entry: Summary) {
     <p class="aside">"“{fork.replaced}” has also been corrected to “{fork.replacement}”."</p>
   }
   if not entry.leaving.is_empty() {
-    <p class="aside">"Proposed, but not adopted: {Set.of(entry.leaving.map(arrow => "“{arrow.replacement}”")).keys().join(", ")}"</p>
+    <p class="aside">
+      "Proposed, but not adopted: {Set.of(entry.leaving.map(arrow => "“{arrow.replacement}”")).keys().join(", ")}"
+    </p>
   }
 }
 

@@ -10,7 +10,11 @@ import ./layout { Shell }
 import ./ruling_form { RulingForm }
 
 // An entry is found by any of its wordings, so a link to a circle still works once it's ruled on.
-view EntryScreen(client_id: Text, language_id: Text, wording: Text = "") at "/entries/{client_id}/{language_id}" in Shell {
+view EntryScreen(
+  client_id: Text,
+  language_id: Text,
+  wording: Text = "",
+) at "/entries/{client_id}/{language_id}" in Shell {
   live found = await Server.entries.one(Scope { client_id, language_id }, wording)
 
   <title>"{wording} · Corrections"</title>
@@ -37,7 +41,9 @@ view Answer(detail: Detail) {
 
   <div class="card answer is-{@entry.status.name}">
     <div class="stack">
-      <div class="row"><StatusBadge entry={@entry}/><span class="muted">{place_of(@entry)}</span></div>
+      <div class="row">
+        <StatusBadge entry={@entry}/><span class="muted">{place_of(@entry)}</span>
+      </div>
       <h1><Headline entry={@entry}/></h1>
       <div><Advice entry={@entry}/></div>
       if detail.decisions.last() is some(latest) {
@@ -71,12 +77,26 @@ view Corrections(detail: Detail) {
       about="These came later and oppose the ruling, which stands until a lead changes it."
       shown={@all.filter(it => it.stance is some(:challenge | :answered_challenge))}
     />
-    <CorrectionList id="earlier" title="The earlier disagreement" shown={@all.filter(it => it.stance == :earlier)}/>
-    <CorrectionList id="support" title="In line with the ruling" shown={@all.filter(it => it.stance == :support)}/>
-    <CorrectionList id="related" title="Related corrections" shown={@all.filter(it => it.stance == :outside)}/>
+    <CorrectionList
+      id="earlier"
+      title="The earlier disagreement"
+      shown={@all.filter(it => it.stance == :earlier)}
+    />
+    <CorrectionList
+      id="support"
+      title="In line with the ruling"
+      shown={@all.filter(it => it.stance == :support)}
+    />
+    <CorrectionList
+      id="related"
+      title="Related corrections"
+      shown={@all.filter(it => it.stance == :outside)}
+    />
     <CorrectionList
       id="corrections"
-      title={if detail.summary.status is :unsettled { "The disagreement" } else { "How it got here" }}
+      title={
+        if detail.summary.status is :unsettled { "The disagreement" } else { "How it got here" }
+      }
       shown={@all.filter(it => it.stance is none)}
     />
   </div>

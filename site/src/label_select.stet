@@ -7,7 +7,9 @@ pub view LabelSelect(kind: LabelKind, labels: List<ListedLabel>, blank: Str, edi
     if kind is :client { "Client" } else { "Language" }
     <select value={edit @chosen}>
       <option value="">{blank}</option>
-      for label in labels if label.kind == kind { <option value={label.id}>{label.name}</option> }
+      for label in labels if label.kind == kind and not label.is_archived {
+        <option value={label.id}>{label.name}</option>
+      }
     </select>
   </label>
 }

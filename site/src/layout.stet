@@ -56,6 +56,7 @@ view AccountMenu(me: Me) {
       <span class="wide-only">{me.name}</span>
       <Icon name={icons.chevron_down}/>
     }
+    <menus.MenuLink href="/clients">"Clients and languages"</menus.MenuLink>
     if me.role is :lead { <menus.MenuLink href="/people">"People"</menus.MenuLink> }
     <menus.MenuLink href="/account">"Your account"</menus.MenuLink>
     <menus.MenuItem on.click={Server.sign_out("/")}>"Sign out"</menus.MenuItem>

@@ -19,18 +19,29 @@ pub view RulingForm(detail: Detail) {
       toasts.show("The book now gives your ruling.", kind: :success)
     }
   >
-    <h2>if @standing is none { "Rule on this circle" } else { "Review the ruling" }</h2>
+    <h2>
+      if @standing is none { "Rule on this circle" } else { "Review the ruling" }
+    </h2>
     <fieldset name="chosen" class="choices">
       <legend>"Which wording should everyone use?"</legend>
       for wording in detail.choices {
         <label class="choice">
-          <input type="radio" name="chosen" value={wording} aria-label={wording} required on.change={@picked = wording}/>
+          <input
+            type="radio"
+            name="chosen"
+            value={wording}
+            aria-label={wording}
+            required
+            on.change={@picked = wording}
+          />
           <span><bdi class="wording">{wording}</bdi><small>{backing(detail, wording)}</small></span>
           if @standing == wording { <span class="badge success">"Stands"</span> }
         </label>
       }
     </fieldset>
-    <div><label>"Why (optional)" <textarea name="reason" rows="2" dir="auto"></textarea></label></div>
+    <div>
+      <label>"Why (optional)" <textarea name="reason" rows="2" dir="auto"></textarea></label>
+    </div>
     <button class="primary"><Icon name={icons.gavel}/>{button_title(@standing, @picked)}</button>
   </form>
 }
