@@ -1,9 +1,10 @@
 // Logging a correction, and withdrawing one.
 import calls
-import server/backend { Tx, User }
+import server/backend { Now, Tx, User }
 import ../share/spelling
 import ./access
 import ./model/correction { Correction, Reason, Scope, SourceTerm, Wording }
+import ./model/effect { Effect }
 import ./state { State }
 
 // What a reviewer types.
@@ -45,6 +46,61 @@ export mutation withdraw(_: User, edit db: State, edit tx: Tx, id: Text) {
   db.corrections.remove(id)
 }
 
+// A correction as it would be saved, and what it would do.
+pub data Preview { replaced: Text, replacement: Text, effect: Effect }
+
+// Gives none for a correction that would be refused, since it may only be half typed.
+export query preview(
+  user: User,
+  db: State,
+  now: Now,
+  scope: Scope,
+  proposal: Proposal,
+) -> Preview? {
+  access.permit(user.role, :log)
+  chapter = access.chapter(db, scope)
+  (replaced, replacement) = spelled(proposal, chapter.corrections) catch _ { return none }
+  added = Correction { id: "", scope, replaced, replacement, author: :member(user.id), at: now }
+  Preview { replaced, replacement, effect: effect.of(chapter, added) }
+}
+
+// The wordings to suggest as a reviewer types.
+export query known_wordings(user: User, db: State, scope: Scope) -> List<Wording> {
+  access.permit(user.role, :log)
+  wordings_in(access.chapter(db, scope).corrections)
+}
+
+pub data OwnCorrection {
+  key id: Text,
+  scope: Scope,
+  place: Text,
+  replaced: Text,
+  replacement: Text,
+  at: Moment,
+}
+
+const latest_count = 6
+
+export query my_latest(user: User, db: State) -> List<OwnCorrection> {
+  access.permit(user.role, :log)
+  own = access.chapters(db)
+    .flat_map(chapter => chapter.corrections.filter(it => it.author == :member(user.id)))
+  var latest = own.sorted_by(it => it.id[..]).reversed()
+  latest.truncate(latest_count)
+  latest.map(it => OwnCorrection {
+    id: it.id,
+    scope: it.scope,
+    place: "{db.label_name(it.scope.client_id)} · {db.label_name(it.scope.language_id)}",
+    replaced: it.replaced,
+    replacement: it.replacement,
+    at: it.at,
+  })
+}
+
+fn wordings_in(corrections: [Correction]) -> List<Wording> {
+  Set.of(corrections.flat_map(it => [it.replaced, it.replacement])).keys()
+}
+
 // The two wordings as they'll be saved. Each takes the book's spelling, so that a capital at the
 // start of a sentence doesn't hide a circle.
 fn spelled(proposal: Proposal, earlier: [Correction]) -> (Wording, Wording) {
@@ -56,7 +112,7 @@ fn spelled(proposal: Proposal, earlier: [Correction]) -> (Wording, Wording) {
 
   is_about_spelling = spelling.loose_key(replaced) == spelling.loose_key(replacement)
   if proposal.keeps_spelling or is_about_spelling { return (replaced, replacement) }
-  known = earlier.flat_map(it => [it.replaced, it.replacement])
+  known = wordings_in(earlier)
   (known_spelling(replaced, known), known_spelling(replacement, known))
 }
 

@@ -1,3 +1,4 @@
+import tasks
 import server/scenarios
 import ./agency { Agency }
 import ./main { play }
@@ -45,5 +46,36 @@ test "only its reviewer or a lead can withdraw a correction" with scenarios {
       expect allowed.send(withdrawal) fails e
         and e.message == "That correction has already been withdrawn."
     }
+  })
+}
+
+test "a preview has the book's spelling and the effect, and saves nothing" with scenarios {
+  play(() => {
+    team = Agency()
+    team.log(team.ann, "log in", "sign in")
+    typed = Proposal { replaced: "Sign in", replacement: "Log in" }
+    expect team.bo.send(Server.corrections.preview(team.scope, typed)) == Preview {
+      replaced: "sign in",
+      replacement: "log in",
+      effect: :closes_circle(["log in", "sign in"]),
+    }
+
+    expect team.bo.send(Server.corrections.my_latest()).is_empty()
+  })
+}
+
+test "two reviewers who undo each other at the same moment make one circle" with scenarios {
+  play(() => {
+    team = Agency()
+    _ = simulate(only: [], () => tasks.map_index(2, i => {
+      if i == 0 {
+        team.logged(team.ann, "cart", "Basket")
+      } else {
+        team.logged(team.bo, "basket", "cart")
+      }
+    }))
+
+    found = team.entry("cart").summary
+    expect found.status is :unsettled and found.wordings.size == 2
   })
 }

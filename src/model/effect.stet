@@ -1,0 +1,29 @@
+// What a correction would do to the book, so that its reviewer can be told before they log it.
+import ./chapter { Chapter }
+import ./correction { Correction }
+
+pub type Effect =
+  | ordinary
+  | closes_circle(wordings: List<Text>)
+  | touches_circle(wordings: List<Text>)
+  | challenges(chosen: Text)
+  | follows_ruling
+
+pub fn of(chapter: Chapter, added: Correction) -> Effect {
+  if chapter.rulings.first_where(ruling => ruling.is_opposed_by(added)) is some(opposed) {
+    return :challenges(opposed.latest.chosen)
+  }
+
+  if chapter.rulings.any(ruling => ruling.latest.chosen == added.replacement) {
+    return :follows_ruling
+  }
+
+  extended = Chapter { ..chapter, corrections: chapter.corrections + [added] }
+  touched = extended.outcomes().first_where(it => {
+    it is :unsettled(circle) and (circle.has(added.replaced) or circle.has(added.replacement))
+  })
+
+  wordings = touched?.wordings() else return :ordinary
+  is_known = chapter.outcomes().any(it => it.wordings().sorted() == wordings.sorted())
+  if is_known { :touches_circle(wordings) } else { :closes_circle(wordings) }
+}

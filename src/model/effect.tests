@@ -1,0 +1,12 @@
+import ./examples { chapter_of, correction_at, ruling_at }
+
+fn effect_of(replaced: Str, replacement: Str) -> Effect {
+  chapter = chapter_of("a>b b>a p>q q>p x>y y>z", rulings: [ruling_at(2, ["a", "b"], "a")])
+  of(chapter, correction_at(9, replaced, replacement))
+}
+
+expect effect_of("x", "z") == :ordinary
+expect effect_of("z", "x") == :closes_circle(["x", "y", "z"])
+expect effect_of(each("q", "z"), "p") == :touches_circle(["p", "q"])
+expect effect_of(each("a", "z"), "b") == :challenges("a")
+expect effect_of("b", "a") == :follows_ruling
