@@ -78,6 +78,12 @@ ins { color: inherit; background: none; font-weight: 600; text-decoration: none 
 .choice > span:first-of-type { display: grid; flex: 1; justify-items: start }
 .choice .wording { font-size: 1.2rem; font-weight: 600 }
 
+/* Logging */
+input.wording { font-size: 1.25rem }
+.forecast:empty { display: none }
+a.quiet { color: inherit; text-decoration: none }
+a.quiet:hover { text-decoration: underline }
+
 @media (width < 52rem) {
   .answer { grid-auto-flow: row }
   .with-aside { grid-template-columns: minmax(0, 1fr) }

@@ -1,5 +1,6 @@
 // Logging a correction, and withdrawing one.
 import calls
+import text_search
 import server/backend { Now, Tx, User }
 import ../share/spelling
 import ./access
@@ -47,7 +48,7 @@ export mutation withdraw(_: User, edit db: State, edit tx: Tx, id: Text) {
 }
 
 // A correction as it would be saved, and what it would do.
-pub data Preview { replaced: Text, replacement: Text, effect: Effect }
+pub data Preview { replaced: Text, replacement: Text, is_respelled: Bool, effect: Effect }
 
 // Gives none for a correction that would be refused, since it may only be half typed.
 export query preview(
@@ -61,13 +62,23 @@ export query preview(
   chapter = access.chapter(db, scope)
   (replaced, replacement) = spelled(proposal, chapter.corrections) catch _ { return none }
   added = Correction { id: "", scope, replaced, replacement, author: :member(user.id), at: now }
-  Preview { replaced, replacement, effect: effect.of(chapter, added) }
+  is_respelled = replaced != spelling.tidy(proposal.replaced)
+    or replacement != spelling.tidy(proposal.replacement)
+  Preview { replaced, replacement, is_respelled, effect: effect.of(chapter, added) }
 }
 
-// The wordings to suggest as a reviewer types.
-export query known_wordings(user: User, db: State, scope: Scope) -> List<Wording> {
+const suggestion_count = 6
+
+// The book's wordings that a reviewer may be typing, shortest first.
+export query suggest(user: User, db: State, scope: Scope?, typed: Text) -> List<Text> {
   access.permit(user.role, :log)
-  wordings_in(access.chapter(db, scope).corrections)
+  chapter = access.chapter(db, scope else return [])
+  if typed.is_blank() { return [] }
+  var found =
+    wordings_in(chapter.corrections).filter(it => it != typed and text_search.contains(it, typed))
+  found.sort_by(wording => wording.size)
+  found.truncate(suggestion_count)
+  found.map(wording => Text(wording))
 }
 
 pub data OwnCorrection {

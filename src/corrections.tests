@@ -57,6 +57,7 @@ test "a preview has the book's spelling and the effect, and saves nothing" with 
     expect team.bo.send(Server.corrections.preview(team.scope, typed)) == Preview {
       replaced: "sign in",
       replacement: "log in",
+      is_respelled: true,
       effect: :closes_circle(["log in", "sign in"]),
     }
 

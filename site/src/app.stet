@@ -7,6 +7,7 @@ import ./book_screen
 import ./entry_screen
 import ./labels_screen
 import ./layout { Cover, Layout }
+import ./log_screen
 import ./people_screen
 import ./reset_screens
 import ./sign_in { SignInForm }

@@ -32,6 +32,9 @@ pub view Shell(children: view()) in Layout {
       <a class="brand" href="/"><Icon name={icons.refresh_cw}/>"Corrections"</a>
       <nav>
         <NavLink to="/" section=""><Icon name={icons.book_open}/>"Book"</NavLink>
+        if @me.allowed.has(:log) {
+          <NavLink to="/log" section="log"><Icon name={icons.pen_line}/>"Log"</NavLink>
+        }
       </nav>
       <div class="row"><AccountMenu me={@me}/></div>
     </header>

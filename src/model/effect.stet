@@ -19,7 +19,7 @@ pub fn of(chapter: Chapter, added: Correction) -> Effect {
   }
 
   extended = Chapter { ..chapter, corrections: chapter.corrections + [added] }
-  touched = extended.outcomes().first_where(it => {
+  touched = copy extended.outcomes().first_where(it => {
     it is :unsettled(circle) and (circle.has(added.replaced) or circle.has(added.replacement))
   })
 

@@ -1,0 +1,131 @@
+// The form for one correction, which says what it would do as it's typed.
+import calls
+import locale
+import widgets/combobox { Combobox }
+import widgets/toasts
+import ../../src/corrections { Proposal }
+import ../../src/model/correction { Scope, Wording }
+import ../../src/model/effect { Effect }
+import ./layout { Field }
+
+pub view CorrectionForm(scope: Scope?) {
+  var replaced = ""
+  var replacement = ""
+  var keeps_spelling = false
+
+  fn log(proposal: Proposal) {
+    chosen = scope else fail calls.invalid("Choose a client and a language first.")
+    _ = await Server.corrections.log(chosen, Proposal {
+      ..proposal,
+      keeps_spelling: @keeps_spelling,
+    })
+
+    (@replaced, @replacement, @keeps_spelling) = ("", "", false)
+    toasts.show("Your correction is in the book.", kind: :success)
+  }
+
+  <form
+    on.submit={
+      await log(form)
+      form.reset()
+      Window.focus("replaced")
+    }
+  >
+    <div class="fields">
+      <WordingField label="You replaced" name="replaced" scope={scope} text={edit @replaced}/>
+      <WordingField label="With" name="replacement" scope={scope} text={edit @replacement}/>
+    </div>
+    if scope is some(chosen)
+        and Wording.of(@replaced) is some(taken_out)
+        and Wording.of(@replacement) is some(put_in) {
+      <Forecast
+        scope={chosen}
+        replaced={taken_out}
+        replacement={put_in}
+        keeps_spelling={edit @keeps_spelling}
+      />
+    }
+    <Field
+      label="Source term (optional)"
+      name="source_term"
+      dir="auto"
+      autocomplete="off"
+      placeholder="What it translates, so that people can search for that too"
+    />
+    <div>
+      <label>"Why (optional)" <textarea name="reason" rows="2" dir="auto"></textarea></label>
+    </div>
+    <button class="primary">"Log correction"</button>
+  </form>
+}
+
+view WordingField(label: Str, name: Literal, scope: Scope?, edit text: Text) {
+  live suggestions = Server.corrections.suggest(scope, @text)
+  live kept = calls.keep_previous(@suggestions)
+
+  <div>
+    <label>
+      {label}
+      <Combobox
+        id={name}
+        name={name}
+        class="wording"
+        dir="auto"
+        required
+        text={@text}
+        options={@kept.value else []}
+        on.input={@text = value}
+        on.pick={@text = value}
+      >
+        view row(wording) { <bdi>{wording}</bdi> }
+      </Combobox>
+    </label>
+  </div>
+}
+
+view Forecast(scope: Scope, replaced: Wording, replacement: Wording, edit keeps_spelling: Bool) {
+  live latest = Server.corrections.preview(scope, Proposal {
+    replaced,
+    replacement,
+    keeps_spelling: @keeps_spelling,
+  })
+
+  live kept = calls.keep_previous(@latest)
+
+  <div class="stack forecast" role="status">
+    if @kept.value is some(some(preview)) {
+      <EffectNotice effect={preview.effect}/>
+      if preview.is_respelled {
+        <p class="muted">
+          "To match the book's spelling, this will be logged as “{preview.replaced}” → “{preview.replacement}”."
+        </p>
+      }
+      if preview.is_respelled or @keeps_spelling {
+        <label>
+          <input type="checkbox" checked={edit @keeps_spelling}/>
+          "Keep my spelling, since it's a different wording"
+        </label>
+      }
+    }
+  </div>
+}
+
+view EffectNotice(effect: Effect) {
+  match effect {
+    :ordinary => {}
+    :closes_circle(wordings) => <p class="alert danger">
+      "This closes a circle. The book won't recommend {quoted(wordings)} until a lead rules."
+    </p>
+    :touches_circle(wordings) => <p class="alert warning">
+      "Reviewers already disagree over {quoted(wordings)}. The lead will see this when they rule."
+    </p>
+    :challenges(chosen) => <p class="alert warning">
+      "A lead has ruled for “{chosen}”. This will be shown as a challenge, and the ruling stands."
+    </p>
+    :follows_ruling => <p class="alert success">"This is in line with a ruling."</p>
+  }
+}
+
+fn quoted(wordings: [Text]) -> Text {
+  locale.list(wordings.map(wording => "“{wording}”"), :disjunction)
+}

@@ -1,0 +1,85 @@
+// Scenes in which a reviewer logs corrections on the page.
+import test_tabs { BrowserTab, css }
+import server/scenarios { wait }
+import ./agency { Agency, in_a_circle }
+import ./main { play }
+import ./people { invited }
+
+with scenarios, test_tabs
+
+fn bo_types(team: Agency, replaced: Str, replacement: Str) -> BrowserTab {
+  tab = team.bo.open_tab("/log")
+  tab.type("Client", "Acme")
+  tab.type("Language", "English")
+  tab.type(css("#replaced"), replaced)
+  tab.press("escape")
+  tab.type(css("#replacement"), replacement)
+  tab.press("escape")
+  wait(1s)
+  tab
+}
+
+test "a reviewer is warned of a circle, and it's logged once whatever the network does" {
+  play(() => {
+    team = Agency()
+    team.log(team.ann, "log in", "sign in")
+    team.log(team.bo, "cart", "basket")
+    tab = bo_types(team, "Sign in", "log in")
+    expect tab.texts(css(".forecast p")) == [
+      "This closes a circle. The book won't recommend “log in” or “sign in” until a lead rules.",
+      "To match the book's spelling, this will be logged as “sign in” → “log in”.",
+    ]
+
+    tab.type("Why (optional)", "House style.")
+    tab.set_network(each(:lost_request(1), :lost_reply(1)))
+    tab.click("Log correction")
+    wait(45s)
+    expect tab.texts(css("aside .change")) == ["sign in → log in", "cart → basket"]
+    expect team.entry("log in").corrections.map(it => it.reason) == ["", "House style."]
+    expect tab.value(css("#replaced")) == "" and tab.value("Why (optional)") == ""
+  })
+}
+
+test "a reviewer can keep their own spelling" {
+  play(() => {
+    team = Agency()
+    team.log(team.ann, "du", "Sie")
+    tab = bo_types(team, "sie", "er")
+    tab.click("Keep my spelling, since it's a different wording")
+    tab.click("Log correction")
+    expect team.answer("du") == "Sie" and team.answer("sie") == "er"
+  })
+}
+
+test "a reviewer is offered the book's wordings, and told of a ruling that they'd challenge" {
+  play(() => {
+    team = in_a_circle()
+    team.rule("sign in")
+    tab = bo_types(team, "sign in", "")
+    tab.type(css("#replacement"), "LOG")
+    wait(1s)
+    expect tab.texts(css("[role=option]")) == ["log in"]
+    expect tab.has_text(css(".forecast"), "A lead has ruled for “sign in”.")
+  })
+}
+
+test "a mistake is explained, and what was typed stays" {
+  play(() => {
+    tab = bo_types(Agency(), "cart", "cart ")
+    tab.click("Log correction")
+    expect tab.is_visible("That's the same as the wording that it replaces.")
+    tab.type("Client", "Choose a client")
+    tab.click("Log correction")
+    expect tab.is_visible("Choose a client and a language first.")
+    expect tab.value(css("#replaced")) == "cart"
+  })
+}
+
+test "a translator isn't offered the form, and is told why if they go to it" {
+  play(() => {
+    tab = invited("tom").0.open_tab("/")
+    expect not tab.is_visible("Log")
+    tab.visit("/log")
+    expect tab.is_visible("Only a reviewer can log a correction.")
+  })
+}
