@@ -78,6 +78,13 @@ ins { color: inherit; background: none; font-weight: 600; text-decoration: none 
 .choice > span:first-of-type { display: grid; flex: 1; justify-items: start }
 .choice .wording { font-size: 1.2rem; font-weight: 600 }
 
+/* Circles */
+.circles { display: grid; grid-template-columns: repeat(auto-fill, minmax(min(21rem, 100%), 1fr)); gap: 1rem; padding: 0; list-style: none }
+.circle { display: flex; flex-direction: column; gap: .3rem; margin: 0; border-block-start: 4px solid var(--tone); overflow-wrap: anywhere }
+.circle > .badge { align-self: start }
+.circle h2 { margin: .4rem 0 .2rem; font-size: 1.5rem }
+.circle > .row { margin-block-start: auto }
+
 /* Logging */
 input.wording { font-size: 1.25rem }
 .forecast:empty { display: none }

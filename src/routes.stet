@@ -5,6 +5,7 @@ import ./account
 import ./account_mail
 import ./book
 import ./corrections
+import ./disputes
 import ./entries
 import ./labels
 import ./people
@@ -25,6 +26,7 @@ pub fn add(edit router: backend.Router) {
   account.add_routes(edit router)
   book.add_routes(edit router)
   corrections.add_routes(edit router)
+  disputes.add_routes(edit router)
   entries.add_routes(edit router)
   labels.add_routes(edit router)
   people.add_routes(edit router)

@@ -6,6 +6,7 @@ import widgets/dialog
 import widgets/menus
 import widgets/toasts
 import ../../src/account { Me }
+import ../../src/disputes
 import ./sign_in { SignInAgain }
 
 // Goes around every screen.
@@ -23,6 +24,7 @@ pub view Layout(children: view()) {
 // Goes around the screens that need an account.
 pub view Shell(children: view()) in Layout {
   live me = await Server.account.me()
+  live waiting = await Server.disputes.waiting_count()
 
   // Shows what colleagues have logged or ruled meanwhile.
   task live { await Server.follow_changes() }
@@ -32,6 +34,10 @@ pub view Shell(children: view()) in Layout {
       <a class="brand" href="/"><Icon name={icons.refresh_cw}/>"Corrections"</a>
       <nav>
         <NavLink to="/" section=""><Icon name={icons.book_open}/>"Book"</NavLink>
+        <NavLink to="/circles" section="circles">
+          <Icon name={icons.refresh_cw}/>"Circles"
+          if @waiting > 0 { <span class="badge danger">"{@waiting}"</span> }
+        </NavLink>
         if @me.allowed.has(:log) {
           <NavLink to="/log" section="log"><Icon name={icons.pen_line}/>"Log"</NavLink>
         }
