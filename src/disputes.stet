@@ -1,7 +1,11 @@
-// What's waiting for a lead.
+// What's waiting for a lead, and which reviewers keep undoing each other.
+import fields
 import server/backend { User }
 import ./access
+import ./account
+import ./model/correction { Author, Scope }
 import ./model/entry { Entry }
+import ./model/undoing { Undoing }
 import ./state { State }
 import ./summary { Summary }
 
@@ -16,4 +20,39 @@ fn waiting_entries(db: State) -> List<Entry> {
   access.chapters(db)
     .flat_map(entry.all)
     .filter(it => summary.status_of(it) is :unsettled | :challenged)
+}
+
+// How often one reviewer has undone one colleague.
+pub data Rivalry {
+  id: Text,
+  reviewer: Text,
+  colleague: Text,
+  times: Int,
+  taken_out: List<(Scope, Text)>,
+  latest: Moment,
+}
+
+pub Rivalry is fields.Fields
+
+// The most frequent come first, and then the latest.
+export query rivalries(_: User, db: State) -> List<Rivalry> {
+  var by_pair = Map<(Author, Author), List<Undoing>>()
+  for found in access.chapters(db).flat_map(chapter => undoing.find(chapter.corrections)) {
+    by_pair.get_or_insert((found.correction.author, found.undone), []).push(found)
+  }
+
+  by_pair.map((_, undoings) => Rivalry(db, undoings)).sorted_by(it => (-it.times, -it.latest.ms()))
+}
+
+fn Rivalry.new(db: State, undoings: [Undoing]) -> Rivalry {
+  last = undoings.max_by(it => it.correction.at) else panic("a pair has at least one undoing")
+  Rivalry {
+    id: last.correction.id,
+    reviewer: account.author_name(db, last.correction.author),
+    colleague: account.author_name(db, last.undone),
+    times: undoings.size,
+    taken_out: Set.of(undoings.map(it => (it.correction.scope, Text(it.correction.replaced))))
+      .keys(),
+    latest: last.correction.at,
+  }
 }

@@ -25,3 +25,15 @@ test "a lead works through what's waiting until nothing is" {
     expect tab.is_visible("Nothing is going in circles") and tab.count(css("nav .badge")) == 0
   })
 }
+
+test "the table says who has undone whom, how often, and over what" {
+  play(() => {
+    tab = lead_with_sample().open_tab("/circles")
+    tab.resize(1280, 1400)
+    names = tab.texts(css("td .person > :last-child")).map(name => Text(name.cut(' ').0))
+    expect names.join(" ") == "Jonas Greta Greta Jonas Mateo Inés Amir Luc Luc Camille Inés Mateo"
+    expect tab.texts(css("td .badge")) == ["2", "2", "1", "1", "1", "1"]
+    expect tab.texts(css("td a"))
+      == ["anmelden", "einloggen", "Einkaufswagen", "billete", "courriel", "e-mail", "pasaje"]
+  })
+}

@@ -7,10 +7,12 @@ import ../../src/summary { Summary }
 import ./circle_drawing { CircleDrawing }
 import ./entry_parts { Headline, StatusBadge, entry_link, place_of }
 import ./layout { Heading, Shell }
+import ./undoing_table { UndoingTable }
 
 view CirclesScreen() at "/circles" in Shell {
   live me = await Server.account.me()
   live waiting = await Server.disputes.waiting()
+  live rivalries = await Server.disputes.rivalries()
 
   <Heading
     title="Circles"
@@ -28,6 +30,12 @@ view CirclesScreen() at "/circles" in Shell {
       <CircleCard entry={entry} may_rule={@me.allowed.has(:rule)}/>
     }
   </ul>
+  if not @rivalries.is_empty() {
+    <section>
+      <hgroup><h2>"Who undoes whom"</h2><p>"Counted over every circle, settled or not."</p></hgroup>
+      <UndoingTable rivalries={@rivalries}/>
+    </section>
+  }
 }
 
 view CircleCard(entry: Summary, may_rule: Bool) {

@@ -103,3 +103,7 @@ pub view Heading(title: Str, about: Str, children: view()) {
 // An input and its label. If what's typed is refused, Stet puts the reason after the label, inside
 // the div.
 pub view Field(label: Str, ...input) {<div><label>{label} <input .../></label></div>}
+
+pub view Named(name: Str) {
+  <span class="person"><Avatar name={name}/><span>{name}</span></span>
+}

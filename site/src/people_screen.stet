@@ -1,12 +1,11 @@
 // The leads' list of accounts. For anyone else the query is refused, and they get the error page.
-import avatar { Avatar }
 import icons { Icon }
 import extra/data_table
 import widgets/menus
 import widgets/toasts
 import ../../src/people { Person }
 import ../../src/roles { Role }
-import ./layout { Field, Heading, Shell }
+import ./layout { Field, Heading, Named, Shell }
 
 view PeopleScreen() at "/people" in Shell {
   live everyone = await Server.people.list()
@@ -29,7 +28,7 @@ view PeopleScreen() at "/people" in Shell {
   <data_table.Table table={@table} label="People">
     view cell(person, field) {
       match field {
-        "name" => <span class="person"><Avatar name={person.name}/>{person.name}</span>
+        "name" => <Named name={person.name}/>
         "email" => "{person.email}"
         "role" => <RoleBadges person={person}/>
         else => if person.may_change { <PersonMenu person={person}/> }
