@@ -1,0 +1,29 @@
+// Writes each match as [what the draft has=the book's wording].
+fn marked(draft: Str, wordings: List<Text>) -> Text {
+  pieces(draft, wordings)
+    .map(piece => piece.wording.map(wording => "[{piece.text}={wording}]") else piece.text)
+    .join("")
+}
+
+test "a wording is found whole, whatever its capitals, spaces and apostrophes" {
+  expect marked("Log\n in to the blog in town", ["log in"])
+    == "[Log\n in=log in] to the blog in town"
+  expect marked("L’accès, l'acces", ["l'accès"]) == "[L’accès=l'accès], l'acces"
+  expect marked("Waren\u{ad}korb", ["Korb", "Warenkorb"]) == "[Waren\u{ad}korb=Warenkorb]"
+}
+
+test "the longest wording wins, and then the exact spelling" {
+  expect marked("e-mail, mail", ["mail", "e-mail"]) == "[e-mail=e-mail], [mail=mail]"
+  expect marked("carte bleue", ["carte", "carte bleue"]) == "[carte bleue=carte bleue]"
+  expect marked("web Web", ["Web", "web"]) == "[web=web] [Web=Web]"
+}
+
+test "a script without spaces needs none round a wording" {
+  expect marked("ここでログインしてください", ["ログイン"])
+    == "ここで[ログイン=ログイン]してください"
+}
+
+test "the pieces join up to give the draft" (start: Text, wording: Text, end: Text) {
+  draft = "{start} {wording} {end}"
+  expect pieces(draft, [wording]).map(piece => piece.text).join("") == draft
+}
