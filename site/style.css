@@ -85,6 +85,14 @@ ins { color: inherit; background: none; font-weight: 600; text-decoration: none 
 .circle h2 { margin: .4rem 0 .2rem; font-size: 1.5rem }
 .circle > .row { margin-block-start: auto }
 
+/* Checking a draft */
+.draft { min-height: 18rem; max-height: 70vh }
+.proof { display: block; font: 1.15rem / 1.8 var(--font-heading); white-space: pre-wrap; overflow-wrap: anywhere }
+mark { padding: 0 .15em; border-radius: 2px; color: inherit; background: color-mix(in srgb, var(--tone) 14%, transparent); text-underline-offset: .2em }
+.to-replace { --tone: var(--pen); text-decoration: line-through var(--pen) }
+.to-wait { --tone: var(--amber); text-decoration: underline wavy var(--amber) 1px }
+.to-keep { --tone: var(--seal) }
+
 /* Logging */
 input.wording { font-size: 1.25rem }
 .forecast:empty { display: none }

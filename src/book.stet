@@ -3,6 +3,8 @@ import text_search
 import server/backend { User }
 import ../share/spelling
 import ./access
+import ./model/advice { Term }
+import ./model/correction { Scope }
 import ./model/entry { Entry }
 import ./state { State }
 import ./summary { Status, Summary }
@@ -38,6 +40,11 @@ export query search(_: User, db: State, wanted: Search) -> Results {
     page,
     page_count,
   }
+}
+
+// Every wording that a draft for this client and language should be checked for.
+export query terms(_: User, db: State, scope: Scope) -> List<Term> {
+  advice.terms(entry.all(access.chapter(db, scope)))
 }
 
 // Entries that have just the wording that was typed come first, and then the latest.

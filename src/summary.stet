@@ -16,7 +16,7 @@ pub data Summary {
   client: Text,
   language: Text,
   status: Status,
-  headword: Text,  // the wording to look it up by
+  headword: Text,
   recommended: Text?,
   wordings: List<Text>,
   leading_in: List<Text>,
@@ -48,7 +48,7 @@ pub fn Summary.new(db: State, entry: Entry) -> Summary {
   claim if entry.outcome is :ruled(ruling) { result.recommended == ruling.latest.chosen }
 
   (scope, wordings) = (entry.scope, entry.outcome.wordings())
-  headword = wordings.first() else panic("every outcome has a wording")
+  headword = entry.headword()
   own = Set.of(wordings)
   outgoing = arrows(db, entry.corrections.filter(it => own.has(it.replaced)))
   Summary {

@@ -4,6 +4,7 @@ import calls { CallError }
 import site
 import ./account_screen
 import ./book_screen
+import ./check_screen
 import ./circles_screen
 import ./entry_screen
 import ./labels_screen

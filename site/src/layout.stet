@@ -34,6 +34,7 @@ pub view Shell(children: view()) in Layout {
       <a class="brand" href="/"><Icon name={icons.refresh_cw}/>"Corrections"</a>
       <nav>
         <NavLink to="/" section=""><Icon name={icons.book_open}/>"Book"</NavLink>
+        <NavLink to="/check" section="check"><Icon name={icons.spell_check}/>"Check"</NavLink>
         <NavLink to="/circles" section="circles">
           <Icon name={icons.refresh_cw}/>"Circles"
           if @waiting > 0 { <span class="badge danger">"{@waiting}"</span> }

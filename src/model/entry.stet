@@ -28,6 +28,11 @@ pub fn find(chapter: Chapter, wording: Str) -> Entry? {
     else entries.first_where(entry => entry.leading_in.has(wording))
 }
 
+// The wording to look this entry up by. Ruling on a circle doesn't change it.
+pub fn Entry.headword(self) -> Text {
+  @outcome.wordings().first() else panic("every outcome has a wording")
+}
+
 pub fn Entry.ruling(self) -> Ruling? {
   if @outcome is :ruled(ruling) { ruling } else { none }
 }

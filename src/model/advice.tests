@@ -1,0 +1,26 @@
+import ./chapter { Chapter }
+import ./examples { Letter, chapter_of, drawn_chapter, leads_to, ruling_at }
+
+fn advice_in(chapter: Chapter) -> Map<Text, Advice> {
+  Map.of(terms(entry.all(chapter)), term => (term.wording, term.advice))
+}
+
+test "a wording gets every answer that it leads to, and waits only if there's none" {
+  advice = advice_in(chapter_of("x>a x>y y>b x>p w>p p>q q>p q>z"))
+  expect advice.get("x") == :replace(["a", "b"]) and advice.get("a") == :keep
+  expect advice.get(each("w", "p", "z")) == :wait
+}
+
+test "nobody is told to use a wording that leads back to itself" (steps: List<(Letter, Letter)>) {
+  chapter = drawn_chapter(steps)
+  advice = advice_in(chapter)
+  for wording, given in advice {
+    if leads_to(chapter, wording, wording) { expect given is :wait }
+    if given is :replace(answers) { expect answers.all(answer => advice.get(answer) == :keep) }
+  }
+}
+
+test "a ruling's advice holds whatever else is logged" (steps: List<(Letter, Letter)>) {
+  advice = advice_in(Chapter { ..drawn_chapter(steps), rulings: [ruling_at(3, ["a", "b"], "b")] })
+  expect advice.get("a") == :replace(["b"]) and advice.get("b") == :keep
+}
