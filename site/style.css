@@ -17,6 +17,10 @@ h2 { font: 700 1.35rem var(--font-heading) }
 .brand { display: flex; align-items: center; gap: .5rem; font: 700 1.25rem var(--font-heading) }
 .brand svg { color: var(--pen); background: none }
 .person { display: inline-flex; align-items: center; gap: .5rem }
+.person .avatar { width: 1.7rem; height: 1.7rem; font-size: .7rem }
+.wraps { display: block; white-space: normal }
+.shell nav .badge { color: var(--background); background: var(--pen); border-radius: 1em }
+form.card, .card > form { max-width: none }
 .fields { display: grid; grid-template-columns: repeat(auto-fit, minmax(12rem, 1fr)); gap: 1rem; align-items: start }
 .halves { display: grid; grid-template-columns: repeat(auto-fill, minmax(min(26rem, 100%), 1fr)); gap: 1rem; align-items: start }
 del { color: var(--muted-foreground); background: none; text-decoration: line-through var(--pen) .07em }
@@ -89,12 +93,13 @@ ins { color: inherit; background: none; font-weight: 600; text-decoration: none 
 .draft { min-height: 18rem; max-height: 70vh }
 .proof { display: block; font: 1.15rem / 1.8 var(--font-heading); white-space: pre-wrap; overflow-wrap: anywhere }
 mark { padding: 0 .15em; border-radius: 2px; color: inherit; background: color-mix(in srgb, var(--tone) 14%, transparent); text-underline-offset: .2em }
-.to-replace { --tone: var(--pen); text-decoration: line-through var(--pen) }
+.to-replace { --tone: var(--pen); text-decoration: line-through var(--pen) 1px }
 .to-wait { --tone: var(--amber); text-decoration: underline wavy var(--amber) 1px }
 .to-keep { --tone: var(--seal) }
 
 /* Logging */
 input.wording { font-size: 1.25rem }
+.forecast { --gap: .4rem }
 .forecast:empty { display: none }
 a.quiet { color: inherit; text-decoration: none }
 a.quiet:hover { text-decoration: underline }

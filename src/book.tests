@@ -53,7 +53,7 @@ test "the book lists each answer, latest first, and counts what's found" with te
       "Use Überweisung",
     ]
     expect tab.texts(css("[role=tab]"))
-      == ["All 7", "Unsettled 2", "Challenged 1", "Ruled 1", "Unopposed 3"]
+      == ["All 7", "Unsettled 2", "Challenged 1", "Ruled 1", "Advised 3"]
 
     tab.type("Client", "Tern Air")
     tab.type("Language", "Spanish")

@@ -83,7 +83,7 @@ table tab_title(status: Status?) -> Str {
   some(:unsettled)  => "Unsettled"
   some(:challenged) => "Challenged"
   some(:ruled)      => "Ruled"
-  some(:agreed)     => "Unopposed"
+  some(:agreed)     => "Advised"
 }
 
 fn count_of(results: Results, status: Status?) -> Int {

@@ -17,7 +17,7 @@ pub view StatusBadge(entry: Summary) {
       "Ruled, with {entry.challenge_count.with_noun("challenge", "challenges")}"
     </span>
     :ruled => <span class="badge success"><Icon name={icons.gavel}/>"Ruled"</span>
-    :agreed => <span class="badge"><Icon name={icons.check}/>"Unopposed"</span>
+    :agreed => <span class="badge"><Icon name={icons.check}/>"Advised"</span>
   }
 }
 

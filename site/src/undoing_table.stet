@@ -9,8 +9,8 @@ pub view UndoingTable(rivalries: List<Rivalry>) {
   live columns = [
     data_table.column("reviewer", "Reviewer"),
     data_table.column("colleague", "Has undone"),
-    data_table.column("times", "Times", numeric: true),
-    data_table.column("taken_out", "By taking out", sortable: false, has_data: false),
+    data_table.column("times", "Times", width: 90, numeric: true),
+    data_table.column("taken_out", "By taking out", sortable: false, width: 380, has_data: false),
     data_table.column("latest", "Latest"),
   ]
   live table = data_table.table(rivalries, rivalry => rivalry.id, @columns, is_paged: false)
@@ -21,7 +21,7 @@ pub view UndoingTable(rivalries: List<Rivalry>) {
         "reviewer" => <Named name={rivalry.reviewer}/>
         "colleague" => <Named name={rivalry.colleague}/>
         "times" => <span class="badge" class.danger={rivalry.times > 1}>"{rivalry.times}"</span>
-        "taken_out" => <span>
+        "taken_out" => <span class="wraps">
           for i, (scope, wording) in rivalry.taken_out key i {
             if i > 0 { ", " }
             <a class="wording" dir="auto" href={entry_link(scope, wording)}>{wording}</a>
