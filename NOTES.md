@@ -41,6 +41,7 @@
 - Withdrawing a correction can dissolve an unsettled circle. A correction of a ruled wording can't be withdrawn once a lead has decided with it in view.
 - The same correction can be logged again, and counts each time.
 - A reviewer undoes a colleague when they take out a wording that the colleague was the last to put in, and both corrections are part of one circle, settled or not. Each correction can be undone only once.
+- People can change their own name, but not to one that a colleague has.
 - No two clients have the same name, whatever its capitals, and no two languages do.
 - An archived client or language is left out of the book, and takes no corrections or rulings until it's restored.
 - The sample can only be loaded while there are no clients. Its reviewers have no accounts, and archiving its clients puts it away.

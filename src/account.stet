@@ -2,6 +2,7 @@
 // person.
 import calls { Edit }
 import server/backend { Password, Session, User }
+import ../share/spelling
 import ./access { Action }
 import ./model/correction { Author }
 import ./roles { Role }
@@ -31,8 +32,16 @@ export query me(user: User, db: State) -> Me {
   }
 }
 
+// Corrections are shown under their reviewer's name, so nobody may take a colleague's.
 export mutation rename(user: User, edit db: State, name: Edit<UserName>) -> UserName {
   new_name = name.over(name_of(db, user.id))
+  key = spelling.loose_key(new_name)
+  if db.names.all()
+      .to_list()
+      .any(((id, taken)) => id != user.id and spelling.loose_key(taken) == key) {
+    fail calls.invalid("A colleague already has that name.")
+  }
+
   db.names.put(user.id, new_name)
   new_name
 }

@@ -52,3 +52,10 @@ test "the first lead puts in their own name, and signs out" with scenarios, test
     expect tab.is_visible("Sign in")
   })
 }
+
+test "nobody takes a colleague's name" with scenarios {
+  play(() => {
+    expect invited("ann").0.send(Server.account.rename(Edit.of("ann", "lead  Reviewer"))) fails e
+      and e.message == "A colleague already has that name."
+  })
+}
