@@ -45,4 +45,6 @@
 - No two clients have the same name, whatever its capitals, and no two languages do.
 - An archived client or language is left out of the book, and takes no corrections or rulings until it's restored.
 - The sample can only be loaded while there are no clients. Its reviewers have no accounts, and archiving its clients puts it away.
+- A search looks at wordings and source terms, and ignores capitals and accents. The entries for exactly that wording come first, and then the latest.
+- A circle of more than eight wordings is listed but not drawn.
 - A draft is checked in the browser, and is neither sent nor stored. The check finds whole wordings in any capitals, prefers the longest, and doesn't know inflected forms.

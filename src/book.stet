@@ -47,7 +47,7 @@ export query terms(_: User, db: State, scope: Scope) -> List<Term> {
   advice.terms(entry.all(access.chapter(db, scope)))
 }
 
-// Entries that have just the wording that was typed come first, and then the latest.
+// Entries that are about just the wording that was typed come first, and then the latest.
 fn find(db: State, wanted: Search) -> List<Entry> {
   typed = folded(wanted.words)
   var found = access.chapters(db)
@@ -57,11 +57,15 @@ fn find(db: State, wanted: Search) -> List<Entry> {
     .filter(it => typed == "" or mentions(it, typed))
 
   found.sort_by(it => {
-    is_exact = typed != "" and searched_texts(it).has(typed)
+    is_exact = typed != "" and is_about(it, typed)
     (not is_exact, -summary.last_activity(it).ms())
   })
 
   found
+}
+
+fn is_about(found: Entry, typed: Str) -> Bool {
+  (found.outcome.wordings() + found.leading_in).any(wording => folded(wording) == typed)
 }
 
 fn mentions(found: Entry, typed: Str) -> Bool {

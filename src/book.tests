@@ -1,5 +1,5 @@
 import test_tabs { css }
-import server/scenarios { TestClient, becomes_true }
+import server/scenarios { TestClient, becomes_true, wait }
 import ./account { signed_in }
 import ./agency { Agency, in_a_circle, lead_with_sample }
 import ./main { play }
@@ -32,6 +32,16 @@ test "the exact wording comes first, and no entry falls between two pages" {
     last = headwords(team.bo, Search { words: "Old", page: 99 })
     expect first[0] == "new" and first.size == 20 and last.size == 2
     expect Set.of(first + last).size == 22
+  })
+}
+
+test "a disputed wording's circle comes before an entry that only mentions it" {
+  play(() => {
+    team = in_a_circle()
+    team.log(team.ann, "log in", "enter")
+    wait(1m)
+    team.log(team.ann, "type", "enter")
+    expect headwords(team.bo, Search { words: "log in" }) == ["log in", "enter"]
   })
 }
 
