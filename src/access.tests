@@ -36,7 +36,7 @@ const for_visitors = "/_calls/account/sign_in /_calls/reset/* /_calls/session /_
 
 const for_translators = """
   {for_visitors} /_calls/account/* /_calls/labels/list /_calls/entries/one /_calls/book/*
-  /_calls/disputes/*
+  /_calls/disputes/* /glossary.csv
   """
 
 const for_reviewers = "{for_translators} /_calls/labels/add /_calls/corrections/*"

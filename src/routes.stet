@@ -7,6 +7,7 @@ import ./book
 import ./corrections
 import ./disputes
 import ./entries
+import ./glossary
 import ./labels
 import ./people
 import ./reset
@@ -33,6 +34,7 @@ pub fn add(edit router: backend.Router) {
   reset.add_routes(edit router)
   rulings.add_routes(edit router)
   sample.add_routes(edit router)
+  glossary.add_download(edit router)
   backend.add_sign_out(edit router, database)
   router.background(() => account_mail.send_links(database))
 }

@@ -30,7 +30,11 @@ view BookScreen(
 
   live statuses: List<Status?> = [none, :unsettled, :challenged, :ruled, :agreed]
 
-  <Heading title="The book" about="Look a wording up before you hand in your work."/>
+  <Heading title="The book" about="Look a wording up before you hand in your work.">
+    <a class="button ghost" href="/glossary.csv" download="glossary.csv">
+      <Icon name={icons.download}/>"Download all as CSV"
+    </a>
+  </Heading>
   <div class="search-bar" role="search" on.input={@page = 1}>
     <label>
       "Search"
