@@ -100,12 +100,44 @@ export mutation load(_: User, edit db: State, edit tx: Tx) {
   }
 
   for story in stories {
-    scope = Scope {
-      client_id: label_id(edit db, edit tx, :client, story.client),
-      language_id: label_id(edit db, edit tx, :language, story.language),
-    }
+    invariant tx.role == old tx.role and tx.user_id == old tx.user_id
+    invariant has_only_added(old db, db, tx.user_id)
 
-    for event in story.events { replay(edit db, edit tx, scope, story.source_term, event) }
+    for event in story.events {
+      invariant tx.role == old tx.role and tx.user_id == old tx.user_id
+      invariant has_only_added(old db, db, tx.user_id)
+
+      replay(edit db, edit tx, story, event)
+    }
+  }
+}
+
+fn replay(edit db: State, edit tx: Tx, story: Story, event: Event) {
+  scope = Scope {
+    client_id: label_id(edit db, edit tx, :client, story.client),
+    language_id: label_id(edit db, edit tx, :language, story.language),
+  }
+
+  id = tx.new_id()
+  match event {
+    :logged(days, reviewer, replaced, replacement, reason) => {
+      at = tx.now - 24h * days
+      db.corrections.insert(id, Correction {
+        id,
+        scope,
+        replaced,
+        replacement,
+        source_term: story.source_term,
+        reason,
+        author: :sample(reviewer),
+        at,
+      })
+    }
+    :ruled(days, chosen, reason) => {
+      circle = entry.find(db.chapter(scope), chosen) else panic("a story logs before it rules")
+      latest = Decision { id, chosen, reason, lead_id: tx.user_id, at: tx.now - 24h * days }
+      db.rulings.insert(id, Ruling { id, scope, wordings: circle.outcome.wordings(), latest })
+    }
   }
 }
 
@@ -117,26 +149,18 @@ fn label_id(edit db: State, edit tx: Tx, kind: LabelKind, name: Str) -> Text {
   id
 }
 
-fn replay(edit db: State, edit tx: Tx, scope: Scope, source_term: Str, event: Event) {
-  id = tx.new_id()
-  match event {
-    :logged(days, reviewer, replaced, replacement, reason) => {
-      at = tx.now - 24h * days
-      db.corrections.insert(id, Correction {
-        id,
-        scope,
-        replaced,
-        replacement,
-        source_term,
-        reason,
-        author: :sample(reviewer),
-        at,
-      })
-    }
-    :ruled(days, chosen, reason) => {
-      circle = entry.find(db.chapter(scope), chosen) else panic("a story logs before it rules")
-      latest = Decision { id, chosen, reason, lead_id: tx.user_id, at: tx.now - 24h * days }
-      db.rulings.insert(id, Ruling { id, scope, wordings: circle.outcome.wordings(), latest })
-    }
+// What the proofs of `State.rules` need to know about the loops above.
+spec fn has_only_added(before: State, after: State, lead_id: Str) -> Bool {
+  every id: Text {
+    (before.labels.row(id) is none or after.labels.row(id) == before.labels.row(id))
+      and (after.corrections.row(id) == before.corrections.row(id)
+        or (before.corrections.row(id) is none
+          and after.corrections.row(id) is some(logged)
+          and logged.author is :sample(_)))
+      and (after.rulings.row(id) == before.rulings.row(id)
+        or (before.rulings.row(id) is none
+          and after.rulings.row(id) is some(ruling)
+          and ruling.earlier.is_empty()
+          and ruling.latest.lead_id == lead_id))
   }
 }

@@ -26,6 +26,7 @@ pub view CorrectionForm(scope: Scope?) {
 
   <form
     on.submit={
+      // allow(unchecked-edit): this only adds a correction, and the book just suggests wordings.
       await log(form)
       form.reset()
       Window.focus("replaced")

@@ -15,6 +15,8 @@ pub data Entry {
 type Mentions = Map<Text, List<Int>>
 
 pub fn all(chapter: Chapter) -> List<Entry> {
+  claim result.map(entry => entry.outcome) == chapter.outcomes()
+
   outcomes = chapter.outcomes()
   ends = Set.of(outcomes.flat_map(outcome => outcome.wordings()))
   mentions = mentions_in(chapter)
