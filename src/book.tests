@@ -90,3 +90,31 @@ test "an open book follows a ruling, and a challenge doesn't change its answer" 
     expect tab.texts(css(".aside")) == ["Proposed, but not adopted: “log on”"]
   })
 }
+
+test "a ruling moves its entry to the top, and a fork names its other answer" with test_tabs {
+  play(() => {
+    team = in_a_circle()
+    for answer in ["basket", "bag"] {
+      team.log(team.ann, "cart", answer)
+      wait(1m)
+    }
+
+    team.rule("sign in")
+    tab = team.bo.open_tab("/")
+    expect tab.texts(css(".entry h2")) == ["Use sign in", "Use basket", "Use bag"]
+    expect tab.texts(css(".aside"))
+      == ["“cart” has also been corrected to “bag”.", "“cart” has also been corrected to “basket”."]
+  })
+}
+
+test "the book turns its pages, and a new search starts at the first" with test_tabs {
+  play(() => {
+    team = Agency()
+    for number in 1..=21 { team.log(team.ann, "old {number}", "new {number}") }
+    tab = team.bo.open_tab("/")
+    tab.click(css("button", text: "2"))
+    expect tab.count(css(".entry")) == 1
+    tab.type("Search", "old")
+    expect becomes_true(2s, () => tab.count(css(".entry")) == 20)
+  })
+}

@@ -50,6 +50,7 @@ test "a lead upholds a ruling against a challenge, and later changes it" {
     tab.click("log on")
     tab.click("Change the ruling")
     expect tab.texts(css("h1")) == ["Use log on"]
+    expect tab.texts(css(".verdict")) == ["Changed by Lead reviewer on Mar 1, 2027"]
     expect tab.texts(css("#history .wording")) == ["log on", "sign in", "sign in"]
   })
 }
@@ -108,6 +109,9 @@ test "the drawing goes round in the order of the corrections, and says who made 
     expect tab.texts(css(".drawing .wording")) == ["log in", "sign in", "log on"]
     expect tab.texts(css(".drawing small")) == ["ann ×2", "bo", "Lead reviewer"]
     expect tab.count(css(".drawing .arrow")) == 4 and tab.count(css(".drawing .chosen")) == 0
+
+    // Three arrows are arcs of the ring. Only Bo's way back cuts across it.
+    expect tab.count(css(`.arrow[d*="A"]`)) == 3
 
     team.rule("sign in")
     expect becomes_true(15s, () => tab.texts(css(".drawing del")) == ["log in", "log on"])

@@ -56,3 +56,11 @@ test "an archived client is out of the book until a lead restores it" with test_
     expect team.bo.send(Server.book.search(Search {})).entries.map(it => it.client) == ["Apex"]
   })
 }
+
+test "an archived language is out of the book too" {
+  play(() => {
+    team = in_a_circle()
+    team.lead.send(Server.labels.set_archived(team.scope.language_id, true))
+    expect team.bo.send(Server.book.search(Search {})).entries.is_empty()
+  })
+}

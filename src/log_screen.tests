@@ -30,12 +30,14 @@ test "a reviewer is warned of a circle, and it's logged once whatever the networ
       "To match the book's spelling, this will be logged as “sign in” → “log in”.",
     ]
 
+    tab.type("Source term (optional)", "anmelden")
     tab.type("Why (optional)", "House style.")
     tab.set_network(each(:lost_request(1), :lost_reply(1)))
     tab.click("Log correction")
     wait(45s)
     expect tab.texts(css("aside .change")) == ["sign in → log in", "cart → basket"]
     expect team.entry("log in").corrections.map(it => it.reason) == ["", "House style."]
+    expect team.entry("log in").summary.source_terms == ["anmelden"]
     expect tab.value(css("#replaced")) == "" and tab.value("Why (optional)") == ""
   })
 }
