@@ -100,11 +100,9 @@ export mutation load(_: User, edit db: State, edit tx: Tx) {
   }
 
   for story in stories {
-    invariant tx.role == old tx.role and tx.user_id == old tx.user_id
     invariant has_only_added(old db, db, tx.user_id)
 
     for event in story.events {
-      invariant tx.role == old tx.role and tx.user_id == old tx.user_id
       invariant has_only_added(old db, db, tx.user_id)
 
       replay(edit db, edit tx, story, event)
