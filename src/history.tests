@@ -1,0 +1,300 @@
+// Plays whole histories on the real server and on a plain model, and compares them after each step.
+import calls { ExportCall, Seen }
+import random { Rng }
+import server/scenarios { TestClient, kill, move_clock, start }
+import ./agency { Agency }
+import ./book
+import ./corrections { Proposal }
+import ./disputes
+import ./entries
+import ./main { play }
+import ./model/advice { Advice }
+import ./model/correction { Scope }
+import ./people { invited }
+import ./plain_book { Logged, PlainBook, distinct_sorted }
+import ./rulings { Dispute }
+
+with scenarios
+
+test "the server agrees with a plain book, through any history" (seed: u64) {
+  set_time_limit(3m)
+  play(() => { _ = play_history(seed, 60) })
+}
+
+// This also shows that the steps which are drawn get far enough to be worth comparing.
+test "one long history has everything that can happen" {
+  set_time_limit(3m)
+  play(() => {
+    happened = play_history(1, 400)
+    expect Event.all.filter(event => not happened.has(event)) == []
+  })
+}
+
+type Event =
+  | withdrawn
+  | not_their_own
+  | kept_by_ruling
+  | ruled
+  | second_ruling
+  | upheld
+  | changed
+  | changed_back
+  | changed_to_proposal
+  | not_a_lead
+  | not_a_choice
+  | out_of_date
+  | challenged
+  | challenge_answered
+  | restarted
+
+// Every client and language uses the same few wordings, so any mix-up between them shows.
+const wordings: List<Text> = ["a", "b", "c", "d", "e", "f", "g"]
+
+data Person { name: Text, client: TestClient, is_lead: Bool = false }
+
+// `name` is how the CSV begins this client's and language's rows.
+data Place { name: Text, scope: Scope, model: PlainBook = PlainBook {}, open_page: Look? = none }
+
+// What a lead's page had, and what the model had at that time.
+data Look { wording: Text, dispute: Dispute, model: PlainBook }
+
+data History { rng: Rng, people: List<Person>, places: List<Place>, happened: Set<Event> = Set() }
+
+fn play_history(seed: u64, step_count: Int) -> Set<Event> {
+  team = Agency()
+  var history = History {
+    rng: random.new(seed),
+    people: [
+      Person { name: "lead", client: team.lead, is_lead: true },
+      Person { name: "max", client: invited("max", :lead).0, is_lead: true },
+      Person { name: "ann", client: team.ann },
+      Person { name: "bo", client: team.bo },
+    ],
+    places: [
+      Place { name: "Acme,English", scope: team.scope },
+      Place { name: "Zenith,English", scope: team.with_client("Zenith").scope },
+      Place { name: "Acme,German", scope: team.with_language("German").scope },
+    ],
+  }
+
+  reader = invited("tom").0
+  for _ in 0..step_count {
+    // Most steps are in the first place, so that even a short history gets far there.
+    at = history.rng.weighted([4.0, 1.0, 1.0]) else never
+    history.take_step(at)
+    expect_same_entries(team.lead, history.places[at])
+    expect_same_advice(reader, history.places)
+    expect_same_waiting(reader, history.places)
+  }
+
+  for place in history.places { expect_same_entries(team.lead, place) }
+  history.happened
+}
+
+// ## The steps
+
+fn History.take_step(edit self, at: Int) {
+  person = @rng.choice(@people) else never
+  match @rng.below(40) {
+    0..=17 => @log(at, person)
+    18..=24 => @withdraw(at, person)
+    25..=37 => @decide(at, person)
+    38 => move_clock(-1h)
+    else => {
+      kill()
+      start([])
+      @happened.add(:restarted)
+    }
+  }
+
+  model = copy @places[at].model
+  for ruling in model.rulings {
+    stances = model.logged.map(it => ruling.stance_of(it))
+    if stances.has(:challenge) { @happened.add(:challenged) }
+    if stances.has(:answered_challenge) { @happened.add(:challenge_answered) }
+  }
+}
+
+fn History.log(edit self, at: Int, person: Person) {
+  edit place = @places[at]
+  [first, second] = @rng.sample(wordings, 2) else never
+  (replaced, replacement) = match @rng.choice(place.model.logged) {
+    some(undone) if @rng.chance(0.3) => (undone.replacement, undone.replaced)
+    else => (first, second)
+  }
+
+  id = person.client.send(Server.corrections.log(place.scope, Proposal { replaced, replacement }))
+  place.model.logged.push(Logged { id, author: person.name, replaced, replacement })
+}
+
+fn History.withdraw(edit self, at: Int, person: Person) {
+  edit model = @places[at].model
+  logged = @rng.choice(model.logged) else return
+  refusal = refusal_of(person, Server.corrections.withdraw(logged.id))
+  if not person.is_lead and logged.author != person.name {
+    expect refusal == "Only the reviewer who logged a correction, or a lead, can withdraw it."
+    @happened.add(:not_their_own)
+  } else if model.must_keep(logged) {
+    expect refusal == "A ruling rests on this correction, so it stays in the book."
+    @happened.add(:kept_by_ruling)
+  } else {
+    expect refusal is none
+    model.logged.retain(it => it != logged)
+    @happened.add(:withdrawn)
+  }
+}
+
+// Someone opens a dispute, and either decides at once or leaves the page open for a later step.
+fn History.decide(edit self, at: Int, person: Person) {
+  edit place = @places[at]
+  model = copy place.model
+  disputed = wordings.filter(it => not model.disputed_with(it).is_empty())
+  look = place.open_page.take() else {
+    wording = @rng.choice(disputed) else return
+    fresh = Look { wording, dispute: dispute_at(person, place, wording) else never, model }
+    if @rng.chance(0.25) {
+      place.open_page = fresh
+      return
+    }
+
+    fresh
+  }
+
+  standing = model.ruling_on(look.wording)
+  choices = model.choices_for(look.wording)
+  picked = match @rng.below(4) {
+    0 => @rng.choice(wordings)
+    1 => standing?.chosen()
+    else => @rng.choice(choices)
+  }
+
+  chosen = picked else look.wording
+
+  // The page would also list a circle afresh if its wordings were only in another order.
+  is_current = on_the_page(look.model, look.wording) == on_the_page(model, look.wording)
+    and dispute_at(person, place, look.wording)?.wordings == look.dispute.wordings
+  refusal = refusal_of(person, Server.rulings.decide(Seen.of(look.dispute), chosen, ""))
+  if not person.is_lead {
+    expect refusal == "Only a lead can make or change a ruling."
+    @happened.add(:not_a_lead)
+  } else if not is_current {
+    expect refusal
+      == "This dispute has changed since you saw it. Have another look before you rule."
+    @happened.add(:out_of_date)
+  } else if not choices.has(chosen) {
+    expect refusal == "Choose one of the wordings that are in dispute."
+    @happened.add(:not_a_choice)
+  } else {
+    expect refusal is none
+    place.model.decide(look.wording, chosen)
+    @happened.add(match standing {
+      none => if model.rulings.is_empty() { :ruled } else { :second_ruling }
+      some(ruling) if ruling.chosen() == chosen => :upheld
+      some(ruling) if ruling.choices.has(chosen) => :changed_back
+      some(ruling) => if ruling.wordings.has(chosen) { :changed } else { :changed_to_proposal }
+    })
+  }
+}
+
+fn on_the_page(model: PlainBook, wording: Str) -> (List<Text>, List<Logged>, List<Text>?) {
+  disputed = model.disputed_with(wording)
+  (disputed, model.listed_under(disputed), model.ruling_on(wording)?.choices)
+}
+
+fn dispute_at(person: Person, place: Place, wording: Str) -> Dispute? {
+  person.client.send(Server.entries.one(place.scope, wording))?.dispute
+}
+
+fn refusal_of(person: Person, call: ExportCall<()>) -> Text? {
+  person.client.send(call) catch e { return some(e.message) }
+  none
+}
+
+// ## The comparisons
+
+fn expect_same_entries(lead: TestClient, place: Place) {
+  model = place.model
+  for wording in wordings {
+    found = lead.send(Server.entries.one(place.scope, wording))
+    is_known = model.wordings().has(wording) and model.only_proposed_for(wording).is_empty()
+    expect (found is not none) == is_known
+    detail = found else continue
+    disputed = model.disputed_with(wording)
+    listed = model.listed_under(detail.summary.wordings)
+    expect detail.corrections.map(it => it.id) == listed.map(it => it.id)
+    if disputed.is_empty() {
+      expect detail.summary.recommended.map(it => model.answers_for(wording).has(it)) != false
+      continue
+    }
+
+    ruling = model.ruling_on(wording)
+    expect detail.summary.wordings.sorted() == disputed
+    expect detail.summary.recommended == ruling?.chosen()
+    expect detail.decisions.map(it => it.chosen) == (ruling?.choices else [])
+    expect detail.choices.sorted() == model.choices_for(wording)
+    expect detail.corrections.map(it => it.stance) == listed.map(it => ruling?.stance_of(it))
+    expect detail.corrections.map(it => it.may_withdraw)
+      == listed.map(it => not model.must_keep(it))
+  }
+}
+
+// Compares what the draft check is sent, and then the CSV with that.
+fn expect_same_advice(reader: TestClient, places: [Place]) {
+  var rows = List<Text>()
+  for place in places {
+    terms = reader.send(Server.book.terms(place.scope))
+    expect terms.map(it => it.wording).sorted() == place.model.wordings()
+    for term in terms {
+      advice: Advice = if term.advice is :replace(answers) {
+        :replace(answers.sorted())
+      } else {
+        term.advice
+      }
+
+      expect fair_advice(place.model, term.wording).has(advice)
+      rows.append(match advice {
+        :keep => ["{place.name},{term.wording},keep,{term.wording}"]
+        :replace(answers) => answers.map(it => "{place.name},{term.wording},replace,{it}")
+        :wait => ["{place.name},{term.wording},wait for a ruling,"]
+      })
+    }
+  }
+
+  expect reader.get("/glossary.csv").body.lines()[1..].map(it => Text(it)).sorted() == rows.sorted()
+}
+
+// A wording that was only proposed gets the answer of a dispute that it was proposed for. Any other
+// has just one fair piece of advice.
+fn fair_advice(model: PlainBook, wording: Text) -> List<Advice> {
+  proposed_for = model.only_proposed_for(wording)
+  (if proposed_for.is_empty() { [wording] } else { proposed_for }).map(source => {
+    answers = model.answers_for(source)
+    if answers.is_empty() {
+      :wait
+    } else if answers == [wording] {
+      :keep
+    } else {
+      :replace(answers)
+    }
+  })
+}
+
+fn expect_same_waiting(reader: TestClient, places: [Place]) {
+  var expected = Set<(Scope, List<Text>, Int)>()
+  for Place { scope, model, .. } in places {
+    for wording in wordings {
+      circle = model.circle_with(wording)
+      if not circle.is_empty() { expected.add((scope, circle, 0)) }
+    }
+
+    for ruling in model.rulings {
+      count = model.open_challenges(ruling)
+      if count > 0 { expected.add((scope, ruling.wordings.sorted(), count)) }
+    }
+  }
+
+  waiting = reader.send(Server.disputes.waiting())
+  expect Set.of(waiting.map(it => (it.scope, it.wordings.sorted(), it.challenge_count))) == expected
+  expect waiting.size == expected.size
+  expect reader.send(Server.disputes.waiting_count()) == expected.size
+}

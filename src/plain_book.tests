@@ -1,0 +1,124 @@
+// A slow, plain model of one client's and language's book, written from NOTES.md. It calls nothing
+// in src/model/, and never compares ids to tell what came first, so that it can't share a mistake.
+import ./model/ruling { Stance }
+
+pub data Logged { id: Text, author: Text, replaced: Text, replacement: Text }
+
+pub data PlainRuling {
+  wordings: List<Text>,
+  choices: List<Text>,          // what each decision chose, oldest first
+  before_choice: List<Logged>,  // what the book had when today's choice was made
+  before_latest: List<Logged>,  // and when it was last upheld, or else made
+}
+
+pub fn PlainRuling.chosen(self) -> Text { @choices.last() else never }
+
+pub fn PlainRuling.stance_of(self, logged: Logged) -> Stance {
+  takes_out = @wordings.has(logged.replaced)
+  if @before_choice.has(logged) { return if takes_out { :earlier } else { :outside } }
+  if logged.replacement == @chosen() { return if takes_out { :support } else { :outside } }
+  if not takes_out and not @wordings.has(logged.replacement) { return :outside }
+  if @before_latest.has(logged) { :answered_challenge } else { :challenge }
+}
+
+pub data PlainBook { logged: List<Logged> = [], rulings: List<PlainRuling> = [] }
+
+pub fn PlainBook.wordings(self) -> List<Text> {
+  distinct_sorted(@logged.flat_map(it => [it.replaced, it.replacement]))
+}
+
+pub fn PlainBook.ruling_on(self, wording: Str) -> PlainRuling? {
+  @rulings.first_where(it => it.wordings.has(wording))
+}
+
+fn PlainBook.replacements(self, wording: Str) -> List<Text> {
+  @logged.filter(it => it.replaced == wording).map(it => it.replacement)
+}
+
+// All that one or more corrections lead to, without leaving a ruled wording.
+fn PlainBook.reached_from(self, wording: Str) -> Set<Text> {
+  var reached = Set<Text>(), waiting: List<Text> = [wording]
+  while waiting.pop() is some(next) {
+    if @ruling_on(next) is not none { continue }
+    for replacement in @replacements(next) {
+      if not reached.has(replacement) { waiting.push(replacement) }
+      reached.add(replacement)
+    }
+  }
+
+  reached
+}
+
+// This is empty unless the wording is in an unsettled circle.
+pub fn PlainBook.circle_with(self, wording: Str) -> List<Text> {
+  @reached_from(wording).keys().filter(other => @reached_from(other).has(wording)).sorted()
+}
+
+// The wordings of the ruling or the unsettled circle that has this one, if any does.
+pub fn PlainBook.disputed_with(self, wording: Str) -> List<Text> {
+  @ruling_on(wording)?.wordings.sorted() else @circle_with(wording)
+}
+
+// Where following the corrections stops: at a ruling, a circle or a wording that nobody replaced.
+fn PlainBook.ends_of(self, wording: Str) -> List<Text> {
+  next = @replacements(wording)
+  if next.is_empty() or not @disputed_with(wording).is_empty() { return [wording] }
+  next.flat_map(it => @ends_of(it))
+}
+
+pub fn PlainBook.answers_for(self, wording: Str) -> List<Text> {
+  ends = @ends_of(wording).filter(end => @circle_with(end).is_empty())
+  distinct_sorted(ends.map(end => @ruling_on(end)?.chosen() else end))
+}
+
+// The disputes that proposed this wording, if that's all that the book knows of it.
+pub fn PlainBook.only_proposed_for(self, wording: Str) -> List<Text> {
+  sources = @logged.filter(it => it.replacement == wording).map(it => it.replaced)
+  is_only_proposed = @replacements(wording).is_empty()
+    and @ruling_on(wording) is none
+    and sources.all(it => not @disputed_with(it).is_empty())
+  if is_only_proposed { sources } else { [] }
+}
+
+// The corrections that take out or put in a wording that leads to any of these.
+pub fn PlainBook.listed_under(self, ends: [Text]) -> List<Logged> {
+  leading = @wordings().filter(wording => @ends_of(wording).any(end => ends.has(end)))
+  @logged.filter(it => leading.has(it.replaced) or leading.has(it.replacement))
+}
+
+pub fn PlainBook.open_challenges(self, ruling: PlainRuling) -> Int {
+  @logged.count(it => ruling.stance_of(it) is :challenge)
+}
+
+pub fn PlainBook.must_keep(self, logged: Logged) -> Bool {
+  @ruling_on(logged.replaced) is some(ruling) and ruling.before_latest.has(logged)
+}
+
+pub fn PlainBook.choices_for(self, wording: Str) -> List<Text> {
+  ruling = @ruling_on(wording) else return @circle_with(wording)
+  proposed = ruling.wordings.flat_map(it => @replacements(it))
+  distinct_sorted(ruling.wordings + proposed.filter(it => @disputed_with(it).is_empty()))
+}
+
+pub fn PlainBook.decide(edit self, wording: Str, chosen: Text) {
+  logged = copy @logged
+  position = @rulings.find_where(it => it.wordings.has(wording)) else {
+    wordings = @circle_with(wording)
+    @rulings.push(PlainRuling {
+      wordings,
+      choices: [chosen],
+      before_choice: logged,
+      before_latest: logged,
+    })
+
+    return
+  }
+
+  edit ruling = @rulings[position]
+  if chosen != ruling.chosen() { ruling.before_choice = logged }
+  if not ruling.wordings.has(chosen) { ruling.wordings.push(chosen) }
+  ruling.choices.push(chosen)
+  ruling.before_latest = logged
+}
+
+pub fn distinct_sorted(texts: [Text]) -> List<Text> { Set.of(texts).keys().sorted() }
