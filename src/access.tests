@@ -1,14 +1,17 @@
 import server/access_test { Customer }
-import server/scenarios { anonymous }
-import server/two_worlds
-import ./account { signed_in }
-import ./agency { Agency }
+import server/scenarios { Reply, anonymous, checkpoint }
+import server/two_worlds { Worlds }
+import ./account { mailed_code, signed_in }
+import ./agency { Agency, in_a_circle }
 import ./main { play }
 import ./model/correction { Scope }
 import ./people { invited }
+import ./book
 import ./labels
+import ./reset
 import ./corrections
 import ./entries
+import ./sample
 
 // The agency shares one book, so this checks that visitors are kept out, and that each role is
 // refused every route but those listed for it below. It finds each export by itself.
@@ -21,15 +24,44 @@ test "each route is only for the roles that may use it" with scenarios {
 // something different.
 test "only a lead can tell what a member's email address is" with scenarios {
   set_time_limit(5m)
-  two_worlds.run(play, worlds => {
-    (lead, (bo, _)) = (signed_in("lead"), invited("bo", :reviewer))
-    _ = worlds.secretly_either(
-      owner: lead,
-      outsiders: [bo, anonymous()],
-      () => lead.post_call(Server.people.invite("Ann", "ann@example.com", :translator)),
-      () => lead.post_call(Server.people.invite("Ann", "amy@example.com", :translator)),
-    )
-  })
+  has_accepted = each(false, true)
+
+  // Outsiders try the passwords that the scene has used, and the right one is meant to sign in.
+  allowed: List<Str> = if has_accepted { ["POST /_calls/account/sign_in"] } else { [] }
+  two_worlds.run(play, worlds => hide_an_address(edit worlds, has_accepted), except: allowed)
+}
+
+fn hide_an_address(edit worlds: Worlds, has_accepted: Bool) {
+  team = in_a_circle()
+  outsiders = [copy team.bo, invited("tom").0, anonymous()]
+  _ = worlds.secretly_either(
+    owner: team.lead,
+    outsiders: outsiders,
+    () => invite_max(team, "cy", has_accepted),
+    () => invite_max(team, "di", has_accepted),
+  )
+
+  // The test can't find good arguments for these by itself.
+  for outsider in outsiders {
+    _ = outsider.post_call(Server.entries.one(team.scope, "log in"))
+    _ = outsider.post_call(Server.book.terms(team.scope))
+    _ = outsider.post_call(Server.corrections.suggest(team.scope, "in"))
+    _ = outsider.post_call(Server.sample.load())
+  }
+}
+
+// If Max accepts, he undoes Bo and then rules, so the book has cause to say who he is.
+fn invite_max(team: Agency, mailbox: Str, has_accepted: Bool) -> Reply {
+  since = checkpoint()
+  reply = team.lead.post_call(Server.people.invite("Max", "{mailbox}@example.com", :lead))
+  if has_accepted {
+    anonymous().send(Server.reset.set_password(mailed_code(mailbox, since), "a-password"))
+    max = signed_in(mailbox)
+    team.log(max, "log in", "sign in")
+    max.send(team.deciding("log in", "sign in"))
+  }
+
+  reply
 }
 
 const for_visitors = "/_calls/account/sign_in /_calls/reset/* /_calls/session /_calls/sign_out"

@@ -15,8 +15,14 @@ pub fn PlainRuling.chosen(self) -> Text { @choices.last() else never }
 
 pub fn PlainRuling.stance_of(self, logged: Logged) -> Stance {
   takes_out = @wordings.has(logged.replaced)
-  if @before_choice.has(logged) { return if takes_out { :earlier } else { :outside } }
-  if logged.replacement == @chosen() { return if takes_out { :support } else { :outside } }
+  if @before_choice.has(logged) {
+    return if takes_out { :earlier } else { :outside }
+  }
+
+  if logged.replacement == @chosen() {
+    return if takes_out { :support } else { :outside }
+  }
+
   if not takes_out and not @wordings.has(logged.replacement) { return :outside }
   if @before_latest.has(logged) { :answered_challenge } else { :challenge }
 }
