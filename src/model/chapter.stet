@@ -1,6 +1,8 @@
 // What the book says for one client and one language. Circles and advice are never saved. They're
 // worked out from the corrections and the rulings each time, so they can't fall behind.
-import ./circles
+part proofs/chapter
+
+import ./circles { Step, Trail }
 import ./correction { Correction, Scope }
 import ./ruling { Ruling }
 
@@ -39,9 +41,40 @@ pub fn Chapter.outcomes(self) -> List<Outcome> {
     }
   }
 
-  ruled = Set.of(@rulings.flat_map(ruling => ruling.wordings))
+  // The unsettled circles are just those that the corrections make, and no ruling is made up.
+  claim every outcome in result {
+    if outcome is :unsettled(circle) { circles.is_circle(@open_steps(), circle) }
+  }
+
+  claim every one: Text {
+    every other: Text {
+      if one != other and circles.lead_to_each_other(@open_steps(), one, other) {
+        any outcome in result { outcome is :unsettled(circle) and circle.has(one) }
+      }
+    }
+  }
+
+  claim every outcome in result {
+    match outcome {
+      :agreed(wording) => not @is_ruled(wording) and not @is_replaced(wording)
+      :unsettled(circle) => every wording in circle {
+        not @is_ruled(wording) and @is_replaced(wording)
+      }
+      :ruled(ruling) => @rulings.has(ruling)
+    }
+  }
+
+  ruled = @ruled_wordings()
   unruled = @corrections.filter(it => not ruled.has(it.replaced))
+  prove unruled == @corrections.filter(it => not @is_ruled(it.replaced))
+  prove unruled.map(circles.step_of) == @open_steps()
   unsettled = circles.find(unruled)
+  prove every circle in unsettled {
+    every wording in circle { not @is_ruled(wording) and @is_replaced(wording) }
+  } by {
+    circling_is_unruled(self, circle, wording)
+  }
+
   circling = Set.of(unsettled.flat_map(circle => circle))
   replaced = Set.of(@corrections.map(it => Text(it.replaced)))
   proposed =
@@ -51,6 +84,21 @@ pub fn Chapter.outcomes(self) -> List<Outcome> {
   unsettled.map(circle => Outcome.unsettled(circle))
     + @rulings.map(ruling => Outcome.ruled(ruling))
     + agreed.map(wording => Outcome.agreed(wording))
+}
+
+fn Chapter.ruled_wordings(self) -> Set<Text> {
+  claim every wording: Text { result.has(wording) == @is_ruled(wording) }
+
+  var ruled = Set<Text>()
+  for at, ruling in @rulings {
+    invariant every wording: Text {
+      ruled.has(wording) == any earlier in @rulings[..at] { earlier.wordings.has(wording) }
+    }
+
+    for wording in ruling.wordings { ruled.add(wording) }
+  }
+
+  ruled
 }
 
 // The wordings that a lead may choose from. A ruling can also take up a reviewer's proposal, unless
@@ -71,11 +119,11 @@ pub fn Chapter.choices(self, outcome: Outcome) -> List<Text> {
 
 // ## What's proved
 
-spec fn Chapter.is_replaced(self, wording: Str) -> Bool {
+pub spec fn Chapter.is_replaced(self, wording: Str) -> Bool {
   any correction in @corrections { correction.replaced == wording }
 }
 
-spec fn Chapter.is_ruled(self, wording: Str) -> Bool {
+pub spec fn Chapter.is_ruled(self, wording: Str) -> Bool {
   any ruling in @rulings { ruling.wordings.has(wording) }
 }
 
@@ -83,9 +131,16 @@ spec fn Chapter.is_chosen(self, wording: Str) -> Bool {
   any ruling in @rulings { ruling.latest.chosen == wording }
 }
 
+// A correction of a ruled wording isn't followed, since the ruling answers for that wording.
+pub spec fn Chapter.open_steps(self) -> [Step] {
+  @corrections
+    .filter(it => not @is_ruled(it.replaced))
+    .map(it => (Text(it.replaced), Text(it.replacement)))
+}
+
 // The brief's own definition, which doesn't rest on how circles.stet finds them: each wording was
 // corrected to the next, the last back to the first, and no lead has ruled on any of them.
-spec fn Chapter.is_unsettled_circle(self, ring: [Text]) -> Bool {
+pub spec fn Chapter.is_unsettled_circle(self, ring: [Text]) -> Bool {
   every i in 0..ring.size {
     not @is_ruled(ring[i]) and any correction in @corrections {
       correction.replaced == ring[i] and correction.replacement == ring[(i + 1) % ring.size]
@@ -98,4 +153,39 @@ pub proof fn no_wording_in_an_unsettled_circle_is_recommended(chapter: Chapter, 
   claim every outcome in chapter.outcomes() {
     every wording in ring { outcome.recommended() != wording }
   }
+}
+
+pub proof fn every_unsettled_circle_is_shown(chapter: Chapter, ring: [Text]) {
+  require chapter.is_unsettled_circle(ring), ring.size > 0
+  claim if chapter.outcomes() returns outcomes {
+    any outcome in outcomes {
+      outcome is :unsettled(circle) and every wording in ring { circle.has(wording) }
+    }
+  }
+
+  prove every i in 0..ring.size {
+    circles.lead_to_each_other(chapter.open_steps(), ring[0], ring[i])
+  } by {
+    ring_goes_round(chapter, ring, i)
+  }
+
+  prove ring.size > 1 and ring[0] != ring[1] by { ring_has_two(chapter, ring) }
+}
+
+// Any two wordings that are shown as one unsettled circle are on a circle together.
+pub proof fn what_is_shown_is_a_circle(
+  chapter: Chapter,
+  circle: List<Text>,
+  one: Text,
+  other: Text,
+) {
+  require chapter.outcomes().has(:unsettled(circle)), circle.has(one), circle.has(other)
+  claim circle.size > 1 and circle[0] != circle[1]
+  claim one == other or any ring: Trail {
+    chapter.is_unsettled_circle(ring.wordings)
+      and ring.wordings.has(one)
+      and ring.wordings.has(other)
+  }
+
+  if one != other { there_and_back(chapter, one, other) }
 }

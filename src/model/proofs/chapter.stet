@@ -1,0 +1,94 @@
+// Relates the brief's rings of corrections to the trails that circles.stet is proved about.
+part of chapter
+
+spec fn Chapter.is_open_step(self, from: Text, to: Text) -> Bool {
+  not @is_ruled(from) and any correction in @corrections {
+    correction.replaced == from and correction.replacement == to
+  }
+}
+
+proof fn open_step(chapter: Chapter, from: Text, to: Text) {
+  claim chapter.open_steps().has((from, to)) == chapter.is_open_step(from, to)
+}
+
+proof fn circling_is_unruled(chapter: Chapter, circle: [Text], wording: Text) {
+  require circles.is_circle(chapter.open_steps(), circle), circle.has(wording)
+  claim not chapter.is_ruled(wording) and chapter.is_replaced(wording)
+
+  other = if circle[0] == wording { circle[1] } else { circle[0] }
+  prove circles.leads_to(chapter.open_steps(), wording, other)
+  prove every trail: Trail {
+    if circles.is_trail(chapter.open_steps(), trail.wordings, wording, other) {
+      chapter.is_open_step(wording, trail.wordings[1])
+    }
+  } by {
+    open_step(chapter, wording, trail.wordings[1])
+  }
+}
+
+proof fn ring_has_two(chapter: Chapter, ring: [Text]) {
+  require chapter.is_unsettled_circle(ring), ring.size > 0
+  claim ring.size > 1 and ring[0] != ring[1]
+
+  prove chapter.is_open_step(ring[0], ring[(0 + 1) % ring.size])
+}
+
+proof fn ring_goes_round(chapter: Chapter, ring: [Text], at: Int) {
+  require chapter.is_unsettled_circle(ring), 0 <= at < ring.size
+  claim circles.lead_to_each_other(chapter.open_steps(), ring[0], ring[at])
+
+  steps = chapter.open_steps()
+  prove every i in 1..ring.size { steps.has((ring[i - 1], ring[i])) } by {
+    prove (i - 1 + 1) % ring.size == i
+    open_step(chapter, ring[i - 1], ring[i])
+  }
+
+  prove steps.has((ring[ring.size - 1], ring[0])) by {
+    prove (ring.size - 1 + 1) % ring.size == 0
+    open_step(chapter, ring[ring.size - 1], ring[0])
+  }
+
+  circles.by_trail(steps, ring[..at + 1], ring[0], ring[at])
+  circles.by_trail(steps, ring[at..] + [ring[0]], ring[at], ring[0])
+}
+
+spec fn Chapter.has_ring_through(self, one: Text, other: Text) -> Bool {
+  any ring: Trail {
+    @is_unsettled_circle(ring.wordings) and ring.wordings.has(one) and ring.wordings.has(other)
+  }
+}
+
+proof fn there_and_back(chapter: Chapter, one: Text, other: Text) {
+  require one != other, circles.lead_to_each_other(chapter.open_steps(), one, other)
+  claim chapter.has_ring_through(one, other)
+
+  steps = chapter.open_steps()
+  prove every there: Trail {
+    every back: Trail {
+      if circles.is_trail(steps, there.wordings, one, other)
+          and circles.is_trail(steps, back.wordings, other, one) {
+        chapter.has_ring_through(one, other)
+      }
+    }
+  } by {
+    round_trip(chapter, there.wordings + back.wordings[1..], one, other, there.wordings.size - 1)
+  }
+}
+
+proof fn round_trip(chapter: Chapter, trail: [Text], one: Text, other: Text, at: Int) {
+  require circles.is_trail(chapter.open_steps(), trail, one, one)
+  require 0 <= at < trail.size - 1, trail[at] == other
+  claim chapter.has_ring_through(one, other)
+
+  ring = Trail { wordings: trail[..trail.size - 1] }
+  size = trail.size - 1
+  prove every i in 0..size {
+    chapter.is_open_step(ring.wordings[i], ring.wordings[(i + 1) % size])
+  } by {
+    prove ring.wordings[(i + 1) % size] == trail[i + 1] by { cases i + 1 == size }
+    open_step(chapter, trail[i], trail[i + 1])
+  }
+
+  prove chapter.is_unsettled_circle(ring.wordings)
+  prove ring.wordings[0] == one and ring.wordings[at] == other
+}
