@@ -51,11 +51,24 @@ fn is_archived(db: State, id: Str) -> Bool { db.labels.get(id)?.is_archived == t
 
 // Every chapter that has anything in it, and isn't archived.
 pub fn chapters(db: State) -> List<Chapter> {
-  Set.of(db.corrections.all().map(row => row.value().scope))
-    .filter(
-      scope => not is_archived(db, scope.client_id) and not is_archived(db, scope.language_id)
-    )
-    .map(scope => db.chapter(scope))
+  claim every chapter in result { chapter == db.chapter(chapter.scope) }
+  claim every id: Text {
+    if db.corrections.row(id) is some(row) and not db.is_put_away(row.scope) {
+      any chapter in result { chapter.scope == row.scope }
+    }
+  }
+
+  var scopes = Set<Scope>()
+  for row in db.corrections.all() { scopes.add(row.value().scope) }
+  prove every id: Text {
+    if db.corrections.row(id) is some(row) { scopes.has(row.scope) }
+  }
+
+  in_use = scopes.filter(
+    scope => not is_archived(db, scope.client_id) and not is_archived(db, scope.language_id)
+  )
+  prove every scope in scopes { db.is_put_away(scope) or in_use.has(scope) }
+  in_use.map(scope => db.chapter(scope))
 }
 
 // Returns why this person may not withdraw the correction, or none if they may.

@@ -3,6 +3,7 @@ import fields
 import server/backend { User }
 import ./access
 import ./account
+import ./model/chapter { Chapter, Outcome }
 import ./model/correction { Author, Scope }
 import ./model/entry { Entry }
 import ./model/undoing { Undoing }
@@ -11,15 +12,76 @@ import ./summary { Summary }
 
 // The unsettled circles and the challenged rulings, with the most corrected first.
 export query waiting(_: User, db: State) -> List<Summary> {
-  waiting_entries(db).map(it => Summary(db, it)).sorted_by(it => -it.correction_count)
+  claim if succeeds {
+    every chapter in access.chapters(db) {
+      if chapter.outcomes() returns outcomes {
+        every outcome in outcomes {
+          if needs_a_lead(chapter, outcome) {
+            any shown in result {
+              shown.scope == chapter.scope and shown.wordings == outcome.wordings()
+            }
+          }
+        }
+      }
+    }
+  }
+
+  entries = waiting_entries(db)
+  summaries = entries.map(it => Summary(db, it))
+  prove every i, it in entries {
+    summaries[i].scope == it.scope and summaries[i].wordings == it.outcome.wordings()
+  }
+
+  summaries.sorted_by(it => -it.correction_count)
 }
 
 export query waiting_count(_: User, db: State) -> Int { waiting_entries(db).size }
 
 fn waiting_entries(db: State) -> List<Entry> {
-  access.chapters(db)
-    .flat_map(entry.all)
-    .filter(it => summary.status_of(it) is :unsettled | :challenged)
+  claim every chapter in access.chapters(db) { has_all_waiting(result, chapter) }
+
+  var found = List<Entry>()
+  chapters = access.chapters(db)
+  for at, chapter in chapters {
+    invariant every done in chapters[..at] { has_all_waiting(found, done) }
+
+    found.append(waiting_in(chapter))
+  }
+
+  found
+}
+
+fn waiting_in(chapter: Chapter) -> List<Entry> {
+  claim has_all_waiting(result, chapter)
+
+  entries = entry.all(chapter)
+  prove every it in entries {
+    if needs_a_lead(chapter, it.outcome) { summary.status_of(it) is :unsettled | :challenged }
+  } by {
+    if it.outcome is :ruled(standing) {
+      entry.challenges_are_listed_and_counted(chapter, it, standing)
+    }
+  }
+
+  entries.filter(it => summary.status_of(it) is :unsettled | :challenged)
+}
+
+spec fn has_all_waiting(entries: [Entry], chapter: Chapter) -> Bool {
+  if chapter.outcomes() returns outcomes {
+    every outcome in outcomes {
+      if needs_a_lead(chapter, outcome) {
+        any it in entries { it.scope == chapter.scope and it.outcome == outcome }
+      }
+    }
+  }
+}
+
+spec fn needs_a_lead(chapter: Chapter, outcome: Outcome) -> Bool {
+  match outcome {
+    :agreed(_) => false
+    :unsettled(_) => true
+    :ruled(ruling) => any it in chapter.corrections { ruling.is_open_challenge(it) }
+  }
 }
 
 // How often one reviewer has undone one colleague.

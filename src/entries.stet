@@ -2,6 +2,7 @@
 import server/backend { User }
 import ./access
 import ./account
+import ./model/chapter { Chapter }
 import ./model/correction { Correction, Scope }
 import ./model/entry { Entry }
 import ./model/ruling { Ruling, Stance }
@@ -42,8 +43,29 @@ pub data Detail {
 
 // Gives none if no entry has the wording, as when its last correction has been withdrawn.
 export query one(user: User, db: State, scope: Scope, wording: Text) -> Detail? {
+  // A ruled wording's page is its ruling's, with every challenge listed and counted.
+  claim if succeeds {
+    every ruling in db.chapter(scope).rulings {
+      if ruling.wordings.has(wording) {
+        result is some(detail) and any shown in db.chapter(scope).rulings {
+          shown.wordings.has(wording) and detail.shows(shown, db.chapter(scope).corrections)
+        }
+      }
+    }
+  }
+
   chapter = access.chapter(db, scope)
-  found = try entry.find(chapter, wording)
+  Detail(db, user, chapter, try entry.find(chapter, wording))
+}
+
+fn Detail.new(db: State, user: User, chapter: Chapter, found: Entry) -> Detail {
+  proved require found.is_from(chapter)
+  claim if found.outcome is :ruled(standing) { result.shows(standing, chapter.corrections) }
+
+  proof if found.outcome is :ruled(standing) {
+    entry.challenges_are_listed_and_counted(chapter, found, standing)
+  }
+
   Detail {
     summary: Summary(db, found),
     corrections: found.corrections.map(
@@ -94,4 +116,15 @@ fn shown_decisions(db: State, ruling: Ruling) -> List<ShownDecision> {
   }
 
   shown
+}
+
+spec fn Detail.shows(self, ruling: Ruling, logged: [Correction]) -> Bool {
+  @summary.recommended == ruling.latest.chosen
+    and @summary.challenge_count == logged.count(it => ruling.is_open_challenge(it))
+    and every it in logged {
+      if ruling.is_challenge(it) {
+        stance: Stance = if ruling.is_open_challenge(it) { :challenge } else { :answered_challenge }
+        any shown in @corrections { shown.id == it.id and shown.stance == stance }
+      }
+    }
 }

@@ -77,6 +77,11 @@ pub fn State.rulings_in(self, scope: Scope) -> List<Ruling> {
   @rulings.all_with_key(it => it.scope, scope.key()).values()
 }
 
+pub spec fn State.is_put_away(self, scope: Scope) -> Bool {
+  @labels.row(scope.client_id)?.is_archived == true
+    or @labels.row(scope.language_id)?.is_archived == true
+}
+
 pub const database = saved_state.Database<State>.new()
 
 // Users sign in with an email address that they've shown is theirs. Their session is in a cookie.

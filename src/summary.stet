@@ -46,6 +46,9 @@ pub fn Summary.new(db: State, entry: Entry) -> Summary {
   claim result.recommended == entry.outcome.recommended()
   claim (result.status is :unsettled) == (result.recommended is none)
   claim if entry.outcome is :ruled(ruling) { result.recommended == ruling.latest.chosen }
+  claim result.scope == entry.scope and result.wordings == entry.outcome.wordings()
+  claim result.challenge_count == entry.count_of(:challenge)
+  claim (result.status is :challenged) == (result.challenge_count > 0)
 
   (scope, wordings) = (entry.scope, entry.outcome.wordings())
   headword = entry.headword()

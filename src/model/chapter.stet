@@ -5,6 +5,7 @@ part proofs/chapter
 import ./circles { Step, Trail }
 import ./correction { Correction, Scope }
 import ./ruling { Ruling }
+import ./sets { union_of }
 
 // Both lists are oldest first.
 pub data Chapter { scope: Scope, corrections: List<Correction>, rulings: List<Ruling> }
@@ -64,7 +65,7 @@ pub fn Chapter.outcomes(self) -> List<Outcome> {
     }
   }
 
-  ruled = @ruled_wordings()
+  ruled = union_of(@rulings, ruling => ruling.wordings)
   unruled = @corrections.filter(it => not ruled.has(it.replaced))
   prove unruled == @corrections.filter(it => not @is_ruled(it.replaced))
   prove unruled.map(circles.step_of) == @open_steps()
@@ -84,21 +85,6 @@ pub fn Chapter.outcomes(self) -> List<Outcome> {
   unsettled.map(circle => Outcome.unsettled(circle))
     + @rulings.map(ruling => Outcome.ruled(ruling))
     + agreed.map(wording => Outcome.agreed(wording))
-}
-
-fn Chapter.ruled_wordings(self) -> Set<Text> {
-  claim every wording: Text { result.has(wording) == @is_ruled(wording) }
-
-  var ruled = Set<Text>()
-  for at, ruling in @rulings {
-    invariant every wording: Text {
-      ruled.has(wording) == any earlier in @rulings[..at] { earlier.wordings.has(wording) }
-    }
-
-    for wording in ruling.wordings { ruled.add(wording) }
-  }
-
-  ruled
 }
 
 // The wordings that a lead may choose from. A ruling can also take up a reviewer's proposal, unless

@@ -1,8 +1,11 @@
 // The book has one entry for each outcome, like a headword in a dictionary.
+part proofs/entry
+
 import graph
 import ./chapter { Chapter, Outcome }
 import ./correction { Correction, Scope }
 import ./ruling { Ruling, Stance }
+import ./sets { union_of }
 
 pub data Entry {
   scope: Scope,
@@ -16,16 +19,39 @@ type Mentions = Map<Text, List<Int>>
 
 pub fn all(chapter: Chapter) -> List<Entry> {
   claim result.map(entry => entry.outcome) == chapter.outcomes()
+  claim every entry in result { entry.is_from(chapter) }
+
+  // A wording that has an entry of its own is never listed as leading to another.
+  claim every entry in result {
+    every other in result {
+      every wording in other.outcome.wordings() { not entry.leading_in.has(wording) }
+    }
+  }
 
   outcomes = chapter.outcomes()
-  ends = Set.of(outcomes.flat_map(outcome => outcome.wordings()))
+  ends = union_of(outcomes, outcome => outcome.wordings())
   mentions = mentions_in(chapter)
   outcomes.map(outcome => gather(chapter, outcome, ends, mentions))
 }
 
 // The entry that's about this wording, or else the first that it leads to.
 pub fn find(chapter: Chapter, wording: Str) -> Entry? {
+  claim if result is some(entry) {
+    entry.is_from(chapter) and chapter.outcomes().has(entry.outcome)
+  }
+
+  claim if chapter.is_ruled(wording) {
+    result is some(entry)
+      and entry.outcome is :ruled(ruling)
+      and chapter.rulings.has(ruling)
+      and ruling.wordings.has(wording)
+  }
+
   entries = all(chapter)
+  prove every ruling in chapter.rulings {
+    any entry in entries { entry.outcome == :ruled(ruling) }
+  }
+
   entries.first_where(entry => entry.outcome.wordings().has(wording))
     else entries.first_where(entry => entry.leading_in.has(wording))
 }
@@ -55,8 +81,12 @@ pub fn Entry.forks(self) -> List<Correction> {
 }
 
 fn mentions_in(chapter: Chapter) -> Mentions {
+  claim are_mentions_in(result, chapter.corrections, chapter.corrections.size)
+
   var mentions: Mentions = Map()
   for position, correction in chapter.corrections {
+    invariant are_mentions_in(mentions, chapter.corrections, position)
+
     mentions.get_or_insert(correction.replaced, []).push(position)
     mentions.get_or_insert(correction.replacement, []).push(position)
   }
@@ -66,6 +96,11 @@ fn mentions_in(chapter: Chapter) -> Mentions {
 
 // Walks back from an outcome. It stops short of `ends`, since those have entries of their own.
 fn gather(chapter: Chapter, outcome: Outcome, ends: Set<Text>, mentions: Mentions) -> Entry {
+  proved require are_mentions_in(mentions, chapter.corrections, chapter.corrections.size)
+  proved require every wording in outcome.wordings() { ends.has(wording) }
+  claim result.outcome == outcome and result.is_from(chapter)
+  claim every wording in result.leading_in { not ends.has(wording) }
+
   wordings = graph
     .reachable(outcome.wordings(), wording => {
       (mentions.get(wording) else []).filter_map(position => {
@@ -79,11 +114,54 @@ fn gather(chapter: Chapter, outcome: Outcome, ends: Set<Text>, mentions: Mention
     })
     .keys()
 
-  positions = Set.of(wordings.flat_map(wording => mentions.get(wording) else [])).keys()
-  Entry {
-    scope: chapter.scope,
-    outcome,
-    leading_in: wordings.filter(wording => not ends.has(wording)),
-    corrections: positions.sorted().map(position => chapter.corrections[position]),
+  prove every wording in wordings { outcome.wordings().has(wording) or not ends.has(wording) }
+  leading_in = wordings.filter(wording => not ends.has(wording))
+  prove every wording: Text {
+    wordings.has(wording) == (outcome.wordings().has(wording) or leading_in.has(wording))
   }
+
+  corrections = mentioning(wordings, chapter.corrections, mentions)
+  Entry { scope: chapter.scope, outcome, leading_in, corrections }
+}
+
+fn mentioning(wordings: [Text], corrections: [Correction], mentions: Mentions) -> List<Correction> {
+  proved require are_mentions_in(mentions, corrections, corrections.size)
+  claim result
+    == corrections.filter(it => wordings.has(it.replaced) or wordings.has(it.replacement))
+
+  positions = union_of(wordings, wording => mentions.get(wording) else []).keys().sorted()
+  prove every i in 1..positions.size { positions[i - 1] < positions[i] }
+  prove every position in positions { 0 <= position < corrections.size }
+  prove every at, it in corrections {
+    positions.has(at) == (wordings.has(it.replaced) or wordings.has(it.replacement))
+  }
+
+  proof picking_is_filtering(
+    corrections,
+    positions,
+    it => wordings.has(it.replaced) or wordings.has(it.replacement),
+  )
+  positions.map(position => corrections[position])
+}
+
+// ## What's proved
+
+pub spec fn Entry.is_about(self, wording: Text) -> Bool {
+  @outcome.wordings().has(wording) or @leading_in.has(wording)
+}
+
+// An entry lists each of its chapter's corrections that's about its wordings, once and in order.
+pub spec fn Entry.is_from(self, chapter: Chapter) -> Bool {
+  @scope == chapter.scope
+    and @corrections
+      == chapter.corrections.filter(it => @is_about(it.replaced) or @is_about(it.replacement))
+}
+
+pub proof fn challenges_are_listed_and_counted(chapter: Chapter, entry: Entry, ruling: Ruling) {
+  require entry.is_from(chapter), entry.outcome == :ruled(ruling)
+  claim every it in chapter.corrections {
+    if ruling.is_challenge(it) { entry.corrections.has(it) }
+  }
+
+  claim entry.count_of(:challenge) == chapter.corrections.count(it => ruling.is_open_challenge(it))
 }

@@ -16,6 +16,9 @@ pub data Ruling {
 // The ruling after a lead has upheld or changed it.
 pub fn Ruling.followed_by(self, decision: Decision) -> Ruling {
   claim result.latest == decision and result.earlier == @earlier + [@latest]
+  claim result.id == @id and result.scope == @scope
+  claim result.wordings
+    == if @wordings.has(decision.chosen) { @wordings } else { @wordings + [decision.chosen] }
 
   var wordings = copy @wordings
   if not wordings.has(decision.chosen) { wordings.push(decision.chosen) }
@@ -25,9 +28,17 @@ pub fn Ruling.followed_by(self, decision: Decision) -> Ruling {
 // The id of the decision that made today's choice. Upholding it doesn't move this.
 pub fn Ruling.stands_since(self) -> Text {
   claim result <= @latest.id
+  claim every id: Text { (result < id) == @had_this_choice_at(id) }
 
   var since = copy @latest.id
-  for decision in reverse @earlier {
+  for at, decision in reverse @earlier {
+    invariant since <= @latest.id
+    invariant every i in at..@earlier.size {
+      @earlier[i].chosen == @latest.chosen and since <= @earlier[i].id
+    }
+
+    invariant since == @latest.id or any i in at..@earlier.size { since == @earlier[i].id }
+
     if decision.chosen != @latest.chosen { break }
     if decision.id < since { since = decision.id }
   }
@@ -64,6 +75,12 @@ pub fn Ruling.stance_of(self, correction: Correction) -> Stance {
     result is not (:challenge | :answered_challenge)
   }
 
+  // A later correction that opposes is a challenge until the choice changes, and no other is.
+  claim (result is :challenge) == @is_open_challenge(correction)
+  claim (result is :challenge | :answered_challenge) == @is_challenge(correction)
+  claim (result is :earlier)
+    == (@wordings.has(correction.replaced) and not @had_this_choice_at(correction.id))
+
   is_later = correction.id > @stands_since()
   if is_later and @is_opposed_by(correction) {
     return if correction.id > @latest.id { :challenge } else { :answered_challenge }
@@ -71,4 +88,37 @@ pub fn Ruling.stance_of(self, correction: Correction) -> Stance {
 
   if not @wordings.has(correction.replaced) { return :outside }
   if is_later { :support } else { :earlier }
+}
+
+// ## What's proved
+
+// NOTES.md's definition, kept apart from `is_opposed_by` so that one slip can't change both.
+pub spec fn Ruling.disagrees_with(self, correction: Correction) -> Bool {
+  (@wordings.has(correction.replaced) and correction.replacement != @latest.chosen)
+    or any ruled_out in @wordings {
+      ruled_out != @latest.chosen and correction.replacement == ruled_out
+    }
+}
+
+// Whether a lead had made today's choice before this id, and has only upheld it since.
+pub spec fn Ruling.had_this_choice_at(self, id: Text) -> Bool {
+  @latest.id < id or any first in 0..@earlier.size {
+    @earlier[first].id < id
+      and every i in first..@earlier.size { @earlier[i].chosen == @latest.chosen }
+  }
+}
+
+pub spec fn Ruling.is_challenge(self, correction: Correction) -> Bool {
+  @disagrees_with(correction) and @had_this_choice_at(correction.id)
+}
+
+pub spec fn Ruling.is_open_challenge(self, correction: Correction) -> Bool {
+  @disagrees_with(correction) and @latest.id < correction.id
+}
+
+// A lead can't make a challenge disappear by upholding the ruling, however often they do.
+pub proof fn upholding_answers_a_challenge(ruling: Ruling, upheld: Decision, logged: Correction) {
+  require ruling.stance_of(logged) is :challenge | :answered_challenge
+  require upheld.chosen == ruling.latest.chosen, logged.id < upheld.id
+  claim ruling.followed_by(upheld).stance_of(logged) is :answered_challenge
 }
