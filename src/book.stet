@@ -44,7 +44,9 @@ export query search(_: User, db: State, wanted: Search) -> Results {
 
 // Every wording that a draft for this client and language should be checked for.
 export query terms(_: User, db: State, scope: Scope) -> List<Term> {
-  advice.terms(entry.all(access.chapter(db, scope)))
+  claim if succeeds { advice.keep_to_the_rules(result, db.chapter(scope)) }
+
+  advice.terms(access.chapter(db, scope))
 }
 
 // Entries that are about just the wording that was typed come first, and then the latest.

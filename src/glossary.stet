@@ -6,7 +6,7 @@ import server/sheets
 import server/verbs { Verbs }
 import ./access
 import ./model/advice { Term }
-import ./model/entry
+import ./model/chapter { Chapter }
 import ./state { database, State }
 
 pub fn add_download(edit router: backend.Router) {
@@ -21,21 +21,74 @@ fn sheet_of(db: State) -> csv.Writer {
   for chapter in access.chapters(db) {
     client = db.label_name(chapter.scope.client_id)
     language = db.label_name(chapter.scope.language_id)
-    for term in advice.terms(entry.all(chapter)) {
-      for (verdict, answer) in verdicts(term) {
-        sheet.write_row([client, language, term.wording, verdict, answer])
-      }
+    for row in rows_for(chapter) {
+      sheet.write_row([client, language, row.wording, row.verdict, row.answer])
     }
   }
 
   sheet
 }
 
+// A row's last three columns.
+data Row { wording: Text, verdict: Text, answer: Text = "" }
+
+fn rows_for(chapter: Chapter) -> List<Row> {
+  // The column "Use" never has a wording that's in an unsettled circle, or that was ruled out.
+  claim every row in result {
+    row.answer == ""
+      or (not chapter.is_circling(row.answer)
+        and (chapter.is_chosen(row.answer) or not chapter.is_ruled(row.answer)))
+  }
+
+  claim every wording: Text {
+    if chapter.is_circling(wording) {
+      say_only(result, Row { wording, verdict: "wait for a ruling" })
+    }
+  }
+
+  claim if chapter.has_separate_rulings() {
+    every ruling in chapter.rulings {
+      answer = Text(ruling.latest.chosen)
+      every wording in ruling.wordings {
+        say_only(result, Row {
+          wording,
+          verdict: if wording == answer { "keep" } else { "replace" },
+          answer,
+        })
+      }
+    }
+  }
+
+  terms = advice.terms(chapter)
+  rows = terms.flat_map(rows_of)
+  prove every row in rows {
+    any term in terms { rows_of(term).has(row) }
+  }
+
+  prove every term in terms {
+    every row in rows_of(term) { rows.has(row) }
+  }
+
+  rows
+}
+
 // A wording that has several answers gets a row for each.
-fn verdicts(term: Term) -> List<(Text, Text)> {
+fn rows_of(term: Term) -> List<Row> {
+  claim every row in result {
+    row.wording == term.wording and (row.answer == "" or term.recommends(row.answer))
+  }
+
+  wording = term.wording
   match term.advice {
-    :keep => [("keep", term.wording)]
-    :replace(answers) => answers.map(answer => (Text("replace"), answer))
-    :wait => [("wait for a ruling", "")]
+    :keep => [Row { wording, verdict: "keep", answer: wording }]
+    :replace(answers) => answers.map(answer => Row { wording, verdict: "replace", answer })
+    :wait => [Row { wording, verdict: "wait for a ruling" }]
+  }
+}
+
+// The row is there, and no other says anything else about its wording.
+spec fn say_only(rows: [Row], expected: Row) -> Bool {
+  rows.has(expected) and every row in rows {
+    if row.wording == expected.wording { row == expected }
   }
 }

@@ -1,4 +1,7 @@
 // What a translator should do with each wording that the book knows.
+part proofs/advice
+
+import ./chapter { Chapter, Outcome, circling_wording }
 import ./entry { Entry }
 
 pub type Advice =
@@ -9,17 +12,55 @@ pub type Advice =
 // `headword` finds the entry that explains the advice.
 pub data Term { key wording: Text, advice: Advice, headword: Text }
 
-// Takes one chapter's entries. A wording's own entry has the first say, then those that it leads
-// to, and last those that it was only proposed for.
-pub fn terms(entries: [Entry]) -> List<Term> {
+// A wording's own entry has the first say, then those that it leads to, and last those that it was
+// only proposed for.
+pub fn terms(chapter: Chapter) -> List<Term> {
+  claim keep_to_the_rules(result, chapter)
+
+  entries = entry.all(chapter)
+  found = terms_from(entries)
+  proof follows_from_entries(chapter, entries, found)
+  found
+}
+
+fn terms_from(entries: [Entry]) -> List<Term> {
+  proved require every entry in entries {
+    every wording in entry.leading_in { not has_entry(entries, wording) }
+  }
+
+  claim every term in result { is_backed(term, entries) }
+  claim every wording: Text {
+    if has_entry(entries, wording) {
+      any term in result { term.wording == wording }
+    }
+  }
+
   var found = Map<Text, Term>()
-  for entry in entries {
-    for wording in entry.outcome.wordings() { advise(edit found, wording, entry) }
-    for wording in entry.leading_in { advise(edit found, wording, entry) }
+  for at, entry in entries {
+    invariant are_backed(found, entries) and covers(found, entries[..at])
+
+    headword = entry.headword()
+    own = entry.outcome.wordings()
+    for done, wording in own {
+      invariant are_backed(found, entries) and covers(found, entries[..at])
+      invariant every earlier in own[..done] { found.has(earlier) }
+
+      found[wording] = Term { wording, advice: advice_from(entry.outcome, wording), headword }
+    }
+
+    for wording in entry.leading_in {
+      invariant are_backed(found, entries) and covers(found, entries[..at + 1])
+
+      advise(edit found, wording, entry)
+    }
   }
 
   for entry in entries {
+    invariant are_backed(found, entries) and covers(found, entries)
+
     for proposal in entry.corrections {
+      invariant are_backed(found, entries) and covers(found, entries)
+
       if not found.has(proposal.replacement) { advise(edit found, proposal.replacement, entry) }
     }
   }
@@ -27,6 +68,12 @@ pub fn terms(entries: [Entry]) -> List<Term> {
   found.values()
 }
 
+fn advice_from(outcome: Outcome, wording: Str) -> Advice {
+  answer = outcome.recommended() else return :wait
+  if answer == wording { :keep } else { :replace([answer]) }
+}
+
+// Adds an entry's answer to those for a wording that has no entry of its own.
 fn advise(edit found: Map<Text, Term>, wording: Str, entry: Entry) {
   headword = entry.headword()
   edit term = found.get_or_insert(wording, Term { wording, advice: :wait, headword })
@@ -34,6 +81,59 @@ fn advise(edit found: Map<Text, Term>, wording: Str, entry: Entry) {
   term.headword = headword
   term.advice = match term.advice {
     :replace(others) => :replace(others + [answer])
-    else => if answer == wording { :keep } else { :replace([answer]) }
+    else => advice_from(entry.outcome, wording)
+  }
+}
+
+// ## What's proved
+
+// Whether a translator who follows this would hand in that wording.
+pub spec fn Term.recommends(self, wording: Text) -> Bool {
+  match @advice {
+    :keep => wording == @wording
+    :replace(answers) => answers.has(wording)
+    :wait => false
+  }
+}
+
+pub spec fn keep_to_the_rules(terms: [Term], chapter: Chapter) -> Bool {
+  recommend_no_loser(terms, chapter)
+    and hold_back_circles(terms, chapter)
+    and give_the_rulings(terms, chapter)
+}
+
+// Nobody is told to use a wording that's in an unsettled circle, or that a lead has ruled out.
+pub spec fn recommend_no_loser(terms: [Term], chapter: Chapter) -> Bool {
+  every term in terms {
+    every wording: Text {
+      if term.recommends(wording) {
+        not chapter.is_circling(wording)
+          and (chapter.is_chosen(wording) or not chapter.is_ruled(wording))
+      }
+    }
+  }
+}
+
+pub spec fn hold_back_circles(terms: [Term], chapter: Chapter) -> Bool {
+  every wording: Text {
+    if chapter.is_circling(wording) { say_only(terms, wording, :wait) }
+  }
+}
+
+pub spec fn give_the_rulings(terms: [Term], chapter: Chapter) -> Bool {
+  if chapter.has_separate_rulings() {
+    every ruling in chapter.rulings {
+      chosen = Text(ruling.latest.chosen)
+      every wording in ruling.wordings {
+        say_only(terms, wording, if wording == chosen { :keep } else { :replace([chosen]) })
+      }
+    }
+  }
+}
+
+// The wording is listed with this advice, and with no other.
+pub spec fn say_only(terms: [Term], wording: Text, advice: Advice) -> Bool {
+  (any term in terms { term.wording == wording }) and every term in terms {
+    if term.wording == wording { term.advice == advice }
   }
 }

@@ -1,8 +1,7 @@
-import ./chapter { Chapter }
 import ./examples { Letter, chapter_of, drawn_chapter, leads_to, ruling_at }
 
 fn advice_in(chapter: Chapter) -> Map<Text, Advice> {
-  Map.of(terms(entry.all(chapter)), term => (term.wording, term.advice))
+  Map.of(terms(chapter), term => (term.wording, term.advice))
 }
 
 test "a wording gets every answer that it leads to, and waits only if there's none" {

@@ -113,7 +113,7 @@ pub spec fn Chapter.is_ruled(self, wording: Str) -> Bool {
   any ruling in @rulings { ruling.wordings.has(wording) }
 }
 
-spec fn Chapter.is_chosen(self, wording: Str) -> Bool {
+pub spec fn Chapter.is_chosen(self, wording: Str) -> Bool {
   any ruling in @rulings { ruling.latest.chosen == wording }
 }
 
@@ -130,6 +130,22 @@ pub spec fn Chapter.is_unsettled_circle(self, ring: [Text]) -> Bool {
   every i in 0..ring.size {
     not @is_ruled(ring[i]) and any correction in @corrections {
       correction.replaced == ring[i] and correction.replacement == ring[(i + 1) % ring.size]
+    }
+  }
+}
+
+pub spec fn Chapter.is_circling(self, wording: Text) -> Bool {
+  opaque
+  any ring: Trail {
+    @is_unsettled_circle(ring.wordings) and ring.wordings.has(wording)
+  }
+}
+
+// No wording has two rulings. `State.invariants` proves that of the saved rows.
+pub spec fn Chapter.has_separate_rulings(self) -> Bool {
+  every one in @rulings {
+    every other in @rulings {
+      one == other or every wording in one.wordings { not other.wordings.has(wording) }
     }
   }
 }

@@ -92,3 +92,21 @@ proof fn round_trip(chapter: Chapter, trail: [Text], one: Text, other: Text, at:
   prove chapter.is_unsettled_circle(ring.wordings)
   prove ring.wordings[0] == one and ring.wordings[at] == other
 }
+
+pub proof fn circling_wording(chapter: Chapter, wording: Text) {
+  require chapter.is_circling(wording)
+  claim chapter.is_replaced(wording) and not chapter.is_ruled(wording)
+  claim if chapter.outcomes() returns outcomes {
+    any outcome in outcomes { outcome.wordings().has(wording) }
+  }
+
+  prove every ring: Trail {
+    if chapter.is_unsettled_circle(ring.wordings) and ring.wordings.has(wording) {
+      if chapter.outcomes() returns outcomes {
+        any outcome in outcomes { outcome.wordings().has(wording) }
+      }
+    }
+  } by {
+    every_unsettled_circle_is_shown(chapter, ring.wordings)
+  }
+}
