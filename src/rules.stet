@@ -1,7 +1,8 @@
 // How the saved rows may change. state.stet holds every change to each of these.
 import server/saved_state { Tx }
 import ./model/chapter { Chapter }
-import ./model/correction { Scope }
+import ./model/correction { Correction, Scope }
+import ./model/ruling { Ruling }
 import ./roles { Role }
 import ./state { State }
 
@@ -45,13 +46,29 @@ pub fn decisions_are_kept(before: State, after: State) -> Bool {
     ruling = new_row else return false
     previous = old_row else return ruling.earlier.is_empty()
     ruling.earlier == previous.earlier + [previous.latest]
+      and ruling.scope == previous.scope
+      and previous.wordings.all(wording => ruling.wordings.has(wording))
   })
 }
 
 pub fn disagreements_are_kept(before: State, after: State) -> Bool {
   after.corrections.all_old_rows(before.corrections, logged => {
-    not before.rulings_in(logged.scope).any(ruling => ruling.rests_on(logged))
+    not before.rulings_in(logged.scope).any(ruling => is_beneath(logged, ruling))
   })
+}
+
+// `Ruling.rests_on` is what refuses a withdrawal. This is kept apart from it, so that one slip
+// can't change both.
+fn is_beneath(logged: Correction, ruling: Ruling) -> Bool {
+  // It covers all that a page shows as the earlier disagreement, and each correction of a ruled
+  // wording that a lead has upheld the ruling against.
+  claim if ruling.stance_of(logged) is :earlier { result }
+  claim if ruling.stance_of(logged) is :answered_challenge
+      and ruling.wordings.has(logged.replaced) {
+    result
+  }
+
+  ruling.wordings.has(logged.replaced) and not (ruling.latest.id < logged.id)
 }
 
 pub fn rulings_fit_disputes(before: State, after: State) -> Bool {

@@ -74,6 +74,11 @@ pub fn State.chapter(self, scope: Scope) -> Chapter {
 }
 
 pub fn State.rulings_in(self, scope: Scope) -> List<Ruling> {
+  // The rules and the code both call this, so only this claim would notice a mistake in it.
+  claim every id: Text {
+    if @rulings.row(id) is some(row) { result.has(row) == (row.scope == scope) }
+  }
+
   @rulings.all_with_key(it => it.scope, scope.key()).values()
 }
 
@@ -132,7 +137,7 @@ pub State is saved_state.Stored {
     proved require kept_rulings
 
     kept_history = tx.keeps_rule(
-      "a ruling is never removed, and keeps its earlier decisions",
+      "a ruling is never removed or moved, and keeps its wordings and earlier decisions",
       rules.decisions_are_kept(before, after),
     )
     proved require kept_history

@@ -92,6 +92,17 @@ test "a ruling is never removed, and keeps its earlier decisions and its disagre
   expect not is_allowed("lea", :lead, db => db.corrections.remove("0003"))
 }
 
+// Another rule would refuse these too, so this asks the one that's proved.
+test "a ruling can't get away from its disagreement by moving, or by dropping a wording" {
+  upheld = standing.followed_by(decision_at(9, "Sie"))
+  elsewhere = Scope { ..upheld.scope, client_id: "zenith" }
+  saved =
+    each(upheld, Ruling { ..upheld, scope: elsewhere }, Ruling { ..upheld, wordings: ["Sie"] })
+  var after = sample_state()
+  save(edit after, saved)
+  expect rules.decisions_are_kept(sample_state(), after) == (saved == upheld)
+}
+
 test "a ruling settles one whole circle, and takes no wording from another dispute" {
   unfit = each(
     ruling_at(9, ["Korb"], "Korb"),

@@ -53,7 +53,7 @@ pub fn Ruling.is_opposed_by(self, correction: Correction) -> Bool {
 
 // Whether this corrects one of the ruling's wordings, and a lead has decided with it in view.
 pub fn Ruling.rests_on(self, correction: Correction) -> Bool {
-  correction.scope == @scope and @wordings.has(correction.replaced) and correction.id < @latest.id
+  correction.scope == @scope and @wordings.has(correction.replaced) and correction.id <= @latest.id
 }
 
 pub type Stance =
