@@ -44,12 +44,10 @@ pub data Detail {
 // Gives none if no entry has the wording, as when its last correction has been withdrawn.
 export query one(user: User, db: State, scope: Scope, wording: Text) -> Detail? {
   // A ruled wording's page is its ruling's, with every challenge listed and counted.
-  claim if succeeds {
+  claim if succeeds and db.is_valid() {
     every ruling in db.chapter(scope).rulings {
       if ruling.wordings.has(wording) {
-        result is some(detail) and any shown in db.chapter(scope).rulings {
-          shown.wordings.has(wording) and detail.shows(shown, db.chapter(scope).corrections)
-        }
+        result is some(detail) and detail.shows(ruling, db.chapter(scope).corrections)
       }
     }
   }

@@ -87,6 +87,44 @@ pub fn rulings_fit_disputes(before: State, after: State) -> Bool {
   })
 }
 
+pub fn rulings_are_separate(db: State) -> Bool {
+  claim if result { db.is_valid() }
+
+  rows = db.rulings.all().to_list()
+  var ruled_by = Map<(Scope, Text), Text>()
+  for at, (id, ruling) in rows {
+    invariant every (done_id, done) in rows[..at] {
+      is_noted(ruled_by, done_id, done, done.wordings)
+    }
+
+    if ruling.id != id { return false }
+    for count, wording in ruling.wordings {
+      invariant every (done_id, done) in rows[..at] {
+        is_noted(ruled_by, done_id, done, done.wordings)
+      }
+
+      invariant is_noted(ruled_by, id, ruling, ruling.wordings[..count])
+
+      if ruled_by.get_or_insert((ruling.scope, wording), id) != id { return false }
+    }
+  }
+
+  prove every id: Text {
+    if db.rulings.row(id) is some(ruling) { is_noted(ruled_by, id, ruling, ruling.wordings) }
+  }
+
+  true
+}
+
+spec fn is_noted(
+  ruled_by: Map<(Scope, Text), Text>,
+  id: Text,
+  ruling: Ruling,
+  wordings: [Text],
+) -> Bool {
+  ruling.id == id and every wording in wordings { ruled_by.get((ruling.scope, wording)) == id }
+}
+
 pub fn rows_are_filed(before: State, after: State) -> Bool {
   are_corrections_filed = after.corrections.all_changes(before.corrections, (id, _, new_row) => {
     row = new_row else return true

@@ -34,6 +34,8 @@ export mutation decide(
   chosen: Wording,
   reason: Reason,
 ) {
+  claim if (old db).is_valid() { db.is_valid() }
+
   access.permit(tx.role, :rule)
   chapter = access.chapter(db, seen.value.scope)
   found =

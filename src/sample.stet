@@ -101,9 +101,11 @@ export mutation load(_: User, edit db: State, edit tx: Tx) {
 
   for story in stories {
     invariant has_only_added(old db, db, tx.user_id)
+    invariant if (old db).is_valid() { db.is_valid() }
 
     for event in story.events {
       invariant has_only_added(old db, db, tx.user_id)
+      invariant if (old db).is_valid() { db.is_valid() }
 
       replay(edit db, edit tx, story, event)
     }
@@ -111,6 +113,8 @@ export mutation load(_: User, edit db: State, edit tx: Tx) {
 }
 
 fn replay(edit db: State, edit tx: Tx, story: Story, event: Event) {
+  claim if (old db).is_valid() { db.is_valid() }
+
   scope = Scope {
     client_id: label_id(edit db, edit tx, :client, story.client),
     language_id: label_id(edit db, edit tx, :language, story.language),
@@ -133,8 +137,9 @@ fn replay(edit db: State, edit tx: Tx, story: Story, event: Event) {
     }
     :ruled(days, chosen, reason) => {
       circle = entry.find(db.chapter(scope), chosen) else panic("a story logs before it rules")
+      :unsettled(wordings) = circle.outcome else panic("a story rules on a circle")
       latest = Decision { id, chosen, reason, lead_id: tx.user_id, at: tx.now - 24h * days }
-      db.rulings.insert(id, Ruling { id, scope, wordings: circle.outcome.wordings(), latest })
+      db.rulings.insert(id, Ruling { id, scope, wordings, latest })
     }
   }
 }

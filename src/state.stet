@@ -66,6 +66,17 @@ pub fn State.chapter(self, scope: Scope) -> Chapter {
     if @rulings.row(id) is some(row) { result.rulings.has(row) == (row.scope == scope) }
   }
 
+  claim every row in result.corrections {
+    any id: Text { @corrections.row(id) == row }
+  }
+
+  claim every row in result.rulings {
+    any id: Text { @rulings.row(id) == row }
+  }
+
+  // The claims about advice need this.
+  claim if @is_valid() { result.has_separate_rulings() }
+
   Chapter {
     scope,
     corrections: @corrections.all_with_key(it => it.scope, scope.key()).values(),
@@ -86,6 +97,23 @@ pub spec fn State.is_put_away(self, scope: Scope) -> Bool {
   @labels.row(scope.client_id)?.is_archived == true
     or @labels.row(scope.language_id)?.is_archived == true
 }
+
+// Each ruling is under its own id, and no wording has two for a client and a language.
+pub spec fn State.is_valid(self) -> Bool {
+  every id: Text {
+    if @rulings.row(id) is some(ruling) {
+      ruling.id == id and every other_id: Text {
+        if other_id != id
+            and @rulings.row(other_id) is some(other)
+            and other.scope == ruling.scope {
+          every wording in ruling.wordings { not other.wordings.has(wording) }
+        }
+      }
+    }
+  }
+}
+
+pub proof fn a_new_book_is_valid() { claim State {}.is_valid() }
 
 pub const database = saved_state.Database<State>.new()
 
@@ -152,6 +180,11 @@ pub State is saved_state.Stored {
       "a ruling settles one whole circle, and takes no wording from another dispute",
       rules.rulings_fit_disputes(before, after),
     )
+
+    // No mutation gives a wording a second ruling. This proof doesn't rely on any guard.
+    if not tx.skips_proof {
+      proved require if before.is_valid() { after.is_valid() }
+    }
   }
 
   // A release also tests these on the rows that it starts with.
@@ -160,5 +193,13 @@ pub State is saved_state.Stored {
       "each row is filed under its id, with a real client and language",
       rules.rows_are_filed(before, after),
     )
+
+    // At a start, `before` is empty. After that it's proved, so the rulings needn't be walked
+    // again.
+    checks.guard_rule(
+      "a wording has at most one ruling",
+      before.rulings.size() > 0 or rules.rulings_are_separate(after),
+    )
+    proved require if before.is_valid() and checks.have_passed() { after.is_valid() }
   }
 }

@@ -113,3 +113,17 @@ test "a ruling settles one whole circle, and takes no wording from another dispu
   )
   expect not is_allowed("lea", :lead, db => save(edit db, unfit))
 }
+
+// The proof says that this refuses bad rows. If it refused good ones, a release wouldn't start.
+test "saved rulings may share a wording only across clients or languages" {
+  var db = sample_state()
+  second = ruling_at(9, ["du", "ihr"], "ihr")
+  for scope in [
+    Scope { ..second.scope, client_id: "zenith" },
+    Scope { ..second.scope, language_id: "fr" },
+    second.scope,
+  ] {
+    save(edit db, Ruling { ..second, scope })
+    expect rules.rulings_are_separate(db) == (scope != standing.scope)
+  }
+}

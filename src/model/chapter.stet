@@ -90,11 +90,26 @@ pub fn Chapter.outcomes(self) -> List<Outcome> {
 // The wordings that a lead may choose from. A ruling can also take up a reviewer's proposal, unless
 // that's in an unsettled circle or has a ruling of its own.
 pub fn Chapter.choices(self, outcome: Outcome) -> List<Text> {
+  claim every wording in result {
+    outcome.wordings().has(wording)
+      or (outcome is :ruled(_) and not @is_ruled(wording) and not @is_circling(wording))
+  }
+
+  claim if outcome is :agreed(_) { result.is_empty() }
+
   match outcome {
     :agreed(_) => []
     :unsettled(circle) => circle
     :ruled(ruling) => {
-      taken = Set.of(@outcomes().filter(it => it is not :agreed(_)).flat_map(it => it.wordings()))
+      disputes = @outcomes().filter(it => it is not :agreed(_))
+      taken = union_of(disputes, it => it.wordings())
+      prove every other in @rulings { disputes.has(:ruled(other)) }
+      prove every wording: Text {
+        if @is_circling(wording) { taken.has(wording) }
+      } by {
+        circling_wording(self, wording)
+      }
+
       proposals = @corrections.filter(
         it => ruling.wordings.has(it.replaced) and not taken.has(it.replacement)
       )
