@@ -2,6 +2,7 @@
 import calls { Seen }
 import server/backend { Tx, User }
 import ./access
+import ./model/chapter { Chapter }
 import ./model/correction { Reason, Scope, Wording }
 import ./model/entry { Entry }
 import ./model/ruling { Decision, Ruling }
@@ -36,6 +37,28 @@ export mutation decide(
 ) {
   claim if (old db).is_valid() { db.is_valid() }
 
+  // A lead never rules on a dispute that has changed since they saw it.
+  spec dispute = seen.value
+  claim if succeeds { dispute.is_current_in((old db).chapter(dispute.scope)) }
+
+  // What's saved is their choice for that dispute, and no other ruling changes.
+  claim if succeeds and (old db).is_valid() {
+    any id: Text {
+      db.rulings.differs_only_at((old db).rulings, id)
+        and db.rulings.row(id) is some(saved)
+        and saved.latest.chosen == chosen
+        and dispute.is_settled_by(saved)
+    }
+  }
+
+  // The choice is one of the dispute's wordings, or else a ruling takes up one that's in no
+  // dispute.
+  claim if succeeds and not dispute.wordings.has(chosen) {
+    dispute.decision_id is not none
+      and not (old db).chapter(dispute.scope).is_ruled(chosen)
+      and not (old db).chapter(dispute.scope).is_circling(chosen)
+  }
+
   access.permit(tx.role, :rule)
   chapter = access.chapter(db, seen.value.scope)
   found =
@@ -56,4 +79,32 @@ export mutation decide(
       latest: decision,
     })
   }
+}
+
+// ## What's proved
+
+// This is kept apart from `Dispute.new`, so that leaving something out there would be noticed.
+spec fn Dispute.is_current_in(self, chapter: Chapter) -> Bool {
+  has_same_standing = match @decision_id {
+    none => chapter.outcomes().has(:unsettled(@wordings))
+    some(id) => any ruling in chapter.rulings {
+      ruling.latest.id == id and ruling.wordings == @wordings
+    }
+  }
+
+  has_none_logged = every it in chapter.corrections {
+    if @wordings.has(it.replaced) or @wordings.has(it.replacement) { @correction_ids.has(it.id) }
+  }
+
+  has_none_withdrawn = every id in @correction_ids {
+    any it in chapter.corrections { it.id == id }
+  }
+
+  has_same_standing and has_none_logged and has_none_withdrawn
+}
+
+spec fn Dispute.is_settled_by(self, ruling: Ruling) -> Bool {
+  ruling.scope == @scope
+    and ruling.earlier.last()?.id == @decision_id
+    and (ruling.wordings == @wordings or ruling.wordings == @wordings + [ruling.latest.chosen])
 }

@@ -97,6 +97,26 @@ test "of two leads who rule at once, one is refused" {
   })
 }
 
+test "if a lead rules as a reviewer withdraws, the ruling has its whole circle or is refused" {
+  play(() => {
+    team = in_a_circle()
+    callers = [copy team.lead, copy team.ann]
+    racing = [
+      team.deciding("log in", "log in"),
+      Server.corrections.withdraw(team.entry("log in").corrections[0].id),
+    ]
+    replies = simulate(only: [], () => tasks.map_index(2, i => callers[i].post_call(racing[i])))
+    found = team.entry("log in")
+    if replies[0].status() == 200 {
+      expect replies[1].contains("A ruling rests on this correction")
+      expect found.summary.status is :ruled and found.corrections.size == 2
+    } else {
+      expect replies[0].contains(has_changed) and replies[1].status() == 200
+      expect found.summary.status is :agreed and found.corrections.size == 1
+    }
+  })
+}
+
 test "a ruling is saved once, even if the server crashes or its disk fails" {
   play(() => {
     team = in_a_circle()
