@@ -4,6 +4,7 @@ import server/backend { User }
 import ../share/spelling
 import ./access
 import ./model/advice { Term }
+import ./model/chapter { Chapter }
 import ./model/correction { Scope }
 import ./model/entry { Entry }
 import ./state { State }
@@ -26,13 +27,30 @@ pub data Results { entries: List<Summary>, counts: List<StatusCount>, page: Size
 const page_size = 20
 
 export query search(_: User, db: State, wanted: Search) -> Results {
-  found = find(db, wanted)
+  claim if succeeds {
+    every listed in result.entries {
+      if listed.recommended is some(wording) {
+        any chapter in access.chapters(db) {
+          chapter.scope == listed.scope and chapter.may_recommend(wording)
+        }
+      }
+    }
+  }
+
+  chapters = access.chapters(db)
+  found = find(chapters, wanted)
   shown = found.filter(it => wanted.status is none or wanted.status == summary.status_of(it))
   page_count = max(1, shown.size.ceil_div(page_size))
   page = wanted.page.clamp(1, page_count)
   on_page = shown[(page - 1) * page_size..min(page * page_size, shown.size)]
+  prove every it in on_page { is_fair(it, chapters) }
+  entries = on_page.map(it => Summary(db, it))
+  prove every i, it in on_page {
+    entries[i].scope == it.scope and entries[i].recommended == it.outcome.recommended()
+  }
+
   Results {
-    entries: on_page.map(it => Summary(db, it)),
+    entries,
     counts: Status.all.map(status => StatusCount {
       status,
       count: found.count(it => summary.status_of(it) == status),
@@ -50,9 +68,11 @@ export query terms(_: User, db: State, scope: Scope) -> List<Term> {
 }
 
 // Entries that are about just the wording that was typed come first, and then the latest.
-fn find(db: State, wanted: Search) -> List<Entry> {
+fn find(chapters: [Chapter], wanted: Search) -> List<Entry> {
+  claim every it in result { is_fair(it, chapters) }
+
   typed = folded(wanted.words)
-  var found = access.chapters(db)
+  var found = chapters
     .filter(chapter => wanted.client_id == "" or wanted.client_id == chapter.scope.client_id)
     .filter(chapter => wanted.language_id == "" or wanted.language_id == chapter.scope.language_id)
     .flat_map(entry.all)
@@ -64,6 +84,12 @@ fn find(db: State, wanted: Search) -> List<Entry> {
   })
 
   found
+}
+
+spec fn is_fair(found: Entry, chapters: [Chapter]) -> Bool {
+  any chapter in chapters {
+    chapter.scope == found.scope and found.answers_fairly(chapter)
+  }
 }
 
 fn is_about(found: Entry, typed: Str) -> Bool {

@@ -52,12 +52,17 @@ export query one(user: User, db: State, scope: Scope, wording: Text) -> Detail? 
     }
   }
 
+  claim if succeeds and result is some(detail) and detail.summary.recommended is some(answer) {
+    db.chapter(scope).may_recommend(answer)
+  }
+
   chapter = access.chapter(db, scope)
   Detail(db, user, chapter, try entry.find(chapter, wording))
 }
 
 fn Detail.new(db: State, user: User, chapter: Chapter, found: Entry) -> Detail {
   proved require found.is_from(chapter)
+  claim result.summary.recommended == found.outcome.recommended()
   claim if found.outcome is :ruled(standing) { result.shows(standing, chapter.corrections) }
 
   proof if found.outcome is :ruled(standing) {

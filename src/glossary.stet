@@ -34,11 +34,7 @@ data Row { wording: Text, verdict: Text, answer: Text = "" }
 
 fn rows_for(chapter: Chapter) -> List<Row> {
   // The column "Use" never has a wording that's in an unsettled circle, or that was ruled out.
-  claim every row in result {
-    row.answer == ""
-      or (not chapter.is_circling(row.answer)
-        and (chapter.is_chosen(row.answer) or not chapter.is_ruled(row.answer)))
-  }
+  claim every row in result { row.answer == "" or chapter.may_recommend(row.answer) }
 
   claim every wording: Text {
     if chapter.is_circling(wording) {

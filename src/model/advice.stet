@@ -97,19 +97,15 @@ pub spec fn Term.recommends(self, wording: Text) -> Bool {
 }
 
 pub spec fn keep_to_the_rules(terms: [Term], chapter: Chapter) -> Bool {
-  recommend_no_loser(terms, chapter)
+  recommend_fairly(terms, chapter)
     and hold_back_circles(terms, chapter)
     and give_the_rulings(terms, chapter)
 }
 
-// Nobody is told to use a wording that's in an unsettled circle, or that a lead has ruled out.
-pub spec fn recommend_no_loser(terms: [Term], chapter: Chapter) -> Bool {
+pub spec fn recommend_fairly(terms: [Term], chapter: Chapter) -> Bool {
   every term in terms {
     every wording: Text {
-      if term.recommends(wording) {
-        not chapter.is_circling(wording)
-          and (chapter.is_chosen(wording) or not chapter.is_ruled(wording))
-      }
+      if term.recommends(wording) { chapter.may_recommend(wording) }
     }
   }
 }

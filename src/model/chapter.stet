@@ -156,6 +156,11 @@ pub spec fn Chapter.is_circling(self, wording: Text) -> Bool {
   }
 }
 
+// The harm to rule out is advice to use a wording that's in an unsettled circle, or was ruled out.
+pub spec fn Chapter.may_recommend(self, wording: Text) -> Bool {
+  not @is_circling(wording) and (@is_chosen(wording) or not @is_ruled(wording))
+}
+
 // No wording has two rulings. `State.invariants` proves that of the saved rows.
 pub spec fn Chapter.has_separate_rulings(self) -> Bool {
   every one in @rulings {

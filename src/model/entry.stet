@@ -2,7 +2,7 @@
 part proofs/entry
 
 import graph
-import ./chapter { Chapter, Outcome }
+import ./chapter { Chapter, Outcome, answer_is_fair }
 import ./correction { Correction, Scope }
 import ./ruling { Ruling, Stance }
 import ./sets { union_of }
@@ -19,7 +19,7 @@ type Mentions = Map<Text, List<Int>>
 
 pub fn all(chapter: Chapter) -> List<Entry> {
   claim result.map(entry => entry.outcome) == chapter.outcomes()
-  claim every entry in result { entry.is_from(chapter) }
+  claim every entry in result { entry.is_from(chapter) and entry.answers_fairly(chapter) }
 
   // A wording that has an entry of its own is never listed as leading to another.
   claim every entry in result {
@@ -29,6 +29,12 @@ pub fn all(chapter: Chapter) -> List<Entry> {
   }
 
   outcomes = chapter.outcomes()
+  prove every outcome in outcomes {
+    if outcome.recommended() is some(wording) { chapter.may_recommend(wording) }
+  } by {
+    answer_is_fair(chapter, outcome)
+  }
+
   ends = union_of(outcomes, outcome => outcome.wordings())
   mentions = mentions_in(chapter)
   outcomes.map(outcome => gather(chapter, outcome, ends, mentions))
@@ -37,7 +43,9 @@ pub fn all(chapter: Chapter) -> List<Entry> {
 // The entry that's about this wording, or else the first that it leads to.
 pub fn find(chapter: Chapter, wording: Str) -> Entry? {
   claim if result is some(entry) {
-    entry.is_from(chapter) and chapter.outcomes().has(entry.outcome)
+    entry.is_from(chapter)
+      and entry.answers_fairly(chapter)
+      and chapter.outcomes().has(entry.outcome)
   }
 
   claim if chapter.is_ruled(wording) {
@@ -155,6 +163,10 @@ pub spec fn Entry.is_from(self, chapter: Chapter) -> Bool {
   @scope == chapter.scope
     and @corrections
       == chapter.corrections.filter(it => @is_about(it.replaced) or @is_about(it.replacement))
+}
+
+pub spec fn Entry.answers_fairly(self, chapter: Chapter) -> Bool {
+  if @outcome.recommended() is some(wording) { chapter.may_recommend(wording) }
 }
 
 pub proof fn challenges_are_listed_and_counted(chapter: Chapter, entry: Entry, ruling: Ruling) {

@@ -57,7 +57,7 @@ proof fn follows_from_entries(chapter: Chapter, entries: [Entry], terms: [Term])
     circling_wording(chapter, wording)
   }
 
-  prove recommend_no_loser(terms, chapter)
+  prove recommend_fairly(terms, chapter)
   prove hold_back_circles(terms, chapter)
   prove give_the_rulings(terms, chapter)
 }

@@ -110,3 +110,12 @@ pub proof fn circling_wording(chapter: Chapter, wording: Text) {
     every_unsettled_circle_is_shown(chapter, ring.wordings)
   }
 }
+
+pub proof fn answer_is_fair(chapter: Chapter, outcome: Outcome) {
+  require chapter.outcomes().has(outcome)
+  claim if outcome.recommended() is some(wording) { chapter.may_recommend(wording) }
+
+  if outcome.recommended() is some(wording) and chapter.is_circling(wording) {
+    circling_wording(chapter, wording)
+  }
+}
