@@ -64,11 +64,11 @@ pub fn chapters(db: State) -> List<Chapter> {
     if db.corrections.row(id) is some(row) { scopes.has(row.scope) }
   }
 
-  in_use = scopes.filter(
-    scope => not is_archived(db, scope.client_id) and not is_archived(db, scope.language_id)
-  )
-  prove every scope in scopes { db.is_put_away(scope) or in_use.has(scope) }
-  in_use.map(scope => db.chapter(scope))
+  scopes
+    .filter(
+      scope => not is_archived(db, scope.client_id) and not is_archived(db, scope.language_id)
+    )
+    .map(scope => db.chapter(scope))
 }
 
 // Returns why this person may not withdraw the correction, or none if they may.

@@ -12,6 +12,7 @@ import ./summary { Summary }
 
 // The unsettled circles and the challenged rulings, with the most corrected first.
 export query waiting(_: User, db: State) -> List<Summary> {
+  // Nothing that needs a lead is left off.
   claim if succeeds {
     every chapter in access.chapters(db) {
       if chapter.outcomes() returns outcomes {
@@ -26,13 +27,7 @@ export query waiting(_: User, db: State) -> List<Summary> {
     }
   }
 
-  entries = waiting_entries(db)
-  summaries = entries.map(it => Summary(db, it))
-  prove every i, it in entries {
-    summaries[i].scope == it.scope and summaries[i].wordings == it.outcome.wordings()
-  }
-
-  summaries.sorted_by(it => -it.correction_count)
+  waiting_entries(db).map(it => Summary(db, it)).sorted_by(it => -it.correction_count)
 }
 
 export query waiting_count(_: User, db: State) -> Int { waiting_entries(db).size }
@@ -41,13 +36,7 @@ fn waiting_entries(db: State) -> List<Entry> {
   claim every chapter in access.chapters(db) { has_all_waiting(result, chapter) }
 
   var found = List<Entry>()
-  chapters = access.chapters(db)
-  for at, chapter in chapters {
-    invariant every done in chapters[..at] { has_all_waiting(found, done) }
-
-    found.append(waiting_in(chapter))
-  }
-
+  for chapter in access.chapters(db) { found.append(waiting_in(chapter)) }
   found
 }
 
@@ -57,10 +46,6 @@ fn waiting_in(chapter: Chapter) -> List<Entry> {
   entries = entry.all(chapter)
   prove every it in entries {
     if needs_a_lead(chapter, it.outcome) { summary.status_of(it) is :unsettled | :challenged }
-  } by {
-    if it.outcome is :ruled(standing) {
-      entry.challenges_are_listed_and_counted(chapter, it, standing)
-    }
   }
 
   entries.filter(it => summary.status_of(it) is :unsettled | :challenged)

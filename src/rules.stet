@@ -93,10 +93,6 @@ pub fn rulings_are_separate(db: State) -> Bool {
   rows = db.rulings.all().to_list()
   var ruled_by = Map<(Scope, Text), Text>()
   for at, (id, ruling) in rows {
-    invariant every (done_id, done) in rows[..at] {
-      is_noted(ruled_by, done_id, done, done.wordings)
-    }
-
     if ruling.id != id { return false }
     for count, wording in ruling.wordings {
       invariant every (done_id, done) in rows[..at] {

@@ -59,8 +59,6 @@ fn terms_from(entries: [Entry]) -> List<Term> {
     invariant are_backed(found, entries) and covers(found, entries)
 
     for proposal in entry.corrections {
-      invariant are_backed(found, entries) and covers(found, entries)
-
       if not found.has(proposal.replacement) { advise(edit found, proposal.replacement, entry) }
     }
   }

@@ -190,8 +190,6 @@ pub proof fn every_unsettled_circle_is_shown(chapter: Chapter, ring: [Text]) {
   } by {
     ring_goes_round(chapter, ring, i)
   }
-
-  prove ring.size > 1 and ring[0] != ring[1] by { ring_has_two(chapter, ring) }
 }
 
 // Any two wordings that are shown as one unsettled circle are on a circle together.

@@ -2,7 +2,7 @@
 part proofs/entry
 
 import graph
-import ./chapter { Chapter, Outcome, answer_is_fair }
+import ./chapter { Chapter, Outcome }
 import ./correction { Correction, Scope }
 import ./ruling { Ruling, Stance }
 import ./sets { union_of }
@@ -31,8 +31,6 @@ pub fn all(chapter: Chapter) -> List<Entry> {
   outcomes = chapter.outcomes()
   prove every outcome in outcomes {
     if outcome.recommended() is some(wording) { chapter.may_recommend(wording) }
-  } by {
-    answer_is_fair(chapter, outcome)
   }
 
   ends = union_of(outcomes, outcome => outcome.wordings())

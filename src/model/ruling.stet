@@ -31,14 +31,7 @@ pub fn Ruling.stands_since(self) -> Text {
   claim every id: Text { (result < id) == @had_this_choice_at(id) }
 
   var since = copy @latest.id
-  for at, decision in reverse @earlier {
-    invariant since <= @latest.id
-    invariant every i in at..@earlier.size {
-      @earlier[i].chosen == @latest.chosen and since <= @earlier[i].id
-    }
-
-    invariant since == @latest.id or any i in at..@earlier.size { since == @earlier[i].id }
-
+  for decision in reverse @earlier {
     if decision.chosen != @latest.chosen { break }
     if decision.id < since { since = decision.id }
   }

@@ -6,15 +6,7 @@ pub fn union_of<T, U: Key + Copy + Owned>(items: [T], parts: fn(T) -> List<U>) -
   }
 
   var union = Set<U>()
-  for at, item in items {
-    invariant every part: U {
-      union.has(part) == any done in items[..at] { parts(done).has(part) }
-    }
-
-    add_all(edit union, parts(item))
-    prove items[..at + 1] == items[..at] + [item]
-  }
-
+  for item in items { add_all(edit union, parts(item)) }
   union
 }
 

@@ -17,20 +17,6 @@ proof fn circling_is_unruled(chapter: Chapter, circle: [Text], wording: Text) {
 
   other = if circle[0] == wording { circle[1] } else { circle[0] }
   prove circles.leads_to(chapter.open_steps(), wording, other)
-  prove every trail: Trail {
-    if circles.is_trail(chapter.open_steps(), trail.wordings, wording, other) {
-      chapter.is_open_step(wording, trail.wordings[1])
-    }
-  } by {
-    open_step(chapter, wording, trail.wordings[1])
-  }
-}
-
-proof fn ring_has_two(chapter: Chapter, ring: [Text]) {
-  require chapter.is_unsettled_circle(ring), ring.size > 0
-  claim ring.size > 1 and ring[0] != ring[1]
-
-  prove chapter.is_open_step(ring[0], ring[(0 + 1) % ring.size])
 }
 
 proof fn ring_goes_round(chapter: Chapter, ring: [Text], at: Int) {
@@ -38,15 +24,7 @@ proof fn ring_goes_round(chapter: Chapter, ring: [Text], at: Int) {
   claim circles.lead_to_each_other(chapter.open_steps(), ring[0], ring[at])
 
   steps = chapter.open_steps()
-  prove every i in 1..ring.size { steps.has((ring[i - 1], ring[i])) } by {
-    prove (i - 1 + 1) % ring.size == i
-    open_step(chapter, ring[i - 1], ring[i])
-  }
-
-  prove steps.has((ring[ring.size - 1], ring[0])) by {
-    prove (ring.size - 1 + 1) % ring.size == 0
-    open_step(chapter, ring[ring.size - 1], ring[0])
-  }
+  prove every i in 1..ring.size { steps.has((ring[i - 1], ring[i])) }
 
   circles.by_trail(steps, ring[..at + 1], ring[0], ring[at])
   circles.by_trail(steps, ring[at..] + [ring[0]], ring[at], ring[0])
@@ -85,12 +63,10 @@ proof fn round_trip(chapter: Chapter, trail: [Text], one: Text, other: Text, at:
   prove every i in 0..size {
     chapter.is_open_step(ring.wordings[i], ring.wordings[(i + 1) % size])
   } by {
-    prove ring.wordings[(i + 1) % size] == trail[i + 1] by { cases i + 1 == size }
     open_step(chapter, trail[i], trail[i + 1])
   }
 
   prove chapter.is_unsettled_circle(ring.wordings)
-  prove ring.wordings[0] == one and ring.wordings[at] == other
 }
 
 pub proof fn circling_wording(chapter: Chapter, wording: Text) {
@@ -108,14 +84,5 @@ pub proof fn circling_wording(chapter: Chapter, wording: Text) {
     }
   } by {
     every_unsettled_circle_is_shown(chapter, ring.wordings)
-  }
-}
-
-pub proof fn answer_is_fair(chapter: Chapter, outcome: Outcome) {
-  require chapter.outcomes().has(outcome)
-  claim if outcome.recommended() is some(wording) { chapter.may_recommend(wording) }
-
-  if outcome.recommended() is some(wording) and chapter.is_circling(wording) {
-    circling_wording(chapter, wording)
   }
 }

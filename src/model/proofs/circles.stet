@@ -33,8 +33,6 @@ spec fn is_round(steps: [Step], circle: [Text]) -> Bool {
 pub proof fn by_trail(steps: [Step], trail: [Text], from: Text, to: Text) {
   require is_trail(steps, trail, from, to)
   claim leads_to(steps, from, to)
-
-  prove is_trail(steps, Trail { wordings: trail }.wordings, from, to)
 }
 
 proof fn by_way_of(steps: [Step], from: Text, middle: Text, to: Text) {
@@ -68,11 +66,8 @@ proof fn trail_turned_back(steps: [Step], trail: [Text], from: Text, to: Text) {
   require is_trail(turned(steps), trail, from, to)
   claim leads_to(steps, to, from)
 
-  if trail.size == 1 {
-    by_trail(steps, [to], to, from)
-  } else {
+  if trail.size > 1 {
     trail_turned_back(steps, trail[1..], trail[1], to)
-    prove turned(steps).has((trail[0], trail[1]))
     by_trail(steps, [trail[1], from], trail[1], from)
     by_way_of(steps, to, trail[1], from)
   }
@@ -136,10 +131,7 @@ proof fn trail_is_downhill(
   require is_trail(steps, trail, from, to)
   claim from == to or is_downhill(group_of, from, to)
 
-  if trail.size > 1 {
-    prove steps.has((trail[0], trail[1]))
-    trail_is_downhill(steps, group_of, trail[1..], trail[1], to)
-  }
+  if trail.size > 1 { trail_is_downhill(steps, group_of, trail[1..], trail[1], to) }
 }
 
 proof fn leads_downhill(steps: [Step], group_of: Map<Text, Int>, from: Text, to: Text) {

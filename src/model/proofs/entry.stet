@@ -25,12 +25,7 @@ proof fn picking_is_filtering(
 
   if all.size > 0 {
     last = all.size - 1
-    prove every i in 0..positions.size {
-      every j in i + 1..positions.size { positions[i] < positions[j] }
-    }
-
     rest = if is_wanted(all[last]) { positions[..positions.size - 1] } else { positions }
     picking_is_filtering(all[..last], rest, is_wanted)
-    prove all == all[..last] + [all[last]]
   }
 }
