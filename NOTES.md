@@ -4,6 +4,7 @@
 - **Is there only one lead?** The brief says both "a lead" and "the lead". Here it's a role that several people can hold, so that a holiday doesn't stop the rulings. Any lead can change any ruling.
 - **Does a challenge that leads back to a ruled wording make a new circle?** Here it doesn't, since any reviewer could then suspend a ruling. It's a challenge, and the ruling stands.
 - **What if a wording was replaced in two ways, and neither leads back?** That's no circle, so there's nothing to rule on. The book offers both.
+- **Should every answered challenge stay for good?** One that replaces a ruled wording does. One that only brings in a ruled-out wording, in place of some other, can still be withdrawn.
 - **Should a translator see every client?** Here they do, so nobody gets in without an invitation.
 
 ## Rules that always hold
@@ -35,8 +36,9 @@
 - A wording that differs from one in the book only in capitals or the shape of an apostrophe is logged as the book has it, unless the reviewer asks to keep their spelling, or that difference is the correction.
 - The book follows corrections until it reaches a wording that nobody has replaced, a circle or a ruling. So a wording that only leads into an unsettled circle has no answer yet.
 - A correction that leads out of a circle or a ruling is listed there, and doesn't make its replacement recommended.
+- If such a replacement appears nowhere else, the draft check and the CSV give it the advice of the circle or ruling that it was proposed for. If there are several, just one of them answers.
 - A correction opposes a ruling if it replaces one of the ruling's wordings with anything but the chosen one, or brings in one that was ruled out.
-- A lead answers challenges by upholding the ruling or changing it. Upheld, they stay as answered challenges. Changed, they join the earlier disagreement.
+- A lead answers challenges by upholding the ruling or changing it. Upheld, they stay as answered challenges. Changed, they join the earlier disagreement, or the related corrections if what they replaced isn't one of the ruling's wordings.
 - A ruling can be changed to any wording that a reviewer has proposed for one of its own, unless that's in an unsettled circle or has another ruling.
 - Withdrawing a correction can dissolve an unsettled circle. A correction of a ruled wording can't be withdrawn once a lead has decided with it in view.
 - The same correction can be logged again, and counts each time.

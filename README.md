@@ -18,27 +18,46 @@ Open http://127.0.0.1:8081 and sign in with those, as the first lead. The empty 
 
 ## How sure the rules are
 
-**Proved for every mutation,** and also checked on every change (src/rules.stet):
+A proof covers every call that returns, and takes the word of Stet's store and accounts. None says that a fair request is accepted, which is tested.
+
+**Proved for every mutation,** including any that's added later, and also checked on every change (src/rules.stet):
 - Only a lead makes or changes a ruling, in their own name.
-- A ruling is never removed, and keeps its earlier decisions. A correction that it rests on is never removed either, though which corrections those are is only tested.
+- A ruling is never removed, and keeps its client, its language, its wordings and its earlier decisions.
+- No correction that's shown as a ruling's earlier disagreement is removed. Nor is any other correction of a ruled wording that came before the latest decision.
+- No wording gets a second ruling for a client and a language. A new release also checks that of the saved rows before it starts.
 - Only a reviewer or a lead logs a correction, under their own account, and nobody rewrites one. The sample's corrections are under no account, and only a lead adds those.
 - Only its reviewer or a lead withdraws a correction.
 - Only a reviewer or a lead adds a client or a language, only a lead changes one, and nobody removes one.
 
-**Proved of the functions that work out the answers:**
+**Checked on every call:** Stet's search for circles isn't proved, so a small check vets its answer, and the request fails if that's wrong (src/model/circles.stet). The check is proved: the circles that it lets through are real, and none is missing. Whatever is proved about circles rests on it, and so does the proof that a wording has one ruling.
+
+**Proved of the server's answers:**
 - The rows that are gathered for a client and a language are all of theirs, and nobody else's (`State.chapter`).
-- No entry's answer is a wording in an unsettled circle. The proof defines a circle by itself, so it doesn't depend on the search for them (src/model/chapter.stet).
-- Every ruling has an entry whose answer is the chosen wording, whatever has been logged since.
-- A correction that comes after the latest decision counts as a challenge if it takes out the chosen wording or brings back a rejected one. One that puts in the chosen wording never does (`Ruling.stance_of`).
+- Every unsettled circle is within one entry, and any two wordings of such an entry really are on a circle together. The proofs define a circle in the brief's own words (src/model/chapter.stet).
+- No search result, entry, draft check or CSV row recommends a wording that's in an unsettled circle, or that a lead has ruled out.
+- For each wording of a ruling, its entry, the draft check and the CSV give the chosen wording and nothing else, whatever has been logged since. For each wording of an unsettled circle, the draft check and the CSV say to wait.
+- A correction is a challenge just if it opposes a ruling and came after today's choice was made. It's open if it came after the latest decision, and answered if a lead has upheld the ruling since (src/model/ruling.stet).
+- A ruling's entry lists every challenge, open or answered, and counts the open ones.
+- Every unsettled circle, and every ruling with an open challenge, is on the waiting list, unless its client or language is archived.
 
-**Checked on every change, and tested:** a ruling begins with one whole unsettled circle, and never takes a wording from another circle or ruling.
+The draft check's proofs stop at the advice that the page is sent (`book.terms`). The CSV's stop at one client's and language's rows, before they're written out (`rows_for`). Which came first is told by ids, and that later ids sort later is the store's promise.
 
-**Only tested:** that every circle is found (against a slow, plain model); which wordings and corrections are listed under an answer; the advice in the draft check and the CSV; searching; who undoes whom; refusing an out-of-date ruling; that the right people's calls succeed; who may read what; and all that the page shows. The scenes include races, lost replies, restarts and disk faults.
+**Proved of the mutation that leads decide with** (src/rulings.stet): it saves nothing if, since the lead saw the dispute, its wordings have changed, a lead has decided on it, or one of its wordings has gained or lost a correction. Otherwise it can only save their choice for that dispute, and changes no other ruling. This doesn't cover the sample, or a mutation that's added later. That the page sends what the lead really saw is only tested.
+
+**Checked on every change, and tested:** a ruling begins with one whole unsettled circle, and never takes a wording from another circle. That's proved only of the mutation above. Each row belongs to a client and a language that the book has.
+
+**Only tested:**
+- The advice for a wording that's in no circle or ruling, apart from what it never recommends, and which wordings are listed as leading to an answer.
+- Which entries a search finds, who undoes whom, the warnings as a reviewer types, and which spellings count as one wording.
+- Finding the book's wordings in a draft, and all that the page shows.
+- Who may read what, and who may manage accounts. One test tries the routes as outsiders with a member's email address changed, and package.stet stops the book's own modules from looking up an account.
+
+src/history.tests plays drawn histories of logging, withdrawing, ruling, upholding and changing, over two clients and two languages, and compares the server with a slow, plain model after each step. Other scenes have races, lost replies, restarts and disk faults, though each race is tried in only a dozen or so orders.
 
 Each search works the book out afresh, which took under 50 ms for the 10,000 corrections in test/large_book.py. A book many times that size would need a cache.
 
 ## Finding your way
-- src/model/ has the ideas, as plain functions. Start at chapter.stet.
+- src/model/ has the ideas, as plain functions. Start at chapter.stet. Its folder proofs/ has the lemmas, which you can skip.
 - src/state.stet, rules.stet and access.stet say what's saved and who may change it. No table is private, since everyone who is signed in may read the whole book. The rest of src/ is what the page calls.
 - site/src/ is the page, and share/ is what both sides use.
 

@@ -181,7 +181,7 @@ pub State is saved_state.Stored {
       rules.rulings_fit_disputes(before, after),
     )
 
-    // No mutation gives a wording a second ruling. This proof doesn't rely on any guard.
+    // No mutation gives a wording a second ruling. The proof doesn't rely on the guard above.
     if not tx.skips_proof {
       proved require if before.is_valid() { after.is_valid() }
     }
