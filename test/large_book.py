@@ -9,6 +9,7 @@ import uuid
 from concurrent.futures import ThreadPoolExecutor
 
 CLIENTS, PAIRS_PER_CLIENT, CIRCLE_SIZE = 20, 475, 500
+TANGLE_SIZE = 1500
 LOGIN = {"email": "lead@example.com", "password": "a-long-test-password"}
 headers = {"content-type": "application/json", "origin": os.environ["URL"].rstrip("/")}
 
@@ -42,6 +43,14 @@ def sign_in_once_started():
     raise TimeoutError("the server didn't start")
 
 
+def log_all(steps):
+    def log(step):
+        call("corrections/log", scope=step[0], proposal={"replaced": step[1], "replacement": step[2]})
+
+    with ThreadPoolExecutor(8) as reviewers:
+        list(reviewers.map(log, steps))
+
+
 def fill():
     """Returns the scope that has the one long circle."""
     language = call("labels/add", kind="language", name="German")
@@ -49,12 +58,7 @@ def fill():
     scopes = [{"client_id": client, "language_id": language} for client in clients]
     steps = [(scope, f"früher {n}", f"später {n}") for scope in scopes for n in range(PAIRS_PER_CLIENT)]
     steps += [(scopes[0], f"Kreis {n}", f"Kreis {(n + 1) % CIRCLE_SIZE}") for n in range(CIRCLE_SIZE)]
-
-    def log(step):
-        call("corrections/log", scope=step[0], proposal={"replaced": step[1], "replacement": step[2]})
-
-    with ThreadPoolExecutor(8) as reviewers:
-        list(reviewers.map(log, steps))
+    log_all(steps)
     return scopes[0]
 
 
@@ -70,12 +74,21 @@ def check(scope):
     assert len(timed("book/terms", scope=scope)) == 2 * PAIRS_PER_CLIENT + CIRCLE_SIZE
 
 
+def check_tangle():
+    """A wording that was replaced in many ways is in as many entries, and so is each correction."""
+    scope = {kind + "_id": call("labels/add", kind=kind, name="Tangle") for kind in ("client", "language")}
+    log_all([(scope, "hub", f"spoke {n}") for n in range(TANGLE_SIZE)])
+    assert timed("disputes/waiting_count") == 1
+    assert len(timed("entries/one", scope=scope, wording="hub")["corrections"]) == TANGLE_SIZE
+
+
 settings = {"ADMIN_EMAIL": LOGIN["email"], "ADMIN_PASSWORD": LOGIN["password"]}
 with open("server.log", "w") as output:
     server = subprocess.Popen([os.environ["PROGRAM"]], env=os.environ | settings, stdout=output, stderr=output)
     try:
         sign_in_once_started()
         check(fill())
+        check_tangle()
     finally:
         server.terminate()
         server.wait()
