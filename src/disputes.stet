@@ -30,7 +30,13 @@ export query waiting(_: User, db: State) -> List<Summary> {
   waiting_entries(db).map(it => Summary(db, it)).sorted_by(it => -it.correction_count)
 }
 
-export query waiting_count(_: User, db: State) -> Int { waiting_entries(db).size }
+export query waiting_count(_: User, db: State) -> Int {
+  // Every screen waits for this. Entries can overlap, so together they can be far larger than the
+  // book, and if this built them then one client's tangle could shut everyone out.
+  claim never uses entry.all
+
+  waiting_entries(db).size
+}
 
 fn waiting_entries(db: State) -> List<Entry> {
   claim every chapter in access.chapters(db) { has_all_waiting(result, chapter) }

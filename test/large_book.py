@@ -3,6 +3,7 @@
 import http.client
 import json
 import os
+import random
 import subprocess
 import time
 import uuid
@@ -74,12 +75,33 @@ def check(scope):
     assert len(timed("book/terms", scope=scope)) == 2 * PAIRS_PER_CLIENT + CIRCLE_SIZE
 
 
-def check_tangle():
-    """A wording that was replaced in many ways is in as many entries, and so is each correction."""
-    scope = {kind + "_id": call("labels/add", kind=kind, name="Tangle") for kind in ("client", "language")}
-    log_all([(scope, "hub", f"spoke {n}") for n in range(TANGLE_SIZE)])
-    assert timed("disputes/waiting_count") == 1
-    assert len(timed("entries/one", scope=scope, wording="hub")["corrections"]) == TANGLE_SIZE
+def tangles():
+    """Ways to link wordings so that many entries share the same corrections."""
+    half, third, rng = range(TANGLE_SIZE // 2), range(TANGLE_SIZE // 3), random.Random(1)
+    yield "hub", [("0", f"end {n}") for n in range(TANGLE_SIZE)]
+    yield "comb", [(f"{n}", to) for n in half for to in (f"{n + 1}", f"end {n}")]
+    yield "hourglass", [step for n in half for step in ((f"start {n}", "0"), ("0", f"end {n}"))]
+    yield "circles", [step for n in third for step in (("0", f"a {n}"), (f"a {n}", f"b {n}"), (f"b {n}", f"a {n}"))]
+    yield "drawn", [(f"{rng.randint(0, n // 20)}", f"{n + 1}") for n in range(TANGLE_SIZE)]
+
+
+def check_tangle(name, steps):
+    """Every screen still gets its answer, and the lead can put the tangle away."""
+    print(f"{name}:")
+    scope = {kind + "_id": call("labels/add", kind=kind, name=name) for kind in ("client", "language")}
+    waiting_before = call("disputes/waiting_count")
+    log_all([(scope, replaced, replacement) for replaced, replacement in steps])
+
+    wordings = {wording for step in steps for wording in step}
+    ends = wordings - {replaced for replaced, _ in steps}
+    circle_count = len(set(steps) & {step[::-1] for step in steps}) // 2
+    assert timed("disputes/waiting_count") == len(timed("disputes/waiting")) == waiting_before + circle_count
+    counts = timed("book/search", wanted={"words": "0"} | scope)["counts"]
+    assert [it["count"] for it in counts] == [circle_count, 0, 0, len(ends)], counts
+    assert {it["wording"] for it in timed("book/terms", scope=scope)} == wordings
+    listed = timed("entries/one", scope=scope, wording="0")["corrections"]
+    assert sum(it["replaced"] == "0" for it in listed) == sum(replaced == "0" for replaced, _ in steps)
+    call("labels/set_archived", id=scope["client_id"], is_archived=True)
 
 
 settings = {"ADMIN_EMAIL": LOGIN["email"], "ADMIN_PASSWORD": LOGIN["password"]}
@@ -88,7 +110,8 @@ with open("server.log", "w") as output:
     try:
         sign_in_once_started()
         check(fill())
-        check_tangle()
+        for name, steps in tangles():
+            check_tangle(name, steps)
     finally:
         server.terminate()
         server.wait()
