@@ -4,9 +4,9 @@ import server/backend { User }
 import ../share/spelling
 import ./access
 import ./model/advice { Term }
-import ./model/chapter { Chapter }
+import ./model/chapter { Chapter, Outcome }
 import ./model/correction { Scope }
-import ./model/entry { Entry }
+import ./model/entry { Entry, Lookup }
 import ./state { State }
 import ./summary { Status, Summary }
 
@@ -38,22 +38,28 @@ export query search(_: User, db: State, wanted: Search) -> Results {
   }
 
   chapters = access.chapters(db)
-  found = find(chapters, wanted)
-  shown = found.filter(it => wanted.status is none or wanted.status == summary.status_of(it))
+  lookups = chapters
+    .filter(chapter => wanted.client_id == "" or wanted.client_id == chapter.scope.client_id)
+    .filter(chapter => wanted.language_id == "" or wanted.language_id == chapter.scope.language_id)
+    .map(chapter => Lookup(chapter))
+  prove every lookup in lookups { chapters.has(lookup.chapter) }
+  found = find(lookups, wanted.words)
+  shown = found.filter(it => wanted.status is none or wanted.status == it.status)
   page_count = max(1, shown.size.ceil_div(page_size))
   page = wanted.page.clamp(1, page_count)
   on_page = shown[(page - 1) * page_size..min(page * page_size, shown.size)]
-  prove every it in on_page { is_fair(it, chapters) }
-  entries = on_page.map(it => Summary(db, it))
+  prove every it in on_page { it.is_among(lookups) }
+  entries = on_page.map(it => Summary(db, it.lookup.entry_for(it.outcome)))
   prove every i, it in on_page {
-    entries[i].scope == it.scope and entries[i].recommended == it.outcome.recommended()
+    entries[i].scope == it.lookup.chapter.scope
+      and if entries[i].recommended is some(wording) { it.lookup.chapter.may_recommend(wording) }
   }
 
   Results {
     entries,
     counts: Status.all.map(status => StatusCount {
       status,
-      count: found.count(it => summary.status_of(it) == status),
+      count: found.count(it => it.status == status),
     }),
     page,
     page_count,
@@ -67,29 +73,42 @@ export query terms(_: User, db: State, scope: Scope) -> List<Term> {
   advice.terms(access.chapter(db, scope))
 }
 
+// What a search keeps of an entry, until it knows which are on the page.
+data Match {
+  lookup: read Lookup,
+  outcome: read Outcome,
+  status: Status,
+  is_exact: Bool,
+  updated_at: Moment,
+}
+
 // Entries that are about just the wording that was typed come first, and then the latest.
-fn find(chapters: [Chapter], wanted: Search) -> List<Entry> {
-  claim every it in result { is_fair(it, chapters) }
+fn find(lookups: [Lookup], words: Str) -> List<Match> {
+  from lookups
+  claim every it in result { it.is_among(lookups) }
 
-  typed = folded(wanted.words)
-  var found = chapters
-    .filter(chapter => wanted.client_id == "" or wanted.client_id == chapter.scope.client_id)
-    .filter(chapter => wanted.language_id == "" or wanted.language_id == chapter.scope.language_id)
-    .flat_map(entry.all)
-    .filter(it => typed == "" or mentions(it, typed))
+  typed = folded(words)
+  var found = List<Match>()
+  for lookup in lookups {
+    for outcome in lookup.outcomes {
+      entry = lookup.entry_for(outcome)
+      if typed != "" and not mentions(entry, typed) { continue }
+      found.push(Match {
+        lookup,
+        outcome,
+        status: summary.status_of(entry),
+        is_exact: typed != "" and is_about(entry, typed),
+        updated_at: summary.last_activity(entry),
+      })
+    }
+  }
 
-  found.sort_by(it => {
-    is_exact = typed != "" and is_about(it, typed)
-    (not is_exact, -summary.last_activity(it).ms())
-  })
-
+  found.sort_by(it => (not it.is_exact, -it.updated_at.ms()))
   found
 }
 
-spec fn is_fair(found: Entry, chapters: [Chapter]) -> Bool {
-  any chapter in chapters {
-    chapter.scope == found.scope and found.answers_fairly(chapter)
-  }
+spec fn Match.is_among(self, lookups: [Lookup]) -> Bool {
+  @lookup.outcomes.has(@outcome) and any lookup in lookups { lookup.chapter == @lookup.chapter }
 }
 
 fn is_about(found: Entry, typed: Str) -> Bool {

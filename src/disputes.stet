@@ -5,7 +5,7 @@ import ./access
 import ./account
 import ./model/chapter { Chapter, Outcome }
 import ./model/correction { Author, Scope }
-import ./model/entry { Entry }
+import ./model/entry { Entry, Lookup }
 import ./model/undoing { Undoing }
 import ./state { State }
 import ./summary { Summary }
@@ -33,9 +33,9 @@ export query waiting(_: User, db: State) -> List<Summary> {
 export query waiting_count(_: User, db: State) -> Int {
   // Every screen waits for this. Entries can overlap, so together they can be far larger than the
   // book, and if this built them then one client's tangle could shut everyone out.
-  claim never uses entry.all
+  claim never uses Lookup.leading_to
 
-  waiting_entries(db).size
+  access.chapters(db).sum(chapter => waiting_outcomes(Lookup(chapter)).size)
 }
 
 fn waiting_entries(db: State) -> List<Entry> {
@@ -49,12 +49,21 @@ fn waiting_entries(db: State) -> List<Entry> {
 fn waiting_in(chapter: Chapter) -> List<Entry> {
   claim has_all_waiting(result, chapter)
 
-  entries = entry.all(chapter)
-  prove every it in entries {
-    if needs_a_lead(chapter, it.outcome) { summary.status_of(it) is :unsettled | :challenged }
+  lookup = Lookup(chapter)
+  waiting_outcomes(lookup).map(outcome => lookup.entry_for(outcome))
+}
+
+fn waiting_outcomes(lookup: Lookup) -> List<Outcome> {
+  claim every outcome in lookup.outcomes {
+    result.has(outcome) == needs_a_lead(lookup.chapter, outcome)
   }
 
-  entries.filter(it => summary.status_of(it) is :unsettled | :challenged)
+  lookup.outcomes.filter(outcome => match outcome {
+    :agreed(_) => false
+    :unsettled(_) => true
+    :ruled(ruling) =>
+      lookup.mentioning(ruling.wordings).any(it => ruling.stance_of(it) is :challenge)
+  })
 }
 
 spec fn has_all_waiting(entries: [Entry], chapter: Chapter) -> Bool {

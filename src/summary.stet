@@ -51,7 +51,7 @@ pub fn Summary.new(db: State, entry: Entry) -> Summary {
   claim (result.status is :challenged) == (result.challenge_count > 0)
 
   (scope, wordings) = (entry.scope, entry.outcome.wordings())
-  headword = entry.headword()
+  headword = entry.outcome.headword()
   own = Set.of(wordings)
   outgoing = arrows(db, entry.corrections.filter(it => own.has(it.replaced)))
   Summary {

@@ -2,7 +2,7 @@
 part proofs/advice
 
 import ./chapter { Chapter, Outcome, circling_wording }
-import ./entry { Entry }
+import ./entry { Lookup }
 
 pub type Advice =
   | keep
@@ -12,18 +12,28 @@ pub type Advice =
 // `headword` finds the entry that explains the advice.
 pub data Term { key wording: Text, advice: Advice, headword: Text }
 
+// As much of an entry as the advice needs. `put_in` has the replacements that its own wordings'
+// corrections name.
+data Outline { outcome: Outcome, leading_in: List<Text>, put_in: List<Text> }
+
 // A wording's own entry has the first say, then those that it leads to, and last those that it was
 // only proposed for.
 pub fn terms(chapter: Chapter) -> List<Term> {
   claim keep_to_the_rules(result, chapter)
 
-  entries = entry.all(chapter)
+  lookup = Lookup(chapter)
+  entries = lookup.outcomes.map(outcome => Outline {
+    outcome,
+    leading_in: lookup.leading_to(outcome),
+    put_in: lookup.mentioning(outcome.wordings()).map(it => Text(it.replacement)),
+  })
+
   found = terms_from(entries)
   proof follows_from_entries(chapter, entries, found)
   found
 }
 
-fn terms_from(entries: [Entry]) -> List<Term> {
+fn terms_from(entries: [Outline]) -> List<Term> {
   proved require every entry in entries {
     every wording in entry.leading_in { not has_entry(entries, wording) }
   }
@@ -39,7 +49,7 @@ fn terms_from(entries: [Entry]) -> List<Term> {
   for at, entry in entries {
     invariant are_backed(found, entries) and covers(found, entries[..at])
 
-    headword = entry.headword()
+    headword = entry.outcome.headword()
     own = entry.outcome.wordings()
     for done, wording in own {
       invariant are_backed(found, entries) and covers(found, entries[..at])
@@ -58,8 +68,8 @@ fn terms_from(entries: [Entry]) -> List<Term> {
   for entry in entries {
     invariant are_backed(found, entries) and covers(found, entries)
 
-    for proposal in entry.corrections {
-      if not found.has(proposal.replacement) { advise(edit found, proposal.replacement, entry) }
+    for wording in entry.put_in {
+      if not found.has(wording) { advise(edit found, wording, entry) }
     }
   }
 
@@ -72,14 +82,15 @@ fn advice_from(outcome: Outcome, wording: Str) -> Advice {
 }
 
 // Adds an entry's answer to those for a wording that has no entry of its own.
-fn advise(edit found: Map<Text, Term>, wording: Str, entry: Entry) {
-  headword = entry.headword()
+fn advise(edit found: Map<Text, Term>, wording: Str, entry: Outline) {
+  headword = entry.outcome.headword()
   edit term = found.get_or_insert(wording, Term { wording, advice: :wait, headword })
   answer = entry.outcome.recommended() else return
   term.headword = headword
-  term.advice = match term.advice {
-    :replace(others) => :replace(others + [answer])
-    else => advice_from(entry.outcome, wording)
+  if edit term.advice is :replace(answers) {
+    answers.push(answer)
+  } else {
+    term.advice = advice_from(entry.outcome, wording)
   }
 }
 

@@ -22,6 +22,11 @@ pub fn Outcome.wordings(self) -> List<Text> {
   }
 }
 
+// The wording to look this outcome's entry up by. Ruling on a circle doesn't change it.
+pub fn Outcome.headword(self) -> Text {
+  @wordings().first() else panic("every outcome has a wording")
+}
+
 // Every recommendation that the book makes comes from here.
 pub fn Outcome.recommended(self) -> Text? {
   match self {

@@ -17,25 +17,76 @@ pub data Entry {
 // The positions of the corrections that take out or put in each wording.
 type Mentions = Map<Text, List<Int>>
 
-pub fn all(chapter: Chapter) -> List<Entry> {
-  claim result.map(entry => entry.outcome) == chapter.outcomes()
-  claim every entry in result { entry.is_from(chapter) and entry.answers_fairly(chapter) }
-
-  // A wording that has an entry of its own is never listed as leading to another.
-  claim every entry in result {
-    every other in result {
-      every wording in other.outcome.wordings() { not entry.leading_in.has(wording) }
-    }
+// Builds a chapter's entries one at a time. A correction is in every entry that its wordings lead
+// to, so all the entries together can be far larger than the chapter.
+pub type Lookup {
+  pub readonly chapter: read Chapter,
+  pub readonly outcomes: List<Outcome>,
+  ends: Set<Text>,
+  mentions: Mentions,
+}
+  claim @outcomes == @chapter.outcomes()
+  claim are_mentions_in(@mentions, @chapter.corrections, @chapter.corrections.size)
+  claim every wording: Text {
+    @ends.has(wording) == any outcome in @outcomes { outcome.wordings().has(wording) }
   }
+
+pub fn Lookup.new(chapter: Chapter) -> Lookup {
+  claim result.chapter == chapter
 
   outcomes = chapter.outcomes()
-  prove every outcome in outcomes {
-    if outcome.recommended() is some(wording) { chapter.may_recommend(wording) }
+  ends = union_of(outcomes, outcome => outcome.wordings())
+  Lookup { chapter, outcomes, ends, mentions: mentions_in(chapter) }
+}
+
+pub fn Lookup.entry_for(self, outcome: Outcome) -> Entry {
+  claim result.outcome == outcome and result.is_from(@chapter)
+  claim if @outcomes.has(outcome) { result.answers_fairly(@chapter) }
+
+  leading_in = @leading_to(outcome)
+  corrections = @mentioning(outcome.wordings() + leading_in)
+  Entry { scope: @chapter.scope, outcome, leading_in, corrections }
+}
+
+// Walks back from an outcome. It stops short of `ends`, since those have entries of their own.
+pub fn Lookup.leading_to(self, outcome: Outcome) -> List<Text> {
+  claim every other in @outcomes {
+    every wording in other.wordings() { not result.has(wording) }
   }
 
-  ends = union_of(outcomes, outcome => outcome.wordings())
-  mentions = mentions_in(chapter)
-  outcomes.map(outcome => gather(chapter, outcome, ends, mentions))
+  graph
+    .reachable(outcome.wordings(), wording => {
+      (@mentions.get(wording) else []).filter_map(position => {
+        step = @chapter.corrections[position]
+        if step.replacement == wording and not @ends.has(step.replaced) {
+          some(Text(step.replaced))
+        } else {
+          none
+        }
+      })
+    })
+    .keys()
+    .filter(wording => not @ends.has(wording))
+}
+
+pub fn Lookup.mentioning(self, wordings: [Text]) -> List<Correction> {
+  claim result
+    == @chapter.corrections.filter(it => wordings.has(it.replaced) or wordings.has(it.replacement))
+
+  corrections = @chapter.corrections
+  positions = union_of(wordings, wording => @mentions.get(wording) else []).keys().sorted()
+  prove every i in 1..positions.size { positions[i - 1] < positions[i] }
+  prove every position in positions { 0 <= position < corrections.size }
+  prove every at, it in corrections {
+    positions.has(at) == (wordings.has(it.replaced) or wordings.has(it.replacement))
+  }
+
+  proof picking_is_filtering(
+    corrections,
+    positions,
+    it => wordings.has(it.replaced) or wordings.has(it.replacement),
+  )
+  positions.map(position => corrections[position])
 }
 
 // The entry that's about this wording, or else the first that it leads to.
@@ -53,18 +104,10 @@ pub fn find(chapter: Chapter, wording: Str) -> Entry? {
       and ruling.wordings.has(wording)
   }
 
-  entries = all(chapter)
-  prove every ruling in chapter.rulings {
-    any entry in entries { entry.outcome == :ruled(ruling) }
-  }
-
-  entries.first_where(entry => entry.outcome.wordings().has(wording))
-    else entries.first_where(entry => entry.leading_in.has(wording))
-}
-
-// The wording to look this entry up by. Ruling on a circle doesn't change it.
-pub fn Entry.headword(self) -> Text {
-  @outcome.wordings().first() else panic("every outcome has a wording")
+  lookup = Lookup(chapter)
+  found = lookup.outcomes.first_where(outcome => outcome.wordings().has(wording))
+    else lookup.outcomes.first_where(outcome => lookup.leading_to(outcome).has(wording))
+  lookup.entry_for(try found)
 }
 
 pub fn Entry.ruling(self) -> Ruling? {
@@ -98,56 +141,6 @@ fn mentions_in(chapter: Chapter) -> Mentions {
   }
 
   mentions
-}
-
-// Walks back from an outcome. It stops short of `ends`, since those have entries of their own.
-fn gather(chapter: Chapter, outcome: Outcome, ends: Set<Text>, mentions: Mentions) -> Entry {
-  proved require are_mentions_in(mentions, chapter.corrections, chapter.corrections.size)
-  proved require every wording in outcome.wordings() { ends.has(wording) }
-  claim result.outcome == outcome and result.is_from(chapter)
-  claim every wording in result.leading_in { not ends.has(wording) }
-
-  wordings = graph
-    .reachable(outcome.wordings(), wording => {
-      (mentions.get(wording) else []).filter_map(position => {
-        step = chapter.corrections[position]
-        if step.replacement == wording and not ends.has(step.replaced) {
-          some(Text(step.replaced))
-        } else {
-          none
-        }
-      })
-    })
-    .keys()
-
-  prove every wording in wordings { outcome.wordings().has(wording) or not ends.has(wording) }
-  leading_in = wordings.filter(wording => not ends.has(wording))
-  prove every wording: Text {
-    wordings.has(wording) == (outcome.wordings().has(wording) or leading_in.has(wording))
-  }
-
-  corrections = mentioning(wordings, chapter.corrections, mentions)
-  Entry { scope: chapter.scope, outcome, leading_in, corrections }
-}
-
-fn mentioning(wordings: [Text], corrections: [Correction], mentions: Mentions) -> List<Correction> {
-  proved require are_mentions_in(mentions, corrections, corrections.size)
-  claim result
-    == corrections.filter(it => wordings.has(it.replaced) or wordings.has(it.replacement))
-
-  positions = union_of(wordings, wording => mentions.get(wording) else []).keys().sorted()
-  prove every i in 1..positions.size { positions[i - 1] < positions[i] }
-  prove every position in positions { 0 <= position < corrections.size }
-  prove every at, it in corrections {
-    positions.has(at) == (wordings.has(it.replaced) or wordings.has(it.replacement))
-  }
-
-  proof picking_is_filtering(
-    corrections,
-    positions,
-    it => wordings.has(it.replaced) or wordings.has(it.replacement),
-  )
-  positions.map(position => corrections[position])
 }
 
 // ## What's proved

@@ -4,6 +4,11 @@ fn steps_of(corrections: [Correction]) -> Text {
   corrections.map(it => "{it.replaced}>{it.replacement}").join(" ")
 }
 
+fn all(chapter: Chapter) -> List<Entry> {
+  lookup = Lookup(chapter)
+  lookup.outcomes.map(outcome => lookup.entry_for(outcome))
+}
+
 test "an entry gathers all that leads to it, and nothing else" {
   entry = find(chapter_of("a>b p>q b>c x>c"), "a") else never
   expect entry.outcome == :agreed("c") and entry.leading_in == ["b", "x", "a"]

@@ -1,16 +1,16 @@
 // Why advice that's taken from the entries keeps to the rules.
 part of advice
 
-spec fn has_entry(entries: [Entry], wording: Text) -> Bool {
+spec fn has_entry(entries: [Outline], wording: Text) -> Bool {
   any entry in entries { entry.outcome.wordings().has(wording) }
 }
 
-spec fn is_an_answer(entries: [Entry], wording: Text) -> Bool {
+spec fn is_an_answer(entries: [Outline], wording: Text) -> Bool {
   any entry in entries { entry.outcome.recommended() == wording }
 }
 
 // All that a term recommends is some entry's answer, and its own entry has the only say.
-spec fn is_backed(term: Term, entries: [Entry]) -> Bool {
+spec fn is_backed(term: Term, entries: [Outline]) -> Bool {
   (every wording: Text {
     if term.recommends(wording) { is_an_answer(entries, wording) }
   })
@@ -22,17 +22,17 @@ spec fn is_backed(term: Term, entries: [Entry]) -> Bool {
     }
 }
 
-spec fn are_backed(found: Map<Text, Term>, entries: [Entry]) -> Bool {
+spec fn are_backed(found: Map<Text, Term>, entries: [Outline]) -> Bool {
   every wording, term in found { term.wording == wording and is_backed(term, entries) }
 }
 
-spec fn covers(found: Map<Text, Term>, entries: [Entry]) -> Bool {
+spec fn covers(found: Map<Text, Term>, entries: [Outline]) -> Bool {
   every entry in entries {
     every wording in entry.outcome.wordings() { found.has(wording) }
   }
 }
 
-proof fn follows_from_entries(chapter: Chapter, entries: [Entry], terms: [Term]) {
+proof fn follows_from_entries(chapter: Chapter, entries: [Outline], terms: [Term]) {
   require chapter.outcomes() returns _
   require entries.map(entry => entry.outcome) == chapter.outcomes()
   require every term in terms { is_backed(term, entries) }
