@@ -75,6 +75,11 @@ def check(scope):
     assert len(timed("book/terms", scope=scope)) == 2 * PAIRS_PER_CLIENT + CIRCLE_SIZE
 
 
+def check_long_text():
+    found = call("book/search", wanted={"words": "r " * 800_000})
+    assert found == call("book/search", wanted={"words": "r"})
+
+
 def tangles():
     """Ways to link wordings so that many entries share the same corrections."""
     half, third, rng = range(TANGLE_SIZE // 2), range(TANGLE_SIZE // 3), random.Random(1)
@@ -110,6 +115,7 @@ with open("server.log", "w") as output:
     try:
         sign_in_once_started()
         check(fill())
+        check_long_text()
         for name, steps in tangles():
             check_tangle(name, steps)
     finally:
