@@ -18,7 +18,8 @@ headers = {"content-type": "application/json", "origin": os.environ["URL"].rstri
 def call(route, **arguments):
     connection = http.client.HTTPConnection("127.0.0.1", int(os.environ["PORT"]), timeout=60)
     once = {"idempotency-key": str(uuid.uuid4())}
-    connection.request("POST", f"/_calls/{route}", json.dumps(arguments), headers | once)
+    body = json.dumps(arguments, ensure_ascii=False).encode()
+    connection.request("POST", f"/_calls/{route}", body, headers | once)
     reply = connection.getresponse()
     body = reply.read()
     connection.close()
@@ -75,9 +76,22 @@ def check(scope):
     assert len(timed("book/terms", scope=scope)) == 2 * PAIRS_PER_CLIENT + CIRCLE_SIZE
 
 
-def check_long_text():
-    found = call("book/search", wanted={"words": "r " * 800_000})
-    assert found == call("book/search", wanted={"words": "r"})
+def check_long_text(scope):
+    """Text that's as long as a request allows is read once, and not again for each wording."""
+    texts = ["r " * 800_000, "É" * 800_000, " ".join(f"{n}" for n in range(200_000))]
+    slow = []
+    for text in texts:
+        for route, arguments in {
+            "book/search": {"wanted": {"words": text}},
+            "corrections/suggest": {"scope": scope, "typed": text},
+            "entries/one": {"scope": scope, "wording": text},
+        }.items():
+            start = time.monotonic()
+            call(route, **arguments)
+            if time.monotonic() - start > 3:  # Each takes about a thirtieth of that.
+                slow.append((route, text[:6]))
+    assert not slow, slow
+    assert call("book/search", wanted={"words": texts[0]}) == call("book/search", wanted={"words": "r"})
 
 
 def tangles():
@@ -114,8 +128,9 @@ with open("server.log", "w") as output:
     server = subprocess.Popen([os.environ["PROGRAM"]], env=os.environ | settings, stdout=output, stderr=output)
     try:
         sign_in_once_started()
-        check(fill())
-        check_long_text()
+        scope = fill()
+        check(scope)
+        check_long_text(scope)
         for name, steps in tangles():
             check_tangle(name, steps)
     finally:
