@@ -1,4 +1,5 @@
 // When two pieces of text are the same wording.
+import text_search
 import unicode
 
 // Removes the differences that nobody can see, which often come with text that's pasted. The
@@ -19,6 +20,9 @@ pub fn is_invisible(char: Char) -> Bool {
 
 // Two wordings have the same key if they differ only in capitals or the shape of an apostrophe.
 pub fn loose_key(text: Str) -> Text { unicode.lower(tidy(text)).replace("’", "'") }
+
+// A search ignores accents as well.
+pub fn search_key(text: Str) -> Text { text_search.fold(loose_key(text)) }
 
 expect tidy("  carte\u{a0} ban\u{ad}caire\n") == "carte bancaire"
 expect tidy("cafe\u{301}") == "caf\u{e9}"

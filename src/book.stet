@@ -1,5 +1,4 @@
 // Searching the book.
-import text_search
 import server/backend { User }
 import ../share/spelling
 import ./access
@@ -83,16 +82,17 @@ data Match {
 }
 
 // Entries that are about just the wording that was typed come first, and then the latest.
-fn find(lookups: [Lookup], words: Str) -> List<Match> {
+fn find(lookups: [Lookup], asked: Str) -> List<Match> {
   from lookups
   claim every it in result { it.is_among(lookups) }
 
-  typed = folded(words)
+  typed = spelling.search_key(asked)
+  words = Set.of(typed.words().list()).keys()
   var found = List<Match>()
   for lookup in lookups {
     for outcome in lookup.outcomes {
       entry = lookup.entry_for(outcome)
-      if typed != "" and not mentions(entry, typed) { continue }
+      if typed != "" and not mentions(entry, words) { continue }
       found.push(Match {
         lookup,
         outcome,
@@ -112,12 +112,14 @@ spec fn Match.is_among(self, lookups: [Lookup]) -> Bool {
 }
 
 fn is_about(found: Entry, typed: Str) -> Bool {
-  (found.outcome.wordings() + found.leading_in).any(wording => folded(wording) == typed)
+  (found.outcome.wordings() + found.leading_in).any(
+    wording => spelling.search_key(wording) == typed
+  )
 }
 
-fn mentions(found: Entry, typed: Str) -> Bool {
+fn mentions(found: Entry, words: [Str]) -> Bool {
   texts = searched_texts(found)
-  typed.words().all(word => texts.any(text => text.contains(word)))
+  words.all(word => texts.any(text => text.contains(word)))
 }
 
 fn searched_texts(found: Entry) -> List<Text> {
@@ -125,7 +127,5 @@ fn searched_texts(found: Entry) -> List<Text> {
     Text(it.replaced),
     Text(it.replacement),
     Text(it.source_term),
-  ])).map(text => folded(text))
+  ])).map(text => spelling.search_key(text))
 }
-
-fn folded(text: Str) -> Text { text_search.fold(spelling.loose_key(text)) }

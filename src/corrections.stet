@@ -1,6 +1,5 @@
 // Logging a correction, and withdrawing one.
 import calls
-import text_search
 import server/backend { Now, Tx, User }
 import ../share/spelling
 import ./access
@@ -73,9 +72,10 @@ const suggestion_count = 6
 export query suggest(user: User, db: State, scope: Scope?, typed: Text) -> List<Text> {
   access.permit(user.role, :log)
   chapter = access.chapter(db, scope else return [])
-  if typed.is_blank() { return [] }
-  var found =
-    wordings_in(chapter.corrections).filter(it => it != typed and text_search.contains(it, typed))
+  key = spelling.search_key(typed)
+  if key == "" { return [] }
+  var found = wordings_in(chapter.corrections)
+    .filter(it => it != typed and spelling.search_key(it).contains(key))
   found.sort_by(wording => wording.size)
   found.truncate(suggestion_count)
   found.map(wording => Text(wording))
