@@ -20,6 +20,16 @@ test "corrections form a circle only within the same client and language" {
   })
 }
 
+test "the marks of direction that come with pasted text don't hide a circle" {
+  play(() => {
+    team = Agency()
+    team.log(team.ann, "log in", "sign in")
+    team.log(team.bo, "\u{202a}sign in\u{202c}", "\u{2066}log in\u{2069}")
+    expect team.answer("log in") is none
+    expect team.with_client("Acme\u{202c}") fails e and e.message == "The book already has Acme."
+  })
+}
+
 test "a reviewer who withdraws their correction dissolves the circle" {
   play(() => {
     team = Agency()
