@@ -1,0 +1,24 @@
+fn all_chars() -> List<Char> {
+  List
+    .filled_by(0x110000, code => u32(code))
+    .filter_map(code => Char.of(code))
+    .filter(char => unicode.category(char) is not (:unassigned | :private_use))
+}
+
+// These show nothing by themselves, but change how the characters next to them are drawn: joiners,
+// fillers, variation selectors and the tags of a flag.
+fn shapes_its_neighbors(char: Char) -> Bool {
+  char is '\u{34f}' | '\u{115f}'..='\u{1160}' | '\u{17b4}'..='\u{17b5}' | '\u{180b}'..='\u{180f}'
+    or char is '\u{200c}'..='\u{200d}' | '\u{3164}' | '\u{fe00}'..='\u{fe0f}' | '\u{ffa0}'
+    or char is '\u{e0020}'..='\u{e007f}' | '\u{e0100}'..='\u{e01ef}'
+}
+
+test "a character is left out of a wording just if nobody could see that it's there" {
+  mistaken = all_chars().filter(char => {
+    is_control = unicode.category(char) is :control and not char.is_space()
+    shows_nothing = unicode.is_default_ignorable(char) or is_control
+    (tidy("a{char}b") == "ab") != (shows_nothing and not shapes_its_neighbors(char))
+  })
+
+  expect mistaken.map(char => Int(u32(char)).hex(4)) == []
+}
