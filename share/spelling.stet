@@ -2,8 +2,7 @@
 import text_search
 import unicode
 
-// Removes the differences that nobody can see, which often come with text that's pasted. The
-// zero-width joiners stay, since Persian and Indic scripts spell with them.
+// Removes the differences that nobody can see, which often come with text that's pasted.
 pub fn tidy(text: Str) -> Text {
   var visible = ""
   for char in text.chars {
@@ -13,9 +12,15 @@ pub fn tidy(text: Str) -> Text {
   unicode.nfc(unicode.words(visible).join(" "))
 }
 
-// A soft hyphen, a zero-width space, a mark of direction, a word joiner or a byte order mark.
+// A soft hyphen, a mark of direction, a control code or the like. The zero-width joiners and the
+// Mongolian vowel separator aren't, since scripts spell with them, and nor are a flag's tags.
 pub fn is_invisible(char: Char) -> Bool {
-  char is '\u{ad}' | '\u{200b}' | '\u{200e}' | '\u{200f}' | '\u{2060}' | '\u{feff}'
+  if char is '\u{200c}' | '\u{200d}' | '\u{180e}' | '\u{e0020}'..='\u{e007f}' { return false }
+  match unicode.category(char) {
+    :format => unicode.is_default_ignorable(char)
+    :control => not char.is_space()
+    else => false
+  }
 }
 
 // Two wordings have the same key if they differ only in capitals or the shape of an apostrophe.

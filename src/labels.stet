@@ -54,8 +54,6 @@ export mutation set_archived(_: User, edit db: State, edit tx: Tx, id: Text, is_
 }
 
 fn check_name_is_free(db: State, id: Str, label: Label) {
-  (other_id, other) = db.labels.find(it => it.name, label.unique_name()) else return
-  if other_id != id {
-    fail calls.invalid("The book already has {other.name}.", field: "name")
-  }
+  other_id = db.namesakes(label).first_where(it => it != id) else return
+  fail calls.invalid("The book already has {db.label_name(other_id)}.", field: "name")
 }

@@ -19,6 +19,10 @@ pub fn labels_are_guarded(before: State, after: State, tx: Tx) -> Bool {
   })
 }
 
+pub fn new_labels_are_distinct(before: State, after: State) -> Bool {
+  after.labels.all_new_values(before.labels, label => label.unique_name(), name => after.labels.count_by(it => it.name, name) == 1)
+}
+
 pub fn corrections_are_signed(before: State, after: State, tx: Tx) -> Bool {
   after.corrections.all_changes(before.corrections, (_, old_row, new_row) => {
     logged = new_row else return true

@@ -146,7 +146,7 @@ fn replay(edit db: State, edit tx: Tx, story: Story, event: Event) {
 
 fn label_id(edit db: State, edit tx: Tx, kind: LabelKind, name: Str) -> Text {
   label = Label { kind, name }
-  if db.labels.find(it => it.name, label.unique_name()) is some((known_id, _)) { return known_id }
+  if db.namesakes(label).first() is some(known_id) { return known_id }
   id = tx.new_id()
   db.labels.insert(id, label)
   id

@@ -26,8 +26,10 @@ pub fn Label.unique_name(self) -> Text { "{@kind.name} {spelling.loose_key(@name
 
 pub data LabelIndexes { name: store.Index<Text> }
 
+// A rule keeps names apart. If this index did, a release that counts more spellings as one name
+// wouldn't start on rows that have two of them.
 pub LabelIndexes is store.Indexes<Text, Label> {
-  fn add_keys(edit self, _id: Text, label: Label) { @name.add_unique(label.unique_name()) }
+  fn add_keys(edit self, _id: Text, label: Label) { @name.add(label.unique_name()) }
 }
 
 pub data CorrectionIndexes { scope: store.Index<(Text, Text)> }
@@ -54,6 +56,11 @@ pub State is store.Tables
 
 pub fn State.label_name(self, id: Str) -> Text {
   @labels.get(id)?.name else panic("a label is never removed")
+}
+
+// The ids of the labels that have this one's kind and name.
+pub fn State.namesakes(self, label: Label) -> List<Text> {
+  @labels.all_with_key(it => it.name, label.unique_name()).keys()
 }
 
 pub fn State.chapter(self, scope: Scope) -> Chapter {
@@ -139,6 +146,11 @@ pub State is saved_state.Stored {
     State { names: _, labels: _, corrections: _, rulings: _ } = after
 
     tx.guard_rule("only a lead can set someone else's name", rules.names_are_own(before, after, tx))
+
+    tx.guard_rule(
+      "no client or language takes another's name",
+      rules.new_labels_are_distinct(before, after),
+    )
 
     kept_labels = tx.keeps_rule(
       "reviewers add clients and languages, only leads change them, and nobody removes one",

@@ -46,6 +46,18 @@ test "reviewers add clients and languages, only leads change them, and nobody re
   expect not is_allowed("lea", :lead, db => db.labels.remove("acme"))
 }
 
+test "no client or language takes another's name, but two that share one can still be archived" {
+  twin = Label { kind: :client, name: "ACME" }
+  expect not is_allowed("lea", :lead, db => db.labels.put("twin", twin))
+  expect is_allowed("lea", :lead, db => db.labels.put("twin", Label { ..twin, kind: :language }))
+
+  var before = sample_state()
+  before.labels.put("twin", twin)
+  var after = copy before
+  after.labels.put("twin", Label { ..twin, is_archived: true })
+  expect rules.new_labels_are_distinct(before, after)
+}
+
 test "only a reviewer logs a correction, in their own name, and nobody rewrites one" {
   anns = correction_at(9, "Tasche", "Korb", author: "ann")
   expect is_allowed("ann", :reviewer, db => add(edit db, anns))

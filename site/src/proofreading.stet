@@ -60,7 +60,7 @@ fn text_of(tokens: [Token]) -> Text { tokens.map(token => token.text).join("") }
 fn index_of(wordings: [Text]) -> Index {
   var index: Index = Map()
   for wording in wordings {
-    tokens = tokens_of(wording)
+    tokens = tokens_of(spelling.tidy(wording))
     first = tokens.first() else continue
     index.get_or_insert(first.key, []).push((wording, tokens))
   }

@@ -9,6 +9,7 @@ test "a wording is found whole, whatever its capitals, spaces and apostrophes" {
   expect marked("Log\n in to the blog in town", ["log in"])
     == "[Log\n in=log in] to the blog in town"
   expect marked("L’accès, l'acces", ["l'accès"]) == "[L’accès=l'accès], l'acces"
+  expect marked("log\u{202c} in", ["\u{202a}log in"]) == "[log\u{202c} in=\u{202a}log in]"
   expect marked("Waren\u{ad}korb", ["Korb", "Warenkorb"]) == "[Waren\u{ad}korb=Warenkorb]"
 }
 
