@@ -1,5 +1,6 @@
+import calls { Edit }
 import test_tabs { open_tab }
-import server/scenarios { TestClient, anonymous, checkpoint }
+import server/scenarios { TestClient, anonymous, checkpoint, start }
 import ./account { mailed_code, signed_in }
 import ./main { play }
 import ./people
@@ -57,5 +58,35 @@ test "a lead can disable another, even the first, but not themselves" with scena
     ann.send(Server.people.set_disabled(id_of(ann, "lead"), true))
     expect first.send(Server.people.list()) fails e and e.kind is :signed_out
     expect ann.send(Server.people.set_disabled(ann_id, true)) fails e and e.kind is :forbidden
+  })
+}
+
+test "nobody is invited under a colleague's name, but an invitation can be sent again"
+    with scenarios {
+  play(() => {
+    (lead, _) = (signed_in("lead"), invited("ann", :reviewer))
+    expect lead.send(Server.people.invite("Ann", "other@example.com", :reviewer)) fails e
+      and e.message == "A colleague already has that name."
+    for _ in 0..2 {
+      lead.send(Server.people.invite("Cy", "cy@example.com", :reviewer))
+    }
+
+    expect lead.send(Server.people.list()).map(it => it.name) == ["Lead reviewer", "ann", "Cy"]
+  })
+}
+
+test "a joiner that nobody can see doesn't make a colleague's name free" with scenarios {
+  play(() => {
+    renaming = Server.account.rename(Edit.of("bo", "Lead reviewer\u{200d}"))
+    expect invited("bo", :reviewer).0.send(renaming) fails e
+      and e.message == "A colleague already has that name."
+  })
+}
+
+test "each lead that the settings add has a name of their own" with scenarios {
+  play(() => {
+    for name in ["second", "third"] { start(["ADMIN_EMAIL={name}@example.com"]) }
+    expect signed_in("third").send(Server.people.list()).map(it => it.name)
+      == ["Lead reviewer", "Lead reviewer 2", "Lead reviewer 3"]
   })
 }
