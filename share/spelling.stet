@@ -26,6 +26,17 @@ pub fn is_invisible(char: Char) -> Bool {
 // Two wordings have the same key if they differ only in capitals or the shape of an apostrophe.
 pub fn loose_key(text: Str) -> Text { unicode.lower(tidy(text)).replace("’", "'") }
 
+// For the names of people, clients and languages. A joiner or a variation selector may show
+// nothing, so it mustn't be all that tells two of them apart.
+pub fn name_key(name: Str) -> Text {
+  var visible = ""
+  for char in name.chars {
+    if not unicode.is_default_ignorable(char) { visible.push_char(char) }
+  }
+
+  loose_key(visible)
+}
+
 // A search ignores accents as well.
 pub fn search_key(text: Str) -> Text { text_search.fold(loose_key(text)) }
 

@@ -22,3 +22,8 @@ test "a character is left out of a wording just if nobody could see that it's th
 
   expect mistaken.map(char => Int(u32(char)).hex(4)) == []
 }
+
+test "no character that may show nothing makes a different name" {
+  invisible = all_chars().filter(char => unicode.is_default_ignorable(char))
+  expect invisible.filter(char => name_key("{char}Ann {char} Lee{char}") != "ann lee") == []
+}

@@ -1,5 +1,6 @@
 // How the saved rows may change. state.stet holds every change to each of these.
 import server/saved_state { Tx }
+import ../share/spelling
 import ./model/chapter { Chapter }
 import ./model/correction { Correction, Scope }
 import ./model/ruling { Ruling }
@@ -10,6 +11,10 @@ fn is_by(tx: Tx, role: Role) -> Bool { tx.role >= role.rank() }
 
 pub fn names_are_own(before: State, after: State, tx: Tx) -> Bool {
   is_by(tx, :lead) or after.names.all_changes(before.names, (id, _, _) => id == tx.user_id)
+}
+
+pub fn new_names_are_distinct(before: State, after: State) -> Bool {
+  after.names.all_new_values(before.names, name => spelling.name_key(name), key => after.names.all().values().count(name => spelling.name_key(name) == key) == 1)
 }
 
 pub fn labels_are_guarded(before: State, after: State, tx: Tx) -> Bool {

@@ -147,6 +147,7 @@ pub State is saved_state.Stored {
 
     tx.guard_rule("only a lead can set someone else's name", rules.names_are_own(before, after, tx))
 
+    tx.guard_rule("nobody takes a colleague's name", rules.new_names_are_distinct(before, after))
     tx.guard_rule(
       "no client or language takes another's name",
       rules.new_labels_are_distinct(before, after),

@@ -36,6 +36,13 @@ test "only a lead can set someone else's name" {
   expect is_allowed("lea", :lead, db => db.names.put("ann", "Ann"))
 }
 
+test "nobody takes a colleague's name" {
+  expect not is_allowed("lea", :lead, db => {
+    db.names.put("ann", "Ann")
+    db.names.put("bo", each("Ann", " ANN", "An\u{200c}n"))
+  })
+}
+
 test "reviewers add clients and languages, only leads change them, and nobody removes one" {
   zenith = Label { kind: :client, name: "Zenith" }
   expect is_allowed("ann", :reviewer, db => db.labels.put("zenith", zenith))
