@@ -33,16 +33,19 @@ export query me(user: User, db: State) -> Me {
 }
 
 // Corrections are shown under their reviewer's name, so nobody may take a colleague's.
+pub fn set_name(edit db: State, user_id: Str, name: UserName) {
+  if is_taken(db, user_id, name) { fail calls.invalid("A colleague already has that name.") }
+  db.names.put(user_id, name)
+}
+
+pub fn is_taken(db: State, user_id: Str, name: Str) -> Bool {
+  key = spelling.name_key(name)
+  db.names.all().to_list().any(((id, taken)) => id != user_id and spelling.name_key(taken) == key)
+}
+
 export mutation rename(user: User, edit db: State, name: Edit<UserName>) -> UserName {
   new_name = name.over(name_of(db, user.id))
-  key = spelling.loose_key(new_name)
-  if db.names.all()
-      .to_list()
-      .any(((id, taken)) => id != user.id and spelling.loose_key(taken) == key) {
-    fail calls.invalid("A colleague already has that name.")
-  }
-
-  db.names.put(user.id, new_name)
+  set_name(edit db, user.id, new_name)
   new_name
 }
 

@@ -12,8 +12,9 @@ test "a reviewer adds a client, but not one that the book already has" {
     (rita, _) = invited("rita", :reviewer)
     _ = rita.send(Server.labels.add(:client, "Zenith Bank"))
     _ = rita.send(Server.labels.add(:client, "Élan"))
-    expect rita.send(Server.labels.add(:client, " zenith  BANK")) fails e
-      and e.message == "The book already has Zenith Bank."
+    expect rita.send(
+      Server.labels.add(:client, each(" zenith  BANK", "Zenith Bank\u{200d}"))
+    ) fails e and e.message == "The book already has Zenith Bank."
     expect rita.send(Server.labels.list()).map(label => label.name) == ["Élan", "Zenith Bank"]
   })
 }

@@ -20,8 +20,20 @@ pub fn add_first_lead() {
     "ADMIN_PASSWORD",
     database,
     Role.lead.rank(),
-    (draft, lead) => { draft.state.names.insert(lead.id, "Lead reviewer") },
+    (draft, lead) => {
+      draft.state.names.insert(lead.id, free_lead_name(draft.state, lead.id))
+    },
   )
+}
+
+fn free_lead_name(db: State, lead_id: Str) -> UserName {
+  var name: UserName = "Lead reviewer", number = 1
+  while account.is_taken(db, lead_id, name) {
+    number += 1
+    name = "Lead reviewer {number}"
+  }
+
+  name
 }
 
 pub data Person {
@@ -62,7 +74,7 @@ Invitation is backend.Change {
   fn save(self, staff: Staff, edit db: State, edit tx: Tx) {
     member = password_reset.invite(edit tx, @email, members.as_staff(staff), database)
     members.set_role(edit tx, member.id, @role.rank(), members.as_staff(staff), database)
-    db.names.put(member.id, @name)
+    account.set_name(edit db, member.id, @name)
   }
 }
 

@@ -22,7 +22,7 @@ pub type LabelName = Text
 // A client or a language.
 pub data Label { kind: LabelKind, name: LabelName, is_archived: Bool = false }
 
-pub fn Label.unique_name(self) -> Text { "{@kind.name} {spelling.loose_key(@name)}" }
+pub fn Label.unique_name(self) -> Text { "{@kind.name} {spelling.name_key(@name)}" }
 
 pub data LabelIndexes { name: store.Index<Text> }
 
