@@ -14,6 +14,17 @@ test "a wording takes the book's spelling, unless the spelling is the point" {
     == ("log in", "Log In")
 }
 
+test "a straight apostrophe doesn't change which side of a dispute about capitals is meant" {
+  book = [correction_at(1, "l’Internet", "l’internet")]
+  expect spelled(Proposal { replaced: "le net", replacement: "l'internet" }, book).1 == "l’internet"
+}
+
+test "a straight apostrophe doesn't hide a circle about capitals" {
+  book = [correction_at(1, "l’Internet", "l’internet")]
+  expect spelled(Proposal { replaced: "l'internet", replacement: "l'Internet" }, book)
+    == ("l’internet", "l’Internet")
+}
+
 test "a correction has to change something, for a client and a language that exist" with scenarios {
   play(() => {
     team = Agency()

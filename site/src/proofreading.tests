@@ -19,6 +19,10 @@ test "the longest wording wins, and then the exact spelling" {
   expect marked("web Web", ["Web", "web"]) == "[web=web] [Web=Web]"
 }
 
+test "a capital at the start of a sentence doesn't hide the wrong apostrophe" {
+  expect marked("L'accès", ["l’accès", "l'accès"]) == "[L'accès=l'accès]"
+}
+
 test "a script without spaces needs none round a wording" {
   expect marked("ここでログインしてください", ["ログイン"])
     == "ここで[ログイン=ログイン]してください"
