@@ -27,3 +27,29 @@ test "no character that may show nothing makes a different name" {
   invisible = all_chars().filter(char => unicode.is_default_ignorable(char))
   expect invisible.filter(char => name_key("{char}Ann {char} Lee{char}") != "ann lee") == []
 }
+
+// ## The ways to spell one wording
+
+pub data Spelling { starts_with_capital: Bool, has_inner_capital: Bool, is_curly: Bool }
+
+pub fn Spelling.written(self) -> Text {
+  article = if @starts_with_capital { "L" } else { "l" }
+  apostrophe = if @is_curly { "’" } else { "'" }
+  noun = if @has_inner_capital { "Internet" } else { "internet" }
+  "{article}{apostrophe}{noun}"
+}
+
+// Whether none of the book's spellings is like the typed one in every way that `found` is, and more.
+pub fn is_nearest(found: Text?, typed: Spelling, book: [Spelling]) -> Bool {
+  taken = book.first_where(it => it.written() == found) else return false
+  unlike = differences(typed, taken)
+  not book.any(other => other != taken and differences(typed, other).all(it => unlike.has(it)))
+}
+
+fn differences(one: Spelling, other: Spelling) -> List<Text> {
+  var found = List<Text>()
+  if one.starts_with_capital != other.starts_with_capital { found.push("start") }
+  if one.has_inner_capital != other.has_inner_capital { found.push("inner") }
+  if one.is_curly != other.is_curly { found.push("apostrophe") }
+  found
+}

@@ -1,5 +1,6 @@
 import tasks
 import server/scenarios
+import ../share/spelling { Spelling, is_nearest }
 import ./agency { Agency }
 import ./main { play }
 import ./model/examples { correction_at }
@@ -23,6 +24,48 @@ test "a straight apostrophe doesn't hide a circle about capitals" {
   book = [correction_at(1, "l’Internet", "l’internet")]
   expect spelled(Proposal { replaced: "l'internet", replacement: "l'Internet" }, book)
     == ("l’internet", "l’Internet")
+}
+
+test "a wording is logged in the book's nearest spelling" (
+  typed: Spelling,
+  first: Spelling,
+  more: List<Spelling>,
+) {
+  known = [first] + more
+  book = known.map(it => correction_at(1, it.written(), "le net"))
+  logged = spelled(Proposal { replaced: "le web", replacement: typed.written() }, book)
+  expect is_nearest(Text(logged.1), typed, known)
+}
+
+test "a correction of spelling is undone, whatever else is typed differently" (one: Spelling) {
+  flipped = Spelling { ..one, has_inner_capital: not one.has_inner_capital }
+  curled = Spelling { ..one, is_curly: not one.is_curly }
+  both = Spelling { ..flipped, is_curly: curled.is_curly }
+  (other, typed) = each((flipped, curled), (curled, flipped))
+  book = [correction_at(1, one.written(), other.written())]
+  expect spelled(Proposal { replaced: both.written(), replacement: typed.written() }, book)
+    == (other.written(), one.written())
+}
+
+test "respelling never takes away what a correction changes" (
+  from: Spelling,
+  to: Spelling,
+  known: List<Spelling>,
+) {
+  if from == to { return }
+  book = known.map(it => correction_at(1, it.written(), "le net"))
+  (replaced, replacement) =
+    spelled(Proposal { replaced: from.written(), replacement: to.written() }, book)
+  if from.is_curly != to.is_curly {
+    expect (replaced.contains("’"), replacement.contains("’")) == (from.is_curly, to.is_curly)
+  }
+
+  if from.has_inner_capital != to.has_inner_capital {
+    expect (replaced.contains("I"), replacement.contains("I"))
+      == (from.has_inner_capital, to.has_inner_capital)
+  }
+
+  expect replaced != replacement
 }
 
 test "a correction has to change something, for a client and a language that exist" with scenarios {

@@ -1,3 +1,5 @@
+import ../../share/spelling { Spelling, is_nearest }
+
 // Writes each match as [what the draft has=the book's wording].
 fn marked(draft: Str, wordings: List<Text>) -> Text {
   pieces(draft, wordings)
@@ -21,6 +23,16 @@ test "the longest wording wins, and then the exact spelling" {
 
 test "a capital at the start of a sentence doesn't hide the wrong apostrophe" {
   expect marked("L'accès", ["l’accès", "l'accès"]) == "[L'accès=l'accès]"
+}
+
+test "a draft is held to the book's nearest spelling" (
+  typed: Spelling,
+  first: Spelling,
+  more: List<Spelling>,
+) {
+  known = [first] + more
+  [piece] = pieces(typed.written(), known.map(it => it.written())) else never
+  expect is_nearest(piece.wording, typed, known)
 }
 
 test "a script without spaces needs none round a wording" {
