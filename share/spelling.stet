@@ -24,7 +24,23 @@ pub fn is_invisible(char: Char) -> Bool {
 }
 
 // Two wordings have the same key if they differ only in capitals or the shape of an apostrophe.
-pub fn loose_key(text: Str) -> Text { unicode.lower(tidy(text)).replace("’", "'") }
+pub fn loose_key(text: Str) -> Text { straightened(lowered(tidy(text))) }
+
+pub fn lowered(text: Str) -> Text { unicode.lower(text) }
+
+pub fn straightened(text: Str) -> Text { text.replace("’", "'") }
+
+// How far apart two spellings of one wording are. The first letter counts for least, since any
+// wording can begin a sentence.
+pub fn distance(one: Str, other: Str) -> (Int, Bool) {
+  (ones, others) = (one.chars.list(), other.chars.list())
+  var count = 0
+  for i in 1..max(ones.size, others.size) {
+    if ones.get(i) != others.get(i) { count += 1 }
+  }
+
+  (count, ones.first() != others.first())
+}
 
 // For the names of people, clients and languages. A joiner or a variation selector may show
 // nothing, so it mustn't be all that tells two of them apart.

@@ -121,10 +121,9 @@ fn spelled(proposal: Proposal, earlier: [Correction]) -> (Wording, Wording) {
     fail calls.invalid("That's the same as the wording that it replaces.", field: "replacement")
   }
 
-  is_about_spelling = spelling.loose_key(replaced) == spelling.loose_key(replacement)
-  if proposal.keeps_spelling or is_about_spelling { return (replaced, replacement) }
+  if proposal.keeps_spelling { return (replaced, replacement) }
   known = wordings_in(earlier)
-  (known_spelling(replaced, known), known_spelling(replacement, known))
+  (known_spelling(replaced, replacement, known), known_spelling(replacement, replaced, known))
 }
 
 fn tidied(typed: Str, field: Str) -> Wording {
@@ -132,8 +131,29 @@ fn tidied(typed: Str, field: Str) -> Wording {
     else fail calls.invalid("Enter a wording of up to 120 characters.", field: field)
 }
 
-fn known_spelling(wording: Wording, known: [Wording]) -> Wording {
+// If the correction's other side is the same wording, then the capitals or apostrophes that set the
+// two apart are its point, and stay as they were typed.
+fn known_spelling(wording: Wording, other_side: Str, known: [Wording]) -> Wording {
   if known.has(wording) { return wording }
   key = spelling.loose_key(wording)
-  known.first_where(other => spelling.loose_key(other) == key) else wording
+  var spellings = known.filter(it => spelling.loose_key(it) == key)
+  if spelling.loose_key(other_side) == key {
+    if not has_same_capitals(wording, other_side) {
+      spellings.retain(it => has_same_capitals(it, wording))
+    }
+
+    if not has_same_apostrophes(wording, other_side) {
+      spellings.retain(it => has_same_apostrophes(it, wording))
+    }
+  }
+
+  spellings.min_by(it => spelling.distance(it, wording)) else wording
+}
+
+fn has_same_capitals(one: Str, other: Str) -> Bool {
+  spelling.straightened(one) == spelling.straightened(other)
+}
+
+fn has_same_apostrophes(one: Str, other: Str) -> Bool {
+  spelling.lowered(one) == spelling.lowered(other)
 }

@@ -36,14 +36,17 @@ pub fn pieces(draft: Str, wordings: [Text]) -> List<Piece> {
 }
 
 // The wording that `tokens` begin with, and its length. If the book has it in several spellings, as
-// when reviewers have corrected its capitals, the exact one wins.
+// when reviewers have corrected its capitals, the nearest one wins.
 fn best_match(tokens: [Token], index: Index) -> (Text, Int)? {
   matches = (try index.get(tokens[0].key)).filter_map(((wording, wanted)) => {
     if starts_with(tokens, wanted) { some((wording, Int(wanted.size))) } else { none }
   })
 
-  matches.max_by(
-    ((wording, length)) => (length, wording == spelling.tidy(text_of(tokens[..length])))
+  matches.min_by(
+    ((wording, length)) => (
+      -length,
+      spelling.distance(wording, spelling.tidy(text_of(tokens[..length]))),
+    )
   )
 }
 
