@@ -15,6 +15,10 @@ test "a wording is found whole, whatever its capitals, spaces and apostrophes" {
   expect marked("Waren\u{ad}korb", ["Korb", "Warenkorb"]) == "[Waren\u{ad}korb=Warenkorb]"
 }
 
+test "a Turkish wording is found at the start of a sentence" {
+  expect marked("İptal edin", ["iptal"]) == "[İptal=iptal] edin"
+}
+
 test "the longest wording wins, and then the exact spelling" {
   expect marked("e-mail, mail", ["mail", "e-mail"]) == "[e-mail=e-mail], [mail=mail]"
   expect marked("carte bleue", ["carte", "carte bleue"]) == "[carte bleue=carte bleue]"
