@@ -28,6 +28,12 @@ test "no character that may show nothing makes a different name" {
   expect invisible.filter(char => name_key("{char}Ann {char} Lee{char}") != "ann lee") == []
 }
 
+test "every capital is the same as its small letter" {
+  capitals = all_chars().filter(char => unicode.lower_char(char) != char)
+  expect capitals.filter(char => loose_key("{char}a") != loose_key("{unicode.lower_char(char)}a"))
+    == []
+}
+
 // ## The ways to spell one wording
 
 pub data Spelling { starts_with_capital: Bool, has_inner_capital: Bool, is_curly: Bool }
@@ -39,7 +45,8 @@ pub fn Spelling.written(self) -> Text {
   "{article}{apostrophe}{noun}"
 }
 
-// Whether none of the book's spellings is like the typed one in every way that `found` is, and more.
+// Whether none of the book's spellings is like the typed one in every way that `found` is, and
+// more.
 pub fn is_nearest(found: Text?, typed: Spelling, book: [Spelling]) -> Bool {
   taken = book.first_where(it => it.written() == found) else return false
   unlike = differences(typed, taken)
