@@ -26,7 +26,8 @@ pub fn is_invisible(char: Char) -> Bool {
 // Two wordings have the same key if they differ only in capitals or the shape of an apostrophe.
 pub fn loose_key(text: Str) -> Text { straightened(lowered(tidy(text))) }
 
-pub fn lowered(text: Str) -> Text { unicode.lower(text) }
+// Unicode's own rule would give the i a second dot.
+pub fn lowered(text: Str) -> Text { unicode.lower(text.replace("İ", "i")) }
 
 pub fn straightened(text: Str) -> Text { text.replace("’", "'") }
 
