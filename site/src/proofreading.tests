@@ -44,6 +44,13 @@ test "a script without spaces needs none round a wording" {
     == "ここで[ログイン=ログイン]してください"
 }
 
+test "a Japanese wording is found before Latin letters, and however its marks were typed" {
+  expect marked("ユーザーIDを", ["ユーザー"]) == "[ユーザー=ユーザー]IDを"
+  expect marked("ロク\u{3099}イン", ["ログイン"]) == "[ロク\u{3099}イン=ログイン]"
+}
+
+test "a Thai wording isn't found in one that has another tone" { expect marked("ที่", ["ที"]) == "ที่" }
+
 test "the pieces join up to give the draft" (start: Text, wording: Text, end: Text) {
   draft = "{start} {wording} {end}"
   expect pieces(draft, [wording]).map(piece => piece.text).join("") == draft
