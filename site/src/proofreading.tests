@@ -51,6 +51,34 @@ test "a Japanese wording is found before Latin letters, and however its marks we
 
 test "a Thai wording isn't found in one that has another tone" { expect marked("ที่", ["ที"]) == "ที่" }
 
+// Unicode lists the letters that each script uses, including those that it shares with another.
+fn letters_of(script: Str) -> List<Char> {
+  var letters = List<Char>()
+  for range in (unicode.property_ranges("scx={script}") else never).chunks(2) {
+    for code in range[0]..=range[1] { letters.push(Char(u32(code))) }
+  }
+
+  // Thai shares a modifier apostrophe with scripts that have spaces.
+  letters.filter(it => unicode.is_letter(it) and it != 'ʼ')
+}
+
+test "a wording in an unspaced script is found, whatever its last letter and what follows" {
+  script = each("Hiragana", "Katakana", "Hangul", "Thai", "Lao", "Khmer", "Myanmar")
+  letters = letters_of(script).filter(it => not spelling.is_invisible(it))
+  missed = letters.filter(last => {
+    wording = spelling.tidy("{letters[0]}{last}")
+    draft = "A{unicode.nfd(wording)}1"
+    pieces(draft, [wording]).map(it => it.wording) != [none, some(wording), none]
+  })
+
+  expect missed == []
+}
+
+test "a wording isn't found in a character that has a further mark" {
+  (wording, mark) = each(("ที", "\u{e48}"), ("ク", "\u{3099}"), ("하", "\u{11ab}"), ("e", "\u{301}"))
+  expect marked("{wording}{mark}", [wording]) == "{wording}{mark}"
+}
+
 test "the pieces join up to give the draft" (start: Text, wording: Text, end: Text) {
   draft = "{start} {wording} {end}"
   expect pieces(draft, [wording]).map(piece => piece.text).join("") == draft
