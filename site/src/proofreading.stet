@@ -73,12 +73,13 @@ fn index_of(wordings: [Text]) -> Index {
 
 fn tokens_of(text: Str) -> List<Token> {
   var runs = List<(Kind, Text)>()
-  for char in text.chars {
+  for character in unicode.graphemes(text) {
+    char = character.chars.list().first() else panic("a character isn't empty")
     kind = kind_of(char)
     continues_run = runs.last() is some((last, _))
       and (spelling.is_invisible(char) or (kind == last and kind != :single))
     if not continues_run { runs.push((kind, "")) }
-    runs[runs.size - 1].1.push_char(char)
+    runs[runs.size - 1].1.add(character)
   }
 
   runs.map(((_, run)) => Token { text: run, key: spelling.loose_key(run) })
@@ -92,6 +93,8 @@ fn kind_of(char: Char) -> Kind {
 }
 
 // In these scripts a word can start or end with no space, so each character stands alone.
+// The ranges have the signs that Japanese scripts share, such as the long vowel mark.
 fn is_unspaced(char: Char) -> Bool {
   unicode.script(char) is :han | :hiragana | :katakana | :hangul | :thai | :lao | :khmer | :myanmar
+    or char is '\u{3000}'..='\u{30ff}' | '\u{ff66}'..='\u{ff9f}'
 }
