@@ -10,6 +10,12 @@ test "a wording gets every answer that it leads to, and waits only if there's no
   expect advice.get(each("w", "p", "z")) == :wait
 }
 
+test "a wording that was proposed for several disputes gets each one's answer" {
+  rulings = [ruling_at(2, ["a", "b"], "a"), ruling_at(4, ["p", "q"], "p")]
+  chapter = chapter_of("a>b b>a p>q q>p x>y y>x x>z a>z a>z p>z", rulings: rulings)
+  expect advice_in(chapter).get("z") == :replace(["a", "p"])
+}
+
 test "nobody is told to use a wording that leads back to itself" (steps: List<(Letter, Letter)>) {
   chapter = drawn_chapter(steps)
   advice = advice_in(chapter)
