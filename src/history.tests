@@ -251,7 +251,7 @@ fn expect_same_advice(reader: TestClient, places: [Place]) {
         term.advice
       }
 
-      expect fair_advice(place.model, term.wording).has(advice)
+      expect advice == fair_advice(place.model, term.wording)
       rows.append(match advice {
         :keep => ["{place.name},{term.wording},keep,{term.wording}"]
         :replace(answers) => answers.map(it => "{place.name},{term.wording},replace,{it}")
@@ -263,20 +263,13 @@ fn expect_same_advice(reader: TestClient, places: [Place]) {
   expect reader.get("/glossary.csv").body.lines()[1..].map(it => Text(it)).sorted() == rows.sorted()
 }
 
-// A wording that was only proposed gets the answer of a dispute that it was proposed for. Any other
-// has just one fair piece of advice.
-fn fair_advice(model: PlainBook, wording: Text) -> List<Advice> {
+// A wording that was only proposed gets the answers of all the disputes that it was proposed for.
+fn fair_advice(model: PlainBook, wording: Text) -> Advice {
   proposed_for = model.only_proposed_for(wording)
-  (if proposed_for.is_empty() { [wording] } else { proposed_for }).map(source => {
-    answers = model.answers_for(source)
-    if answers.is_empty() {
-      :wait
-    } else if answers == [wording] {
-      :keep
-    } else {
-      :replace(answers)
-    }
-  })
+  sources: List<Text> = if proposed_for.is_empty() { [wording] } else { proposed_for }
+  answers = distinct_sorted(sources.flat_map(source => model.answers_for(source)))
+  if answers.is_empty() { return :wait }
+  if answers == [wording] { :keep } else { :replace(answers) }
 }
 
 fn expect_same_waiting(reader: TestClient, places: [Place]) {
