@@ -25,7 +25,7 @@ pub fn terms(chapter: Chapter) -> List<Term> {
   entries = lookup.outcomes.map(outcome => Outline {
     outcome,
     leading_in: lookup.leading_to(outcome),
-    put_in: lookup.mentioning(outcome.wordings()).map(it => Text(it.replacement)),
+    put_in: Set.of(lookup.mentioning(outcome.wordings()).map(it => Text(it.replacement))).keys(),
   })
 
   found = terms_from(entries)
@@ -65,11 +65,12 @@ fn terms_from(entries: [Outline]) -> List<Term> {
     }
   }
 
+  advised = Set.of(found.keys())
   for entry in entries {
     invariant are_backed(found, entries) and covers(found, entries)
 
     for wording in entry.put_in {
-      if not found.has(wording) { advise(edit found, wording, entry) }
+      if not advised.has(wording) { advise(edit found, wording, entry) }
     }
   }
 
