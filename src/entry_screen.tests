@@ -55,6 +55,23 @@ test "a lead upholds a ruling against a challenge, and later changes it" {
   })
 }
 
+test "a lead is shown the corrections of a proposal before they take it up" {
+  play(() => {
+    team = in_a_circle()
+    team.rule("sign in")
+    team.log(team.bo, "sign in", "log on")
+    team.log(team.ann, "log on", "enter")
+    tab = team.lead.open_tab("/")
+    tab.click("Use sign in")
+    expect tab.texts(css("#objections .change")) == ["log on → enter"]
+
+    tab.click("log on")
+    tab.click("Change the ruling")
+    expect tab.texts(css("#earlier .change")).last() == "log on → enter"
+    expect tab.count(css("#objections")) == 0
+  })
+}
+
 test "a ruling that's overtaken by a new correction is refused, and can be made again" {
   play(() => {
     team = in_a_circle()

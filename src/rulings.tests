@@ -69,6 +69,17 @@ test "a lead doesn't rule on a dispute that has changed since they saw it" {
   })
 }
 
+test "a lead doesn't take up a proposal that has been corrected since they saw it" {
+  play(() => {
+    team = in_a_circle()
+    team.rule("sign in")
+    team.log(team.bo, "sign in", "log on")
+    stale = team.deciding("log in", "log on")
+    team.log(team.ann, "log on", "enter")
+    expect team.lead.send(stale) fails e and e.message == has_changed
+  })
+}
+
 test "a challenge can be withdrawn until it's answered, but the earlier disagreement can't" {
   play(() => {
     team = in_a_circle()
