@@ -198,7 +198,7 @@ fn History.decide(edit self, at: Int, person: Person) {
 
 fn on_the_page(model: PlainBook, wording: Str) -> (List<Text>, List<Logged>, List<Text>?) {
   disputed = model.disputed_with(wording)
-  (disputed, model.listed_under(disputed), model.ruling_on(wording)?.choices)
+  (disputed, model.bearing_on(wording), model.ruling_on(wording)?.choices)
 }
 
 fn dispute_at(person: Person, place: Place, wording: Str) -> Dispute? {
@@ -232,6 +232,11 @@ fn expect_same_entries(lead: TestClient, place: Place) {
     expect detail.summary.recommended == ruling?.chosen()
     expect detail.decisions.map(it => it.chosen) == (ruling?.choices else [])
     expect detail.choices.sorted() == model.choices_for(wording)
+
+    // The page shows just what a decision says was seen, and that has all that a choice overrules.
+    shown_ids = detail.corrections.map(it => it.id)
+    expect detail.dispute.correction_ids == shown_ids
+    expect shown_ids.sorted() == model.bearing_on(wording).map(it => it.id).sorted()
     expect detail.corrections.map(it => it.stance) == listed.map(it => ruling?.stance_of(it))
     expect detail.corrections.map(it => it.may_withdraw)
       == listed.map(it => not model.must_keep(it))

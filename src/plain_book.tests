@@ -92,6 +92,12 @@ pub fn PlainBook.listed_under(self, ends: [Text]) -> List<Logged> {
   @logged.filter(it => leading.has(it.replaced) or leading.has(it.replacement))
 }
 
+// What a lead has to have seen before deciding on this wording's dispute.
+pub fn PlainBook.bearing_on(self, wording: Str) -> List<Logged> {
+  (listed, choices) = (@listed_under(@disputed_with(wording)), @choices_for(wording))
+  @logged.filter(it => listed.has(it) or choices.has(it.replaced))
+}
+
 pub fn PlainBook.open_challenges(self, ruling: PlainRuling) -> Int {
   @logged.count(it => ruling.stance_of(it) is :challenge)
 }

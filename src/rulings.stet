@@ -41,6 +41,15 @@ export mutation decide(
   spec dispute = seen.value
   claim if succeeds { dispute.is_current_in((old db).chapter(dispute.scope)) }
 
+  // Nor do they overrule a correction that they weren't shown, even by taking up a proposal.
+  claim if succeeds {
+    every it in (old db).chapter(dispute.scope).corrections {
+      if dispute.wordings.has(it.replaced) or it.replaced == chosen {
+        dispute.correction_ids.has(it.id)
+      }
+    }
+  }
+
   // What's saved is their choice for that dispute, and no other ruling changes.
   claim if succeeds and (old db).is_valid() {
     any id: Text {
