@@ -14,7 +14,11 @@ pub fn names_are_own(before: State, after: State, tx: Tx) -> Bool {
 }
 
 pub fn new_names_are_distinct(before: State, after: State) -> Bool {
-  after.names.all_new_values(before.names, name => spelling.name_key(name), key => after.names.all().values().count(name => spelling.name_key(name) == key) == 1)
+  after.names.all_new_values(
+    before.names,
+    name => spelling.name_key(name),
+    key => after.names.all().values().count(name => spelling.name_key(name) == key) == 1,
+  )
 }
 
 pub fn labels_are_guarded(before: State, after: State, tx: Tx) -> Bool {
@@ -25,7 +29,11 @@ pub fn labels_are_guarded(before: State, after: State, tx: Tx) -> Bool {
 }
 
 pub fn new_labels_are_distinct(before: State, after: State) -> Bool {
-  after.labels.all_new_values(before.labels, label => label.unique_name(), name => after.labels.count_by(it => it.name, name) == 1)
+  after.labels.all_new_values(
+    before.labels,
+    label => label.unique_name(),
+    name => after.labels.count_by(it => it.name, name) == 1,
+  )
 }
 
 pub fn corrections_are_signed(before: State, after: State, tx: Tx) -> Bool {
