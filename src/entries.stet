@@ -36,6 +36,7 @@ pub data ShownDecision {
 pub data Detail {
   summary: Summary,
   corrections: List<ShownCorrection>,
+  objections: List<ShownCorrection>,  // to the wordings that its ruling could be changed to
   decisions: List<ShownDecision>,
   dispute: Dispute,
   choices: List<Text>,  // what this person may rule for, if anything
@@ -74,8 +75,10 @@ fn Detail.new(db: State, user: User, chapter: Chapter, found: Entry) -> Detail {
     corrections: found.corrections.map(
       it => shown_correction(db, user, it, found, chapter.rulings)
     ),
+    objections: found.objections(chapter)
+      .map(it => shown_correction(db, user, it, found, chapter.rulings)),
     decisions: found.ruling().map(ruling => shown_decisions(db, ruling)) else [],
-    dispute: Dispute(found),
+    dispute: Dispute(chapter, found),
     choices: if access.may(user.role, :rule) { chapter.choices(found.outcome) } else { [] },
   }
 }

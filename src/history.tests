@@ -234,7 +234,7 @@ fn expect_same_entries(lead: TestClient, place: Place) {
     expect detail.choices.sorted() == model.choices_for(wording)
 
     // The page shows just what a decision says was seen, and that has all that a choice overrules.
-    shown_ids = detail.corrections.map(it => it.id)
+    shown_ids = (detail.corrections + detail.objections).map(it => it.id)
     expect detail.dispute.correction_ids == shown_ids
     expect shown_ids.sorted() == model.bearing_on(wording).map(it => it.id).sorted()
     expect detail.corrections.map(it => it.stance) == listed.map(it => ruling?.stance_of(it))

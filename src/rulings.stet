@@ -16,13 +16,32 @@ pub data Dispute {
   decision_id: Text?,
 }
 
-pub fn Dispute.new(entry: Entry) -> Dispute {
+pub fn Dispute.new(chapter: Chapter, entry: Entry) -> Dispute {
+  proved require entry.is_from(chapter)
+
   Dispute {
     scope: entry.scope,
     wordings: entry.outcome.wordings(),
-    correction_ids: entry.corrections.map(it => it.id),
+    correction_ids: ids_in_view(chapter, entry),
     decision_id: entry.ruling()?.latest.id,
   }
+}
+
+fn ids_in_view(chapter: Chapter, entry: Entry) -> List<Text> {
+  proved require entry.is_from(chapter)
+  claim every id in result {
+    any it in chapter.corrections { it.id == id }
+  }
+
+  claim every it in chapter.corrections {
+    if entry.is_about(it.replaced)
+        or entry.is_about(it.replacement)
+        or chapter.choices(entry.outcome).has(it.replaced) {
+      result.has(it.id)
+    }
+  }
+
+  (entry.corrections + entry.objections(chapter)).map(it => it.id)
 }
 
 const has_changed = "This dispute has changed since you saw it. Have another look before you rule."
@@ -72,7 +91,7 @@ export mutation decide(
   chapter = access.chapter(db, seen.value.scope)
   found =
     entry.find(chapter, seen.value.wordings.first() else "") else fail calls.not_found(has_changed)
-  seen.check_unchanged(Dispute(found), message: has_changed)
+  seen.check_unchanged(Dispute(chapter, found), message: has_changed)
   if not chapter.choices(found.outcome).has(chosen) {
     fail calls.invalid("Choose one of the wordings that are in dispute.", field: "chosen")
   }

@@ -78,6 +78,12 @@ view Corrections(detail: Detail) {
       shown={@all.filter(it => it.stance is some(:challenge | :answered_challenge))}
     />
     <CorrectionList
+      id="objections"
+      title="Against what's proposed"
+      about="These replace a wording that the ruling could be changed to."
+      shown={detail.objections}
+    />
+    <CorrectionList
       id="earlier"
       title="The earlier disagreement"
       shown={@all.filter(it => it.stance == :earlier)}

@@ -129,6 +129,23 @@ pub fn Entry.forks(self) -> List<Correction> {
   })
 }
 
+// The corrections of a proposal that the entry doesn't list. Changing the ruling to that proposal
+// would overrule them, so a lead has to see them first.
+pub fn Entry.objections(self, chapter: Chapter) -> List<Correction> {
+  proved require @is_from(chapter)
+  claim every it in result { chapter.corrections.has(it) }
+  claim every it in chapter.corrections {
+    if chapter.choices(@outcome).has(it.replaced) { @corrections.has(it) or result.has(it) }
+  }
+
+  (choices, listed) = (Set.of(chapter.choices(@outcome)), Set.of(@outcome.wordings() + @leading_in))
+  chapter.corrections.filter(
+    it => choices.has(it.replaced)
+      and not listed.has(it.replaced)
+      and not listed.has(it.replacement)
+  )
+}
+
 fn mentions_in(chapter: Chapter) -> Mentions {
   claim are_mentions_in(result, chapter.corrections, chapter.corrections.size)
 
