@@ -55,6 +55,19 @@ test "a lead upholds a ruling against a challenge, and later changes it" {
   })
 }
 
+test "a challenge is shown as one under its replacement's entry too" {
+  play(() => {
+    team = in_a_circle()
+    team.rule("sign in")
+    team.log(team.ann, "type", "enter")
+    team.log(team.bo, "sign in", "enter")
+    tab = team.bo.open_tab("/")
+    tab.click("Use enter")
+    expect tab.texts(css("#corrections .row > *"))
+      == ["type → enter", "sign in → enter", "Challenges the ruling for “sign in”"]
+  })
+}
+
 test "a lead is shown the corrections of a proposal before they take it up" {
   play(() => {
     team = in_a_circle()
