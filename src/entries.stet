@@ -17,7 +17,8 @@ pub data ShownCorrection {
   reason: Text,
   reviewer: Text,
   at: Moment,
-  stance: Stance?,  // toward the entry's ruling, if it has one
+  stance: Stance?,                        // toward the entry's ruling, if it has one
+  challenged_elsewhere: List<Text> = [],  // the choices of other rulings that it challenges
   may_withdraw: Bool,
 }
 
@@ -56,6 +57,9 @@ export query one(user: User, db: State, scope: Scope, wording: Text) -> Detail? 
   claim if succeeds and result is some(detail) and detail.summary.recommended is some(answer) {
     db.chapter(scope).may_recommend(answer)
   }
+
+  // A challenge is marked on any other page that lists it, too.
+  claim if succeeds and result is some(detail) { detail.marks_challenges(db.chapter(scope)) }
 
   chapter = access.chapter(db, scope)
   Detail(db, user, chapter, try entry.find(chapter, wording))
@@ -133,4 +137,19 @@ spec fn Detail.shows(self, ruling: Ruling, logged: [Correction]) -> Bool {
         any shown in @corrections { shown.id == it.id and shown.stance == stance }
       }
     }
+}
+
+spec fn Detail.marks_challenges(self, chapter: Chapter) -> Bool {
+  every shown in @corrections + @objections {
+    any it in chapter.corrections { shown.marks_challenges(it, chapter.rulings) }
+  }
+}
+
+spec fn ShownCorrection.marks_challenges(self, logged: Correction, rulings: [Ruling]) -> Bool {
+  @id == logged.id and every ruling in rulings {
+    if ruling.is_challenge(logged) {
+      @stance is some(:challenge | :answered_challenge)
+        or @challenged_elsewhere.has(ruling.latest.chosen)
+    }
+  }
 }

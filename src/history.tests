@@ -222,6 +222,14 @@ fn expect_same_entries(lead: TestClient, place: Place) {
     disputed = model.disputed_with(wording)
     listed = model.listed_under(detail.summary.wordings)
     expect detail.corrections.map(it => it.id) == listed.map(it => it.id)
+    for shown in detail.corrections + detail.objections {
+      logged = model.logged.first_where(it => it.id == shown.id) else never
+      challenged = model.rulings
+        .filter(it => it.stance_of(logged) is :challenge | :answered_challenge)
+        .map(it => it.chosen())
+      expect shown.challenged_elsewhere == challenged.filter(it => it != detail.summary.recommended)
+    }
+
     if disputed.is_empty() {
       expect detail.summary.recommended.map(it => model.answers_for(wording).has(it)) != false
       continue
