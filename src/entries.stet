@@ -18,7 +18,7 @@ pub data ShownCorrection {
   reviewer: Text,
   at: Moment,
   stance: Stance?,                        // toward the entry's ruling, if it has one
-  challenged_elsewhere: List<Text> = [],  // the choices of other rulings that it challenges
+  challenged_elsewhere: List<Text>,  // the choices of other rulings that it challenges
   may_withdraw: Bool,
 }
 
@@ -68,6 +68,7 @@ export query one(user: User, db: State, scope: Scope, wording: Text) -> Detail? 
 fn Detail.new(db: State, user: User, chapter: Chapter, found: Entry) -> Detail {
   proved require found.is_from(chapter)
   claim result.summary.recommended == found.outcome.recommended()
+  claim result.marks_challenges(chapter)
   claim if found.outcome is :ruled(standing) { result.shows(standing, chapter.corrections) }
 
   proof if found.outcome is :ruled(standing) {
@@ -94,6 +95,10 @@ fn shown_correction(
   within: Entry,
   rulings: [Ruling],
 ) -> ShownCorrection {
+  claim result.marks_challenges(logged, rulings)
+
+  own = within.ruling()
+  challenged = rulings.filter(it => it.stance_of(logged) is :challenge | :answered_challenge and own != it)
   ShownCorrection {
     id: logged.id,
     replaced: logged.replaced,
@@ -101,7 +106,8 @@ fn shown_correction(
     reason: logged.reason,
     reviewer: account.author_name(db, logged.author),
     at: logged.at,
-    stance: within.ruling().map(ruling => ruling.stance_of(logged)),
+    stance: own.map(ruling => ruling.stance_of(logged)),
+    challenged_elsewhere: challenged.map(it => Text(it.latest.chosen)),
     may_withdraw: access.withdrawal_refusal(user.id, user.role, logged, rulings) is none,
   }
 }

@@ -46,6 +46,9 @@ view CorrectionRow(correction: ShownCorrection) {
           <span class="badge warning">"Waiting for a lead"</span>
         }
         if correction.stance == :answered_challenge { <span class="badge">"Ruling upheld"</span> }
+        for chosen in correction.challenged_elsewhere {
+          <span class="badge warning">"Challenges the ruling for “{chosen}”"</span>
+        }
       </p>
       if not correction.reason.is_blank() { <p dir="auto">{correction.reason}</p> }
       <small class="muted">
