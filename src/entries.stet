@@ -17,7 +17,7 @@ pub data ShownCorrection {
   reason: Text,
   reviewer: Text,
   at: Moment,
-  stance: Stance?,                        // toward the entry's ruling, if it has one
+  stance: Stance?,                   // toward the entry's ruling, if it has one
   challenged_elsewhere: List<Text>,  // the choices of other rulings that it challenges
   may_withdraw: Bool,
 }
@@ -98,7 +98,8 @@ fn shown_correction(
   claim result.marks_challenges(logged, rulings)
 
   own = within.ruling()
-  challenged = rulings.filter(it => it.stance_of(logged) is :challenge | :answered_challenge and own != it)
+  challenged =
+    rulings.filter(it => it.stance_of(logged) is :challenge | :answered_challenge and own != it)
   ShownCorrection {
     id: logged.id,
     replaced: logged.replaced,
