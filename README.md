@@ -18,7 +18,7 @@ Open http://127.0.0.1:8081 and sign in with those, as the first lead. The empty 
 
 ## How sure the rules are
 
-A proof covers every call that returns, and takes the word of Stet's store and accounts. None says that a fair request is accepted, which is tested.
+A proof covers every call that returns, and takes the word of Stet's store and accounts. None says that a fair request is accepted, which is tested. To a proof, wordings are the same only if they're spelled exactly alike, so none stops the book from recommending a ruled-out wording in other capitals. NOTES.md's first question is about that.
 
 **Proved for every mutation,** including any that's added later, and also checked on every change (src/rules.stet):
 - Only a lead makes or changes a ruling, in their own name.
@@ -37,24 +37,27 @@ A proof covers every call that returns, and takes the word of Stet's store and a
 - No search result, entry, draft check or CSV row recommends a wording that's in an unsettled circle, or that a lead has ruled out.
 - For each wording of a ruling, its entry, the draft check and the CSV give the chosen wording and nothing else, whatever has been logged since. For each wording of an unsettled circle, the draft check and the CSV say to wait.
 - A correction is a challenge just if it opposes a ruling and came after today's choice was made. It's open if it came after the latest decision, and answered if a lead has upheld the ruling since (src/model/ruling.stet).
-- A ruling's entry lists every challenge, open or answered, and counts the open ones.
+- A ruling's entry lists every challenge, open or answered, and counts the open ones. Any other entry that lists a challenge marks it as one.
 - Every unsettled circle, and every ruling with an open challenge, is on the waiting list, unless its client or language is archived.
 
 The draft check's proofs stop at the advice that the page is sent (`book.terms`). The CSV's stop at one client's and language's rows, before they're written out (`rows_for`). Which came first is told by ids, and that later ids sort later is the store's promise.
 
-**Proved of the mutation that leads decide with** (src/rulings.stet): it saves nothing if, since the lead saw the dispute, its wordings have changed, a lead has decided on it, or one of its wordings has gained or lost a correction. Otherwise it can only save their choice for that dispute, and changes no other ruling. This doesn't cover the sample, or a mutation that's added later. That the page sends what the lead really saw is only tested.
+**Proved of the mutation that leads decide with** (src/rulings.stet): it saves nothing if, since the lead saw the dispute, its wordings have changed, a lead has decided on it, or one of its wordings has gained or lost a correction. Nor does it if the wording that they chose has been replaced by a correction that they didn't see. Otherwise it can only save their choice for that dispute, and changes no other ruling. This doesn't cover the sample, or a mutation that's added later. That the page shows those corrections, and sends what the lead really saw, is only tested.
 
-**Checked on every change, and tested:** a ruling begins with one whole unsettled circle, and never takes a wording from another circle. That's proved only of the mutation above. Each row belongs to a client and a language that the book has.
+**Checked on every change, and tested:** a ruling begins with one whole unsettled circle, and never takes a wording from another circle. That's proved only of the mutation above. Each row belongs to a client and a language that the book has. No person, client or language is given another's name.
 
 **Only tested:**
 - The advice for a wording that's in no circle or ruling, apart from what it never recommends, and which wordings are listed as leading to an answer.
-- Which entries a search finds, who undoes whom, the warnings as a reviewer types, and which spellings count as one wording.
+- That nothing but a challenge is marked as one on another entry, and that the waiting list has nothing extra.
+- Which entries a search finds, the count in the header, who undoes whom, the warnings as a reviewer types, and which spellings count as one wording.
 - Finding the book's wordings in a draft, and all that the page shows.
 - Who may read what, and who may manage accounts. One test tries the routes as outsiders with a member's email address changed, and package.stet stops the book's own modules from looking up an account.
 
-src/history.tests plays drawn histories of logging, withdrawing, ruling, upholding and changing, over two clients and two languages, and compares the server with a slow, plain model after each step. Other scenes have races, lost replies, restarts and disk faults, though each race is tried in only a dozen or so orders.
+src/history.tests plays drawn histories of logging, withdrawing, ruling, upholding and changing, over two clients and two languages, and compares the server with a slow, plain model after each step. Other scenes have races, lost replies, restarts and disk faults. `--thorough` tries each race in only a dozen or so orders, and `--for 5m` in hundreds of runs.
 
 Each search works the book out afresh, which took under 50 ms for the 10,000 corrections in test/large_book.py. A book many times that size would need a cache.
+
+Entries overlap where a wording was replaced in several ways, so the work can grow with the square of one such tangle. The script checks that the book's queries answer for tangles of 1,500 corrections. At 3,000 to 4,000, the Circles screen, that client's draft check or the CSV can run out of memory, and at 10,000 a search took 20 seconds. The count in the header, which every screen waits for, builds no entries, so a lead can still withdraw corrections or archive the client.
 
 ## Finding your way
 - src/model/ has the ideas, as plain functions. Start at chapter.stet. Its folder proofs/ has the lemmas, which you can skip.
