@@ -1,0 +1,116 @@
+// Scenes in which reviewers and translators spell a disputed wording in other ways.
+import test_tabs { css }
+import server/scenarios
+import ./agency { Agency, in_a_circle }
+import ./book { Search }
+import ./corrections { Proposal }
+import ./disputes
+import ./main { play }
+
+with scenarios, test_tabs
+
+fn ruled() -> Agency {
+  team = in_a_circle()
+  team.rule("sign in")
+  team
+}
+
+fn log_as_typed(team: Agency, replaced: Str, replacement: Str) {
+  proposal = Proposal { replaced, replacement, keeps_spelling: true }
+  _ = team.ann.send(Server.corrections.log(team.scope, proposal))
+}
+
+// What the draft check lists.
+fn findings(team: Agency, draft: Str) -> List<Text> {
+  tab = team.bo.open_tab("/check?client={team.scope.client_id}&language={team.scope.language_id}")
+  tab.type("Your draft", draft)
+  tab.texts(css(".findings p"))
+}
+
+// Each waiting entry's answer, and its number of open challenges.
+fn waiting(team: Agency) -> List<(Text?, Int)> {
+  team.lead.send(Server.disputes.waiting()).map(it => (it.recommended, it.challenge_count))
+}
+
+fn csv_rows(team: Agency) -> List<Text> {
+  team.bo.get("/glossary.csv").body.lines()[1..].map(it => it.replace("Acme,English,", ""))
+}
+
+test "correcting the capitals of a ruled-out wording is a challenge" {
+  play(() => {
+    team = ruled()
+    typed = Proposal { replaced: "Log In", replacement: "Log in" }
+    expect team.ann.send(Server.corrections.preview(team.scope, typed))?.effect
+      == :challenges("sign in")
+
+    team.log(team.ann, "Log In", "Log in")
+    expect waiting(team) == [(some("sign in"), 1)]
+    expect team.bo.send(Server.book.search(Search {})).entries.map(it => it.recommended)
+      == [some("sign in")]
+    expect csv_rows(team) == [
+      "log in,replace,sign in",
+      "sign in,keep,sign in",
+      "Log In,replace,sign in",
+      "Log in,replace,sign in",
+    ]
+    expect findings(team, "Log in here") == ["Log in → sign in"]
+  })
+}
+
+test "correcting the capitals of the chosen wording is a challenge, which a lead can take up" {
+  play(() => {
+    team = ruled()
+    team.log(team.ann, "Sign in", "Sign In")
+    expect waiting(team) == [(some("sign in"), 1)]
+    expect findings(team, "Sign in here") == ["sign in is right"]
+    expect findings(team, "Sign In here") == ["Sign In → sign in"]
+
+    team.lead.send(team.deciding("sign in", "Sign In"))
+    expect findings(team, "log in") == ["log in → Sign In"] and waiting(team).is_empty()
+    expect findings(team, "Sign In here") == ["Sign In is right"]
+  })
+}
+
+test "challenges that undo each other's capitals make no circle" {
+  play(() => {
+    team = ruled()
+    team.log(team.ann, "Log In", "Log in")
+    team.log(team.bo, "Log in", "Log In")
+    expect waiting(team) == [(some("sign in"), 2)]
+    expect findings(team, "Log in here") == ["Log in → sign in"]
+  })
+}
+
+test "a reviewer who keeps their spelling still challenges the ruling" {
+  play(() => {
+    team = ruled()
+    log_as_typed(team, "enter", "LOG IN")
+    expect waiting(team) == [(some("sign in"), 1)]
+    expect findings(team, "enter") == ["enter → sign in"]
+  })
+}
+
+test "a lead can rule between two spellings of one wording" {
+  play(() => {
+    team = Agency()
+    team.log(team.ann, "email", "Email")
+    team.log(team.bo, "Email", "email")
+    expect waiting(team) == [(none, 0)]
+
+    team.rule("email")
+    expect findings(team, "email") == ["email is right"]
+    expect findings(team, "Email") == ["Email → email"]
+  })
+}
+
+test "a ruling covers either shape of apostrophe, even in what was logged before it" {
+  play(() => {
+    team = Agency()
+    log_as_typed(team, "accès", "l'entrée")
+    log_as_typed(team, "l’entrée", "la porte")
+    log_as_typed(team, "la porte", "l’entrée")
+    team.rule("la porte")
+    expect findings(team, "accès, l'entrée") == ["accès → la porte", "l'entrée → la porte"]
+    expect waiting(team).is_empty()
+  })
+}
