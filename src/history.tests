@@ -40,15 +40,18 @@ type Event =
   | changed
   | changed_back
   | changed_to_proposal
+  | changed_spelling
   | not_a_lead
   | not_a_choice
   | out_of_date
   | challenged
+  | challenged_by_spelling
   | challenge_answered
   | restarted
 
-// Every client and language uses the same few wordings, so any mix-up between them shows.
-const wordings: List<Text> = ["a", "b", "c", "d", "e", "f", "g"]
+// Every client and language uses the same few wordings, so any mix-up between them shows. Three of
+// them have several spellings.
+const wordings: List<Text> = ["a's", "A's", "a’s", "b", "B", "c", "C", "d", "e", "f", "g"]
 
 data Person { name: Text, client: TestClient, is_lead: Bool = false }
 
@@ -112,6 +115,12 @@ fn History.take_step(edit self, at: Int) {
     stances = model.logged.map(it => ruling.stance_of(it))
     if stances.has(:challenge) { @happened.add(:challenged) }
     if stances.has(:answered_challenge) { @happened.add(:challenge_answered) }
+    respelled = model.logged.filter(
+      it => not ruling.wordings.has(it.replaced) and not ruling.wordings.has(it.replacement)
+    )
+    if respelled.any(it => ruling.stance_of(it) is :challenge) {
+      @happened.add(:challenged_by_spelling)
+    }
   }
 }
 
@@ -123,7 +132,8 @@ fn History.log(edit self, at: Int, person: Person) {
     else => (first, second)
   }
 
-  id = person.client.send(Server.corrections.log(place.scope, Proposal { replaced, replacement }))
+  proposal = Proposal { replaced, replacement, keeps_spelling: true }
+  id = person.client.send(Server.corrections.log(place.scope, proposal))
   place.model.logged.push(Logged { id, author: person.name, replaced, replacement })
 }
 
@@ -148,7 +158,7 @@ fn History.withdraw(edit self, at: Int, person: Person) {
 fn History.decide(edit self, at: Int, person: Person) {
   edit place = @places[at]
   model = copy place.model
-  disputed = wordings.filter(it => not model.disputed_with(it).is_empty())
+  disputed = model.wordings().filter(it => not model.disputed_with(it).is_empty())
   look = place.open_page.take() else {
     wording = @rng.choice(disputed) else return
     fresh = Look { wording, dispute: dispute_at(person, place, wording) else never, model }
@@ -191,7 +201,8 @@ fn History.decide(edit self, at: Int, person: Person) {
       none => if model.rulings.is_empty() { :ruled } else { :second_ruling }
       some(ruling) if ruling.chosen() == chosen => :upheld
       some(ruling) if ruling.choices.has(chosen) => :changed_back
-      some(ruling) => if ruling.wordings.has(chosen) { :changed } else { :changed_to_proposal }
+      some(ruling) if ruling.wordings.has(chosen) => :changed
+      else => if model.ruling_on(chosen) is none { :changed_to_proposal } else { :changed_spelling }
     })
   }
 }
@@ -256,7 +267,8 @@ fn expect_same_advice(reader: TestClient, places: [Place]) {
   var rows = List<Text>()
   for place in places {
     terms = reader.send(Server.book.terms(place.scope))
-    expect terms.map(it => it.wording).sorted() == place.model.wordings()
+    expect terms.map(it => it.wording).sorted()
+      == place.model.wordings().filter(it => not place.model.counts_as_chosen(it))
     for term in terms {
       advice: Advice = if term.advice is :replace(answers) {
         :replace(answers.sorted())

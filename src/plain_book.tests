@@ -4,6 +4,11 @@ import ./model/ruling { Stance }
 
 pub data Logged { id: Text, author: Text, replaced: Text, replacement: Text }
 
+// Whether two spellings are of one wording. The tests' only letters are ASCII's.
+fn is_alike(one: Str, other: Str) -> Bool {
+  one.replace("’", "'").equals_no_case_ascii(other.replace("’", "'"))
+}
+
 pub data PlainRuling {
   wordings: List<Text>,
   choices: List<Text>,          // what each decision chose, oldest first
@@ -13,8 +18,14 @@ pub data PlainRuling {
 
 pub fn PlainRuling.chosen(self) -> Text { @choices.last() else never }
 
+fn PlainRuling.covers(self, wording: Str) -> Bool { @wordings.any(it => is_alike(it, wording)) }
+
+fn PlainRuling.rules_out(self, wording: Str) -> Bool {
+  wording != @chosen() and @wordings.any(it => it != @chosen() and is_alike(it, wording))
+}
+
 pub fn PlainRuling.stance_of(self, logged: Logged) -> Stance {
-  takes_out = @wordings.has(logged.replaced)
+  takes_out = @covers(logged.replaced)
   if @before_choice.has(logged) {
     return if takes_out { :earlier } else { :outside }
   }
@@ -23,7 +34,7 @@ pub fn PlainRuling.stance_of(self, logged: Logged) -> Stance {
     return if takes_out { :support } else { :outside }
   }
 
-  if not takes_out and not @wordings.has(logged.replacement) { return :outside }
+  if not takes_out and not @rules_out(logged.replacement) { return :outside }
   if @before_latest.has(logged) { :answered_challenge } else { :challenge }
 }
 
@@ -34,7 +45,19 @@ pub fn PlainBook.wordings(self) -> List<Text> {
 }
 
 pub fn PlainBook.ruling_on(self, wording: Str) -> PlainRuling? {
-  @rulings.first_where(it => it.wordings.has(wording))
+  @rulings.first_where(it => it.covers(wording))
+}
+
+// Whether this is another spelling of a ruling's choice, which needs no advice of its own.
+pub fn PlainBook.counts_as_chosen(self, wording: Str) -> Bool {
+  ruling = @ruling_on(wording) else return false
+  chosen = ruling.chosen()
+  is_proposed = @logged.any(it => ruling.covers(it.replaced) and it.replacement == wording)
+  begins_sentence = wording == "{chosen.first_bytes(1).upper_ascii()}{chosen[1..]}"
+  wording != chosen
+    and not ruling.rules_out(wording)
+    and not @replacements(wording).has(chosen)
+    and (begins_sentence or not is_proposed)
 }
 
 fn PlainBook.replacements(self, wording: Str) -> List<Text> {
@@ -86,16 +109,22 @@ pub fn PlainBook.only_proposed_for(self, wording: Str) -> List<Text> {
   if is_only_proposed { sources } else { [] }
 }
 
+fn PlainBook.is_covered_by(self, spelling: Str, wording: Str) -> Bool {
+  spelling == wording or (is_alike(spelling, wording) and @ruling_on(wording) is not none)
+}
+
 // The corrections that take out or put in a wording that leads to any of these.
 pub fn PlainBook.listed_under(self, ends: [Text]) -> List<Logged> {
-  leading = @wordings().filter(wording => @ends_of(wording).any(end => ends.has(end)))
+  leading = @wordings().filter(
+    wording => @ends_of(wording).any(end => ends.any(it => @is_covered_by(end, it)))
+  )
   @logged.filter(it => leading.has(it.replaced) or leading.has(it.replacement))
 }
 
 // What a lead has to have seen before deciding on this wording's dispute.
 pub fn PlainBook.bearing_on(self, wording: Str) -> List<Logged> {
   (listed, choices) = (@listed_under(@disputed_with(wording)), @choices_for(wording))
-  @logged.filter(it => listed.has(it) or choices.has(it.replaced))
+  @logged.filter(it => listed.has(it) or choices.any(choice => is_alike(choice, it.replaced)))
 }
 
 pub fn PlainBook.open_challenges(self, ruling: PlainRuling) -> Int {
@@ -108,13 +137,14 @@ pub fn PlainBook.must_keep(self, logged: Logged) -> Bool {
 
 pub fn PlainBook.choices_for(self, wording: Str) -> List<Text> {
   ruling = @ruling_on(wording) else return @circle_with(wording)
-  proposed = ruling.wordings.flat_map(it => @replacements(it))
-  distinct_sorted(ruling.wordings + proposed.filter(it => @disputed_with(it).is_empty()))
+  proposed = @logged.filter(it => ruling.covers(it.replaced)).map(it => it.replacement)
+  free = proposed.filter(it => ruling.covers(it) or @disputed_with(it).is_empty())
+  distinct_sorted(ruling.wordings + free)
 }
 
 pub fn PlainBook.decide(edit self, wording: Str, chosen: Text) {
   logged = copy @logged
-  position = @rulings.find_where(it => it.wordings.has(wording)) else {
+  position = @rulings.find_where(it => it.covers(wording)) else {
     wordings = @circle_with(wording)
     @rulings.push(PlainRuling {
       wordings,

@@ -2,6 +2,7 @@
 // worked out from the corrections and the rulings each time, so they can't fall behind.
 part proofs/chapter
 
+import ../../share/spelling
 import ./circles { Step, Trail }
 import ./correction { Correction, Scope }
 import ./ruling { Ruling }
@@ -162,8 +163,13 @@ pub spec fn Chapter.is_circling(self, wording: Text) -> Bool {
 }
 
 // The harm to rule out is advice to use a wording that's in an unsettled circle, or was ruled out.
+// Of all the ways to spell a ruling's wordings, only one that a lead chose will do.
 pub spec fn Chapter.may_recommend(self, wording: Text) -> Bool {
-  not @is_circling(wording) and (@is_chosen(wording) or not @is_ruled(wording))
+  not @is_circling(wording) and every other: Text {
+    if spelling.loose_key(other) == spelling.loose_key(wording) {
+      @is_chosen(wording) or not @is_ruled(other)
+    }
+  }
 }
 
 // No wording has two rulings. `State.invariants` proves that of the saved rows.
