@@ -43,6 +43,11 @@ pub fn distance(one: Str, other: Str) -> (Int, Bool) {
   (count, ones.first() != others.first())
 }
 
+// Whether this spelling only gives the wording a capital to begin with.
+pub fn is_capitalized(spelled: Str, wording: Str) -> Bool {
+  distance(spelled, wording) == (0, true) and unicode.is_upper(spelled.chars.list()[0])
+}
+
 // For the names of people, clients and languages. A joiner or a variation selector may show
 // nothing, so it mustn't be all that tells two of them apart.
 pub fn name_key(name: Str) -> Text {

@@ -3,8 +3,8 @@
 import calls
 import server/backend { Tx }
 import ./model/chapter { Chapter }
-import ./model/correction { Correction, Scope }
-import ./model/ruling { Ruling }
+import ./model/correction { Scope }
+import ./model/ruling { Reading, RuledWordings }
 import ./roles { Role }
 import ./state { Label, LabelKind, State }
 
@@ -72,13 +72,13 @@ pub fn chapters(db: State) -> List<Chapter> {
 }
 
 // Returns why this person may not withdraw the correction, or none if they may.
-pub fn withdrawal_refusal(user_id: Str, rank: Int, logged: Correction, rulings: [Ruling]) -> Str? {
-  is_own = logged.author == :member(user_id) and may(rank, :log)
+pub fn withdrawal_refusal(user_id: Str, rank: Int, logged: Reading) -> Str? {
+  is_own = logged.correction.author == :member(user_id) and may(rank, :log)
   if not is_own and rank < Role.lead.rank() {
     return "Only the reviewer who logged a correction, or a lead, can withdraw it."
   }
 
-  if rulings.any(ruling => ruling.rests_on(logged)) {
+  if logged.rulings.any(ruling => ruling.rests_on(logged)) {
     return "A ruling rests on this correction, so it stays in the book."
   }
 
@@ -88,7 +88,9 @@ pub fn withdrawal_refusal(user_id: Str, rank: Int, logged: Correction, rulings: 
 pub fn permit_withdrawal(db: State, tx: Tx, id: Str) {
   logged =
     db.corrections.get(id) else fail calls.not_found("That correction has already been withdrawn.")
-  if withdrawal_refusal(tx.user_id, tx.role, logged, db.rulings_in(logged.scope)) is some(reason) {
+  rulings = db.rulings_in(logged.scope)
+  ruled = RuledWordings(rulings)
+  if withdrawal_refusal(tx.user_id, tx.role, ruled.reading(logged)) is some(reason) {
     fail calls.forbidden(reason)
   }
 }

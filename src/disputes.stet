@@ -61,8 +61,10 @@ fn waiting_outcomes(lookup: Lookup) -> List<Outcome> {
   lookup.outcomes.filter(outcome => match outcome {
     :agreed(_) => false
     :unsettled(_) => true
-    :ruled(ruling) =>
-      lookup.mentioning(ruling.wordings).any(it => ruling.stance_of(it) is :challenge)
+    :ruled(ruling) => {
+      corrections = lookup.mentioning(ruling.wordings + lookup.other_spellings(outcome))
+      lookup.challenge_count(outcome, corrections) > 0
+    }
   })
 }
 
@@ -80,7 +82,9 @@ spec fn needs_a_lead(chapter: Chapter, outcome: Outcome) -> Bool {
   match outcome {
     :agreed(_) => false
     :unsettled(_) => true
-    :ruled(ruling) => any it in chapter.corrections { ruling.is_open_challenge(it) }
+    :ruled(ruling) => any it in chapter.corrections {
+      ruling.is_open_challenge(it, chapter.rulings)
+    }
   }
 }
 

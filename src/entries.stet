@@ -5,7 +5,7 @@ import ./account
 import ./model/chapter { Chapter }
 import ./model/correction { Correction, Scope }
 import ./model/entry { Entry }
-import ./model/ruling { Ruling, Stance }
+import ./model/ruling { Reading, RuledWordings, Ruling, Stance }
 import ./rulings { Dispute }
 import ./state { State }
 import ./summary { Summary }
@@ -49,7 +49,7 @@ export query one(user: User, db: State, scope: Scope, wording: Text) -> Detail? 
   claim if succeeds and db.is_valid() {
     every ruling in db.chapter(scope).rulings {
       if ruling.wordings.has(wording) {
-        result is some(detail) and detail.shows(ruling, db.chapter(scope).corrections)
+        result is some(detail) and detail.shows(ruling, db.chapter(scope))
       }
     }
   }
@@ -69,37 +69,32 @@ fn Detail.new(db: State, user: User, chapter: Chapter, found: Entry) -> Detail {
   proved require found.is_from(chapter)
   claim result.summary.recommended == found.outcome.recommended()
   claim result.marks_challenges(chapter)
-  claim if found.outcome is :ruled(standing) { result.shows(standing, chapter.corrections) }
+  claim if found.outcome is :ruled(standing) { result.shows(standing, chapter) }
 
   proof if found.outcome is :ruled(standing) {
     entry.challenges_are_listed_and_counted(chapter, found, standing)
   }
 
+  ruled = RuledWordings(chapter.rulings)
   Detail {
     summary: Summary(db, found),
-    corrections: found.corrections.map(
-      it => shown_correction(db, user, it, found, chapter.rulings)
-    ),
+    corrections: found.corrections.map(it => shown_correction(db, user, ruled.reading(it), found)),
     objections: found.objections(chapter)
-      .map(it => shown_correction(db, user, it, found, chapter.rulings)),
+      .map(it => shown_correction(db, user, ruled.reading(it), found)),
     decisions: found.ruling().map(ruling => shown_decisions(db, ruling)) else [],
     dispute: Dispute(chapter, found),
     choices: if access.may(user.role, :rule) { chapter.choices(found.outcome) } else { [] },
   }
 }
 
-fn shown_correction(
-  db: State,
-  user: User,
-  logged: Correction,
-  within: Entry,
-  rulings: [Ruling],
-) -> ShownCorrection {
-  claim result.marks_challenges(logged, rulings)
+fn shown_correction(db: State, user: User, reading: Reading, within: Entry) -> ShownCorrection {
+  proved require if within.outcome is :ruled(ruling) { reading.rulings.has(ruling) }
+  claim result.marks_challenges(reading.correction, reading.rulings)
 
-  own = within.ruling()
-  challenged =
-    rulings.filter(it => it.stance_of(logged) is :challenge | :answered_challenge and own != it)
+  (logged, own) = (reading.correction, within.ruling())
+  challenged = reading.rulings.filter(
+    it => it.stance_of(reading) is :challenge | :answered_challenge and own != it
+  )
   ShownCorrection {
     id: logged.id,
     replaced: logged.replaced,
@@ -107,9 +102,9 @@ fn shown_correction(
     reason: logged.reason,
     reviewer: account.author_name(db, logged.author),
     at: logged.at,
-    stance: own.map(ruling => ruling.stance_of(logged)),
+    stance: own.map(ruling => ruling.stance_of(reading)),
     challenged_elsewhere: challenged.map(it => Text(it.latest.chosen)),
-    may_withdraw: access.withdrawal_refusal(user.id, user.role, logged, rulings) is none,
+    may_withdraw: access.withdrawal_refusal(user.id, user.role, reading) is none,
   }
 }
 
@@ -135,12 +130,18 @@ fn shown_decisions(db: State, ruling: Ruling) -> List<ShownDecision> {
   shown
 }
 
-spec fn Detail.shows(self, ruling: Ruling, logged: [Correction]) -> Bool {
+spec fn Detail.shows(self, ruling: Ruling, chapter: Chapter) -> Bool {
+  (logged, rulings) = (chapter.corrections, chapter.rulings)
   @summary.recommended == ruling.latest.chosen
-    and @summary.challenge_count == logged.count(it => ruling.is_open_challenge(it))
+    and @summary.challenge_count == logged.count(it => ruling.is_open_challenge(it, rulings))
     and every it in logged {
-      if ruling.is_challenge(it) {
-        stance: Stance = if ruling.is_open_challenge(it) { :challenge } else { :answered_challenge }
+      if ruling.is_challenge(it, rulings) {
+        stance: Stance = if ruling.is_open_challenge(it, rulings) {
+          :challenge
+        } else {
+          :answered_challenge
+        }
+
         any shown in @corrections { shown.id == it.id and shown.stance == stance }
       }
     }
@@ -154,7 +155,7 @@ spec fn Detail.marks_challenges(self, chapter: Chapter) -> Bool {
 
 spec fn ShownCorrection.marks_challenges(self, logged: Correction, rulings: [Ruling]) -> Bool {
   @id == logged.id and every ruling in rulings {
-    if ruling.is_challenge(logged) {
+    if ruling.is_challenge(logged, rulings) {
       @stance is some(:challenge | :answered_challenge)
         or @challenged_elsewhere.has(ruling.latest.chosen)
     }

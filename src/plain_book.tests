@@ -115,9 +115,8 @@ fn PlainBook.is_covered_by(self, spelling: Str, wording: Str) -> Bool {
 
 // The corrections that take out or put in a wording that leads to any of these.
 pub fn PlainBook.listed_under(self, ends: [Text]) -> List<Logged> {
-  leading = @wordings().filter(
-    wording => @ends_of(wording).any(end => ends.any(it => @is_covered_by(end, it)))
-  )
+  leading = @wordings()
+    .filter(wording => @ends_of(wording).any(end => ends.any(it => @is_covered_by(end, it))))
   @logged.filter(it => leading.has(it.replaced) or leading.has(it.replacement))
 }
 
@@ -138,7 +137,8 @@ pub fn PlainBook.must_keep(self, logged: Logged) -> Bool {
 pub fn PlainBook.choices_for(self, wording: Str) -> List<Text> {
   ruling = @ruling_on(wording) else return @circle_with(wording)
   proposed = @logged.filter(it => ruling.covers(it.replaced)).map(it => it.replacement)
-  free = proposed.filter(it => ruling.covers(it) or @disputed_with(it).is_empty())
+  disputed = @wordings().filter(it => not @disputed_with(it).is_empty())
+  free = proposed.filter(it => ruling.covers(it) or not disputed.any(other => is_alike(other, it)))
   distinct_sorted(ruling.wordings + free)
 }
 

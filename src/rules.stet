@@ -3,7 +3,7 @@ import server/saved_state { Tx }
 import ../share/spelling
 import ./model/chapter { Chapter }
 import ./model/correction { Correction, Scope }
-import ./model/ruling { Ruling }
+import ./model/ruling { RuledWordings, Ruling }
 import ./roles { Role }
 import ./state { State }
 
@@ -70,22 +70,25 @@ pub fn decisions_are_kept(before: State, after: State) -> Bool {
 
 pub fn disagreements_are_kept(before: State, after: State) -> Bool {
   after.corrections.all_old_rows(before.corrections, logged => {
-    not before.rulings_in(logged.scope).any(ruling => is_beneath(logged, ruling))
+    rulings = before.rulings_in(logged.scope)
+    not rulings.any(ruling => is_beneath(logged, ruling, rulings))
   })
 }
 
 // `Ruling.rests_on` is what refuses a withdrawal. This is kept apart from it, so that one slip
 // can't change both.
-fn is_beneath(logged: Correction, ruling: Ruling) -> Bool {
+fn is_beneath(logged: Correction, ruling: Ruling, rulings: [Ruling]) -> Bool {
   // It covers all that a page shows as the earlier disagreement, and each correction of a ruled
   // wording that a lead has upheld the ruling against.
-  claim if ruling.stance_of(logged) is :earlier { result }
-  claim if ruling.stance_of(logged) is :answered_challenge
-      and ruling.wordings.has(logged.replaced) {
-    result
-  }
+  proved require rulings.has(ruling)
+  spec stance = ruling.stance_of(RuledWordings(rulings).reading(logged))
+  claim if stance is :earlier { result }
+  claim if stance is :answered_challenge and ruling.covers(logged.replaced, rulings) { result }
 
-  ruling.wordings.has(logged.replaced) and not (ruling.latest.id < logged.id)
+  key = spelling.loose_key(logged.replaced)
+  is_spelling = ruling.wordings.any(wording => spelling.loose_key(wording) == key)
+    and not rulings.any(other => other.wordings.has(logged.replaced))
+  (ruling.wordings.has(logged.replaced) or is_spelling) and not (ruling.latest.id < logged.id)
 }
 
 pub fn rulings_fit_disputes(before: State, after: State) -> Bool {

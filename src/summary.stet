@@ -1,7 +1,7 @@
 // An entry as the page lists it.
 import ./account
 import ./model/correction { Correction, Scope }
-import ./model/entry { Entry }
+import ./model/entry { Entry, misspellings }
 import ./state { State }
 
 // A ruling is `challenged` while it has challenges that no lead has answered. It still stands.
@@ -19,10 +19,11 @@ pub data Summary {
   headword: Text,
   recommended: Text?,
   wordings: List<Text>,
+  misspellings: List<Text>,
   leading_in: List<Text>,
   source_terms: List<Text>,
   within: List<Arrow>,   // among `wordings`
-  leaving: List<Arrow>,  // from one of `wordings` to any other
+  leaving: List<Arrow>,  // from one of `wordings`, in any spelling, to any other
   forks: List<Arrow>,    // from one of `leading_in` to another entry
   correction_count: Int,
   challenge_count: Int,
@@ -33,7 +34,7 @@ pub fn status_of(entry: Entry) -> Status {
   match entry.outcome {
     :agreed(_) => :agreed
     :unsettled(_) => :unsettled
-    :ruled(_) => if entry.count_of(:challenge) > 0 { :challenged } else { :ruled }
+    :ruled(_) => if entry.challenge_count > 0 { :challenged } else { :ruled }
   }
 }
 
@@ -47,13 +48,14 @@ pub fn Summary.new(db: State, entry: Entry) -> Summary {
   claim (result.status is :unsettled) == (result.recommended is none)
   claim if entry.outcome is :ruled(ruling) { result.recommended == ruling.latest.chosen }
   claim result.scope == entry.scope and result.wordings == entry.outcome.wordings()
-  claim result.challenge_count == entry.count_of(:challenge)
+  claim result.challenge_count == entry.challenge_count
   claim (result.status is :challenged) == (result.challenge_count > 0)
 
   (scope, wordings) = (entry.scope, entry.outcome.wordings())
   headword = entry.outcome.headword()
-  own = Set.of(wordings)
-  outgoing = arrows(db, entry.corrections.filter(it => own.has(it.replaced)))
+  (own, others) = (Set.of(wordings), Set.of(entry.other_spellings))
+  outgoing =
+    arrows(db, entry.corrections.filter(it => own.has(it.replaced) or others.has(it.replaced)))
   Summary {
     id: "{scope.client_id} {scope.language_id} {headword}",
     scope,
@@ -63,15 +65,16 @@ pub fn Summary.new(db: State, entry: Entry) -> Summary {
     headword,
     recommended: entry.outcome.recommended(),
     wordings,
+    misspellings: misspellings(entry.outcome, entry.other_spellings, entry.corrections),
     leading_in: entry.leading_in,
     source_terms: Set.of(entry.corrections.map(it => Text(it.source_term.trim())))
       .keys()
       .filter(term => term != ""),
-    within: outgoing.filter(arrow => own.has(arrow.replacement)),
+    within: outgoing.filter(arrow => own.has(arrow.replaced) and own.has(arrow.replacement)),
     leaving: outgoing.filter(arrow => not own.has(arrow.replacement)),
     forks: arrows(db, entry.forks()),
     correction_count: entry.corrections.size,
-    challenge_count: entry.count_of(:challenge),
+    challenge_count: entry.challenge_count,
     updated_at: last_activity(entry),
   }
 }

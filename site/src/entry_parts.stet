@@ -36,7 +36,9 @@ pub view Headline(entry: Summary) {
 
 // The sentences that go under a headline.
 pub view Advice(entry: Summary) {
-  live rejected = entry.wordings.filter(wording => entry.recommended != wording) + entry.leading_in
+  live rejected = entry.wordings.filter(wording => entry.recommended != wording)
+    + entry.misspellings
+    + entry.leading_in
 
   <p class="advice">
     if entry.status is :unsettled {

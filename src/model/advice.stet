@@ -12,9 +12,20 @@ pub type Advice =
 // `headword` finds the entry that explains the advice.
 pub data Term { key wording: Text, advice: Advice, headword: Text }
 
-// As much of an entry as the advice needs. `put_in` has the replacements that its own wordings'
-// corrections name.
+// As much of an entry as the advice needs. `leading_in` has its misspellings too, and `put_in` has
+// the replacements that its own wordings' corrections name.
 data Outline { outcome: Outcome, leading_in: List<Text>, put_in: List<Text> }
+
+fn Outline.new(lookup: Lookup, outcome: Outcome) -> Outline {
+  others = lookup.other_spellings(outcome)
+  corrections = lookup.mentioning(outcome.wordings() + others)
+  put_in = Set.of(corrections.map(it => Text(it.replacement))).keys()
+  Outline {
+    outcome,
+    leading_in: entry.misspellings(outcome, others, corrections) + lookup.leading_to(outcome),
+    put_in: put_in.filter(wording => not lookup.is_end(wording)),
+  }
+}
 
 // A wording's own entry has the first say, then those that it leads to, and last those that it was
 // only proposed for.
@@ -22,12 +33,7 @@ pub fn terms(chapter: Chapter) -> List<Term> {
   claim keep_to_the_rules(result, chapter)
 
   lookup = Lookup(chapter)
-  entries = lookup.outcomes.map(outcome => Outline {
-    outcome,
-    leading_in: lookup.leading_to(outcome),
-    put_in: Set.of(lookup.mentioning(outcome.wordings()).map(it => Text(it.replacement))).keys(),
-  })
-
+  entries = lookup.outcomes.map(outcome => Outline(lookup, outcome))
   found = terms_from(entries)
   proof follows_from_entries(chapter, entries, found)
   found

@@ -29,3 +29,20 @@ test "a ruling's advice holds whatever else is logged" (steps: List<(Letter, Let
   advice = advice_in(Chapter { ..drawn_chapter(steps), rulings: [ruling_at(3, ["a", "b"], "b")] })
   expect advice.get("a") == :replace(["b"]) and advice.get("b") == :keep
 }
+
+test "another spelling of the chosen wording only has advice if it was turned down" {
+  ruling = ruling_at(2, ["web", "net"], "net")
+  advice =
+    advice_in(chapter_of("web>net net>web net>Net NET>x y>NeT nET>net web>neT", rulings: [ruling]))
+  expect not advice.has(each("Net", "NET", "NeT"))
+  expect advice.get(each("x", "y", "nET", "neT")) == :replace(["net"])
+}
+
+// Only an earlier release could save these two rulings.
+test "a spelling that has a ruling of its own keeps it, and any other gets both answers" {
+  rulings = [ruling_at(2, ["ab", "c"], "c"), ruling_at(4, ["Ab", "aB"], "Ab")]
+  advice = advice_in(chapter_of("ab>c c>ab Ab>aB aB>Ab x>Ab y>AB", rulings: rulings))
+  expect advice.get("ab") == :replace(["c"]) and advice.get("Ab") == :keep
+  expect advice.get(each("aB", "x")) == :replace(["Ab"])
+  expect advice.get(each("AB", "y")) == :replace(["c", "Ab"])
+}

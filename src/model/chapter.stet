@@ -2,11 +2,11 @@
 // worked out from the corrections and the rulings each time, so they can't fall behind.
 part proofs/chapter
 
-import ../../share/spelling
 import ./circles { Step, Trail }
 import ./correction { Correction, Scope }
-import ./ruling { Ruling }
+import ./ruling { RuledWordings, Ruling, has_own_ruling }
 import ./sets { union_of }
+import ./spellings { Spellings, are_alike, has_alike }
 
 // Both lists are oldest first.
 pub data Chapter { scope: Scope, corrections: List<Correction>, rulings: List<Ruling> }
@@ -71,8 +71,8 @@ pub fn Chapter.outcomes(self) -> List<Outcome> {
     }
   }
 
-  ruled = union_of(@rulings, ruling => ruling.wordings)
-  unruled = @corrections.filter(it => not ruled.has(it.replaced))
+  ruled = RuledWordings(@rulings)
+  unruled = @corrections.filter(it => not ruled.covers(it.replaced))
   prove unruled == @corrections.filter(it => not @is_ruled(it.replaced))
   prove unruled.map(circles.step_of) == @open_steps()
   unsettled = circles.find(unruled)
@@ -86,7 +86,8 @@ pub fn Chapter.outcomes(self) -> List<Outcome> {
   replaced = Set.of(@corrections.map(it => Text(it.replaced)))
   proposed =
     Set.of(unruled.filter(it => not circling.has(it.replaced)).map(it => Text(it.replacement)))
-  agreed = proposed.keys().filter(wording => not replaced.has(wording) and not ruled.has(wording))
+  agreed =
+    proposed.keys().filter(wording => not replaced.has(wording) and not ruled.covers(wording))
 
   unsettled.map(circle => Outcome.unsettled(circle))
     + @rulings.map(ruling => Outcome.ruled(ruling))
@@ -94,11 +95,11 @@ pub fn Chapter.outcomes(self) -> List<Outcome> {
 }
 
 // The wordings that a lead may choose from. A ruling can also take up a reviewer's proposal, unless
-// that's in an unsettled circle or has a ruling of its own.
+// that's in an unsettled circle or has another ruling.
 pub fn Chapter.choices(self, outcome: Outcome) -> List<Text> {
+  proved require if outcome is :ruled(ruling) { @rulings.has(ruling) }
   claim every wording in result {
-    outcome.wordings().has(wording)
-      or (outcome is :ruled(_) and not @is_ruled(wording) and not @is_circling(wording))
+    outcome.wordings().has(wording) or (outcome is :ruled(ruling) and @may_take_up(ruling, wording))
   }
 
   claim if outcome is :agreed(_) { result.is_empty() }
@@ -107,19 +108,22 @@ pub fn Chapter.choices(self, outcome: Outcome) -> List<Text> {
     :agreed(_) => []
     :unsettled(circle) => circle
     :ruled(ruling) => {
-      disputes = @outcomes().filter(it => it is not :agreed(_))
-      taken = union_of(disputes, it => it.wordings())
-      prove every other in @rulings { disputes.has(:ruled(other)) }
+      disputes = @outcomes().filter(it => it is not :agreed(_) and it != outcome)
+      taken = Spellings(union_of(disputes, it => it.wordings()))
+      prove every other in @rulings { other == ruling or disputes.has(:ruled(other)) }
       prove every wording: Text {
-        if @is_circling(wording) { taken.has(wording) }
+        if @is_circling(wording) { taken.wordings.has(wording) }
       } by {
         circling_wording(self, wording)
       }
 
-      proposals = @corrections.filter(
-        it => ruling.wordings.has(it.replaced) and not taken.has(it.replacement)
-      )
-      ruling.wordings + Set.of(proposals.map(it => Text(it.replacement))).keys()
+      ruled = RuledWordings(@rulings)
+      proposals = @corrections
+        .filter(it => ruling.is_corrected_by(ruled.reading(it)))
+        .map(it => Text(it.replacement))
+      ruling.wordings
+        + Set.of(proposals.filter(it => not ruling.wordings.has(it) and not taken.covers(it)))
+          .keys()
     }
   }
 }
@@ -130,8 +134,9 @@ pub spec fn Chapter.is_replaced(self, wording: Str) -> Bool {
   any correction in @corrections { correction.replaced == wording }
 }
 
+// Whether a lead has ruled on it, in any spelling.
 pub spec fn Chapter.is_ruled(self, wording: Str) -> Bool {
-  any ruling in @rulings { ruling.wordings.has(wording) }
+  any ruling in @rulings { has_alike(ruling.wordings, wording) }
 }
 
 pub spec fn Chapter.is_chosen(self, wording: Str) -> Bool {
@@ -165,10 +170,20 @@ pub spec fn Chapter.is_circling(self, wording: Text) -> Bool {
 // The harm to rule out is advice to use a wording that's in an unsettled circle, or was ruled out.
 // Of all the ways to spell a ruling's wordings, only one that a lead chose will do.
 pub spec fn Chapter.may_recommend(self, wording: Text) -> Bool {
-  not @is_circling(wording) and every other: Text {
-    if spelling.loose_key(other) == spelling.loose_key(wording) {
-      @is_chosen(wording) or not @is_ruled(other)
-    }
+  not @is_circling(wording) and (@is_chosen(wording) or not @is_ruled(wording))
+}
+
+// No other dispute has the wording.
+pub spec fn Chapter.may_take_up(self, ruling: Ruling, wording: Text) -> Bool {
+  not @is_circling(wording)
+    and every other in @rulings { other == ruling or not has_alike(other.wordings, wording) }
+}
+
+// Whether the outcome's entry answers for this spelling.
+pub spec fn Chapter.covers(self, outcome: Outcome, spelling: Str) -> Bool {
+  match outcome {
+    :ruled(ruling) => ruling.covers(spelling, @rulings)
+    else => outcome.wordings().has(spelling)
   }
 }
 

@@ -1,6 +1,7 @@
 // What a correction would do to the book, so that its reviewer can be told before they log it.
 import ./chapter { Chapter }
 import ./correction { Correction }
+import ./ruling { RuledWordings }
 
 pub type Effect =
   | ordinary
@@ -10,7 +11,9 @@ pub type Effect =
   | follows_ruling
 
 pub fn of(chapter: Chapter, added: Correction) -> Effect {
-  if chapter.rulings.first_where(ruling => ruling.is_opposed_by(added)) is some(opposed) {
+  ruled = RuledWordings(chapter.rulings)
+  reading = ruled.reading(added)
+  if chapter.rulings.first_where(ruling => ruling.is_opposed_by(reading)) is some(opposed) {
     return :challenges(opposed.latest.chosen)
   }
 

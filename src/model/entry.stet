@@ -2,16 +2,20 @@
 part proofs/entry
 
 import graph
+import ../../share/spelling
 import ./chapter { Chapter, Outcome }
 import ./correction { Correction, Scope }
-import ./ruling { Ruling, Stance }
+import ./ruling { RuledWordings, Ruling, has_own_ruling, stands_for }
 import ./sets { union_of }
+import ./spellings { Spellings }
 
 pub data Entry {
   scope: Scope,
   outcome: Outcome,
+  other_spellings: List<Text>,    // of its dispute's wordings, as corrections have them
   leading_in: List<Text>,         // the other wordings whose corrections lead here, nearest first
   corrections: List<Correction>,  // all that take out or put in any of its wordings, oldest first
+  challenge_count: Int,           // of those that no lead has answered
 }
 
 // The positions of the corrections that take out or put in each wording.
@@ -22,10 +26,12 @@ type Mentions = Map<Text, List<Int>>
 pub type Lookup {
   pub readonly chapter: read Chapter,
   pub readonly outcomes: List<Outcome>,
-  ends: Set<Text>,
+  pub readonly ruled: RuledWordings,
+  ends: Set<Text>,     // the outcomes' wordings
+  covered: Spellings,  // what the corrections have of the disputes' wordings, in other spellings
   mentions: Mentions,
 }
-  claim @outcomes == @chapter.outcomes()
+  claim @outcomes == @chapter.outcomes() and @ruled.rulings == @chapter.rulings
   claim are_mentions_in(@mentions, @chapter.corrections, @chapter.corrections.size)
   claim every wording: Text {
     @ends.has(wording) == any outcome in @outcomes { outcome.wordings().has(wording) }
@@ -36,29 +42,54 @@ pub fn Lookup.new(chapter: Chapter) -> Lookup {
 
   outcomes = chapter.outcomes()
   ends = union_of(outcomes, outcome => outcome.wordings())
-  Lookup { chapter, outcomes, ends, mentions: mentions_in(chapter) }
+  (ruled, mentions) = (RuledWordings(chapter.rulings), mentions_in(chapter))
+  covered = Set.of(mentions.keys().filter(it => ruled.covers(it) and not ruled.has_exactly(it)))
+  Lookup { chapter, outcomes, ruled, ends, covered: Spellings(covered), mentions }
 }
 
 pub fn Lookup.entry_for(self, outcome: Outcome) -> Entry {
-  claim result.outcome == outcome and result.is_from(@chapter)
-  claim if @outcomes.has(outcome) { result.answers_fairly(@chapter) }
+  proved require @outcomes.has(outcome)
+  claim result.outcome == outcome and result.is_from(@chapter) and result.answers_fairly(@chapter)
 
-  leading_in = @leading_to(outcome)
-  corrections = @mentioning(outcome.wordings() + leading_in)
-  Entry { scope: @chapter.scope, outcome, leading_in, corrections }
+  (other_spellings, leading_in) = (@other_spellings(outcome), @leading_to(outcome))
+  corrections = @mentioning(outcome.wordings() + other_spellings + leading_in)
+  Entry {
+    scope: @chapter.scope,
+    outcome,
+    other_spellings,
+    leading_in,
+    corrections,
+    challenge_count: @challenge_count(outcome, corrections),
+  }
 }
 
-// Walks back from an outcome. It stops short of `ends`, since those have entries of their own.
+pub fn Lookup.challenge_count(self, outcome: Outcome, corrections: [Correction]) -> Int {
+  :ruled(ruling) = outcome else return 0
+  corrections.count(it => ruling.stance_of(@ruled.reading(it)) is :challenge)
+}
+
+// The other ways that the corrections spell a dispute's wordings.
+pub fn Lookup.other_spellings(self, outcome: Outcome) -> List<Text> {
+  :ruled(ruling) = outcome else return []
+  union_of(ruling.wordings, wording => @covered.of(wording)).keys()
+}
+
+// Whether an entry answers for this wording, so that its own corrections aren't followed.
+pub fn Lookup.is_end(self, wording: Str) -> Bool {
+  @ends.has(wording) or @covered.wordings.has(wording)
+}
+
+// Walks back from an outcome. It stops short of the ends, since those have entries of their own.
 pub fn Lookup.leading_to(self, outcome: Outcome) -> List<Text> {
   claim every other in @outcomes {
     every wording in other.wordings() { not result.has(wording) }
   }
 
   graph
-    .reachable(outcome.wordings(), wording => {
+    .reachable(outcome.wordings() + @other_spellings(outcome), wording => {
       (@mentions.get(wording) else []).filter_map(position => {
         step = @chapter.corrections[position]
-        if step.replacement == wording and not @ends.has(step.replaced) {
+        if step.replacement == wording and not @is_end(step.replaced) {
           some(Text(step.replaced))
         } else {
           none
@@ -66,7 +97,7 @@ pub fn Lookup.leading_to(self, outcome: Outcome) -> List<Text> {
       })
     })
     .keys()
-    .filter(wording => not @ends.has(wording))
+    .filter(wording => not @is_end(wording))
 }
 
 pub fn Lookup.mentioning(self, wordings: [Text]) -> List<Correction> {
@@ -97,7 +128,7 @@ pub fn find(chapter: Chapter, wording: Str) -> Entry? {
       and chapter.outcomes().has(entry.outcome)
   }
 
-  claim if chapter.is_ruled(wording) {
+  claim if has_own_ruling(wording, chapter.rulings) {
     result is some(entry)
       and entry.outcome is :ruled(ruling)
       and chapter.rulings.has(ruling)
@@ -106,6 +137,7 @@ pub fn find(chapter: Chapter, wording: Str) -> Entry? {
 
   lookup = Lookup(chapter)
   found = lookup.outcomes.first_where(outcome => outcome.wordings().has(wording))
+    else lookup.outcomes.first_where(outcome => lookup.other_spellings(outcome).has(wording))
     else lookup.outcomes.first_where(outcome => lookup.leading_to(outcome).has(wording))
   lookup.entry_for(try found)
 }
@@ -114,14 +146,29 @@ pub fn Entry.ruling(self) -> Ruling? {
   if @outcome is :ruled(ruling) { ruling } else { none }
 }
 
-pub fn Entry.count_of(self, stance: Stance) -> Int {
-  :ruled(ruling) = @outcome else return 0
-  @corrections.count(correction => ruling.stance_of(correction) == stance)
+// Those of an entry's other spellings that a translator mustn't use. A spelling of the chosen
+// wording counts as that wording, so that no challenge can stop it from beginning a sentence. It's
+// wrong only if it was corrected to the chosen spelling, or was proposed in its place.
+pub fn misspellings(outcome: Outcome, others: [Text], corrections: [Correction]) -> List<Text> {
+  :ruled(ruling) = outcome else return others
+  if others.is_empty() { return [] }
+  (chosen, covered) = (ruling.latest.chosen, Set.of(ruling.wordings + others))
+  var turned_down = Set<Text>()
+  for it in corrections.filter(it => covered.has(it.replaced)) {
+    if it.replacement == chosen {
+      turned_down.add(it.replaced)
+    } else if not spelling.is_capitalized(it.replacement, chosen) {
+      turned_down.add(it.replacement)
+    }
+  }
+
+  ruled_out = Spellings(Set.of(ruling.wordings.filter(it => it != chosen)))
+  others.filter(it => ruled_out.covers(it) or turned_down.has(it))
 }
 
 // The corrections that send a wording which leads here to somewhere else as well.
 pub fn Entry.forks(self) -> List<Correction> {
-  (leading_in, own) = (Set.of(@leading_in), Set.of(@outcome.wordings()))
+  (leading_in, own) = (Set.of(@leading_in), Set.of(@outcome.wordings() + @other_spellings))
   @corrections.filter(it => {
     leading_in.has(it.replaced)
       and not leading_in.has(it.replacement)
@@ -135,12 +182,16 @@ pub fn Entry.objections(self, chapter: Chapter) -> List<Correction> {
   proved require @is_from(chapter)
   claim every it in result { chapter.corrections.has(it) }
   claim every it in chapter.corrections {
-    if chapter.choices(@outcome).has(it.replaced) { @corrections.has(it) or result.has(it) }
+    every choice in chapter.choices(@outcome) {
+      if stands_for(it.replaced, choice, chapter.rulings) { @corrections.has(it) or result.has(it) }
+    }
   }
 
-  (choices, listed) = (Set.of(chapter.choices(@outcome)), Set.of(@outcome.wordings() + @leading_in))
+  ruled = Set.of(@ruling()?.wordings else [])
+  proposals = Spellings(Set.of(chapter.choices(@outcome).filter(it => not ruled.has(it))))
+  listed = Set.of(@outcome.wordings() + @other_spellings + @leading_in)
   chapter.corrections.filter(
-    it => choices.has(it.replaced)
+    it => proposals.covers(it.replaced)
       and not listed.has(it.replaced)
       and not listed.has(it.replacement)
   )
@@ -163,7 +214,7 @@ fn mentions_in(chapter: Chapter) -> Mentions {
 // ## What's proved
 
 pub spec fn Entry.is_about(self, wording: Text) -> Bool {
-  @outcome.wordings().has(wording) or @leading_in.has(wording)
+  @outcome.wordings().has(wording) or @other_spellings.has(wording) or @leading_in.has(wording)
 }
 
 // An entry lists each of its chapter's corrections that's about its wordings, once and in order.
@@ -180,8 +231,9 @@ pub spec fn Entry.answers_fairly(self, chapter: Chapter) -> Bool {
 pub proof fn challenges_are_listed_and_counted(chapter: Chapter, entry: Entry, ruling: Ruling) {
   require entry.is_from(chapter), entry.outcome == :ruled(ruling)
   claim every it in chapter.corrections {
-    if ruling.is_challenge(it) { entry.corrections.has(it) }
+    if ruling.is_challenge(it, chapter.rulings) { entry.corrections.has(it) }
   }
 
-  claim entry.count_of(:challenge) == chapter.corrections.count(it => ruling.is_open_challenge(it))
+  claim entry.challenge_count
+    == chapter.corrections.count(it => ruling.is_open_challenge(it, chapter.rulings))
 }

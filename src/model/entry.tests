@@ -29,7 +29,7 @@ test "a wording that was replaced in two ways is in both entries, and each says 
 
 test "a ruling lists a challenge that comes from another circle" {
   chapter = chapter_of("a>b b>a p>q q>p p>b", rulings: [ruling_at(2, ["a", "b"], "a")])
-  expect (find(chapter, "b") else never).count_of(:challenge) == 1
+  expect (find(chapter, "b") else never).challenge_count == 1
 }
 
 test "no correction is lost, and no advice is made up" (steps: List<(Letter, Letter)>) {

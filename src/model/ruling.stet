@@ -1,5 +1,7 @@
 // A lead's answer to a circle, and how other corrections stand toward it.
 import ./correction { Correction, Reason, Scope, Wording }
+import ./sets { union_of }
+import ./spellings { Spellings, are_alike, has_alike }
 
 pub data Decision { id: Text, chosen: Wording, reason: Reason, lead_id: Text, at: Moment }
 
@@ -39,14 +41,79 @@ pub fn Ruling.stands_since(self) -> Text {
   since
 }
 
-pub fn Ruling.is_opposed_by(self, correction: Correction) -> Bool {
-  correction.replacement != @latest.chosen
-    and (@wordings.has(correction.replaced) or @wordings.has(correction.replacement))
+// The wordings of all of a chapter's rulings.
+pub type RuledWordings { pub readonly rulings: [Ruling], spellings: Spellings }
+  claim every wording: Text {
+    @spellings.wordings.has(wording) == has_own_ruling(wording, @rulings)
+  }
+
+pub fn RuledWordings.new(rulings: [Ruling]) -> RuledWordings {
+  claim result.rulings == rulings
+
+  RuledWordings { rulings, spellings: Spellings(union_of(rulings, ruling => ruling.wordings)) }
+}
+
+pub fn RuledWordings.covers(self, wording: Str) -> Bool {
+  claim result == any ruling in @rulings { has_alike(ruling.wordings, wording) }
+
+  @spellings.covers(wording)
+}
+
+pub fn RuledWordings.has_exactly(self, wording: Str) -> Bool {
+  claim result == has_own_ruling(wording, @rulings)
+
+  @spellings.wordings.has(wording)
+}
+
+// The ruled wordings that a spelling stands for.
+pub fn RuledWordings.meant_by(self, wording: Str) -> List<Text> {
+  claim are_meant_by(result, wording, @rulings)
+
+  if @has_exactly(wording) { [wording] } else { @spellings.of(wording) }
+}
+
+// A correction as a chapter's rulings see it, with the ruled wordings that each side stands for.
+pub type Reading {
+  pub readonly correction: read Correction,
+  pub readonly rulings: [Ruling],
+  taken_out: List<Text>,
+  put_in: List<Text>,
+}
+  claim are_meant_by(@taken_out, @correction.replaced, @rulings)
+  claim are_meant_by(@put_in, @correction.replacement, @rulings)
+
+pub fn RuledWordings.reading(self, correction: Correction) -> Reading {
+  claim result.correction == correction and result.rulings == @rulings
+
+  Reading {
+    correction,
+    rulings: @rulings,
+    taken_out: @meant_by(correction.replaced),
+    put_in: @meant_by(correction.replacement),
+  }
+}
+
+pub fn Ruling.is_corrected_by(self, reading: Reading) -> Bool {
+  proved require reading.rulings.has(self)
+  claim result == @covers(reading.correction.replaced, reading.rulings)
+
+  reading.taken_out.any(wording => @wordings.has(wording))
+}
+
+pub fn Ruling.is_opposed_by(self, reading: Reading) -> Bool {
+  proved require reading.rulings.has(self)
+
+  if reading.correction.replacement == @latest.chosen { return false }
+  @is_corrected_by(reading)
+    or reading.put_in.any(wording => wording != @latest.chosen and @wordings.has(wording))
 }
 
 // Whether this corrects one of the ruling's wordings, and a lead has decided with it in view.
-pub fn Ruling.rests_on(self, correction: Correction) -> Bool {
-  correction.scope == @scope and @wordings.has(correction.replaced) and correction.id <= @latest.id
+pub fn Ruling.rests_on(self, reading: Reading) -> Bool {
+  proved require reading.rulings.has(self)
+
+  correction = reading.correction
+  correction.scope == @scope and @is_corrected_by(reading) and correction.id <= @latest.id
 }
 
 pub type Stance =
@@ -56,41 +123,76 @@ pub type Stance =
   | answered_challenge  // The same, but a lead has upheld the ruling since.
   | outside             // It replaces a wording that the ruling isn't about.
 
-pub fn Ruling.stance_of(self, correction: Correction) -> Stance {
+pub fn Ruling.stance_of(self, reading: Reading) -> Stance {
+  proved require reading.rulings.has(self)
+  spec logged = reading.correction
+  spec rulings = reading.rulings
+
   // Nobody can take out the chosen wording, or bring back a rejected one, without it showing.
-  spec is_new = correction.id > @latest.id
+  spec is_new = logged.id > @latest.id
   spec rejected = @wordings.filter(wording => wording != @latest.chosen)
-  claim if is_new and correction.replaced == @latest.chosen { result is :challenge }
-  claim if is_new and rejected.has(correction.replacement) { result is :challenge }
+  claim if is_new and logged.replaced == @latest.chosen { result is :challenge }
+  claim if is_new and rejected.has(logged.replacement) { result is :challenge }
+
+  // Nor can they by spelling it in a way that no lead has ruled on.
+  claim if is_new
+      and has_alike(rejected, logged.replacement)
+      and not has_own_ruling(logged.replacement, rulings) {
+    result is :challenge
+  }
 
   // Nobody who follows the ruling is called a challenger.
-  claim if correction.replacement == @latest.chosen {
-    result is not (:challenge | :answered_challenge)
-  }
+  claim if logged.replacement == @latest.chosen { result is not (:challenge | :answered_challenge) }
 
   // A later correction that opposes is a challenge until the choice changes, and no other is.
-  claim (result is :challenge) == @is_open_challenge(correction)
-  claim (result is :challenge | :answered_challenge) == @is_challenge(correction)
+  claim (result is :challenge) == @is_open_challenge(logged, rulings)
+  claim (result is :challenge | :answered_challenge) == @is_challenge(logged, rulings)
   claim (result is :earlier)
-    == (@wordings.has(correction.replaced) and not @had_this_choice_at(correction.id))
+    == (@covers(logged.replaced, rulings) and not @had_this_choice_at(logged.id))
 
-  is_later = correction.id > @stands_since()
-  if is_later and @is_opposed_by(correction) {
-    return if correction.id > @latest.id { :challenge } else { :answered_challenge }
+  id = reading.correction.id
+  is_later = id > @stands_since()
+  if is_later and @is_opposed_by(reading) {
+    return if id > @latest.id { :challenge } else { :answered_challenge }
   }
 
-  if not @wordings.has(correction.replaced) { return :outside }
+  if not @is_corrected_by(reading) { return :outside }
   if is_later { :support } else { :earlier }
 }
 
 // ## What's proved
 
+// In each of these, `rulings` are all of the chapter's.
+pub spec fn has_own_ruling(spelling: Str, rulings: [Ruling]) -> Bool {
+  any ruling in rulings { ruling.wordings.has(spelling) }
+}
+
+// A spelling that has a ruling of its own keeps it. Any other stands for each wording that's alike.
+pub spec fn stands_for(spelling: Str, wording: Str, rulings: [Ruling]) -> Bool {
+  spelling == wording or (are_alike(spelling, wording) and not has_own_ruling(spelling, rulings))
+}
+
+spec fn are_meant_by(meant: [Text], spelling: Str, rulings: [Ruling]) -> Bool {
+  every wording: Text {
+    meant.has(wording)
+      == (has_own_ruling(wording, rulings) and stands_for(spelling, wording, rulings))
+  }
+}
+
+pub spec fn Ruling.covers(self, spelling: Str, rulings: [Ruling]) -> Bool {
+  any wording in @wordings { stands_for(spelling, wording, rulings) }
+}
+
+pub spec fn Ruling.rules_out(self, spelling: Str, rulings: [Ruling]) -> Bool {
+  spelling != @latest.chosen and any wording in @wordings {
+    wording != @latest.chosen and stands_for(spelling, wording, rulings)
+  }
+}
+
 // NOTES.md's definition, kept apart from `is_opposed_by` so that one slip can't change both.
-pub spec fn Ruling.disagrees_with(self, correction: Correction) -> Bool {
-  (@wordings.has(correction.replaced) and correction.replacement != @latest.chosen)
-    or any ruled_out in @wordings {
-      ruled_out != @latest.chosen and correction.replacement == ruled_out
-    }
+pub spec fn Ruling.disagrees_with(self, correction: Correction, rulings: [Ruling]) -> Bool {
+  (@covers(correction.replaced, rulings) and correction.replacement != @latest.chosen)
+    or @rules_out(correction.replacement, rulings)
 }
 
 // Whether a lead had made today's choice before this id, and has only upheld it since.
@@ -101,17 +203,25 @@ pub spec fn Ruling.had_this_choice_at(self, id: Text) -> Bool {
   }
 }
 
-pub spec fn Ruling.is_challenge(self, correction: Correction) -> Bool {
-  @disagrees_with(correction) and @had_this_choice_at(correction.id)
+pub spec fn Ruling.is_challenge(self, correction: Correction, rulings: [Ruling]) -> Bool {
+  @disagrees_with(correction, rulings) and @had_this_choice_at(correction.id)
 }
 
-pub spec fn Ruling.is_open_challenge(self, correction: Correction) -> Bool {
-  @disagrees_with(correction) and @latest.id < correction.id
+pub spec fn Ruling.is_open_challenge(self, correction: Correction, rulings: [Ruling]) -> Bool {
+  @disagrees_with(correction, rulings) and @latest.id < correction.id
 }
 
 // A lead can't make a challenge disappear by upholding the ruling, however often they do.
-pub proof fn upholding_answers_a_challenge(ruling: Ruling, upheld: Decision, logged: Correction) {
-  require ruling.stance_of(logged) is :challenge | :answered_challenge
+pub proof fn upholding_answers_a_challenge(
+  ruling: Ruling,
+  others: [Ruling],
+  upheld: Decision,
+  logged: Correction,
+) {
+  require ruling.is_challenge(logged, others + [ruling])
   require upheld.chosen == ruling.latest.chosen, logged.id < upheld.id
-  claim ruling.followed_by(upheld).stance_of(logged) is :answered_challenge
+
+  spec after = ruling.followed_by(upheld)
+  claim after.is_challenge(logged, others + [after])
+  claim not after.is_open_challenge(logged, others + [after])
 }

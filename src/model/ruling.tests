@@ -3,7 +3,7 @@ import ./examples { correction_at, decision_at, ruling_at }
 const for_a = ruling_at(10, ["a", "b", "c"], "a")
 
 fn stance(ruling: Ruling, order: Int, replaced: Str, replacement: Str) -> Stance {
-  ruling.stance_of(correction_at(order, replaced, replacement))
+  ruling.stance_of(RuledWordings([ruling]).reading(correction_at(order, replaced, replacement)))
 }
 
 test "what came before a ruling is the earlier disagreement, whichever side it took" {
@@ -31,4 +31,18 @@ test "changing a ruling turns its challenges into history, even if it's changed 
   expect stance(changed, 11, "a", each("b", "x")) is :earlier
   expect stance(changed, 21, "b", "a") is :challenge
   expect stance(changed.followed_by(decision_at(30, "a")), 11, "a", "b") is :earlier
+}
+
+test "a ruling covers every spelling, but bringing in another of its choice doesn't oppose it" {
+  (replaced, replacement) = each(("A", "x"), ("a", "A"), ("B", "A"), ("x", "B"))
+  expect stance(for_a, 11, replaced, replacement) is :challenge
+  expect stance(for_a, 1, "B", "x") is :earlier
+  expect stance(for_a, 11, each("A", "B"), "a") is :support
+  expect stance(for_a, 11, "x", "A") is :outside
+}
+
+test "a spelling that has a ruling of its own challenges no other" {
+  rulings = [for_a, ruling_at(5, ["B", "x"], "B")]
+  logged = each(correction_at(11, "y", "B"), correction_at(11, "B", "y"))
+  expect for_a.stance_of(RuledWordings(rulings).reading(logged)) is :outside
 }
