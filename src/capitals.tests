@@ -114,3 +114,33 @@ test "a ruling covers either shape of apostrophe, even in what was logged before
     expect waiting(team).is_empty()
   })
 }
+
+test "every spelling of a wording in a circle waits, and then gets the ruling's answer" {
+  play(() => {
+    team = Agency()
+    team.log(team.ann, "logon", "Login")
+    team.log(team.ann, "login", "Login")
+    team.log(team.ann, "login", "sign-in")
+    team.log(team.bo, "sign-in", "login")
+    expect findings(team, "Login") == ["Login has no answer until a lead rules"]
+    expect findings(team, "logon") == ["logon has no answer until a lead rules"]
+
+    team.rule("sign-in")
+    expect findings(team, "Login") == ["Login → sign-in"]
+    expect findings(team, "logon") == ["logon → sign-in"] and waiting(team).is_empty()
+  })
+}
+
+test "correcting the capitals of a wording in a circle doesn't get it recommended" {
+  play(() => {
+    team = in_a_circle()
+    typed = Proposal { replaced: "Log In", replacement: "Log in" }
+    expect team.ann.send(Server.corrections.preview(team.scope, typed))?.effect
+      == :touches_circle(["log in", "sign in"])
+
+    team.log(team.ann, "Log In", "Log in")
+    expect team.bo.send(Server.book.search(Search {})).entries.map(it => it.recommended) == [none]
+    expect csv_rows(team)
+      == ["log in", "sign in", "Log In", "Log in"].map(it => "{it},wait for a ruling,")
+  })
+}
