@@ -31,6 +31,7 @@ test "one long history has everything that can happen" {
 }
 
 type Event =
+  | held_back_by_spelling
   | withdrawn
   | not_their_own
   | kept_by_ruling
@@ -111,6 +112,10 @@ fn History.take_step(edit self, at: Int) {
   }
 
   model = copy @places[at].model
+  if model.wordings().any(it => model.is_held_back(it) and model.circle_with(it).is_empty()) {
+    @happened.add(:held_back_by_spelling)
+  }
+
   for ruling in model.rulings {
     stances = model.logged.map(it => ruling.stance_of(it))
     if stances.has(:challenge) { @happened.add(:challenged) }

@@ -88,15 +88,24 @@ pub fn PlainBook.disputed_with(self, wording: Str) -> List<Text> {
   @ruling_on(wording)?.wordings.sorted() else @circle_with(wording)
 }
 
+// Whether an unsettled circle has this wording, in any spelling.
+pub fn PlainBook.is_held_back(self, wording: Str) -> Bool {
+  @logged.any(it => is_alike(it.replaced, wording) and not @circle_with(it.replaced).is_empty())
+}
+
+fn PlainBook.is_disputed(self, wording: Str) -> Bool {
+  @ruling_on(wording) is not none or @is_held_back(wording)
+}
+
 // Where following the corrections stops: at a ruling, a circle or a wording that nobody replaced.
 fn PlainBook.ends_of(self, wording: Str) -> List<Text> {
   next = @replacements(wording)
-  if next.is_empty() or not @disputed_with(wording).is_empty() { return [wording] }
+  if next.is_empty() or @is_disputed(wording) { return [wording] }
   next.flat_map(it => @ends_of(it))
 }
 
 pub fn PlainBook.answers_for(self, wording: Str) -> List<Text> {
-  ends = @ends_of(wording).filter(end => @circle_with(end).is_empty())
+  ends = @ends_of(wording).filter(end => not @is_held_back(end))
   distinct_sorted(ends.map(end => @ruling_on(end)?.chosen() else end))
 }
 
@@ -104,13 +113,13 @@ pub fn PlainBook.answers_for(self, wording: Str) -> List<Text> {
 pub fn PlainBook.only_proposed_for(self, wording: Str) -> List<Text> {
   sources = @logged.filter(it => it.replacement == wording).map(it => it.replaced)
   is_only_proposed = @replacements(wording).is_empty()
-    and @ruling_on(wording) is none
-    and sources.all(it => not @disputed_with(it).is_empty())
+    and not @is_disputed(wording)
+    and sources.all(it => @is_disputed(it))
   if is_only_proposed { sources } else { [] }
 }
 
 fn PlainBook.is_covered_by(self, spelling: Str, wording: Str) -> Bool {
-  spelling == wording or (is_alike(spelling, wording) and @ruling_on(wording) is not none)
+  spelling == wording or (is_alike(spelling, wording) and @is_disputed(wording))
 }
 
 // The corrections that take out or put in a wording that leads to any of these.
@@ -137,8 +146,7 @@ pub fn PlainBook.must_keep(self, logged: Logged) -> Bool {
 pub fn PlainBook.choices_for(self, wording: Str) -> List<Text> {
   ruling = @ruling_on(wording) else return @circle_with(wording)
   proposed = @logged.filter(it => ruling.covers(it.replaced)).map(it => it.replacement)
-  disputed = @wordings().filter(it => not @disputed_with(it).is_empty())
-  free = proposed.filter(it => ruling.covers(it) or not disputed.any(other => is_alike(other, it)))
+  free = proposed.filter(it => ruling.covers(it) or not @is_disputed(it))
   distinct_sorted(ruling.wordings + free)
 }
 

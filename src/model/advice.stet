@@ -127,9 +127,12 @@ pub spec fn recommend_fairly(terms: [Term], chapter: Chapter) -> Bool {
 }
 
 pub spec fn hold_back_circles(terms: [Term], chapter: Chapter) -> Bool {
-  every wording: Text {
+  (every wording: Text {
     if chapter.is_circling(wording) { say_only(terms, wording, :wait) }
-  }
+  })
+    and every term in terms {
+      if chapter.is_held_back(term.wording) { term.advice is :wait }
+    }
 }
 
 pub spec fn give_the_rulings(terms: [Term], chapter: Chapter) -> Bool {

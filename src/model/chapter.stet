@@ -167,15 +167,20 @@ pub spec fn Chapter.is_circling(self, wording: Text) -> Bool {
   }
 }
 
+// Whether it's in an unsettled circle, in any spelling.
+pub spec fn Chapter.is_held_back(self, wording: Text) -> Bool {
+  any other: Text { are_alike(other, wording) and @is_circling(other) }
+}
+
 // The harm to rule out is advice to use a wording that's in an unsettled circle, or was ruled out.
 // Of all the ways to spell a ruling's wordings, only one that a lead chose will do.
 pub spec fn Chapter.may_recommend(self, wording: Text) -> Bool {
-  not @is_circling(wording) and (@is_chosen(wording) or not @is_ruled(wording))
+  not @is_held_back(wording) and (@is_chosen(wording) or not @is_ruled(wording))
 }
 
 // No other dispute has the wording.
 pub spec fn Chapter.may_take_up(self, ruling: Ruling, wording: Text) -> Bool {
-  not @is_circling(wording)
+  not @is_held_back(wording)
     and every other in @rulings { other == ruling or not has_alike(other.wordings, wording) }
 }
 
@@ -199,7 +204,7 @@ pub spec fn Chapter.has_separate_rulings(self) -> Bool {
 pub proof fn no_wording_in_an_unsettled_circle_is_recommended(chapter: Chapter, ring: [Text]) {
   require chapter.is_unsettled_circle(ring)
   claim every outcome in chapter.outcomes() {
-    every wording in ring { outcome.recommended() != wording }
+    if outcome.recommended() is some(answer) { not has_alike(ring, answer) }
   }
 }
 
