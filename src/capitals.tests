@@ -144,3 +144,27 @@ test "correcting the capitals of a wording in a circle doesn't get it recommende
       == ["log in", "sign in", "Log In", "Log in"].map(it => "{it},wait for a ruling,")
   })
 }
+
+test "a lead is shown every spelling that a ruling would cover, even one in a second circle" {
+  play(() => {
+    team = in_a_circle()
+    stale = team.deciding("log in", "sign in")
+    log_as_typed(team, "Log in", "enter")
+    expect team.lead.send(stale) fails e and e.message.starts_with("This dispute has changed")
+
+    team.log(team.bo, "enter", "Log in")
+    expect waiting(team) == [(none, 0), (none, 0)]
+    tab = team.lead.open_tab("/")
+    tab.click("log in or sign in?")
+    expect tab.texts(css(".advice")) == [
+      "None of these is recommended until a lead rules. Nor is any other spelling, such as Log in.",
+    ]
+    expect tab.texts(css("#corrections .change"))
+      == ["log in → sign in", "sign in → log in", "Log in → enter", "enter → Log in"]
+
+    tab.click("sign in")
+    tab.click("Make the ruling")
+    expect tab.texts(css(".advice")) == ["Instead of log in, Log in, enter"]
+    expect tab.count(css("#earlier .change")) == 3 and waiting(team).is_empty()
+  })
+}

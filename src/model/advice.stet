@@ -20,9 +20,11 @@ fn Outline.new(lookup: Lookup, outcome: Outcome) -> Outline {
   others = lookup.other_spellings(outcome)
   corrections = lookup.mentioning(outcome.wordings() + others)
   put_in = Set.of(corrections.map(it => Text(it.replacement))).keys()
+  misspellings = entry.misspellings(outcome, others, corrections)
   Outline {
     outcome,
-    leading_in: entry.misspellings(outcome, others, corrections) + lookup.leading_to(outcome),
+    leading_in: misspellings.filter(wording => not lookup.ends.has(wording))
+      + lookup.leading_to(outcome),
     put_in: put_in.filter(wording => not lookup.is_end(wording)),
   }
 }

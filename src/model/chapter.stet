@@ -48,6 +48,15 @@ pub fn Chapter.outcomes(self) -> List<Outcome> {
     }
   }
 
+  // Nor is any spelling of a wording that's in an unsettled circle.
+  claim every outcome in result {
+    every other in result {
+      if outcome is :agreed(wording) and other is :unsettled(circle) {
+        not has_alike(circle, wording)
+      }
+    }
+  }
+
   // The unsettled circles are just those that the corrections make, and no ruling is made up.
   claim every outcome in result {
     if outcome is :unsettled(circle) { circles.is_circle(@open_steps(), circle) }
@@ -82,12 +91,15 @@ pub fn Chapter.outcomes(self) -> List<Outcome> {
     circling_is_unruled(self, circle, wording)
   }
 
-  circling = Set.of(unsettled.flat_map(circle => circle))
+  circling = Spellings(union_of(unsettled, circle => circle))
   replaced = Set.of(@corrections.map(it => Text(it.replaced)))
   proposed =
-    Set.of(unruled.filter(it => not circling.has(it.replaced)).map(it => Text(it.replacement)))
-  agreed =
-    proposed.keys().filter(wording => not replaced.has(wording) and not ruled.covers(wording))
+    Set.of(unruled.filter(it => not circling.covers(it.replaced)).map(it => Text(it.replacement)))
+  agreed = proposed.keys().filter(
+    wording => not replaced.has(wording)
+      and not ruled.covers(wording)
+      and not circling.covers(wording)
+  )
 
   unsettled.map(circle => Outcome.unsettled(circle))
     + @rulings.map(ruling => Outcome.ruled(ruling))
@@ -187,8 +199,9 @@ pub spec fn Chapter.may_take_up(self, ruling: Ruling, wording: Text) -> Bool {
 // Whether the outcome's entry answers for this spelling.
 pub spec fn Chapter.covers(self, outcome: Outcome, spelling: Str) -> Bool {
   match outcome {
+    :agreed(wording) => spelling == wording
+    :unsettled(circle) => has_alike(circle, spelling)
     :ruled(ruling) => ruling.covers(spelling, @rulings)
-    else => outcome.wordings().has(spelling)
   }
 }
 

@@ -2,6 +2,7 @@
 import ./chapter { Chapter }
 import ./correction { Correction }
 import ./ruling { RuledWordings }
+import ./spellings { Spellings }
 
 pub type Effect =
   | ordinary
@@ -22,11 +23,11 @@ pub fn of(chapter: Chapter, added: Correction) -> Effect {
   }
 
   extended = Chapter { ..chapter, corrections: chapter.corrections + [added] }
-  touched = copy extended.outcomes().first_where(it => {
-    it is :unsettled(circle) and (circle.has(added.replaced) or circle.has(added.replacement))
-  })
-
-  wordings = touched?.wordings() else return :ordinary
+  circles = extended.outcomes().filter(it => it is :unsettled(_)).map(it => it.wordings())
+  sides = Spellings(Set.of([Text(added.replaced), Text(added.replacement)]))
+  touched = circles.first_where(circle => circle.any(it => sides.wordings.has(it)))
+    else circles.first_where(circle => circle.any(it => sides.covers(it)))
+  wordings = touched else return :ordinary
   is_known = chapter.outcomes().any(it => it.wordings().sorted() == wordings.sorted())
   if is_known { :touches_circle(wordings) } else { :closes_circle(wordings) }
 }

@@ -8,5 +8,6 @@ fn effect_of(replaced: Str, replacement: Str) -> Effect {
 expect effect_of("x", "z") == :ordinary
 expect effect_of("z", "x") == :closes_circle(["x", "y", "z"])
 expect effect_of(each("q", "z"), "p") == :touches_circle(["p", "q"])
-expect effect_of(each("a", "z"), "b") == :challenges("a")
+expect effect_of("Q", "z") == :touches_circle(["p", "q"])
+expect effect_of(each("a", "z"), each("b", "B")) == :challenges("a")
 expect effect_of("b", "a") == :follows_ruling

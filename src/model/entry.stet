@@ -27,8 +27,8 @@ pub type Lookup {
   pub readonly chapter: read Chapter,
   pub readonly outcomes: List<Outcome>,
   pub readonly ruled: RuledWordings,
-  ends: Set<Text>,     // the outcomes' wordings
-  covered: Spellings,  // what the corrections have of the disputes' wordings, in other spellings
+  pub readonly ends: Set<Text>,  // the outcomes' wordings
+  covered: Spellings,  // the corrections' spellings of disputed wordings, unless a ruling has them
   mentions: Mentions,
 }
   claim @outcomes == @chapter.outcomes() and @ruled.rulings == @chapter.rulings
@@ -43,7 +43,8 @@ pub fn Lookup.new(chapter: Chapter) -> Lookup {
   outcomes = chapter.outcomes()
   ends = union_of(outcomes, outcome => outcome.wordings())
   (ruled, mentions) = (RuledWordings(chapter.rulings), mentions_in(chapter))
-  covered = Set.of(mentions.keys().filter(it => ruled.covers(it) and not ruled.has_exactly(it)))
+  disputed = Spellings(union_of(outcomes.filter(it => it is not :agreed(_)), it => it.wordings()))
+  covered = Set.of(mentions.keys().filter(it => disputed.covers(it) and not ruled.has_exactly(it)))
   Lookup { chapter, outcomes, ruled, ends, covered: Spellings(covered), mentions }
 }
 
@@ -68,10 +69,12 @@ pub fn Lookup.challenge_count(self, outcome: Outcome, corrections: [Correction])
   corrections.count(it => ruling.stance_of(@ruled.reading(it)) is :challenge)
 }
 
-// The other ways that the corrections spell a dispute's wordings.
+// The other ways that the corrections spell a dispute's wordings. For a circle, some may be in a
+// second circle. They're listed all the same, since a ruling on this one would answer for them.
 pub fn Lookup.other_spellings(self, outcome: Outcome) -> List<Text> {
-  :ruled(ruling) = outcome else return []
-  union_of(ruling.wordings, wording => @covered.of(wording)).keys()
+  if outcome is :agreed(_) { return [] }
+  own = Set.of(outcome.wordings())
+  union_of(outcome.wordings(), wording => @covered.of(wording)).keys().filter(it => not own.has(it))
 }
 
 // Whether an entry answers for this wording, so that its own corrections aren't followed.
@@ -187,8 +190,8 @@ pub fn Entry.objections(self, chapter: Chapter) -> List<Correction> {
     }
   }
 
-  ruled = Set.of(@ruling()?.wordings else [])
-  proposals = Spellings(Set.of(chapter.choices(@outcome).filter(it => not ruled.has(it))))
+  own = Set.of(@outcome.wordings())
+  proposals = Spellings(Set.of(chapter.choices(@outcome).filter(it => not own.has(it))))
   listed = Set.of(@outcome.wordings() + @other_spellings + @leading_in)
   chapter.corrections.filter(
     it => proposals.covers(it.replaced)
