@@ -3,6 +3,7 @@ import test_tabs { css }
 import server/scenarios
 import ./agency { Agency, in_a_circle }
 import ./book { Search }
+import ./check_screen { checking }
 import ./corrections { Proposal }
 import ./disputes
 import ./main { play }
@@ -22,9 +23,7 @@ fn log_as_typed(team: Agency, replaced: Str, replacement: Str) {
 
 // What the draft check lists.
 fn findings(team: Agency, draft: Str) -> List<Text> {
-  tab = team.bo.open_tab("/check?client={team.scope.client_id}&language={team.scope.language_id}")
-  tab.type("Your draft", draft)
-  tab.texts(css(".findings p"))
+  checking(team, draft).texts(css(".findings p"))
 }
 
 // Each waiting entry's answer, and its number of open challenges.
