@@ -57,8 +57,8 @@ data Finding { term: Term, times: Int = 0 }
 
 view Report(scope: Scope, draft: Text, terms: List<Term>) {
   live by_wording = Map.of(terms, term => (term.wording, term))
-  live pieces = proofreading.pieces(draft, @by_wording.keys())
-  live findings = tally(@pieces.filter_map(piece => piece.wording), @by_wording)
+  live markup = proofreading.mark_up(draft, terms)
+  live findings = tally(@markup.found, @by_wording)
 
   <div class="stack">
     <Verdict findings={@findings}/>
@@ -68,7 +68,7 @@ view Report(scope: Scope, draft: Text, terms: List<Term>) {
       }
     </ul>
     <p class="card proof" dir="auto">
-      for i, piece in @pieces key i {
+      for i, piece in @markup.pieces key i {
         if piece.wording is some(wording) and @by_wording.get(wording) is some(term) {
           <mark class={tone(term.advice)}>{piece.text}</mark>
         } else {

@@ -1,6 +1,10 @@
 // Finding the book's wordings in a draft.
 import unicode
 import ../../share/spelling
+import ../../src/model/advice { Term }
+
+// `found` has a wording each time that it's in the draft.
+pub data Markup { found: List<Text>, pieces: List<Piece> }
 
 // A stretch of the draft, and the wording that it matches, if any.
 pub data Piece { text: Text, wording: Text? = none }
@@ -13,8 +17,8 @@ type Index = Map<Text, List<(Text, List<Token>)>>
 
 // The pieces join up to give the draft. Where wordings overlap, the first wins, and then the
 // longest.
-pub fn pieces(draft: Str, wordings: [Text]) -> List<Piece> {
-  (tokens, index) = (tokens_of(draft), index_of(wordings))
+pub fn mark_up(draft: Str, terms: [Term]) -> Markup {
+  (tokens, index) = (tokens_of(draft), index_of(terms.map(it => it.wording)))
   var found = List<Piece>(), at = 0
   while at < tokens.size {
     (wording, length) = match best_match(tokens[at..], index) {
@@ -32,7 +36,7 @@ pub fn pieces(draft: Str, wordings: [Text]) -> List<Piece> {
     at += length
   }
 
-  found
+  Markup { found: found.filter_map(it => it.wording), pieces: found }
 }
 
 // The wording that `tokens` begin with, and its length. If the book has it in several spellings, as

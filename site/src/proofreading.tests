@@ -1,4 +1,11 @@
 import ../../share/spelling { Spelling, is_nearest }
+import ../../src/model/advice { Advice }
+
+fn term(wording: Str, advice: Advice) -> Term { Term { wording, advice, headword: wording } }
+
+fn pieces(draft: Str, wordings: [Text]) -> List<Piece> {
+  mark_up(draft, wordings.map(wording => term(wording, :keep))).pieces
+}
 
 // Writes each match as [what the draft has=the book's wording].
 fn marked(draft: Str, wordings: List<Text>) -> Text {
@@ -82,4 +89,64 @@ test "a wording isn't found in a character that has a further mark" {
 test "the pieces join up to give the draft" (start: Text, wording: Text, end: Text) {
   draft = "{start} {wording} {end}"
   expect pieces(draft, [wording]).map(piece => piece.text).join("") == draft
+}
+
+// ## Wordings that overlap
+
+table Word | latin: Str | kana: Str {
+  a        | "a"        | "あ"
+  b        | "b"        | "い"
+}
+
+// From the least serious to the most.
+table Mark   | advice: Advice {
+  right      | :keep
+  waiting    | :wait
+  to_replace | :replace(["z"])
+}
+
+data Phrase { first: Word, second: Word?, third: Word?, mark: Mark }
+
+data Place { start: Int, end: Int, wording: Text, mark: Mark }
+
+fn written(words: [Word], has_spaces: Bool) -> Text {
+  if has_spaces { words.map(it => it.latin).join(" ") } else { words.map(it => it.kana).join("") }
+}
+
+test "each wording is found unless it's inside a longer one, and a word takes its most serious mark" (
+  words: List<Word>,
+  phrases: List<Phrase>,
+  has_spaces: Bool,
+) {
+  var book = Map<Text, Mark>()
+  for it in phrases {
+    book[written([some(it.first), it.second, it.third].filter_map(word => word), has_spaces)] =
+      it.mark
+  }
+
+  var places = List<Place>()
+  for start in 0..words.size {
+    for end in start + 1..=min(start + 3, words.size) {
+      wording = written(words[start..end], has_spaces)
+      if book.get(wording) is some(mark) { places.push(Place { start, end, wording, mark }) }
+    }
+  }
+
+  expected = places.filter(
+    it => not places.any(other => other != it and other.start <= it.start and it.end <= other.end)
+  )
+
+  draft = written(words, has_spaces)
+  markup = mark_up(draft, book.map((wording, mark) => term(wording, mark.advice)))
+  expect markup.found == expected.map(it => it.wording)
+  expect markup.pieces.map(it => it.text).join("") == draft
+
+  marks = markup.pieces.flat_map(piece => {
+    mark = piece.wording.map(wording => Int(book.get(wording) else never))
+    List.filled(piece.text.replace(" ", "").char_count(), mark)
+  })
+
+  for at, mark in marks {
+    expect mark == expected.filter(it => it.start <= at < it.end).map(it => Int(it.mark)).max()
+  }
 }
