@@ -1,57 +1,84 @@
 // Finding the book's wordings in a draft.
 import unicode
 import ../../share/spelling
-import ../../src/model/advice { Term }
+import ../../src/model/advice { Advice, Term }
 
 // `found` has a wording each time that it's in the draft.
 pub data Markup { found: List<Text>, pieces: List<Piece> }
 
-// A stretch of the draft, and the wording that it matches, if any.
+// A stretch of the draft, and the wording whose mark it takes, if any.
 pub data Piece { text: Text, wording: Text? = none }
 
 // A word, a run of spaces or a single sign. `key` is what it's compared by.
 data Token { text: Text, key: Text }
 
-// Each wording's tokens, under the key of its first.
-type Index = Map<Text, List<(Text, List<Token>)>>
+// One of the book's wordings, ready to be compared.
+data Pattern { term: Term, tokens: List<Token> }
 
-// The pieces join up to give the draft. Where wordings overlap, the first wins, and then the
-// longest.
-pub fn mark_up(draft: Str, terms: [Term]) -> Markup {
-  (tokens, index) = (tokens_of(draft), index_of(terms.map(it => it.wording)))
-  var found = List<Piece>(), at = 0
-  while at < tokens.size {
-    (wording, length) = match best_match(tokens[at..], index) {
-      some((matched, size)) => (some(matched), size)
-      none => (none, 1)
-    }
+// The patterns, under the key of their first token.
+type Index = Map<Text, List<Pattern>>
 
-    text = text_of(tokens[at..at + length])
-    if wording is none and found.size > 0 and found[found.size - 1].wording is none {
-      found[found.size - 1].text += text
-    } else {
-      found.push(Piece { text, wording })
-    }
+// `start` and `end` count the draft's tokens.
+data Match { wording: Text, seriousness: Int, start: Int, end: Int }
 
-    at += length
-  }
-
-  Markup { found: found.filter_map(it => it.wording), pieces: found }
+table seriousness(advice: Advice) -> Int {
+  :replace(_) => 2
+  :wait       => 1
+  :keep       => 0
 }
 
-// The wording that `tokens` begin with, and its length. If the book has it in several spellings, as
-// when reviewers have corrected its capitals, the nearest one wins.
-fn best_match(tokens: [Token], index: Index) -> (Text, Int)? {
-  matches = (try index.get(tokens[0].key)).filter_map(((wording, wanted)) => {
-    if starts_with(tokens, wanted) { some((wording, Int(wanted.size))) } else { none }
-  })
+// The pieces join up to give the draft.
+pub fn mark_up(draft: Str, terms: [Term]) -> Markup {
+  tokens = tokens_of(draft)
+  matches = matches_in(tokens, index_of(terms))
+  Markup { found: matches.map(it => it.wording), pieces: pieces_of(tokens, matches) }
+}
 
-  matches.min_by(
-    ((wording, length)) => (
-      -length,
-      spelling.distance(wording, spelling.tidy(text_of(tokens[..length]))),
+// Every wording that doesn't lie wholly inside a longer one, in the draft's order.
+fn matches_in(tokens: [Token], index: Index) -> List<Match> {
+  var matches = List<Match>()
+  for start, token in tokens {
+    patterns = index.get(token.key) else continue
+    reached = matches.last()?.end else 0
+    fitting = patterns.filter(
+      it => start + it.tokens.size > reached and starts_with(tokens[start..], it.tokens)
     )
-  )
+    length = fitting.map(it => it.tokens.size).max() else continue
+    end = start + length
+    term = nearest(fitting.filter(it => it.tokens.size == length), text_of(tokens[start..end]))
+    matches.push(Match { wording: term.wording, seriousness: seriousness(term.advice), start, end })
+  }
+
+  matches
+}
+
+// The book can have a wording in several spellings, as when reviewers have corrected its capitals.
+fn nearest(spellings: [Pattern], written: Str) -> Term {
+  typed = spelling.tidy(written)
+  spellings.min_by(it => spelling.distance(it.term.wording, typed))?.term
+    else panic("a match has a spelling")
+}
+
+// Text that several wordings share goes to the most serious, and then to the first.
+fn pieces_of(tokens: [Token], matches: [Match]) -> List<Piece> {
+  var owners: List<Int?> = List.filled(tokens.size, none)
+  for number, it in matches {
+    for at in it.start..it.end {
+      if owners[at] is some(owner) and matches[owner].seriousness >= it.seriousness { continue }
+      owners[at] = number
+    }
+  }
+
+  var pieces = List<Piece>()
+  for at, token in tokens {
+    if at == 0 or owners[at] != owners[at - 1] {
+      pieces.push(Piece { text: "", wording: owners[at].map(owner => matches[owner].wording) })
+    }
+
+    pieces[pieces.size - 1].text += token.text
+  }
+
+  pieces
 }
 
 fn starts_with(tokens: [Token], wanted: [Token]) -> Bool {
@@ -64,12 +91,12 @@ fn starts_with(tokens: [Token], wanted: [Token]) -> Bool {
 
 fn text_of(tokens: [Token]) -> Text { tokens.map(token => token.text).join("") }
 
-fn index_of(wordings: [Text]) -> Index {
+fn index_of(terms: [Term]) -> Index {
   var index: Index = Map()
-  for wording in wordings {
-    tokens = tokens_of(spelling.tidy(wording))
+  for term in terms {
+    tokens = tokens_of(spelling.tidy(term.wording))
     first = tokens.first() else continue
-    index.get_or_insert(first.key, []).push((wording, tokens))
+    index.get_or_insert(first.key, []).push(Pattern { term, tokens })
   }
 
   index

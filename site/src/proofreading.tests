@@ -1,5 +1,4 @@
 import ../../share/spelling { Spelling, is_nearest }
-import ../../src/model/advice { Advice }
 
 fn term(wording: Str, advice: Advice) -> Term { Term { wording, advice, headword: wording } }
 
