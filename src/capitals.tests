@@ -167,3 +167,13 @@ test "a lead is shown every spelling that a ruling would cover, even one in a se
     expect tab.count(css("#earlier .change")) == 3 and waiting(team).is_empty()
   })
 }
+
+test "after a ruling between two spellings, a third doesn't pass for the chosen one" {
+  play(() => {
+    team = Agency()
+    team.log(team.ann, "Email", "email")
+    team.log(team.bo, "email", "Email")
+    team.rule("Email")
+    expect findings(team, "EMAIL") == ["email → Email"]
+  })
+}
