@@ -177,3 +177,32 @@ test "after a ruling between two spellings, a third doesn't pass for the chosen 
     expect findings(team, "EMAIL") == ["email → Email"]
   })
 }
+
+// Each of these differs from the others only in capitals or the apostrophe.
+const spellings: List<Text> = ["l'a", "L'a", "l'A", "L'A", "l’a", "L’a", "l’A", "L’A"]
+
+type Pick = Int where 0 <= it < 8
+
+test "whatever reviewers log, a draft can only have a disputed wording as a lead chose it" (
+  one: Pick,
+  other: Pick,
+  later: List<(Pick, Pick)>,
+) {
+  set_time_limit(2m)
+  play(() => {
+    team = Agency()
+    (rejected, chosen) = (spellings[one], if other == one { "le b" } else { spellings[other] })
+    log_as_typed(team, rejected, chosen)
+    log_as_typed(team, chosen, rejected)
+    draft = spellings.join(", ")
+    expect checking(team, draft).texts(css(".proof .to-wait")) == spellings
+
+    team.rule(chosen)
+    steps = later[..min(later.size, 3)].filter(it => it.0 != it.1)
+    for (from, to) in steps { log_as_typed(team, spellings[from], spellings[to]) }
+    tab = checking(team, draft)
+    expect tab.texts(css(".proof .to-replace")) == spellings.filter(it => it != chosen)
+    expect tab.texts(css(".proof .to-keep")) == spellings.filter(it => it == chosen)
+    expect tab.texts(css(".findings ins")).all(answer => answer == chosen)
+  })
+}
