@@ -282,6 +282,9 @@ fn expect_same_advice(reader: TestClient, places: [Place]) {
       }
 
       expect advice == fair_advice(place.model, term.wording)
+      expect term.is_ruled_out == place.model.rulings.any(
+        it => it.wordings.has(term.wording) and it.chosen() != term.wording
+      )
       rows.append(match advice {
         :keep => ["{place.name},{term.wording},keep,{term.wording}"]
         :replace(answers) => answers.map(it => "{place.name},{term.wording},replace,{it}")

@@ -53,10 +53,15 @@ fn matches_in(tokens: [Token], index: Index) -> List<Match> {
 }
 
 // The book can have a wording in several spellings, as when reviewers have corrected its capitals.
+// If a lead has ruled one out, then no spelling passes just for being near the one that they chose.
 fn nearest(spellings: [Pattern], written: Str) -> Term {
   typed = spelling.tidy(written)
-  spellings.min_by(it => spelling.distance(it.term.wording, typed))?.term
-    else panic("a match has a spelling")
+  best = spellings.min_by(it => {
+    rank = if text_of(it.tokens) == typed { 0 } else if it.term.is_ruled_out { 1 } else { 2 }
+    (rank, spelling.distance(it.term.wording, typed))
+  })
+
+  best?.term else panic("a match has a spelling")
 }
 
 // Text that several wordings share goes to the most serious, and then to the first.

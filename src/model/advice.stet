@@ -9,8 +9,13 @@ pub type Advice =
   | replace(with_any: List<Text>)
   | wait  // It's in an unsettled circle, or has nowhere else to lead.
 
-// `headword` finds the entry that explains the advice.
-pub data Term { key wording: Text, advice: Advice, headword: Text }
+pub data Term {
+  key wording: Text,
+  advice: Advice,
+  headword: Text,  // finds the entry that explains the advice
+  // as a ruling spells it, so it speaks for spellings that aren't listed
+  is_ruled_out: Bool = false,
+}
 
 // As much of an entry as the advice needs. `leading_in` has its misspellings too, and `put_in` has
 // the replacements that its own wordings' corrections name.
@@ -63,7 +68,8 @@ fn terms_from(entries: [Outline]) -> List<Term> {
       invariant are_backed(found, entries) and covers(found, entries[..at])
       invariant every earlier in own[..done] { found.has(earlier) }
 
-      found[wording] = Term { wording, advice: advice_from(entry.outcome, wording), headword }
+      advice = advice_from(entry.outcome, wording)
+      found[wording] = Term { wording, advice, headword, is_ruled_out: advice is :replace(_) }
     }
 
     for wording in entry.leading_in {
