@@ -24,7 +24,22 @@ pub fn is_invisible(char: Char) -> Bool {
 }
 
 // Two wordings have the same key if they differ only in capitals or the shape of an apostrophe.
-pub fn loose_key(text: Str) -> Text { straightened(lowered(tidy(text))) }
+pub fn loose_key(text: Str) -> Text {
+  if is_plain(text) { unicode.lower(text) } else { straightened(lowered(tidy(text))) }
+}
+
+// Whether the text has nothing to tidy or straighten, which is quick to tell for common alphabets.
+// Every search takes the key of every wording, so this saves much of its time.
+fn is_plain(text: Str) -> Bool {
+  var is_in_word = false
+  for char in text.chars {
+    is_visible = char is '!'..='~' | 'À'..='į' | 'ı'..='ɏ' | 'Α'..='ώ' | 'Ѐ'..='џ'
+    if not is_visible and not (char == ' ' and is_in_word) { return false }
+    is_in_word = is_visible
+  }
+
+  is_in_word
+}
 
 // Unicode's own rule would give the i a second dot.
 pub fn lowered(text: Str) -> Text { unicode.lower(text.replace("İ", "i")) }

@@ -34,6 +34,15 @@ test "every capital is the same as its small letter" {
     == []
 }
 
+test "the short cut for plain text gives the same key" (drawn: Text) {
+  expect loose_key(drawn) == straightened(lowered(tidy(drawn)))
+}
+
+test "no character, and no way to space it, gets the wrong key by the short cut" {
+  texts = all_chars().flat_map(char => ["A{char}", "{char} b", "a {char}"]).filter(is_plain)
+  expect texts.filter(it => loose_key(it) != straightened(lowered(tidy(it)))) == []
+}
+
 // ## The ways to spell one wording
 
 pub data Spelling { starts_with_capital: Bool, has_inner_capital: Bool, is_curly: Bool }

@@ -59,9 +59,9 @@ fn nearest(spellings: [Pattern], written: Str) -> Term {
   best = spellings.min_by(it => {
     rank = if text_of(it.tokens) == typed { 0 } else if it.term.is_ruled_out { 1 } else { 2 }
     (rank, spelling.distance(it.term.wording, typed))
-  })
+  }) else panic("a match has a spelling")
 
-  best?.term else panic("a match has a spelling")
+  best.term
 }
 
 // Text that several wordings share goes to the most serious, and then to the first.
