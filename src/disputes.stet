@@ -54,18 +54,25 @@ fn waiting_in(chapter: Chapter) -> List<Entry> {
 }
 
 fn waiting_outcomes(lookup: Lookup) -> List<Outcome> {
+  claim every outcome in result { lookup.outcomes.has(outcome) }
   claim every outcome in lookup.outcomes {
     result.has(outcome) == needs_a_lead(lookup.chapter, outcome)
   }
 
-  lookup.outcomes.filter(outcome => match outcome {
-    :agreed(_) => false
-    :unsettled(_) => true
-    :ruled(ruling) => {
-      corrections = lookup.mentioning(ruling.wordings + lookup.other_spellings(outcome))
-      lookup.challenge_count(outcome, corrections) > 0
-    }
-  })
+  lookup.outcomes.filter(outcome => is_waiting(lookup, outcome))
+}
+
+fn is_waiting(lookup: Lookup, outcome: Outcome) -> Bool {
+  proved require lookup.outcomes.has(outcome)
+  claim result == needs_a_lead(lookup.chapter, outcome)
+
+  :ruled(ruling) = outcome else return outcome is :unsettled(_)
+  corrections = lookup.mentioning(ruling.wordings + lookup.other_spellings(outcome))
+  prove every it in lookup.chapter.corrections {
+    if ruling.is_open_challenge(it, lookup.chapter.rulings) { corrections.has(it) }
+  }
+
+  lookup.challenge_count(outcome, corrections) > 0
 }
 
 spec fn has_all_waiting(entries: [Entry], chapter: Chapter) -> Bool {

@@ -95,6 +95,10 @@ fn shown_correction(db: State, user: User, reading: Reading, within: Entry) -> S
   challenged = reading.rulings.filter(
     it => it.stance_of(reading) is :challenge | :answered_challenge and own != it
   )
+  prove every ruling in reading.rulings {
+    if ruling.is_challenge(logged, reading.rulings) and own != ruling { challenged.has(ruling) }
+  }
+
   ShownCorrection {
     id: logged.id,
     replaced: logged.replaced,

@@ -4,6 +4,7 @@ import ../share/spelling
 import ./model/chapter { Chapter }
 import ./model/correction { Correction, Scope }
 import ./model/ruling { RuledWordings, Ruling }
+import ./model/spellings { key_of }
 import ./roles { Role }
 import ./state { State }
 
@@ -84,9 +85,12 @@ fn is_beneath(logged: Correction, ruling: Ruling, rulings: [Ruling]) -> Bool {
   spec stance = ruling.stance_of(RuledWordings(rulings).reading(logged))
   claim if stance is :earlier { result }
   claim if stance is :answered_challenge and ruling.covers(logged.replaced, rulings) { result }
+  claim if result {
+    ruling.covers(logged.replaced, rulings) and logged.id <= ruling.latest.id
+  }
 
-  key = spelling.loose_key(logged.replaced)
-  is_spelling = ruling.wordings.any(wording => spelling.loose_key(wording) == key)
+  key = key_of(logged.replaced)
+  is_spelling = ruling.wordings.any(wording => key_of(wording) == key)
     and not rulings.any(other => other.wordings.has(logged.replaced))
   (ruling.wordings.has(logged.replaced) or is_spelling) and not (ruling.latest.id < logged.id)
 }

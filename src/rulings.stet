@@ -5,7 +5,7 @@ import ./access
 import ./model/chapter { Chapter }
 import ./model/correction { Reason, Scope, Wording }
 import ./model/entry { Entry }
-import ./model/ruling { Decision, Ruling }
+import ./model/ruling { Decision, Ruling, has_own_ruling, stands_for }
 import ./state { State }
 
 // All that a lead's decision depends on. The page passes it back, to show what they had seen.
@@ -36,7 +36,9 @@ fn ids_in_view(chapter: Chapter, entry: Entry) -> List<Text> {
   claim every it in chapter.corrections {
     if entry.is_about(it.replaced)
         or entry.is_about(it.replacement)
-        or chapter.choices(entry.outcome).has(it.replaced) {
+        or any choice in chapter.choices(entry.outcome) {
+          stands_for(it.replaced, choice, chapter.rulings)
+        } {
       result.has(it.id)
     }
   }
@@ -60,10 +62,12 @@ export mutation decide(
   spec dispute = seen.value
   claim if succeeds { dispute.is_current_in((old db).chapter(dispute.scope)) }
 
-  // Nor do they overrule a correction that they weren't shown, even by taking up a proposal.
+  // Nor do they overrule a correction that they weren't shown, in any spelling, even by taking up a
+  // proposal.
+  spec before = (old db).chapter(dispute.scope)
   claim if succeeds {
-    every it in (old db).chapter(dispute.scope).corrections {
-      if dispute.wordings.has(it.replaced) or it.replaced == chosen {
+    every it in before.corrections {
+      if dispute.covers(it.replaced, before) or stands_for(it.replaced, chosen, before.rulings) {
         dispute.correction_ids.has(it.id)
       }
     }
@@ -80,11 +84,11 @@ export mutation decide(
   }
 
   // The choice is one of the dispute's wordings, or else a ruling takes up one that's in no
-  // dispute.
+  // other dispute.
   claim if succeeds and not dispute.wordings.has(chosen) {
-    dispute.decision_id is not none
-      and not (old db).chapter(dispute.scope).is_ruled(chosen)
-      and not (old db).chapter(dispute.scope).is_circling(chosen)
+    not has_own_ruling(chosen, before.rulings) and any ruling in before.rulings {
+      dispute.decision_id == ruling.latest.id and before.may_take_up(ruling, chosen)
+    }
   }
 
   access.permit(tx.role, :rule)
@@ -121,7 +125,9 @@ spec fn Dispute.is_current_in(self, chapter: Chapter) -> Bool {
   }
 
   has_none_logged = every it in chapter.corrections {
-    if @wordings.has(it.replaced) or @wordings.has(it.replacement) { @correction_ids.has(it.id) }
+    if @covers(it.replaced, chapter) or @covers(it.replacement, chapter) {
+      @correction_ids.has(it.id)
+    }
   }
 
   has_none_withdrawn = every id in @correction_ids {
@@ -129,6 +135,10 @@ spec fn Dispute.is_current_in(self, chapter: Chapter) -> Bool {
   }
 
   has_same_standing and has_none_logged and has_none_withdrawn
+}
+
+spec fn Dispute.covers(self, spelling: Text, chapter: Chapter) -> Bool {
+  any wording in @wordings { stands_for(spelling, wording, chapter.rulings) }
 }
 
 spec fn Dispute.is_settled_by(self, ruling: Ruling) -> Bool {

@@ -1,8 +1,9 @@
 // What a translator should do with each wording that the book knows.
 part proofs/advice
 
-import ./chapter { Chapter, Outcome, circling_wording }
+import ./chapter { Chapter, Outcome, circling_wording, fair_answer, held_back_wording }
 import ./entry { Lookup }
+import ./ruling { has_own_ruling }
 
 pub type Advice =
   | keep
@@ -22,16 +23,34 @@ pub data Term {
 data Outline { outcome: Outcome, leading_in: List<Text>, put_in: List<Text> }
 
 fn Outline.new(lookup: Lookup, outcome: Outcome) -> Outline {
+  proved require lookup.outcomes.has(outcome)
+  claim result.outcome == outcome and result.is_from(lookup.chapter)
+  claim every wording in result.leading_in { not lookup.ends.has(wording) }
+
   others = lookup.other_spellings(outcome)
   corrections = lookup.mentioning(outcome.wordings() + others)
   put_in = Set.of(corrections.map(it => Text(it.replacement))).keys()
+  prove every wording in put_in { lookup.chapter.has_logged(wording) }
   misspellings = entry.misspellings(outcome, others, corrections)
-  Outline {
-    outcome,
-    leading_in: misspellings.filter(wording => not lookup.ends.has(wording))
-      + lookup.leading_to(outcome),
-    put_in: put_in.filter(wording => not lookup.is_end(wording)),
+  leading_in =
+    misspellings.filter(wording => not lookup.ends.has(wording)) + lookup.leading_to(outcome)
+  proposed = put_in.filter(wording => not lookup.is_end(wording))
+  prove every wording in leading_in + proposed { fits(lookup.chapter, outcome, wording) }
+  prove every wording: Text {
+    if outcome is :ruled(ruling)
+        and lookup.chapter.has_logged(wording)
+        and ruling.rules_out(wording, lookup.chapter.rulings)
+        and not ruling.wordings.has(wording) {
+      others.has(wording)
+        and misspellings.has(wording)
+        and not lookup.ends.has(wording)
+        and leading_in.has(wording)
+    }
+  } by {
+    has_no_entry(lookup.chapter, wording)
   }
+
+  Outline { outcome, leading_in, put_in: proposed }
 }
 
 // A wording's own entry has the first say, then those that it leads to, and last those that it was
@@ -53,7 +72,7 @@ fn terms_from(entries: [Outline]) -> List<Term> {
 
   claim every term in result { is_backed(term, entries) }
   claim every wording: Text {
-    if has_entry(entries, wording) {
+    if has_entry(entries, wording) or leads_in(entries, wording) {
       any term in result { term.wording == wording }
     }
   }
@@ -72,8 +91,9 @@ fn terms_from(entries: [Outline]) -> List<Term> {
       found[wording] = Term { wording, advice, headword, is_ruled_out: advice is :replace(_) }
     }
 
-    for wording in entry.leading_in {
-      invariant are_backed(found, entries) and covers(found, entries[..at + 1])
+    for done, wording in entry.leading_in {
+      invariant are_backed(found, entries) and covers(found, entries[..at])
+      invariant every earlier in own + entry.leading_in[..done] { found.has(earlier) }
 
       advise(edit found, wording, entry)
     }
@@ -124,6 +144,7 @@ pub spec fn keep_to_the_rules(terms: [Term], chapter: Chapter) -> Bool {
   recommend_fairly(terms, chapter)
     and hold_back_circles(terms, chapter)
     and give_the_rulings(terms, chapter)
+    and cover_spellings(terms, chapter)
 }
 
 pub spec fn recommend_fairly(terms: [Term], chapter: Chapter) -> Bool {
@@ -149,6 +170,31 @@ pub spec fn give_the_rulings(terms: [Term], chapter: Chapter) -> Bool {
       chosen = Text(ruling.latest.chosen)
       every wording in ruling.wordings {
         say_only(terms, wording, if wording == chosen { :keep } else { :replace([chosen]) })
+      }
+    }
+  }
+}
+
+// Each logged spelling of a ruled-out wording is listed. No spelling of a ruled
+// wording is told to wait, or gets any answer but that of a ruling that covers it.
+pub spec fn cover_spellings(terms: [Term], chapter: Chapter) -> Bool {
+  (every ruling in chapter.rulings {
+    every wording: Text {
+      if chapter.has_logged(wording) and ruling.rules_out(wording, chapter.rulings) {
+        any term in terms { term.wording == wording }
+      }
+    }
+  })
+    and every term in terms {
+      if chapter.is_ruled(term.wording) { term.follows_a_ruling(chapter) }
+    }
+}
+
+pub spec fn Term.follows_a_ruling(self, chapter: Chapter) -> Bool {
+  @advice is not :wait and every answer: Text {
+    if @recommends(answer) {
+      any ruling in chapter.rulings {
+        ruling.latest.chosen == answer and ruling.covers(@wording, chapter.rulings)
       }
     }
   }

@@ -80,6 +80,12 @@ pub fn Chapter.outcomes(self) -> List<Outcome> {
     }
   }
 
+  claim every outcome in result {
+    every wording in outcome.wordings() {
+      has_own_ruling(wording, @rulings) == (outcome is :ruled(_))
+    }
+  }
+
   ruled = RuledWordings(@rulings)
   unruled = @corrections.filter(it => not ruled.covers(it.replaced))
   prove unruled == @corrections.filter(it => not @is_ruled(it.replaced))
@@ -101,6 +107,18 @@ pub fn Chapter.outcomes(self) -> List<Outcome> {
       and not circling.covers(wording)
   )
 
+  prove every circle in unsettled {
+    every wording in circle { circling.wordings.has(wording) }
+  }
+
+  prove every wording in agreed {
+    not any other in circling.wordings { are_alike(other, wording) }
+  }
+
+  prove every wording in agreed {
+    every circle in unsettled { not has_alike(circle, wording) }
+  }
+
   unsettled.map(circle => Outcome.unsettled(circle))
     + @rulings.map(ruling => Outcome.ruled(ruling))
     + agreed.map(wording => Outcome.agreed(wording))
@@ -111,7 +129,10 @@ pub fn Chapter.outcomes(self) -> List<Outcome> {
 pub fn Chapter.choices(self, outcome: Outcome) -> List<Text> {
   proved require if outcome is :ruled(ruling) { @rulings.has(ruling) }
   claim every wording in result {
-    outcome.wordings().has(wording) or (outcome is :ruled(ruling) and @may_take_up(ruling, wording))
+    outcome.wordings().has(wording)
+      or (outcome is :ruled(ruling)
+        and @may_take_up(ruling, wording)
+        and not has_own_ruling(wording, @rulings))
   }
 
   claim if outcome is :agreed(_) { result.is_empty() }
@@ -124,9 +145,17 @@ pub fn Chapter.choices(self, outcome: Outcome) -> List<Text> {
       taken = Spellings(union_of(disputes, it => it.wordings()))
       prove every other in @rulings { other == ruling or disputes.has(:ruled(other)) }
       prove every wording: Text {
-        if @is_circling(wording) { taken.wordings.has(wording) }
+        if @is_held_back(wording) {
+          any other in taken.wordings { are_alike(other, wording) }
+        }
       } by {
-        circling_wording(self, wording)
+        held_back_wording(self, wording)
+      }
+
+      prove every wording: Text {
+        if not any other in taken.wordings { are_alike(other, wording) } {
+          @may_take_up(ruling, wording)
+        }
       }
 
       ruled = RuledWordings(@rulings)
@@ -141,6 +170,10 @@ pub fn Chapter.choices(self, outcome: Outcome) -> List<Text> {
 }
 
 // ## What's proved
+
+pub spec fn Chapter.has_logged(self, wording: Str) -> Bool {
+  any it in @corrections { it.replaced == wording or it.replacement == wording }
+}
 
 pub spec fn Chapter.is_replaced(self, wording: Str) -> Bool {
   any correction in @corrections { correction.replaced == wording }
@@ -181,6 +214,7 @@ pub spec fn Chapter.is_circling(self, wording: Text) -> Bool {
 
 // Whether it's in an unsettled circle, in any spelling.
 pub spec fn Chapter.is_held_back(self, wording: Text) -> Bool {
+  opaque
   any other: Text { are_alike(other, wording) and @is_circling(other) }
 }
 
@@ -219,6 +253,8 @@ pub proof fn no_wording_in_an_unsettled_circle_is_recommended(chapter: Chapter, 
   claim every outcome in chapter.outcomes() {
     if outcome.recommended() is some(answer) { not has_alike(ring, answer) }
   }
+
+  if ring.size > 0 { every_unsettled_circle_is_shown(chapter, ring) }
 }
 
 pub proof fn every_unsettled_circle_is_shown(chapter: Chapter, ring: [Text]) {

@@ -3,11 +3,11 @@ part proofs/entry
 
 import graph
 import ../../share/spelling
-import ./chapter { Chapter, Outcome }
+import ./chapter { Chapter, Outcome, fair_answer, held_back_wording, spelling_of }
 import ./correction { Correction, Scope }
 import ./ruling { RuledWordings, Ruling, has_own_ruling, stands_for }
 import ./sets { union_of }
-import ./spellings { Spellings }
+import ./spellings { Spellings, are_alike, has_alike }
 
 pub data Entry {
   scope: Scope,
@@ -16,7 +16,7 @@ pub data Entry {
   leading_in: List<Text>,         // the other wordings whose corrections lead here, nearest first
   corrections: List<Correction>,  // all that take out or put in any of its wordings, oldest first
   challenge_count: Int,           // of those that no lead has answered
-}
+} where challenge_count == 0 or outcome is :ruled(_)
 
 // The positions of the corrections that take out or put in each wording.
 type Mentions = Map<Text, List<Int>>
@@ -31,10 +31,17 @@ pub type Lookup {
   covered: Spellings,  // the corrections' spellings of disputed wordings, unless a ruling has them
   mentions: Mentions,
 }
+  claim @chapter.outcomes() returns _
   claim @outcomes == @chapter.outcomes() and @ruled.rulings == @chapter.rulings
   claim are_mentions_in(@mentions, @chapter.corrections, @chapter.corrections.size)
   claim every wording: Text {
     @ends.has(wording) == any outcome in @outcomes { outcome.wordings().has(wording) }
+  }
+  claim every wording: Text {
+    @covered.wordings.has(wording)
+      == (@chapter.has_logged(wording)
+        and not has_own_ruling(wording, @chapter.rulings)
+        and is_disputed(@outcomes, wording))
   }
 
 pub fn Lookup.new(chapter: Chapter) -> Lookup {
@@ -44,7 +51,26 @@ pub fn Lookup.new(chapter: Chapter) -> Lookup {
   ends = union_of(outcomes, outcome => outcome.wordings())
   (ruled, mentions) = (RuledWordings(chapter.rulings), mentions_in(chapter))
   disputed = Spellings(union_of(outcomes.filter(it => it is not :agreed(_)), it => it.wordings()))
-  covered = Set.of(mentions.keys().filter(it => disputed.covers(it) and not ruled.has_exactly(it)))
+  prove every wording: Text {
+    (any other in disputed.wordings { are_alike(other, wording) }) == is_disputed(outcomes, wording)
+  }
+
+  spelled = mentions.keys().filter(it => disputed.covers(it) and not ruled.has_exactly(it))
+  prove every wording: Text { mentions.keys().has(wording) == chapter.has_logged(wording) }
+  prove every wording in spelled { chapter.has_logged(wording) }
+  prove every wording in mentions.keys() {
+    spelled.has(wording)
+      == (not has_own_ruling(wording, chapter.rulings) and is_disputed(outcomes, wording))
+  }
+
+  covered = Set.of(spelled)
+  prove every wording: Text {
+    covered.has(wording)
+      == (chapter.has_logged(wording)
+        and not has_own_ruling(wording, chapter.rulings)
+        and is_disputed(outcomes, wording))
+  }
+
   Lookup { chapter, outcomes, ruled, ends, covered: Spellings(covered), mentions }
 }
 
@@ -52,6 +78,7 @@ pub fn Lookup.entry_for(self, outcome: Outcome) -> Entry {
   proved require @outcomes.has(outcome)
   claim result.outcome == outcome and result.is_from(@chapter) and result.answers_fairly(@chapter)
 
+  proof fair_answer(@chapter, outcome)
   (other_spellings, leading_in) = (@other_spellings(outcome), @leading_to(outcome))
   corrections = @mentioning(outcome.wordings() + other_spellings + leading_in)
   Entry {
@@ -65,6 +92,13 @@ pub fn Lookup.entry_for(self, outcome: Outcome) -> Entry {
 }
 
 pub fn Lookup.challenge_count(self, outcome: Outcome, corrections: [Correction]) -> Int {
+  proved require @outcomes.has(outcome)
+  claim if outcome is :ruled(ruling) {
+    result == corrections.count(it => ruling.is_open_challenge(it, @chapter.rulings))
+  } else {
+    result == 0
+  }
+
   :ruled(ruling) = outcome else return 0
   corrections.count(it => ruling.stance_of(@ruled.reading(it)) is :challenge)
 }
@@ -72,20 +106,49 @@ pub fn Lookup.challenge_count(self, outcome: Outcome, corrections: [Correction])
 // The other ways that the corrections spell a dispute's wordings. For a circle, some may be in a
 // second circle. They're listed all the same, since a ruling on this one would answer for them.
 pub fn Lookup.other_spellings(self, outcome: Outcome) -> List<Text> {
+  proved require @outcomes.has(outcome)
+  claim every wording: Text {
+    result.has(wording)
+      == (@chapter.has_logged(wording)
+        and @chapter.covers(outcome, wording)
+        and not outcome.wordings().has(wording))
+  }
+
   if outcome is :agreed(_) { return [] }
-  own = Set.of(outcome.wordings())
-  union_of(outcome.wordings(), wording => @covered.of(wording)).keys().filter(it => not own.has(it))
+  own = outcome.wordings()
+  prove every wording: Text {
+    if has_alike(own, wording) {
+      is_disputed(@outcomes, wording)
+        and @chapter.covers(outcome, wording)
+          == (own.has(wording) or not has_own_ruling(wording, @chapter.rulings))
+    }
+  } by {
+    spelling_of(@chapter, outcome, wording)
+  }
+
+  prove every wording: Text {
+    if @chapter.covers(outcome, wording) { has_alike(own, wording) }
+  }
+
+  @covered.variants_of(own)
 }
 
 // Whether an entry answers for this wording, so that its own corrections aren't followed.
-pub fn Lookup.is_end(self, wording: Str) -> Bool {
+pub fn Lookup.is_end(self, wording: Text) -> Bool {
+  claim if @ends.has(wording) { result }
+  claim if @chapter.has_logged(wording) and not result {
+    not @chapter.is_ruled(wording) and not @chapter.is_held_back(wording)
+  }
+
+  proof disputed_wording(@chapter, @outcomes, wording)
   @ends.has(wording) or @covered.wordings.has(wording)
 }
 
 // Walks back from an outcome. It stops short of the ends, since those have entries of their own.
 pub fn Lookup.leading_to(self, outcome: Outcome) -> List<Text> {
-  claim every other in @outcomes {
-    every wording in other.wordings() { not result.has(wording) }
+  proved require @outcomes.has(outcome)
+  claim every wording in result {
+    not @ends.has(wording) and not @chapter.is_ruled(wording) and not @chapter.is_held_back(wording)
   }
 
   graph
@@ -139,6 +202,13 @@ pub fn find(chapter: Chapter, wording: Str) -> Entry? {
   }
 
   lookup = Lookup(chapter)
+  proof disputed_wording(chapter, lookup.outcomes, wording)
+  prove every outcome in lookup.outcomes {
+    if has_own_ruling(wording, chapter.rulings) and outcome.wordings().has(wording) {
+      outcome is :ruled(_)
+    }
+  }
+
   found = lookup.outcomes.first_where(outcome => outcome.wordings().has(wording))
     else lookup.outcomes.first_where(outcome => lookup.other_spellings(outcome).has(wording))
     else lookup.outcomes.first_where(outcome => lookup.leading_to(outcome).has(wording))
@@ -153,6 +223,17 @@ pub fn Entry.ruling(self) -> Ruling? {
 // wording counts as that wording, so that no challenge can stop it from beginning a sentence. It's
 // wrong only if it was corrected to the chosen spelling, or was proposed in its place.
 pub fn misspellings(outcome: Outcome, others: [Text], corrections: [Correction]) -> List<Text> {
+  claim every wording in result { others.has(wording) }
+  claim every wording in others {
+    if outcome is :ruled(ruling) {
+      if has_alike(ruling.wordings.filter(it => it != ruling.latest.chosen), wording) {
+        result.has(wording)
+      }
+    } else {
+      result.has(wording)
+    }
+  }
+
   :ruled(ruling) = outcome else return others
   if others.is_empty() { return [] }
   (chosen, covered) = (ruling.latest.chosen, Set.of(ruling.wordings + others))
@@ -202,10 +283,16 @@ pub fn Entry.objections(self, chapter: Chapter) -> List<Correction> {
 
 fn mentions_in(chapter: Chapter) -> Mentions {
   claim are_mentions_in(result, chapter.corrections, chapter.corrections.size)
+  claim every wording: Text { result.has(wording) == chapter.has_logged(wording) }
 
   var mentions: Mentions = Map()
   for position, correction in chapter.corrections {
     invariant are_mentions_in(mentions, chapter.corrections, position)
+    invariant every wording: Text {
+      mentions.has(wording) == any it in chapter.corrections[..position] {
+        it.replaced == wording or it.replacement == wording
+      }
+    }
 
     mentions.get_or_insert(correction.replaced, []).push(position)
     mentions.get_or_insert(correction.replacement, []).push(position)
@@ -220,11 +307,20 @@ pub spec fn Entry.is_about(self, wording: Text) -> Bool {
   @outcome.wordings().has(wording) or @other_spellings.has(wording) or @leading_in.has(wording)
 }
 
-// An entry lists each of its chapter's corrections that's about its wordings, once and in order.
+// An entry lists each of its chapter's corrections that's about its wordings, in any spelling that
+// it covers, once and in order.
 pub spec fn Entry.is_from(self, chapter: Chapter) -> Bool {
   @scope == chapter.scope
     and @corrections
       == chapter.corrections.filter(it => @is_about(it.replaced) or @is_about(it.replacement))
+    and (every wording: Text {
+      if chapter.has_logged(wording) and chapter.covers(@outcome, wording) { @is_about(wording) }
+    })
+    and if @outcome is :ruled(ruling) {
+      chapter.rulings.has(ruling)
+        and @challenge_count
+          == @corrections.count(it => ruling.is_open_challenge(it, chapter.rulings))
+    }
 }
 
 pub spec fn Entry.answers_fairly(self, chapter: Chapter) -> Bool {

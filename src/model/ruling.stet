@@ -50,7 +50,12 @@ pub type RuledWordings { pub readonly rulings: [Ruling], spellings: Spellings }
 pub fn RuledWordings.new(rulings: [Ruling]) -> RuledWordings {
   claim result.rulings == rulings
 
-  RuledWordings { rulings, spellings: Spellings(union_of(rulings, ruling => ruling.wordings)) }
+  spellings = Spellings(union_of(rulings, ruling => ruling.wordings))
+  prove every wording: Text {
+    spellings.wordings.has(wording) == has_own_ruling(wording, rulings)
+  }
+
+  RuledWordings { rulings, spellings }
 }
 
 pub fn RuledWordings.covers(self, wording: Str) -> Bool {
@@ -111,6 +116,10 @@ pub fn Ruling.is_opposed_by(self, reading: Reading) -> Bool {
 // Whether this corrects one of the ruling's wordings, and a lead has decided with it in view.
 pub fn Ruling.rests_on(self, reading: Reading) -> Bool {
   proved require reading.rulings.has(self)
+  claim result
+    == (reading.correction.scope == @scope
+      and @covers(reading.correction.replaced, reading.rulings)
+      and reading.correction.id <= @latest.id)
 
   correction = reading.correction
   correction.scope == @scope and @is_corrected_by(reading) and correction.id <= @latest.id

@@ -5,15 +5,51 @@ spec fn has_entry(entries: [Outline], wording: Text) -> Bool {
   any entry in entries { entry.outcome.wordings().has(wording) }
 }
 
-spec fn is_an_answer(entries: [Outline], wording: Text) -> Bool {
-  any entry in entries { entry.outcome.recommended() == wording }
+spec fn leads_in(entries: [Outline], wording: Text) -> Bool {
+  any entry in entries { entry.leading_in.has(wording) }
 }
 
-// All that a term recommends is some entry's answer, and its own entry has the only say.
+spec fn Outline.lists(self, wording: Text) -> Bool {
+  @outcome.wordings().has(wording) or @leading_in.has(wording) or @put_in.has(wording)
+}
+
+spec fn fits(chapter: Chapter, outcome: Outcome, wording: Text) -> Bool {
+  chapter.covers(outcome, wording)
+    or not (chapter.is_ruled(wording) or chapter.is_held_back(wording))
+}
+
+proof fn has_no_entry(chapter: Chapter, wording: Text) {
+  require chapter.outcomes() returns _
+  claim if chapter.is_ruled(wording) and not has_own_ruling(wording, chapter.rulings) {
+    every outcome in chapter.outcomes() { not outcome.wordings().has(wording) }
+  }
+}
+
+// It has each spelling that its ruling rules out, and none that only other disputes cover.
+spec fn Outline.is_from(self, chapter: Chapter) -> Bool {
+  (every wording in @leading_in + @put_in { fits(chapter, @outcome, wording) })
+    and every wording: Text {
+      if @outcome is :ruled(ruling)
+          and chapter.has_logged(wording)
+          and ruling.rules_out(wording, chapter.rulings) {
+        ruling.wordings.has(wording) or @leading_in.has(wording)
+      }
+    }
+}
+
+spec fn is_given(entries: [Outline], wording: Text, answer: Text?) -> Bool {
+  any entry in entries {
+    entry.lists(wording) and entry.outcome.recommended() == answer
+  }
+}
+
+// All of a term's advice is from entries that list it, and its own entry has the only say.
 spec fn is_backed(term: Term, entries: [Outline]) -> Bool {
   (every wording: Text {
-    if term.recommends(wording) { is_an_answer(entries, wording) }
+    if term.recommends(wording) { is_given(entries, term.wording, wording) }
   })
+    and (if term.advice is :wait { is_given(entries, term.wording, none) })
+    and (if term.advice is :replace(answers) { answers.size > 0 })
     and if has_entry(entries, term.wording) {
       any entry in entries {
         entry.outcome.wordings().has(term.wording)
@@ -28,16 +64,17 @@ spec fn are_backed(found: Map<Text, Term>, entries: [Outline]) -> Bool {
 
 spec fn covers(found: Map<Text, Term>, entries: [Outline]) -> Bool {
   every entry in entries {
-    every wording in entry.outcome.wordings() { found.has(wording) }
+    every wording in entry.outcome.wordings() + entry.leading_in { found.has(wording) }
   }
 }
 
 proof fn follows_from_entries(chapter: Chapter, entries: [Outline], terms: [Term]) {
   require chapter.outcomes() returns _
   require entries.map(entry => entry.outcome) == chapter.outcomes()
+  require every entry in entries { entry.is_from(chapter) }
   require every term in terms { is_backed(term, entries) }
   require every wording: Text {
-    if has_entry(entries, wording) {
+    if has_entry(entries, wording) or leads_in(entries, wording) {
       any term in terms { term.wording == wording }
     }
   }
@@ -57,7 +94,67 @@ proof fn follows_from_entries(chapter: Chapter, entries: [Outline], terms: [Term
     circling_wording(chapter, wording)
   }
 
+  prove every entry in entries {
+    if entry.outcome.recommended() is some(wording) { chapter.may_recommend(wording) }
+  } by {
+    fair_answer(chapter, entry.outcome)
+  }
+
   prove recommend_fairly(terms, chapter)
+  prove every term in terms { term.suits(chapter) } by { backed_term(chapter, entries, term) }
   prove hold_back_circles(terms, chapter)
   prove give_the_rulings(terms, chapter)
+  prove cover_spellings(terms, chapter)
+}
+
+spec fn Term.suits(self, chapter: Chapter) -> Bool {
+  (if chapter.is_held_back(@wording) or chapter.is_circling(@wording) { @advice is :wait })
+    and (if chapter.is_ruled(@wording) { @follows_a_ruling(chapter) })
+    and if chapter.has_separate_rulings() {
+      every ruling in chapter.rulings {
+        chosen = Text(ruling.latest.chosen)
+        if ruling.wordings.has(@wording) {
+          @advice == if @wording == chosen { :keep } else { :replace([chosen]) }
+        }
+      }
+    }
+}
+
+proof fn backed_term(chapter: Chapter, entries: [Outline], term: Term) {
+  require chapter.outcomes() returns _
+  require every entry in entries {
+    chapter.outcomes().has(entry.outcome) and entry.is_from(chapter)
+  }
+
+  require every ruling in chapter.rulings {
+    any entry in entries { entry.outcome == :ruled(ruling) }
+  }
+
+  require is_backed(term, entries)
+  claim term.suits(chapter)
+
+  wording = term.wording
+  if chapter.is_held_back(wording) or chapter.is_circling(wording) {
+    prove chapter.is_held_back(wording)
+    held_back_wording(chapter, wording)
+    prove every entry in entries {
+      if entry.lists(wording) { entry.outcome is :unsettled(_) }
+    }
+
+    prove not term.recommends(wording)
+    prove if term.advice is :replace(answers) { term.recommends(answers[0]) }
+    prove term.advice is :wait
+  }
+
+  if chapter.is_ruled(wording) {
+    prove every entry in entries {
+      if entry.lists(wording) {
+        entry.outcome is :ruled(ruling)
+          and chapter.rulings.has(ruling)
+          and ruling.covers(wording, chapter.rulings)
+      }
+    }
+
+    prove term.follows_a_ruling(chapter)
+  }
 }

@@ -73,16 +73,61 @@ pub proof fn circling_wording(chapter: Chapter, wording: Text) {
   require chapter.is_circling(wording)
   claim chapter.is_replaced(wording) and not chapter.is_ruled(wording)
   claim if chapter.outcomes() returns outcomes {
-    any outcome in outcomes { outcome.wordings().has(wording) }
+    any outcome in outcomes { outcome is :unsettled(circle) and circle.has(wording) }
   }
 
   prove every ring: Trail {
     if chapter.is_unsettled_circle(ring.wordings) and ring.wordings.has(wording) {
       if chapter.outcomes() returns outcomes {
-        any outcome in outcomes { outcome.wordings().has(wording) }
+        any outcome in outcomes { outcome is :unsettled(circle) and circle.has(wording) }
       }
     }
   } by {
     every_unsettled_circle_is_shown(chapter, ring.wordings)
+  }
+}
+
+pub proof fn held_back_wording(chapter: Chapter, wording: Text) {
+  require chapter.is_held_back(wording)
+  claim not chapter.is_ruled(wording)
+  claim if chapter.outcomes() returns outcomes {
+    any outcome in outcomes { outcome is :unsettled(circle) and has_alike(circle, wording) }
+  }
+
+  prove every other: Text {
+    if are_alike(other, wording) and chapter.is_circling(other) {
+      not chapter.is_ruled(other)
+        and if chapter.outcomes() returns outcomes {
+          any outcome in outcomes { outcome is :unsettled(circle) and circle.has(other) }
+        }
+    }
+  } by {
+    circling_wording(chapter, other)
+  }
+}
+
+pub proof fn fair_answer(chapter: Chapter, outcome: Outcome) {
+  require chapter.outcomes() returns _, chapter.outcomes().has(outcome)
+  claim if outcome.recommended() is some(wording) { chapter.may_recommend(wording) }
+
+  if outcome.recommended() is some(wording) and chapter.is_held_back(wording) {
+    held_back_wording(chapter, wording)
+  }
+}
+
+// Whether a wording is ruled on doesn't depend on how it's spelled.
+pub proof fn spelling_of(chapter: Chapter, outcome: Outcome, spelling: Text) {
+  require chapter.outcomes() returns _, chapter.outcomes().has(outcome)
+  require has_alike(outcome.wordings(), spelling)
+  claim chapter.is_ruled(spelling) == (outcome is :ruled(_))
+  claim if has_own_ruling(spelling, chapter.rulings) { outcome is :ruled(_) }
+  claim if outcome is not :agreed(_) {
+    chapter.covers(outcome, spelling)
+      == (outcome.wordings().has(spelling) or not has_own_ruling(spelling, chapter.rulings))
+  }
+
+  prove every wording in outcome.wordings() { chapter.is_ruled(wording) == (outcome is :ruled(_)) }
+  prove every wording in outcome.wordings() {
+    if are_alike(wording, spelling) { chapter.is_ruled(wording) == chapter.is_ruled(spelling) }
   }
 }

@@ -13,6 +13,30 @@ spec fn are_mentions_in(mentions: Mentions, corrections: [Correction], count: In
   }
 }
 
+spec fn is_disputed(outcomes: [Outcome], wording: Text) -> Bool {
+  any outcome in outcomes {
+    outcome is not :agreed(_) and has_alike(outcome.wordings(), wording)
+  }
+}
+
+proof fn disputed_wording(chapter: Chapter, outcomes: List<Outcome>, wording: Text) {
+  require chapter.outcomes() returns _, outcomes == chapter.outcomes()
+  claim if chapter.is_ruled(wording) or chapter.is_held_back(wording) {
+    is_disputed(outcomes, wording)
+  }
+
+  claim if has_own_ruling(wording, chapter.rulings) {
+    any outcome in outcomes { outcome.wordings().has(wording) }
+  }
+
+  if chapter.is_held_back(wording) { held_back_wording(chapter, wording) }
+  prove every ruling in chapter.rulings {
+    if has_alike(ruling.wordings, wording) {
+      outcomes.has(:ruled(ruling)) and is_disputed(outcomes, wording)
+    }
+  }
+}
+
 proof fn picking_is_filtering(
   all: [Correction],
   positions: [Int],
