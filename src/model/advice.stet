@@ -10,13 +10,9 @@ pub type Advice =
   | replace(with_any: List<Text>)
   | wait  // It's in an unsettled circle, or has nowhere else to lead.
 
-pub data Term {
-  key wording: Text,
-  advice: Advice,
-  headword: Text,  // finds the entry that explains the advice
-  // as a ruling spells it, so it speaks for spellings that aren't listed
-  is_ruled_out: Bool = false,
-}
+// `headword` finds the entry that explains the advice. `is_ruled_out` marks the very spelling that
+// a lead turned down, whose advice also goes for the spellings that aren't listed.
+pub data Term { key wording: Text, advice: Advice, headword: Text, is_ruled_out: Bool = false }
 
 // As much of an entry as the advice needs. `leading_in` has its misspellings too, and `put_in` has
 // the replacements that its own wordings' corrections name.
@@ -83,9 +79,8 @@ fn terms_from(entries: [Outline]) -> List<Term> {
 
     headword = entry.outcome.headword()
     own = entry.outcome.wordings()
-    for done, wording in own {
+    for wording in own {
       invariant are_backed(found, entries) and covers(found, entries[..at])
-      invariant every earlier in own[..done] { found.has(earlier) }
 
       advice = advice_from(entry.outcome, wording)
       found[wording] = Term { wording, advice, headword, is_ruled_out: advice is :replace(_) }

@@ -80,6 +80,7 @@ pub fn Chapter.outcomes(self) -> List<Outcome> {
     }
   }
 
+  // A wording that a ruling has is in no other kind of entry.
   claim every outcome in result {
     every wording in outcome.wordings() {
       has_own_ruling(wording, @rulings) == (outcome is :ruled(_))
@@ -188,7 +189,7 @@ pub spec fn Chapter.is_chosen(self, wording: Str) -> Bool {
   any ruling in @rulings { ruling.latest.chosen == wording }
 }
 
-// A correction of a ruled wording isn't followed, since the ruling answers for that wording.
+// A correction of a ruled wording isn't followed, since the ruling answers for every spelling.
 pub spec fn Chapter.open_steps(self) -> [Step] {
   @corrections
     .filter(it => not @is_ruled(it.replaced))

@@ -26,8 +26,8 @@ type Mentions = Map<Text, List<Int>>
 pub type Lookup {
   pub readonly chapter: read Chapter,
   pub readonly outcomes: List<Outcome>,
-  pub readonly ruled: RuledWordings,
   pub readonly ends: Set<Text>,  // the outcomes' wordings
+  ruled: RuledWordings,
   covered: Spellings,  // the corrections' spellings of disputed wordings, unless a ruling has them
   mentions: Mentions,
 }
@@ -124,10 +124,6 @@ pub fn Lookup.other_spellings(self, outcome: Outcome) -> List<Text> {
     }
   } by {
     spelling_of(@chapter, outcome, wording)
-  }
-
-  prove every wording: Text {
-    if @chapter.covers(outcome, wording) { has_alike(own, wording) }
   }
 
   @covered.variants_of(own)

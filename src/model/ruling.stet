@@ -51,9 +51,6 @@ pub fn RuledWordings.new(rulings: [Ruling]) -> RuledWordings {
   claim result.rulings == rulings
 
   spellings = Spellings(union_of(rulings, ruling => ruling.wordings))
-  prove every wording: Text {
-    spellings.wordings.has(wording) == has_own_ruling(wording, rulings)
-  }
 
   RuledWordings { rulings, spellings }
 }

@@ -40,10 +40,6 @@ pub fn Spellings.variants_of(self, wordings: [Text]) -> List<Text> {
   }
 
   (own, alike) = (Set.of(wordings), union_of(wordings, wording => @of(wording)).keys())
-  prove every other: Text {
-    alike.has(other) == (@wordings.has(other) and has_alike(wordings, other))
-  }
-
   alike.filter(other => not own.has(other))
 }
 

@@ -135,7 +135,6 @@ proof fn backed_term(chapter: Chapter, entries: [Outline], term: Term) {
 
   wording = term.wording
   if chapter.is_held_back(wording) or chapter.is_circling(wording) {
-    prove chapter.is_held_back(wording)
     held_back_wording(chapter, wording)
     prove every entry in entries {
       if entry.lists(wording) { entry.outcome is :unsettled(_) }
@@ -143,7 +142,6 @@ proof fn backed_term(chapter: Chapter, entries: [Outline], term: Term) {
 
     prove not term.recommends(wording)
     prove if term.advice is :replace(answers) { term.recommends(answers[0]) }
-    prove term.advice is :wait
   }
 
   if chapter.is_ruled(wording) {
@@ -154,7 +152,5 @@ proof fn backed_term(chapter: Chapter, entries: [Outline], term: Term) {
           and ruling.covers(wording, chapter.rulings)
       }
     }
-
-    prove term.follows_a_ruling(chapter)
   }
 }

@@ -125,9 +125,4 @@ pub proof fn spelling_of(chapter: Chapter, outcome: Outcome, spelling: Text) {
     chapter.covers(outcome, spelling)
       == (outcome.wordings().has(spelling) or not has_own_ruling(spelling, chapter.rulings))
   }
-
-  prove every wording in outcome.wordings() { chapter.is_ruled(wording) == (outcome is :ruled(_)) }
-  prove every wording in outcome.wordings() {
-    if are_alike(wording, spelling) { chapter.is_ruled(wording) == chapter.is_ruled(spelling) }
-  }
 }

@@ -30,11 +30,6 @@ proof fn disputed_wording(chapter: Chapter, outcomes: List<Outcome>, wording: Te
   }
 
   if chapter.is_held_back(wording) { held_back_wording(chapter, wording) }
-  prove every ruling in chapter.rulings {
-    if has_alike(ruling.wordings, wording) {
-      outcomes.has(:ruled(ruling)) and is_disputed(outcomes, wording)
-    }
-  }
 }
 
 proof fn picking_is_filtering(
