@@ -155,9 +155,7 @@ test "a lead is shown every spelling that a ruling would cover, even one in a se
     expect waiting(team) == [(none, 0), (none, 0)]
     tab = team.lead.open_tab("/")
     tab.click("log in or sign in?")
-    expect tab.texts(css(".advice")) == [
-      "None of these is recommended until a lead rules. Nor is any other spelling, such as Log in.",
-    ]
+    expect tab.texts(css(".advice")) == ["None of these is recommended until a lead rules."]
     expect tab.texts(css("#corrections .change"))
       == ["log in → sign in", "sign in → log in", "Log in → enter", "enter → Log in"]
 

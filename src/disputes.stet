@@ -5,7 +5,7 @@ import ./access
 import ./account
 import ./model/chapter { Chapter, Outcome }
 import ./model/correction { Author, Scope }
-import ./model/entry { Entry, Lookup }
+import ./model/entry { Lookup }
 import ./model/undoing { Undoing }
 import ./state { State }
 import ./summary { Summary }
@@ -27,7 +27,7 @@ export query waiting(_: User, db: State) -> List<Summary> {
     }
   }
 
-  waiting_entries(db).map(it => Summary(db, it)).sorted_by(it => -it.correction_count)
+  waiting_summaries(db).sorted_by(it => -it.correction_count)
 }
 
 export query waiting_count(_: User, db: State) -> Int {
@@ -38,19 +38,19 @@ export query waiting_count(_: User, db: State) -> Int {
   access.chapters(db).sum(chapter => waiting_outcomes(Lookup(chapter)).size)
 }
 
-fn waiting_entries(db: State) -> List<Entry> {
+fn waiting_summaries(db: State) -> List<Summary> {
   claim every chapter in access.chapters(db) { has_all_waiting(result, chapter) }
 
-  var found = List<Entry>()
-  for chapter in access.chapters(db) { found.append(waiting_in(chapter)) }
+  var found = List<Summary>()
+  for chapter in access.chapters(db) { found.append(waiting_in(db, chapter)) }
   found
 }
 
-fn waiting_in(chapter: Chapter) -> List<Entry> {
+fn waiting_in(db: State, chapter: Chapter) -> List<Summary> {
   claim has_all_waiting(result, chapter)
 
   lookup = Lookup(chapter)
-  waiting_outcomes(lookup).map(outcome => lookup.entry_for(outcome))
+  waiting_outcomes(lookup).map(outcome => Summary(db, lookup.entry_for(outcome)))
 }
 
 fn waiting_outcomes(lookup: Lookup) -> List<Outcome> {
@@ -75,11 +75,13 @@ fn is_waiting(lookup: Lookup, outcome: Outcome) -> Bool {
   lookup.challenge_count(outcome, corrections) > 0
 }
 
-spec fn has_all_waiting(entries: [Entry], chapter: Chapter) -> Bool {
+spec fn has_all_waiting(summaries: [Summary], chapter: Chapter) -> Bool {
   if chapter.outcomes() returns outcomes {
     every outcome in outcomes {
       if needs_a_lead(chapter, outcome) {
-        any it in entries { it.scope == chapter.scope and it.outcome == outcome }
+        any it in summaries {
+          it.scope == chapter.scope and it.wordings == outcome.wordings()
+        }
       }
     }
   }

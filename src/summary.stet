@@ -23,7 +23,7 @@ pub data Summary {
   leading_in: List<Text>,
   source_terms: List<Text>,
   within: List<Arrow>,   // among `wordings`
-  leaving: List<Arrow>,  // from one of `wordings`, in any spelling, to any other
+  leaving: List<Arrow>,  // from one of `wordings`, or a ruling's other spellings, to any other
   forks: List<Arrow>,    // from one of `leading_in` to another entry
   correction_count: Int,
   challenge_count: Int,
@@ -53,7 +53,10 @@ pub fn Summary.new(db: State, entry: Entry) -> Summary {
 
   (scope, wordings) = (entry.scope, entry.outcome.wordings())
   headword = entry.outcome.headword()
-  (own, others) = (Set.of(wordings), Set.of(entry.other_spellings))
+
+  // Any number of circles can cover one spelling, so only a ruling's summary has its spellings.
+  spellings: List<Text> = if entry.outcome is :ruled(_) { entry.other_spellings } else { [] }
+  (own, others) = (Set.of(wordings), Set.of(spellings))
   outgoing =
     arrows(db, entry.corrections.filter(it => own.has(it.replaced) or others.has(it.replaced)))
   Summary {
@@ -65,7 +68,7 @@ pub fn Summary.new(db: State, entry: Entry) -> Summary {
     headword,
     recommended: entry.outcome.recommended(),
     wordings,
-    misspellings: misspellings(entry.outcome, entry.other_spellings, entry.corrections),
+    misspellings: misspellings(entry.outcome, spellings, entry.corrections),
     leading_in: entry.leading_in,
     source_terms: Set.of(entry.corrections.map(it => Text(it.source_term.trim())))
       .keys()

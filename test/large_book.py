@@ -1,6 +1,7 @@
 #!/usr/bin/env python3
 """Fills the built server with years' worth of corrections, and checks and times its answers."""
 import http.client
+import itertools
 import json
 import os
 import random
@@ -45,9 +46,9 @@ def sign_in_once_started():
     raise TimeoutError("the server didn't start")
 
 
-def log_all(steps):
+def log_all(steps, **options):
     def log(step):
-        call("corrections/log", scope=step[0], proposal={"replaced": step[1], "replacement": step[2]})
+        call("corrections/log", scope=step[0], proposal={"replaced": step[1], "replacement": step[2]} | options)
 
     with ThreadPoolExecutor(8) as reviewers:
         list(reviewers.map(log, steps))
@@ -123,6 +124,29 @@ def check_tangle(name, steps):
     call("labels/set_archived", id=scope["client_id"], is_archived=True)
 
 
+def check_spellings():
+    """Hundreds of circles have one wording between them, in other capitals, until one ruling ends them all."""
+    print("spellings:")
+    scope = {kind + "_id": call("labels/add", kind=kind, name="spellings") for kind in ("client", "language")}
+    waiting_before = call("disputes/waiting_count")
+    cases = itertools.product(*((letter, letter.upper()) for letter in "kreditkarte"))
+    spellings = ["".join(letters) for letters in itertools.islice(cases, TANGLE_SIZE)]
+    pairs = list(zip(spellings[::2], spellings[1::2]))
+    log_all([(scope, *step) for pair in pairs for step in (pair, pair[::-1])], keeps_spelling=True)
+    assert timed("disputes/waiting_count") == len(timed("disputes/waiting")) == waiting_before + len(pairs)
+    assert timed("book/search", wanted=scope)["counts"][0]["count"] == len(pairs)
+    assert {it["advice"] for it in timed("book/terms", scope=scope)} == {"wait"}
+
+    chosen = spellings[0]
+    circle = timed("entries/one", scope=scope, wording=chosen)
+    assert len(circle["corrections"]) == TANGLE_SIZE
+    timed("rulings/decide", seen=circle["dispute"], chosen=chosen, reason="")
+    assert timed("disputes/waiting_count") == waiting_before
+    assert [it["recommended"] for it in timed("book/search", wanted=scope)["entries"]] == [chosen]
+    terms = timed("book/terms", scope=scope)
+    assert len(terms) == TANGLE_SIZE and [it["wording"] for it in terms if it["advice"] == "keep"] == [chosen]
+
+
 settings = {"ADMIN_EMAIL": LOGIN["email"], "ADMIN_PASSWORD": LOGIN["password"]}
 with open("server.log", "w") as output:
     server = subprocess.Popen([os.environ["PROGRAM"]], env=os.environ | settings, stdout=output, stderr=output)
@@ -133,6 +157,7 @@ with open("server.log", "w") as output:
         check_long_text(scope)
         for name, steps in tangles():
             check_tangle(name, steps)
+        check_spellings()
     finally:
         server.terminate()
         server.wait()

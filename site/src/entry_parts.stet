@@ -43,9 +43,6 @@ pub view Advice(entry: Summary) {
   <p class="advice">
     if entry.status is :unsettled {
       "None of these is recommended until a lead rules."
-      if not entry.misspellings.is_empty() {
-        " Nor is any other spelling, such as " <Struck wordings={entry.misspellings}/> "."
-      }
       if not entry.leading_in.is_empty() {
         " Also corrected: " <Struck wordings={entry.leading_in}/>
       }

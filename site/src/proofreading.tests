@@ -149,3 +149,11 @@ test "each wording is found unless it's inside a longer one, and a word takes it
     expect mark == expected.filter(it => it.start <= at < it.end).map(it => Int(it.mark)).max()
   }
 }
+
+test "a long draft is checked against many wordings that nest and overlap" {
+  nested = List.filled_by(60, n => term("a ".repeat(n) + "a", :wait))
+  numbered = List.filled_by(1500, n => term("end {n}", :keep))
+  markup = mark_up("a ".repeat(1000) + "end 7 word ".repeat(1000), nested + numbered)
+  expect markup.found
+    == List.filled(1000 - 59, nested[59].wording) + List.filled(1000, Text("end 7"))
+}
