@@ -8,6 +8,12 @@ A translation agency's book of reviewers' corrections. It notices when the corre
 
 Everyone can see each circle drawn, and a table of who keeps undoing whom. NOTES.md has the rules, and the questions that the brief leaves open.
 
+## Limits
+- A ruling or an unsettled circle covers its wordings in every *spelling*: with any capitals, and either shape of apostrophe. So "sie" can't stay right once "Sie" is ruled out, unless a lead chose "sie" itself.
+- The draft check finds wordings that overlap, by one rule for all scripts. In those without spaces that can raise a false alarm, where the end of one word and the start of the next spell a wording of the book.
+- The book doesn't know that a language is Turkish, so "Işık" and "ışık" are two wordings.
+- The CSV is for spreadsheets. A wording that one might run or change, such as "-ize", gets a ' before it, which a translation tool would keep.
+
 ## Starting it
 
     ADMIN_EMAIL=you@example.com ADMIN_PASSWORD=a-long-password stet run --watch
@@ -18,13 +24,13 @@ Open http://127.0.0.1:8081 and sign in with those, as the first lead. The empty 
 
 ## How sure the rules are
 
-A proof covers every call that returns, and takes the word of Stet's store and accounts. None says that a fair request is accepted, which is tested. To a proof, wordings are the same only if they're spelled exactly alike, so none stops the book from recommending a ruled-out wording in other capitals. NOTES.md's first question is about that.
+A proof covers every call that returns, and takes the word of Stet's store and accounts. None says that a fair request is accepted, which is tested. To a proof, two spellings are of one wording if they have the same key. That the key ignores just capitals and apostrophes is tested.
 
 **Proved for every mutation,** including any that's added later, and also checked on every change (src/rules.stet):
 - Only a lead makes or changes a ruling, in their own name.
 - A ruling is never removed, and keeps its client, its language, its wordings and its earlier decisions.
-- No correction that's shown as a ruling's earlier disagreement is removed. Nor is any other correction of a ruled wording that came before the latest decision.
-- No wording gets a second ruling for a client and a language. A new release also checks that of the saved rows before it starts.
+- No correction that's shown as a ruling's earlier disagreement is removed. Nor is any other correction of a ruled wording, in any spelling that the ruling covers, that came before the latest decision.
+- No one spelling gets a second ruling for a client and a language. A new release also checks that of the saved rows before it starts.
 - Only a reviewer or a lead logs a correction, under their own account, and nobody rewrites one. The sample's corrections are under no account, and only a lead adds those.
 - Only its reviewer or a lead withdraws a correction.
 - Only a reviewer or a lead adds a client or a language, only a lead changes one, and nobody removes one.
@@ -34,30 +40,33 @@ A proof covers every call that returns, and takes the word of Stet's store and a
 **Proved of the server's answers:**
 - The rows that are gathered for a client and a language are all of theirs, and nobody else's (`State.chapter`).
 - Every unsettled circle is within one entry, and any two wordings of such an entry really are on a circle together. The proofs define a circle in the brief's own words (src/model/chapter.stet).
-- No search result, entry, draft check or CSV row recommends a wording that's in an unsettled circle, or that a lead has ruled out.
+- No search result, entry, draft check or CSV row recommends a wording that's in an unsettled circle, or that a lead has ruled out, in any spelling, unless a lead chose that very spelling.
 - For each wording of a ruling, its entry, the draft check and the CSV give the chosen wording and nothing else, whatever has been logged since. For each wording of an unsettled circle, the draft check and the CSV say to wait.
-- A correction is a challenge just if it opposes a ruling and came after today's choice was made. It's open if it came after the latest decision, and answered if a lead has upheld the ruling since (src/model/ruling.stet).
+- In the draft check's advice, any other spelling of a circle's wording waits too. Each logged spelling of a ruled-out wording is there, and no spelling of a ruled wording waits, or gets any answer but that of a ruling that covers it. The CSV's rows for those spellings are only tested, apart from what they never recommend.
+- A correction is a challenge just if it opposes a ruling, in any spelling that the ruling covers, and came after today's choice was made. It's open if it came after the latest decision, and answered if a lead has upheld the ruling since (src/model/ruling.stet).
 - A ruling's entry lists every challenge, open or answered, and counts the open ones. Any other entry that lists a challenge marks it as one.
 - Every unsettled circle, and every ruling with an open challenge, is on the waiting list, unless its client or language is archived.
 
 The draft check's proofs stop at the advice that the page is sent (`book.terms`). The CSV's stop at one client's and language's rows, before they're written out (`rows_for`). Which came first is told by ids, and that later ids sort later is the store's promise.
 
-**Proved of the mutation that leads decide with** (src/rulings.stet): it saves nothing if, since the lead saw the dispute, its wordings have changed, a lead has decided on it, or one of its wordings has gained or lost a correction. Nor does it if the wording that they chose has been replaced by a correction that they didn't see. Otherwise it can only save their choice for that dispute, and changes no other ruling. This doesn't cover the sample, or a mutation that's added later. That the page shows those corrections, and sends what the lead really saw, is only tested.
+**Proved of the mutation that leads decide with** (src/rulings.stet): it saves nothing if, since the lead saw the dispute, its wordings have changed, a lead has decided on it, or one of its wordings has gained or lost a correction, in any spelling that it covers. Nor does it if the wording that they chose has been replaced, in any such spelling, by a correction that they didn't see. Otherwise it can only save their choice for that dispute, and changes no other ruling. This doesn't cover the sample, or a mutation that's added later. That the page shows those corrections, and sends what the lead really saw, is only tested.
 
-**Checked on every change, and tested:** a ruling begins with one whole unsettled circle, and never takes a wording from another circle. That's proved only of the mutation above. Each row belongs to a client and a language that the book has. No person, client or language is given another's name.
+**Checked on every change, and tested:** a ruling begins with one whole unsettled circle, and is never changed to a spelling of another dispute's wording, unless it already had that wording. That's proved only of the mutation above. Each row belongs to a client and a language that the book has. No person, client or language is given another's name.
 
 **Only tested:**
 - The advice for a wording that's in no circle or ruling, apart from what it never recommends, and which wordings are listed as leading to an answer.
+- Which other spellings of a ruling's choice are told to change.
 - That nothing but a challenge is marked as one on another entry, and that the waiting list has nothing extra.
 - Which entries a search finds, the count in the header, who undoes whom, the warnings as a reviewer types, and which spellings count as one wording.
-- Finding the book's wordings in a draft, and all that the page shows.
+- Finding the book's wordings in a draft, which is compared with a search of every stretch of drawn drafts, and which spelling a draft is held to.
+- All that the page shows.
 - Who may read what, and who may manage accounts. One test tries the routes as outsiders with a member's email address changed, and package.stet stops the book's own modules from looking up an account.
 
-src/history.tests plays drawn histories of logging, withdrawing, ruling, upholding and changing, over two clients and two languages, and compares the server with a slow, plain model after each step. Other scenes have races, lost replies, restarts and disk faults. `--thorough` tries each race in only a dozen or so orders, and `--for 5m` in hundreds of runs.
+src/history.tests plays drawn histories of logging, withdrawing, ruling, upholding and changing, over two clients and two languages and with several spellings of a wording, and compares the server with a slow, plain model after each step. Other scenes have races, lost replies, restarts and disk faults. `--thorough` tries each race in only a dozen or so orders, and `--for 5m` in hundreds of runs.
 
 Each search works the book out afresh, which took under 50 ms for the 10,000 corrections in test/large_book.py. A book many times that size would need a cache.
 
-Entries overlap where a wording was replaced in several ways, so the work can grow with the square of one such tangle. The script checks that the book's queries answer for tangles of 1,500 corrections. At 3,000 to 4,000, the Circles screen, that client's draft check or the CSV can run out of memory, and at 10,000 a search took 20 seconds. The count in the header, which every screen waits for, builds no entries, so a lead can still withdraw corrections or archive the client.
+Entries overlap where a wording was replaced in several ways, or its spellings are in several circles, so the work can grow with the square of one such tangle. The script checks that the book's queries answer for tangles of 1,500 corrections. At 3,000 to 4,000, the Circles screen, that client's draft check or the CSV can run out of memory, and at 10,000 a search took 20 seconds. The count in the header, which every screen waits for, builds no entries, so a lead can still withdraw corrections or archive the client.
 
 ## Finding your way
 - src/model/ has the ideas, as plain functions. Start at chapter.stet. Its folder proofs/ has the lemmas, which you can skip.

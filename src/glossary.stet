@@ -1,4 +1,4 @@
-// The book's advice as a spreadsheet, to import into a translation tool.
+// The book's advice as a spreadsheet.
 import csv
 import server/backend
 import server/http { Request, SignedIn }
