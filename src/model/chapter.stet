@@ -145,6 +145,12 @@ pub fn Chapter.choices(self, outcome: Outcome) -> List<Text> {
       disputes = @outcomes().filter(it => it is not :agreed(_) and it != outcome)
       taken = Spellings(union_of(disputes, it => it.wordings()))
       prove every other in @rulings { other == ruling or disputes.has(:ruled(other)) }
+      prove every other in @outcomes() {
+        if other is :unsettled(circle) {
+          every wording in circle { taken.wordings.has(wording) }
+        }
+      }
+
       prove every wording: Text {
         if @is_held_back(wording) {
           any other in taken.wordings { are_alike(other, wording) }

@@ -147,7 +147,7 @@ pub fn Lookup.leading_to(self, outcome: Outcome) -> List<Text> {
     not @ends.has(wording) and not @chapter.is_ruled(wording) and not @chapter.is_held_back(wording)
   }
 
-  graph
+  reached = graph
     .reachable(outcome.wordings() + @other_spellings(outcome), wording => {
       (@mentions.get(wording) else []).filter_map(position => {
         step = @chapter.corrections[position]
@@ -159,7 +159,8 @@ pub fn Lookup.leading_to(self, outcome: Outcome) -> List<Text> {
       })
     })
     .keys()
-    .filter(wording => not @is_end(wording))
+  prove every wording in reached { @ends.has(wording) or @chapter.has_logged(wording) }
+  reached.filter(wording => not @is_end(wording))
 }
 
 pub fn Lookup.mentioning(self, wordings: [Text]) -> List<Correction> {
