@@ -1,8 +1,8 @@
 # Notes
 
 ## Open questions
-- **After a ruling between two spellings, may the chosen one take a capital to begin a sentence?** Here it may not, since only the very spelling that a lead chose is right. So once "e-mail" is chosen over "E-Mail", the draft "E-mail us" is told to use "e-mail". The same goes for a ruling between apostrophes, and for one that was changed to another spelling and back.
-- **Are two unsettled circles one, if they share a wording only in other spellings?** Here they stay two, as with "log in" ⇄ "sign in" and "Log in" ⇄ "enter". Each lists the other's corrections of that wording, and a ruling on either covers it, which can end the other circle.
+- **Does respelling a meaning's name uphold the ruling?** Here it changes it, since only the same names and choices uphold one. So after "map" becomes "Map", the challenges join the earlier disagreement.
+- **Are the replacements of a wording's other spellings among its "direct replacements"?** Here they aren't, since spellings are apart until a circle or a ruling covers them. The lead is shown those corrections, and can change the ruling to their replacements afterward.
 
 ### Decided by the owner
 - Several people can be leads, and any lead can change any ruling.
@@ -12,9 +12,11 @@
 - An answered challenge that only brings in a ruled-out wording can be withdrawn.
 - The book doesn't know that a language is Turkish, and the CSV is for spreadsheets.
 - "sie" can't stay right once "Sie" is ruled out.
+- After a ruling between two spellings, only the very one that was chosen is right, even at the start of a sentence.
+- Two unsettled circles stay two if they share a wording only in other spellings. Each lists the other's corrections of it, and a ruling on either covers it, which can end the other.
 
 ## Rules that always hold
-A wording's *spellings* differ only in capitals or the shape of an apostrophe.
+A wording's *spellings* differ only in capitals or the shape of an apostrophe. A correction is *for* a meaning if its source term is that meaning's name, in any spelling.
 
 ### Who may do what
 - A visitor sees nothing of the book. Only a lead invites people, gives roles, disables accounts and sees email addresses.
@@ -28,14 +30,18 @@ A wording's *spellings* differ only in capitals or the shape of an apostrophe.
 - A correction changes something, and belongs to one client and one language that the book has.
 - Corrections form a circle only within the same client and language.
 - The book never recommends a wording that's in an unsettled circle or ruled out, in any spelling, unless a lead chose that very spelling.
-- The draft check never passes a wording that has to change or wait, unless it's inside a longer wording of the book.
+- A wording that was chosen by meaning is never recommended or called right without its meaning, or for another meaning, on any screen or in the CSV.
+- The draft check never passes a wording that has to change, has to wait or depends on the meaning, unless it's inside a longer wording of the book.
 
 ### Rulings
 - Only a lead makes or changes a ruling, and does so in their own name.
-- A ruling begins with one whole circle, and chooses one of its wordings.
+- A ruling begins with one whole circle, and chooses among its wordings. Or it begins with a replaced wording that no circle or ruling covers, and whatever is chosen for that.
+- A decision gives one answer, or names two to six meanings and chooses a wording for each. No name comes twice, in any spelling, and the meanings don't all have the same choice.
 - A wording has at most one ruling for a client and a language. An earlier release could rule on its spellings apart, and each of those keeps its own ruling.
 - While a ruling stands, the book gives its answer for each of its wordings, whatever is logged later.
 - No reviewer can change a ruling's answer, or oppose it unseen, by how they spell a wording.
+- No reviewer can change what a ruling says of its wordings, whatever source term they give.
+- A saved book gives the same answers as before, until a lead decides otherwise.
 - A later correction that opposes a ruling is shown as a challenge on every entry that lists it, until it's withdrawn or the choice is changed.
 - A ruling is never removed, and neither are its earlier decisions or the disagreement beneath it.
 - A lead never rules on a dispute that has changed since they saw it, or overrules a correction that they weren't shown.
@@ -43,14 +49,14 @@ A wording's *spellings* differ only in capitals or the shape of an apostrophe.
 ## Other rules that a user would notice
 - Circles that share a wording are one circle, and get one ruling. A circle is made of exact spellings.
 - A ruling or an unsettled circle covers its wordings in every spelling, whichever was logged first, and its entry lists their corrections. Each spelling of a circle's wording waits, and each spelling of a ruled-out one gets the ruling's answer.
-- Another spelling of a ruling's choice counts as that choice, and has no row in the CSV. It's told to change only if it's also a spelling of a ruled-out wording, was corrected to the chosen spelling, or was proposed for the ruling with more than a first capital added.
+- Another spelling of a ruling's choice counts as that choice, and has no row in the CSV. It's told to change only if it's also a spelling of a ruled-out wording, was corrected to the chosen spelling, or was proposed for the ruling with more than a first capital added. It then gets every answer.
 - If an earlier release gave two spellings a ruling each, a third spelling is covered by both. Once it's logged it can get both answers, and a correction of it can challenge both.
 - Extra spaces, invisible characters and how an accent was typed never make a different wording. Accents do, and so do the joiners and variation selectors that some scripts spell with.
 - A wording that differs from one in the book only in capitals or the shape of an apostrophe is logged as the book has it, unless the reviewer asks to keep their spelling, or that difference is the correction. If the book has several spellings, the log and the draft check take the nearest. But if one is ruled out, the draft check holds any spelling that the book lacks to that one.
 - The book follows corrections until it reaches a wording that nobody has replaced, a circle or a ruling. So a wording that only leads into an unsettled circle has no answer yet.
 - A correction that leads out of a circle or a ruling is listed there, and doesn't make its replacement recommended.
-- If such a replacement appears nowhere else, the draft check and the CSV give it the answers of all the rulings that it was proposed for, or else say to wait.
-- A correction opposes a ruling if it replaces any spelling of the ruling's wordings with anything but the very spelling that was chosen, or brings in any spelling of one that was ruled out. In a book from an earlier release, one that came before the ruling was last upheld counts as answered.
+- If such a replacement appears nowhere else, the draft check and the CSV give it every answer of all the rulings that it was proposed for, or else say to wait.
+- A correction opposes a choice if it replaces any spelling of the ruling's wordings with anything but the very spelling that was chosen, or brings in any spelling of another of them. In a book from an earlier release, one that came before the ruling was last upheld counts as answered.
 - A lead answers challenges by upholding the ruling or changing it. Upheld, they stay as answered challenges. Changed, they join the earlier disagreement, or the related corrections if what they replaced isn't one of the ruling's wordings.
 - A ruling can be changed to any wording that a reviewer has proposed for one of its own, including another spelling of them, unless that's in an unsettled circle or has another ruling, in any spelling. Its page lists the corrections of those proposals, in any spelling, and they count as part of the dispute.
 - Withdrawing a correction can dissolve an unsettled circle. A correction of a ruled wording, in any spelling, can't be withdrawn once a lead has decided with it in view.
@@ -64,4 +70,23 @@ A wording's *spellings* differ only in capitals or the shape of an apostrophe.
 - A search looks at wordings and source terms, and ignores capitals and accents. The entries for exactly that wording come first, and then the latest.
 - A circle of more than eight wordings is listed but not drawn.
 - A draft is checked in the browser, and is neither sent nor stored. The check finds whole wordings in any spelling, and doesn't know inflected forms.
-- The check lists every wording that it finds, unless at that place it lies wholly inside a longer one. Text that two wordings share takes the more serious mark: to replace, then waiting, then right.
+- The check lists every wording that it finds, unless at that place it lies wholly inside a longer one. Text that two wordings share takes the more serious mark: to replace, then waiting, then depending on the meaning, then right.
+
+### Ruling by meaning
+- A meaning's name has 1 to 120 characters, and loses its extra spaces and invisible characters as a wording does. The form offers the dispute's source terms as names.
+- The same names and choices, in any order, uphold a ruling. Anything else changes it.
+- A later correction that's for a meaning is judged as if that meaning's choice were the only answer. Any other is a challenge if it opposes every meaning's choice, or replaces any spelling of one choice with another choice.
+- One that's for no meaning and is no challenge isn't called in line with the ruling. Its reviewer is told the answers as they type, and it's listed among the related corrections.
+- A reviewer who types one of the ruling's wordings, in either field and any spelling, is offered its meanings as source terms.
+- Two corrections that are for different meanings of a ruling on their circle are no undoing, and the earlier can still be undone by a third. Only the latest decision's meanings count, here and in a search.
+- A wording of the ruling that was chosen for no meaning is to be replaced, and gets every answer.
+- A chosen wording depends on the meaning, and gets every answer. If no correction had replaced it, in any spelling, by the latest decision, it's simply right for its own meanings. So upholding a ruling against a challenge that replaced it makes it depend.
+- A wording that leads into the ruling gets one meaning's answer where the correction that enters the ruling is for that meaning, and otherwise every answer. If it enters in several ways, it gets the answers of each.
+- The CSV has a row for each answer, which says "keep" if that's the wording itself. Its last column, "Meaning", is empty for other advice.
+- A correction that brings in a proposal, and has a source term, counts as part of the dispute, since a change by meaning could overrule it.
+
+### Ruling without a circle
+- A lead starts from any entry that lists a correction of the wording. The choices are that wording and its direct replacements, except any that an unsettled circle or a ruling covers.
+- The dispute is every correction that takes out or puts in one of those choices, in any spelling.
+- The ruling has that wording and whatever is chosen. A replacement that wasn't chosen is only a proposal, so bringing it in for some other wording is no challenge.
+- Chains and forks aren't on the waiting list.
