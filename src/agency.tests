@@ -6,9 +6,11 @@ import ./corrections { Proposal }
 import ./entries { Detail }
 import ./labels
 import ./model/correction { Scope }
+import ./model/examples { written }
 import ./people { invited }
 import ./rulings
 import ./sample
+import ./summary { Summary }
 
 // Ann and Bo are reviewers, and `scope` is Acme in English.
 pub data Agency { lead: TestClient, ann: TestClient, bo: TestClient, scope: Scope }
@@ -47,7 +49,11 @@ pub fn Agency.entry(self, wording: Str) -> Detail {
   @lead.send(Server.entries.one(@scope, wording)) else panic("there's no such entry")
 }
 
-pub fn Agency.answer(self, wording: Str) -> Text? { @entry(wording).summary.recommended }
+pub fn Agency.answer(self, wording: Str) -> Text? { recommended(@entry(wording).summary) }
+
+pub fn recommended(entry: Summary) -> Text? {
+  if entry.answers.is_empty() { none } else { written(entry.answers) }
+}
 
 // The call that decides on a wording's entry as it is now.
 pub fn Agency.deciding(self, wording: Str, chosen: Str) -> ExportCall<()> {

@@ -28,9 +28,9 @@ const page_size = 20
 export query search(_: User, db: State, wanted: Search) -> Results {
   claim if succeeds {
     every listed in result.entries {
-      if listed.recommended is some(wording) {
+      every answer in listed.answers {
         any chapter in access.chapters(db) {
-          chapter.scope == listed.scope and chapter.may_recommend(wording)
+          chapter.scope == listed.scope and chapter.may_recommend(answer)
         }
       }
     }
@@ -51,7 +51,7 @@ export query search(_: User, db: State, wanted: Search) -> Results {
   entries = on_page.map(it => Summary(db, it.lookup.entry_for(it.outcome)))
   prove every i, it in on_page {
     entries[i].scope == it.lookup.chapter.scope
-      and if entries[i].recommended is some(wording) { it.lookup.chapter.may_recommend(wording) }
+      and every answer in entries[i].answers { it.lookup.chapter.may_recommend(answer) }
   }
 
   Results {

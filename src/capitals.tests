@@ -1,12 +1,13 @@
 // Scenes in which reviewers and translators spell a disputed wording in other ways.
 import test_tabs { css }
 import server/scenarios
-import ./agency { Agency, in_a_circle }
+import ./agency { Agency, in_a_circle, recommended }
 import ./book { Search }
 import ./check_screen { checking }
 import ./corrections { Proposal }
 import ./disputes
 import ./main { play }
+import ./model/examples { answers_of }
 
 with scenarios, test_tabs
 
@@ -28,7 +29,7 @@ fn findings(team: Agency, draft: Str) -> List<Text> {
 
 // Each waiting entry's answer, and its number of open challenges.
 fn waiting(team: Agency) -> List<(Text?, Int)> {
-  team.lead.send(Server.disputes.waiting()).map(it => (it.recommended, it.challenge_count))
+  team.lead.send(Server.disputes.waiting()).map(it => (recommended(it), it.challenge_count))
 }
 
 fn csv_rows(team: Agency) -> List<Text> {
@@ -40,11 +41,11 @@ test "correcting the capitals of a ruled-out wording is a challenge" {
     team = ruled()
     typed = Proposal { replaced: "Log In", replacement: "Log in" }
     expect team.ann.send(Server.corrections.preview(team.scope, typed))?.effect
-      == :challenges("sign in")
+      == :challenges(answers_of("sign in"))
 
     team.log(team.ann, "Log In", "Log in")
     expect waiting(team) == [(some("sign in"), 1)]
-    expect team.bo.send(Server.book.search(Search {})).entries.map(it => it.recommended)
+    expect team.bo.send(Server.book.search(Search {})).entries.map(it => recommended(it))
       == [some("sign in")]
     expect csv_rows(team) == [
       "log in,replace,sign in",
@@ -138,7 +139,7 @@ test "correcting the capitals of a wording in a circle doesn't get it recommende
       == :touches_circle(["log in", "sign in"])
 
     team.log(team.ann, "Log In", "Log in")
-    expect team.bo.send(Server.book.search(Search {})).entries.map(it => it.recommended) == [none]
+    expect team.bo.send(Server.book.search(Search {})).entries.map(it => recommended(it)) == [none]
     expect csv_rows(team)
       == ["log in", "sign in", "Log In", "Log in"].map(it => "{it},wait for a ruling,")
   })

@@ -1,5 +1,6 @@
 // One entry in full: its answer, the decisions behind that, and every correction.
 import server/backend { User }
+import ../share/answer { Answer, are_same }
 import ./access
 import ./account
 import ./model/chapter { Chapter }
@@ -17,8 +18,8 @@ pub data ShownCorrection {
   reason: Text,
   reviewer: Text,
   at: Moment,
-  stance: Stance?,                   // toward the entry's ruling, if it has one
-  challenged_elsewhere: List<Text>,  // the choices of other rulings that it challenges
+  stance: Stance?,                           // toward the entry's ruling, if it has one
+  challenged_elsewhere: List<List<Answer>>,  // the answers of other rulings that it challenges
   may_withdraw: Bool,
 }
 
@@ -27,7 +28,7 @@ pub type Verb = ruled | upheld | changed
 pub data ShownDecision {
   key id: Text,
   verb: Verb,
-  chosen: Text,
+  answers: List<Answer>,
   reason: Text,
   lead: Text,
   at: Moment,
@@ -54,8 +55,8 @@ export query one(user: User, db: State, scope: Scope, wording: Text) -> Detail? 
     }
   }
 
-  claim if succeeds and result is some(detail) and detail.summary.recommended is some(answer) {
-    db.chapter(scope).may_recommend(answer)
+  claim if succeeds and result is some(detail) {
+    every answer in detail.summary.answers { db.chapter(scope).may_recommend(answer) }
   }
 
   // A challenge is marked on any other page that lists it, too.
@@ -67,7 +68,7 @@ export query one(user: User, db: State, scope: Scope, wording: Text) -> Detail? 
 
 fn Detail.new(db: State, user: User, chapter: Chapter, found: Entry) -> Detail {
   proved require found.is_from(chapter)
-  claim result.summary.recommended == found.outcome.recommended()
+  claim result.summary.answers == found.outcome.answers()
   claim result.marks_challenges(chapter)
   claim if found.outcome is :ruled(standing) { result.shows(standing, chapter) }
 
@@ -107,7 +108,7 @@ fn shown_correction(db: State, user: User, reading: Reading, within: Entry) -> S
     reviewer: account.author_name(db, logged.author),
     at: logged.at,
     stance: own.map(ruling => ruling.stance_of(reading)),
-    challenged_elsewhere: challenged.map(it => Text(it.latest.chosen)),
+    challenged_elsewhere: challenged.map(it => it.latest.answers),
     may_withdraw: access.withdrawal_refusal(user.id, user.role, reading) is none,
   }
 }
@@ -117,14 +118,18 @@ fn shown_decisions(db: State, ruling: Ruling) -> List<ShownDecision> {
   for decision in ruling.earlier + [ruling.latest] {
     verb: Verb = match shown.last() {
       none => :ruled
-      some(previous) => if previous.chosen == decision.chosen { :upheld } else { :changed }
+      some(previous) => if are_same(previous.answers, decision.answers) {
+        :upheld
+      } else {
+        :changed
+      }
     }
 
     lead = account.name_of(db, decision.lead_id)
     shown.push(ShownDecision {
       id: decision.id,
       verb,
-      chosen: decision.chosen,
+      answers: decision.answers,
       reason: decision.reason,
       lead,
       at: decision.at,
@@ -136,7 +141,7 @@ fn shown_decisions(db: State, ruling: Ruling) -> List<ShownDecision> {
 
 spec fn Detail.shows(self, ruling: Ruling, chapter: Chapter) -> Bool {
   (logged, rulings) = (chapter.corrections, chapter.rulings)
-  @summary.recommended == ruling.latest.chosen
+  @summary.answers == ruling.latest.answers
     and @summary.challenge_count == logged.count(it => ruling.is_open_challenge(it, rulings))
     and every it in logged {
       if ruling.is_challenge(it, rulings) {
@@ -161,7 +166,7 @@ spec fn ShownCorrection.marks_challenges(self, logged: Correction, rulings: [Rul
   @id == logged.id and every ruling in rulings {
     if ruling.is_challenge(logged, rulings) {
       @stance is some(:challenge | :answered_challenge)
-        or @challenged_elsewhere.has(ruling.latest.chosen)
+        or @challenged_elsewhere.has(ruling.latest.answers)
     }
   }
 }

@@ -4,6 +4,7 @@ import server/backend
 import server/http { Request, SignedIn }
 import server/sheets
 import server/verbs { Verbs }
+import ../share/answer { Answer }
 import ./access
 import ./model/advice { Term }
 import ./model/chapter { Chapter }
@@ -22,7 +23,7 @@ fn sheet_of(db: State) -> csv.Writer {
     client = db.label_name(chapter.scope.client_id)
     language = db.label_name(chapter.scope.language_id)
     for row in rows_for(chapter) {
-      sheet.write_row([client, language, row.wording, row.verdict, row.answer])
+      sheet.write_row([client, language, row.wording, row.verdict, row.answer?.wording else ""])
     }
   }
 
@@ -30,11 +31,13 @@ fn sheet_of(db: State) -> csv.Writer {
 }
 
 // A row's last three columns.
-data Row { wording: Text, verdict: Text, answer: Text = "" }
+data Row { wording: Text, verdict: Text, answer: Answer? = none }
 
 fn rows_for(chapter: Chapter) -> List<Row> {
   // The column "Use" never has a wording that's in an unsettled circle, or that was ruled out.
-  claim every row in result { row.answer == "" or chapter.may_recommend(row.answer) }
+  claim every row in result {
+    if row.answer is some(answer) { chapter.may_recommend(answer) }
+  }
 
   claim every wording: Text {
     if chapter.is_circling(wording) {
@@ -44,13 +47,14 @@ fn rows_for(chapter: Chapter) -> List<Row> {
 
   claim if chapter.has_separate_rulings() {
     every ruling in chapter.rulings {
-      answer = Text(ruling.latest.chosen)
       every wording in ruling.wordings {
-        say_only(result, Row {
-          wording,
-          verdict: if wording == answer { "keep" } else { "replace" },
-          answer,
-        })
+        every answer in ruling.latest.answers {
+          say_only(result, Row {
+            wording,
+            verdict: if wording == answer.wording { "keep" } else { "replace" },
+            answer,
+          })
+        }
       }
     }
   }
@@ -71,15 +75,17 @@ fn rows_for(chapter: Chapter) -> List<Row> {
 // A wording that has several answers gets a row for each.
 fn rows_of(term: Term) -> List<Row> {
   claim every row in result {
-    row.wording == term.wording and (row.answer == "" or term.recommends(row.answer))
+    row.wording == term.wording
+      and if row.answer is some(answer) { term.advice.answers().has(answer) }
   }
 
   wording = term.wording
-  match term.advice {
-    :keep => [Row { wording, verdict: "keep", answer: wording }]
-    :replace(answers) => answers.map(answer => Row { wording, verdict: "replace", answer })
-    :wait => [Row { wording, verdict: "wait for a ruling" }]
-  }
+  if term.advice is :wait { return [Row { wording, verdict: "wait for a ruling" }] }
+  term.advice.answers().map(answer => Row {
+    wording,
+    verdict: if answer.wording == wording { "keep" } else { "replace" },
+    answer,
+  })
 }
 
 // The row is there, and no other says anything else about its wording.

@@ -2,7 +2,8 @@
 import calls { ExportCall, Seen }
 import random { Rng }
 import server/scenarios { TestClient, kill, move_clock, start }
-import ./agency { Agency }
+import ../share/answer { Answer }
+import ./agency { Agency, recommended }
 import ./book
 import ./corrections { Proposal }
 import ./disputes
@@ -10,6 +11,7 @@ import ./entries
 import ./main { play }
 import ./model/advice { Advice }
 import ./model/correction { Scope }
+import ./model/examples { written }
 import ./people { invited }
 import ./plain_book { Logged, PlainBook, distinct_sorted }
 import ./rulings { Dispute }
@@ -243,18 +245,19 @@ fn expect_same_entries(lead: TestClient, place: Place) {
       challenged = model.rulings
         .filter(it => it.stance_of(logged) is :challenge | :answered_challenge)
         .map(it => it.chosen())
-      expect shown.challenged_elsewhere == challenged.filter(it => it != detail.summary.recommended)
+      expect shown.challenged_elsewhere.map(it => written(it))
+        == challenged.filter(it => it != recommended(detail.summary))
     }
 
     if disputed.is_empty() {
-      expect detail.summary.recommended.map(it => model.answers_for(wording).has(it)) != false
+      expect detail.summary.answers.all(it => model.answers_for(wording).has(written([it])))
       continue
     }
 
     ruling = model.ruling_on(wording)
     expect detail.summary.wordings.sorted() == disputed
-    expect detail.summary.recommended == ruling?.chosen()
-    expect detail.decisions.map(it => it.chosen) == (ruling?.choices else [])
+    expect recommended(detail.summary) == ruling?.chosen()
+    expect detail.decisions.map(it => written(it.answers)) == (ruling?.choices else [])
     expect detail.choices.sorted() == model.choices_for(wording)
 
     // The page shows just what a decision says was seen, and that has all that a choice overrules.
@@ -276,7 +279,7 @@ fn expect_same_advice(reader: TestClient, places: [Place]) {
       == place.model.wordings().filter(it => not place.model.counts_as_chosen(it))
     for term in terms {
       advice: Advice = if term.advice is :replace(answers) {
-        :replace(answers.sorted())
+        :replace(answers.sorted_by(it => written([it])))
       } else {
         term.advice
       }
@@ -286,8 +289,8 @@ fn expect_same_advice(reader: TestClient, places: [Place]) {
         it => it.wordings.has(term.wording) and it.chosen() != term.wording
       )
       rows.append(match advice {
-        :keep => ["{place.name},{term.wording},keep,{term.wording}"]
-        :replace(answers) => answers.map(it => "{place.name},{term.wording},replace,{it}")
+        :keep(_) => ["{place.name},{term.wording},keep,{term.wording}"]
+        :replace(answers) => answers.map(it => "{place.name},{term.wording},replace,{it.wording}")
         :wait => ["{place.name},{term.wording},wait for a ruling,"]
       })
     }
@@ -302,7 +305,8 @@ fn fair_advice(model: PlainBook, wording: Text) -> Advice {
   sources: List<Text> = if proposed_for.is_empty() { [wording] } else { proposed_for }
   answers = distinct_sorted(sources.flat_map(source => model.answers_for(source)))
   if answers.is_empty() { return :wait }
-  if answers == [wording] { :keep } else { :replace(answers) }
+  given = answers.map(it => Answer { wording: it })
+  if answers == [wording] { :keep(given) } else { :replace(given) }
 }
 
 fn expect_same_waiting(reader: TestClient, places: [Place]) {

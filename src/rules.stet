@@ -103,7 +103,8 @@ pub fn rulings_fit_disputes(before: State, after: State) -> Bool {
     if old_row is some(previous) {
       if ruling != previous.followed_by(ruling.latest) { return false }
       chapter = Chapter { scope: ruling.scope, corrections, rulings: others + [previous] }
-      return chapter.choices(:ruled(previous)).has(ruling.latest.chosen)
+      choices = chapter.choices(:ruled(previous))
+      return ruling.latest.answers.all(it => choices.has(it.wording))
     }
 
     Chapter { scope: ruling.scope, corrections, rulings: others }.outcomes()

@@ -1,11 +1,12 @@
 // A lead's decisions: ruling on a circle, and upholding or changing a ruling.
 import calls { Seen }
 import server/backend { Tx, User }
+import ../share/answer { Answer }
 import ./access
 import ./model/chapter { Chapter }
 import ./model/correction { Reason, Scope, Wording }
 import ./model/entry { Entry }
-import ./model/ruling { Decision, Ruling, has_own_ruling, stands_for }
+import ./model/ruling { Decision, Ruling, add_choices, has_own_ruling, stands_for }
 import ./state { State }
 
 // All that a lead's decision depends on. The page passes it back, to show what they had seen.
@@ -78,7 +79,7 @@ export mutation decide(
     any id: Text {
       db.rulings.differs_only_at((old db).rulings, id)
         and db.rulings.row(id) is some(saved)
-        and saved.latest.chosen == chosen
+        and saved.latest.answers == [Answer { wording: chosen }]
         and dispute.is_settled_by(saved)
     }
   }
@@ -100,7 +101,8 @@ export mutation decide(
     fail calls.invalid("Choose one of the wordings that are in dispute.", field: "chosen")
   }
 
-  decision = Decision { id: tx.new_id(), chosen, reason, lead_id: tx.user_id, at: tx.now }
+  answers: List<Answer> = [Answer { wording: chosen }]
+  decision = Decision { id: tx.new_id(), answers, reason, lead_id: tx.user_id, at: tx.now }
   if found.outcome is :ruled(standing) {
     _ = db.rulings.update(standing.id, saved => { saved = saved.followed_by(decision) })
   } else {
@@ -144,5 +146,5 @@ spec fn Dispute.covers(self, spelling: Text, chapter: Chapter) -> Bool {
 spec fn Dispute.is_settled_by(self, ruling: Ruling) -> Bool {
   ruling.scope == @scope
     and ruling.earlier.last()?.id == @decision_id
-    and (ruling.wordings == @wordings or ruling.wordings == @wordings + [ruling.latest.chosen])
+    and add_choices(ruling.wordings, @wordings, ruling.latest)
 }

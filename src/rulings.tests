@@ -4,6 +4,7 @@ import ./agency { Agency, in_a_circle }
 import ./corrections
 import ./entries
 import ./main { play }
+import ./model/examples { written }
 import ./model/ruling { Stance }
 import ./people { invited }
 
@@ -104,7 +105,7 @@ test "of two leads who rule at once, one is refused" {
     replies = simulate(only: [], () => tasks.map_index(2, i => leads[i].post_call(decisions[i])))
     winner = replies.find_where(reply => reply.status() == 200) else never
     expect replies[1 - winner].contains(has_changed)
-    expect team.entry("log in").decisions.map(it => it.chosen) == [wordings[winner]]
+    expect team.entry("log in").decisions.map(it => written(it.answers)) == [wordings[winner]]
   })
 }
 
@@ -135,6 +136,6 @@ test "a ruling is saved once, even if the server crashes or its disk fails" {
       (team.lead.with_header("idempotency-key", "first"), team.deciding("log in", "sign in"))
     _ = simulate(() => same_call.post_call(decision))
     same_call.send(decision)
-    expect team.entry("log in").decisions.map(it => it.chosen) == ["sign in"]
+    expect team.entry("log in").decisions.map(it => written(it.answers)) == ["sign in"]
   })
 }

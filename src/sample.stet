@@ -1,6 +1,7 @@
 // A few weeks of an invented agency's corrections, for a lead who wants to try the book.
 import calls
 import server/backend { Tx, User }
+import ../share/answer { Answer }
 import ./access
 import ./model/correction { Correction, Scope }
 import ./model/entry
@@ -138,7 +139,8 @@ fn replay(edit db: State, edit tx: Tx, story: Story, event: Event) {
     :ruled(days, chosen, reason) => {
       circle = entry.find(db.chapter(scope), chosen) else panic("a story logs before it rules")
       :unsettled(wordings) = circle.outcome else panic("a story rules on a circle")
-      latest = Decision { id, chosen, reason, lead_id: tx.user_id, at: tx.now - 24h * days }
+      answers: List<Answer> = [Answer { wording: chosen }]
+      latest = Decision { id, answers, reason, lead_id: tx.user_id, at: tx.now - 24h * days }
       db.rulings.insert(id, Ruling { id, scope, wordings, latest })
     }
   }

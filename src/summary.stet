@@ -1,4 +1,5 @@
 // An entry as the page lists it.
+import ../share/answer { Answer }
 import ./account
 import ./model/correction { Correction, Scope }
 import ./model/entry { Entry, misspellings }
@@ -17,7 +18,7 @@ pub data Summary {
   language: Text,
   status: Status,
   headword: Text,
-  recommended: Text?,
+  answers: List<Answer>,
   wordings: List<Text>,
   misspellings: List<Text>,
   leading_in: List<Text>,
@@ -44,9 +45,9 @@ pub fn last_activity(entry: Entry) -> Moment {
 }
 
 pub fn Summary.new(db: State, entry: Entry) -> Summary {
-  claim result.recommended == entry.outcome.recommended()
-  claim (result.status is :unsettled) == (result.recommended is none)
-  claim if entry.outcome is :ruled(ruling) { result.recommended == ruling.latest.chosen }
+  claim result.answers == entry.outcome.answers()
+  claim (result.status is :unsettled) == result.answers.is_empty()
+  claim if entry.outcome is :ruled(ruling) { result.answers == ruling.latest.answers }
   claim result.scope == entry.scope and result.wordings == entry.outcome.wordings()
   claim result.challenge_count == entry.challenge_count
   claim (result.status is :challenged) == (result.challenge_count > 0)
@@ -66,7 +67,7 @@ pub fn Summary.new(db: State, entry: Entry) -> Summary {
     language: db.label_name(scope.language_id),
     status: status_of(entry),
     headword,
-    recommended: entry.outcome.recommended(),
+    answers: entry.outcome.answers(),
     wordings,
     misspellings: misspellings(entry.outcome, spellings, entry.corrections),
     leading_in: entry.leading_in,

@@ -37,6 +37,10 @@ def timed(route, **arguments):
     return result
 
 
+def recommended(entry):
+    return [it["wording"] for it in entry["answers"]]
+
+
 def sign_in_once_started():
     for _ in range(300):
         try:
@@ -69,11 +73,11 @@ def check(scope):
     counts = timed("book/search", wanted={})["counts"]
     assert [it["count"] for it in counts] == [1, 0, 0, CLIENTS * PAIRS_PER_CLIENT], counts
     found = timed("book/search", wanted={"words": "FRUHER 321"})["entries"]
-    assert [it["recommended"] for it in found] == ["später 321"] * CLIENTS
+    assert [recommended(it) for it in found] == [["später 321"]] * CLIENTS
 
     assert timed("disputes/waiting_count") == 1
     circle = timed("entries/one", scope=scope, wording="Kreis 7")
-    assert len(circle["choices"]) == CIRCLE_SIZE and circle["summary"].get("recommended") is None
+    assert len(circle["choices"]) == CIRCLE_SIZE and recommended(circle["summary"]) == []
     assert len(timed("book/terms", scope=scope)) == 2 * PAIRS_PER_CLIENT + CIRCLE_SIZE
 
 
@@ -142,9 +146,9 @@ def check_spellings():
     assert len(circle["corrections"]) == TANGLE_SIZE
     timed("rulings/decide", seen=circle["dispute"], chosen=chosen, reason="")
     assert timed("disputes/waiting_count") == waiting_before
-    assert [it["recommended"] for it in timed("book/search", wanted=scope)["entries"]] == [chosen]
+    assert [recommended(it) for it in timed("book/search", wanted=scope)["entries"]] == [[chosen]]
     terms = timed("book/terms", scope=scope)
-    assert len(terms) == TANGLE_SIZE and [it["wording"] for it in terms if it["advice"] == "keep"] == [chosen]
+    assert len(terms) == TANGLE_SIZE and [it["wording"] for it in terms if "keep" in it["advice"]] == [chosen]
 
 
 settings = {"ADMIN_EMAIL": LOGIN["email"], "ADMIN_PASSWORD": LOGIN["password"]}

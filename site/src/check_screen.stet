@@ -1,10 +1,10 @@
 // Where a translator checks a whole draft. The book comes to the browser, so the draft stays there.
 import icons { Icon }
-import locale
 import ../../src/book
 import ../../src/labels
 import ../../src/model/advice { Advice, Term }
 import ../../src/model/correction { Scope }
+import ./answer_parts { Answers }
 import ./entry_parts { entry_link }
 import ./label_select { ScopePicker, chosen_scope }
 import ./layout { Heading, Shell }
@@ -87,13 +87,13 @@ fn tally(matched: [Text], terms: Map<Text, Term>) -> List<Finding> {
     found.get_or_insert(wording, Finding { term }).times += 1
   }
 
-  found.values().sorted_by(it => (it.term.advice is :keep, it.term.advice is :wait))
+  found.values().sorted_by(it => (it.term.advice is :keep(_), it.term.advice is :wait))
 }
 
 table tone(advice: Advice) -> Literal {
   :replace(_) => "to-replace"
   :wait       => "to-wait"
-  :keep       => "to-keep"
+  :keep(_)    => "to-keep"
 }
 
 view Verdict(findings: List<Finding>) {
@@ -118,10 +118,10 @@ view FindingRow(scope: Scope, finding: Finding) {
       if finding.times > 1 { <span class="muted">" ×{finding.times}"</span> }
       match @term.advice {
         :replace(answers) => <span>
-          " → " <ins class="wording" dir="auto">{locale.list(answers, :disjunction)}</ins>
+          " → " <ins class="wording"><Answers answers={answers}/></ins>
         </span>
         :wait => " has no answer until a lead rules"
-        :keep => " is right"
+        :keep(_) => " is right"
       }
     </p>
     // The draft isn't stored, so leaving this tab would lose it.

@@ -1,4 +1,5 @@
 // A circle's wordings, with an arrow for each way that one was corrected to another.
+import ../../share/answer { have_wording }
 import ../../src/summary { Arrow, Summary }
 import ./ring { Point }
 
@@ -18,12 +19,12 @@ pub view CircleDrawing(entry: Summary) {
         }
         for i, wording in entry.wordings key i {
           dot = ring.point(F64(i), @count)
-          <circle cx={dot.x} cy={dot.y} r="7" class.chosen={entry.recommended == wording}/>
+          <circle cx={dot.x} cy={dot.y} r="7" class.chosen={have_wording(entry.answers, wording)}/>
         }
       </svg>
       for i, wording in entry.wordings key i {
         <Caption at={ring.point(F64(i), @count, outset: 16.0)}>
-          if entry.recommended is none or entry.recommended == wording {
+          if entry.answers.is_empty() or have_wording(entry.answers, wording) {
             <bdi class="wording">{wording}</bdi>
           } else {
             <del class="wording" dir="auto">{wording}</del>

@@ -6,6 +6,7 @@ import widgets/toasts
 import ../../src/corrections { Proposal }
 import ../../src/model/correction { Scope, Wording }
 import ../../src/model/effect { Effect }
+import ./answer_parts { quoted_answers }
 import ./layout { Field }
 
 pub view CorrectionForm(scope: Scope?) {
@@ -120,8 +121,8 @@ view EffectNotice(effect: Effect) {
     :touches_circle(wordings) => <p class="alert warning">
       "Reviewers already disagree over {quoted(wordings)}. The lead will see this when they rule."
     </p>
-    :challenges(chosen) => <p class="alert warning">
-      "A lead has ruled for “{chosen}”. This will be shown as a challenge, and the ruling stands."
+    :challenges(answers) => <p class="alert warning">
+      "A lead has ruled for {quoted_answers(answers)}. This will be shown as a challenge, and the ruling stands."
     </p>
     :follows_ruling => <p class="alert success">"This is in line with a ruling."</p>
   }

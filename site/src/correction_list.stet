@@ -4,6 +4,7 @@ import widgets/dialog
 import widgets/relative_time { RelativeTime }
 import ../../src/corrections
 import ../../src/entries { ShownCorrection }
+import ./answer_parts { quoted_answers }
 
 // Draws nothing if there are none.
 pub view CorrectionList(title: Str, about: Str = "", shown: List<ShownCorrection>, ...div) {
@@ -46,8 +47,8 @@ view CorrectionRow(correction: ShownCorrection) {
           <span class="badge warning">"Waiting for a lead"</span>
         }
         if correction.stance == :answered_challenge { <span class="badge">"Ruling upheld"</span> }
-        for chosen in correction.challenged_elsewhere {
-          <span class="badge warning">"Challenges the ruling for “{chosen}”"</span>
+        for i, answers in correction.challenged_elsewhere key i {
+          <span class="badge warning">"Challenges the ruling for {quoted_answers(answers)}"</span>
         }
       </p>
       if not correction.reason.is_blank() { <p dir="auto">{correction.reason}</p> }

@@ -1,7 +1,9 @@
 // The pieces that an entry is drawn from, wherever it appears.
 import icons { Icon }
+import ../../share/answer { have_wording }
 import ../../src/model/correction { Scope }
 import ../../src/summary { Status, Summary }
+import ./answer_parts { Answers }
 
 pub fn entry_link(scope: Scope, wording: Str) -> Href {
   "/entries/{scope.client_id}/{scope.language_id}?wording={wording}"
@@ -23,8 +25,8 @@ pub view StatusBadge(entry: Summary) {
 
 // The book's answer. Wordings can be in any script, so each is kept in its own direction.
 pub view Headline(entry: Summary) {
-  if entry.recommended is some(wording) {
-    <span class="lead-in">"Use "</span><bdi>{wording}</bdi>
+  if not entry.answers.is_empty() {
+    <span class="lead-in">"Use "</span><Answers answers={entry.answers}/>
   } else {
     for i, wording in entry.wordings key i {
       if i > 0 { <span class="lead-in">" or "</span> }
@@ -36,7 +38,7 @@ pub view Headline(entry: Summary) {
 
 // The sentences that go under a headline.
 pub view Advice(entry: Summary) {
-  live rejected = entry.wordings.filter(wording => entry.recommended != wording)
+  live rejected = entry.wordings.filter(wording => not have_wording(entry.answers, wording))
     + entry.misspellings
     + entry.leading_in
 

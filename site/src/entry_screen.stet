@@ -3,6 +3,7 @@ import icons { Icon }
 import locale
 import ../../src/entries { Detail, ShownDecision }
 import ../../src/model/correction { Scope }
+import ./answer_parts { Answers }
 import ./circle_drawing { CircleDrawing }
 import ./correction_list { CorrectionList }
 import ./entry_parts { Advice, Headline, StatusBadge, place_of }
@@ -115,7 +116,7 @@ view History(decisions: List<ShownDecision>) {
       for decision in decisions.reversed() {
         <li>
           <div>
-            <bdi class="wording">{decision.chosen}</bdi>
+            <span class="wording"><Answers answers={decision.answers}/></span>
             <small>{signature(decision)}</small>
             if not decision.reason.is_blank() { <p dir="auto">{decision.reason}</p> }
           </div>

@@ -24,7 +24,7 @@ data Match { wording: Text, seriousness: Int, start: Int, end: Int }
 table seriousness(advice: Advice) -> Int {
   :replace(_) => 2
   :wait       => 1
-  :keep       => 0
+  :keep(_)    => 0
 }
 
 // The pieces join up to give the draft.

@@ -3,7 +3,7 @@ import ../../share/spelling { Spelling, is_nearest }
 fn term(wording: Str, advice: Advice) -> Term { Term { wording, advice, headword: wording } }
 
 fn pieces(draft: Str, wordings: [Text]) -> List<Piece> {
-  mark_up(draft, wordings.map(wording => term(wording, :keep))).pieces
+  mark_up(draft, wordings.map(wording => term(wording, :keep([])))).pieces
 }
 
 // Writes each match as [what the draft has=the book's wording].
@@ -99,9 +99,9 @@ table Word | latin: Str | kana: Str {
 
 // From the least serious to the most.
 table Mark   | advice: Advice {
-  right      | :keep
+  right      | :keep([])
   waiting    | :wait
-  to_replace | :replace(["z"])
+  to_replace | :replace([])
 }
 
 data Phrase { first: Word, second: Word?, third: Word?, mark: Mark }
@@ -152,7 +152,7 @@ test "each wording is found unless it's inside a longer one, and a word takes it
 
 test "a long draft is checked against many wordings that nest and overlap" {
   nested = List.filled_by(60, n => term("a ".repeat(n) + "a", :wait))
-  numbered = List.filled_by(1500, n => term("end {n}", :keep))
+  numbered = List.filled_by(1500, n => term("end {n}", :keep([])))
   markup = mark_up("a ".repeat(1000) + "end 7 word ".repeat(1000), nested + numbered)
   expect markup.found
     == List.filled(1000 - 59, nested[59].wording) + List.filled(1000, Text("end 7"))

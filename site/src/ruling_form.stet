@@ -7,7 +7,7 @@ import ../../src/rulings
 
 pub view RulingForm(detail: Detail) {
   live decision = calls.deciding_on(detail.dispute)
-  live standing = detail.summary.recommended
+  live standing = detail.summary.answers.first()?.wording
   var picked: Text? = none
 
   <form

@@ -1,14 +1,22 @@
 // What a translator should do with each wording that the book knows.
 part proofs/advice
 
+import ../../share/answer { Answer, have_wording }
 import ./chapter { Chapter, Outcome, circling_wording, fair_answer, held_back_wording }
 import ./entry { Lookup }
-import ./ruling { has_own_ruling }
+import ./ruling { Ruling, has_own_ruling }
 
 pub type Advice =
-  | keep
-  | replace(with_any: List<Text>)
+  | keep(List<Answer>)
+  | replace(with_any: List<Answer>)
   | wait  // It's in an unsettled circle, or has nowhere else to lead.
+
+pub fn Advice.answers(self) -> List<Answer> {
+  match self {
+    :keep(answers) | :replace(answers) => answers
+    :wait => []
+  }
+}
 
 // `headword` finds the entry that explains the advice. `is_ruled_out` marks the very spelling that
 // a lead turned down, whose advice also goes for the spellings that aren't listed.
@@ -107,33 +115,26 @@ fn terms_from(entries: [Outline]) -> List<Term> {
 }
 
 fn advice_from(outcome: Outcome, wording: Str) -> Advice {
-  answer = outcome.recommended() else return :wait
-  if answer == wording { :keep } else { :replace([answer]) }
+  answers = outcome.answers()
+  if answers.is_empty() { return :wait }
+  if have_wording(answers, wording) { :keep(answers) } else { :replace(answers) }
 }
 
-// Adds an entry's answer to those for a wording that has no entry of its own.
+// Adds an entry's answers to those for a wording that has no entry of its own.
 fn advise(edit found: Map<Text, Term>, wording: Str, entry: Outline) {
   headword = entry.outcome.headword()
   edit term = found.get_or_insert(wording, Term { wording, advice: :wait, headword })
-  answer = entry.outcome.recommended() else return
+  added = entry.outcome.answers()
+  if added.is_empty() { return }
   term.headword = headword
   if edit term.advice is :replace(answers) {
-    answers.push(answer)
+    answers.append(added)
   } else {
-    term.advice = advice_from(entry.outcome, wording)
+    term.advice = :replace(added)
   }
 }
 
 // ## What's proved
-
-// Whether a translator who follows this would hand in that wording.
-pub spec fn Term.recommends(self, wording: Text) -> Bool {
-  match @advice {
-    :keep => wording == @wording
-    :replace(answers) => answers.has(wording)
-    :wait => false
-  }
-}
 
 pub spec fn keep_to_the_rules(terms: [Term], chapter: Chapter) -> Bool {
   recommend_fairly(terms, chapter)
@@ -144,9 +145,7 @@ pub spec fn keep_to_the_rules(terms: [Term], chapter: Chapter) -> Bool {
 
 pub spec fn recommend_fairly(terms: [Term], chapter: Chapter) -> Bool {
   every term in terms {
-    every wording: Text {
-      if term.recommends(wording) { chapter.may_recommend(wording) }
-    }
+    every answer in term.advice.answers() { chapter.may_recommend(answer) }
   }
 }
 
@@ -162,12 +161,14 @@ pub spec fn hold_back_circles(terms: [Term], chapter: Chapter) -> Bool {
 pub spec fn give_the_rulings(terms: [Term], chapter: Chapter) -> Bool {
   if chapter.has_separate_rulings() {
     every ruling in chapter.rulings {
-      chosen = Text(ruling.latest.chosen)
-      every wording in ruling.wordings {
-        say_only(terms, wording, if wording == chosen { :keep } else { :replace([chosen]) })
-      }
+      every wording in ruling.wordings { say_only(terms, wording, ruled_advice(ruling, wording)) }
     }
   }
+}
+
+spec fn ruled_advice(ruling: Ruling, wording: Text) -> Advice {
+  answers = ruling.latest.answers
+  if ruling.latest.chooses(wording) { :keep(answers) } else { :replace(answers) }
 }
 
 // Each logged spelling of a ruled-out wording is listed. No spelling of a ruled
@@ -186,11 +187,9 @@ pub spec fn cover_spellings(terms: [Term], chapter: Chapter) -> Bool {
 }
 
 pub spec fn Term.follows_a_ruling(self, chapter: Chapter) -> Bool {
-  @advice is not :wait and every answer: Text {
-    if @recommends(answer) {
-      any ruling in chapter.rulings {
-        ruling.latest.chosen == answer and ruling.covers(@wording, chapter.rulings)
-      }
+  @advice is not :wait and every answer in @advice.answers() {
+    any ruling in chapter.rulings {
+      ruling.latest.answers.has(answer) and ruling.covers(@wording, chapter.rulings)
     }
   }
 }

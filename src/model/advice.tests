@@ -1,4 +1,4 @@
-import ./examples { Letter, chapter_of, drawn_chapter, leads_to, ruling_at }
+import ./examples { Letter, answers_of, chapter_of, drawn_chapter, leads_to, ruling_at }
 
 fn advice_in(chapter: Chapter) -> Map<Text, Advice> {
   Map.of(terms(chapter), term => (term.wording, term.advice))
@@ -6,14 +6,15 @@ fn advice_in(chapter: Chapter) -> Map<Text, Advice> {
 
 test "a wording gets every answer that it leads to, and waits only if there's none" {
   advice = advice_in(chapter_of("x>a x>y y>b x>p w>p p>q q>p q>z"))
-  expect advice.get("x") == :replace(["a", "b"]) and advice.get("a") == :keep
+  expect advice.get("x") == :replace(answers_of("a, b"))
+    and advice.get("a") == :keep(answers_of("a"))
   expect advice.get(each("w", "p", "z")) == :wait
 }
 
 test "a wording that was proposed for several disputes gets each one's answer" {
   rulings = [ruling_at(2, ["a", "b"], "a"), ruling_at(4, ["p", "q"], "p")]
   chapter = chapter_of("a>b b>a p>q q>p x>y y>x x>z a>z a>z p>z", rulings: rulings)
-  expect advice_in(chapter).get("z") == :replace(["a", "p"])
+  expect advice_in(chapter).get("z") == :replace(answers_of("a, p"))
 }
 
 test "nobody is told to use a wording that leads back to itself" (steps: List<(Letter, Letter)>) {
@@ -21,13 +22,15 @@ test "nobody is told to use a wording that leads back to itself" (steps: List<(L
   advice = advice_in(chapter)
   for wording, given in advice {
     if leads_to(chapter, wording, wording) { expect given is :wait }
-    if given is :replace(answers) { expect answers.all(answer => advice.get(answer) == :keep) }
+    if given is :replace(answers) {
+      expect answers.all(answer => advice.get(answer.wording) == :keep([answer]))
+    }
   }
 }
 
 test "a ruling's advice holds whatever else is logged" (steps: List<(Letter, Letter)>) {
   advice = advice_in(Chapter { ..drawn_chapter(steps), rulings: [ruling_at(3, ["a", "b"], "b")] })
-  expect advice.get("a") == :replace(["b"]) and advice.get("b") == :keep
+  expect advice.get("a") == :replace(answers_of("b")) and advice.get("b") == :keep(answers_of("b"))
 }
 
 test "another spelling of the chosen wording only has advice if it was turned down" {
@@ -35,14 +38,15 @@ test "another spelling of the chosen wording only has advice if it was turned do
   advice =
     advice_in(chapter_of("web>net net>web net>Net NET>x y>NeT nET>net web>neT", rulings: [ruling]))
   expect not advice.has(each("Net", "NET", "NeT"))
-  expect advice.get(each("x", "y", "nET", "neT")) == :replace(["net"])
+  expect advice.get(each("x", "y", "nET", "neT")) == :replace(answers_of("net"))
 }
 
 // Only an earlier release could save these two rulings.
 test "a spelling that has a ruling of its own keeps it, and any other gets both answers" {
   rulings = [ruling_at(2, ["ab", "c"], "c"), ruling_at(4, ["Ab", "aB"], "Ab")]
   advice = advice_in(chapter_of("ab>c c>ab Ab>aB aB>Ab x>Ab y>AB", rulings: rulings))
-  expect advice.get("ab") == :replace(["c"]) and advice.get("Ab") == :keep
-  expect advice.get(each("aB", "x")) == :replace(["Ab"])
-  expect advice.get(each("AB", "y")) == :replace(["c", "Ab"])
+  expect advice.get("ab") == :replace(answers_of("c"))
+    and advice.get("Ab") == :keep(answers_of("Ab"))
+  expect advice.get(each("aB", "x")) == :replace(answers_of("Ab"))
+  expect advice.get(each("AB", "y")) == :replace(answers_of("c, Ab"))
 }

@@ -2,6 +2,7 @@
 // worked out from the corrections and the rulings each time, so they can't fall behind.
 part proofs/chapter
 
+import ../../share/answer { Answer }
 import ./circles { Step, Trail }
 import ./correction { Correction, Scope }
 import ./ruling { RuledWordings, Ruling, has_own_ruling }
@@ -29,11 +30,11 @@ pub fn Outcome.headword(self) -> Text {
 }
 
 // Every recommendation that the book makes comes from here.
-pub fn Outcome.recommended(self) -> Text? {
+pub fn Outcome.answers(self) -> List<Answer> {
   match self {
-    :agreed(wording) => wording
-    :unsettled(_) => none
-    :ruled(ruling) => Text(ruling.latest.chosen)
+    :agreed(wording) => [Answer { wording }]
+    :unsettled(_) => []
+    :ruled(ruling) => ruling.latest.answers
   }
 }
 
@@ -43,8 +44,8 @@ pub fn Chapter.outcomes(self) -> List<Outcome> {
 
   // Nothing else is recommended, unless nobody has replaced it or ruled on it.
   claim every outcome in result {
-    if outcome.recommended() is some(wording) {
-      @is_chosen(wording) or not (@is_ruled(wording) or @is_replaced(wording))
+    every answer in outcome.answers() {
+      @is_chosen(answer) or not (@is_ruled(answer.wording) or @is_replaced(answer.wording))
     }
   }
 
@@ -191,8 +192,8 @@ pub spec fn Chapter.is_ruled(self, wording: Str) -> Bool {
   any ruling in @rulings { has_alike(ruling.wordings, wording) }
 }
 
-pub spec fn Chapter.is_chosen(self, wording: Str) -> Bool {
-  any ruling in @rulings { ruling.latest.chosen == wording }
+pub spec fn Chapter.is_chosen(self, answer: Answer) -> Bool {
+  any ruling in @rulings { ruling.latest.answers.has(answer) }
 }
 
 // A correction of a ruled wording isn't followed, since the ruling answers for every spelling.
@@ -226,9 +227,10 @@ pub spec fn Chapter.is_held_back(self, wording: Text) -> Bool {
 }
 
 // The harm to rule out is advice to use a wording that's in an unsettled circle, or was ruled out.
-// Of all the ways to spell a ruling's wordings, only one that a lead chose will do.
-pub spec fn Chapter.may_recommend(self, wording: Text) -> Bool {
-  not @is_held_back(wording) and (@is_chosen(wording) or not @is_ruled(wording))
+// Of all the ways to spell a ruling's wordings, only one that a lead chose will do, and only for
+// the meaning that they chose it for.
+pub spec fn Chapter.may_recommend(self, answer: Answer) -> Bool {
+  not @is_held_back(answer.wording) and (@is_chosen(answer) or not @is_ruled(answer.wording))
 }
 
 // No other dispute has the wording.
@@ -258,7 +260,7 @@ pub spec fn Chapter.has_separate_rulings(self) -> Bool {
 pub proof fn no_wording_in_an_unsettled_circle_is_recommended(chapter: Chapter, ring: [Text]) {
   require chapter.is_unsettled_circle(ring)
   claim every outcome in chapter.outcomes() {
-    if outcome.recommended() is some(answer) { not has_alike(ring, answer) }
+    every answer in outcome.answers() { not has_alike(ring, answer.wording) }
   }
 
   if ring.size > 0 { every_unsettled_circle_is_shown(chapter, ring) }

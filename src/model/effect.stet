@@ -1,4 +1,5 @@
 // What a correction would do to the book, so that its reviewer can be told before they log it.
+import ../../share/answer { Answer }
 import ./chapter { Chapter }
 import ./correction { Correction }
 import ./ruling { RuledWordings }
@@ -8,17 +9,17 @@ pub type Effect =
   | ordinary
   | closes_circle(wordings: List<Text>)
   | touches_circle(wordings: List<Text>)
-  | challenges(chosen: Text)
+  | challenges(List<Answer>)
   | follows_ruling
 
 pub fn of(chapter: Chapter, added: Correction) -> Effect {
   ruled = RuledWordings(chapter.rulings)
   reading = ruled.reading(added)
   if chapter.rulings.first_where(ruling => ruling.is_opposed_by(reading)) is some(opposed) {
-    return :challenges(opposed.latest.chosen)
+    return :challenges(opposed.latest.answers)
   }
 
-  if chapter.rulings.any(ruling => ruling.latest.chosen == added.replacement) {
+  if chapter.rulings.any(ruling => ruling.latest.chooses(added.replacement)) {
     return :follows_ruling
   }
 

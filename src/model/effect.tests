@@ -1,4 +1,4 @@
-import ./examples { chapter_of, correction_at, ruling_at }
+import ./examples { answers_of, chapter_of, correction_at, ruling_at }
 
 fn effect_of(replaced: Str, replacement: Str) -> Effect {
   chapter = chapter_of("a>b b>a p>q q>p x>y y>z", rulings: [ruling_at(2, ["a", "b"], "a")])
@@ -9,5 +9,5 @@ expect effect_of("x", "z") == :ordinary
 expect effect_of("z", "x") == :closes_circle(["x", "y", "z"])
 expect effect_of(each("q", "z"), "p") == :touches_circle(["p", "q"])
 expect effect_of("Q", "z") == :touches_circle(["p", "q"])
-expect effect_of(each("a", "z"), each("b", "B")) == :challenges("a")
+expect effect_of(each("a", "z"), each("b", "B")) == :challenges(answers_of("a"))
 expect effect_of("b", "a") == :follows_ruling

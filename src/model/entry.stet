@@ -7,7 +7,7 @@ import ./chapter { Chapter, Outcome, fair_answer, held_back_wording, spelling_of
 import ./correction { Correction, Scope }
 import ./ruling { RuledWordings, Ruling, has_own_ruling, stands_for }
 import ./sets { union_of }
-import ./spellings { Spellings, are_alike, has_alike }
+import ./spellings { Spellings, are_alike, has_alike, key_of }
 
 pub data Entry {
   scope: Scope,
@@ -216,14 +216,14 @@ pub fn Entry.ruling(self) -> Ruling? {
   if @outcome is :ruled(ruling) { ruling } else { none }
 }
 
-// Those of an entry's other spellings that a translator mustn't use. A spelling of the chosen
+// Those of an entry's other spellings that a translator mustn't use. A spelling of a chosen
 // wording counts as that wording, so that no challenge can stop it from beginning a sentence. It's
 // wrong only if it was corrected to the chosen spelling, or was proposed in its place.
 pub fn misspellings(outcome: Outcome, others: [Text], corrections: [Correction]) -> List<Text> {
   claim every wording in result { others.has(wording) }
   claim every wording in others {
     if outcome is :ruled(ruling) {
-      if has_alike(ruling.wordings.filter(it => it != ruling.latest.chosen), wording) {
+      if has_alike(ruling.wordings.filter(it => not ruling.latest.chooses(it)), wording) {
         result.has(wording)
       }
     } else {
@@ -233,17 +233,19 @@ pub fn misspellings(outcome: Outcome, others: [Text], corrections: [Correction])
 
   :ruled(ruling) = outcome else return others
   if others.is_empty() { return [] }
-  (chosen, covered) = (ruling.latest.chosen, Set.of(ruling.wordings + others))
+  covered = Set.of(ruling.wordings + others)
   var turned_down = Set<Text>()
   for it in corrections.filter(it => covered.has(it.replaced)) {
-    if it.replacement == chosen {
-      turned_down.add(it.replaced)
-    } else if not spelling.is_capitalized(it.replacement, chosen) {
+    key = key_of(it.replacement)
+    chosen = ruling.latest.answers.filter(answer => key_of(answer.wording) == key)
+    if ruling.latest.chooses(it.replacement) {
+      if key_of(it.replaced) == key { turned_down.add(it.replaced) }
+    } else if not chosen.any(answer => spelling.is_capitalized(it.replacement, answer.wording)) {
       turned_down.add(it.replacement)
     }
   }
 
-  ruled_out = Spellings(Set.of(ruling.wordings.filter(it => it != chosen)))
+  ruled_out = Spellings(Set.of(ruling.wordings.filter(it => not ruling.latest.chooses(it))))
   others.filter(it => ruled_out.covers(it) or turned_down.has(it))
 }
 
@@ -321,7 +323,7 @@ pub spec fn Entry.is_from(self, chapter: Chapter) -> Bool {
 }
 
 pub spec fn Entry.answers_fairly(self, chapter: Chapter) -> Bool {
-  if @outcome.recommended() is some(wording) { chapter.may_recommend(wording) }
+  every answer in @outcome.answers() { chapter.may_recommend(answer) }
 }
 
 pub proof fn challenges_are_listed_and_counted(chapter: Chapter, entry: Entry, ruling: Ruling) {

@@ -1,4 +1,5 @@
 // Short ways to write the model's values in tests.
+import ../../share/answer { Answer, Meaning }
 import ./chapter { Chapter }
 import ./correction { Correction, Scope }
 import ./ruling { Decision, Ruling }
@@ -22,8 +23,26 @@ pub fn correction_at(
   }
 }
 
+// Reads answers such as "a", or "a for map, b for ticket".
+pub fn answers_of(written: Str) -> List<Answer> {
+  written.split_text(", ").list().map(part => {
+    (wording, meaning) = part.cut_text(" for ")
+    Answer { wording, meaning: meaning.map(name => Meaning(name)) }
+  })
+}
+
+pub fn written(answers: [Answer]) -> Text {
+  answers.map(it => it.meaning.map(name => "{it.wording} for {name}") else it.wording).join(", ")
+}
+
 pub fn decision_at(order: Int, chosen: Str, lead_id: Str = "lea") -> Decision {
-  Decision { id: order.zero_pad(4), chosen, reason: "", lead_id, at: Moment.epoch() }
+  Decision {
+    id: order.zero_pad(4),
+    answers: answers_of(chosen),
+    reason: "",
+    lead_id,
+    at: Moment.epoch(),
+  }
 }
 
 pub fn ruling_at(order: Int, wordings: List<Text>, chosen: Str) -> Ruling {

@@ -1,9 +1,30 @@
 // A lead's answer to a circle, and how other corrections stand toward it.
+import server/store
+import ../../share/answer { Answer, are_same, have_wording }
 import ./correction { Correction, Reason, Scope, Wording }
 import ./sets { union_of }
 import ./spellings { Spellings, are_alike, has_alike }
 
-pub data Decision { id: Text, chosen: Wording, reason: Reason, lead_id: Text, at: Moment }
+// It gives one answer, or one for each of several meanings.
+pub data Decision { id: Text, answers: List<Answer>, reason: Reason, lead_id: Text, at: Moment }
+  where answers.size > 0, answers.all(it => (it.meaning is none) == (answers.size == 1))
+
+pub Decision is store.Row {
+  version = 2
+  fn upgrade(take old: DecisionV1) -> Decision {
+    claim result.answers == [Answer { wording: old.chosen }]
+
+    DecisionV1 { id, chosen, reason, lead_id, at } = take old
+    Decision { id, answers: [Answer { wording: chosen }], reason, lead_id, at }
+  }
+}
+
+// As it was saved before a lead could rule by meaning.
+data DecisionV1 { id: Text, chosen: Wording, reason: Reason, lead_id: Text, at: Moment }
+
+pub DecisionV1 is store.Row
+
+pub fn Decision.chooses(self, wording: Str) -> Bool { have_wording(@answers, wording) }
 
 // `wordings` are the circle's, and any that the ruling has since been changed to. `earlier` has the
 // decisions before the latest, oldest first.
@@ -13,18 +34,33 @@ pub data Ruling {
   wordings: List<Text>,
   latest: Decision,
   earlier: List<Decision> = [],
-} where wordings.has(latest.chosen)
+} where latest.answers.all(it => wordings.has(it.wording))
 
 // The ruling after a lead has upheld or changed it.
 pub fn Ruling.followed_by(self, decision: Decision) -> Ruling {
   claim result.latest == decision and result.earlier == @earlier + [@latest]
   claim result.id == @id and result.scope == @scope
-  claim result.wordings
-    == if @wordings.has(decision.chosen) { @wordings } else { @wordings + [decision.chosen] }
+  claim add_choices(result.wordings, @wordings, decision)
 
-  var wordings = copy @wordings
-  if not wordings.has(decision.chosen) { wordings.push(decision.chosen) }
-  Ruling { ..self, wordings, latest: decision, earlier: copy @earlier + [@latest] }
+  wordings = decision.added_to(@wordings)
+  Ruling { ..self, wordings, latest: decision, earlier: copy @earlier + [copy @latest] }
+}
+
+// These wordings, and then any others that it chooses.
+pub fn Decision.added_to(self, wordings: [Text]) -> List<Text> {
+  claim add_choices(result, wordings, self)
+
+  var all: List<Text> = wordings
+  for at, answer in @answers {
+    invariant all.size >= wordings.size and all[..wordings.size] == wordings
+    invariant every wording: Text {
+      all.has(wording) == (wordings.has(wording) or have_wording(@answers[..at], wording))
+    }
+
+    if not all.has(answer.wording) { all.push(answer.wording) }
+  }
+
+  all
 }
 
 // The id of the decision that made today's choice. Upholding it doesn't move this.
@@ -34,7 +70,7 @@ pub fn Ruling.stands_since(self) -> Text {
 
   var since = copy @latest.id
   for decision in reverse @earlier {
-    if decision.chosen != @latest.chosen { break }
+    if not are_same(decision.answers, @latest.answers) { break }
     if decision.id < since { since = decision.id }
   }
 
@@ -105,9 +141,17 @@ pub fn Ruling.is_corrected_by(self, reading: Reading) -> Bool {
 pub fn Ruling.is_opposed_by(self, reading: Reading) -> Bool {
   proved require reading.rulings.has(self)
 
-  if reading.correction.replacement == @latest.chosen { return false }
+  @latest.answers.all(it => @is_choice_opposed(it.wording, reading))
+}
+
+// Whether the correction would oppose the ruling if this were its only answer.
+fn Ruling.is_choice_opposed(self, chosen: Str, reading: Reading) -> Bool {
+  proved require reading.rulings.has(self)
+  claim result == @goes_against(chosen, reading.correction, reading.rulings)
+
+  if reading.correction.replacement == chosen { return false }
   @is_corrected_by(reading)
-    or reading.put_in.any(wording => wording != @latest.chosen and @wordings.has(wording))
+    or reading.put_in.any(wording => wording != chosen and @wordings.has(wording))
 }
 
 // Whether this corrects one of the ruling's wordings, and a lead has decided with it in view.
@@ -136,8 +180,11 @@ pub fn Ruling.stance_of(self, reading: Reading) -> Stance {
 
   // Nobody can take out the chosen wording, or bring back a rejected one, without it showing.
   spec is_new = logged.id > @latest.id
-  spec rejected = @wordings.filter(wording => wording != @latest.chosen)
-  claim if is_new and logged.replaced == @latest.chosen { result is :challenge }
+  spec rejected = @wordings.filter(wording => not @latest.chooses(wording))
+  claim if is_new and @latest.answers == [Answer { wording: logged.replaced }] {
+    result is :challenge
+  }
+
   claim if is_new and rejected.has(logged.replacement) { result is :challenge }
 
   // Nor can they by spelling it in a way that no lead has ruled on.
@@ -148,7 +195,9 @@ pub fn Ruling.stance_of(self, reading: Reading) -> Stance {
   }
 
   // Nobody who follows the ruling is called a challenger.
-  claim if logged.replacement == @latest.chosen { result is not (:challenge | :answered_challenge) }
+  claim if @latest.answers == [Answer { wording: logged.replacement }] {
+    result is not (:challenge | :answered_challenge)
+  }
 
   // A later correction that opposes is a challenge until the choice changes, and no other is.
   claim (result is :challenge) == @is_open_challenge(logged, rulings)
@@ -167,6 +216,12 @@ pub fn Ruling.stance_of(self, reading: Reading) -> Stance {
 }
 
 // ## What's proved
+
+pub spec fn add_choices(after: [Text], before: [Text], decision: Decision) -> Bool {
+  after.size >= before.size and after[..before.size] == before and every wording: Text {
+    after.has(wording) == (before.has(wording) or decision.chooses(wording))
+  }
+}
 
 // In each of these, `rulings` are all of the chapter's.
 pub spec fn has_own_ruling(spelling: Str, rulings: [Ruling]) -> Bool {
@@ -190,22 +245,28 @@ pub spec fn Ruling.covers(self, spelling: Str, rulings: [Ruling]) -> Bool {
 }
 
 pub spec fn Ruling.rules_out(self, spelling: Str, rulings: [Ruling]) -> Bool {
-  spelling != @latest.chosen and any wording in @wordings {
-    wording != @latest.chosen and stands_for(spelling, wording, rulings)
+  not @latest.chooses(spelling) and any wording in @wordings {
+    not @latest.chooses(wording) and stands_for(spelling, wording, rulings)
   }
+}
+
+spec fn Ruling.goes_against(self, chosen: Str, logged: Correction, rulings: [Ruling]) -> Bool {
+  logged.replacement != chosen
+    and (@covers(logged.replaced, rulings) or any wording in @wordings {
+      wording != chosen and stands_for(logged.replacement, wording, rulings)
+    })
 }
 
 // NOTES.md's definition, kept apart from `is_opposed_by` so that one slip can't change both.
 pub spec fn Ruling.disagrees_with(self, correction: Correction, rulings: [Ruling]) -> Bool {
-  (@covers(correction.replaced, rulings) and correction.replacement != @latest.chosen)
-    or @rules_out(correction.replacement, rulings)
+  every answer in @latest.answers { @goes_against(answer.wording, correction, rulings) }
 }
 
 // Whether a lead had made today's choice before this id, and has only upheld it since.
 pub spec fn Ruling.had_this_choice_at(self, id: Text) -> Bool {
   @latest.id < id or any first in 0..@earlier.size {
     @earlier[first].id < id
-      and every i in first..@earlier.size { @earlier[i].chosen == @latest.chosen }
+      and every i in first..@earlier.size { are_same(@earlier[i].answers, @latest.answers) }
   }
 }
 
@@ -225,7 +286,7 @@ pub proof fn upholding_answers_a_challenge(
   logged: Correction,
 ) {
   require ruling.is_challenge(logged, others + [ruling])
-  require upheld.chosen == ruling.latest.chosen, logged.id < upheld.id
+  require are_same(upheld.answers, ruling.latest.answers), logged.id < upheld.id
 
   spec after = ruling.followed_by(upheld)
   claim after.is_challenge(logged, others + [after])

@@ -37,19 +37,18 @@ spec fn Outline.is_from(self, chapter: Chapter) -> Bool {
     }
 }
 
-spec fn is_given(entries: [Outline], wording: Text, answer: Text?) -> Bool {
-  any entry in entries {
-    entry.lists(wording) and entry.outcome.recommended() == answer
-  }
+spec fn is_given(entries: [Outline], wording: Text, answer: Answer) -> Bool {
+  any entry in entries { entry.lists(wording) and entry.outcome.answers().has(answer) }
 }
 
 // All of a term's advice is from entries that list it, and its own entry has the only say.
 spec fn is_backed(term: Term, entries: [Outline]) -> Bool {
-  (every wording: Text {
-    if term.recommends(wording) { is_given(entries, term.wording, wording) }
-  })
-    and (if term.advice is :wait { is_given(entries, term.wording, none) })
-    and (if term.advice is :replace(answers) { answers.size > 0 })
+  (every answer in term.advice.answers() { is_given(entries, term.wording, answer) })
+    and (if term.advice is :wait {
+      any entry in entries { entry.lists(term.wording) and entry.outcome is :unsettled(_) }
+    } else {
+      term.advice.answers().size > 0
+    })
     and if has_entry(entries, term.wording) {
       any entry in entries {
         entry.outcome.wordings().has(term.wording)
@@ -95,7 +94,7 @@ proof fn follows_from_entries(chapter: Chapter, entries: [Outline], terms: [Term
   }
 
   prove every entry in entries {
-    if entry.outcome.recommended() is some(wording) { chapter.may_recommend(wording) }
+    every answer in entry.outcome.answers() { chapter.may_recommend(answer) }
   } by {
     fair_answer(chapter, entry.outcome)
   }
@@ -112,10 +111,7 @@ spec fn Term.suits(self, chapter: Chapter) -> Bool {
     and (if chapter.is_ruled(@wording) { @follows_a_ruling(chapter) })
     and if chapter.has_separate_rulings() {
       every ruling in chapter.rulings {
-        chosen = Text(ruling.latest.chosen)
-        if ruling.wordings.has(@wording) {
-          @advice == if @wording == chosen { :keep } else { :replace([chosen]) }
-        }
+        if ruling.wordings.has(@wording) { @advice == ruled_advice(ruling, @wording) }
       }
     }
 }
@@ -140,8 +136,7 @@ proof fn backed_term(chapter: Chapter, entries: [Outline], term: Term) {
       if entry.lists(wording) { entry.outcome is :unsettled(_) }
     }
 
-    prove not term.recommends(wording)
-    prove if term.advice is :replace(answers) { term.recommends(answers[0]) }
+    prove if term.advice is not :wait { is_given(entries, wording, term.advice.answers()[0]) }
   }
 
   if chapter.is_ruled(wording) {

@@ -108,10 +108,10 @@ pub proof fn held_back_wording(chapter: Chapter, wording: Text) {
 
 pub proof fn fair_answer(chapter: Chapter, outcome: Outcome) {
   require chapter.outcomes() returns _, chapter.outcomes().has(outcome)
-  claim if outcome.recommended() is some(wording) { chapter.may_recommend(wording) }
+  claim every answer in outcome.answers() { chapter.may_recommend(answer) }
 
-  if outcome.recommended() is some(wording) and chapter.is_held_back(wording) {
-    held_back_wording(chapter, wording)
+  prove every answer in outcome.answers() { not chapter.is_held_back(answer.wording) } by {
+    if chapter.is_held_back(answer.wording) { held_back_wording(chapter, answer.wording) }
   }
 }
 

@@ -1,0 +1,21 @@
+// The book's answers, in words. Each of these gives a wording's meaning along with it.
+import locale
+import ../../share/answer { Answer }
+
+// What follows an answer's wording.
+pub fn for_meaning(answer: Answer) -> Text { answer.meaning.map(name => " for “{name}”") else "" }
+
+pub fn quoted_answers(answers: [Answer]) -> Text {
+  locale.list(answers.map(it => "“{it.wording}”{for_meaning(it)}"), :conjunction)
+}
+
+// Wordings and meanings can be in any script, so each is kept in its own direction.
+pub view Answers(answers: List<Answer>) {
+  for i, answer in answers key i {
+    if i > 0 { <span class="lead-in">" or "</span> }
+    <bdi>{answer.wording}</bdi>
+    if answer.meaning is some(name) {
+      <span class="lead-in meaning">" for “"<bdi>{name}</bdi>"”"</span>
+    }
+  }
+}
