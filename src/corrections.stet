@@ -60,7 +60,16 @@ export query preview(
   access.permit(user.role, :log)
   chapter = access.chapter(db, scope)
   (replaced, replacement) = spelled(proposal, chapter.corrections) catch _ { return none }
-  added = Correction { id: "", scope, replaced, replacement, author: :member(user.id), at: now }
+  added = Correction {
+    id: "",
+    scope,
+    replaced,
+    replacement,
+    source_term: proposal.source_term,
+    author: :member(user.id),
+    at: now,
+  }
+
   is_respelled = replaced != spelling.tidy(proposal.replaced)
     or replacement != spelling.tidy(proposal.replacement)
   Preview { replaced, replacement, is_respelled, effect: effect.of(chapter, added) }

@@ -125,6 +125,9 @@ view EffectNotice(effect: Effect) {
       "A lead has ruled for {quoted_answers(answers)}. This will be shown as a challenge, and the ruling stands."
     </p>
     :follows_ruling => <p class="alert success">"This is in line with a ruling."</p>
+    :depends_on_meaning(answers) => <p class="alert">
+      "A lead has ruled for {quoted_answers(answers)}. If you mean one of those, give it as the source term."
+    </p>
   }
 }
 

@@ -11,6 +11,7 @@ pub type Effect =
   | touches_circle(wordings: List<Text>)
   | challenges(List<Answer>)
   | follows_ruling
+  | depends_on_meaning(List<Answer>)  // It puts in a meaning's choice, but is for no meaning.
 
 pub fn of(chapter: Chapter, added: Correction) -> Effect {
   ruled = RuledWordings(chapter.rulings)
@@ -19,8 +20,9 @@ pub fn of(chapter: Chapter, added: Correction) -> Effect {
     return :challenges(opposed.latest.answers)
   }
 
-  if chapter.rulings.any(ruling => ruling.latest.chooses(added.replacement)) {
-    return :follows_ruling
+  if chapter.rulings.first_where(it => it.latest.chooses(added.replacement)) is some(ruling) {
+    if ruling.latest.is_followed_by(added) { return :follows_ruling }
+    return :depends_on_meaning(ruling.latest.answers)
   }
 
   extended = Chapter { ..chapter, corrections: chapter.corrections + [added] }

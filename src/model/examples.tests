@@ -12,12 +12,14 @@ pub fn correction_at(
   replaced: Str,
   replacement: Str,
   author: Str = "ann",
+  source_term: Str = "",
 ) -> Correction {
   Correction {
     id: order.zero_pad(4),
     scope,
     replaced,
     replacement,
+    source_term,
     author: :member(author),
     at: Moment.epoch(),
   }
@@ -49,12 +51,21 @@ pub fn ruling_at(order: Int, wordings: List<Text>, chosen: Str) -> Ruling {
   Ruling { id: order.zero_pad(4), scope, wordings, latest: decision_at(order, chosen) }
 }
 
-// Reads corrections such as "a>b b>c", which are logged in that order from 0.
+// Reads corrections such as "a>b b>c/map", which are logged in that order from 0. A source term
+// follows the slash.
 pub fn chapter_of(steps: Str, rulings: List<Ruling> = []) -> Chapter {
   var corrections = List<Correction>()
   for step in steps.words() {
-    (replaced, replacement) = step.cut('>')
-    corrections.push(correction_at(corrections.size, replaced, replacement else panic("no >")))
+    (change, source_term) = step.cut('/')
+    (replaced, replacement) = change.cut('>')
+    corrections.push(
+      correction_at(
+        corrections.size,
+        replaced,
+        replacement else panic("no >"),
+        source_term: source_term else "",
+      )
+    )
   }
 
   Chapter { scope, corrections, rulings }

@@ -3,7 +3,7 @@ import server/store
 import ../../share/answer { Answer, are_same, have_wording }
 import ./correction { Correction, Reason, Scope, Wording }
 import ./sets { union_of }
-import ./spellings { Spellings, are_alike, has_alike }
+import ./spellings { Spellings, are_alike, has_alike, key_of }
 
 // It gives one answer, or one for each of several meanings.
 pub data Decision { id: Text, answers: List<Answer>, reason: Reason, lead_id: Text, at: Moment }
@@ -25,6 +25,26 @@ data DecisionV1 { id: Text, chosen: Wording, reason: Reason, lead_id: Text, at: 
 pub DecisionV1 is store.Row
 
 pub fn Decision.chooses(self, wording: Str) -> Bool { have_wording(@answers, wording) }
+
+pub fn Decision.is_by_meaning(self) -> Bool { @answers.size > 1 }
+
+// The answer for the meaning that this correction is for, if it's for one.
+pub fn Decision.answer_for(self, correction: Correction) -> Answer? {
+  claim result == @answers.first_where(answer => is_for(correction, answer))
+
+  if not @is_by_meaning() { return none }
+  key = key_of(correction.source_term)
+  @answers.first_where(it => it.meaning is some(name) and key_of(name) == key)
+}
+
+// Whether the correction puts in the one answer, or the choice for the meaning that it's for.
+pub fn Decision.is_followed_by(self, correction: Correction) -> Bool {
+  if @is_by_meaning() {
+    @answer_for(correction)?.wording == correction.replacement
+  } else {
+    @chooses(correction.replacement)
+  }
+}
 
 // `wordings` are the circle's, and any that the ruling has since been changed to. `earlier` has the
 // decisions before the latest, oldest first.
@@ -140,8 +160,33 @@ pub fn Ruling.is_corrected_by(self, reading: Reading) -> Bool {
 
 pub fn Ruling.is_opposed_by(self, reading: Reading) -> Bool {
   proved require reading.rulings.has(self)
+  claim result == @disagrees_with(reading.correction, reading.rulings)
+
+  if not @is_touched_by(reading) { return false }
+  if @latest.answer_for(reading.correction) is some(answer) {
+    return @is_choice_opposed(answer.wording, reading)
+  }
 
   @latest.answers.all(it => @is_choice_opposed(it.wording, reading))
+    or @has_choices_swapped_by(reading)
+}
+
+// Whether the correction takes out or puts in one of the ruling's wordings.
+pub fn Ruling.is_touched_by(self, reading: Reading) -> Bool {
+  proved require reading.rulings.has(self)
+
+  @is_corrected_by(reading) or reading.put_in.any(wording => @wordings.has(wording))
+}
+
+fn Ruling.has_choices_swapped_by(self, reading: Reading) -> Bool {
+  proved require reading.rulings.has(self)
+  claim result == @swaps_choices(reading.correction, reading.rulings)
+
+  logged = reading.correction
+  if not @is_corrected_by(reading) or not @latest.chooses(logged.replacement) { return false }
+  @latest.answers.any(
+    it => it.wording != logged.replacement and key_of(it.wording) == key_of(logged.replaced)
+  )
 }
 
 // Whether the correction would oppose the ruling if this were its only answer.
@@ -171,23 +216,27 @@ pub type Stance =
   | support             // It came later, and agrees.
   | challenge           // It came later and opposes, and no lead has answered it.
   | answered_challenge  // The same, but a lead has upheld the ruling since.
-  | outside             // It replaces a wording that the ruling isn't about.
+  | outside             // It replaces some other wording, or doesn't say which meaning it's for.
 
 pub fn Ruling.stance_of(self, reading: Reading) -> Stance {
   proved require reading.rulings.has(self)
   spec logged = reading.correction
   spec rulings = reading.rulings
 
-  // Nobody can take out the chosen wording, or bring back a rejected one, without it showing.
+  // Nobody can bring back a rejected wording without it showing, whatever source term they give.
   spec is_new = logged.id > @latest.id
   spec rejected = @wordings.filter(wording => not @latest.chooses(wording))
-  claim if is_new and @latest.answers == [Answer { wording: logged.replaced }] {
+  claim if is_new and rejected.has(logged.replacement) { result is :challenge }
+
+  // Nor can they take out a chosen wording, unless they say that it's for another meaning.
+  spec meant = @latest.answers.first_where(answer => is_for(logged, answer))
+  claim if is_new
+      and @latest.chooses(logged.replaced)
+      and (meant is none or meant?.wording == logged.replaced) {
     result is :challenge
   }
 
-  claim if is_new and rejected.has(logged.replacement) { result is :challenge }
-
-  // Nor can they by spelling it in a way that no lead has ruled on.
+  // Nor can they bring one back by spelling it in a way that no lead has ruled on.
   claim if is_new
       and has_alike(rejected, logged.replacement)
       and not has_own_ruling(logged.replacement, rulings) {
@@ -198,6 +247,11 @@ pub fn Ruling.stance_of(self, reading: Reading) -> Stance {
   claim if @latest.answers == [Answer { wording: logged.replacement }] {
     result is not (:challenge | :answered_challenge)
   }
+
+  claim if meant?.wording == logged.replacement { result is not (:challenge | :answered_challenge) }
+
+  // No correction is said to be in line with a choice by meaning, unless it's for that meaning.
+  claim if result is :support and @latest.is_by_meaning() { meant?.wording == logged.replacement }
 
   // A later correction that opposes is a challenge until the choice changes, and no other is.
   claim (result is :challenge) == @is_open_challenge(logged, rulings)
@@ -212,7 +266,8 @@ pub fn Ruling.stance_of(self, reading: Reading) -> Stance {
   }
 
   if not @is_corrected_by(reading) { return :outside }
-  if is_later { :support } else { :earlier }
+  if not is_later { return :earlier }
+  if @latest.is_followed_by(reading.correction) { :support } else { :outside }
 }
 
 // ## What's proved
@@ -257,9 +312,27 @@ spec fn Ruling.goes_against(self, chosen: Str, logged: Correction, rulings: [Rul
     })
 }
 
+spec fn Ruling.swaps_choices(self, logged: Correction, rulings: [Ruling]) -> Bool {
+  @covers(logged.replaced, rulings) and any one in @latest.answers {
+    any other in @latest.answers {
+      one.wording != other.wording
+        and are_alike(one.wording, logged.replaced)
+        and other.wording == logged.replacement
+    }
+  }
+}
+
+pub spec fn is_for(correction: Correction, answer: Answer) -> Bool {
+  answer.meaning is some(name) and are_alike(name, correction.source_term)
+}
+
 // NOTES.md's definition, kept apart from `is_opposed_by` so that one slip can't change both.
 pub spec fn Ruling.disagrees_with(self, correction: Correction, rulings: [Ruling]) -> Bool {
-  every answer in @latest.answers { @goes_against(answer.wording, correction, rulings) }
+  match @latest.answers.first_where(answer => is_for(correction, answer)) {
+    some(meant) => @goes_against(meant.wording, correction, rulings)
+    none => @swaps_choices(correction, rulings)
+      or every answer in @latest.answers { @goes_against(answer.wording, correction, rulings) }
+  }
 }
 
 // Whether a lead had made today's choice before this id, and has only upheld it since.

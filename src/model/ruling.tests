@@ -2,8 +2,9 @@ import ./examples { correction_at, decision_at, ruling_at }
 
 const for_a = ruling_at(10, ["a", "b", "c"], "a")
 
-fn stance(ruling: Ruling, order: Int, replaced: Str, replacement: Str) -> Stance {
-  ruling.stance_of(RuledWordings([ruling]).reading(correction_at(order, replaced, replacement)))
+fn stance(ruling: Ruling, order: Int, replaced: Str, replacement: Str, term: Str = "") -> Stance {
+  logged = correction_at(order, replaced, replacement, source_term: term)
+  ruling.stance_of(RuledWordings([ruling]).reading(logged))
 }
 
 test "what came before a ruling is the earlier disagreement, whichever side it took" {
@@ -45,4 +46,46 @@ test "a spelling that has a ruling of its own challenges no other" {
   rulings = [for_a, ruling_at(5, ["B", "x"], "B")]
   logged = each(correction_at(11, "y", "B"), correction_at(11, "B", "y"))
   expect for_a.stance_of(RuledWordings(rulings).reading(logged)) is :outside
+}
+
+// ## By meaning
+
+const split = ruling_at(10, ["a", "b", "c"], "a for l'eau, b for ticket")
+
+test "a correction that's for a meaning is judged by that meaning's choice alone" {
+  (replaced, replacement) = (each("a", "A", "b", "c", "x"), each("a", "b", "B", "c", "y"))
+  if replaced == replacement { return }
+  expect stance(split, 11, replaced, replacement, term: each("l'eau", " L’Eau"))
+    == stance(for_a, 11, replaced, replacement)
+}
+
+test "any other is a challenge if it opposes every choice, or swaps one for another" {
+  term = each("", "eau", "tickets")
+  (replaced, replacement) = each(("a", "b"), ("B", "a"), ("a", "x"), ("c", "A"), ("x", "c"))
+  expect stance(split, 11, replaced, replacement, term: term) is :challenge
+  expect stance(split, 11, each("c", "x"), each("a", "b"), term: term) is :outside
+  expect stance(split, 11, "A", "a", term: term) is :outside
+}
+
+test "two spellings of one wording can be chosen for different meanings" {
+  ruling = ruling_at(10, ["Sie", "sie"], "Sie for you, sie for she")
+  expect stance(ruling, 11, each("Sie", "SIE"), "sie", term: each("", "you")) is :challenge
+  expect stance(ruling, 11, each("Sie", "SIE"), "sie", term: "she") is :support
+}
+
+test "only the same names and choices uphold a ruling, in any order" {
+  expect stance(split.followed_by(decision_at(20, "b for ticket, a for l'eau")), 11, "a", "b")
+    is :answered_challenge
+  changed = each(
+    "a",
+    "b for l'eau, a for ticket",
+    "a for l'eau, b for Ticket",
+    "a for l'eau, b for ticket, b for pass",
+  )
+  expect stance(split.followed_by(decision_at(20, changed)), 11, "a", "b") is :earlier
+}
+
+test "a change by meaning takes up each new wording once" {
+  changed = split.followed_by(decision_at(20, "x for map, y for ticket, x for plan, a for card"))
+  expect changed.wordings == ["a", "b", "c", "x", "y"]
 }
