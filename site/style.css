@@ -45,6 +45,7 @@ ins { color: inherit; background: none; font-weight: 600; text-decoration: none 
 .is-agreed { --tone: var(--border) }
 .wording { font-family: var(--font-heading); font-size: 1.15em; overflow-wrap: anywhere }
 .lead-in { color: var(--muted-foreground); font-weight: 400 }
+.meaning { font-size: max(.65em, .9rem) }
 .in-dispute { font-weight: 400; text-decoration: underline wavy var(--pen) 1px; text-underline-offset: .2em }
 .advice, .aside { margin: .2rem 0 0; color: var(--muted-foreground); overflow-wrap: anywhere }
 .aside { font-size: .9em }
@@ -96,6 +97,7 @@ ins { color: inherit; background: none; font-weight: 600; text-decoration: none 
 mark { padding: 0 .15em; border-radius: 2px; color: inherit; background: color-mix(in srgb, var(--tone) 14%, transparent); text-underline-offset: .2em }
 .to-replace { --tone: var(--pen); text-decoration: line-through var(--pen) 1px }
 .to-wait { --tone: var(--amber); text-decoration: underline wavy var(--amber) 1px }
+.to-decide { --tone: var(--primary); text-decoration: underline dotted var(--primary) 2px }
 .to-keep { --tone: var(--seal) }
 
 /* Logging */

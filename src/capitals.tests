@@ -48,10 +48,10 @@ test "correcting the capitals of a ruled-out wording is a challenge" {
     expect team.bo.send(Server.book.search(Search {})).entries.map(it => recommended(it))
       == [some("sign in")]
     expect csv_rows(team) == [
-      "log in,replace,sign in",
-      "sign in,keep,sign in",
-      "Log In,replace,sign in",
-      "Log in,replace,sign in",
+      "log in,replace,sign in,",
+      "sign in,keep,sign in,",
+      "Log In,replace,sign in,",
+      "Log in,replace,sign in,",
     ]
     expect findings(team, "Log in here") == ["Log in → sign in"]
   })
@@ -141,7 +141,7 @@ test "correcting the capitals of a wording in a circle doesn't get it recommende
     team.log(team.ann, "Log In", "Log in")
     expect team.bo.send(Server.book.search(Search {})).entries.map(it => recommended(it)) == [none]
     expect csv_rows(team)
-      == ["log in", "sign in", "Log In", "Log in"].map(it => "{it},wait for a ruling,")
+      == ["log in", "sign in", "Log In", "Log in"].map(it => "{it},wait for a ruling,,")
   })
 }
 

@@ -17,44 +17,52 @@ pub fn add_download(edit router: backend.Router) {
 }
 
 fn sheet_of(db: State) -> csv.Writer {
-  var sheet = csv.Writer.for_people(',', [:words, :words, :words, :words, :words])
-  sheet.write_row(["Client", "Language", "Wording", "Advice", "Use"])
+  var sheet = csv.Writer.for_people(',', [:words, :words, :words, :words, :words, :words])
+  sheet.write_row(["Client", "Language", "Wording", "Advice", "Use", "Meaning"])
   for chapter in access.chapters(db) {
     client = db.label_name(chapter.scope.client_id)
     language = db.label_name(chapter.scope.language_id)
     for row in rows_for(chapter) {
-      sheet.write_row([client, language, row.wording, row.verdict, row.answer?.wording else ""])
+      answer = row.answer else Answer { wording: "" }
+      sheet.write_row([
+        client,
+        language,
+        row.wording,
+        row.verdict,
+        answer.wording,
+        answer.meaning else "",
+      ])
     }
   }
 
   sheet
 }
 
-// A row's last three columns.
+// A row's last four columns.
 data Row { wording: Text, verdict: Text, answer: Answer? = none }
 
 fn rows_for(chapter: Chapter) -> List<Row> {
   // The column "Use" never has a wording that's in an unsettled circle, or that was ruled out.
+  // One that was chosen by meaning has that meaning beside it.
   claim every row in result {
     if row.answer is some(answer) { chapter.may_recommend(answer) }
   }
 
   claim every wording: Text {
     if chapter.is_circling(wording) {
-      say_only(result, Row { wording, verdict: "wait for a ruling" })
+      say_only(result, wording, [Row { wording, verdict: "wait for a ruling" }])
     }
   }
 
   claim if chapter.has_separate_rulings() {
     every ruling in chapter.rulings {
       every wording in ruling.wordings {
-        every answer in ruling.latest.answers {
-          say_only(result, Row {
-            wording,
-            verdict: if wording == answer.wording { "keep" } else { "replace" },
-            answer,
-          })
-        }
+        answers = advice.ruled_advice(chapter, ruling, wording).answers()
+        say_only(result, wording, answers.map(answer => Row {
+          wording,
+          verdict: if wording == answer.wording { "keep" } else { "replace" },
+          answer,
+        }))
       }
     }
   }
@@ -88,9 +96,9 @@ fn rows_of(term: Term) -> List<Row> {
   })
 }
 
-// The row is there, and no other says anything else about its wording.
-spec fn say_only(rows: [Row], expected: Row) -> Bool {
-  rows.has(expected) and every row in rows {
-    if row.wording == expected.wording { row == expected }
+// The rows are there, and no other says anything else about the wording.
+spec fn say_only(rows: [Row], wording: Text, expected: [Row]) -> Bool {
+  (every row in expected { rows.has(row) }) and every row in rows {
+    if row.wording == wording { expected.has(row) }
   }
 }

@@ -289,9 +289,11 @@ fn expect_same_advice(reader: TestClient, places: [Place]) {
         it => it.wordings.has(term.wording) and it.chosen() != term.wording
       )
       rows.append(match advice {
-        :keep(_) => ["{place.name},{term.wording},keep,{term.wording}"]
-        :replace(answers) => answers.map(it => "{place.name},{term.wording},replace,{it.wording}")
-        :wait => ["{place.name},{term.wording},wait for a ruling,"]
+        :keep(answers) | :replace(answers) | :depends(answers) => answers.map(it => {
+          verdict = if it.wording == term.wording { "keep" } else { "replace" }
+          "{place.name},{term.wording},{verdict},{it.wording},{it.meaning else ""}"
+        })
+        :wait => ["{place.name},{term.wording},wait for a ruling,,"]
       })
     }
   }

@@ -4,7 +4,7 @@ import ../../src/book
 import ../../src/labels
 import ../../src/model/advice { Advice, Term }
 import ../../src/model/correction { Scope }
-import ./answer_parts { Answers }
+import ./answer_parts { Answers, for_meaning }
 import ./entry_parts { entry_link }
 import ./label_select { ScopePicker, chosen_scope }
 import ./layout { Heading, Shell }
@@ -87,24 +87,31 @@ fn tally(matched: [Text], terms: Map<Text, Term>) -> List<Finding> {
     found.get_or_insert(wording, Finding { term }).times += 1
   }
 
-  found.values().sorted_by(it => (it.term.advice is :keep(_), it.term.advice is :wait))
+  found.values().sorted_by(it => -proofreading.seriousness(it.term.advice))
 }
 
 table tone(advice: Advice) -> Literal {
   :replace(_) => "to-replace"
   :wait       => "to-wait"
+  :depends(_) => "to-decide"
   :keep(_)    => "to-keep"
 }
 
 view Verdict(findings: List<Finding>) {
   live wrong = findings.count(it => it.term.advice is :replace(_))
   live open = findings.count(it => it.term.advice is :wait)
+  live depending = findings.count(it => it.term.advice is :depends(_))
+  live to_change = "{@wrong.with_noun("wording", "wordings")} to change"
 
-  if @wrong + @open == 0 {
+  if @wrong + @open + @depending == 0 {
     <p class="alert success" role="status">"The book found nothing to change."</p>
   } else {
     <p class="alert warning" role="status">
-      "{@wrong.with_noun("wording", "wordings")} to change, and {@open} waiting for a ruling."
+      if @depending == 0 {
+        "{@to_change}, and {@open} waiting for a ruling."
+      } else {
+        "{@to_change}, {@open} waiting for a ruling, and {@depending.with_noun("that depends", "that depend")} on the meaning."
+      }
     </p>
   }
 }
@@ -121,7 +128,10 @@ view FindingRow(scope: Scope, finding: Finding) {
           " → " <ins class="wording"><Answers answers={answers}/></ins>
         </span>
         :wait => " has no answer until a lead rules"
-        :keep(_) => " is right"
+        :depends(answers) => <span>
+          " depends on the meaning: " <ins class="wording"><Answers answers={answers}/></ins>
+        </span>
+        :keep(answers) => " is right{answers.map(for_meaning).join(" or")}"
       }
     </p>
     // The draft isn't stored, so leaving this tab would lose it.

@@ -21,9 +21,10 @@ type Index = Map<Text, List<Pattern>>
 // `start` and `end` count the draft's tokens.
 data Match { wording: Text, seriousness: Int, start: Int, end: Int }
 
-table seriousness(advice: Advice) -> Int {
-  :replace(_) => 2
-  :wait       => 1
+pub table seriousness(advice: Advice) -> Int {
+  :replace(_) => 3
+  :wait       => 2
+  :depends(_) => 1
   :keep(_)    => 0
 }
 

@@ -100,6 +100,7 @@ table Word | latin: Str | kana: Str {
 // From the least serious to the most.
 table Mark   | advice: Advice {
   right      | :keep([])
+  depending  | :depends([])
   waiting    | :wait
   to_replace | :replace([])
 }

@@ -3,17 +3,18 @@ part proofs/advice
 
 import ../../share/answer { Answer, have_wording }
 import ./chapter { Chapter, Outcome, circling_wording, fair_answer, held_back_wording }
-import ./entry { Lookup }
+import ./entry { Lookup, are_among }
 import ./ruling { Ruling, has_own_ruling }
 
 pub type Advice =
   | keep(List<Answer>)
   | replace(with_any: List<Answer>)
-  | wait  // It's in an unsettled circle, or has nowhere else to lead.
+  | depends(List<Answer>)  // It's right for some of a ruling's meanings, and wrong for the others.
+  | wait                   // It's in an unsettled circle, or has nowhere else to lead.
 
 pub fn Advice.answers(self) -> List<Answer> {
   match self {
-    :keep(answers) | :replace(answers) => answers
+    :keep(answers) | :replace(answers) | :depends(answers) => answers
     :wait => []
   }
 }
@@ -24,7 +25,13 @@ pub data Term { key wording: Text, advice: Advice, headword: Text, is_ruled_out:
 
 // As much of an entry as the advice needs. `leading_in` has its misspellings too, and `put_in` has
 // the replacements that its own wordings' corrections name.
-data Outline { outcome: Outcome, leading_in: List<Text>, put_in: List<Text> }
+data Outline {
+  outcome: Outcome,
+  leading_in: List<Text>,
+  put_in: List<Text>,
+  narrowed: Map<Text, List<Answer>>,
+  depending: List<Text>,
+}
 
 fn Outline.new(lookup: Lookup, outcome: Outcome) -> Outline {
   proved require lookup.outcomes.has(outcome)
@@ -54,7 +61,13 @@ fn Outline.new(lookup: Lookup, outcome: Outcome) -> Outline {
     has_no_entry(lookup.chapter, wording)
   }
 
-  Outline { outcome, leading_in, put_in: proposed }
+  Outline {
+    outcome,
+    leading_in,
+    put_in: proposed,
+    narrowed: lookup.narrowed(outcome),
+    depending: lookup.depending(outcome),
+  }
 }
 
 // A wording's own entry has the first say, then those that it leads to, and last those that it was
@@ -74,6 +87,8 @@ fn terms_from(entries: [Outline]) -> List<Term> {
     every wording in entry.leading_in { not has_entry(entries, wording) }
   }
 
+  proved require every entry in entries { are_among(entry.narrowed, entry.outcome.answers()) }
+
   claim every term in result { is_backed(term, entries) }
   claim every wording: Text {
     if has_entry(entries, wording) or leads_in(entries, wording) {
@@ -90,7 +105,7 @@ fn terms_from(entries: [Outline]) -> List<Term> {
     for wording in own {
       invariant are_backed(found, entries) and covers(found, entries[..at])
 
-      advice = advice_from(entry.outcome, wording)
+      advice = entry.own_advice(wording)
       found[wording] = Term { wording, advice, headword, is_ruled_out: advice is :replace(_) }
     }
 
@@ -114,17 +129,23 @@ fn terms_from(entries: [Outline]) -> List<Term> {
   found.values()
 }
 
-fn advice_from(outcome: Outcome, wording: Str) -> Advice {
-  answers = outcome.answers()
+// For one of the entry's own wordings.
+fn Outline.own_advice(self, wording: Text) -> Advice {
+  answers = @outcome.answers()
   if answers.is_empty() { return :wait }
-  if have_wording(answers, wording) { :keep(answers) } else { :replace(answers) }
+  if not have_wording(answers, wording) { return :replace(answers) }
+  if @depending.has(wording) {
+    :depends(answers)
+  } else {
+    :keep(answers.filter(it => it.wording == wording))
+  }
 }
 
 // Adds an entry's answers to those for a wording that has no entry of its own.
 fn advise(edit found: Map<Text, Term>, wording: Str, entry: Outline) {
   headword = entry.outcome.headword()
   edit term = found.get_or_insert(wording, Term { wording, advice: :wait, headword })
-  added = entry.outcome.answers()
+  added = entry.narrowed.get(wording) else entry.outcome.answers()
   if added.is_empty() { return }
   term.headword = headword
   if edit term.advice is :replace(answers) {
@@ -161,14 +182,19 @@ pub spec fn hold_back_circles(terms: [Term], chapter: Chapter) -> Bool {
 pub spec fn give_the_rulings(terms: [Term], chapter: Chapter) -> Bool {
   if chapter.has_separate_rulings() {
     every ruling in chapter.rulings {
-      every wording in ruling.wordings { say_only(terms, wording, ruled_advice(ruling, wording)) }
+      every wording in ruling.wordings {
+        say_only(terms, wording, ruled_advice(chapter, ruling, wording))
+      }
     }
   }
 }
 
-spec fn ruled_advice(ruling: Ruling, wording: Text) -> Advice {
+// No source term comes into this, and no correction that was logged after the latest decision.
+pub spec fn ruled_advice(chapter: Chapter, ruling: Ruling, wording: Text) -> Advice {
   answers = ruling.latest.answers
-  if ruling.latest.chooses(wording) { :keep(answers) } else { :replace(answers) }
+  if not ruling.latest.chooses(wording) { return :replace(answers) }
+  if chapter.depends_on_meaning(ruling, wording) { return :depends(answers) }
+  :keep(answers.filter(it => it.wording == wording))
 }
 
 // Each logged spelling of a ruled-out wording is listed. No spelling of a ruled

@@ -50,3 +50,36 @@ test "a spelling that has a ruling of its own keeps it, and any other gets both 
   expect advice.get(each("aB", "x")) == :replace(answers_of("Ab"))
   expect advice.get(each("AB", "y")) == :replace(answers_of("c, Ab"))
 }
+
+// ## By meaning
+
+const both = "a for map, b for ticket"
+
+test "a chosen wording depends on the meaning, unless nobody had replaced it by the decision" {
+  ruling = ruling_at(2, ["c", "a", "b"], "{both}, b for pass")
+  advice = advice_in(chapter_of("c>b {each("a", "A")}>b c>a b>a/map", rulings: [ruling]))
+  expect advice.get("c") == :replace(ruling.latest.answers)
+  expect advice.get("a") == :depends(ruling.latest.answers)
+  expect advice.get("b") == :keep(answers_of("b for ticket, b for pass"))
+}
+
+test "a wording gets the answers of the corrections that it enters the ruling by" {
+  steps = "a>b b>a x>a/Ticket w>x/map y>A/map y>z v>x v>y u>x u>b/pass"
+  advice = advice_in(chapter_of(steps, rulings: [ruling_at(2, ["a", "b"], both)]))
+  expect advice.get(each("x", "w")) == :replace(answers_of("b for ticket"))
+  expect advice.get("y") == :replace(answers_of("a for map, z"))
+  expect advice.get("v") == :replace(answers_of("{both}, z"))
+  expect advice.get("u") == :replace(answers_of(both))
+}
+
+test "no source term narrows the answers for a ruled-out spelling or a proposal" {
+  steps = "a>b b>c c>a C>a/map a>x/map"
+  advice = advice_in(chapter_of(steps, rulings: [ruling_at(3, ["a", "b", "c"], both)]))
+  expect advice.get(each("c", "C", "x")) == :replace(answers_of(both))
+}
+
+test "correcting a spelling of one choice to another choice doesn't turn that spelling down" {
+  advice =
+    advice_in(chapter_of("a>b b>a A>b/ticket B>b", rulings: [ruling_at(2, ["a", "b"], both)]))
+  expect not advice.has("A") and advice.get("B") == :replace(answers_of(both))
+}

@@ -233,6 +233,12 @@ pub spec fn Chapter.may_recommend(self, answer: Answer) -> Bool {
   not @is_held_back(answer.wording) and (@is_chosen(answer) or not @is_ruled(answer.wording))
 }
 
+pub spec fn Chapter.depends_on_meaning(self, ruling: Ruling, wording: Text) -> Bool {
+  ruling.latest.is_by_meaning()
+    and ruling.latest.chooses(wording)
+    and ruling.saw_replaced(wording, @corrections, @rulings)
+}
+
 // No other dispute has the wording.
 pub spec fn Chapter.may_take_up(self, ruling: Ruling, wording: Text) -> Bool {
   not @is_held_back(wording)

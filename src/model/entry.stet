@@ -2,6 +2,7 @@
 part proofs/entry
 
 import graph
+import ../../share/answer { Answer }
 import ../../share/spelling
 import ./chapter { Chapter, Outcome, fair_answer, held_back_wording, spelling_of }
 import ./correction { Correction, Scope }
@@ -147,8 +148,16 @@ pub fn Lookup.leading_to(self, outcome: Outcome) -> List<Text> {
     not @ends.has(wording) and not @chapter.is_ruled(wording) and not @chapter.is_held_back(wording)
   }
 
-  reached = graph
-    .reachable(outcome.wordings() + @other_spellings(outcome), wording => {
+  reached = @walk_back(outcome.wordings() + @other_spellings(outcome))
+  prove every wording in reached { @ends.has(wording) or @chapter.has_logged(wording) }
+  reached.filter(wording => not @is_end(wording))
+}
+
+fn Lookup.walk_back(self, starts: [Text]) -> List<Text> {
+  claim every wording in result { starts.has(wording) or @chapter.has_logged(wording) }
+
+  graph
+    .reachable(starts, wording => {
       (@mentions.get(wording) else []).filter_map(position => {
         step = @chapter.corrections[position]
         if step.replacement == wording and not @is_end(step.replaced) {
@@ -159,8 +168,49 @@ pub fn Lookup.leading_to(self, outcome: Outcome) -> List<Text> {
       })
     })
     .keys()
-  prove every wording in reached { @ends.has(wording) or @chapter.has_logged(wording) }
-  reached.filter(wording => not @is_end(wording))
+}
+
+// The wordings that lead into a ruling only by corrections for some of its meanings, and those
+// meanings' answers.
+pub fn Lookup.narrowed(self, outcome: Outcome) -> Map<Text, List<Answer>> {
+  proved require @outcomes.has(outcome)
+  claim are_among(result, outcome.answers())
+
+  var found = Map<Text, List<Answer>>()
+  :ruled(ruling) = outcome else return found
+  decision = ruling.latest
+  if not decision.is_by_meaning() { return found }
+  entering =
+    @mentioning(ruling.wordings + @other_spellings(outcome)).filter(it => not @is_end(it.replaced))
+  for answer in decision.answers {
+    invariant are_among(found, decision.answers)
+
+    fitting = entering.filter(it => (decision.answer_for(it) else answer) == answer)
+    for wording in @walk_back(fitting.map(it => Text(it.replaced))) {
+      invariant are_among(found, decision.answers)
+
+      found.get_or_insert(wording, []).push(answer)
+    }
+  }
+
+  found.retain((_, answers) => answers.size < decision.answers.size)
+  found
+}
+
+// Those of a ruling's choices that depend on the meaning. Nobody had called the others wrong.
+pub fn Lookup.depending(self, outcome: Outcome) -> List<Text> {
+  proved require @outcomes.has(outcome)
+  claim every wording: Text {
+    result.has(wording)
+      == (outcome is :ruled(ruling) and @chapter.depends_on_meaning(ruling, wording))
+  }
+
+  :ruled(ruling) = outcome else return []
+  if not ruling.latest.is_by_meaning() { return [] }
+  beneath = @mentioning(ruling.wordings + @other_spellings(outcome))
+    .filter(it => ruling.rests_on(@ruled.reading(it)))
+  replaced = Spellings(Set.of(beneath.map(it => Text(it.replaced))))
+  ruling.latest.answers.map(it => it.wording).filter(wording => replaced.covers(wording))
 }
 
 pub fn Lookup.mentioning(self, wordings: [Text]) -> List<Correction> {
@@ -301,6 +351,12 @@ fn mentions_in(chapter: Chapter) -> Mentions {
 }
 
 // ## What's proved
+
+pub spec fn are_among(narrowed: Map<Text, List<Answer>>, all: [Answer]) -> Bool {
+  every _, answers in narrowed {
+    answers.size > 0 and every answer in answers { all.has(answer) }
+  }
+}
 
 pub spec fn Entry.is_about(self, wording: Text) -> Bool {
   @outcome.wordings().has(wording) or @other_spellings.has(wording) or @leading_in.has(wording)

@@ -335,6 +335,19 @@ pub spec fn Ruling.disagrees_with(self, correction: Correction, rulings: [Ruling
   }
 }
 
+// Whether a correction had replaced this wording, in any spelling, by the latest decision. Those
+// corrections can't be withdrawn, so nothing that a reviewer does can change this.
+pub spec fn Ruling.saw_replaced(
+  self,
+  wording: Str,
+  logged: [Correction],
+  rulings: [Ruling],
+) -> Bool {
+  any it in logged {
+    it.id <= @latest.id and @covers(it.replaced, rulings) and are_alike(it.replaced, wording)
+  }
+}
+
 // Whether a lead had made today's choice before this id, and has only upheld it since.
 pub spec fn Ruling.had_this_choice_at(self, id: Text) -> Bool {
   @latest.id < id or any first in 0..@earlier.size {

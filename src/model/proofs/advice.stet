@@ -28,6 +28,11 @@ proof fn has_no_entry(chapter: Chapter, wording: Text) {
 // It has each spelling that its ruling rules out, and none that only other disputes cover.
 spec fn Outline.is_from(self, chapter: Chapter) -> Bool {
   (every wording in @leading_in + @put_in { fits(chapter, @outcome, wording) })
+    and are_among(@narrowed, @outcome.answers())
+    and (every wording: Text {
+      @depending.has(wording)
+        == (@outcome is :ruled(ruling) and chapter.depends_on_meaning(ruling, wording))
+    })
     and every wording: Text {
       if @outcome is :ruled(ruling)
           and chapter.has_logged(wording)
@@ -51,8 +56,7 @@ spec fn is_backed(term: Term, entries: [Outline]) -> Bool {
     })
     and if has_entry(entries, term.wording) {
       any entry in entries {
-        entry.outcome.wordings().has(term.wording)
-          and term.advice == advice_from(entry.outcome, term.wording)
+        entry.outcome.wordings().has(term.wording) and term.advice == entry.own_advice(term.wording)
       }
     }
 }
@@ -111,7 +115,7 @@ spec fn Term.suits(self, chapter: Chapter) -> Bool {
     and (if chapter.is_ruled(@wording) { @follows_a_ruling(chapter) })
     and if chapter.has_separate_rulings() {
       every ruling in chapter.rulings {
-        if ruling.wordings.has(@wording) { @advice == ruled_advice(ruling, @wording) }
+        if ruling.wordings.has(@wording) { @advice == ruled_advice(chapter, ruling, @wording) }
       }
     }
 }
