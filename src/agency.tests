@@ -6,7 +6,7 @@ import ./corrections { Proposal }
 import ./entries { Detail }
 import ./labels
 import ./model/correction { Scope }
-import ./model/examples { written }
+import ./model/examples { answers_of, written }
 import ./people { invited }
 import ./rulings
 import ./sample
@@ -39,6 +39,16 @@ pub fn Agency.log(self, reviewer: TestClient, replaced: Str, replacement: Str) {
   _ = @logged(reviewer, replaced, replacement)
 }
 
+pub fn Agency.log_for(
+  self,
+  reviewer: TestClient,
+  replaced: Str,
+  replacement: Str,
+  source_term: Str,
+) {
+  _ = reviewer.send(Server.corrections.log(@scope, Proposal { replaced, replacement, source_term }))
+}
+
 // Returns the new correction's id.
 pub fn Agency.logged(self, reviewer: TestClient, replaced: Str, replacement: Str) -> Text {
   reviewer.send(Server.corrections.log(@scope, Proposal { replaced, replacement }))
@@ -55,9 +65,10 @@ pub fn recommended(entry: Summary) -> Text? {
   if entry.answers.is_empty() { none } else { written(entry.answers) }
 }
 
-// The call that decides on a wording's entry as it is now.
+// The call that decides on a wording's entry as it is now. `chosen` can have meanings, as in
+// "a for map, b for ticket".
 pub fn Agency.deciding(self, wording: Str, chosen: Str) -> ExportCall<()> {
-  Server.rulings.decide(Seen.of(@entry(wording).dispute), chosen, "")
+  Server.rulings.decide(Seen.of(@entry(wording).dispute), answers_of(chosen), "")
 }
 
 pub fn Agency.rule(self, chosen: Str) { @lead.send(@deciding(chosen, chosen)) }
@@ -67,6 +78,17 @@ pub fn in_a_circle() -> Agency {
   team = Agency()
   team.log(team.ann, "log in", "sign in")
   team.log(team.bo, "sign in", "log in")
+  team
+}
+
+pub const split_answers = "Account for user account, Konto for bank account"
+
+// Ann and Bo have each put in one word for their own meaning, and the lead has ruled for both.
+pub fn split() -> Agency {
+  team = Agency()
+  team.log_for(team.ann, "Konto", "Account", "user account")
+  team.log_for(team.bo, "Account", "Konto", "bank account")
+  team.lead.send(team.deciding("Konto", split_answers))
   team
 }
 

@@ -23,16 +23,16 @@ fn log_as_typed(team: Agency, replaced: Str, replacement: Str) {
 }
 
 // What the draft check lists.
-fn findings(team: Agency, draft: Str) -> List<Text> {
+pub fn findings(team: Agency, draft: Str) -> List<Text> {
   checking(team, draft).texts(css(".findings p"))
 }
 
 // Each waiting entry's answer, and its number of open challenges.
-fn waiting(team: Agency) -> List<(Text?, Int)> {
+pub fn waiting(team: Agency) -> List<(Text?, Int)> {
   team.lead.send(Server.disputes.waiting()).map(it => (recommended(it), it.challenge_count))
 }
 
-fn csv_rows(team: Agency) -> List<Text> {
+pub fn csv_rows(team: Agency) -> List<Text> {
   team.bo.get("/glossary.csv").body.lines()[1..].map(it => it.replace("Acme,English,", ""))
 }
 

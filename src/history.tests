@@ -190,7 +190,10 @@ fn History.decide(edit self, at: Int, person: Person) {
   // The page would also list a circle afresh if its wordings were only in another order.
   is_current = on_the_page(look.model, look.wording) == on_the_page(model, look.wording)
     and dispute_at(person, place, look.wording)?.wordings == look.dispute.wordings
-  refusal = refusal_of(person, Server.rulings.decide(Seen.of(look.dispute), chosen, ""))
+  refusal = refusal_of(
+    person,
+    Server.rulings.decide(Seen.of(look.dispute), [Answer { wording: chosen }], ""),
+  )
   if not person.is_lead {
     expect refusal == "Only a lead can make or change a ruling."
     @happened.add(:not_a_lead)

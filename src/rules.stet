@@ -1,5 +1,6 @@
 // How the saved rows may change. state.stet holds every change to each of these.
 import server/saved_state { Tx }
+import ../share/answer { max_meanings }
 import ../share/spelling
 import ./model/chapter { Chapter }
 import ./model/correction { Correction, Scope }
@@ -109,6 +110,17 @@ pub fn rulings_fit_disputes(before: State, after: State) -> Bool {
 
     Chapter { scope: ruling.scope, corrections, rulings: others }.outcomes()
       .has(:unsettled(ruling.wordings))
+  })
+}
+
+pub fn meanings_are_distinct(before: State, after: State) -> Bool {
+  after.rulings.all_changes(before.rulings, (_, _, new_row) => {
+    ruling = new_row else return true
+    answers = ruling.latest.answers
+    names = Set.of(answers.map(it => key_of(it.meaning else "")))
+    wordings = Set.of(answers.map(it => it.wording))
+    answers.size == 1
+      or (answers.size <= max_meanings and names.size == answers.size and wordings.size > 1)
   })
 }
 

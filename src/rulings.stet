@@ -1,10 +1,11 @@
 // A lead's decisions: ruling on a circle, and upholding or changing a ruling.
 import calls { Seen }
 import server/backend { Tx, User }
-import ../share/answer { Answer }
+import ../share/answer { Answer, max_meanings }
+import ../share/spelling
 import ./access
 import ./model/chapter { Chapter }
-import ./model/correction { Reason, Scope, Wording }
+import ./model/correction { Reason, Scope }
 import ./model/entry { Entry }
 import ./model/ruling { Decision, Ruling, add_choices, has_own_ruling, stands_for }
 import ./state { State }
@@ -54,7 +55,7 @@ export mutation decide(
   edit db: State,
   edit tx: Tx,
   seen: Seen<Dispute>,
-  chosen: Wording,
+  answers: List<Answer>,
   reason: Reason,
 ) {
   claim if (old db).is_valid() { db.is_valid() }
@@ -68,7 +69,8 @@ export mutation decide(
   spec before = (old db).chapter(dispute.scope)
   claim if succeeds {
     every it in before.corrections {
-      if dispute.covers(it.replaced, before) or stands_for(it.replaced, chosen, before.rulings) {
+      if dispute.covers(it.replaced, before)
+          or any answer in answers { stands_for(it.replaced, answer.wording, before.rulings) } {
         dispute.correction_ids.has(it.id)
       }
     }
@@ -79,16 +81,20 @@ export mutation decide(
     any id: Text {
       db.rulings.differs_only_at((old db).rulings, id)
         and db.rulings.row(id) is some(saved)
-        and saved.latest.answers == [Answer { wording: chosen }]
+        and saved.latest.answers == answers.map(it => it.tidied())
         and dispute.is_settled_by(saved)
     }
   }
 
-  // The choice is one of the dispute's wordings, or else a ruling takes up one that's in no
+  // Each choice is one of the dispute's wordings, or else a ruling takes up one that's in no
   // other dispute.
-  claim if succeeds and not dispute.wordings.has(chosen) {
-    not has_own_ruling(chosen, before.rulings) and any ruling in before.rulings {
-      dispute.decision_id == ruling.latest.id and before.may_take_up(ruling, chosen)
+  claim if succeeds {
+    every answer in answers {
+      if not dispute.wordings.has(answer.wording) {
+        not has_own_ruling(answer.wording, before.rulings) and any ruling in before.rulings {
+          dispute.decision_id == ruling.latest.id and before.may_take_up(ruling, answer.wording)
+        }
+      }
     }
   }
 
@@ -97,12 +103,8 @@ export mutation decide(
   found =
     entry.find(chapter, seen.value.wordings.first() else "") else fail calls.not_found(has_changed)
   seen.check_unchanged(Dispute(chapter, found), message: has_changed)
-  if not chapter.choices(found.outcome).has(chosen) {
-    fail calls.invalid("Choose one of the wordings that are in dispute.", field: "chosen")
-  }
-
-  answers: List<Answer> = [Answer { wording: chosen }]
-  decision = Decision { id: tx.new_id(), answers, reason, lead_id: tx.user_id, at: tx.now }
+  checked = checked_answers(answers, chapter.choices(found.outcome))
+  decision = Decision { id: tx.new_id(), answers: checked, reason, lead_id: tx.user_id, at: tx.now }
   if found.outcome is :ruled(standing) {
     _ = db.rulings.update(standing.id, saved => { saved = saved.followed_by(decision) })
   } else {
@@ -112,6 +114,49 @@ export mutation decide(
       wordings: found.outcome.wordings(),
       latest: decision,
     })
+  }
+}
+
+// A lead's answers as they'll be saved.
+fn checked_answers(given: [Answer], choices: [Text]) -> List<Answer> {
+  claim if succeeds { result == given.map(it => it.tidied()) }
+  claim if succeeds {
+    every answer in given { choices.has(answer.wording) }
+  }
+
+  is_one_answer = given.size == 1 and given[0].meaning is none
+  if not is_one_answer and not (2 <= given.size <= max_meanings) {
+    fail calls.invalid("Give one answer, or name two to six meanings.")
+  }
+
+  if given.find_where(it => not choices.has(it.wording)) is some(at) {
+    fail calls.invalid(
+      "Choose one of the wordings that are in dispute.",
+      field: "answers[{at}].wording",
+    )
+  }
+
+  answers = given.map(it => it.tidied())
+  if not is_one_answer { check_meanings(answers) }
+  answers
+}
+
+fn check_meanings(answers: [Answer]) {
+  var keys = Set<Text>()
+  for at, answer in answers {
+    field = "answers[{at}].meaning"
+    name =
+      answer.meaning else fail calls.invalid("Enter a name of up to 120 characters.", field: field)
+    key = spelling.loose_key(name)
+    if keys.has(key) {
+      fail calls.invalid("Another meaning has that name.", field: field)
+    }
+
+    keys.add(key)
+  }
+
+  if answers.all(it => it.wording == answers[0].wording) {
+    fail calls.invalid("Every meaning has the same wording, so give it as one answer.")
   }
 }
 

@@ -139,3 +139,30 @@ test "a ruling is saved once, even if the server crashes or its disk fails" {
     expect team.entry("log in").decisions.map(it => written(it.answers)) == ["sign in"]
   })
 }
+
+test "a ruling by meaning needs two to six different names, and more than one of the choices" {
+  play(() => {
+    team = in_a_circle()
+    six = "log in for 1, sign in for 2, log in for 3, log in for 4, log in for 5, log in for 6"
+    for (answers, message) in [
+      ("log in for map", "Give one answer, or name two to six meanings."),
+      ("{six}, log in for 7", "Give one answer, or name two to six meanings."),
+      ("log in for l'eau, sign in for L’Eau ", "Another meaning has that name."),
+      ("log in for map, sign in", "Enter a name of up to 120 characters."),
+      ("log in for map, sign in for \u{ad}", "Enter a name of up to 120 characters."),
+      (
+        "log in for map, log in for ticket",
+        "Every meaning has the same wording, so give it as one answer.",
+      ),
+      ("log in for map, enter for ticket", "Choose one of the wordings that are in dispute."),
+    ] {
+      expect team.lead.send(team.deciding("log in", answers)) fails e and e.message == message
+    }
+
+    seen = Seen.of(team.entry("log in").dispute)
+    expect team.lead.send(Server.rulings.decide(seen, [], "")) fails e and e.kind is :invalid
+    expect team.answer("log in") is none
+    team.lead.send(team.deciding("log in", six))
+    expect team.answer("log in") == six
+  })
+}

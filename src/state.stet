@@ -194,6 +194,11 @@ pub State is saved_state.Stored {
       rules.rulings_fit_disputes(before, after),
     )
 
+    tx.guard_rule(
+      "a ruling has at most six meanings, with different names and not all one choice",
+      rules.meanings_are_distinct(before, after),
+    )
+
     // No mutation gives a wording a second ruling. The proof doesn't rely on the guard above.
     if not tx.skips_proof {
       proved require if before.is_valid() { after.is_valid() }

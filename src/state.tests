@@ -128,9 +128,20 @@ test "a ruling settles one whole circle, and takes no wording from another dispu
     ruling_at(9, ["Korb", "Wagen", "Tasche"], "Tasche"),
     ruling_at(9, ["du", "Sie"], "du"),
     standing.followed_by(decision_at(9, "Korb")),
+    standing.followed_by(decision_at(9, "du for you, Korb for cart")),
     Ruling { ..standing.followed_by(decision_at(9, "du")), wordings: ["du"] },
   )
   expect not is_allowed("lea", :lead, db => save(edit db, unfit))
+}
+
+test "a ruling has at most six meanings, with different names and not all one choice" {
+  six = "du for 1, Sie for 2, du for 3, du for 4, du for 5, du for 6"
+  answers = each(six, "{six}, du for 7", "du for map, Sie for Map", "du for map, du for ticket")
+  expect is_allowed(
+    "lea",
+    :lead,
+    db => save(edit db, standing.followed_by(decision_at(9, answers))),
+  ) == (answers == six)
 }
 
 // The proof says that this refuses bad rows. If it refused good ones, a release wouldn't start.

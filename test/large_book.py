@@ -144,7 +144,7 @@ def check_spellings():
     chosen = spellings[0]
     circle = timed("entries/one", scope=scope, wording=chosen)
     assert len(circle["corrections"]) == TANGLE_SIZE
-    timed("rulings/decide", seen=circle["dispute"], chosen=chosen, reason="")
+    timed("rulings/decide", seen=circle["dispute"], answers=[{"wording": chosen}], reason="")
     assert timed("disputes/waiting_count") == waiting_before
     assert [recommended(it) for it in timed("book/search", wanted=scope)["entries"]] == [[chosen]]
     terms = timed("book/terms", scope=scope)

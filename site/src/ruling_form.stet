@@ -22,13 +22,13 @@ pub view RulingForm(detail: Detail) {
     <h2>
       if @standing is none { "Rule on this circle" } else { "Review the ruling" }
     </h2>
-    <fieldset name="chosen" class="choices">
+    <fieldset name="answers[0].wording" class="choices">
       <legend>"Which wording should everyone use?"</legend>
       for wording in detail.choices {
         <label class="choice">
           <input
             type="radio"
-            name="chosen"
+            name="answers[0].wording"
             value={wording}
             aria-label={wording}
             required
