@@ -112,7 +112,7 @@ pub Rivalry is fields.Fields
 // The most frequent come first, and then the latest.
 export query rivalries(_: User, db: State) -> List<Rivalry> {
   var by_pair = Map<(Author, Author), List<Undoing>>()
-  for found in access.chapters(db).flat_map(chapter => undoing.find(chapter.corrections)) {
+  for found in access.chapters(db).flat_map(chapter => undoing.find(chapter)) {
     by_pair.get_or_insert((found.correction.author, found.undone), []).push(found)
   }
 

@@ -6,6 +6,7 @@ import ./agency { Agency, split, split_answers }
 import ./capitals { csv_rows, findings, waiting }
 import ./check_screen { checking }
 import ./corrections { Proposal }
+import ./disputes
 import ./main { play }
 import ./model/effect { Effect }
 import ./model/examples { answers_of }
@@ -30,7 +31,7 @@ test "a circle is settled with both of its words kept, each for its meaning" {
     team = split()
     kill()
     start([])
-    expect waiting(team).is_empty()
+    expect waiting(team).is_empty() and team.bo.send(Server.disputes.rivalries()).is_empty()
     tab = checking(team, "Ihr Konto")
     expect tab.texts(css("[role=status].alert"))
       == ["0 wordings to change, 0 waiting for a ruling, and 1 that depends on the meaning."]
