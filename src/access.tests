@@ -90,6 +90,7 @@ fn set_up_users(name: Str) -> Customer {
   reviewer.send(Server.corrections.withdraw(team.logged(reviewer, "typo", name)))
   _ = reviewer.send(Server.entries.one(scope, "old {name}"))
   team.rule("new {name}")
+  lead.send(team.deciding("new {name}", "old {name} for then, new {name} for now"))
   Customer {
     people: [copy reviewer, copy translator],
     staff: [lead],

@@ -28,7 +28,7 @@ const page_size = 20
 export query search(_: User, db: State, wanted: Search) -> Results {
   claim if succeeds {
     every listed in result.entries {
-      every answer in listed.answers {
+      listed.only_narrows() and every answer in listed.answers {
         any chapter in access.chapters(db) {
           chapter.scope == listed.scope and chapter.may_recommend(answer)
         }
@@ -51,6 +51,7 @@ export query search(_: User, db: State, wanted: Search) -> Results {
   entries = on_page.map(it => Summary(db, it.lookup.entry_for(it.outcome)))
   prove every i, it in on_page {
     entries[i].scope == it.lookup.chapter.scope
+      and entries[i].only_narrows()
       and every answer in entries[i].answers { it.lookup.chapter.may_recommend(answer) }
   }
 
@@ -123,9 +124,16 @@ fn mentions(found: Entry, words: [Str]) -> Bool {
 }
 
 fn searched_texts(found: Entry) -> List<Text> {
-  Set.of(found.corrections.flat_map(it => [
+  var texts = Set.of(found.corrections.flat_map(it => [
     Text(it.replaced),
     Text(it.replacement),
     Text(it.source_term),
-  ])).map(text => spelling.search_key(text))
+  ]))
+  if found.outcome is :ruled(ruling) {
+    for answer in ruling.latest.answers {
+      if answer.meaning is some(name) { texts.add(name) }
+    }
+  }
+
+  texts.map(text => spelling.search_key(text))
 }

@@ -15,6 +15,7 @@ pub data ShownCorrection {
   key id: Text,
   replaced: Text,
   replacement: Text,
+  source_term: Text,
   reason: Text,
   reviewer: Text,
   at: Moment,
@@ -56,7 +57,8 @@ export query one(user: User, db: State, scope: Scope, wording: Text) -> Detail? 
   }
 
   claim if succeeds and result is some(detail) {
-    every answer in detail.summary.answers { db.chapter(scope).may_recommend(answer) }
+    detail.summary.only_narrows()
+      and every answer in detail.summary.answers { db.chapter(scope).may_recommend(answer) }
   }
 
   // A challenge is marked on any other page that lists it, too.
@@ -69,6 +71,7 @@ export query one(user: User, db: State, scope: Scope, wording: Text) -> Detail? 
 fn Detail.new(db: State, user: User, chapter: Chapter, found: Entry) -> Detail {
   proved require found.is_from(chapter)
   claim result.summary.answers == found.outcome.answers()
+  claim if found.answers_fairly(chapter) { result.summary.only_narrows() }
   claim result.marks_challenges(chapter)
   claim if found.outcome is :ruled(standing) { result.shows(standing, chapter) }
 
@@ -104,6 +107,7 @@ fn shown_correction(db: State, user: User, reading: Reading, within: Entry) -> S
     id: logged.id,
     replaced: logged.replaced,
     replacement: logged.replacement,
+    source_term: logged.source_term,
     reason: logged.reason,
     reviewer: account.author_name(db, logged.author),
     at: logged.at,

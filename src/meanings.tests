@@ -2,7 +2,8 @@
 import test_tabs { css }
 import server/scenarios { kill, start }
 import ../share/answer { Meaning }
-import ./agency { Agency, split, split_answers }
+import ./agency { Agency, recommended, split, split_answers }
+import ./book { Search }
 import ./capitals { csv_rows, findings, waiting }
 import ./check_screen { checking }
 import ./corrections { Proposal }
@@ -19,6 +20,10 @@ const both = "Account for “user account” or Konto for “bank account”"
 fn effect_of(team: Agency, replaced: Str, replacement: Str, source_term: Str) -> Effect? {
   typed = Proposal { replaced, replacement, source_term }
   team.ann.send(Server.corrections.preview(team.scope, typed))?.effect
+}
+
+fn search(team: Agency, words: Str) -> List<Text?> {
+  team.bo.send(Server.book.search(Search { words })).entries.map(recommended)
 }
 
 // Of the corrections that came after the ruling.
@@ -91,9 +96,11 @@ test "a ruling can be changed to meanings and back, and keeps each decision" {
     team.lead.send(team.deciding("du", "du for you, Sie for she or they"))
     answers = "du for “you” or Sie for “she or they”"
     expect findings(team, "sie") == ["Sie depends on the meaning: {answers}"]
+    expect search(team, "they") == [some("du for you, Sie for she or they")]
 
     team.rule("du")
     expect findings(team, "sie") == ["Sie → du"]
+    expect search(team, "they").is_empty()
     tab = team.bo.open_tab("/")
     tab.click("Use du")
     expect tab.texts(css("#history .wording")) == ["du", answers, "du"]
@@ -124,5 +131,32 @@ test "a meaning's name has up to 120 characters, and can't run as a formula in t
     expect csv_rows(team)[..2]
       == ["Konto,replace,Account,{longest}", `"Acme","English","Konto","keep","Konto","'=A1"`]
     expect Meaning.of(each("", " ", "{longest}e")) is none
+  })
+}
+
+test "the book, an entry and the waiting list give each chosen wording with its meaning" {
+  play(() => {
+    team = split()
+    team.log_for(team.ann, "Zugang", "Konto", "user account")
+    team.log(team.ann, "Profil", "Konto")
+    team.log(team.ann, "Bank", "Kasse")
+    team.log(team.bo, "Konto", "Kasse")
+    advice: List<Text> = ["Instead of Profil", "Instead of Zugang, only Account for “user account”"]
+    tab = team.bo.open_tab("/?search=zugang")
+    expect tab.texts(css(".entry h2")) == ["Use {both}"] and tab.texts(css(".advice")) == advice
+
+    tab.click("Use {both}")
+    expect tab.texts(css("h1")) == ["Use {both}"] and tab.texts(css(".advice")) == advice
+    expect tab.texts(css(".caption:has(.wording)"))
+      == ["Konto for “bank account”", "Account for “user account”"]
+    expect tab.texts(css("#earlier .aside")) == ["For “user account”", "For “bank account”"]
+
+    tab.visit("/circles")
+    expect tab.texts(css(".circle h2")) == ["Use {both}"]
+
+    tab.visit("/")
+    tab.click("Use Kasse")
+    expect tab.texts(css("#corrections .badge"))
+      == ["Challenges the ruling for “Account” for “user account” and “Konto” for “bank account”"]
   })
 }

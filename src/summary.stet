@@ -2,7 +2,7 @@
 import ../share/answer { Answer }
 import ./account
 import ./model/correction { Correction, Scope }
-import ./model/entry { Entry, misspellings }
+import ./model/entry { Entry, are_among, misspellings }
 import ./state { State }
 
 // A ruling is `challenged` while it has challenges that no lead has answered. It still stands.
@@ -10,6 +10,9 @@ pub type Status = unsettled | challenged | ruled | agreed
 
 // All the corrections from one wording to another.
 pub data Arrow { replaced: Text, replacement: Text, reviewers: List<Text> = [], times: Int = 0 }
+
+// A wording that leads into a ruling for only some of its meanings, and their answers.
+pub data Narrowed { key wording: Text, answers: List<Answer> }
 
 pub data Summary {
   key id: Text,
@@ -22,6 +25,7 @@ pub data Summary {
   wordings: List<Text>,
   misspellings: List<Text>,
   leading_in: List<Text>,
+  narrowed: List<Narrowed>,  // among `leading_in`
   source_terms: List<Text>,
   within: List<Arrow>,   // among `wordings`
   leaving: List<Arrow>,  // from one of `wordings`, or a ruling's other spellings, to any other
@@ -49,6 +53,7 @@ pub fn Summary.new(db: State, entry: Entry) -> Summary {
   claim (result.status is :unsettled) == result.answers.is_empty()
   claim if entry.outcome is :ruled(ruling) { result.answers == ruling.latest.answers }
   claim result.scope == entry.scope and result.wordings == entry.outcome.wordings()
+  claim if are_among(entry.narrowed, entry.outcome.answers()) { result.only_narrows() }
   claim result.challenge_count == entry.challenge_count
   claim (result.status is :challenged) == (result.challenge_count > 0)
 
@@ -71,6 +76,7 @@ pub fn Summary.new(db: State, entry: Entry) -> Summary {
     wordings,
     misspellings: misspellings(entry.outcome, spellings, entry.corrections),
     leading_in: entry.leading_in,
+    narrowed: entry.narrowed.map((wording, answers) => Narrowed { wording, answers }),
     source_terms: Set.of(entry.corrections.map(it => Text(it.source_term.trim())))
       .keys()
       .filter(term => term != ""),
@@ -94,4 +100,11 @@ fn arrows(db: State, corrections: [Correction]) -> List<Arrow> {
   }
 
   found.values()
+}
+
+// A wording that leads in is given no answer that the entry doesn't have.
+pub spec fn Summary.only_narrows(self) -> Bool {
+  every it in @narrowed {
+    every answer in it.answers { @answers.has(answer) }
+  }
 }

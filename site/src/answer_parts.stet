@@ -2,11 +2,14 @@
 import locale
 import ../../share/answer { Answer }
 
-// What follows an answer's wording.
-pub fn for_meaning(answer: Answer) -> Text { answer.meaning.map(name => " for “{name}”") else "" }
+// What follows a wording, to say which of these answers' meanings it's for. It's empty if none.
+pub fn for_meanings(answers: [Answer]) -> Text {
+  names = answers.filter_map(it => it.meaning.map(name => "“{name}”"))
+  if names.is_empty() { "" } else { " for {names.join(" or ")}" }
+}
 
 pub fn quoted_answers(answers: [Answer]) -> Text {
-  locale.list(answers.map(it => "“{it.wording}”{for_meaning(it)}"), :conjunction)
+  locale.list(answers.map(it => "“{it.wording}”{for_meanings([it])}"), :conjunction)
 }
 
 // Wordings and meanings can be in any script, so each is kept in its own direction.

@@ -4,7 +4,7 @@ import ../../src/book
 import ../../src/labels
 import ../../src/model/advice { Advice, Term }
 import ../../src/model/correction { Scope }
-import ./answer_parts { Answers, for_meaning }
+import ./answer_parts { Answers, for_meanings }
 import ./entry_parts { entry_link }
 import ./label_select { ScopePicker, chosen_scope }
 import ./layout { Heading, Shell }
@@ -131,7 +131,7 @@ view FindingRow(scope: Scope, finding: Finding) {
         :depends(answers) => <span>
           " depends on the meaning: " <ins class="wording"><Answers answers={answers}/></ins>
         </span>
-        :keep(answers) => " is right{answers.map(for_meaning).join(" or")}"
+        :keep(answers) => " is right{for_meanings(answers)}"
       }
     </p>
     // The draft isn't stored, so leaving this tab would lose it.

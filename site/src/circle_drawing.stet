@@ -1,6 +1,7 @@
 // A circle's wordings, with an arrow for each way that one was corrected to another.
 import ../../share/answer { have_wording }
 import ../../src/summary { Arrow, Summary }
+import ./answer_parts { for_meanings }
 import ./ring { Point }
 
 // More labels than this would overlap. The list of corrections says the same in words.
@@ -25,7 +26,9 @@ pub view CircleDrawing(entry: Summary) {
       for i, wording in entry.wordings key i {
         <Caption at={ring.point(F64(i), @count, outset: 16.0)}>
           if entry.answers.is_empty() or have_wording(entry.answers, wording) {
+            meanings = for_meanings(entry.answers.filter(it => it.wording == wording))
             <bdi class="wording">{wording}</bdi>
+            if meanings != "" { <small>{meanings}</small> }
           } else {
             <del class="wording" dir="auto">{wording}</del>
           }

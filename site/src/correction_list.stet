@@ -51,6 +51,9 @@ view CorrectionRow(correction: ShownCorrection) {
           <span class="badge warning">"Challenges the ruling for {quoted_answers(answers)}"</span>
         }
       </p>
+      if not correction.source_term.is_blank() {
+        <p class="aside">"For “"<bdi>{correction.source_term.trim()}</bdi>"”"</p>
+      }
       if not correction.reason.is_blank() { <p dir="auto">{correction.reason}</p> }
       <small class="muted">
         "{correction.reviewer} · " <RelativeTime at={correction.at} is_past={true}/>

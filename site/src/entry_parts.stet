@@ -38,20 +38,27 @@ pub view Headline(entry: Summary) {
 
 // The sentences that go under a headline.
 pub view Advice(entry: Summary) {
+  live narrowed = Set.of(entry.narrowed.map(it => it.wording))
   live rejected = entry.wordings.filter(wording => not have_wording(entry.answers, wording))
     + entry.misspellings
-    + entry.leading_in
+    + entry.leading_in.filter(wording => not @narrowed.has(wording))
 
-  <p class="advice">
-    if entry.status is :unsettled {
+  if entry.status is :unsettled {
+    <p class="advice">
       "None of these is recommended until a lead rules."
       if not entry.leading_in.is_empty() {
         " Also corrected: " <Struck wordings={entry.leading_in}/>
       }
-    } else {
-      "Instead of " <Struck wordings={@rejected}/>
-    }
-  </p>
+    </p>
+  } else if not @rejected.is_empty() {
+    <p class="advice">"Instead of " <Struck wordings={@rejected}/></p>
+  }
+  for it in entry.narrowed {
+    <p class="advice">
+      "Instead of " <Struck wordings={[it.wording]}/> ", only "
+      <ins class="wording"><Answers answers={it.answers}/></ins>
+    </p>
+  }
   for i, fork in entry.forks key i {
     <p class="aside">"“{fork.replaced}” has also been corrected to “{fork.replacement}”."</p>
   }

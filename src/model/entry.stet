@@ -13,10 +13,11 @@ import ./spellings { Spellings, are_alike, has_alike, key_of }
 pub data Entry {
   scope: Scope,
   outcome: Outcome,
-  other_spellings: List<Text>,    // of its dispute's wordings, as corrections have them
-  leading_in: List<Text>,         // the other wordings whose corrections lead here, nearest first
+  other_spellings: List<Text>,  // of its dispute's wordings, as corrections have them
+  leading_in: List<Text>,  // the other wordings whose corrections lead here, nearest first
+  narrowed: Map<Text, List<Answer>>,  // those of them that get only some of a ruling's answers
   corrections: List<Correction>,  // all that take out or put in any of its wordings, oldest first
-  challenge_count: Int,           // of those that no lead has answered
+  challenge_count: Int,  // of those that no lead has answered
 } where challenge_count == 0 or outcome is :ruled(_)
 
 // The positions of the corrections that take out or put in each wording.
@@ -87,6 +88,7 @@ pub fn Lookup.entry_for(self, outcome: Outcome) -> Entry {
     outcome,
     other_spellings,
     leading_in,
+    narrowed: @narrowed(outcome),
     corrections,
     challenge_count: @challenge_count(outcome, corrections),
   }
@@ -379,7 +381,8 @@ pub spec fn Entry.is_from(self, chapter: Chapter) -> Bool {
 }
 
 pub spec fn Entry.answers_fairly(self, chapter: Chapter) -> Bool {
-  every answer in @outcome.answers() { chapter.may_recommend(answer) }
+  are_among(@narrowed, @outcome.answers())
+    and every answer in @outcome.answers() { chapter.may_recommend(answer) }
 }
 
 pub proof fn challenges_are_listed_and_counted(chapter: Chapter, entry: Entry, ruling: Ruling) {
