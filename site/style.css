@@ -83,6 +83,10 @@ ins { color: inherit; background: none; font-weight: 600; text-decoration: none 
 .choice:has(:checked) { border-color: var(--primary); box-shadow: 0 0 0 1px var(--primary) }
 .choice > span:first-of-type { display: grid; flex: 1; justify-items: start }
 .choice .wording { font-size: 1.2rem; font-weight: 600 }
+.choice .badge { white-space: normal; overflow-wrap: anywhere }
+.choices > button, form > .segmented { justify-self: start }
+.meaning-row { display: grid; grid-template-columns: minmax(0, 1fr) minmax(0, 1fr) auto; gap: .5rem; align-items: start }
+.meaning-row > button { margin-block-start: 1.6rem }
 
 /* Circles */
 .circles { display: grid; grid-template-columns: repeat(auto-fill, minmax(min(21rem, 100%), 1fr)); gap: 1rem; padding: 0; list-style: none }

@@ -1,7 +1,7 @@
 // Scenes on an entry's screen, where leads rule and reviewers withdraw.
 import test_tabs { css }
 import server/scenarios { becomes_true, wait }
-import ./agency { in_a_circle }
+import ./agency { Agency, in_a_circle, split, split_answers }
 import ./main { play }
 import ./people { invited }
 
@@ -145,5 +145,65 @@ test "the drawing goes round in the order of the corrections, and says who made 
 
     team.rule("sign in")
     expect becomes_true(15s, () => tab.texts(css(".drawing del")) == ["log in", "log on"])
+  })
+}
+
+test "a lead rules by meaning, starting from the source terms, and upholds that in one press" {
+  play(() => {
+    team = Agency()
+    team.log_for(team.ann, "Konto", "Account", "user account")
+    team.log_for(team.ann, "Konto", "Account", "User Account ")
+    team.log_for(team.bo, "Account", "Konto", "bank account")
+    team.log_for(team.bo, "Account", "Konto", "ledger")
+    tab = team.lead.open_tab("/")
+    tab.click("Konto or Account?")
+    tab.click("By meaning")
+    expect tab.value("Meaning 1") == "user account" and tab.value("Meaning 2") == "bank account"
+    tab.type("Wording 1", "Account")
+    tab.type("Wording 2", "Konto")
+    tab.click("Make the ruling")
+    expect team.answer("Konto") == split_answers
+
+    team.log(team.bo, "Account", "Konto")
+    tab.reload()
+    tab.click("Uphold the ruling")
+    expect tab.texts(css("#challenges .badge")) == ["Ruling upheld"]
+
+    tab.type("Meaning 1", "LED")
+    expect tab.texts(css("[role=option]")) == ["ledger"]
+    tab.click(css("[role=option]"))
+    tab.click("Change the ruling")
+    expect team.answer("Konto") == "Account for ledger, Konto for bank account"
+
+    tab.click("One answer")
+    expect tab.texts(css(".choice .badge")) == ["Stands for “bank account”", "Stands for “ledger”"]
+    tab.click("Konto")
+    tab.click("Change the ruling")
+    expect tab.texts(css("h1")) == ["Use Konto"]
+  })
+}
+
+test "a lead adds and removes meanings, and is told which name is at fault" {
+  play(() => {
+    team = split()
+    tab = team.lead.open_tab("/")
+    tab.click(css(".entry a"))
+    expect tab.is_disabled("Remove meaning 1")
+    for _ in 0..4 { tab.click("Add a meaning") }
+    expect tab.is_disabled("Add a meaning")
+    for number in [6, 4, 1] { tab.click("Remove meaning {number}") }
+    for (number, name) in [(2, "login"), (3, "Bank Account")] {
+      tab.type("Meaning {number}", name)
+      tab.type("Wording {number}", "Account")
+    }
+
+    tab.click("Change the ruling")
+    expect tab.texts(css(".meaning-row:nth-of-type(3) .field-error"))
+      == ["Another meaning has that name."]
+    expect team.answer("Konto") == split_answers
+
+    tab.type("Meaning 3", "profile")
+    tab.click("Change the ruling")
+    expect team.answer("Konto") == "Konto for bank account, Account for login, Account for profile"
   })
 }

@@ -24,7 +24,18 @@ view EntryScreen(
     <div class="with-aside">
       <Corrections detail={detail}/>
       <aside class="stack">
-        if not detail.choices.is_empty() { <RulingForm detail={detail} key={wording}/> }
+        if not detail.choices.is_empty() {
+          <RulingForm
+            title={
+              if detail.decisions.is_empty() { "Rule on this circle" } else { "Review the ruling" }
+            }
+            dispute={detail.dispute}
+            choices={detail.choices}
+            standing={detail.summary.answers}
+            shown={detail.corrections + detail.objections}
+            key={wording}
+          />
+        }
         if detail.decisions.size > 1 { <History decisions={detail.decisions}/> }
       </aside>
     </div>
