@@ -106,6 +106,8 @@ mark { padding: 0 .15em; border-radius: 2px; color: inherit; background: color-m
 
 /* Logging */
 input.wording { font-size: 1.25rem }
+.meanings { --gap: .4rem; margin-block-start: .5rem }
+.meanings button { max-width: 100%; height: auto; white-space: normal; overflow-wrap: anywhere }
 .forecast { --gap: .4rem }
 .forecast:empty { display: none }
 a.quiet { color: inherit; text-decoration: none }

@@ -46,6 +46,7 @@ fn hide_an_address(edit worlds: Worlds, has_accepted: Bool) {
     _ = outsider.post_call(Server.entries.one(team.scope, "log in"))
     _ = outsider.post_call(Server.book.terms(team.scope))
     _ = outsider.post_call(Server.corrections.suggest(team.scope, "in"))
+    _ = outsider.post_call(Server.corrections.meanings(team.scope, "log in", ""))
     _ = outsider.post_call(Server.sample.load())
   }
 }

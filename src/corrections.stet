@@ -5,6 +5,7 @@ import ../share/spelling
 import ./access
 import ./model/correction { Correction, Reason, Scope, SourceTerm, Wording }
 import ./model/effect { Effect }
+import ./model/ruling { RuledWordings }
 import ./state { State }
 
 // What a reviewer types.
@@ -88,6 +89,25 @@ export query suggest(user: User, db: State, scope: Scope?, typed: Text) -> List<
   found.sort_by(wording => wording.size)
   found.truncate(suggestion_count)
   found.map(wording => Text(wording))
+}
+
+// The meanings of the rulings that cover these wordings, which a reviewer can give as a source
+// term.
+export query meanings(
+  user: User,
+  db: State,
+  scope: Scope?,
+  replaced: Text,
+  replacement: Text,
+) -> List<Text> {
+  access.permit(user.role, :log)
+  rulings = access.chapter(db, scope else return []).rulings
+  ruled = RuledWordings(rulings)
+  meant = ruled.meant_by(spelling.tidy(replaced)) + ruled.meant_by(spelling.tidy(replacement))
+  answers = rulings
+    .filter(it => meant.any(wording => it.wordings.has(wording)))
+    .flat_map(it => it.latest.answers)
+  Set.of(answers.filter_map(it => it.meaning.map(name => Text(name)))).keys()
 }
 
 pub data OwnCorrection {

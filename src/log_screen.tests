@@ -1,7 +1,7 @@
 // Scenes in which a reviewer logs corrections on the page.
 import test_tabs { BrowserTab, css }
 import server/scenarios { wait }
-import ./agency { Agency, in_a_circle }
+import ./agency { Agency, in_a_circle, split }
 import ./main { play }
 import ./people { invited }
 
@@ -62,6 +62,36 @@ test "a reviewer is offered the book's wordings, and told of a ruling that they'
     wait(1s)
     expect tab.texts(css("[role=option]")) == ["log in"]
     expect tab.has_text(css(".forecast"), "A lead has ruled for “sign in”.")
+  })
+}
+
+test "a reviewer is offered a ruling's meanings, and the warning follows their source term" {
+  play(() => {
+    team = split()
+    ruled = "A lead has ruled for “Account” for “user account” and “Konto” for “bank account”."
+    tab = bo_types(team, "Zugang", "")
+    expect tab.count(css(".meanings")) == 0
+    tab.type(css(each("#replaced", "#replacement")), " KONTO")
+    wait(1s)
+    expect tab.texts(css(".meanings button")) == ["user account", "bank account"]
+
+    tab.type(css("#replaced"), "Zugang")
+    tab.type(css("#replacement"), "Konto")
+    tab.press("escape")
+    wait(1s)
+    expect tab.texts(css(".forecast p"))
+      == ["{ruled} If you mean one of those, give it as the source term."]
+    tab.click("user account")
+    wait(1s)
+    expect tab.texts(css(".forecast p"))
+      == ["{ruled} This will be shown as a challenge, and the ruling stands."]
+    tab.click("bank account")
+    wait(1s)
+    expect tab.texts(css(".forecast p")) == ["This is in line with a ruling."]
+
+    tab.click("Log correction")
+    expect team.entry("Konto").corrections.last()?.source_term == "bank account"
+    expect tab.value("Source term (optional)") == ""
   })
 }
 

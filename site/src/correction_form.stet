@@ -4,7 +4,7 @@ import locale
 import widgets/combobox { Combobox }
 import widgets/toasts
 import ../../src/corrections { Proposal }
-import ../../src/model/correction { Scope, Wording }
+import ../../src/model/correction { Scope, SourceTerm, Wording }
 import ../../src/model/effect { Effect }
 import ./answer_parts { quoted_answers }
 import ./layout { Field }
@@ -12,6 +12,7 @@ import ./layout { Field }
 pub view CorrectionForm(scope: Scope?) {
   var replaced = ""
   var replacement = ""
+  var source_term = ""
   var keeps_spelling = false
 
   fn log(proposal: Proposal) {
@@ -21,7 +22,7 @@ pub view CorrectionForm(scope: Scope?) {
       keeps_spelling: @keeps_spelling,
     })
 
-    (@replaced, @replacement, @keeps_spelling) = ("", "", false)
+    (@replaced, @replacement, @source_term, @keeps_spelling) = ("", "", "", false)
     toasts.show("Your correction is in the book.", kind: :success)
   }
 
@@ -39,20 +40,21 @@ pub view CorrectionForm(scope: Scope?) {
     </div>
     if scope is some(chosen)
         and Wording.of(@replaced) is some(taken_out)
-        and Wording.of(@replacement) is some(put_in) {
+        and Wording.of(@replacement) is some(put_in)
+        and SourceTerm.of(@source_term) is some(term) {
       <Forecast
         scope={chosen}
         replaced={taken_out}
         replacement={put_in}
+        source_term={term}
         keeps_spelling={edit @keeps_spelling}
       />
     }
-    <Field
-      label="Source term (optional)"
-      name="source_term"
-      dir="auto"
-      autocomplete="off"
-      placeholder="What it translates, so that people can search for that too"
+    <SourceTermField
+      scope={scope}
+      replaced={@replaced}
+      replacement={@replacement}
+      text={edit @source_term}
     />
     <div>
       <label>"Why (optional)" <textarea name="reason" rows="2" dir="auto"></textarea></label>
@@ -85,10 +87,42 @@ view WordingField(label: Str, name: Literal, scope: Scope?, edit text: Text) {
   </div>
 }
 
-view Forecast(scope: Scope, replaced: Wording, replacement: Wording, edit keeps_spelling: Bool) {
+view SourceTermField(scope: Scope?, replaced: Text, replacement: Text, edit text: Text) {
+  live latest = Server.corrections.meanings(scope, replaced, replacement)
+  live kept = calls.keep_previous(@latest)
+  live meanings = @kept.value else []
+
+  <div>
+    <Field
+      label="Source term (optional)"
+      name="source_term"
+      dir="auto"
+      autocomplete="off"
+      placeholder="What it translates, so that people can search for that too"
+      value={edit @text}
+    />
+    if not @meanings.is_empty() {
+      <div class="row meanings" role="group" aria-label="Ruled meanings">
+        <small class="muted">"A lead has ruled by meaning:"</small>
+        for name in @meanings {
+          <button type="button" class="small" on.click={@text = name}><bdi>{name}</bdi></button>
+        }
+      </div>
+    }
+  </div>
+}
+
+view Forecast(
+  scope: Scope,
+  replaced: Wording,
+  replacement: Wording,
+  source_term: SourceTerm,
+  edit keeps_spelling: Bool,
+) {
   live latest = Server.corrections.preview(scope, Proposal {
     replaced,
     replacement,
+    source_term,
     keeps_spelling: @keeps_spelling,
   })
 
