@@ -7,7 +7,9 @@ import ./access
 import ./model/chapter { Chapter }
 import ./model/correction { Reason, Scope }
 import ./model/entry { Entry }
-import ./model/ruling { Decision, Ruling, add_choices, has_own_ruling, stands_for }
+import ./model/ruling {
+  Decision, Ruling, add_choices, has_own_ruling, may_be_overruled, stands_for,
+}
 import ./state { State }
 
 // All that a lead's decision depends on. The page passes it back, to show what they had seen.
@@ -39,7 +41,7 @@ fn ids_in_view(chapter: Chapter, entry: Entry) -> List<Text> {
     if entry.is_about(it.replaced)
         or entry.is_about(it.replacement)
         or any choice in chapter.choices(entry.outcome) {
-          stands_for(it.replaced, choice, chapter.rulings)
+          may_be_overruled(it, choice, chapter.rulings)
         } {
       result.has(it.id)
     }
@@ -70,7 +72,7 @@ export mutation decide(
   claim if succeeds {
     every it in before.corrections {
       if dispute.covers(it.replaced, before)
-          or any answer in answers { stands_for(it.replaced, answer.wording, before.rulings) } {
+          or any answer in answers { may_be_overruled(it, answer.wording, before.rulings) } {
         dispute.correction_ids.has(it.id)
       }
     }

@@ -81,6 +81,20 @@ test "a lead doesn't take up a proposal that has been corrected since they saw i
   })
 }
 
+test "a lead doesn't overrule a correction that put a proposal in for a meaning, unless they saw it" {
+  play(() => {
+    team = in_a_circle()
+    team.rule("sign in")
+    team.log(team.bo, "sign in", "log on")
+    answers = "sign in for web, log on for terminal"
+    stale = team.deciding("log in", answers)
+    team.log_for(team.ann, "enter", "log on", "web")
+    expect team.lead.send(stale) fails e and e.message == has_changed
+    expect team.entry("log in").objections.map(it => it.replaced) == ["enter"]
+    team.lead.send(team.deciding("log in", answers))
+  })
+}
+
 test "a challenge can be withdrawn until it's answered, but the earlier disagreement can't" {
   play(() => {
     team = in_a_circle()

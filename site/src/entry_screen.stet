@@ -8,6 +8,7 @@ import ./circle_drawing { CircleDrawing }
 import ./correction_list { CorrectionList }
 import ./entry_parts { Advice, Headline, StatusBadge, place_of }
 import ./layout { Shell }
+import ./meaning_fields { source_terms_of }
 import ./ruling_form { RulingForm }
 
 // An entry is found by any of its wordings, so a link to a circle still works once it's ruled on.
@@ -32,7 +33,8 @@ view EntryScreen(
             dispute={detail.dispute}
             choices={detail.choices}
             standing={detail.summary.answers}
-            shown={detail.corrections + detail.objections}
+            shown={detail.corrections}
+            source_terms={source_terms_of(detail.corrections + detail.objections)}
             key={wording}
           />
         }
@@ -91,8 +93,8 @@ view Corrections(detail: Detail) {
     />
     <CorrectionList
       id="objections"
-      title="Against what's proposed"
-      about="These replace a wording that the ruling could be changed to."
+      title="About what's proposed"
+      about="These replace a wording that the ruling could be changed to, or put one in for a source term."
       shown={detail.objections}
     />
     <CorrectionList

@@ -6,7 +6,7 @@ import ../../share/answer { Answer, are_same }
 import ../../src/entries { ShownCorrection }
 import ../../src/rulings { Dispute }
 import ./answer_parts { for_meanings }
-import ./meaning_fields { MeaningFields, Row, first_rows, source_terms_of }
+import ./meaning_fields { MeaningFields, Row, first_rows }
 
 // `standing` is empty if there's no ruling yet.
 pub view RulingForm(
@@ -15,12 +15,12 @@ pub view RulingForm(
   choices: List<Text>,
   standing: List<Answer>,
   shown: List<ShownCorrection>,
+  source_terms: List<Text>,
 ) {
   live decision = calls.deciding_on(dispute)
-  live source_terms = source_terms_of(shown)
   var is_by_meaning = standing.size > 1
   var picked: Text? = none
-  var rows: List<Row> = first_rows(standing, source_terms_of(shown))
+  var rows: List<Row> = first_rows(standing, source_terms)
 
   live entered: List<Answer> = if @is_by_meaning {
     @rows.filter_map(row => row.answer())
@@ -51,7 +51,7 @@ pub view RulingForm(
       </button>
     </div>
     if @is_by_meaning {
-      <MeaningFields rows={edit @rows} choices={choices} source_terms={@source_terms}/>
+      <MeaningFields rows={edit @rows} choices={choices} source_terms={source_terms}/>
     } else {
       <fieldset name="answers[0].wording" class="choices">
         <legend>"Which wording should everyone use?"</legend>

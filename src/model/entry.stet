@@ -6,7 +6,7 @@ import ../../share/answer { Answer }
 import ../../share/spelling
 import ./chapter { Chapter, Outcome, fair_answer, held_back_wording, spelling_of }
 import ./correction { Correction, Scope }
-import ./ruling { RuledWordings, Ruling, has_own_ruling, stands_for }
+import ./ruling { RuledWordings, Ruling, has_own_ruling, may_be_overruled }
 import ./sets { union_of }
 import ./spellings { Spellings, are_alike, has_alike, key_of }
 
@@ -311,14 +311,15 @@ pub fn Entry.forks(self) -> List<Correction> {
   })
 }
 
-// The corrections of a proposal that the entry doesn't list. Changing the ruling to that proposal
-// would overrule them, so a lead has to see them first.
+// The corrections that the entry doesn't list, and that changing the ruling to a proposal could
+// overrule, so that a lead has to see them first. One that only puts the proposal in is overruled
+// if its source term becomes a meaning with another choice.
 pub fn Entry.objections(self, chapter: Chapter) -> List<Correction> {
   proved require @is_from(chapter)
   claim every it in result { chapter.corrections.has(it) }
   claim every it in chapter.corrections {
     every choice in chapter.choices(@outcome) {
-      if stands_for(it.replaced, choice, chapter.rulings) { @corrections.has(it) or result.has(it) }
+      if may_be_overruled(it, choice, chapter.rulings) { @corrections.has(it) or result.has(it) }
     }
   }
 
@@ -326,7 +327,8 @@ pub fn Entry.objections(self, chapter: Chapter) -> List<Correction> {
   proposals = Spellings(Set.of(chapter.choices(@outcome).filter(it => not own.has(it))))
   listed = Set.of(@outcome.wordings() + @other_spellings + @leading_in)
   chapter.corrections.filter(
-    it => proposals.covers(it.replaced)
+    it => (proposals.covers(it.replaced)
+        or (it.source_term != "" and proposals.covers(it.replacement)))
       and not listed.has(it.replaced)
       and not listed.has(it.replacement)
   )

@@ -288,6 +288,12 @@ pub spec fn stands_for(spelling: Str, wording: Str, rulings: [Ruling]) -> Bool {
   spelling == wording or (are_alike(spelling, wording) and not has_own_ruling(spelling, rulings))
 }
 
+// Whether a ruling that takes up this wording could go against the correction.
+pub spec fn may_be_overruled(logged: Correction, wording: Str, rulings: [Ruling]) -> Bool {
+  stands_for(logged.replaced, wording, rulings)
+    or (logged.source_term != "" and stands_for(logged.replacement, wording, rulings))
+}
+
 spec fn are_meant_by(meant: [Text], spelling: Str, rulings: [Ruling]) -> Bool {
   every wording: Text {
     meant.has(wording)
