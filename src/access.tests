@@ -44,6 +44,7 @@ fn hide_an_address(edit worlds: Worlds, has_accepted: Bool) {
   // The test can't find good arguments for these by itself.
   for outsider in outsiders {
     _ = outsider.post_call(Server.entries.one(team.scope, "log in"))
+    _ = outsider.post_call(Server.entries.opening(team.scope, "log in"))
     _ = outsider.post_call(Server.book.terms(team.scope))
     _ = outsider.post_call(Server.corrections.suggest(team.scope, "in"))
     _ = outsider.post_call(Server.corrections.meanings(team.scope, "log in", ""))
@@ -91,11 +92,15 @@ fn set_up_users(name: Str) -> Customer {
   reviewer.send(Server.corrections.withdraw(team.logged(reviewer, "typo", name)))
   _ = reviewer.send(Server.entries.one(scope, "old {name}"))
   team.rule("new {name}")
+  team.log(reviewer, "chain", name)
+  lead.send(team.ruling_on("chain", "chain"))
   lead.send(team.deciding("new {name}", "old {name} for then, new {name} for now"))
   Customer {
     people: [copy reviewer, copy translator],
     staff: [lead],
-    staff_only: ["/_calls/people/*", "/_calls/rulings/*", "/_calls/sample/*"],
+    staff_only: [
+      "/_calls/people/*", "/_calls/rulings/*", "/_calls/entries/opening", "/_calls/sample/*",
+    ],
     refused: [
       (leaver, "/_calls/* except {for_visitors}"),
       (translator, "/_calls/* except {for_translators}"),

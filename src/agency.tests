@@ -71,6 +71,12 @@ pub fn Agency.deciding(self, wording: Str, chosen: Str) -> ExportCall<()> {
   Server.rulings.decide(Seen.of(@entry(wording).dispute), answers_of(chosen), "")
 }
 
+// The call that rules on a wording without a circle, as the book is now.
+pub fn Agency.ruling_on(self, wording: Str, chosen: Str) -> ExportCall<()> {
+  opening = @lead.send(Server.entries.opening(@scope, wording)) else panic("it can't be ruled on")
+  Server.rulings.decide(Seen.of(opening.dispute), answers_of(chosen), "")
+}
+
 pub fn Agency.rule(self, chosen: Str) { @lead.send(@deciding(chosen, chosen)) }
 
 // Ann has replaced "log in" with "sign in", and Bo has put it back.

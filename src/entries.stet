@@ -42,7 +42,8 @@ pub data Detail {
   objections: List<ShownCorrection>,  // to the wordings that its ruling could be changed to
   decisions: List<ShownDecision>,
   dispute: Dispute,
-  choices: List<Text>,  // what this person may rule for, if anything
+  choices: List<Text>,         // what this person may rule for, if anything
+  open_to_ruling: List<Text>,  // the replaced wordings that they may rule on without a circle
 }
 
 // Gives none if no entry has the wording, as when its last correction has been withdrawn.
@@ -68,6 +69,30 @@ export query one(user: User, db: State, scope: Scope, wording: Text) -> Detail? 
   Detail(db, user, chapter, try entry.find(chapter, wording))
 }
 
+// What a lead is shown before they rule without a circle. The choices are the dispute's wordings.
+pub data Opening {
+  client: Text,
+  language: Text,
+  dispute: Dispute,
+  corrections: List<ShownCorrection>,
+}
+
+// Gives none unless the wording has been replaced, and no circle or ruling covers it.
+export query opening(user: User, db: State, scope: Scope, wording: Text) -> Opening? {
+  access.permit(user.role, :rule)
+  chapter = access.chapter(db, scope)
+  dispute = try rulings.without_circle(chapter, wording)
+  ruled = RuledWordings(chapter.rulings)
+  corrections = rulings.bearing_on(chapter, dispute.wordings)
+    .map(it => shown_correction(db, user, ruled.reading(it), none))
+  Opening {
+    client: db.label_name(scope.client_id),
+    language: db.label_name(scope.language_id),
+    dispute,
+    corrections,
+  }
+}
+
 fn Detail.new(db: State, user: User, chapter: Chapter, found: Entry) -> Detail {
   proved require found.is_from(chapter)
   claim result.summary.answers == found.outcome.answers()
@@ -80,22 +105,31 @@ fn Detail.new(db: State, user: User, chapter: Chapter, found: Entry) -> Detail {
   }
 
   ruled = RuledWordings(chapter.rulings)
+  (own, objections) = (found.ruling(), found.objections(chapter))
+  may_rule = access.may(user.role, :rule)
   Detail {
     summary: Summary(db, found),
-    corrections: found.corrections.map(it => shown_correction(db, user, ruled.reading(it), found)),
-    objections: found.objections(chapter)
-      .map(it => shown_correction(db, user, ruled.reading(it), found)),
-    decisions: found.ruling().map(ruling => shown_decisions(db, ruling)) else [],
+    corrections: found.corrections.map(it => shown_correction(db, user, ruled.reading(it), own)),
+    objections: objections.map(it => shown_correction(db, user, ruled.reading(it), own)),
+    decisions: own.map(ruling => shown_decisions(db, ruling)) else [],
     dispute: Dispute(chapter, found),
-    choices: if access.may(user.role, :rule) { chapter.choices(found.outcome) } else { [] },
+    choices: if may_rule { chapter.choices(found.outcome) } else { [] },
+    open_to_ruling: if may_rule { open_to_ruling(chapter, found, objections) } else { [] },
   }
 }
 
-fn shown_correction(db: State, user: User, reading: Reading, within: Entry) -> ShownCorrection {
-  proved require if within.outcome is :ruled(ruling) { reading.rulings.has(ruling) }
+fn open_to_ruling(chapter: Chapter, found: Entry, objections: [Correction]) -> List<Text> {
+  disputed = chapter.disputed()
+  replaced =
+    found.corrections.map(it => Text(it.replaced)) + objections.map(it => Text(it.replaced))
+  Set.of(replaced).keys().filter(it => not disputed.covers(it))
+}
+
+fn shown_correction(db: State, user: User, reading: Reading, own: Ruling?) -> ShownCorrection {
+  proved require if own is some(ruling) { reading.rulings.has(ruling) }
   claim result.marks_challenges(reading.correction, reading.rulings)
 
-  (logged, own) = (reading.correction, within.ruling())
+  logged = reading.correction
   challenged = reading.rulings.filter(
     it => it.stance_of(reading) is :challenge | :answered_challenge and own != it
   )

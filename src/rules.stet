@@ -108,8 +108,11 @@ pub fn rulings_fit_disputes(before: State, after: State) -> Bool {
       return ruling.latest.answers.all(it => choices.has(it.wording))
     }
 
-    Chapter { scope: ruling.scope, corrections, rulings: others }.outcomes()
-      .has(:unsettled(ruling.wordings))
+    chapter = Chapter { scope: ruling.scope, corrections, rulings: others }
+    if chapter.outcomes().has(:unsettled(ruling.wordings)) { return true }
+    choices = chapter.choices_without_circle(ruling.wordings[0])
+    ruling.wordings == ruling.latest.added_to(ruling.wordings[..1])
+      and ruling.wordings.all(it => choices.has(it))
   })
 }
 

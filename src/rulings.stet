@@ -1,15 +1,16 @@
-// A lead's decisions: ruling on a circle, and upholding or changing a ruling.
+// A lead's decisions: ruling on a circle or a replaced wording, and upholding or changing a ruling.
 import calls { Seen }
 import server/backend { Tx, User }
 import ../share/answer { Answer, max_meanings }
 import ../share/spelling
 import ./access
 import ./model/chapter { Chapter }
-import ./model/correction { Reason, Scope }
+import ./model/correction { Correction, Reason, Scope }
 import ./model/entry { Entry }
 import ./model/ruling {
   Decision, Ruling, add_choices, has_own_ruling, may_be_overruled, stands_for,
 }
+import ./model/spellings { Spellings, has_alike }
 import ./state { State }
 
 // All that a lead's decision depends on. The page passes it back, to show what they had seen.
@@ -50,6 +51,35 @@ fn ids_in_view(chapter: Chapter, entry: Entry) -> List<Text> {
   (entry.corrections + entry.objections(chapter)).map(it => it.id)
 }
 
+// The dispute over a replaced wording that no circle or ruling covers. Its wordings are the
+// choices, since the ruling may come to have any of them.
+pub fn without_circle(chapter: Chapter, wording: Text) -> Dispute? {
+  claim if result is some(dispute) {
+    dispute.scope == chapter.scope
+      and dispute.decision_id is none
+      and chapter.are_open_choices(dispute.wordings)
+      and dispute.wordings[0] == wording
+      and dispute.is_current_in(chapter)
+  }
+
+  wordings = chapter.choices_without_circle(wording)
+  if wordings.is_empty() { return none }
+  correction_ids = bearing_on(chapter, wordings).map(it => it.id)
+  Dispute { scope: chapter.scope, wordings, correction_ids, decision_id: none }
+}
+
+// The corrections that take out or put in any spelling of these wordings.
+pub fn bearing_on(chapter: Chapter, wordings: [Text]) -> List<Correction> {
+  claim result == chapter.corrections.filter(
+    it => has_alike(wordings, it.replaced) or has_alike(wordings, it.replacement)
+  )
+
+  spellings = Spellings(Set.of(wordings))
+  chapter.corrections.filter(
+    it => spellings.covers(it.replaced) or spellings.covers(it.replacement)
+  )
+}
+
 const has_changed = "This dispute has changed since you saw it. Have another look before you rule."
 
 export mutation decide(
@@ -84,7 +114,7 @@ export mutation decide(
       db.rulings.differs_only_at((old db).rulings, id)
         and db.rulings.row(id) is some(saved)
         and saved.latest.answers == answers.map(it => it.tidied())
-        and dispute.is_settled_by(saved)
+        and dispute.is_settled_by(saved, before)
     }
   }
 
@@ -102,11 +132,18 @@ export mutation decide(
 
   access.permit(tx.role, :rule)
   chapter = access.chapter(db, seen.value.scope)
-  found =
-    entry.find(chapter, seen.value.wordings.first() else "") else fail calls.not_found(has_changed)
+  headword = seen.value.wordings.first() else ""
+  if without_circle(chapter, headword) is some(current) {
+    seen.check_unchanged(current, message: has_changed)
+    latest = new_decision(edit tx, checked_answers(answers, current.wordings), reason)
+    wordings = latest.added_to([headword])
+    db.rulings.insert(latest.id, Ruling { id: latest.id, scope: chapter.scope, wordings, latest })
+    return
+  }
+
+  found = entry.find(chapter, headword) else fail calls.not_found(has_changed)
   seen.check_unchanged(Dispute(chapter, found), message: has_changed)
-  checked = checked_answers(answers, chapter.choices(found.outcome))
-  decision = Decision { id: tx.new_id(), answers: checked, reason, lead_id: tx.user_id, at: tx.now }
+  decision = new_decision(edit tx, checked_answers(answers, chapter.choices(found.outcome)), reason)
   if found.outcome is :ruled(standing) {
     _ = db.rulings.update(standing.id, saved => { saved = saved.followed_by(decision) })
   } else {
@@ -117,6 +154,10 @@ export mutation decide(
       latest: decision,
     })
   }
+}
+
+fn new_decision(edit tx: Tx, take answers: List<Answer>, reason: Reason) -> Decision {
+  Decision { id: tx.new_id(), answers, reason, lead_id: tx.user_id, at: tx.now }
 }
 
 // A lead's answers as they'll be saved.
@@ -167,7 +208,7 @@ fn check_meanings(answers: [Answer]) {
 // This is kept apart from `Dispute.new`, so that leaving something out there would be noticed.
 spec fn Dispute.is_current_in(self, chapter: Chapter) -> Bool {
   has_same_standing = match @decision_id {
-    none => chapter.outcomes().has(:unsettled(@wordings))
+    none => chapter.are_open_choices(@wordings) or chapter.outcomes().has(:unsettled(@wordings))
     some(id) => any ruling in chapter.rulings {
       ruling.latest.id == id and ruling.wordings == @wordings
     }
@@ -190,8 +231,10 @@ spec fn Dispute.covers(self, spelling: Text, chapter: Chapter) -> Bool {
   any wording in @wordings { stands_for(spelling, wording, chapter.rulings) }
 }
 
-spec fn Dispute.is_settled_by(self, ruling: Ruling) -> Bool {
+// A ruling without a circle doesn't take in the replacements that weren't chosen.
+spec fn Dispute.is_settled_by(self, ruling: Ruling, before: Chapter) -> Bool {
+  kept = if before.are_open_choices(@wordings) { @wordings[..1] } else { @wordings[..] }
   ruling.scope == @scope
     and ruling.earlier.last()?.id == @decision_id
-    and add_choices(ruling.wordings, @wordings, ruling.latest)
+    and add_choices(ruling.wordings, kept, ruling.latest)
 }

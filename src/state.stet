@@ -190,7 +190,7 @@ pub State is saved_state.Stored {
     proved require kept_disagreement
 
     tx.guard_rule(
-      "a ruling settles one whole circle, and takes no wording from another dispute",
+      "a ruling settles one whole circle or a replaced wording, and takes none from another dispute",
       rules.rulings_fit_disputes(before, after),
     )
 

@@ -134,6 +134,29 @@ test "a ruling settles one whole circle, and takes no wording from another dispu
   expect not is_allowed("lea", :lead, db => save(edit db, unfit))
 }
 
+test "a ruling without a circle has a replaced wording, and only the replacements that it chose" {
+  var before = sample_state()
+  for i, replacement in ["Beutel", "Tüte", "korb"] {
+    add(edit before, correction_at(6 + i, "Tasche", replacement))
+  }
+
+  fit: List<Ruling> = [
+    ruling_at(9, ["Tasche"], "Tasche"),
+    ruling_at(9, ["Tasche", "Tüte", "Beutel"], "Tüte for paper, Beutel for cloth"),
+  ]
+  unfit: List<Ruling> = [
+    ruling_at(9, ["Beutel"], "Beutel"),
+    ruling_at(9, ["Tasche", "Beutel", "Tüte"], "Beutel"),
+    ruling_at(9, ["Tasche", "Sack"], "Sack"),
+    ruling_at(9, ["Tasche", "korb"], "korb"),
+  ]
+  for ruling in fit + unfit {
+    var after = copy before
+    save(edit after, ruling)
+    expect rules.rulings_fit_disputes(before, after) == fit.has(ruling)
+  }
+}
+
 test "a ruling has at most six meanings, with different names and not all one choice" {
   six = "du for 1, Sie for 2, du for 3, du for 4, du for 5, du for 6"
   answers = each(six, "{six}, du for 7", "du for map, Sie for Map", "du for map, du for ticket")

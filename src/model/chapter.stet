@@ -177,6 +177,29 @@ pub fn Chapter.choices(self, outcome: Outcome) -> List<Text> {
   }
 }
 
+// Every wording that an unsettled circle or a ruling covers.
+pub fn Chapter.disputed(self) -> Spellings {
+  claim every wording: Text {
+    if not any other in result.wordings { are_alike(other, wording) } { @is_undisputed(wording) }
+  }
+
+  disputes = @outcomes().filter(it => it is not :agreed(_))
+  Spellings(union_of(disputes, it => it.wordings()))
+}
+
+// The choices for a ruling without a circle: the wording, and then its direct replacements. There
+// are none unless it has been replaced, and no dispute covers it.
+pub fn Chapter.choices_without_circle(self, wording: Text) -> List<Text> {
+  claim result.is_empty() or (result[0] == wording and @are_open_choices(result))
+
+  replacements =
+    Set.of(@corrections.filter(it => it.replaced == wording).map(it => Text(it.replacement))).keys()
+  if replacements.is_empty() { return [] }
+  disputed = @disputed()
+  if disputed.covers(wording) { return [] }
+  [wording] + replacements.filter(it => not disputed.covers(it))
+}
+
 // ## What's proved
 
 pub spec fn Chapter.has_logged(self, wording: Str) -> Bool {
@@ -237,6 +260,19 @@ pub spec fn Chapter.depends_on_meaning(self, ruling: Ruling, wording: Text) -> B
   ruling.latest.is_by_meaning()
     and ruling.latest.chooses(wording)
     and ruling.saw_replaced(wording, @corrections, @rulings)
+}
+
+pub spec fn Chapter.is_undisputed(self, wording: Text) -> Bool {
+  not @is_ruled(wording) and not @is_held_back(wording)
+}
+
+// The first has been replaced, any other replaced it, and no dispute covers any of them.
+pub spec fn Chapter.are_open_choices(self, choices: [Text]) -> Bool {
+  choices.size > 0 and @is_replaced(choices[0]) and every choice in choices {
+    @is_undisputed(choice)
+      and (choice == choices[0]
+        or any it in @corrections { it.replaced == choices[0] and it.replacement == choice })
+  }
 }
 
 // No other dispute has the wording.

@@ -1,4 +1,4 @@
-// A lead's answer to a circle, and how other corrections stand toward it.
+// A lead's answer to a dispute, and how other corrections stand toward it.
 import server/store
 import ../../share/answer { Answer, are_same, have_wording }
 import ./correction { Correction, Reason, Scope, Wording }
@@ -46,8 +46,8 @@ pub fn Decision.is_followed_by(self, correction: Correction) -> Bool {
   }
 }
 
-// `wordings` are the circle's, and any that the ruling has since been changed to. `earlier` has the
-// decisions before the latest, oldest first.
+// `wordings` are the circle's, or the one that was ruled on without a circle, and then any others
+// that have been chosen. `earlier` has the decisions before the latest, oldest first.
 pub data Ruling {
   id: Text,
   scope: Scope,
