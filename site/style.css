@@ -78,6 +78,7 @@ ins { color: inherit; background: none; font-weight: 600; text-decoration: none 
 .timeline li:not(:last-child)::before { content: ""; position: absolute; inset-block: 2.3rem .3rem; inset-inline-start: 1rem; border-inline-start: 1px solid var(--border) }
 .timeline .change { font-size: 1.2rem }
 .timeline .badge { max-width: 100%; white-space: normal }
+#open-to-ruling a { max-width: 100%; height: auto; white-space: normal; overflow-wrap: anywhere }
 .choices { display: grid; gap: .5rem; padding: 0; border: 0 }
 .choice { display: flex; align-items: center; gap: .75rem; width: auto; padding: .6rem .8rem; border: 1px solid var(--border); border-radius: var(--radius); cursor: pointer }
 .choice:has(:checked) { border-color: var(--primary); box-shadow: 0 0 0 1px var(--primary) }

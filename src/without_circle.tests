@@ -1,8 +1,8 @@
 // Scenes in which a lead rules on a wording that's in no circle.
 import calls { Seen }
 import tasks
-import test_tabs
-import server/scenarios
+import test_tabs { css }
+import server/scenarios { becomes_true }
 import ./agency { Agency }
 import ./capitals { csv_rows, findings, waiting }
 import ./corrections { Proposal }
@@ -132,5 +132,64 @@ test "of two leads who rule at once on wordings that share a choice, one is refu
     winner = replies.find_where(reply => reply.status() == 200) else never
     expect replies[1 - winner].contains(has_changed)
     expect team.answer("Plan") == ["Karte", "Ticket"][winner]
+  })
+}
+
+// ## Through the page
+
+test "a lead starts from an entry that lists the correction, and ends on the ruling's" {
+  play(() => {
+    team = in_a_chain()
+    team.log(team.ann, "Ticket", "Fahrschein")
+    tab = team.lead.open_tab("/")
+    tab.click("Use Fahrschein")
+    expect tab.texts(css("#open-to-ruling a"))
+      == ["Rule on “Plan”", "Rule on “Karte”", "Rule on “Ticket”"]
+    tab.click("Rule on “Karte”")
+    expect tab.texts(css(".choice .wording")) == ["Karte", "Ticket"]
+    expect tab.texts(css("#corrections .change"))
+      == ["Plan → Karte", "Karte → Ticket", "Ticket → Fahrschein"]
+
+    tab.click("By meaning")
+    tab.type("Wording 1", "Karte")
+    tab.type("Wording 2", "Ticket")
+    tab.type("Meaning 1", "")
+    tab.press("escape")
+    tab.click("Make the ruling")
+    expect tab.count(css(".field-error")) == 1 and team.answer("Karte") == "Fahrschein"
+
+    tab.type("Meaning 1", "map")
+    tab.click("Make the ruling")
+    expect tab.texts(css("h1")) == ["Use Karte for “map” or Ticket for “ticket”"]
+    expect tab.texts(css(".advice")) == ["Instead of Plan, only Karte for “map”"]
+    expect tab.texts(css("#open-to-ruling a")) == ["Rule on “Plan”"]
+  })
+}
+
+test "a lead keeps a wording that was replaced, and nobody else is offered that" {
+  play(() => {
+    team = in_a_fork()
+    anns = team.ann.open_tab("/")
+    anns.click("Use Smartphone")
+    expect anns.count(css("#open-to-ruling")) == 0
+
+    tab = team.lead.open_tab("/")
+    tab.click("Use Smartphone")
+    tab.click("Rule on “Handy”")
+    expect tab.texts(css(".choice small"))
+      == ["Nobody has put it in", "Put in once, by ann", "Put in once, by bo"]
+    anns.visit(tab.address())
+    expect anns.is_visible("Only a lead can make or change a ruling.")
+
+    // The page gets this correction, but the lead may not have noticed it.
+    tab.click("Handy")
+    team.log(team.ann, "Smartphone", "Telefon")
+    expect becomes_true(15s, () => tab.count(css("#corrections .change")) == 3)
+    tab.click("Make the ruling")
+    expect team.entry("Handy").decisions.is_empty()
+
+    tab.click("Make the ruling")
+    expect tab.texts(css("h1")) == ["Use Handy"] and tab.count(css(".advice")) == 0
+    expect findings(team, "Handy, Mobiltelefon") == ["Mobiltelefon → Handy", "Handy is right"]
   })
 }

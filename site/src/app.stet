@@ -10,6 +10,7 @@ import ./entry_screen
 import ./labels_screen
 import ./layout { Cover, Layout }
 import ./log_screen
+import ./opening_screen
 import ./people_screen
 import ./reset_screens
 import ./sign_in { SignInForm }

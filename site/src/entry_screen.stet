@@ -19,8 +19,12 @@ view EntryScreen(
 ) at "/entries/{client_id}/{language_id}" in Shell {
   live found = await Server.entries.one(Scope { client_id, language_id }, wording)
 
+  <EntryPage wording={wording} found={@found}/>
+}
+
+pub view EntryPage(wording: Text, found: Detail?) {
   <title>"{wording} · Corrections"</title>
-  if @found is some(detail) {
+  if found is some(detail) {
     <Answer detail={detail}/>
     <div class="with-aside">
       <Corrections detail={detail}/>
@@ -39,6 +43,9 @@ view EntryScreen(
           />
         }
         if detail.decisions.size > 1 { <History decisions={detail.decisions}/> }
+        if not detail.open_to_ruling.is_empty() {
+          <OpenToRuling scope={detail.summary.scope} wordings={detail.open_to_ruling}/>
+        }
       </aside>
     </div>
   } else {
@@ -119,6 +126,23 @@ view Corrections(detail: Detail) {
       }
       shown={@all.filter(it => it.stance is none)}
     />
+  </div>
+}
+
+view OpenToRuling(scope: Scope, wordings: List<Text>) {
+  <div class="card stack" id="open-to-ruling">
+    <h2>"Rule without a circle"</h2>
+    <p class="muted">"You can keep a wording that was replaced, or say what should replace it."</p>
+    <div class="row">
+      for wording in wordings {
+        <a
+          class="button"
+          href="/entries/{scope.client_id}/{scope.language_id}/rule?wording={wording}"
+        >
+          <span>"Rule on “"<bdi>{wording}</bdi>"”"</span>
+        </a>
+      }
+    </div>
   </div>
 }
 

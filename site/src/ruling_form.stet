@@ -91,6 +91,7 @@ fn button_title(standing: [Answer], entered: [Answer]) -> Text {
 
 fn backing(shown: [ShownCorrection], wording: Str) -> Text {
   reviewers = shown.filter(it => it.replacement == wording).map(it => it.reviewer)
+  if reviewers.is_empty() { return "Nobody has put it in" }
   times = if reviewers.size == 1 { "once" } else { "{reviewers.size} times" }
   "Put in {times}, by {Set.of(reviewers).keys().join(", ")}"
 }
