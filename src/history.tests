@@ -2,8 +2,8 @@
 import calls { ExportCall, Seen }
 import random { Rng }
 import server/scenarios { TestClient, kill, move_clock, start }
-import ../share/answer { Answer }
-import ./agency { Agency, recommended }
+import ../share/answer { Answer, Meaning }
+import ./agency { Agency }
 import ./book
 import ./corrections { Proposal }
 import ./disputes
@@ -11,9 +11,8 @@ import ./entries
 import ./main { play }
 import ./model/advice { Advice }
 import ./model/correction { Scope }
-import ./model/examples { written }
 import ./people { invited }
-import ./plain_book { Logged, PlainBook, distinct_sorted }
+import ./plain_book { Logged, PlainBook, distinct_sorted, fault_in, in_order }
 import ./rulings { Dispute }
 
 with scenarios
@@ -27,7 +26,7 @@ test "the server agrees with a plain book, through any history" (seed: u64) {
 test "one long history has everything that can happen" {
   set_time_limit(3m)
   play(() => {
-    happened = play_history(1, 400)
+    happened = play_history(5, 400)
     expect Event.all.filter(event => not happened.has(event)) == []
   })
 }
@@ -38,7 +37,11 @@ type Event =
   | not_their_own
   | kept_by_ruling
   | ruled
+  | ruled_without_circle
   | second_ruling
+  | by_meaning
+  | upheld_in_another_order
+  | bad_meanings
   | upheld
   | changed
   | changed_back
@@ -50,11 +53,18 @@ type Event =
   | challenged
   | challenged_by_spelling
   | challenge_answered
+  | challenged_for_a_meaning
+  | narrowed
+  | depends
+  | right_for_its_meaning
   | restarted
 
 // Every client and language uses the same few wordings, so any mix-up between them shows. Three of
 // them have several spellings.
-const wordings: List<Text> = ["a's", "A's", "a’s", "b", "B", "c", "C", "d", "e", "f", "g"]
+const wordings: List<Text> = ["a's", "A's", "a’s", "b", "B", "c", "C", "d", "e", "f", "g", "h"]
+
+// Source terms and the names of meanings are both drawn from these.
+const meanings: List<Meaning> = ["map", "Map", "ticket", "pass"]
 
 data Person { name: Text, client: TestClient, is_lead: Bool = false }
 
@@ -122,6 +132,27 @@ fn History.take_step(edit self, at: Int) {
     stances = model.logged.map(it => ruling.stance_of(it))
     if stances.has(:challenge) { @happened.add(:challenged) }
     if stances.has(:answered_challenge) { @happened.add(:challenge_answered) }
+    if model.logged.any(
+      it => ruling.stance_of(it) is :challenge and ruling.meant_by(it) is not none
+    ) {
+      @happened.add(:challenged_for_a_meaning)
+    }
+
+    if ruling.answers().size > 1 {
+      for answer in ruling.answers() {
+        @happened.add(
+          if ruling.depends(answer.wording) { :depends } else { :right_for_its_meaning }
+        )
+      }
+
+      for wording in wordings {
+        given = model.answers_for(wording)
+        if 0 < ruling.answers().count(it => given.has(it)) < ruling.answers().size {
+          @happened.add(:narrowed)
+        }
+      }
+    }
+
     respelled = model.logged.filter(
       it => not ruling.wordings.has(it.replaced) and not ruling.wordings.has(it.replacement)
     )
@@ -136,12 +167,19 @@ fn History.log(edit self, at: Int, person: Person) {
   [first, second] = @rng.sample(wordings, 2) else never
   (replaced, replacement) = match @rng.choice(place.model.logged) {
     some(undone) if @rng.chance(0.3) => (undone.replacement, undone.replaced)
+    // A choice is only simply right if nobody has replaced it, so this one is spared.
+    _ if first == "h" => (second, first)
     else => (first, second)
   }
 
-  proposal = Proposal { replaced, replacement, keeps_spelling: true }
+  source_term = if @rng.chance(0.4) { "" } else { Text(@rng.choice(meanings) else never) }
+  proposal = Proposal { replaced, replacement, source_term, keeps_spelling: true }
+  preview = person.client.send(Server.corrections.preview(place.scope, proposal)) else never
   id = person.client.send(Server.corrections.log(place.scope, proposal))
-  place.model.logged.push(Logged { id, author: person.name, replaced, replacement })
+  logged = Logged { id, author: person.name, replaced, replacement, source_term }
+  place.model.logged.push(logged)
+  expect (preview.effect is :challenges(_))
+    == place.model.rulings.any(it => it.stance_of(logged) is :challenge)
 }
 
 fn History.withdraw(edit self, at: Int, person: Person) {
@@ -164,11 +202,15 @@ fn History.withdraw(edit self, at: Int, person: Person) {
 // Someone opens a dispute, and either decides at once or leaves the page open for a later step.
 fn History.decide(edit self, at: Int, person: Person) {
   edit place = @places[at]
-  model = copy place.model
-  disputed = model.wordings().filter(it => not model.disputed_with(it).is_empty())
+  (model, lead) = (copy place.model, copy @people[0].client)
+  may_skip_circle = @rng.chance(0.25)
+  disputed = model.wordings().filter(
+    it => not model.disputed_with(it).is_empty()
+      or (may_skip_circle and model.is_open_to_ruling(it))
+  )
   look = place.open_page.take() else {
     wording = @rng.choice(disputed) else return
-    fresh = Look { wording, dispute: dispute_at(person, place, wording) else never, model }
+    fresh = Look { wording, dispute: dispute_at(lead, place, wording) else never, model }
     if @rng.chance(0.25) {
       place.open_page = fresh
       return
@@ -179,21 +221,20 @@ fn History.decide(edit self, at: Int, person: Person) {
 
   standing = model.ruling_on(look.wording)
   choices = model.choices_for(look.wording)
-  picked = match @rng.below(4) {
-    0 => @rng.choice(wordings)
-    1 => standing?.chosen()
-    else => @rng.choice(choices)
+  respelled =
+    choices.filter(it => model.ruling_on(it) is some(ruling) and not ruling.wordings.has(it))
+  answers = match standing {
+    some(ruling) if @rng.chance(0.3) => ruling.answers().reversed()
+    some(ruling) if @rng.chance(0.2) => ruling.choices[0]
+    // A proposal that respells one of the ruling's wordings is rare, so it's often taken up.
+    some(_) if not respelled.is_empty() and @rng.chance(0.5) => drawn_answers(edit @rng, respelled)
+    else => drawn_answers(edit @rng, choices)
   }
-
-  chosen = picked else look.wording
 
   // The page would also list a circle afresh if its wordings were only in another order.
   is_current = on_the_page(look.model, look.wording) == on_the_page(model, look.wording)
-    and dispute_at(person, place, look.wording)?.wordings == look.dispute.wordings
-  refusal = refusal_of(
-    person,
-    Server.rulings.decide(Seen.of(look.dispute), [Answer { wording: chosen }], ""),
-  )
+    and dispute_at(lead, place, look.wording)?.wordings == look.dispute.wordings
+  refusal = refusal_of(person, Server.rulings.decide(Seen.of(look.dispute), answers, ""))
   if not person.is_lead {
     expect refusal == "Only a lead can make or change a ruling."
     @happened.add(:not_a_lead)
@@ -201,29 +242,56 @@ fn History.decide(edit self, at: Int, person: Person) {
     expect refusal
       == "This dispute has changed since you saw it. Have another look before you rule."
     @happened.add(:out_of_date)
-  } else if not choices.has(chosen) {
+  } else if not answers.all(it => choices.has(it.wording)) {
     expect refusal == "Choose one of the wordings that are in dispute."
     @happened.add(:not_a_choice)
+  } else if fault_in(answers) is some(fault) {
+    expect refusal == fault
+    @happened.add(:bad_meanings)
   } else {
     expect refusal is none
-    place.model.decide(look.wording, chosen)
+    place.model.decide(look.wording, answers)
+    if answers.size > 1 { @happened.add(:by_meaning) }
     @happened.add(match standing {
+      none if model.is_open_to_ruling(look.wording) => :ruled_without_circle
       none => if model.rulings.is_empty() { :ruled } else { :second_ruling }
-      some(ruling) if ruling.chosen() == chosen => :upheld
-      some(ruling) if ruling.choices.has(chosen) => :changed_back
-      some(ruling) if ruling.wordings.has(chosen) => :changed
-      else => if model.ruling_on(chosen) is none { :changed_to_proposal } else { :changed_spelling }
+      some(ruling) if ruling.answers() == answers => :upheld
+      some(ruling) if ruling.answers() == answers.reversed() => :upheld_in_another_order
+      some(ruling) if ruling.choices.has(answers) => :changed_back
+      some(ruling) if answers.all(it => ruling.wordings.has(it.wording)) => :changed
+      _ if answers.any(it => model.ruling_on(it.wording) is none) => :changed_to_proposal
+      else => :changed_spelling
     })
   }
 }
 
-fn on_the_page(model: PlainBook, wording: Str) -> (List<Text>, List<Logged>, List<Text>?) {
-  disputed = model.disputed_with(wording)
+fn drawn_answers(edit rng: Rng, choices: [Text]) -> List<Answer> {
+  from: List<Text> = if choices.is_empty() or rng.chance(0.15) { wordings } else { choices }
+  if rng.chance(0.4) { return [Answer { wording: rng.choice(from) else never }] }
+  var answers = List<Answer>()
+  for meaning in rng.sample(meanings, 2 + rng.below(2)) {
+    answers.push(Answer { wording: rng.choice(from) else never, meaning })
+  }
+
+  answers
+}
+
+fn on_the_page(model: PlainBook, wording: Str) -> (List<Text>, List<Logged>, List<List<Answer>>?) {
+  disputed = if model.is_open_to_ruling(wording) {
+    model.choices_for(wording)
+  } else {
+    model.disputed_with(wording)
+  }
+
   (disputed, model.bearing_on(wording), model.ruling_on(wording)?.choices)
 }
 
-fn dispute_at(person: Person, place: Place, wording: Str) -> Dispute? {
-  person.client.send(Server.entries.one(place.scope, wording))?.dispute
+fn dispute_at(lead: TestClient, place: Place, wording: Str) -> Dispute? {
+  if lead.send(Server.entries.opening(place.scope, wording)) is some(opening) {
+    return opening.dispute
+  }
+
+  lead.send(Server.entries.one(place.scope, wording))?.dispute
 }
 
 fn refusal_of(person: Person, call: ExportCall<()>) -> Text? {
@@ -236,6 +304,7 @@ fn refusal_of(person: Person, call: ExportCall<()>) -> Text? {
 fn expect_same_entries(lead: TestClient, place: Place) {
   model = place.model
   for wording in wordings {
+    expect_same_opening(lead, place, wording)
     found = lead.send(Server.entries.one(place.scope, wording))
     is_known = model.wordings().has(wording) and model.only_proposed_for(wording).is_empty()
     expect (found is not none) == is_known
@@ -243,24 +312,33 @@ fn expect_same_entries(lead: TestClient, place: Place) {
     disputed = model.disputed_with(wording)
     listed = model.listed_under(detail.summary.wordings)
     expect detail.corrections.map(it => it.id) == listed.map(it => it.id)
+    replaced = distinct_sorted((detail.corrections + detail.objections).map(it => it.replaced))
+    expect detail.open_to_ruling.sorted() == replaced.filter(it => model.is_open_to_ruling(it))
+    for other in detail.summary.leading_in {
+      given = detail.summary.narrowed.first_where(it => it.wording == other)?.answers
+        else detail.summary.answers
+      expect given == detail.summary.answers.filter(it => model.answers_for(other).has(it))
+    }
+
     for shown in detail.corrections + detail.objections {
       logged = model.logged.first_where(it => it.id == shown.id) else never
       challenged = model.rulings
         .filter(it => it.stance_of(logged) is :challenge | :answered_challenge)
-        .map(it => it.chosen())
-      expect shown.challenged_elsewhere.map(it => written(it))
-        == challenged.filter(it => it != recommended(detail.summary))
+        .map(it => it.answers())
+      expect shown.challenged_elsewhere == challenged.filter(it => it != detail.summary.answers)
     }
 
     if disputed.is_empty() {
-      expect detail.summary.answers.all(it => model.answers_for(wording).has(written([it])))
+      given = detail.summary.narrowed.first_where(it => it.wording == wording)?.answers
+        else detail.summary.answers
+      expect given.all(it => model.answers_for(wording).has(it))
       continue
     }
 
     ruling = model.ruling_on(wording)
     expect detail.summary.wordings.sorted() == disputed
-    expect recommended(detail.summary) == ruling?.chosen()
-    expect detail.decisions.map(it => written(it.answers)) == (ruling?.choices else [])
+    expect detail.summary.answers == (ruling?.answers() else [])
+    expect detail.decisions.map(it => it.answers) == (ruling?.choices else [])
     expect detail.choices.sorted() == model.choices_for(wording)
 
     // The page shows just what a decision says was seen, and that has all that a choice overrules.
@@ -273,6 +351,16 @@ fn expect_same_entries(lead: TestClient, place: Place) {
   }
 }
 
+fn expect_same_opening(lead: TestClient, place: Place, wording: Str) {
+  found = lead.send(Server.entries.opening(place.scope, wording))
+  expect (found is not none) == place.model.is_open_to_ruling(wording)
+  opening = found else return
+  expect opening.dispute.wordings.sorted() == place.model.choices_for(wording)
+  shown_ids = opening.corrections.map(it => it.id)
+  expect opening.dispute.correction_ids == shown_ids
+  expect shown_ids == place.model.bearing_on(wording).map(it => it.id)
+}
+
 // Compares what the draft check is sent, and then the CSV with that.
 fn expect_same_advice(reader: TestClient, places: [Place]) {
   var rows = List<Text>()
@@ -282,14 +370,14 @@ fn expect_same_advice(reader: TestClient, places: [Place]) {
       == place.model.wordings().filter(it => not place.model.counts_as_chosen(it))
     for term in terms {
       advice: Advice = if term.advice is :replace(answers) {
-        :replace(answers.sorted_by(it => written([it])))
+        :replace(in_order(answers))
       } else {
         term.advice
       }
 
       expect advice == fair_advice(place.model, term.wording)
       expect term.is_ruled_out == place.model.rulings.any(
-        it => it.wordings.has(term.wording) and it.chosen() != term.wording
+        it => it.wordings.has(term.wording) and not it.chose(term.wording)
       )
       rows.append(match advice {
         :keep(answers) | :replace(answers) | :depends(answers) => answers.map(it => {
@@ -306,12 +394,16 @@ fn expect_same_advice(reader: TestClient, places: [Place]) {
 
 // A wording that was only proposed gets the answers of all the disputes that it was proposed for.
 fn fair_advice(model: PlainBook, wording: Text) -> Advice {
+  if model.ruling_on(wording) is some(ruling) and ruling.chose(wording) {
+    if ruling.depends(wording) { return :depends(ruling.answers()) }
+    return :keep(ruling.answers().filter(it => it.wording == wording))
+  }
+
   proposed_for = model.only_proposed_for(wording)
   sources: List<Text> = if proposed_for.is_empty() { [wording] } else { proposed_for }
-  answers = distinct_sorted(sources.flat_map(source => model.answers_for(source)))
+  answers = in_order(Set.of(sources.flat_map(source => model.answers_for(source))).keys())
   if answers.is_empty() { return :wait }
-  given = answers.map(it => Answer { wording: it })
-  if answers == [wording] { :keep(given) } else { :replace(given) }
+  if answers == [Answer { wording }] { :keep(answers) } else { :replace(answers) }
 }
 
 fn expect_same_waiting(reader: TestClient, places: [Place]) {

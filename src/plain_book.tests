@@ -1,8 +1,9 @@
 // A slow, plain model of one client's and language's book, written from NOTES.md. It calls nothing
 // in src/model/, and never compares ids to tell what came first, so that it can't share a mistake.
+import ../share/answer { Answer }
 import ./model/ruling { Stance }
 
-pub data Logged { id: Text, author: Text, replaced: Text, replacement: Text }
+pub data Logged { id: Text, author: Text, replaced: Text, replacement: Text, source_term: Text }
 
 // Whether two spellings are of one wording. The tests' only letters are ASCII's.
 fn is_alike(one: Str, other: Str) -> Bool {
@@ -11,17 +12,36 @@ fn is_alike(one: Str, other: Str) -> Bool {
 
 pub data PlainRuling {
   wordings: List<Text>,
-  choices: List<Text>,          // what each decision chose, oldest first
+  choices: List<List<Answer>>,  // what each decision chose, oldest first
   before_choice: List<Logged>,  // what the book had when today's choice was made
   before_latest: List<Logged>,  // and when it was last upheld, or else made
 }
 
-pub fn PlainRuling.chosen(self) -> Text { @choices.last() else never }
+pub fn PlainRuling.answers(self) -> List<Answer> { @choices.last() else never }
+
+pub fn PlainRuling.chose(self, wording: Str) -> Bool { @answers().any(it => it.wording == wording) }
 
 fn PlainRuling.covers(self, wording: Str) -> Bool { @wordings.any(it => is_alike(it, wording)) }
 
-fn PlainRuling.rules_out(self, wording: Str) -> Bool {
-  wording != @chosen() and @wordings.any(it => it != @chosen() and is_alike(it, wording))
+pub fn PlainRuling.meant_by(self, logged: Logged) -> Answer? {
+  @answers().first_where(it => it.meaning is some(name) and is_alike(name, logged.source_term))
+}
+
+fn PlainRuling.would_oppose(self, logged: Logged, only_answer: Str) -> Bool {
+  brings_in_another = @wordings.any(it => it != only_answer and is_alike(it, logged.replacement))
+  logged.replacement != only_answer and (@covers(logged.replaced) or brings_in_another)
+}
+
+fn PlainRuling.is_opposed_by(self, logged: Logged) -> Bool {
+  if @meant_by(logged) is some(answer) { return @would_oppose(logged, answer.wording) }
+  chosen = @answers().map(it => it.wording)
+  for one in chosen {
+    for other in chosen {
+      if one != other and is_alike(one, logged.replaced) and other == logged.replacement { return true }
+    }
+  }
+
+  chosen.all(it => @would_oppose(logged, it))
 }
 
 pub fn PlainRuling.stance_of(self, logged: Logged) -> Stance {
@@ -30,12 +50,16 @@ pub fn PlainRuling.stance_of(self, logged: Logged) -> Stance {
     return if takes_out { :earlier } else { :outside }
   }
 
-  if logged.replacement == @chosen() {
-    return if takes_out { :support } else { :outside }
+  if @is_opposed_by(logged) {
+    return if @before_latest.has(logged) { :answered_challenge } else { :challenge }
   }
 
-  if not takes_out and not @rules_out(logged.replacement) { return :outside }
-  if @before_latest.has(logged) { :answered_challenge } else { :challenge }
+  is_clear = @answers().size == 1 or @meant_by(logged) is not none
+  if takes_out and is_clear { :support } else { :outside }
+}
+
+pub fn PlainRuling.depends(self, wording: Str) -> Bool {
+  @answers().size > 1 and @chose(wording) and @before_latest.any(it => is_alike(it.replaced, wording))
 }
 
 pub data PlainBook { logged: List<Logged> = [], rulings: List<PlainRuling> = [] }
@@ -51,12 +75,11 @@ pub fn PlainBook.ruling_on(self, wording: Str) -> PlainRuling? {
 // Whether this is another spelling of a ruling's choice, which needs no advice of its own.
 pub fn PlainBook.counts_as_chosen(self, wording: Str) -> Bool {
   ruling = @ruling_on(wording) else return false
-  chosen = ruling.chosen()
+  own = ruling.wordings.filter(it => is_alike(it, wording))
   is_proposed = @logged.any(it => ruling.covers(it.replaced) and it.replacement == wording)
-  begins_sentence = wording == "{chosen.first_bytes(1).upper_ascii()}{chosen[1..]}"
-  wording != chosen
-    and not ruling.rules_out(wording)
-    and not @replacements(wording).has(chosen)
+  begins_sentence = own.any(it => wording == "{it.first_bytes(1).upper_ascii()}{it[1..]}")
+  not own.has(wording)
+    and own.all(it => ruling.chose(it) and not @replacements(wording).has(it))
     and (begins_sentence or not is_proposed)
 }
 
@@ -104,9 +127,21 @@ fn PlainBook.ends_of(self, wording: Str) -> List<Text> {
   next.flat_map(it => @ends_of(it))
 }
 
-pub fn PlainBook.answers_for(self, wording: Str) -> List<Text> {
-  ends = @ends_of(wording).filter(end => not @is_held_back(end))
-  distinct_sorted(ends.map(end => @ruling_on(end)?.chosen() else end))
+// This may have an answer twice.
+pub fn PlainBook.answers_for(self, wording: Str) -> List<Answer> {
+  if @ruling_on(wording) is some(ruling) { return ruling.answers() }
+  if @is_held_back(wording) { return [] }
+  steps = @logged.filter(it => it.replaced == wording)
+  if steps.is_empty() { return [Answer { wording }] }
+  var found = List<Answer>()
+  for step in steps {
+    match @ruling_on(step.replacement)?.meant_by(step) {
+      some(answer) => found.push(answer)
+      none => found.append(@answers_for(step.replacement))
+    }
+  }
+
+  found
 }
 
 // The disputes that proposed this wording, if that's all that the book knows of it.
@@ -132,7 +167,16 @@ pub fn PlainBook.listed_under(self, ends: [Text]) -> List<Logged> {
 // What a lead has to have seen before deciding on this wording's dispute.
 pub fn PlainBook.bearing_on(self, wording: Str) -> List<Logged> {
   (listed, choices) = (@listed_under(@disputed_with(wording)), @choices_for(wording))
-  @logged.filter(it => listed.has(it) or choices.any(choice => is_alike(choice, it.replaced)))
+  has_circle_or_ruling = not @disputed_with(wording).is_empty()
+  @logged.filter(it => {
+    takes_out = choices.any(choice => is_alike(choice, it.replaced))
+    puts_in = choices.any(choice => is_alike(choice, it.replacement))
+    listed.has(it) or takes_out or (puts_in and (it.source_term != "" or not has_circle_or_ruling))
+  })
+}
+
+pub fn PlainBook.is_open_to_ruling(self, wording: Str) -> Bool {
+  not @replacements(wording).is_empty() and not @is_disputed(wording)
 }
 
 pub fn PlainBook.open_challenges(self, ruling: PlainRuling) -> Int {
@@ -144,19 +188,23 @@ pub fn PlainBook.must_keep(self, logged: Logged) -> Bool {
 }
 
 pub fn PlainBook.choices_for(self, wording: Str) -> List<Text> {
+  if @is_open_to_ruling(wording) {
+    return distinct_sorted([Text(wording)] + @replacements(wording).filter(it => not @is_disputed(it)))
+  }
+
   ruling = @ruling_on(wording) else return @circle_with(wording)
   proposed = @logged.filter(it => ruling.covers(it.replaced)).map(it => it.replacement)
   free = proposed.filter(it => ruling.covers(it) or not @is_disputed(it))
   distinct_sorted(ruling.wordings + free)
 }
 
-pub fn PlainBook.decide(edit self, wording: Str, chosen: Text) {
-  logged = copy @logged
+pub fn PlainBook.decide(edit self, wording: Str, answers: List<Answer>) {
+  (logged, chosen) = (copy @logged, answers.map(it => it.wording))
   position = @rulings.find_where(it => it.covers(wording)) else {
-    wordings = @circle_with(wording)
+    wordings = distinct_sorted(@circle_with(wording) + [Text(wording)] + chosen)
     @rulings.push(PlainRuling {
       wordings,
-      choices: [chosen],
+      choices: [answers],
       before_choice: logged,
       before_latest: logged,
     })
@@ -165,10 +213,26 @@ pub fn PlainBook.decide(edit self, wording: Str, chosen: Text) {
   }
 
   edit ruling = @rulings[position]
-  if chosen != ruling.chosen() { ruling.before_choice = logged }
-  if not ruling.wordings.has(chosen) { ruling.wordings.push(chosen) }
-  ruling.choices.push(chosen)
+  if in_order(answers) != in_order(ruling.answers()) { ruling.before_choice = logged }
+  ruling.wordings = distinct_sorted(ruling.wordings + chosen)
+  ruling.choices.push(answers)
   ruling.before_latest = logged
+}
+
+// What's wrong with a decision's meanings, if anything.
+pub fn fault_in(answers: [Answer]) -> Text? {
+  if answers.size == 1 { return none }
+  names = answers.map(it => Text(it.meaning else never))
+  if names.any(name => names.count(it => is_alike(it, name)) > 1) { return "Another meaning has that name." }
+  if distinct_sorted(answers.map(it => it.wording)).size == 1 {
+    return "Every meaning has the same wording, so give it as one answer."
+  }
+
+  none
+}
+
+pub fn in_order(answers: [Answer]) -> List<Answer> {
+  answers.sorted_by(it => "{it.wording} {it.meaning else ""}")
 }
 
 pub fn distinct_sorted(texts: [Text]) -> List<Text> { Set.of(texts).keys().sorted() }
