@@ -37,7 +37,9 @@ fn PlainRuling.is_opposed_by(self, logged: Logged) -> Bool {
   chosen = @answers().map(it => it.wording)
   for one in chosen {
     for other in chosen {
-      if one != other and is_alike(one, logged.replaced) and other == logged.replacement { return true }
+      if one != other and is_alike(one, logged.replaced) and other == logged.replacement {
+        return true
+      }
     }
   }
 
@@ -59,7 +61,9 @@ pub fn PlainRuling.stance_of(self, logged: Logged) -> Stance {
 }
 
 pub fn PlainRuling.depends(self, wording: Str) -> Bool {
-  @answers().size > 1 and @chose(wording) and @before_latest.any(it => is_alike(it.replaced, wording))
+  @answers().size > 1
+    and @chose(wording)
+    and @before_latest.any(it => is_alike(it.replaced, wording))
 }
 
 pub data PlainBook { logged: List<Logged> = [], rulings: List<PlainRuling> = [] }
@@ -189,7 +193,9 @@ pub fn PlainBook.must_keep(self, logged: Logged) -> Bool {
 
 pub fn PlainBook.choices_for(self, wording: Str) -> List<Text> {
   if @is_open_to_ruling(wording) {
-    return distinct_sorted([Text(wording)] + @replacements(wording).filter(it => not @is_disputed(it)))
+    return distinct_sorted(
+      [Text(wording)] + @replacements(wording).filter(it => not @is_disputed(it))
+    )
   }
 
   ruling = @ruling_on(wording) else return @circle_with(wording)
@@ -223,7 +229,10 @@ pub fn PlainBook.decide(edit self, wording: Str, answers: List<Answer>) {
 pub fn fault_in(answers: [Answer]) -> Text? {
   if answers.size == 1 { return none }
   names = answers.map(it => Text(it.meaning else never))
-  if names.any(name => names.count(it => is_alike(it, name)) > 1) { return "Another meaning has that name." }
+  if names.any(name => names.count(it => is_alike(it, name)) > 1) {
+    return "Another meaning has that name."
+  }
+
   if distinct_sorted(answers.map(it => it.wording)).size == 1 {
     return "Every meaning has the same wording, so give it as one answer."
   }

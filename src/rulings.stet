@@ -10,7 +10,7 @@ import ./model/entry { Entry }
 import ./model/ruling {
   Decision, Ruling, add_choices, has_own_ruling, may_be_overruled, stands_for,
 }
-import ./model/spellings { Spellings, has_alike }
+import ./model/spellings { Spellings, are_alike, has_alike }
 import ./state { State }
 
 // All that a lead's decision depends on. The page passes it back, to show what they had seen.
@@ -75,6 +75,10 @@ pub fn bearing_on(chapter: Chapter, wordings: [Text]) -> List<Correction> {
   )
 
   spellings = Spellings(Set.of(wordings))
+  prove every wording: Text {
+    (any other in spellings.wordings { are_alike(other, wording) }) == has_alike(wordings, wording)
+  }
+
   chapter.corrections.filter(
     it => spellings.covers(it.replaced) or spellings.covers(it.replacement)
   )

@@ -56,6 +56,10 @@ fn suggestions(offered: [Text], typed: Str) -> List<Text> {
 pub view MeaningFields(edit rows: List<Row>, choices: List<Text>, source_terms: List<Text>) {
   live offered = unused(source_terms, @rows)
 
+  fn rename(id: Int, meaning: Text) {
+    if @rows.find_where(row => row.id == id) is some(at) { @rows[at].meaning = meaning }
+  }
+
   fn add_row() {
     id = (@rows.map(row => row.id).max() else 0) + 1
     @rows.push(Row { id, meaning: @offered.first() else "" })
@@ -75,8 +79,8 @@ pub view MeaningFields(edit rows: List<Row>, choices: List<Text>, source_terms: 
               no_options=""
               text={row.meaning}
               options={suggestions(@offered, row.meaning)}
-              on.input={@rows[i].meaning = value}
-              on.pick={@rows[i].meaning = value}
+              on.input={rename(row.id, value)}
+              on.pick={rename(row.id, value)}
             >
               view row(term) { <bdi>{term}</bdi> }
             </Combobox>

@@ -184,7 +184,23 @@ pub fn Chapter.disputed(self) -> Spellings {
   }
 
   disputes = @outcomes().filter(it => it is not :agreed(_))
-  Spellings(union_of(disputes, it => it.wordings()))
+  found = Spellings(union_of(disputes, it => it.wordings()))
+  prove every other in @rulings { disputes.has(:ruled(other)) }
+  prove every other in @outcomes() {
+    if other is :unsettled(circle) {
+      every wording in circle { found.wordings.has(wording) }
+    }
+  }
+
+  prove every wording: Text {
+    if @is_held_back(wording) {
+      any other in found.wordings { are_alike(other, wording) }
+    }
+  } by {
+    held_back_wording(self, wording)
+  }
+
+  found
 }
 
 // The choices for a ruling without a circle: the wording, and then its direct replacements. There
@@ -197,7 +213,14 @@ pub fn Chapter.choices_without_circle(self, wording: Text) -> List<Text> {
   if replacements.is_empty() { return [] }
   disputed = @disputed()
   if disputed.covers(wording) { return [] }
-  [wording] + replacements.filter(it => not disputed.covers(it))
+  free = replacements.filter(it => not disputed.covers(it))
+  prove every choice in replacements {
+    any it in @corrections { it.replaced == wording and it.replacement == choice }
+  }
+
+  prove @is_replaced(wording) and @is_undisputed(wording)
+  prove every choice in free { replacements.has(choice) and @is_undisputed(choice) }
+  [wording] + free
 }
 
 // ## What's proved

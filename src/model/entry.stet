@@ -103,6 +103,7 @@ pub fn Lookup.challenge_count(self, outcome: Outcome, corrections: [Correction])
   }
 
   :ruled(ruling) = outcome else return 0
+  prove @ruled.rulings.has(ruling)
   corrections.count(it => ruling.stance_of(@ruled.reading(it)) is :challenge)
 }
 
@@ -187,7 +188,7 @@ pub fn Lookup.narrowed(self, outcome: Outcome) -> Map<Text, List<Answer>> {
   for answer in decision.answers {
     invariant are_among(found, decision.answers)
 
-    fitting = entering.filter(it => (decision.answer_for(it) else answer) == answer)
+    fitting = entering.filter(it => decision.meant_by(it).all(meant => meant == answer))
     for wording in @walk_back(fitting.map(it => Text(it.replaced))) {
       invariant are_among(found, decision.answers)
 
@@ -209,10 +210,29 @@ pub fn Lookup.depending(self, outcome: Outcome) -> List<Text> {
 
   :ruled(ruling) = outcome else return []
   if not ruling.latest.is_by_meaning() { return [] }
-  beneath = @mentioning(ruling.wordings + @other_spellings(outcome))
-    .filter(it => ruling.rests_on(@ruled.reading(it)))
-  replaced = Spellings(Set.of(beneath.map(it => Text(it.replaced))))
-  ruling.latest.answers.map(it => it.wording).filter(wording => replaced.covers(wording))
+  prove @ruled.rulings.has(ruling)
+  listed = @mentioning(ruling.wordings + @other_spellings(outcome))
+  prove every it in @chapter.corrections {
+    if ruling.covers(it.replaced, @chapter.rulings) { listed.has(it) }
+  }
+
+  prove every it in listed { @chapter.corrections.has(it) and it.scope == ruling.scope }
+  beneath = listed.filter(it => ruling.rests_on(@ruled.reading(it)))
+  prove every it: Correction {
+    beneath.has(it)
+      == (@chapter.corrections.has(it)
+        and it.id <= ruling.latest.id
+        and ruling.covers(it.replaced, @chapter.rulings))
+  }
+
+  ruling.latest.answers.map(it => it.wording).filter(wording => is_replaced_in(beneath, wording))
+}
+
+fn is_replaced_in(corrections: [Correction], wording: Str) -> Bool {
+  claim result == any it in corrections { are_alike(it.replaced, wording) }
+
+  key = key_of(wording)
+  corrections.any(it => key_of(it.replaced) == key)
 }
 
 pub fn Lookup.mentioning(self, wordings: [Text]) -> List<Correction> {

@@ -28,22 +28,22 @@ pub fn Decision.chooses(self, wording: Str) -> Bool { have_wording(@answers, wor
 
 pub fn Decision.is_by_meaning(self) -> Bool { @answers.size > 1 }
 
-// The answer for the meaning that this correction is for, if it's for one.
-pub fn Decision.answer_for(self, correction: Correction) -> Answer? {
-  claim result == @answers.first_where(answer => is_for(correction, answer))
+// The answer for the meaning that this correction is for. There's at most one, since no two names
+// are alike.
+pub fn Decision.meant_by(self, correction: Correction) -> List<Answer> {
+  claim every answer: Answer {
+    result.has(answer) == (@answers.has(answer) and is_for(correction, answer))
+  }
 
-  if not @is_by_meaning() { return none }
+  if not @is_by_meaning() { return [] }
   key = key_of(correction.source_term)
-  @answers.first_where(it => it.meaning is some(name) and key_of(name) == key)
+  @answers.filter(it => it.meaning is some(name) and key_of(name) == key)
 }
 
 // Whether the correction puts in the one answer, or the choice for the meaning that it's for.
 pub fn Decision.is_followed_by(self, correction: Correction) -> Bool {
-  if @is_by_meaning() {
-    @answer_for(correction)?.wording == correction.replacement
-  } else {
-    @chooses(correction.replacement)
-  }
+  if not @is_by_meaning() { return @chooses(correction.replacement) }
+  have_wording(@meant_by(correction), correction.replacement)
 }
 
 // `wordings` are the circle's, or the one that was ruled on without a circle, and then any others
@@ -163,8 +163,9 @@ pub fn Ruling.is_opposed_by(self, reading: Reading) -> Bool {
   claim result == @disagrees_with(reading.correction, reading.rulings)
 
   if not @is_touched_by(reading) { return false }
-  if @latest.answer_for(reading.correction) is some(answer) {
-    return @is_choice_opposed(answer.wording, reading)
+  meant = @latest.meant_by(reading.correction)
+  if not meant.is_empty() {
+    return meant.all(it => @is_choice_opposed(it.wording, reading))
   }
 
   @latest.answers.all(it => @is_choice_opposed(it.wording, reading))
@@ -229,10 +230,10 @@ pub fn Ruling.stance_of(self, reading: Reading) -> Stance {
   claim if is_new and rejected.has(logged.replacement) { result is :challenge }
 
   // Nor can they take out a chosen wording, unless they say that it's for another meaning.
-  spec meant = @latest.answers.first_where(answer => is_for(logged, answer))
+  spec meant = @latest.answers.filter(answer => is_for(logged, answer))
   claim if is_new
       and @latest.chooses(logged.replaced)
-      and (meant is none or meant?.wording == logged.replaced) {
+      and (every answer in meant { answer.wording == logged.replaced }) {
     result is :challenge
   }
 
@@ -248,10 +249,14 @@ pub fn Ruling.stance_of(self, reading: Reading) -> Stance {
     result is not (:challenge | :answered_challenge)
   }
 
-  claim if meant?.wording == logged.replacement { result is not (:challenge | :answered_challenge) }
+  claim if have_wording(meant, logged.replacement) {
+    result is not (:challenge | :answered_challenge)
+  }
 
   // No correction is said to be in line with a choice by meaning, unless it's for that meaning.
-  claim if result is :support and @latest.is_by_meaning() { meant?.wording == logged.replacement }
+  claim if result is :support and @latest.is_by_meaning() {
+    have_wording(meant, logged.replacement)
+  }
 
   // A later correction that opposes is a challenge until the choice changes, and no other is.
   claim (result is :challenge) == @is_open_challenge(logged, rulings)
@@ -334,9 +339,12 @@ pub spec fn is_for(correction: Correction, answer: Answer) -> Bool {
 
 // NOTES.md's definition, kept apart from `is_opposed_by` so that one slip can't change both.
 pub spec fn Ruling.disagrees_with(self, correction: Correction, rulings: [Ruling]) -> Bool {
-  match @latest.answers.first_where(answer => is_for(correction, answer)) {
-    some(meant) => @goes_against(meant.wording, correction, rulings)
-    none => @swaps_choices(correction, rulings)
+  if any answer in @latest.answers { is_for(correction, answer) } {
+    every answer in @latest.answers {
+      if is_for(correction, answer) { @goes_against(answer.wording, correction, rulings) }
+    }
+  } else {
+    @swaps_choices(correction, rulings)
       or every answer in @latest.answers { @goes_against(answer.wording, correction, rulings) }
   }
 }
@@ -383,4 +391,19 @@ pub proof fn upholding_answers_a_challenge(
   spec after = ruling.followed_by(upheld)
   claim after.is_challenge(logged, others + [after])
   claim not after.is_open_challenge(logged, others + [after])
+
+  prove every wording: Text { after.wordings.has(wording) == ruling.wordings.has(wording) }
+  prove every wording: Text {
+    has_own_ruling(wording, others + [after]) == has_own_ruling(wording, others + [ruling])
+  }
+
+  prove after.covers(logged.replaced, others + [after])
+    == ruling.covers(logged.replaced, others + [ruling])
+  prove every chosen: Text {
+    after.goes_against(chosen, logged, others + [after])
+      == ruling.goes_against(chosen, logged, others + [ruling])
+  }
+
+  prove after.disagrees_with(logged, others + [after])
+  prove after.had_this_choice_at(logged.id)
 }

@@ -54,7 +54,6 @@ fn decisions_by_meaning(chapter: Chapter, circle_of: Map<Text, Int>) -> Map<Int,
 }
 
 fn sets_apart(decision: Decision, one: Correction, other: Correction) -> Bool {
-  decision.answer_for(one) is some(first)
-    and decision.answer_for(other) is some(second)
-    and first != second
+  (ones, others) = (decision.meant_by(one), decision.meant_by(other))
+  not ones.is_empty() and not others.is_empty() and ones != others
 }
