@@ -4,7 +4,7 @@ import ../share/answer { max_meanings }
 import ../share/spelling
 import ./model/chapter { Chapter }
 import ./model/correction { Correction, Scope }
-import ./model/ruling { RuledWordings, Ruling }
+import ./model/ruling { Reading, Ruling }
 import ./model/spellings { key_of }
 import ./roles { Role }
 import ./state { State }
@@ -80,20 +80,26 @@ pub fn disagreements_are_kept(before: State, after: State) -> Bool {
 // `Ruling.rests_on` is what refuses a withdrawal. This is kept apart from it, so that one slip
 // can't change both.
 fn is_beneath(logged: Correction, ruling: Ruling, rulings: [Ruling]) -> Bool {
-  // It covers all that a page shows as the earlier disagreement, and each correction of a ruled
-  // wording that a lead has upheld the ruling against.
   proved require rulings.has(ruling)
-  spec stance = ruling.stance_of(RuledWordings(rulings).reading(logged))
-  claim if stance is :earlier { result }
-  claim if stance is :answered_challenge and ruling.covers(logged.replaced, rulings) { result }
-  claim if result {
-    ruling.covers(logged.replaced, rulings) and logged.id <= ruling.latest.id
-  }
+  claim result == (ruling.covers(logged.replaced, rulings) and logged.id <= ruling.latest.id)
 
   key = key_of(logged.replaced)
   is_spelling = ruling.wordings.any(wording => key_of(wording) == key)
     and not rulings.any(other => other.wordings.has(logged.replaced))
   (ruling.wordings.has(logged.replaced) or is_spelling) and not (ruling.latest.id < logged.id)
+}
+
+// That covers all that a page shows as the earlier disagreement, and each correction of a ruled
+// wording that a lead has upheld the ruling against.
+pub proof fn what_is_shown_beneath_is_kept(ruling: Ruling, reading: Reading) {
+  require reading.rulings.has(ruling)
+
+  spec (logged, rulings) = (reading.correction, reading.rulings)
+  spec stance = ruling.stance_of(reading)
+  claim if stance is :earlier { is_beneath(logged, ruling, rulings) }
+  claim if stance is :answered_challenge and ruling.covers(logged.replaced, rulings) {
+    is_beneath(logged, ruling, rulings)
+  }
 }
 
 pub fn rulings_fit_disputes(before: State, after: State) -> Bool {

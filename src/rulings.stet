@@ -4,7 +4,7 @@ import server/backend { Tx, User }
 import ../share/answer { Answer, max_meanings }
 import ../share/spelling
 import ./access
-import ./model/chapter { Chapter }
+import ./model/chapter { Chapter, what_is_shown_is_a_circle }
 import ./model/correction { Correction, Reason, Scope }
 import ./model/entry { Entry }
 import ./model/ruling {
@@ -23,6 +23,8 @@ pub data Dispute {
 
 pub fn Dispute.new(chapter: Chapter, entry: Entry) -> Dispute {
   proved require entry.is_from(chapter)
+  claim result.is_of(entry, chapter)
+  claim result.shows_all_for(chapter.choices(entry.outcome), chapter)
 
   Dispute {
     scope: entry.scope,
@@ -60,6 +62,7 @@ pub fn without_circle(chapter: Chapter, wording: Text) -> Dispute? {
       and chapter.are_open_choices(dispute.wordings)
       and dispute.wordings[0] == wording
       and dispute.is_current_in(chapter)
+      and dispute.shows_all_for(dispute.wordings, chapter)
   }
 
   wordings = chapter.choices_without_circle(wording)
@@ -136,37 +139,67 @@ export mutation decide(
 
   access.permit(tx.role, :rule)
   chapter = access.chapter(db, seen.value.scope)
-  headword = seen.value.wordings.first() else ""
-  if without_circle(chapter, headword) is some(current) {
-    seen.check_unchanged(current, message: has_changed)
-    latest = new_decision(edit tx, checked_answers(answers, current.wordings), reason)
-    wordings = latest.added_to([headword])
-    db.rulings.insert(latest.id, Ruling { id: latest.id, scope: chapter.scope, wordings, latest })
-    return
+  prove chapter == before
+  question = Question(chapter, seen)
+  checked = checked_answers(answers, question.choices)
+  decision = Decision { id: tx.new_id(), answers: checked, reason, lead_id: tx.user_id, at: tx.now }
+  prove every answer in decision.answers { question.choices.has(answer.wording) }
+  prove question.choices.size > 0
+  prove every wording: Text {
+    if decision.chooses(wording) { question.choices.has(wording) }
   }
 
-  found = entry.find(chapter, headword) else fail calls.not_found(has_changed)
-  seen.check_unchanged(Dispute(chapter, found), message: has_changed)
-  decision = new_decision(edit tx, checked_answers(answers, chapter.choices(found.outcome)), reason)
-  if found.outcome is :ruled(standing) {
+  if question.standing is some(standing) {
+    prove if (old db).is_valid() { db.rulings.row(standing.id) == standing }
     _ = db.rulings.update(standing.id, saved => { saved = saved.followed_by(decision) })
   } else {
     db.rulings.insert(decision.id, Ruling {
       id: decision.id,
-      scope: found.scope,
-      wordings: found.outcome.wordings(),
+      scope: chapter.scope,
+      wordings: decision.added_to(question.wordings),
       latest: decision,
     })
   }
 }
 
-fn new_decision(edit tx: Tx, take answers: List<Answer>, reason: Reason) -> Decision {
-  Decision { id: tx.new_id(), answers, reason, lead_id: tx.user_id, at: tx.now }
+// What a lead is deciding. The ruling will have `wordings`, whichever of the choices they make.
+data Question { standing: Ruling?, wordings: List<Text>, choices: List<Text> }
+
+// Fails if the dispute has changed since they saw it.
+fn Question.new(chapter: Chapter, seen: Seen<Dispute>) -> Question {
+  claim if succeeds and result.choices.size > 0 { result.is_about(seen.value, chapter) }
+
+  headword = seen.value.wordings.first() else ""
+  if without_circle(chapter, headword) is some(current) {
+    seen.check_unchanged(current, message: has_changed)
+    question = Question { standing: none, wordings: [headword], choices: current.wordings }
+    prove seen.value.shows_all_for(question.choices, chapter)
+    prove question.is_about(seen.value, chapter)
+    return question
+  }
+
+  found = entry.find(chapter, headword) else fail calls.not_found(has_changed)
+  current = Dispute(chapter, found)
+  seen.check_unchanged(current, message: has_changed)
+  question = Question {
+    standing: found.ruling(),
+    wordings: current.wordings,
+    choices: chapter.choices(found.outcome),
+  }
+
+  proof if question.choices.size > 0 { entry_is_current(chapter, found, seen.value) }
+  prove seen.value.shows_all_for(question.choices, chapter)
+  prove if question.choices.size > 0 { question.is_about(seen.value, chapter) }
+  question
 }
 
 // A lead's answers as they'll be saved.
 fn checked_answers(given: [Answer], choices: [Text]) -> List<Answer> {
   claim if succeeds { result == given.map(it => it.tidied()) }
+  claim if succeeds {
+    every answer in result { choices.has(answer.wording) }
+  }
+
   claim if succeeds {
     every answer in given { choices.has(answer.wording) }
   }
@@ -237,8 +270,67 @@ spec fn Dispute.covers(self, spelling: Text, chapter: Chapter) -> Bool {
 
 // A ruling without a circle doesn't take in the replacements that weren't chosen.
 spec fn Dispute.is_settled_by(self, ruling: Ruling, before: Chapter) -> Bool {
-  kept = if before.are_open_choices(@wordings) { @wordings[..1] } else { @wordings[..] }
   ruling.scope == @scope
     and ruling.earlier.last()?.id == @decision_id
-    and add_choices(ruling.wordings, kept, ruling.latest)
+    and add_choices(ruling.wordings, @kept_wordings(before), ruling.latest)
+}
+
+spec fn Dispute.kept_wordings(self, before: Chapter) -> [Text] {
+  if before.are_open_choices(@wordings) { @wordings[..1] } else { @wordings[..] }
+}
+
+// The lead has seen every correction that these choices could overrule.
+spec fn Dispute.shows_all_for(self, choices: [Text], chapter: Chapter) -> Bool {
+  every it in chapter.corrections {
+    every choice in choices {
+      if may_be_overruled(it, choice, chapter.rulings) { @correction_ids.has(it.id) }
+    }
+  }
+}
+
+spec fn Question.is_about(self, dispute: Dispute, chapter: Chapter) -> Bool {
+  dispute.is_current_in(chapter)
+    and dispute.shows_all_for(@choices, chapter)
+    and @wordings == dispute.kept_wordings(chapter)
+    and dispute.decision_id == @standing?.latest.id
+    and match @standing {
+      none => (every wording in dispute.wordings { not has_own_ruling(wording, chapter.rulings) })
+        and every choice in @choices { dispute.wordings.has(choice) }
+      some(ruling) => chapter.rulings.has(ruling)
+        and ruling.wordings == @wordings
+        and @wordings == dispute.wordings
+        and every choice in @choices {
+          @wordings.has(choice)
+            or (not has_own_ruling(choice, chapter.rulings) and chapter.may_take_up(ruling, choice))
+        }
+    }
+}
+
+spec fn Dispute.is_of(self, entry: Entry, chapter: Chapter) -> Bool {
+  @wordings == entry.outcome.wordings()
+    and @decision_id == entry.ruling()?.latest.id
+    and (every id in @correction_ids {
+      any it in chapter.corrections { it.id == id }
+    })
+    and every it in chapter.corrections {
+      if entry.is_about(it.replaced) or entry.is_about(it.replacement) {
+        @correction_ids.has(it.id)
+      }
+    }
+}
+
+proof fn entry_is_current(chapter: Chapter, found: Entry, dispute: Dispute) {
+  require chapter.outcomes() returns _, chapter.outcomes().has(found.outcome)
+  require found.is_from(chapter), found.outcome is not :agreed(_), dispute.is_of(found, chapter)
+  claim dispute.is_current_in(chapter) and not chapter.are_open_choices(dispute.wordings)
+
+  prove every wording: Text {
+    if dispute.covers(wording, chapter) { chapter.covers(found.outcome, wording) }
+  }
+
+  if found.outcome is :unsettled(circle) {
+    what_is_shown_is_a_circle(chapter, circle, circle[0], circle[1])
+    prove chapter.is_circling(circle[0])
+    prove chapter.is_held_back(circle[0])
+  }
 }

@@ -104,7 +104,7 @@ pub fn Lookup.challenge_count(self, outcome: Outcome, corrections: [Correction])
 
   :ruled(ruling) = outcome else return 0
   prove @ruled.rulings.has(ruling)
-  corrections.count(it => ruling.stance_of(@ruled.reading(it)) is :challenge)
+  corrections.count(it => ruling.is_challenged_by(it, @ruled))
 }
 
 // The other ways that the corrections spell a dispute's wordings. For a circle, some may be in a
@@ -188,7 +188,7 @@ pub fn Lookup.narrowed(self, outcome: Outcome) -> Map<Text, List<Answer>> {
   for answer in decision.answers {
     invariant are_among(found, decision.answers)
 
-    fitting = entering.filter(it => decision.meant_by(it).all(meant => meant == answer))
+    fitting = entering.filter(it => decision.answers_for(it).all(meant => meant == answer))
     for wording in @walk_back(fitting.map(it => Text(it.replaced))) {
       invariant are_among(found, decision.answers)
 

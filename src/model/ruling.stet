@@ -30,7 +30,7 @@ pub fn Decision.is_by_meaning(self) -> Bool { @answers.size > 1 }
 
 // The answer for the meaning that this correction is for. There's at most one, since no two names
 // are alike.
-pub fn Decision.meant_by(self, correction: Correction) -> List<Answer> {
+pub fn Decision.answers_for(self, correction: Correction) -> List<Answer> {
   claim every answer: Answer {
     result.has(answer) == (@answers.has(answer) and is_for(correction, answer))
   }
@@ -43,7 +43,7 @@ pub fn Decision.meant_by(self, correction: Correction) -> List<Answer> {
 // Whether the correction puts in the one answer, or the choice for the meaning that it's for.
 pub fn Decision.is_followed_by(self, correction: Correction) -> Bool {
   if not @is_by_meaning() { return @chooses(correction.replacement) }
-  have_wording(@meant_by(correction), correction.replacement)
+  have_wording(@answers_for(correction), correction.replacement)
 }
 
 // `wordings` are the circle's, or the one that was ruled on without a circle, and then any others
@@ -163,7 +163,7 @@ pub fn Ruling.is_opposed_by(self, reading: Reading) -> Bool {
   claim result == @disagrees_with(reading.correction, reading.rulings)
 
   if not @is_touched_by(reading) { return false }
-  meant = @latest.meant_by(reading.correction)
+  meant = @latest.answers_for(reading.correction)
   if not meant.is_empty() {
     return meant.all(it => @is_choice_opposed(it.wording, reading))
   }
@@ -173,7 +173,7 @@ pub fn Ruling.is_opposed_by(self, reading: Reading) -> Bool {
 }
 
 // Whether the correction takes out or puts in one of the ruling's wordings.
-pub fn Ruling.is_touched_by(self, reading: Reading) -> Bool {
+fn Ruling.is_touched_by(self, reading: Reading) -> Bool {
   proved require reading.rulings.has(self)
 
   @is_corrected_by(reading) or reading.put_in.any(wording => @wordings.has(wording))
@@ -275,6 +275,14 @@ pub fn Ruling.stance_of(self, reading: Reading) -> Stance {
   if @latest.is_followed_by(reading.correction) { :support } else { :outside }
 }
 
+// Whether this is a challenge that no lead has answered.
+pub fn Ruling.is_challenged_by(self, correction: Correction, ruled: RuledWordings) -> Bool {
+  proved require ruled.rulings.has(self)
+  claim result == @is_open_challenge(correction, ruled.rulings)
+
+  @stance_of(ruled.reading(correction)) is :challenge
+}
+
 // ## What's proved
 
 pub spec fn add_choices(after: [Text], before: [Text], decision: Decision) -> Bool {
@@ -339,6 +347,12 @@ pub spec fn is_for(correction: Correction, answer: Answer) -> Bool {
 
 // NOTES.md's definition, kept apart from `is_opposed_by` so that one slip can't change both.
 pub spec fn Ruling.disagrees_with(self, correction: Correction, rulings: [Ruling]) -> Bool {
+  opaque
+
+  claim if result {
+    @covers(correction.replaced, rulings) or @covers(correction.replacement, rulings)
+  }
+
   if any answer in @latest.answers { is_for(correction, answer) } {
     every answer in @latest.answers {
       if is_for(correction, answer) { @goes_against(answer.wording, correction, rulings) }
@@ -364,6 +378,7 @@ pub spec fn Ruling.saw_replaced(
 
 // Whether a lead had made today's choice before this id, and has only upheld it since.
 pub spec fn Ruling.had_this_choice_at(self, id: Text) -> Bool {
+  opaque
   @latest.id < id or any first in 0..@earlier.size {
     @earlier[first].id < id
       and every i in first..@earlier.size { are_same(@earlier[i].answers, @latest.answers) }

@@ -54,6 +54,6 @@ fn decisions_by_meaning(chapter: Chapter, circle_of: Map<Text, Int>) -> Map<Int,
 }
 
 fn sets_apart(decision: Decision, one: Correction, other: Correction) -> Bool {
-  (ones, others) = (decision.meant_by(one), decision.meant_by(other))
+  (ones, others) = (decision.answers_for(one), decision.answers_for(other))
   not ones.is_empty() and not others.is_empty() and ones != others
 }
