@@ -226,3 +226,22 @@ pub spec fn say_only(terms: [Term], wording: Text, advice: Advice) -> Bool {
     if term.wording == wording { term.advice == advice }
   }
 }
+
+// Reviewers can log any corrections with any source terms, and withdraw all but those that the
+// ruling rests on. None of that changes what it says of its wordings.
+pub proof fn no_reviewer_changes_a_rulings_advice(
+  before: Chapter,
+  after: Chapter,
+  ruling: Ruling,
+  wording: Text,
+) {
+  require after.rulings == before.rulings
+  require every it in after.corrections { before.corrections.has(it) or ruling.latest.id < it.id }
+  require every it in before.corrections {
+    after.corrections.has(it)
+      or ruling.latest.id < it.id
+      or not ruling.covers(it.replaced, before.rulings)
+  }
+
+  claim ruled_advice(after, ruling, wording) == ruled_advice(before, ruling, wording)
+}

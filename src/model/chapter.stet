@@ -331,6 +331,17 @@ pub proof fn no_wording_in_an_unsettled_circle_is_recommended(chapter: Chapter, 
   if ring.size > 0 { every_unsettled_circle_is_shown(chapter, ring) }
 }
 
+// Every query that recommends a wording claims `may_recommend`, so this holds of them all.
+pub proof fn a_choice_by_meaning_keeps_its_meaning(
+  chapter: Chapter,
+  ruling: Ruling,
+  given: Answer,
+) {
+  require chapter.has_separate_rulings(), chapter.rulings.has(ruling), chapter.may_recommend(given)
+  require ruling.latest.is_by_meaning(), ruling.latest.chooses(given.wording)
+  claim given.meaning is not none and ruling.latest.answers.has(given)
+}
+
 pub proof fn every_unsettled_circle_is_shown(chapter: Chapter, ring: [Text]) {
   require chapter.is_unsettled_circle(ring), ring.size > 0
   claim if chapter.outcomes() returns outcomes {

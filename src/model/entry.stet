@@ -210,14 +210,13 @@ pub fn Lookup.depending(self, outcome: Outcome) -> List<Text> {
 
   :ruled(ruling) = outcome else return []
   if not ruling.latest.is_by_meaning() { return [] }
-  prove @ruled.rulings.has(ruling)
-  listed = @mentioning(ruling.wordings + @other_spellings(outcome))
+  spellings = ruling.wordings + @other_spellings(outcome)
+  (covered, listed) = (Set.of(spellings), @mentioning(spellings))
   prove every it in @chapter.corrections {
-    if ruling.covers(it.replaced, @chapter.rulings) { listed.has(it) }
+    covered.has(it.replaced) == ruling.covers(it.replaced, @chapter.rulings)
   }
 
-  prove every it in listed { @chapter.corrections.has(it) and it.scope == ruling.scope }
-  beneath = listed.filter(it => ruling.rests_on(@ruled.reading(it)))
+  beneath = listed.filter(it => covered.has(it.replaced) and it.id <= ruling.latest.id)
   prove every it: Correction {
     beneath.has(it)
       == (@chapter.corrections.has(it)

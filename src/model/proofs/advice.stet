@@ -145,6 +145,10 @@ proof fn backed_term(chapter: Chapter, entries: [Outline], term: Term) {
 
   if chapter.is_ruled(wording) {
     prove every entry in entries {
+      if entry.lists(wording) { chapter.covers(entry.outcome, wording) }
+    }
+
+    prove every entry in entries {
       if entry.lists(wording) {
         entry.outcome is :ruled(ruling)
           and chapter.rulings.has(ruling)
