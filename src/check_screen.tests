@@ -56,6 +56,14 @@ test "a right wording doesn't hide a wrong one that overlaps it" {
   })
 }
 
+test "a wording that was replaced in several ways is given each answer" {
+  play(() => {
+    team = Agency()
+    for answer in ["bag", "basket", "trolley"] { team.log(team.ann, "cart", answer) }
+    expect checking(team, "cart").texts(css(".findings p")) == ["cart → bag, basket, or trolley"]
+  })
+}
+
 test "a wording isn't found where it's inside a longer one" {
   play(() => {
     team = Agency()

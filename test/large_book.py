@@ -90,6 +90,8 @@ def check_long_text(scope):
             "book/search": {"wanted": {"words": text}},
             "corrections/suggest": {"scope": scope, "typed": text},
             "entries/one": {"scope": scope, "wording": text},
+            "entries/opening": {"scope": scope, "wording": text},
+            "corrections/meanings": {"scope": scope, "replaced": text, "replacement": ""},
         }.items():
             start = time.monotonic()
             call(route, **arguments)
@@ -151,6 +153,30 @@ def check_spellings():
     assert len(terms) == TANGLE_SIZE and [it["wording"] for it in terms if "keep" in it["advice"]] == [chosen]
 
 
+def check_meanings():
+    """A lead gives six meanings to a wording with hundreds of replacements, and long chains lead into it."""
+    print("meanings:")
+    scope = {kind + "_id": call("labels/add", kind=kind, name="meanings") for kind in ("client", "language")}
+    names, length = [f"{n}" * 120 for n in range(6)], TANGLE_SIZE // 12
+    log_all([(scope, "hub", f"end {n}") for n in range(TANGLE_SIZE // 2)])
+    for n, name in enumerate(names):
+        chain = [f"start {n} {step}" for step in range(length)] + ["hub"]
+        log_all([(scope, *step) for step in zip(chain, chain[1:])], source_term=name)
+
+    assert len(timed("entries/one", scope=scope, wording="hub")["open_to_ruling"]) == 6 * length + 1
+    dispute = timed("entries/opening", scope=scope, wording="hub")["dispute"]
+    assert len(dispute["wordings"]) == TANGLE_SIZE // 2 + 1
+    answers = [{"wording": f"end {n}", "meaning": name} for n, name in enumerate(names)]
+    timed("rulings/decide", seen=dispute, answers=answers, reason="")
+
+    advice = {it["wording"]: it["advice"] for it in timed("book/terms", scope=scope)}
+    assert advice["end 2"] == {"keep": [answers[2]]} and advice["hub"] == advice["end 7"]
+    assert all(advice[f"start {n} 0"] == {"replace": [answer]} for n, answer in enumerate(answers))
+    assert len(timed("entries/one", scope=scope, wording="hub")["summary"]["narrowed"]) == 6 * length
+    assert [it["answers"] for it in timed("book/search", wanted={"words": names[5]})["entries"]] == [answers]
+    assert timed("corrections/meanings", scope=scope, replaced="HUB", replacement="") == names
+
+
 settings = {"ADMIN_EMAIL": LOGIN["email"], "ADMIN_PASSWORD": LOGIN["password"]}
 with open("server.log", "w") as output:
     server = subprocess.Popen([os.environ["PROGRAM"]], env=os.environ | settings, stdout=output, stderr=output)
@@ -162,6 +188,7 @@ with open("server.log", "w") as output:
         for name, steps in tangles():
             check_tangle(name, steps)
         check_spellings()
+        check_meanings()
     finally:
         server.terminate()
         server.wait()

@@ -15,10 +15,14 @@ pub fn quoted_answers(answers: [Answer]) -> Text {
 // Wordings and meanings can be in any script, so each is kept in its own direction.
 pub view Answers(answers: List<Answer>) {
   for i, answer in answers key i {
-    if i > 0 { <span class="lead-in">" or "</span> }
+    if i > 0 { <span class="lead-in">{separator(i, answers.size)}</span> }
     <bdi>{answer.wording}</bdi>
     if answer.meaning is some(name) {
       <span class="lead-in meaning">" for “"<bdi>{name}</bdi>"”"</span>
     }
   }
+}
+
+fn separator(position: Int, count: Int) -> Str {
+  if count == 2 { " or " } else if position == count - 1 { ", or " } else { ", " }
 }

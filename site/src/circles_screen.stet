@@ -32,7 +32,10 @@ view CirclesScreen() at "/circles" in Shell {
   </ul>
   if not @rivalries.is_empty() {
     <section>
-      <hgroup><h2>"Who undoes whom"</h2><p>"Counted over every circle, settled or not."</p></hgroup>
+      <hgroup>
+        <h2>"Who undoes whom"</h2>
+        <p>"Counted over every circle, settled or not, unless they spoke of different meanings."</p>
+      </hgroup>
       <UndoingTable rivalries={@rivalries}/>
     </section>
   }
