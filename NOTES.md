@@ -67,13 +67,13 @@ A wording's *spellings* differ only in capitals or the shape of an apostrophe. A
 - No client is given another's name, whatever its capitals or invisible characters, and no language is either. Clients, languages or people that an earlier release saved under one name can keep it.
 - An archived client or language is left out of the book, and takes no corrections or rulings until it's restored. A page that was left open can still withdraw one of its corrections.
 - The sample can only be loaded while there are no clients. Its reviewers have no accounts, and archiving its clients puts it away.
-- A search looks at wordings and source terms, and ignores capitals and accents. The entries for exactly that wording come first, and then the latest.
+- A search looks at wordings, source terms and a ruling's meanings, and ignores capitals and accents. The entries for exactly that wording come first, and then the latest.
 - A circle of more than eight wordings is listed but not drawn.
 - A draft is checked in the browser, and is neither sent nor stored. The check finds whole wordings in any spelling, and doesn't know inflected forms.
 - The check lists every wording that it finds, unless at that place it lies wholly inside a longer one. Text that two wordings share takes the more serious mark: to replace, then waiting, then depending on the meaning, then right.
 
 ### Ruling by meaning
-- A meaning's name has 1 to 120 characters, and loses its extra spaces and invisible characters as a wording does. The form offers the dispute's source terms as names.
+- A meaning's name has 1 to 120 characters, and loses its extra spaces and invisible characters as a wording does. The form offers the dispute's source terms as names, and an entry shows each correction's.
 - The same names and choices, in any order, uphold a ruling. Anything else changes it.
 - A later correction that's for a meaning is judged as if that meaning's choice were the only answer. Any other is a challenge if it opposes every meaning's choice, or replaces any spelling of one choice with another choice.
 - One that's for no meaning and is no challenge isn't called in line with the ruling. Its reviewer is told the answers as they type, and it's listed among the related corrections.

@@ -4,12 +4,14 @@ A translation agency's book of reviewers' corrections. It notices when the corre
 
 - **Translators** search the book, paste a whole draft to have it marked up, or download the advice as CSV.
 - **Reviewers** log corrections, and are told as they type if one would close a circle or challenge a ruling.
-- **Leads** rule on each circle, answer challenges, and invite everyone else.
+- **Leads** rule on each circle, or on any other wording that has been replaced, with one answer or one for each meaning. They also answer challenges, and invite everyone else.
 
 Everyone can see each circle drawn, and a table of who keeps undoing whom. NOTES.md has the rules, and the questions that the brief leaves open.
 
 ## Limits
 - A ruling or an unsettled circle covers its wordings in every *spelling*: with any capitals, and either shape of apostrophe. So "sie" can't stay right once "Sie" is ruled out, unless a lead chose "sie" itself.
+- After a ruling between two spellings, only the very one that was chosen is right, even at the start of a sentence. So once "e-mail" is chosen over "E-Mail", the draft "E-mail us" is told to use "e-mail".
+- The draft check can't tell which meaning a draft has, so it gives each answer with its meaning.
 - The draft check finds wordings that overlap, by one rule for all scripts. In those without spaces that can raise a false alarm, where the end of one word and the start of the next spell a wording of the book.
 - The book doesn't know that a language is Turkish, so "Işık" and "ışık" are two wordings.
 - The CSV is for spreadsheets. A wording that one might run or change, such as "-ize", gets a ' before it, which a translation tool would keep.
@@ -41,42 +43,46 @@ A proof covers every call that returns, and takes the word of Stet's store and a
 - The rows that are gathered for a client and a language are all of theirs, and nobody else's (`State.chapter`).
 - Every unsettled circle is within one entry, and any two wordings of such an entry really are on a circle together. The proofs define a circle in the brief's own words (src/model/chapter.stet).
 - No search result, entry, draft check or CSV row recommends a wording that's in an unsettled circle, or that a lead has ruled out, in any spelling, unless a lead chose that very spelling.
-- For each wording of a ruling, its entry, the draft check and the CSV give the chosen wording and nothing else, whatever has been logged since. For each wording of an unsettled circle, the draft check and the CSV say to wait.
+- None of those recommends a wording that was chosen by meaning without its meaning, or for another.
+- For each wording of a ruling, its entry gives the ruling's answers and nothing else. The draft check says to replace it, that it depends on the meaning or that it's right, by the rules in NOTES.md, and the CSV has a row for each of those answers and no other. No correction that's logged after the latest decision changes that, whatever its source term, and nor does any that can be withdrawn. For each wording of an unsettled circle, the draft check and the CSV say to wait.
 - In the draft check's advice, any other spelling of a circle's wording waits too. Each logged spelling of a ruled-out wording is there, and no spelling of a ruled wording waits, or gets any answer but that of a ruling that covers it. The CSV's rows for those spellings are only tested, apart from what they never recommend.
-- A correction is a challenge just if it opposes a ruling, in any spelling that the ruling covers, and came after today's choice was made. It's open if it came after the latest decision, and answered if a lead has upheld the ruling since (src/model/ruling.stet).
+- A correction is a challenge just if it opposes a ruling, in any spelling that the ruling covers and for the meaning that it's for, and came after today's choices were made. It's open if it came after the latest decision, and answered if a lead has upheld the ruling since (src/model/ruling.stet).
 - A ruling's entry lists every challenge, open or answered, and counts the open ones. Any other entry that lists a challenge marks it as one.
 - Every unsettled circle, and every ruling with an open challenge, is on the waiting list, unless its client or language is archived.
 
 The draft check's proofs stop at the advice that the page is sent (`book.terms`). The CSV's stop at one client's and language's rows, before they're written out (`rows_for`). Which came first is told by ids, and that later ids sort later is the store's promise.
 
-**Proved of the mutation that leads decide with** (src/rulings.stet): it saves nothing if, since the lead saw the dispute, its wordings have changed, a lead has decided on it, or one of its wordings has gained or lost a correction, in any spelling that it covers. Nor does it if the wording that they chose has been replaced, in any such spelling, by a correction that they didn't see. Otherwise it can only save their choice for that dispute, and changes no other ruling. This doesn't cover the sample, or a mutation that's added later. That the page shows those corrections, and sends what the lead really saw, is only tested.
+**Proved of the mutation that leads decide with** (src/rulings.stet): it saves nothing if, since the lead saw the dispute, its wordings have changed, a lead has decided on it, or one of its wordings has gained or lost a correction, in any spelling that it covers. Without a circle, the dispute's wordings are the choices that they were offered. Nor does it save anything if a wording that they chose has been replaced, or put in for a source term, in any such spelling, by a correction that they didn't see. Otherwise it can only save their answers for that dispute, and changes no other ruling. A ruling without a circle gets just the replaced wording and what was chosen, and no other dispute covers any of those. This doesn't cover the sample, or a mutation that's added later. That the page shows those corrections, and sends what the lead really saw, is only tested.
 
-**Checked on every change, and tested:** a ruling begins with one whole unsettled circle, and is never changed to a spelling of another dispute's wording, unless it already had that wording. That's proved only of the mutation above. Each row belongs to a client and a language that the book has. No person, client or language is given another's name.
+**Checked on every change, and tested:** a ruling begins with one whole unsettled circle, or with a replaced wording and what was chosen for it, and is never changed to a spelling of another dispute's wording, unless it already had that wording. That's proved only of the mutation above. A ruling by meaning has two to six different names, and more than one choice. Each row belongs to a client and a language that the book has. No person, client or language is given another's name.
 
 **Only tested:**
-- The advice for a wording that's in no circle or ruling, apart from what it never recommends, and which wordings are listed as leading to an answer.
+- The advice for a wording that's in no circle or ruling, apart from what it never recommends, which wordings are listed as leading to an answer, and which of a ruling's meanings each of them gets.
 - Which other spellings of a ruling's choice are told to change.
+- Which wordings a lead is offered to rule on without a circle, and that no fair choice is left out.
 - That nothing but a challenge is marked as one on another entry, and that the waiting list has nothing extra.
-- Which entries a search finds, the count in the header, who undoes whom, the warnings as a reviewer types, and which spellings count as one wording.
+- Which entries a search finds, the count in the header, who undoes whom, the warnings and the meanings that a reviewer is given as they type, and which spellings count as one wording.
 - Finding the book's wordings in a draft, which is compared with a search of every stretch of drawn drafts, and which spelling a draft is held to.
-- All that the page shows.
+- All that the page shows, including that it puts each meaning beside its wording, and the CSV's columns.
 - Who may read what, and who may manage accounts. One test tries the routes as outsiders with a member's email address changed, and package.stet stops the book's own modules from looking up an account.
 
-src/history.tests plays drawn histories of logging, withdrawing, ruling, upholding and changing, over two clients and two languages and with several spellings of a wording, and compares the server with a slow, plain model after each step. Other scenes have races, lost replies, restarts and disk faults. `--thorough` tries each race in only a dozen or so orders, and `--for 5m` in hundreds of runs.
+src/history.tests plays drawn histories of logging, withdrawing, ruling, upholding and changing, with and without meanings and circles, over two clients and two languages and with several spellings of a wording, and compares the server with a slow, plain model after each step. Other scenes have races, lost replies, restarts and disk faults. `--thorough` tries each race in only a dozen or so orders, and `--for 5m` in hundreds of runs.
 
 Each search works the book out afresh, which took under 50 ms for the 10,000 corrections in test/large_book.py. A book many times that size would need a cache.
 
-Entries overlap where a wording was replaced in several ways, or its spellings are in several circles, so the work can grow with the square of one such tangle. The script checks that the book's queries answer for tangles of 1,500 corrections. At 3,000 to 4,000, the Circles screen, that client's draft check or the CSV can run out of memory, and at 10,000 a search took 20 seconds. The count in the header, which every screen waits for, builds no entries, so a lead can still withdraw corrections or archive the client.
+Entries overlap where a wording was replaced in several ways, or its spellings are in several circles, so the work can grow with the square of one such tangle. The script checks that the book's queries answer for tangles of 1,500 corrections. From about 2,300, that client's draft check or the CSV can run out of memory, and from 3,000 to 4,000 so can the Circles screen, and at 10,000 a search took 20 seconds. The count in the header, which every screen waits for, builds no entries, so a lead can still withdraw corrections or archive the client.
 
 ## Finding your way
 - src/model/ has the ideas, as plain functions. Start at chapter.stet. Its folder proofs/ has the lemmas, which you can skip.
 - src/state.stet, rules.stet and access.stet say what's saved and who may change it. No table is private, since everyone who is signed in may read the whole book. The rest of src/ is what the page calls.
 - site/src/ is the page, and share/ is what both sides use.
 
-The page uses Stet's look, data tables, pagination, tabs, menus, dialog, toasts, combobox and icons. Four parts that might have fitted were left out. diff_view compares documents and files, where a correction replaces one short wording whole. zoomable isn't needed for a drawing that fits its card, or tooltips for controls that have words on them, or shortcuts for four screens with one job each.
+The page uses Stet's look, data tables, pagination, tabs, menus, dialog, toasts, combobox and icons. Four parts that might have fitted were left out. diff_view compares documents and files, where a correction replaces one short wording whole. zoomable isn't needed for a drawing that fits its card, or tooltips for controls that have words on them, or shortcuts for a few screens with one job each. A ruling's meanings are offered to a reviewer as buttons and not in a combobox, so that they show before the field is used.
 
 ## Putting it online
 Stet's pages are experimental, and `stet doc KNOWN.pages` lists their known bugs.
+
+A book from before rulings had meanings is upgraded as it's read, and each decision keeps its one answer. Going back to such a release takes a backup, so make one first.
 
 For a hosting service, run `stet release --verify --target x86_64-linux-gnu` and then `stet deploy docker`, which adds a Dockerfile and out/backup. Ship everything in out/, and give it these settings. `stet doc DEPLOY BACKUPS` has the rest.
 - HOST=0.0.0.0 serves other machines, and PORT is 8080 by default. HOSTS lists the names that people call it by, separated by commas, such as notes.example.com or a router's nas.lan or nas.fritz.box. The server refuses any other, apart from an address or a local name such as localhost.
