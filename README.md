@@ -52,7 +52,7 @@ A proof covers every call that returns, and takes the word of Stet's store and a
 
 The draft check's proofs stop at the advice that the page is sent (`book.terms`). The CSV's stop at one client's and language's rows, before they're written out (`rows_for`). Which came first is told by ids, and that later ids sort later is the store's promise.
 
-**Proved of the mutation that leads decide with** (src/rulings.stet): it saves nothing if, since the lead saw the dispute, its wordings have changed, a lead has decided on it, or one of its wordings has gained or lost a correction, in any spelling that it covers. Without a circle, the dispute's wordings are the choices that they were offered. Nor does it save anything if a wording that they chose has been replaced, or put in for a source term, in any such spelling, by a correction that they didn't see. Otherwise it can only save their answers for that dispute, and changes no other ruling. A ruling without a circle gets just the replaced wording and what was chosen, and no other dispute covers any of those. This doesn't cover the sample, or a mutation that's added later. That the page shows those corrections, and sends what the lead really saw, is only tested.
+**Proved of the mutation that leads decide with** (src/rulings.stet): it saves nothing if, since the lead saw the dispute, its wordings have changed, a lead has decided on it, or one of its wordings has gained or lost a correction, in any spelling that it covers. Without a circle, the dispute's wordings are the choices that they were offered. Nor does it save anything if a wording that they chose has been replaced, or put in for a source term, in any such spelling, by a correction that they didn't see. Otherwise it can only save their answers for that dispute, and changes no other ruling. A ruling without a circle gets just the replaced wording and what was chosen, and no other dispute covers any of those. This doesn't cover the sample, or a mutation that's added later. That the page shows those corrections, and sends what the lead really saw, is only tested, and so is tidying the name of a meaning.
 
 **Checked on every change, and tested:** a ruling begins with one whole unsettled circle, or with a replaced wording and what was chosen for it, and is never changed to a spelling of another dispute's wording, unless it already had that wording. That's proved only of the mutation above. A ruling by meaning has two to six different names, and more than one choice. Each row belongs to a client and a language that the book has. No person, client or language is given another's name.
 
