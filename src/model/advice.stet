@@ -122,6 +122,9 @@ fn terms_from(entries: [Outline]) -> List<Term> {
     invariant are_backed(found, entries) and covers(found, entries)
 
     for wording in entry.put_in {
+      invariant are_backed(found, entries) and covers(found, entries)
+
+      prove entry.lists(wording) and if has_entry(entries, wording) { advised.has(wording) }
       if not advised.has(wording) { advise(edit found, wording, entry) }
     }
   }
