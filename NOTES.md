@@ -1,8 +1,9 @@
 # Notes
 
 ## Open questions
-- **Does respelling a meaning's name uphold the ruling?** Here it changes it, since only the same names and choices uphold one. So after "map" becomes "Map", the challenges join the earlier disagreement.
-- **Are the replacements of a wording's other spellings among its "direct replacements"?** Here they aren't, since spellings are apart until a circle or a ruling covers them. The lead is shown those corrections, and can change the ruling to their replacements afterward.
+- **Can a correction be moved once a ruling rests on it?** Here it can't, even by a lead, since the disagreement beneath a ruling is never removed. It can still be logged again in the right place.
+- **Is an old correction that's moved in beside a ruling earlier or later than that ruling?** Here it's later, since no lead has seen it there. So it can be a challenge, though the date that's shown is before the ruling's.
+- **Can someone withdraw a correction that has been moved since they saw it?** Here they're told where it went, and have to ask again. They may only have wanted it out of the wrong place.
 
 ### Decided by the owner
 - Several people can be leads, and any lead can change any ruling.
@@ -14,6 +15,8 @@
 - "sie" can't stay right once "Sie" is ruled out.
 - After a ruling between two spellings, only the very one that was chosen is right, even at the start of a sentence.
 - Two unsettled circles stay two if they share a wording only in other spellings. Each lists the other's corrections of it, and a ruling on either covers it, which can end the other.
+- Respelling a meaning's name, as "map" to "Map", changes the ruling and doesn't uphold it.
+- A wording's "direct replacements" are those of its exact spelling. The lead is shown the other spellings' corrections too.
 
 ## Rules that always hold
 A wording's *spellings* differ only in capitals or the shape of an apostrophe. A correction is *for* a meaning if its source term is that meaning's name, in any spelling.
@@ -21,11 +24,13 @@ A wording's *spellings* differ only in capitals or the shape of an apostrophe. A
 ### Who may do what
 - A visitor sees nothing of the book. Only a lead invites people, gives roles, disables accounts and sees email addresses.
 - A translator reads and searches the whole book, and changes nothing in it.
-- A reviewer also logs corrections, withdraws their own, and adds clients and languages.
-- A lead also rules, withdraws anyone's correction, renames and archives clients and languages, and loads the sample.
+- A reviewer also logs corrections, moves and withdraws their own, and adds clients and languages.
+- A lead also rules, moves and withdraws anyone's correction, renames and archives clients and languages, and loads the sample.
 
 ### Corrections
 - Nobody logs a correction in a colleague's name, and nobody rewrites one.
+- A move never loses a correction, or leaves it counted twice.
+- A move never changes whose correction it is, or what it says, apart from taking the book's spelling.
 - Nobody takes a colleague's name, or is given it.
 - A correction changes something, and belongs to one client and one language that the book has.
 - Corrections form a circle only within the same client and language.
@@ -38,8 +43,8 @@ A wording's *spellings* differ only in capitals or the shape of an apostrophe. A
 - A ruling begins with one whole circle, and chooses among its wordings. Or it begins with a replaced wording that no circle or ruling covers, and whatever is chosen for that.
 - A decision gives one answer, or names two to six meanings and chooses a wording for each. No name comes twice, in any spelling, and the meanings don't all have the same choice.
 - A wording has at most one ruling for a client and a language. An earlier release could rule on its spellings apart, and each of those keeps its own ruling.
-- While a ruling stands, the book gives its answer for each of its wordings, whatever is logged later.
-- No reviewer can change a ruling's answer, or oppose it unseen, by how they spell a wording.
+- While a ruling stands, the book gives its answer for each of its wordings, whatever is logged or moved there later.
+- No reviewer can change a ruling's answer, or oppose it unseen, by how they spell a wording or by moving a correction.
 - No reviewer can change what a ruling says of its wordings, whatever source term they give.
 - A saved book gives the same answers as before, until a lead decides otherwise.
 - A later correction that opposes a ruling is shown as a challenge on every entry that lists it, until it's withdrawn or the choice is changed.
@@ -53,13 +58,14 @@ A wording's *spellings* differ only in capitals or the shape of an apostrophe. A
 - If an earlier release gave two spellings a ruling each, a third spelling is covered by both. Once it's logged it can get both answers, and a correction of it can challenge both.
 - Extra spaces, invisible characters and how an accent was typed never make a different wording. Accents do, and so do the joiners and variation selectors that some scripts spell with.
 - A wording that differs from one in the book only in capitals or the shape of an apostrophe is logged as the book has it, unless the reviewer asks to keep their spelling, or that difference is the correction. If the book has several spellings, the log and the draft check take the nearest. But if one is ruled out, the draft check holds any spelling that the book lacks to that one.
+- The log form shows no list of wordings when it has none to suggest.
 - The book follows corrections until it reaches a wording that nobody has replaced, a circle or a ruling. So a wording that only leads into an unsettled circle has no answer yet.
 - A correction that leads out of a circle or a ruling is listed there, and doesn't make its replacement recommended.
 - If such a replacement appears nowhere else, the draft check and the CSV give it every answer of all the rulings that it was proposed for, or else say to wait.
 - A correction opposes a choice if it replaces any spelling of the ruling's wordings with anything but the very spelling that was chosen, or brings in any spelling of another of them. In a book from an earlier release, one that came before the ruling was last upheld counts as answered.
 - A lead answers challenges by upholding the ruling or changing it. Upheld, they stay as answered challenges. Changed, they join the earlier disagreement, or the related corrections if what they replaced isn't one of the ruling's wordings.
 - A ruling can be changed to any wording that a reviewer has proposed for one of its own, including another spelling of them, unless that's in an unsettled circle or has another ruling, in any spelling. Its page lists the corrections of those proposals, in any spelling, and they count as part of the dispute.
-- Withdrawing a correction can dissolve an unsettled circle. A correction of a ruled wording, in any spelling, can't be withdrawn once a lead has decided with it in view.
+- Withdrawing a correction can dissolve an unsettled circle. A correction of a ruled wording, in any spelling, can't be withdrawn or moved once a lead has decided with it in view.
 - The same correction can be logged again, and counts each time.
 - A reviewer undoes a colleague when they take out a wording that the colleague was the last to put in, and both corrections are part of one circle, settled or not. Each correction can be undone only once.
 - People can change their own name. Names are compared without capitals or invisible characters, and a disabled colleague keeps theirs. Look-alike letters from other alphabets, and the sample's reviewers, aren't checked for.
@@ -71,6 +77,15 @@ A wording's *spellings* differ only in capitals or the shape of an apostrophe. A
 - A circle of more than eight wordings is listed but not drawn.
 - A draft is checked in the browser, and is neither sent nor stored. The check finds whole wordings in any spelling, and doesn't know inflected forms.
 - The check lists every wording that it finds, unless at that place it lies wholly inside a longer one. Text that two wordings share takes the more serious mark: to replace, then waiting, then depending on the meaning, then right.
+
+### Moving a correction
+- A move gives a correction another client, another language or both. It then counts there, and no longer where it was.
+- The person first gets the warnings for logging it there. Its wordings take that book's spelling as in logging, unless they decline.
+- It keeps its reviewer, source term, reason and date. Who undid whom, and its place among an entry's or a reviewer's corrections, go by when it was first logged.
+- To a ruling, it's as if it had been logged when it was last moved, even if it was moved back to where it began.
+- An entry that lists it says who last moved it, when, and from where.
+- A move is refused, with the reason, if it's to where the correction already is, or to or from an archived client or language, or if the correction has been moved or withdrawn since the person saw it.
+- "Move" and "Withdraw" are offered together, on an entry and in "Your latest corrections".
 
 ### Ruling by meaning
 - A meaning's name has 1 to 120 characters, and loses its extra spaces and invisible characters as a wording does. The form offers the dispute's source terms as names, and an entry shows each correction's.
