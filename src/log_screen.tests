@@ -61,14 +61,30 @@ test "a reviewer is offered the book's wordings, and told of a ruling that they'
     tab.type(css("#replacement"), "LOG")
     wait(1s)
     expect tab.texts(css("[role=option]")) == ["log in"]
-    expect tab.has_text(css(".forecast"), "A lead has ruled for “sign in”.")
+    expect tab.has_text(css(".forecast"), "A lead chose “sign in”.")
+  })
+}
+
+test "no list covers the warning when there's nothing to suggest" {
+  play(() => {
+    team = Agency()
+    team.log(team.ann, "Karte", "Ticket")
+    tab = bo_types(team, "", "")
+    for (field, wording) in [("#replaced", "Ticket"), ("#replacement", "Karte")] {
+      tab.type(css(field), wording)
+      wait(1s)
+      expect not tab.is_visible("No matches") and not tab.is_visible(css("[role=listbox]"))
+      expect tab.attribute(css(field), "aria-expanded") == "false"
+    }
+
+    expect tab.has_text(css(".forecast"), "This closes a circle.")
   })
 }
 
 test "a reviewer is offered a ruling's meanings, and the warning follows their source term" {
   play(() => {
     team = split()
-    ruled = "A lead has ruled for “Account” for “user account” and “Konto” for “bank account”."
+    ruled = "A lead chose “Account” for “user account” and “Konto” for “bank account”."
     tab = bo_types(team, "Zugang", "")
     expect tab.count(css(".meanings")) == 0
     tab.type(css(each("#replaced", "#replacement")), " KONTO")

@@ -76,6 +76,7 @@ view WordingField(label: Str, name: Literal, scope: Scope?, edit text: Text) {
         class="wording"
         dir="auto"
         required
+        no_options=""
         text={@text}
         options={@kept.value else []}
         on.input={@text = value}
@@ -156,11 +157,11 @@ view EffectNotice(effect: Effect) {
       "Reviewers already disagree over {quoted(wordings)}. The lead will see this when they rule."
     </p>
     :challenges(answers) => <p class="alert warning">
-      "A lead has ruled for {quoted_answers(answers)}. This will be shown as a challenge, and the ruling stands."
+      "A lead chose {quoted_answers(answers)}. This will be shown as a challenge, and the ruling stands."
     </p>
     :follows_ruling => <p class="alert success">"This is in line with a ruling."</p>
     :depends_on_meaning(answers) => <p class="alert">
-      "A lead has ruled for {quoted_answers(answers)}. If you mean one of those, give it as the source term."
+      "A lead chose {quoted_answers(answers)}. If you mean one of those, give it as the source term."
     </p>
   }
 }
