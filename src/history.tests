@@ -343,7 +343,7 @@ fn expect_same_entries(lead: TestClient, place: Place) {
 
     // The page shows just what a decision says was seen, and that has all that a choice overrules.
     shown_ids = (detail.corrections + detail.objections).map(it => it.id)
-    expect detail.dispute.correction_ids == shown_ids
+    expect detail.dispute.arrival_ids == shown_ids
     expect shown_ids.sorted() == model.bearing_on(wording).map(it => it.id).sorted()
     expect detail.corrections.map(it => it.stance) == listed.map(it => ruling?.stance_of(it))
     expect detail.corrections.map(it => it.may_withdraw)
@@ -357,7 +357,7 @@ fn expect_same_opening(lead: TestClient, place: Place, wording: Str) {
   opening = found else return
   expect opening.dispute.wordings.sorted() == place.model.choices_for(wording)
   shown_ids = opening.corrections.map(it => it.id)
-  expect opening.dispute.correction_ids == shown_ids
+  expect opening.dispute.arrival_ids == shown_ids
   expect shown_ids == place.model.bearing_on(wording).map(it => it.id)
 }
 

@@ -81,12 +81,12 @@ pub fn disagreements_are_kept(before: State, after: State) -> Bool {
 // can't change both.
 fn is_beneath(logged: Correction, ruling: Ruling, rulings: [Ruling]) -> Bool {
   proved require rulings.has(ruling)
-  claim result == (ruling.covers(logged.replaced, rulings) and logged.id <= ruling.latest.id)
+  claim result == (ruling.covers(logged.replaced, rulings) and logged.arrival_id() <= ruling.latest.id)
 
   key = key_of(logged.replaced)
   is_spelling = ruling.wordings.any(wording => key_of(wording) == key)
     and not rulings.any(other => other.wordings.has(logged.replaced))
-  (ruling.wordings.has(logged.replaced) or is_spelling) and not (ruling.latest.id < logged.id)
+  (ruling.wordings.has(logged.replaced) or is_spelling) and not (ruling.latest.id < logged.arrival_id())
 }
 
 // That covers all that a page shows as the earlier disagreement, and each correction of a ruled

@@ -14,10 +14,11 @@ import ./model/spellings { Spellings, are_alike, has_alike }
 import ./state { State }
 
 // All that a lead's decision depends on. The page passes it back, to show what they had seen.
+// A correction that's moved away and back may be spelled differently, so each goes by its arrival.
 pub data Dispute {
   scope: Scope,
   wordings: List<Text>,
-  correction_ids: List<Text>,
+  arrival_ids: List<Text>,
   decision_id: Text?,
 }
 
@@ -29,7 +30,7 @@ pub fn Dispute.new(chapter: Chapter, entry: Entry) -> Dispute {
   Dispute {
     scope: entry.scope,
     wordings: entry.outcome.wordings(),
-    correction_ids: ids_in_view(chapter, entry),
+    arrival_ids: ids_in_view(chapter, entry),
     decision_id: entry.ruling()?.latest.id,
   }
 }
@@ -37,7 +38,7 @@ pub fn Dispute.new(chapter: Chapter, entry: Entry) -> Dispute {
 fn ids_in_view(chapter: Chapter, entry: Entry) -> List<Text> {
   proved require entry.is_from(chapter)
   claim every id in result {
-    any it in chapter.corrections { it.id == id }
+    any it in chapter.corrections { it.arrival_id() == id }
   }
 
   claim every it in chapter.corrections {
@@ -46,11 +47,11 @@ fn ids_in_view(chapter: Chapter, entry: Entry) -> List<Text> {
         or any choice in chapter.choices(entry.outcome) {
           may_be_overruled(it, choice, chapter.rulings)
         } {
-      result.has(it.id)
+      result.has(it.arrival_id())
     }
   }
 
-  (entry.corrections + entry.objections(chapter)).map(it => it.id)
+  (entry.corrections + entry.objections(chapter)).map(it => Text(it.arrival_id()))
 }
 
 // The dispute over a replaced wording that no circle or ruling covers. Its wordings are the
@@ -67,8 +68,8 @@ pub fn without_circle(chapter: Chapter, wording: Text) -> Dispute? {
 
   wordings = chapter.choices_without_circle(wording)
   if wordings.is_empty() { return none }
-  correction_ids = bearing_on(chapter, wordings).map(it => it.id)
-  Dispute { scope: chapter.scope, wordings, correction_ids, decision_id: none }
+  arrival_ids = bearing_on(chapter, wordings).map(it => Text(it.arrival_id()))
+  Dispute { scope: chapter.scope, wordings, arrival_ids, decision_id: none }
 }
 
 // The corrections that take out or put in any spelling of these wordings.
@@ -110,7 +111,7 @@ export mutation decide(
     every it in before.corrections {
       if dispute.covers(it.replaced, before)
           or any answer in answers { may_be_overruled(it, answer.wording, before.rulings) } {
-        dispute.correction_ids.has(it.id)
+        dispute.arrival_ids.has(it.arrival_id())
       }
     }
   }
@@ -253,12 +254,12 @@ spec fn Dispute.is_current_in(self, chapter: Chapter) -> Bool {
 
   has_none_logged = every it in chapter.corrections {
     if @covers(it.replaced, chapter) or @covers(it.replacement, chapter) {
-      @correction_ids.has(it.id)
+      @arrival_ids.has(it.arrival_id())
     }
   }
 
-  has_none_withdrawn = every id in @correction_ids {
-    any it in chapter.corrections { it.id == id }
+  has_none_withdrawn = every id in @arrival_ids {
+    any it in chapter.corrections { it.arrival_id() == id }
   }
 
   has_same_standing and has_none_logged and has_none_withdrawn
@@ -283,7 +284,7 @@ spec fn Dispute.kept_wordings(self, before: Chapter) -> [Text] {
 spec fn Dispute.shows_all_for(self, choices: [Text], chapter: Chapter) -> Bool {
   every it in chapter.corrections {
     every choice in choices {
-      if may_be_overruled(it, choice, chapter.rulings) { @correction_ids.has(it.id) }
+      if may_be_overruled(it, choice, chapter.rulings) { @arrival_ids.has(it.arrival_id()) }
     }
   }
 }
@@ -309,12 +310,12 @@ spec fn Question.is_about(self, dispute: Dispute, chapter: Chapter) -> Bool {
 spec fn Dispute.is_of(self, entry: Entry, chapter: Chapter) -> Bool {
   @wordings == entry.outcome.wordings()
     and @decision_id == entry.ruling()?.latest.id
-    and (every id in @correction_ids {
-      any it in chapter.corrections { it.id == id }
+    and (every id in @arrival_ids {
+      any it in chapter.corrections { it.arrival_id() == id }
     })
     and every it in chapter.corrections {
       if entry.is_about(it.replaced) or entry.is_about(it.replacement) {
-        @correction_ids.has(it.id)
+        @arrival_ids.has(it.arrival_id())
       }
     }
 }

@@ -111,7 +111,7 @@ test "a ruling without a circle is refused, and saves nothing, unless it keeps t
     expect team.ann.send(team.ruling_on("Karte", "Karte")) fails e and e.kind is :forbidden
     expect team.lead.send(Server.entries.opening(team.scope, "Ticket")) is none
     expect team.lead.send(team.deciding("Ticket", "Ticket")) fails e and e.message == not_a_choice
-    made_up = Dispute { ..team.entry("Ticket").dispute, correction_ids: [] }
+    made_up = Dispute { ..team.entry("Ticket").dispute, arrival_ids: [] }
     expect team.lead.send(Server.rulings.decide(Seen.of(made_up), answers_of("Ticket"), "")) fails e
       and e.message == has_changed
     expect csv_rows(team) == before and team.entry("Karte").decisions.is_empty()

@@ -192,7 +192,7 @@ pub spec fn give_the_rulings(terms: [Term], chapter: Chapter) -> Bool {
   }
 }
 
-// No source term comes into this, and no correction that was logged after the latest decision.
+// No source term comes into this, and no correction that arrived after the latest decision.
 pub spec fn ruled_advice(chapter: Chapter, ruling: Ruling, wording: Text) -> Advice {
   answers = ruling.latest.answers
   if not ruling.latest.chooses(wording) { return :replace(answers) }
@@ -230,8 +230,8 @@ pub spec fn say_only(terms: [Term], wording: Text, advice: Advice) -> Bool {
   }
 }
 
-// Reviewers can log any corrections with any source terms, and withdraw all but those that the
-// ruling rests on. None of that changes what it says of its wordings.
+// Reviewers can log or move in any corrections with any source terms, and withdraw or move out all
+// but those that the ruling rests on. None of that changes what it says of its wordings.
 pub proof fn no_reviewer_changes_a_rulings_advice(
   before: Chapter,
   after: Chapter,
@@ -239,10 +239,13 @@ pub proof fn no_reviewer_changes_a_rulings_advice(
   wording: Text,
 ) {
   require after.rulings == before.rulings
-  require every it in after.corrections { before.corrections.has(it) or ruling.latest.id < it.id }
+  require every it in after.corrections {
+    before.corrections.has(it) or ruling.latest.id < it.arrival_id()
+  }
+
   require every it in before.corrections {
     after.corrections.has(it)
-      or ruling.latest.id < it.id
+      or ruling.latest.id < it.arrival_id()
       or not ruling.covers(it.replaced, before.rulings)
   }
 

@@ -1,4 +1,7 @@
-import ./examples { Letter, answers_of, chapter_of, drawn_chapter, leads_to, ruling_at }
+import ./correction { Correction }
+import ./examples {
+  Letter, answers_of, chapter_of, drawn_chapter, leads_to, moved_in_at, ruling_at,
+}
 
 fn advice_in(chapter: Chapter) -> Map<Text, Advice> {
   Map.of(terms(chapter), term => (term.wording, term.advice))
@@ -61,6 +64,13 @@ test "a chosen wording depends on the meaning, unless nobody had replaced it by 
   expect advice.get("c") == :replace(ruling.latest.answers)
   expect advice.get("a") == :depends(ruling.latest.answers)
   expect advice.get("b") == :keep(answers_of("b for ticket, b for pass"))
+}
+
+test "an old correction that's moved in after the decision doesn't make a right wording depend" {
+  logged = chapter_of("b>a a>b", rulings: [ruling_at(2, ["a", "b"], both)])
+  corrections: List<Correction> = [moved_in_at(3, logged.corrections[0]), logged.corrections[1]]
+  expect advice_in(logged).get("b") == :depends(answers_of(both))
+  expect advice_in(Chapter { ..logged, corrections }).get("b") == :keep(answers_of("b for ticket"))
 }
 
 test "a wording gets the answers of the corrections that it enters the ruling by" {

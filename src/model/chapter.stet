@@ -9,7 +9,7 @@ import ./ruling { RuledWordings, Ruling, has_own_ruling }
 import ./sets { union_of }
 import ./spellings { Spellings, are_alike, has_alike }
 
-// Both lists are oldest first.
+// Both lists are oldest first. For a correction that's by when it was logged, and not moved.
 pub data Chapter { scope: Scope, corrections: List<Correction>, rulings: List<Ruling> }
   where corrections.all(it => it.scope == scope), rulings.all(it => it.scope == scope)
 

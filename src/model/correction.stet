@@ -14,8 +14,11 @@ pub fn Scope.key(self) -> (Text, Text) { (@client_id, @language_id) }
 // The sample's reviewers have no accounts, so they can't be mistaken for real colleagues.
 pub type Author = member(id: Text) | sample(name: Text)
 
-// Ids sort in the order that they were made, across corrections and leads' decisions alike. That
-// says which came first even if the clock ties or goes back.
+// A correction's move to another client or language.
+pub data Move { id: Text, origin: Scope, mover_id: Text, at: Moment }
+
+// Ids sort in the order that they were made, across corrections, moves and leads' decisions alike.
+// That says which came first even if the clock ties or goes back.
 pub data Correction {
   id: Text,
   scope: Scope,
@@ -25,4 +28,12 @@ pub data Correction {
   reason: Reason = "",
   author: Author,
   at: Moment,
+  last_move: Move? = none,
 } where replaced != replacement
+
+// When it came to its client and language. Rulings go by this, since no lead saw it there before.
+pub fn Correction.arrival_id(self) -> read Text {
+  claim result == (@last_move?.id else @id)
+
+  if @last_move is some(move) { move.id } else { @id }
+}

@@ -216,11 +216,11 @@ pub fn Lookup.depending(self, outcome: Outcome) -> List<Text> {
     covered.has(it.replaced) == ruling.covers(it.replaced, @chapter.rulings)
   }
 
-  beneath = listed.filter(it => covered.has(it.replaced) and it.id <= ruling.latest.id)
+  beneath = listed.filter(it => covered.has(it.replaced) and it.arrival_id() <= ruling.latest.id)
   prove every it: Correction {
     beneath.has(it)
       == (@chapter.corrections.has(it)
-        and it.id <= ruling.latest.id
+        and it.arrival_id() <= ruling.latest.id
         and ruling.covers(it.replaced, @chapter.rulings))
   }
 

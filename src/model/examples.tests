@@ -1,7 +1,7 @@
 // Short ways to write the model's values in tests.
 import ../../share/answer { Answer, Meaning }
 import ./chapter { Chapter }
-import ./correction { Correction, Scope }
+import ./correction { Correction, Move, Scope }
 import ./ruling { Decision, Ruling }
 
 pub const scope = Scope { client_id: "acme", language_id: "de" }
@@ -23,6 +23,13 @@ pub fn correction_at(
     author: :member(author),
     at: Moment.epoch(),
   }
+}
+
+// The correction, as if Ann had moved it here from another client at that point in the order.
+pub fn moved_in_at(order: Int, logged: Correction) -> Correction {
+  origin = Scope { ..scope, client_id: "zenith" }
+  last_move = Move { id: order.zero_pad(4), origin, mover_id: "ann", at: Moment.epoch() }
+  Correction { ..logged, last_move }
 }
 
 // Reads answers such as "a", or "a for map, b for ticket".

@@ -206,10 +206,10 @@ pub fn Ruling.rests_on(self, reading: Reading) -> Bool {
   claim result
     == (reading.correction.scope == @scope
       and @covers(reading.correction.replaced, reading.rulings)
-      and reading.correction.id <= @latest.id)
+      and reading.correction.arrival_id() <= @latest.id)
 
   correction = reading.correction
-  correction.scope == @scope and @is_corrected_by(reading) and correction.id <= @latest.id
+  correction.scope == @scope and @is_corrected_by(reading) and correction.arrival_id() <= @latest.id
 }
 
 pub type Stance =
@@ -225,7 +225,7 @@ pub fn Ruling.stance_of(self, reading: Reading) -> Stance {
   spec rulings = reading.rulings
 
   // Nobody can bring back a rejected wording without it showing, whatever source term they give.
-  spec is_new = logged.id > @latest.id
+  spec is_new = logged.arrival_id() > @latest.id
   spec rejected = @wordings.filter(wording => not @latest.chooses(wording))
   claim if is_new and rejected.has(logged.replacement) { result is :challenge }
 
@@ -262,9 +262,9 @@ pub fn Ruling.stance_of(self, reading: Reading) -> Stance {
   claim (result is :challenge) == @is_open_challenge(logged, rulings)
   claim (result is :challenge | :answered_challenge) == @is_challenge(logged, rulings)
   claim (result is :earlier)
-    == (@covers(logged.replaced, rulings) and not @had_this_choice_at(logged.id))
+    == (@covers(logged.replaced, rulings) and not @had_this_choice_at(logged.arrival_id()))
 
-  id = reading.correction.id
+  id = reading.correction.arrival_id()
   is_later = id > @stands_since()
   if is_later and @is_opposed_by(reading) {
     return if id > @latest.id { :challenge } else { :answered_challenge }
@@ -372,7 +372,9 @@ pub spec fn Ruling.saw_replaced(
   rulings: [Ruling],
 ) -> Bool {
   any it in logged {
-    it.id <= @latest.id and @covers(it.replaced, rulings) and are_alike(it.replaced, wording)
+    it.arrival_id() <= @latest.id
+      and @covers(it.replaced, rulings)
+      and are_alike(it.replaced, wording)
   }
 }
 
@@ -386,11 +388,11 @@ pub spec fn Ruling.had_this_choice_at(self, id: Text) -> Bool {
 }
 
 pub spec fn Ruling.is_challenge(self, correction: Correction, rulings: [Ruling]) -> Bool {
-  @disagrees_with(correction, rulings) and @had_this_choice_at(correction.id)
+  @disagrees_with(correction, rulings) and @had_this_choice_at(correction.arrival_id())
 }
 
 pub spec fn Ruling.is_open_challenge(self, correction: Correction, rulings: [Ruling]) -> Bool {
-  @disagrees_with(correction, rulings) and @latest.id < correction.id
+  @disagrees_with(correction, rulings) and @latest.id < correction.arrival_id()
 }
 
 // A lead can't make a challenge disappear by upholding the ruling, however often they do.
@@ -401,7 +403,7 @@ pub proof fn upholding_answers_a_challenge(
   logged: Correction,
 ) {
   require ruling.is_challenge(logged, others + [ruling])
-  require are_same(upheld.answers, ruling.latest.answers), logged.id < upheld.id
+  require are_same(upheld.answers, ruling.latest.answers), logged.arrival_id() < upheld.id
 
   spec after = ruling.followed_by(upheld)
   claim after.is_challenge(logged, others + [after])
@@ -420,5 +422,5 @@ pub proof fn upholding_answers_a_challenge(
   }
 
   prove after.disagrees_with(logged, others + [after])
-  prove after.had_this_choice_at(logged.id)
+  prove after.had_this_choice_at(logged.arrival_id())
 }

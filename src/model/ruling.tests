@@ -1,4 +1,4 @@
-import ./examples { correction_at, decision_at, ruling_at }
+import ./examples { correction_at, decision_at, moved_in_at, ruling_at }
 
 const for_a = ruling_at(10, ["a", "b", "c"], "a")
 
@@ -46,6 +46,16 @@ test "a spelling that has a ruling of its own challenges no other" {
   rulings = [for_a, ruling_at(5, ["B", "x"], "B")]
   logged = each(correction_at(11, "y", "B"), correction_at(11, "B", "y"))
   expect for_a.stance_of(RuledWordings(rulings).reading(logged)) is :outside
+}
+
+test "a correction that was moved in is judged as if it had been logged then" {
+  rulings = [for_a.followed_by(decision_at(20, "a"))]
+  (order, (replaced, replacement)) = (each(9, 11, 21), each(("a", "b"), ("b", "a"), ("x", "b")))
+  moved = moved_in_at(order, correction_at(1, replaced, replacement))
+  ruled = RuledWordings(rulings)
+  expect rulings[0].stance_of(ruled.reading(moved))
+    == stance(rulings[0], order, replaced, replacement)
+  expect rulings[0].rests_on(ruled.reading(moved)) == (order < 20 and replaced != "x")
 }
 
 // ## By meaning
