@@ -3,7 +3,7 @@
 import calls
 import server/backend { Tx }
 import ./model/chapter { Chapter }
-import ./model/correction { Scope }
+import ./model/correction { Correction, Scope }
 import ./model/ruling { Reading, RuledWordings }
 import ./roles { Role }
 import ./state { Label, LabelKind, State }
@@ -35,9 +35,13 @@ pub fn label_to_change(db: State, tx: Tx, id: Str) -> Label {
 }
 
 pub fn chapter(db: State, scope: Scope) -> Chapter {
+  check_is_open(db, scope)
+  db.chapter(scope)
+}
+
+pub fn check_is_open(db: State, scope: Scope) {
   check_in_use(db, :client, scope.client_id)
   check_in_use(db, :language, scope.language_id)
-  db.chapter(scope)
 }
 
 fn check_in_use(db: State, kind: LabelKind, id: Str) {
@@ -71,26 +75,44 @@ pub fn chapters(db: State) -> List<Chapter> {
     .map(scope => db.chapter(scope))
 }
 
-// Returns why this person may not withdraw the correction, or none if they may.
-pub fn withdrawal_refusal(user_id: Str, rank: Int, logged: Reading) -> Str? {
+// The two ways to take a correction out of its client and language. The same people may use both.
+pub type Removal = withdraw | move
+
+// Returns why this person may not take the correction out, or none if they may.
+pub fn removal_refusal(user_id: Str, rank: Int, logged: Reading, removal: Removal) -> Text? {
   is_own = logged.correction.author == :member(user_id) and may(rank, :log)
   if not is_own and rank < Role.lead.rank() {
-    return "Only the reviewer who logged a correction, or a lead, can withdraw it."
+    return "Only the reviewer who logged a correction, or a lead, can {removal.name} it."
   }
 
   if logged.rulings.any(ruling => ruling.rests_on(logged)) {
-    return "A ruling rests on this correction, so it stays in the book."
+    place = if removal is :move { "where it is" } else { "in the book" }
+    return "A ruling rests on this correction, so it stays {place}."
   }
 
   none
 }
 
-pub fn permit_withdrawal(db: State, tx: Tx, id: Str) {
+// Only a move changes a correction, so its id and its last move's say all that the person saw.
+pub fn correction_to_remove(
+  db: State,
+  tx: Tx,
+  id: Str,
+  seen_move_id: Text?,
+  removal: Removal,
+) -> Correction {
   logged =
     db.corrections.get(id) else fail calls.not_found("That correction has already been withdrawn.")
+  if logged.last_move?.id != seen_move_id {
+    place = db.place_name(logged.scope)
+    fail calls.invalid("That correction has been moved since you saw it. It's now under {place}.")
+  }
+
   rulings = db.rulings_in(logged.scope)
   ruled = RuledWordings(rulings)
-  if withdrawal_refusal(tx.user_id, tx.role, ruled.reading(logged)) is some(reason) {
+  if removal_refusal(tx.user_id, tx.role, ruled.reading(logged), removal) is some(reason) {
     fail calls.forbidden(reason)
   }
+
+  logged
 }

@@ -90,6 +90,13 @@ fn set_up_users(name: Str) -> Customer {
   team.log(reviewer, "old {name}", "new {name}")
   team.log(reviewer, "new {name}", "old {name}")
   reviewer.send(Server.corrections.withdraw(team.logged(reviewer, "typo", name)))
+  elsewhere = team.with_client("not {name}")
+  misfiled = team.logged(reviewer, "here", "there")
+  reviewer.send(team.moving("here", elsewhere))
+  reviewer.send(elsewhere.moving("here", team))
+  reviewer.send(
+    Server.corrections.withdraw(misfiled, team.entry("here").corrections[0].last_move?.id)
+  )
   _ = reviewer.send(Server.entries.one(scope, "old {name}"))
   team.rule("new {name}")
   team.log(reviewer, "chain", name)

@@ -54,6 +54,12 @@ pub fn Agency.logged(self, reviewer: TestClient, replaced: Str, replacement: Str
   reviewer.send(Server.corrections.log(@scope, Proposal { replaced, replacement }))
 }
 
+// The call that moves the first correction of this wording to another's client and language.
+pub fn Agency.moving(self, replaced: Str, to: Agency, keeps_spelling: Bool = false) -> ExportCall<()> {
+  seen = @entry(replaced).corrections.first_where(it => it.replaced == replaced) else panic("it wasn't replaced")
+  Server.corrections.move(seen.id, seen.last_move?.id, to.scope, keeps_spelling)
+}
+
 // The entry as the lead sees it.
 pub fn Agency.entry(self, wording: Str) -> Detail {
   @lead.send(Server.entries.one(@scope, wording)) else panic("there's no such entry")

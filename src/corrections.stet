@@ -1,9 +1,9 @@
-// Logging a correction, and withdrawing one.
+// Logging a correction, moving one and withdrawing one.
 import calls
 import server/backend { Now, Tx, User }
 import ../share/spelling
 import ./access
-import ./model/correction { Correction, Reason, Scope, SourceTerm, Wording }
+import ./model/correction { Correction, Move, Reason, Scope, SourceTerm, Wording }
 import ./model/effect { Effect }
 import ./model/ruling { RuledWordings }
 import ./state { State }
@@ -41,10 +41,48 @@ export mutation log(
   id
 }
 
-// A correction is never edited, so its id says all that the person saw.
-export mutation withdraw(_: User, edit db: State, edit tx: Tx, id: Text) {
-  access.permit_withdrawal(db, tx, id)
+// Here and in `move`, `seen_move_id` is the correction's last move as the person saw it.
+export mutation withdraw(
+  _: User,
+  edit db: State,
+  edit tx: Tx,
+  id: Text,
+  seen_move_id: Text? = none,
+) {
+  _ = access.correction_to_remove(db, tx, id, seen_move_id, :withdraw)
   db.corrections.remove(id)
+}
+
+export mutation move(
+  _: User,
+  edit db: State,
+  edit tx: Tx,
+  id: Text,
+  seen_move_id: Text?,
+  destination: Scope,
+  keeps_spelling: Bool,
+) {
+  logged = access.correction_to_remove(db, tx, id, seen_move_id, :move)
+  access.check_is_open(db, logged.scope)
+  if destination == logged.scope {
+    fail calls.invalid("It's already under {db.place_name(destination)}.")
+  }
+
+  known = access.chapter(db, destination).corrections
+  (replaced, replacement) = if keeps_spelling {
+    (logged.replaced, logged.replacement)
+  } else {
+    as_the_book_spells(logged.replaced, logged.replacement, known)
+  }
+
+  last_move = Move { id: tx.new_id(), origin: logged.scope, mover_id: tx.user_id, at: tx.now }
+  db.corrections.put(id, Correction {
+    ..logged,
+    scope: destination,
+    replaced,
+    replacement,
+    last_move,
+  })
 }
 
 // A correction as it would be saved, and what it would do.
@@ -130,7 +168,7 @@ export query my_latest(user: User, db: State) -> List<OwnCorrection> {
   latest.map(it => OwnCorrection {
     id: it.id,
     scope: it.scope,
-    place: "{db.label_name(it.scope.client_id)} · {db.label_name(it.scope.language_id)}",
+    place: db.place_name(it.scope),
     replaced: it.replaced,
     replacement: it.replacement,
     at: it.at,
@@ -151,6 +189,14 @@ fn spelled(proposal: Proposal, earlier: [Correction]) -> (Wording, Wording) {
   }
 
   if proposal.keeps_spelling { return (replaced, replacement) }
+  as_the_book_spells(replaced, replacement, earlier)
+}
+
+fn as_the_book_spells(
+  replaced: Wording,
+  replacement: Wording,
+  earlier: [Correction],
+) -> (Wording, Wording) {
   known = wordings_in(earlier)
   (known_spelling(replaced, replacement, known), known_spelling(replacement, replaced, known))
 }

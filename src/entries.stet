@@ -11,6 +11,8 @@ import ./rulings { Dispute }
 import ./state { State }
 import ./summary { Summary }
 
+pub data ShownMove { id: Text, origin: Text, mover: Text, at: Moment }
+
 pub data ShownCorrection {
   key id: Text,
   replaced: Text,
@@ -19,9 +21,10 @@ pub data ShownCorrection {
   reason: Text,
   reviewer: Text,
   at: Moment,
+  last_move: ShownMove?,
   stance: Stance?,                           // toward the entry's ruling, if it has one
   challenged_elsewhere: List<List<Answer>>,  // the answers of other rulings that it challenges
-  may_withdraw: Bool,
+  may_withdraw: Bool,  // or move
 }
 
 pub type Verb = ruled | upheld | changed
@@ -145,9 +148,15 @@ fn shown_correction(db: State, user: User, reading: Reading, own: Ruling?) -> Sh
     reason: logged.reason,
     reviewer: account.author_name(db, logged.author),
     at: logged.at,
+    last_move: logged.last_move.map(move => ShownMove {
+      id: move.id,
+      origin: db.place_name(move.origin),
+      mover: account.name_of(db, move.mover_id),
+      at: move.at,
+    }),
     stance: own.map(ruling => ruling.stance_of(reading)),
     challenged_elsewhere: challenged.map(it => it.latest.answers),
-    may_withdraw: access.withdrawal_refusal(user.id, user.role, reading) is none,
+    may_withdraw: access.removal_refusal(user.id, user.role, reading, :withdraw) is none,
   }
 }
 

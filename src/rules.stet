@@ -41,13 +41,44 @@ pub fn new_labels_are_distinct(before: State, after: State) -> Bool {
 pub fn corrections_are_signed(before: State, after: State, tx: Tx) -> Bool {
   after.corrections.all_changes(before.corrections, (_, old_row, new_row) => {
     logged = new_row else return true
-    old_row is none and match logged.author {
+    if old_row is some(previous) { return says_the_same(previous, logged) }
+    logged.last_move is none and match logged.author {
       :member(id) => id == tx.user_id and is_by(tx, :reviewer)
       :sample(_) => is_by(tx, :lead)
     }
   })
 }
 
+// A move can change where a correction is, and how its wordings are spelled, and nothing else.
+fn says_the_same(previous: Correction, moved: Correction) -> Bool {
+  Correction { id, scope, replaced, replacement, source_term, reason, author, at, last_move: _ } =
+    moved
+  scope != previous.scope
+    and (id, author, at) == (previous.id, previous.author, previous.at)
+    and (source_term, reason) == (previous.source_term, previous.reason)
+    and key_of(replaced) == key_of(previous.replaced)
+    and key_of(replacement) == key_of(previous.replacement)
+}
+
+pub fn moves_are_signed(before: State, after: State, tx: Tx) -> Bool {
+  after.corrections.all_changes(before.corrections, (_, old_row, new_row) => {
+    (some(previous), some(moved)) = (old_row, new_row) else return true
+    moved.last_move is some(move)
+      and move.origin == previous.scope
+      and move.mover_id == tx.user_id
+      and move.at == tx.now
+  })
+}
+
+// Otherwise it could pass for part of a disagreement that a lead had seen, and oppose them unseen.
+pub fn moves_come_last(before: State, after: State) -> Bool {
+  after.corrections.all_changes(before.corrections, (_, old_row, new_row) => {
+    (some(_), some(moved)) = (old_row, new_row) else return true
+    after.rulings_in(moved.scope).all(ruling => ruling.latest.id < moved.arrival_id())
+  })
+}
+
+// This and `disagreements_are_kept` hold a move to the same limits as a withdrawal.
 pub fn withdrawals_are_own(before: State, after: State, tx: Tx) -> Bool {
   after.corrections.all_old_rows(before.corrections, logged => {
     is_by(tx, :lead) or (is_by(tx, :reviewer) and logged.author == :member(tx.user_id))
@@ -81,12 +112,14 @@ pub fn disagreements_are_kept(before: State, after: State) -> Bool {
 // can't change both.
 fn is_beneath(logged: Correction, ruling: Ruling, rulings: [Ruling]) -> Bool {
   proved require rulings.has(ruling)
-  claim result == (ruling.covers(logged.replaced, rulings) and logged.arrival_id() <= ruling.latest.id)
+  claim result
+    == (ruling.covers(logged.replaced, rulings) and logged.arrival_id() <= ruling.latest.id)
 
   key = key_of(logged.replaced)
   is_spelling = ruling.wordings.any(wording => key_of(wording) == key)
     and not rulings.any(other => other.wordings.has(logged.replaced))
-  (ruling.wordings.has(logged.replaced) or is_spelling) and not (ruling.latest.id < logged.arrival_id())
+  (ruling.wordings.has(logged.replaced) or is_spelling)
+    and not (ruling.latest.id < logged.arrival_id())
 }
 
 // That covers all that a page shows as the earlier disagreement, and each correction of a ruled

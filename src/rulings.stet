@@ -15,12 +15,7 @@ import ./state { State }
 
 // All that a lead's decision depends on. The page passes it back, to show what they had seen.
 // A correction that's moved away and back may be spelled differently, so each goes by its arrival.
-pub data Dispute {
-  scope: Scope,
-  wordings: List<Text>,
-  arrival_ids: List<Text>,
-  decision_id: Text?,
-}
+pub data Dispute { scope: Scope, wordings: List<Text>, arrival_ids: List<Text>, decision_id: Text? }
 
 pub fn Dispute.new(chapter: Chapter, entry: Entry) -> Dispute {
   proved require entry.is_from(chapter)

@@ -58,6 +58,10 @@ pub fn State.label_name(self, id: Str) -> Text {
   @labels.get(id)?.name else panic("a label is never removed")
 }
 
+pub fn State.place_name(self, scope: Scope) -> Text {
+  "{@label_name(scope.client_id)} · {@label_name(scope.language_id)}"
+}
+
 // The ids of the labels that have this one's kind and name.
 pub fn State.namesakes(self, label: Label) -> List<Text> {
   @labels.all_with_key(it => it.name, label.unique_name()).keys()
@@ -166,10 +170,21 @@ pub State is saved_state.Stored {
     proved require kept_logging
 
     kept_withdrawals = tx.keeps_rule(
-      "only its reviewer or a lead withdraws a correction",
+      "only its reviewer or a lead withdraws or moves a correction",
       rules.withdrawals_are_own(before, after, tx),
     )
     proved require kept_withdrawals
+
+    kept_moves = tx.keeps_rule(
+      "a moved correction says who moved it, when and from where",
+      rules.moves_are_signed(before, after, tx),
+    )
+    proved require kept_moves
+
+    tx.guard_rule(
+      "a moved correction comes after every decision in its new place",
+      rules.moves_come_last(before, after),
+    )
 
     kept_rulings = tx.keeps_rule(
       "only a lead makes or changes a ruling, in their own name",

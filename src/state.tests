@@ -1,7 +1,7 @@
 // These tests break each rule in `State.rules` on purpose. The mutations never do, so nothing else
 // would notice if a rule were weakened or removed.
-import ./model/correction { Scope }
-import ./model/examples { correction_at, decision_at, ruling_at }
+import ./model/correction { Move, Scope }
+import ./model/examples { correction_at, decision_at, moved_in_at, ruling_at }
 
 const standing = ruling_at(5, ["du", "Sie"], "Sie")
 
@@ -10,6 +10,7 @@ fn sample_state() -> State {
   var db = State {}
   db.labels.insert("acme", Label { kind: :client, name: "Acme" })
   db.labels.insert("de", Label { kind: :language, name: "German" })
+  db.labels.insert("fr", Label { kind: :language, name: "French" })
   add(edit db, correction_at(1, "Korb", "Wagen", author: "ann"))
   add(edit db, correction_at(2, "Wagen", "Korb", author: "bo"))
   add(edit db, correction_at(3, "du", "Sie", author: "ann"))
@@ -83,6 +84,57 @@ test "only its reviewer or a lead withdraws a correction" {
   expect is_allowed("lea", :lead, db => db.corrections.remove("0001"))
   expect not is_allowed("bo", :reviewer, db => db.corrections.remove("0001"))
   expect not is_allowed("ann", :translator, db => db.corrections.remove("0001"))
+}
+
+// The saved correction with this id, as a fair move to French would leave it.
+fn moved(id: Str, mover_id: Str) -> Correction {
+  logged = sample_state().corrections.get(id) else never
+  last_move = Move { id: "0009", origin: logged.scope, mover_id, at: Moment.epoch() }
+  Correction { ..logged, scope: Scope { ..logged.scope, language_id: "fr" }, last_move }
+}
+
+test "only its reviewer or a lead moves a correction, and never from beneath a ruling" {
+  expect is_allowed("ann", :reviewer, db => add(edit db, moved("0001", "ann")))
+  expect is_allowed("lea", :lead, db => add(edit db, moved("0001", "lea")))
+  expect not is_allowed("bo", :reviewer, db => add(edit db, moved("0001", "bo")))
+  expect not is_allowed("ann", :translator, db => add(edit db, moved("0001", "ann")))
+  expect not is_allowed("lea", :lead, db => add(edit db, moved("0003", "lea")))
+}
+
+test "a move changes only a correction's place and spelling, and says who made it" {
+  fair = moved("0001", "lea")
+  move = fair.last_move else never
+  expect is_allowed("lea", :lead, db => add(edit db, Correction { ..fair, replaced: "korb" }))
+  unfair = each(
+    Correction { ..fair, author: :member("lea") },
+    Correction { ..fair, replaced: "Tasche" },
+    Correction { ..fair, replacement: "Tasche" },
+    Correction { ..fair, source_term: "cart" },
+    Correction { ..fair, reason: "Why not?" },
+    Correction { ..fair, at: fair.at + 1s },
+    Correction { ..fair, scope: move.origin },
+    Correction { ..fair, last_move: none },
+    Correction { ..fair, last_move: Move { ..move, mover_id: "ann" } },
+    Correction { ..fair, last_move: Move { ..move, origin: fair.scope } },
+    Correction { ..fair, last_move: Move { ..move, at: move.at + 1s } },
+  )
+  expect not is_allowed("lea", :lead, db => add(edit db, unfair))
+}
+
+test "a move doesn't leave a copy, even for the correction's own reviewer" {
+  expect not is_allowed("ann", :reviewer, db => add(edit db, Correction {
+    ..moved("0001", "ann"),
+    id: "0009",
+  }))
+}
+
+test "a moved correction comes after every decision in its new place" {
+  var before = sample_state()
+  add(edit before, moved("0001", "ann"))
+  var after = copy before
+  order = each(4, 10)
+  add(edit after, moved_in_at(order, correction_at(1, "Korb", "Wagen")))
+  expect rules.moves_come_last(before, after) == (order == 10)
 }
 
 test "each row is filed under its id, with a real client and language" {
