@@ -7,7 +7,7 @@ import ./agency { Agency }
 import ./book
 import ./corrections { Proposal }
 import ./disputes
-import ./entries
+import ./entries { ShownCorrection }
 import ./main { play }
 import ./model/advice { Advice }
 import ./model/correction { Scope }
@@ -19,14 +19,14 @@ with scenarios
 
 test "the server agrees with a plain book, through any history" (seed: u64) {
   set_time_limit(3m)
-  play(() => { _ = play_history(seed, 60) })
+  play(() => { _ = play_history(seed, 70) })
 }
 
 // This also shows that the steps which are drawn get far enough to be worth comparing.
 test "one long history has everything that can happen" {
   set_time_limit(3m)
   play(() => {
-    happened = play_history(5, 400)
+    happened = play_history(11, 450)
     expect Event.all.filter(event => not happened.has(event)) == []
   })
 }
@@ -36,6 +36,13 @@ type Event =
   | withdrawn
   | not_their_own
   | kept_by_ruling
+  | moved
+  | moved_and_respelled
+  | moved_in_as_challenge
+  | not_theirs_to_move
+  | held_in_place
+  | moved_nowhere
+  | moved_since_seen
   | ruled
   | ruled_without_circle
   | second_ruling
@@ -74,7 +81,14 @@ data Place { name: Text, scope: Scope, model: PlainBook = PlainBook {}, open_pag
 // What a lead's page had, and what the model had at that time.
 data Look { wording: Text, dispute: Dispute, model: PlainBook }
 
-data History { rng: Rng, people: List<Person>, places: List<Place>, happened: Set<Event> = Set() }
+data History {
+  rng: Rng,
+  people: List<Person>,
+  places: List<Place>,
+  logged_count: Int = 0,
+  before_moves: List<Logged> = [],  // as a page that was left open would have them
+  happened: Set<Event> = Set(),
+}
 
 fn play_history(seed: u64, step_count: Int) -> Set<Event> {
   team = Agency()
@@ -111,11 +125,13 @@ fn play_history(seed: u64, step_count: Int) -> Set<Event> {
 
 fn History.take_step(edit self, at: Int) {
   person = @rng.choice(@people) else never
-  match @rng.below(40) {
+  match @rng.below(47) {
     0..=17 => @log(at, person)
     18..=24 => @withdraw(at, person)
     25..=37 => @decide(at, person)
-    38 => move_clock(-1h)
+    38..=43 => @move(at, person)
+    44 => @move_too_late(at)
+    45 => move_clock(-1h)
     else => {
       kill()
       start([])
@@ -176,7 +192,16 @@ fn History.log(edit self, at: Int, person: Person) {
   proposal = Proposal { replaced, replacement, source_term, keeps_spelling: true }
   preview = person.client.send(Server.corrections.preview(place.scope, proposal)) else never
   id = person.client.send(Server.corrections.log(place.scope, proposal))
-  logged = Logged { id, author: person.name, replaced, replacement, source_term }
+  @logged_count += 1
+  logged = Logged {
+    id,
+    number: @logged_count,
+    author: person.name,
+    replaced,
+    replacement,
+    source_term,
+  }
+
   place.model.logged.push(logged)
   expect (preview.effect is :challenges(_))
     == place.model.rulings.any(it => it.stance_of(logged) is :challenge)
@@ -185,7 +210,7 @@ fn History.log(edit self, at: Int, person: Person) {
 fn History.withdraw(edit self, at: Int, person: Person) {
   edit model = @places[at].model
   logged = @rng.choice(model.logged) else return
-  refusal = refusal_of(person, Server.corrections.withdraw(logged.id))
+  refusal = refusal_of(person, Server.corrections.withdraw(logged.id, logged.move_id))
   if not person.is_lead and logged.author != person.name {
     expect refusal == "Only the reviewer who logged a correction, or a lead, can withdraw it."
     @happened.add(:not_their_own)
@@ -197,6 +222,66 @@ fn History.withdraw(edit self, at: Int, person: Person) {
     model.logged.retain(it => it != logged)
     @happened.add(:withdrawn)
   }
+}
+
+// Moves a correction into this place or out of it.
+fn History.move(edit self, at: Int, person: Person) {
+  other = if @rng.chance(0.1) { at } else { (at + 1 + @rng.below(2)) % @places.size }
+  (from, to) = if @rng.chance(0.5) { (at, other) } else { (other, at) }
+  logged = copy (@rng.choice(@places[from].model.logged) else return)
+  (scope, keeps_spelling) = (copy @places[to].scope, @rng.chance(0.5))
+
+  // The move has to do what logging it there would.
+  Logged { replaced, replacement, source_term, .. } = logged
+  proposal = Proposal { replaced, replacement, source_term, keeps_spelling }
+  preview = person.client.send(Server.corrections.preview(scope, proposal)) else never
+  refusal =
+    refusal_of(person, Server.corrections.move(logged.id, logged.move_id, scope, keeps_spelling))
+  if not person.is_lead and logged.author != person.name {
+    expect refusal == "Only the reviewer who logged a correction, or a lead, can move it."
+    @happened.add(:not_theirs_to_move)
+  } else if @places[from].model.must_keep(logged) {
+    expect refusal == "A ruling rests on this correction, so it stays where it is."
+    @happened.add(:held_in_place)
+  } else if from == to {
+    expect refusal == "It's already under {@places[to].name.replace(",", " · ")}."
+    @happened.add(:moved_nowhere)
+  } else {
+    expect refusal is none
+    found = person.client.send(Server.entries.one(scope, preview.replaced)) else never
+    shown = found.corrections.first_where(it => it.id == logged.id) else never
+    expect (shown.replaced, shown.replacement) == (preview.replaced, preview.replacement)
+    expect shown.last_move?.origin == @places[from].name.replace(",", " · ")
+    move_id = shown.last_move?.id
+    moved = Logged {
+      ..logged,
+      replaced: preview.replaced,
+      replacement: preview.replacement,
+      move_id,
+    }
+
+    @places[from].model.logged.retain(it => it != logged)
+    @places[to].model.logged.push(moved)
+    @places[to].model.logged.sort_by(it => it.number)
+    @before_moves.push(logged)
+    is_challenge = @places[to].model.rulings.any(it => it.stance_of(moved) is :challenge)
+    expect (preview.effect is :challenges(_)) == is_challenge
+    @happened.add(if preview.is_respelled { :moved_and_respelled } else { :moved })
+    if is_challenge { @happened.add(:moved_in_as_challenge) }
+    expect_same_entries(@people[0].client, @places[other])
+  }
+}
+
+fn History.move_too_late(edit self, at: Int) {
+  seen = @rng.choice(@before_moves) else return
+  call = Server.corrections.move(seen.id, seen.move_id, @places[at].scope, true)
+  expect refusal_of(@people[0], call)
+    == match @places.first_where(it => it.model.logged.any(logged => logged.id == seen.id)) {
+      some(place) => "That correction has been moved since you saw it. It's now under {place.name.replace(",", " · ")}."
+      none => "That correction has already been withdrawn."
+    }
+
+  @happened.add(:moved_since_seen)
 }
 
 // Someone opens a dispute, and either decides at once or leaves the page open for a later step.
@@ -343,12 +428,16 @@ fn expect_same_entries(lead: TestClient, place: Place) {
 
     // The page shows just what a decision says was seen, and that has all that a choice overrules.
     shown_ids = (detail.corrections + detail.objections).map(it => it.id)
-    expect detail.dispute.arrival_ids == shown_ids
+    expect detail.dispute.arrival_ids == arrival_ids(detail.corrections + detail.objections)
     expect shown_ids.sorted() == model.bearing_on(wording).map(it => it.id).sorted()
     expect detail.corrections.map(it => it.stance) == listed.map(it => ruling?.stance_of(it))
     expect detail.corrections.map(it => it.may_withdraw)
       == listed.map(it => not model.must_keep(it))
   }
+}
+
+fn arrival_ids(shown: [ShownCorrection]) -> List<Text> {
+  shown.map(it => it.last_move?.id else it.id)
 }
 
 fn expect_same_opening(lead: TestClient, place: Place, wording: Str) {
@@ -357,7 +446,7 @@ fn expect_same_opening(lead: TestClient, place: Place, wording: Str) {
   opening = found else return
   expect opening.dispute.wordings.sorted() == place.model.choices_for(wording)
   shown_ids = opening.corrections.map(it => it.id)
-  expect opening.dispute.arrival_ids == shown_ids
+  expect opening.dispute.arrival_ids == arrival_ids(opening.corrections)
   expect shown_ids == place.model.bearing_on(wording).map(it => it.id)
 }
 

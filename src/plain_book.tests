@@ -3,7 +3,16 @@
 import ../share/answer { Answer }
 import ./model/ruling { Stance }
 
-pub data Logged { id: Text, author: Text, replaced: Text, replacement: Text, source_term: Text }
+// Each move makes this a new value, which no ruling has seen.
+pub data Logged {
+  id: Text,
+  number: Int,  // in the order of logging, across all clients and languages
+  author: Text,
+  replaced: Text,
+  replacement: Text,
+  source_term: Text,
+  move_id: Text? = none,
+}
 
 // Whether two spellings are of one wording. The tests' only letters are ASCII's.
 fn is_alike(one: Str, other: Str) -> Bool {
