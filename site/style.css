@@ -73,7 +73,9 @@ ins { color: inherit; background: none; font-weight: 600; text-decoration: none 
 .timeline li { position: relative; display: flex; align-items: start; gap: .8rem; padding-block-end: 1.1rem }
 .timeline li > div { flex: 1; min-width: 0; overflow-wrap: anywhere }
 .timeline p { margin: 0 0 .15rem }
-.timeline button { color: var(--muted-foreground) }
+.timeline .moved { display: block }
+.actions { display: flex; flex: none }
+.actions button { color: var(--muted-foreground) }
 .timeline .avatar { width: 2rem; height: 2rem }
 .timeline li:not(:last-child)::before { content: ""; position: absolute; inset-block: 2.3rem .3rem; inset-inline-start: 1rem; border-inline-start: 1px solid var(--border) }
 .timeline .change { font-size: 1.2rem }

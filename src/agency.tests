@@ -55,8 +55,14 @@ pub fn Agency.logged(self, reviewer: TestClient, replaced: Str, replacement: Str
 }
 
 // The call that moves the first correction of this wording to another's client and language.
-pub fn Agency.moving(self, replaced: Str, to: Agency, keeps_spelling: Bool = false) -> ExportCall<()> {
-  seen = @entry(replaced).corrections.first_where(it => it.replaced == replaced) else panic("it wasn't replaced")
+pub fn Agency.moving(
+  self,
+  replaced: Str,
+  to: Agency,
+  keeps_spelling: Bool = false,
+) -> ExportCall<()> {
+  seen = @entry(replaced).corrections.first_where(it => it.replaced == replaced)
+    else panic("it wasn't replaced")
   Server.corrections.move(seen.id, seen.last_move?.id, to.scope, keeps_spelling)
 }
 

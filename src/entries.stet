@@ -4,7 +4,7 @@ import ../share/answer { Answer, are_same }
 import ./access
 import ./account
 import ./model/chapter { Chapter }
-import ./model/correction { Correction, Scope }
+import ./model/correction { Correction, Scope, SourceTerm, Wording }
 import ./model/entry { Entry }
 import ./model/ruling { Reading, RuledWordings, Ruling, Stance }
 import ./rulings { Dispute }
@@ -15,16 +15,17 @@ pub data ShownMove { id: Text, origin: Text, mover: Text, at: Moment }
 
 pub data ShownCorrection {
   key id: Text,
-  replaced: Text,
-  replacement: Text,
-  source_term: Text,
+  scope: Scope,
+  replaced: Wording,
+  replacement: Wording,
+  source_term: SourceTerm,
   reason: Text,
   reviewer: Text,
   at: Moment,
   last_move: ShownMove?,
   stance: Stance?,                           // toward the entry's ruling, if it has one
   challenged_elsewhere: List<List<Answer>>,  // the answers of other rulings that it challenges
-  may_withdraw: Bool,  // or move
+  may_withdraw: Bool,                        // or move
 }
 
 pub type Verb = ruled | upheld | changed
@@ -142,6 +143,7 @@ fn shown_correction(db: State, user: User, reading: Reading, own: Ruling?) -> Sh
 
   ShownCorrection {
     id: logged.id,
+    scope: logged.scope,
     replaced: logged.replaced,
     replacement: logged.replacement,
     source_term: logged.source_term,

@@ -104,13 +104,14 @@ test "a ruling that's overtaken by a new correction is refused, and can be made 
   })
 }
 
-test "a reviewer can only withdraw their own correction, and a translator can only read" {
+test "a reviewer can only move or withdraw their own correction, and a translator can only read" {
   play(() => {
     team = in_a_circle()
     (toms, bos) = (invited("tom").0.open_tab("/"), team.bo.open_tab("/"))
     toms.click("log in or sign in?")
     bos.click("log in or sign in?")
-    expect toms.count(css("main button")) == 0 and bos.count(css("main button")) == 1
+    expect toms.count(css("main button")) == 0
+    expect bos.texts(css("main button")) == ["Move", "Withdraw"]
     bos.click("Withdraw sign in → log in")
     bos.click("Withdraw it")
     expect becomes_true(15s, () => toms.texts(css("h1")) == ["Use sign in"])

@@ -113,12 +113,14 @@ view SourceTermField(scope: Scope?, replaced: Text, replacement: Text, edit text
   </div>
 }
 
-view Forecast(
+// What logging a correction would do, which is also what moving it there would.
+pub view Forecast(
   scope: Scope,
   replaced: Wording,
   replacement: Wording,
   source_term: SourceTerm,
   edit keeps_spelling: Bool,
+  is_move: Bool = false,
 ) {
   live latest = Server.corrections.preview(scope, Proposal {
     replaced,
@@ -129,18 +131,20 @@ view Forecast(
 
   live kept = calls.keep_previous(@latest)
 
+  (verb, whose) = if is_move { ("saved", "its") } else { ("logged", "my") }
+
   <div class="stack forecast" role="status">
     if @kept.value is some(some(preview)) {
       <EffectNotice effect={preview.effect}/>
       if preview.is_respelled {
         <p class="muted">
-          "To match the book's spelling, this will be logged as “{preview.replaced}” → “{preview.replacement}”."
+          "To match the book's spelling, this will be {verb} as “{preview.replaced}” → “{preview.replacement}”."
         </p>
       }
       if preview.is_respelled or @keeps_spelling {
         <label>
           <input type="checkbox" checked={edit @keeps_spelling}/>
-          "Keep my spelling, since it's a different wording"
+          "Keep {whose} spelling, since it's a different wording"
         </label>
       }
     }

@@ -1,10 +1,12 @@
 // Corrections, drawn as a proofreader would mark them.
 import avatar { Avatar }
+import locale
 import widgets/dialog
 import widgets/relative_time { RelativeTime }
 import ../../src/corrections
 import ../../src/entries { ShownCorrection }
 import ./answer_parts { quoted_answers }
+import ./move_dialog { Sighting }
 
 // Draws nothing if there are none.
 pub view CorrectionList(title: Str, about: Str = "", shown: List<ShownCorrection>, ...div) {
@@ -25,19 +27,32 @@ pub view Change(replaced: Str, replacement: Str) {
   </span>
 }
 
-view CorrectionRow(correction: ShownCorrection) {
-  fn withdraw() {
-    detail = "“{correction.replaced}” → “{correction.replacement}” will be taken out of the book."
+pub view MoveOrWithdraw(shown: Sighting) {
+  fn withdraw(take seen: Sighting) {
+    detail = "“{seen.replaced}” → “{seen.replacement}” will be taken out of the book."
     if await dialog.confirm(
       "Withdraw this correction?",
       detail: detail,
       accept: "Withdraw it",
       is_destructive: true,
     ) {
-      await Server.corrections.withdraw(correction.id)
+      await Server.corrections.withdraw(seen.id, seen.move_id)
     }
   }
 
+  change = "{shown.replaced} → {shown.replacement}"
+
+  <span class="actions">
+    <button class="ghost small" aria-label="Move {change}" on.click={move_dialog.open(shown)}>
+      "Move"
+    </button>
+    <button class="ghost small" aria-label="Withdraw {change}" on.click={await withdraw(shown)}>
+      "Withdraw"
+    </button>
+  </span>
+}
+
+view CorrectionRow(correction: ShownCorrection) {
   <li tabindex="-1">
     <Avatar name={correction.reviewer}/>
     <div>
@@ -58,15 +73,23 @@ view CorrectionRow(correction: ShownCorrection) {
       <small class="muted">
         "{correction.reviewer} · " <RelativeTime at={correction.at} is_past={true}/>
       </small>
+      if correction.last_move is some(move) {
+        <small class="muted moved">
+          "Moved from {move.origin} by {move.mover} on {locale.moment_date(move.at)}"
+        </small>
+      }
     </div>
     if correction.may_withdraw {
-      <button
-        class="ghost small"
-        aria-label="Withdraw {correction.replaced} → {correction.replacement}"
-        on.click={await withdraw()}
-      >
-        "Withdraw"
-      </button>
+      <MoveOrWithdraw
+        shown={Sighting {
+          id: correction.id,
+          move_id: correction.last_move?.id,
+          scope: correction.scope,
+          replaced: correction.replaced,
+          replacement: correction.replacement,
+          source_term: correction.source_term,
+        }}
+      />
     }
   </li>
 }

@@ -51,7 +51,7 @@ pub view EntryPage(wording: Text, found: Detail?) {
   } else {
     <div class="empty">
       <h1>"“{wording}” isn't in the book"</h1>
-      <p>"Its corrections may have been withdrawn."</p>
+      <p>"Its corrections may have been moved or withdrawn."</p>
       <a href="/">"Go to the book"</a>
     </div>
   }

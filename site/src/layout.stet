@@ -7,6 +7,7 @@ import widgets/menus
 import widgets/toasts
 import ../../src/account { Me }
 import ../../src/disputes
+import ./move_dialog { MoveDialog }
 import ./sign_in { SignInAgain }
 
 // Goes around every screen.
@@ -48,6 +49,7 @@ pub view Shell(children: view()) in Layout {
     <main class="flow">children()</main>
   </div>
   <dialog.ConfirmDialog/>
+  <MoveDialog/>
   <toasts.ToastList/>
 }
 
