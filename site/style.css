@@ -119,6 +119,7 @@ a.quiet:hover { text-decoration: underline }
 @media (width < 52rem) {
   .answer { grid-auto-flow: row }
   .with-aside { grid-template-columns: minmax(0, 1fr) }
+  .actions { flex-direction: column; align-items: end }
   .search-bar { grid-template-columns: 1fr 1fr }
   .search-bar > :first-child { grid-column: 1 / -1 }
   .entry { flex-direction: column }

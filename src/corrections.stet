@@ -152,9 +152,12 @@ pub data OwnCorrection {
   key id: Text,
   scope: Scope,
   place: Text,
-  replaced: Text,
-  replacement: Text,
+  replaced: Wording,
+  replacement: Wording,
+  source_term: SourceTerm,
   at: Moment,
+  move_id: Text?,
+  may_withdraw: Bool,  // or move
 }
 
 const latest_count = 6
@@ -165,13 +168,21 @@ export query my_latest(user: User, db: State) -> List<OwnCorrection> {
     .flat_map(chapter => chapter.corrections.filter(it => it.author == :member(user.id)))
   var latest = own.sorted_by(it => it.id[..]).reversed()
   latest.truncate(latest_count)
-  latest.map(it => OwnCorrection {
-    id: it.id,
-    scope: it.scope,
-    place: db.place_name(it.scope),
-    replaced: it.replaced,
-    replacement: it.replacement,
-    at: it.at,
+  latest.map(it => {
+    rulings = db.rulings_in(it.scope)
+    ruled = RuledWordings(rulings)
+    OwnCorrection {
+      id: it.id,
+      scope: it.scope,
+      place: db.place_name(it.scope),
+      replaced: it.replaced,
+      replacement: it.replacement,
+      source_term: it.source_term,
+      at: it.at,
+      move_id: it.last_move?.id,
+      may_withdraw: access.removal_refusal(user.id, user.role, ruled.reading(it), :withdraw)
+        is none,
+    }
   })
 }
 

@@ -5,6 +5,7 @@ import ./agency { Agency, in_a_circle, split }
 import ./corrections { Proposal }
 import ./labels
 import ./main { play }
+import ./entries
 
 with scenarios, test_tabs
 
@@ -95,12 +96,17 @@ test "the warning for a move goes by the correction's source term" {
   })
 }
 
-test "a move that's overtaken is refused and says why, even once its row has gone" {
+test "a move that's overtaken is refused and says why, even once its row has changed or gone" {
   play(() => {
     acme = Agency()
     (birke, french) = (acme.with_client("Birke"), acme.with_language("French"))
     id = acme.logged(acme.ann, "Handy", "Smartphone")
-    tab = entry_tab(acme, acme.ann, "Handy")
+    tab = if each(false, true) {
+      entry_tab(acme, acme.ann, "Handy")
+    } else {
+      acme.ann.open_tab("/log")
+    }
+
     tab.click("Move Handy → Smartphone")
     choose_client(tab, "Birke")
     (call, message) = each(
@@ -146,5 +152,51 @@ test "a correction that a ruling rests on has neither button" {
     tab = entry_tab(acme, acme.lead, "sign%20in")
     expect tab.count(css("#earlier li")) == 2 and tab.count(css("#earlier button")) == 0
     expect tab.texts(css("#challenges button")) == ["Move", "Withdraw"]
+    bos = acme.bo.open_tab("/log")
+    expect bos.texts(css("aside .change, aside button"))
+      == ["sign in → log on", "Move", "Withdraw", "sign in → log in"]
+  })
+}
+
+test "a reviewer moves one of their latest corrections, and back, and the form keeps its client" {
+  play(() => {
+    acme = Agency()
+    birke = acme.with_client("Birke")
+    acme.log(acme.ann, "einloggen", "anmelden")
+    birke.log(acme.bo, "anmelden", "einloggen")
+    tab = acme.ann.open_tab("/log?client={acme.scope.client_id}")
+    tab.click("Move einloggen → anmelden")
+    choose_client(tab, "Birke")
+    expect tab.has_text(css("dialog .forecast"), "This closes a circle.")
+    tab.click("Move it")
+    wait(1s)
+    expect tab.texts(css("aside small")) == ["Birke · English · now"]
+    expect tab.texts(css("nav .badge")) == ["1"] and tab.value("Client") == acme.scope.client_id
+
+    tab.click("Move einloggen → anmelden")
+    choose_client(tab, "Acme")
+    tab.click("Move it")
+    expect tab.texts(css("aside small")) == ["Acme · English · now"]
+  })
+}
+
+test "a correction that a lead has moved is among its reviewer's latest, where they can withdraw it" {
+  play(() => {
+    acme = Agency()
+    french = acme.with_language("French")
+    acme.log(acme.bo, "anmelden", "einloggen")
+    tab = acme.bo.open_tab("/log")
+    tab.click("Withdraw anmelden → einloggen")
+    acme.lead.send(acme.moving("anmelden", french))
+    expect becomes_true(15s, () => tab.has_text(css("aside"), "Acme · French"))
+    tab.click("Withdraw it")
+    expect tab.has_text(css("body"), "That correction has been moved since you saw it.")
+    expect french.answer("anmelden") == "einloggen"
+
+    wait(1s)
+    tab.click("Withdraw anmelden → einloggen")
+    tab.click("Withdraw it")
+    expect tab.is_visible("What you log will be listed here.")
+    expect acme.bo.send(Server.entries.one(french.scope, "anmelden")) is none
   })
 }

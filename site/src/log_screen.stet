@@ -3,10 +3,11 @@ import widgets/relative_time { RelativeTime }
 import ../../src/corrections { OwnCorrection }
 import ../../src/labels
 import ./correction_form { CorrectionForm }
-import ./correction_list { Change }
+import ./correction_list { Change, MoveOrWithdraw }
 import ./entry_parts { entry_link }
 import ./label_select { ScopePicker, chosen_scope }
 import ./layout { Heading, Shell }
+import ./move_dialog { Sighting }
 
 view LogScreen(edit client: Text = "", edit language: Text = "") at "/log" in Shell {
   live all_labels = await Server.labels.list()
@@ -33,12 +34,16 @@ view LogScreen(edit client: Text = "", edit language: Text = "") at "/log" in Sh
 }
 
 view OwnRow(own: OwnCorrection) {
-  <li>
+  <li tabindex="-1">
     <div>
       <a class="quiet" href={entry_link(own.scope, own.replaced)}>
         <Change replaced={own.replaced} replacement={own.replacement}/>
       </a>
-      <small>"{own.place} · " <RelativeTime at={own.at} is_past={true}/></small>
+      <small class="wraps">"{own.place} · " <RelativeTime at={own.at} is_past={true}/></small>
     </div>
+    if own.may_withdraw {
+      OwnCorrection { id, move_id, scope, replaced, replacement, source_term, .. } = own
+      <MoveOrWithdraw shown={Sighting { id, move_id, scope, replaced, replacement, source_term }}/>
+    }
   </li>
 }

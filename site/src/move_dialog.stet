@@ -55,7 +55,7 @@ view MoveForm(seen: Sighting, on.close) {
     destination = Scope { client_id: @client, language_id: @language }
     await Server.corrections.move(seen.id, seen.move_id, destination, @keeps_spelling)
     toasts.show("The correction has been moved.", kind: :success)
-    await on.close()
+    on.close()
   }
 
   <form data-never-store="" on.submit={await move()}>
