@@ -101,6 +101,20 @@ def check_long_text(scope):
     assert call("book/search", wanted={"words": texts[0]}) == call("book/search", wanted={"words": "r"})
 
 
+def check_moves(scope):
+    """The long circle is broken by moving a correction to another client, and closed by moving it back."""
+    others = call("book/search", wanted={"words": "FRUHER 321"})["entries"]
+    elsewhere = next(it["scope"] for it in others if it["scope"] != scope)
+    for origin, destination, circle_count in ((scope, elsewhere, 0), (elsewhere, scope, 1)):
+        listed = call("entries/one", scope=origin, wording="Kreis 7")["corrections"]
+        [seen] = [it for it in listed if it["replaced"] == "Kreis 7"]
+        move_id = seen.get("last_move", {}).get("id")
+        timed("corrections/move", id=seen["id"], seen_move_id=move_id, destination=destination, keeps_spelling=False)
+        assert call("disputes/waiting_count") == circle_count
+    assert len(call("entries/one", scope=scope, wording="Kreis 7")["corrections"]) == CIRCLE_SIZE
+    assert [it["may_withdraw"] for it in timed("corrections/my_latest")] == [True] * 6
+
+
 def tangles():
     """Ways to link wordings so that many entries share the same corrections."""
     half, third, rng = range(TANGLE_SIZE // 2), range(TANGLE_SIZE // 3), random.Random(1)
@@ -184,6 +198,7 @@ with open("server.log", "w") as output:
         sign_in_once_started()
         scope = fill()
         check(scope)
+        check_moves(scope)
         check_long_text(scope)
         for name, steps in tangles():
             check_tangle(name, steps)
