@@ -101,6 +101,21 @@ pub fn correction_to_remove(
   seen_move_id: Text?,
   removal: Removal,
 ) -> Correction {
+  claim if succeeds {
+    db.corrections.row(id) == result and result.last_move?.id == seen_move_id
+  }
+
+  claim if succeeds {
+    tx.role >= Role.lead.rank() or (may(tx.role, :log) and result.author == :member(tx.user_id))
+  }
+
+  claim if succeeds {
+    every ruling in db.rulings_in(result.scope) {
+      not ruling.covers(result.replaced, db.rulings_in(result.scope))
+        or ruling.latest.id < result.arrival_id()
+    }
+  }
+
   logged =
     db.corrections.get(id) else fail calls.not_found("That correction has already been withdrawn.")
   if logged.last_move?.id != seen_move_id {

@@ -6,6 +6,7 @@ import ./access
 import ./model/correction { Correction, Move, Reason, Scope, SourceTerm, Wording }
 import ./model/effect { Effect }
 import ./model/ruling { RuledWordings }
+import ./model/spellings { are_alike, key_of }
 import ./state { State }
 
 // What a reviewer types.
@@ -62,6 +63,33 @@ export mutation move(
   destination: Scope,
   keeps_spelling: Bool,
 ) {
+  // No correction is lost or added, and no other changes.
+  claim if succeeds { db.corrections.differs_only_at((old db).corrections, id) }
+
+  // It counts in the new place, and nowhere else.
+  claim if succeeds {
+    db.corrections.row(id) is some(moved) and every scope: Scope {
+      if db.chapter(scope) returns chapter {
+        chapter.corrections.has(moved) == (scope == destination)
+      }
+    }
+  }
+
+  // It was as the person saw it, somewhere else, and neither place was archived.
+  claim if succeeds {
+    (old db).corrections.row(id) is some(seen)
+      and seen.last_move?.id == seen_move_id
+      and seen.scope != destination
+      and not db.is_put_away(seen.scope)
+      and not db.is_put_away(destination)
+  }
+
+  claim if succeeds and keeps_spelling {
+    (old db).corrections.row(id) is some(seen)
+      and db.corrections.row(id) is some(moved)
+      and (moved.replaced, moved.replacement) == (seen.replaced, seen.replacement)
+  }
+
   logged = access.correction_to_remove(db, tx, id, seen_move_id, :move)
   access.check_is_open(db, logged.scope)
   if destination == logged.scope {
@@ -208,6 +236,8 @@ fn as_the_book_spells(
   replacement: Wording,
   earlier: [Correction],
 ) -> (Wording, Wording) {
+  claim are_alike(result.0, replaced) and are_alike(result.1, replacement)
+
   known = wordings_in(earlier)
   (known_spelling(replaced, replacement, known), known_spelling(replacement, replaced, known))
 }
@@ -220,10 +250,12 @@ fn tidied(typed: Str, field: Str) -> Wording {
 // If the correction's other side is the same wording, then the capitals or apostrophes that set the
 // two apart are its point, and stay as they were typed.
 fn known_spelling(wording: Wording, other_side: Str, known: [Wording]) -> Wording {
+  claim are_alike(result, wording)
+
   if known.has(wording) { return wording }
-  key = spelling.loose_key(wording)
-  var spellings = known.filter(it => spelling.loose_key(it) == key)
-  if spelling.loose_key(other_side) == key {
+  key = key_of(wording)
+  var spellings = known.filter(it => key_of(it) == key)
+  if key_of(other_side) == key {
     if not has_same_capitals(wording, other_side) {
       spellings.retain(it => has_same_capitals(it, wording))
     }

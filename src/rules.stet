@@ -5,7 +5,7 @@ import ../share/spelling
 import ./model/chapter { Chapter }
 import ./model/correction { Correction, Scope }
 import ./model/ruling { Reading, Ruling }
-import ./model/spellings { key_of }
+import ./model/spellings { are_alike, key_of }
 import ./roles { Role }
 import ./state { State }
 
@@ -55,9 +55,16 @@ fn says_the_same(previous: Correction, moved: Correction) -> Bool {
     moved
   scope != previous.scope
     and (id, author, at) == (previous.id, previous.author, previous.at)
-    and (source_term, reason) == (previous.source_term, previous.reason)
-    and key_of(replaced) == key_of(previous.replaced)
-    and key_of(replacement) == key_of(previous.replacement)
+    and source_term == previous.source_term
+    and reason == previous.reason
+    and is_spelling_of(replaced, previous.replaced)
+    and is_spelling_of(replacement, previous.replacement)
+}
+
+fn is_spelling_of(spelled: Str, wording: Str) -> Bool {
+  claim result == are_alike(spelled, wording)
+
+  key_of(spelled) == key_of(wording)
 }
 
 pub fn moves_are_signed(before: State, after: State, tx: Tx) -> Bool {

@@ -161,6 +161,7 @@ spec fn has_only_added(before: State, after: State, lead_id: Str) -> Bool {
       and (after.corrections.row(id) == before.corrections.row(id)
         or (before.corrections.row(id) is none
           and after.corrections.row(id) is some(logged)
+          and logged.last_move is none
           and logged.author is :sample(_)))
       and (after.rulings.row(id) == before.rulings.row(id)
         or (before.rulings.row(id) is none
