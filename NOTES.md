@@ -65,7 +65,7 @@ A wording's *spellings* differ only in capitals or the shape of an apostrophe. A
 - A correction opposes a choice if it replaces any spelling of the ruling's wordings with anything but the very spelling that was chosen, or brings in any spelling of another of them. In a book from an earlier release, one that came before the ruling was last upheld counts as answered.
 - A lead answers challenges by upholding the ruling or changing it. Upheld, they stay as answered challenges. Changed, they join the earlier disagreement, or the related corrections if what they replaced isn't one of the ruling's wordings.
 - A ruling can be changed to any wording that a reviewer has proposed for one of its own, including another spelling of them, unless that's in an unsettled circle or has another ruling, in any spelling. Its page lists the corrections of those proposals, in any spelling, and they count as part of the dispute.
-- Withdrawing a correction can dissolve an unsettled circle. A correction of a ruled wording, in any spelling, can't be withdrawn or moved once a lead has decided with it in view.
+- Withdrawing or moving a correction can dissolve an unsettled circle. A correction of a ruled wording, in any spelling, can't be withdrawn or moved once a lead has decided with it in view.
 - The same correction can be logged again, and counts each time.
 - A reviewer undoes a colleague when they take out a wording that the colleague was the last to put in, and both corrections are part of one circle, settled or not. Each correction can be undone only once.
 - People can change their own name. Names are compared without capitals or invisible characters, and a disabled colleague keeps theirs. Look-alike letters from other alphabets, and the sample's reviewers, aren't checked for.

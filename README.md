@@ -3,7 +3,7 @@
 A translation agency's book of reviewers' corrections. It notices when the corrections for a client and a language lead back to where they began, and turns that circle into one ruling.
 
 - **Translators** search the book, paste a whole draft to have it marked up, or download the advice as CSV.
-- **Reviewers** log corrections, and are told as they type if one would close a circle or challenge a ruling.
+- **Reviewers** log corrections, and are told as they type if one would close a circle or challenge a ruling. One that was logged under the wrong client or language can be moved.
 - **Leads** rule on each circle, or on any other wording that has been replaced, with one answer or one for each meaning. They also answer challenges, and invite everyone else.
 
 Everyone can see each circle drawn, and a table of who keeps undoing whom. NOTES.md has the rules, and the questions that the brief leaves open.
@@ -14,6 +14,7 @@ Everyone can see each circle drawn, and a table of who keeps undoing whom. NOTES
 - The draft check can't tell which meaning a draft has, so it gives each answer with its meaning.
 - The draft check finds wordings that overlap, by one rule for all scripts. In those without spaces that can raise a false alarm, where the end of one word and the start of the next spell a wording of the book.
 - The book doesn't know that a language is Turkish, so "Işık" and "ışık" are two wordings.
+- A correction can't be moved once a ruling rests on it. Only its last move is kept.
 - The CSV is for spreadsheets. A wording that one might run or change, such as "-ize", gets a ' before it, which a translation tool would keep.
 
 ## Starting it
@@ -31,10 +32,11 @@ A proof covers every call that returns, and takes the word of Stet's store and a
 **Proved for every mutation,** including any that's added later, and also checked on every change (src/rules.stet):
 - Only a lead makes or changes a ruling, in their own name.
 - A ruling is never removed, and keeps its client, its language, its wordings and its earlier decisions.
-- No correction that's shown as a ruling's earlier disagreement is removed. Nor is any other correction of a ruled wording, in any spelling that the ruling covers, that came before the latest decision.
+- No correction that's shown as a ruling's earlier disagreement is removed or moved. Nor is any other correction of a ruled wording, in any spelling that the ruling covers, that was there before the latest decision.
 - No one spelling gets a second ruling for a client and a language. A new release also checks that of the saved rows before it starts.
-- Only a reviewer or a lead logs a correction, under their own account, and nobody rewrites one. The sample's corrections are under no account, and only a lead adds those.
-- Only its reviewer or a lead withdraws a correction.
+- Only a reviewer or a lead logs a correction, under their own account. The sample's corrections are under no account, and only a lead adds those.
+- Only its reviewer or a lead withdraws or moves a correction.
+- A correction only changes by being moved. It then keeps its reviewer, source term, reason and date, and its wordings apart from their spelling, and it records who moved it, when and from where.
 - Only a reviewer or a lead adds a client or a language, only a lead changes one, and nobody removes one.
 
 **Checked on every call:** Stet's search for circles isn't proved, so a small check vets its answer, and the request fails if that's wrong (src/model/circles.stet). The check is proved: the circles that it lets through are real, and none is missing. Whatever is proved about circles rests on it, and so does the proof that a wording has one ruling.
@@ -44,29 +46,31 @@ A proof covers every call that returns, and takes the word of Stet's store and a
 - Every unsettled circle is within one entry, and any two wordings of such an entry really are on a circle together. The proofs define a circle in the brief's own words (src/model/chapter.stet).
 - No search result, entry, draft check or CSV row recommends a wording that's in an unsettled circle, or that a lead has ruled out, in any spelling, unless a lead chose that very spelling.
 - None of those recommends a wording that was chosen by meaning without its meaning, or for another.
-- For each wording of a ruling, its entry gives the ruling's answers and nothing else. The draft check says to replace it, that it depends on the meaning or that it's right, by the rules in NOTES.md, and the CSV has a row for each of those answers and no other. No correction that's logged after the latest decision changes that, whatever its source term, and nor does any that can be withdrawn. For each wording of an unsettled circle, the draft check and the CSV say to wait.
+- For each wording of a ruling, its entry gives the ruling's answers and nothing else. The draft check says to replace it, that it depends on the meaning or that it's right, by the rules in NOTES.md, and the CSV has a row for each of those answers and no other. No correction that's logged or moved there after the latest decision changes that, whatever its source term, and nor does any that can be withdrawn or moved away. For each wording of an unsettled circle, the draft check and the CSV say to wait.
 - In the draft check's advice, any other spelling of a circle's wording waits too. Each logged spelling of a ruled-out wording is there, and no spelling of a ruled wording waits, or gets any answer but that of a ruling that covers it. The CSV's rows for those spellings are only tested, apart from what they never recommend.
 - A correction is a challenge just if it opposes a ruling, in any spelling that the ruling covers and for the meaning that it's for, and came after today's choices were made. It's open if it came after the latest decision, and answered if a lead has upheld the ruling since (src/model/ruling.stet).
 - A ruling's entry lists every challenge, open or answered, and counts the open ones. Any other entry that lists a challenge marks it as one.
 - Every unsettled circle, and every ruling with an open challenge, is on the waiting list, unless its client or language is archived.
 
-The draft check's proofs stop at the advice that the page is sent (`book.terms`). The CSV's stop at one client's and language's rows, before they're written out (`rows_for`). Which came first is told by ids, and that later ids sort later is the store's promise.
+The draft check's proofs stop at the advice that the page is sent (`book.terms`). The CSV's stop at one client's and language's rows, before they're written out (`rows_for`). Which came first is told by ids, for a moved correction by its last move's, and that later ids sort later is the store's promise.
 
 **Proved of the mutation that leads decide with** (src/rulings.stet): it saves nothing if, since the lead saw the dispute, its wordings have changed, a lead has decided on it, or one of its wordings has gained or lost a correction, in any spelling that it covers. Without a circle, the dispute's wordings are the choices that they were offered. Nor does it save anything if a wording that they chose has been replaced, or put in for a source term, in any such spelling, by a correction that they didn't see. Otherwise it can only save their answers for that dispute, and changes no other ruling. A ruling without a circle gets just the replaced wording and what was chosen, and no other dispute covers any of those. This doesn't cover the sample, or a mutation that's added later. That the page shows those corrections, and sends what the lead really saw, is only tested, and so is tidying the name of a meaning.
 
-**Checked on every change, and tested:** a ruling begins with one whole unsettled circle, or with a replaced wording and what was chosen for it, and is never changed to a spelling of another dispute's wording, unless it already had that wording. That's proved only of the mutation above. A ruling by meaning has two to six different names, and more than one choice. Each row belongs to a client and a language that the book has. No person, client or language is given another's name.
+**Proved of the mutation that moves a correction** (src/corrections.stet): afterward it's among the new client's and language's corrections and no other's, and no other correction has been added, changed or lost. If the book's spelling was declined, its wordings are just as they were. No move succeeds if it's to the same place, or to or from an archived one, or if the correction has been withdrawn or has a later move than the page sent. That the page sends the move that the person saw is only tested, and so is which of the book's spellings a wording takes.
+
+**Checked on every change, and tested:** a moved correction comes after every decision in its new place. And a ruling begins with one whole unsettled circle, or with a replaced wording and what was chosen for it, and is never changed to a spelling of another dispute's wording, unless it already had that wording. That's proved only of the mutation above. A ruling by meaning has two to six different names, and more than one choice. Each row belongs to a client and a language that the book has. No person, client or language is given another's name.
 
 **Only tested:**
 - The advice for a wording that's in no circle or ruling, apart from what it never recommends, which wordings are listed as leading to an answer, and which of a ruling's meanings each of them gets.
 - Which other spellings of a ruling's choice are told to change.
 - Which wordings a lead is offered to rule on without a circle, and that no fair choice is left out.
 - That nothing but a challenge is marked as one on another entry, and that the waiting list has nothing extra.
-- Which entries a search finds, the count in the header, who undoes whom, the warnings and the meanings that a reviewer is given as they type, and which spellings count as one wording.
+- Which entries a search finds, the count in the header, who undoes whom, the warnings and the meanings that a reviewer is given as they type or before a move, and which spellings count as one wording.
 - Finding the book's wordings in a draft, which is compared with a search of every stretch of drawn drafts, and which spelling a draft is held to.
 - All that the page shows, including that it puts each meaning beside its wording, and the CSV's columns.
 - Who may read what, and who may manage accounts. One test tries the routes as outsiders with a member's email address changed, and package.stet stops the book's own modules from looking up an account.
 
-src/history.tests plays drawn histories of logging, withdrawing, ruling, upholding and changing, with and without meanings and circles, over two clients and two languages and with several spellings of a wording, and compares the server with a slow, plain model after each step. Other scenes have races, lost replies, restarts and disk faults. `--thorough` tries each race in only a dozen or so orders, and `--for 5m` in hundreds of runs.
+src/history.tests plays drawn histories of logging, moving, withdrawing, ruling, upholding and changing, with and without meanings and circles, over two clients and two languages and with several spellings of a wording, and compares the server with a slow, plain model after each step. Other scenes have races, lost replies, restarts and disk faults. `--thorough` tries each race in only a dozen or so orders, and `--for 5m` in hundreds of runs.
 
 Each search works the book out afresh, which took under 50 ms for the 10,000 corrections in test/large_book.py. A book many times that size would need a cache.
 
@@ -82,7 +86,7 @@ The page uses Stet's look, data tables, pagination, tabs, menus, dialog, toasts,
 ## Putting it online
 Stet's pages are experimental, and `stet doc KNOWN.pages` lists their known bugs.
 
-A book from before rulings had meanings is upgraded as it's read, and each decision keeps its one answer. Going back to such a release takes a backup, so make one first.
+A book from before rulings had meanings is upgraded as it's read, and each decision keeps its one answer. Going back to such a release, or to one from before corrections could be moved, takes a backup, so make one first.
 
 For a hosting service, run `stet release --verify --target x86_64-linux-gnu` and then `stet deploy docker`, which adds a Dockerfile and out/backup. Ship everything in out/, and give it these settings. `stet doc DEPLOY BACKUPS` has the rest.
 - HOST=0.0.0.0 serves other machines, and PORT is 8080 by default. HOSTS lists the names that people call it by, separated by commas, such as notes.example.com or a router's nas.lan or nas.fritz.box. The server refuses any other, apart from an address or a local name such as localhost.
