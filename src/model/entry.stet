@@ -224,7 +224,19 @@ pub fn Lookup.depending(self, outcome: Outcome) -> List<Text> {
         and ruling.covers(it.replaced, @chapter.rulings))
   }
 
-  ruling.latest.answers.map(it => it.wording).filter(wording => is_replaced_in(beneath, wording))
+  prove every wording: Text {
+    (any it in beneath { are_alike(it.replaced, wording) })
+      == ruling.saw_replaced(wording, @chapter.corrections, @chapter.rulings)
+  }
+
+  chosen = ruling.latest.answers.map(it => it.wording)
+  prove every wording: Text { chosen.has(wording) == ruling.latest.chooses(wording) }
+  found = chosen.filter(wording => is_replaced_in(beneath, wording))
+  prove every wording in found {
+    chosen.has(wording) and ruling.saw_replaced(wording, @chapter.corrections, @chapter.rulings)
+  }
+
+  found
 }
 
 fn is_replaced_in(corrections: [Correction], wording: Str) -> Bool {
