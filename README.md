@@ -27,47 +27,62 @@ Open http://127.0.0.1:8081 and sign in with those, as the first lead. The empty 
 
 ## How sure the rules are
 
-A proof covers every call that returns, and takes the word of Stet's store and accounts. None says that a fair request is accepted, which is tested. To a proof, two spellings are of one wording if they have the same key. That the key ignores just capitals and apostrophes is tested.
+The proofs all have these limits:
+- **They stop at what the server answers.** All that the page does is only tested, including finding wordings in a draft and sending back what a person really saw. So is writing the CSV's rows out as a file.
+- **They're about whole wordings.** A longer wording that contains a ruled-out one is another wording. The book can recommend it, and the draft check then passes the words inside it.
+- **Which spellings count as one wording is only tested.** "In any spelling" below means those that the book matches. It misses "SS" as the capital of "ß" (REVIEWS.md).
+- **They go by ids to tell what came first.** That a newly logged correction gets a later id than every decision so far is only tested. For a move, it's checked on every change.
+- **They say what happens if a request succeeds.** That a fair request is accepted is only tested.
+- **They take the word of Stet's store and accounts.**
 
-**Proved for every mutation,** including any that's added later, and also checked on every change (src/rules.stet):
+**Proved of every change to the book,** including any kind that's added later, and checked on each one too (src/rules.stet):
 - Only a lead makes or changes a ruling, in their own name.
 - A ruling is never removed, and keeps its client, its language, its wordings and its earlier decisions.
-- No correction that's shown as a ruling's earlier disagreement is removed or moved. Nor is any other correction of a ruled wording, in any spelling that the ruling covers, that was there before the latest decision.
-- No one spelling gets a second ruling for a client and a language. A new release also checks that of the saved rows before it starts.
+- The disagreement beneath a ruling is never removed or moved. That's every correction that replaces one of its wordings, in any spelling that it covers, and was there before the latest decision.
+- No exact spelling gets a second ruling for a client and a language. A new release also checks that of the saved book before it starts.
 - Only a reviewer or a lead logs a correction, under their own account. The sample's corrections are under no account, and only a lead adds those.
 - Only its reviewer or a lead withdraws or moves a correction.
-- A correction only changes by being moved. It then keeps its reviewer, source term, reason and date, and its wordings apart from their spelling, and it records who moved it, when and from where.
+- A correction only changes by being moved. It keeps its reviewer, source term, reason and date, and its wordings apart from their spelling. It records who moved it, when and from where.
 - Only a reviewer or a lead adds a client or a language, only a lead changes one, and nobody removes one.
 
-**Checked on every call:** Stet's search for circles isn't proved, so a small check vets its answer, and the request fails if that's wrong (src/model/circles.stet). The check is proved: the circles that it lets through are real, and none is missing. Whatever is proved about circles rests on it, and so does the proof that a wording has one ruling.
+**Checked on every call:** Stet's search for circles isn't proved, so a check vets its answer, and the request fails if that's wrong (src/model/circles.stet). The check is proved to pass only real circles, with none missing. The proofs about circles rest on it, and so does the proof that a wording has one ruling.
 
-**Proved of the server's answers:**
-- The rows that are gathered for a client and a language are all of theirs, and nobody else's (`State.chapter`).
-- Every unsettled circle is within one entry, and any two wordings of such an entry really are on a circle together. The proofs define a circle in the brief's own words (src/model/chapter.stet).
-- No search result, entry, draft check or CSV row recommends a wording that's in an unsettled circle, or that a lead has ruled out, in any spelling, unless a lead chose that very spelling.
-- None of those recommends a wording that was chosen by meaning without its meaning, or for another.
-- For each wording of a ruling, its entry gives the ruling's answers and nothing else. The draft check says to replace it, that it depends on the meaning or that it's right, by the rules in NOTES.md, and the CSV has a row for each of those answers and no other. No correction that's logged or moved there after the latest decision changes that, whatever its source term, and nor does any that can be withdrawn or moved away. For each wording of an unsettled circle, the draft check and the CSV say to wait.
-- In the draft check's advice, any other spelling of a circle's wording waits too. Each logged spelling of a ruled-out wording is there, and no spelling of a ruled wording waits, or gets any answer but that of a ruling that covers it. The CSV's rows for those spellings are only tested, apart from what they never recommend.
-- A correction is a challenge just if it opposes a ruling, in any spelling that the ruling covers and for the meaning that it's for, and came after today's choices were made. It's open if it came after the latest decision, and answered if a lead has upheld the ruling since (src/model/ruling.stet).
-- A ruling's entry lists every challenge, open or answered, and counts the open ones. Any other entry that lists a challenge marks it as one.
+**Proved of the book's answers:**
+- A client's and language's answers come from all of their corrections and rulings, and nobody else's.
+- Every unsettled circle is within one entry, and any two wordings of that entry really are on a circle together. A circle is made of exact spellings, so giving a correction the book's spelling is what keeps a capital from hiding one. That's only tested.
+- No search result, entry, draft check or CSV row recommends a wording that's in an unsettled circle or ruled out, in any spelling, unless a lead chose that very spelling.
+- A wording that was chosen by meaning is only recommended along with a meaning that it was chosen for.
+- The draft check and the CSV say to wait for each wording of an unsettled circle. In the draft check, no other spelling of it gets different advice.
+- Each wording of a ruling, spelled as the ruling has it, gets the ruling's answers on its entry, and the advice that NOTES.md describes in the draft check and the CSV. Nothing that a reviewer logs, moves or withdraws later changes that.
+- The draft check knows every logged spelling of a ruled-out wording. No spelling of a ruling's wording waits there, or gets any answer but that of a ruling that covers it. A reviewer's later correction can still get another spelling of the lead's choice marked for change, such as "Sign in" for "sign in".
+- A correction is a challenge exactly when it opposes a ruling, as NOTES.md defines that, and came after the ruling's present choices were made. It's open until a lead upholds the ruling, and is then answered.
+- A ruling's entry lists all of its challenges, and counts the open ones. Any other entry that lists a challenge marks it as one.
 - Every unsettled circle, and every ruling with an open challenge, is on the waiting list, unless its client or language is archived.
 
-The draft check's proofs stop at the advice that the page is sent (`book.terms`). The CSV's stop at one client's and language's rows, before they're written out (`rows_for`). Which came first is told by ids, for a moved correction by its last move's, and that later ids sort later is the store's promise.
+**Proved of a lead's decision** (src/rulings.stet), but not of the sample's rulings, or of any way to rule that's added later:
+- It's refused if, since the lead saw the dispute, a lead has decided on it, its circle has changed, or one of its wordings has gained or lost a correction, in any spelling that it covers. Without a circle, its wordings are the choices that they were offered.
+- It's refused if a correction that they didn't see replaces a wording that they chose, or puts it in for a source term.
+- It saves their answers for that dispute, and changes no other ruling. Tidying the name of a meaning is only tested.
+- A ruling without a circle gets just the replaced wording and what was chosen, and no other dispute covers any of those.
 
-**Proved of the mutation that leads decide with** (src/rulings.stet): it saves nothing if, since the lead saw the dispute, its wordings have changed, a lead has decided on it, or one of its wordings has gained or lost a correction, in any spelling that it covers. Without a circle, the dispute's wordings are the choices that they were offered. Nor does it save anything if a wording that they chose has been replaced, or put in for a source term, in any such spelling, by a correction that they didn't see. Otherwise it can only save their answers for that dispute, and changes no other ruling. A ruling without a circle gets just the replaced wording and what was chosen, and no other dispute covers any of those. This doesn't cover the sample, or a mutation that's added later. That the page shows those corrections, and sends what the lead really saw, is only tested, and so is tidying the name of a meaning.
+**Proved of a move** (src/corrections.stet):
+- The correction is then under the new client and language alone, and no other correction has been added, changed or lost.
+- If the book's spelling was declined, its wordings are just as they were. Otherwise, which spelling they take is only tested.
+- It's refused if it's to the same place, or to or from an archived one, or if the correction has been moved or withdrawn since the person saw it.
 
-**Proved of the mutation that moves a correction** (src/corrections.stet): afterward it's among the new client's and language's corrections and no other's, and no other correction has been added, changed or lost. If the book's spelling was declined, its wordings are just as they were. No move succeeds if it's to the same place, or to or from an archived one, or if the correction has been withdrawn or has a later move than the page sent. That the page sends the move that the person saw is only tested, and so is which of the book's spellings a wording takes.
+**Checked on every change, and tested:**
+- A ruling begins with one whole unsettled circle, or with a replaced wording and what was chosen for it. It's never changed to a new wording that another dispute covers.
+- A ruling by meaning has two to six different names, and more than one choice.
+- Each correction and ruling belongs to a client and a language that the book has.
+- No person, client or language is given another's name. A name that only looks the same gets through.
 
-**Checked on every change, and tested:** a moved correction comes after every decision in its new place. And a ruling begins with one whole unsettled circle, or with a replaced wording and what was chosen for it, and is never changed to a spelling of another dispute's wording, unless it already had that wording. That's proved only of the mutation above. A ruling by meaning has two to six different names, and more than one choice. Each row belongs to a client and a language that the book has. No person, client or language is given another's name.
-
-**Only tested:**
-- The advice for a wording that's in no circle or ruling, apart from what it never recommends, which wordings are listed as leading to an answer, and which of a ruling's meanings each of them gets.
-- Which other spellings of a ruling's choice are told to change.
+**Only tested,** besides what's named above:
+- The advice for a wording that's in no circle or ruling, apart from what it never recommends. That includes which wordings lead to an answer, and which of a ruling's meanings each of them gets.
+- Which other spellings of a ruling's choice are told to change, and the CSV's rows for any other spelling, apart from what they never recommend.
 - Which wordings a lead is offered to rule on without a circle, and that no fair choice is left out.
 - That nothing but a challenge is marked as one on another entry, and that the waiting list has nothing extra.
-- Which entries a search finds, the count in the header, who undoes whom, the warnings and the meanings that a reviewer is given as they type or before a move, and which spellings count as one wording.
-- Finding the book's wordings in a draft, which is compared with a search of every stretch of drawn drafts, and which spelling a draft is held to.
-- All that the page shows, including that it puts each meaning beside its wording, and the CSV's columns.
+- Which entries a search finds, the count in the header, and who undoes whom.
+- The warnings and the meanings that a reviewer is given before they log or move a correction.
 - Who may read what, and who may manage accounts. One test tries the routes as outsiders with a member's email address changed, and package.stet stops the book's own modules from looking up an account.
 
 src/history.tests plays drawn histories of logging, moving, withdrawing, ruling, upholding and changing, with and without meanings and circles, over two clients and two languages and with several spellings of a wording, and compares the server with a slow, plain model after each step. Other scenes have races, lost replies, restarts and disk faults. `--thorough` tries each race in only a dozen or so orders, and `--for 5m` in hundreds of runs.
