@@ -17,7 +17,7 @@ fn ruled() -> Agency {
   team
 }
 
-fn log_as_typed(team: Agency, replaced: Str, replacement: Str) {
+pub fn log_as_typed(team: Agency, replaced: Str, replacement: Str) {
   proposal = Proposal { replaced, replacement, keeps_spelling: true }
   _ = team.ann.send(Server.corrections.log(team.scope, proposal))
 }
@@ -203,5 +203,87 @@ test "whatever reviewers log, a draft can only have a disputed wording as a lead
     expect tab.texts(css(".proof .to-replace")) == spellings.filter(it => it != chosen)
     expect tab.texts(css(".proof .to-keep")) == spellings.filter(it => it == chosen)
     expect tab.texts(css(".findings ins")).all(answer => answer == chosen)
+  })
+}
+
+// ## Capitals that lose something of the wording
+
+// The lead has settled a circle of these two.
+pub fn choose(team: Agency, chosen: Str, over: Str) {
+  log_as_typed(team, over, chosen)
+  log_as_typed(team, chosen, over)
+  team.rule(chosen)
+}
+
+// All that a search, the draft check or the CSV tells anyone to use.
+pub fn recommendations(team: Agency) -> List<Text> {
+  found = team.bo.send(Server.book.search(Search {})).entries.flat_map(it => it.answers)
+    + team.bo.send(Server.book.terms(team.scope)).flat_map(it => it.advice.answers())
+  in_csv = csv_rows(team).map(row => Text(row.split(',').list()[2])).filter(it => it != "")
+  Set.of(found.map(it => it.wording) + in_csv).keys().sorted()
+}
+
+test "a circle and a ruling cover SS for ß, and Greek capitals without their accents" {
+  play(() => {
+    team = Agency()
+    (rejected, capitals, chosen) =
+      each(("schließen", "SCHLIESSEN", "beenden"), ("σύνδεση", "ΣΥΝΔΕΣΗ", "είσοδος"))
+    team.log(team.ann, rejected, chosen)
+    team.log(team.bo, chosen, rejected)
+    expect findings(team, "FENSTER {capitals}") == ["{rejected} has no answer until a lead rules"]
+    team.rule(chosen)
+    expect findings(team, "FENSTER {capitals}") == ["{rejected} → {chosen}"]
+
+    keeps_spelling = each(false, true)
+    typed = Proposal { replaced: "ZUMACHEN", replacement: capitals, keeps_spelling }
+    expect team.ann.send(Server.corrections.preview(team.scope, typed))?.effect
+      == :challenges(answers_of(chosen))
+    _ = team.ann.send(Server.corrections.log(team.scope, typed))
+    expect waiting(team) == [(some(chosen), 1)] and recommendations(team) == [chosen]
+    expect checking(team, capitals).texts(css(".findings ins")) == [chosen]
+  })
+}
+
+test "two wordings stay two, though they have the same capitals" {
+  play(() => {
+    team = Agency()
+    (rejected, other, capitals, chosen) =
+      each(("Maße", "Masse", "MASSE", "Abmessungen"), ("πότε", "ποτέ", "ΠΟΤΕ", "όταν"))
+    choose(team, chosen, rejected)
+    expect findings(team, other) == []
+
+    // The capitals don't join them, even once the book has those.
+    log_as_typed(team, "x", capitals)
+    expect findings(team, other) == []
+    team.log(team.ann, "y", other)
+    expect findings(team, other) == ["{other} is right"] and waiting(team) == [(some(chosen), 1)]
+  })
+}
+
+test "capitals that could be either wording are held to the one that's ruled out" {
+  play(() => {
+    team = Agency()
+    team.log(team.ann, "Gewicht", "Masse")
+    choose(team, "Abmessungen", "Maße")
+    expect findings(team, "MASSE") == ["Maße → Abmessungen"]
+    team.log(team.ann, "GRÖSSE", "MASSE")
+    expect waiting(team) == [(some("Abmessungen"), 1)]
+    expect findings(team, "Masse") == ["Masse is right"]
+  })
+}
+
+test "where a lead chose ss over ß, SS is their choice" {
+  play(() => {
+    team = Agency()
+    choose(team, "schliessen", "schließen")
+    expect findings(team, "schließen") == ["schließen → schliessen"]
+    typed = Proposal {
+      replaced: "ZUMACHEN",
+      replacement: "SCHLIESSEN",
+      keeps_spelling: each(false, true),
+    }
+
+    _ = team.ann.send(Server.corrections.log(team.scope, typed))
+    expect findings(team, "SCHLIESSEN") == ["schliessen is right"] and waiting(team).is_empty()
   })
 }
