@@ -287,3 +287,51 @@ test "where a lead chose ss over ß, SS is their choice" {
     expect findings(team, "SCHLIESSEN") == ["schliessen is right"] and waiting(team).is_empty()
   })
 }
+
+// The last of each three is the capitals of both the others.
+const lookalikes: List<Text> = ["Maße", "Masse", "MASSE", "πότε", "ποτέ", "ΠΟΤΕ", "x", "y"]
+
+type Step = log(Pick, Pick, keeps_spelling: Bool) | circle(Pick, Pick) | rule(Pick, Pick)
+
+fn take_step(team: Agency, step: Step) {
+  match step {
+    :log(from, to, keeps_spelling) if from != to => {
+      typed = Proposal { replaced: lookalikes[from], replacement: lookalikes[to], keeps_spelling }
+      _ = team.ann.send(Server.corrections.log(team.scope, typed))
+    }
+    :circle(one, other) | :rule(one, other) if one != other => {
+      log_as_typed(team, lookalikes[one], lookalikes[other])
+      log_as_typed(team, lookalikes[other], lookalikes[one])
+      if step is :rule(_, _) and team.entry(lookalikes[one]).choices.has(lookalikes[one]) {
+        team.rule(lookalikes[one])
+      }
+    }
+    else => {}
+  }
+}
+
+test "whatever is logged and ruled, capitals never get a disputed wording through" (
+  steps: List<Step>,
+) {
+  set_time_limit(2m)
+  play(() => {
+    team = Agency()
+    for step in steps[..min(steps.size, 6)] { take_step(team, step) }
+    disputes =
+      team.bo.send(Server.book.search(Search {})).entries.filter(it => it.status is not :agreed)
+    chosen = disputes.flat_map(it => it.answers).map(it => it.wording)
+    stopped = checking(team, lookalikes.join(", ")).texts(css(".proof :is(.to-replace, .to-wait)"))
+    advised = recommendations(team)
+    for (small, capitals) in [
+      ("Maße", "MASSE"), ("Masse", "MASSE"), ("πότε", "ΠΟΤΕ"), ("ποτέ", "ΠΟΤΕ"),
+    ] {
+      for (disputed, other) in [(small, capitals), (capitals, small)] {
+        dispute = disputes.first_where(it => it.wordings.has(disputed)) else continue
+        if chosen.has(disputed) or chosen.has(other) { continue }
+        expect not advised.has(other)
+        spells_the_choice = other == "MASSE" and recommended(dispute) == "Masse"
+        expect stopped.has(other) or spells_the_choice
+      }
+    }
+  })
+}

@@ -66,9 +66,11 @@ type Event =
   | right_for_its_meaning
   | restarted
 
-// Every client and language uses the same few wordings, so any mix-up between them shows. Three of
+// Every client and language uses the same few wordings, so any mix-up between them shows. Four of
 // them have several spellings.
-const wordings: List<Text> = ["a's", "A's", "a’s", "b", "B", "c", "C", "d", "e", "f", "g", "h"]
+const wordings: List<Text> = [
+  "a's", "A's", "a’s", "b", "B", "c", "C", "dß", "DSS", "e", "f", "g", "h",
+]
 
 // Source terms and the names of meanings are both drawn from these.
 const meanings: List<Meaning> = ["map", "Map", "ticket", "pass"]

@@ -14,10 +14,11 @@ pub data Logged {
   move_id: Text? = none,
 }
 
-// Whether two spellings are of one wording. The tests' only letters are ASCII's.
-fn is_alike(one: Str, other: Str) -> Bool {
-  one.replace("’", "'").equals_no_case_ascii(other.replace("’", "'"))
-}
+// Whether two spellings are of one wording. The tests' only letters are ASCII's and ß, and they
+// have no wording with a small ss.
+fn is_alike(one: Str, other: Str) -> Bool { in_capitals(one) == in_capitals(other) }
+
+fn in_capitals(text: Str) -> Text { text.replace("’", "'").replace("ß", "SS").upper_ascii() }
 
 pub data PlainRuling {
   wordings: List<Text>,
