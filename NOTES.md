@@ -19,7 +19,7 @@
 - A wording's "direct replacements" are those of its exact spelling. The lead is shown the other spellings' corrections too.
 
 ## Rules that always hold
-A wording's *spellings* differ only in capitals or the shape of an apostrophe. A correction is *for* a meaning if its source term is that meaning's name, in any spelling.
+A wording's *spellings* differ only in capitals or the shape of an apostrophe. A word that's all in capitals may also have SS for ß, or lack its Greek accents, and so can be a spelling of two wordings (README.md, Limits). A correction is *for* a meaning if its source term is that meaning's name, in any spelling that has the same letters.
 
 ### Who may do what
 - A visitor sees nothing of the book. Only a lead invites people, gives roles, disables accounts and sees email addresses.
@@ -41,7 +41,7 @@ A wording's *spellings* differ only in capitals or the shape of an apostrophe. A
 ### Rulings
 - Only a lead makes or changes a ruling, and does so in their own name.
 - A ruling begins with one whole circle, and chooses among its wordings. Or it begins with a replaced wording that no circle or ruling covers, and whatever is chosen for that.
-- A decision gives one answer, or names two to six meanings and chooses a wording for each. No name comes twice, in any spelling, and the meanings don't all have the same choice.
+- A decision gives one answer, or names two to six meanings and chooses a wording for each. No name comes twice, in any spelling that has the same letters, and the meanings don't all have the same choice.
 - A wording has at most one ruling for a client and a language. An earlier release could rule on its spellings apart, and each of those keeps its own ruling.
 - While a ruling stands, the book gives its answer for each of its wordings, whatever is logged or moved there later.
 - No reviewer can change a ruling's answer, or oppose it unseen, by how they spell a wording or by moving a correction.
@@ -55,9 +55,11 @@ A wording's *spellings* differ only in capitals or the shape of an apostrophe. A
 - Circles that share a wording are one circle, and get one ruling. A circle is made of exact spellings.
 - A ruling or an unsettled circle covers its wordings in every spelling, whichever was logged first, and its entry lists their corrections. Each spelling of a circle's wording waits, and each spelling of a ruled-out one gets the ruling's answer.
 - Another spelling of a ruling's choice counts as that choice, and has no row in the CSV. It's told to change only if it's also a spelling of a ruled-out wording, was corrected to the chosen spelling, or was proposed for the ruling with more than a first capital added. It then gets every answer.
+- Capitals that could be the wordings of two disputes are listed in both, and can challenge each. If one is a ruling and the other a circle, the CSV gives them the ruling's advice alone. A single capital is no word in capitals, so "Η" isn't "ή".
 - If an earlier release gave two spellings a ruling each, a third spelling is covered by both. Once it's logged it can get both answers, and a correction of it can challenge both.
 - Extra spaces, invisible characters and how an accent was typed never make a different wording. Accents do, and so do the joiners and variation selectors that some scripts spell with.
 - A wording that differs from one in the book only in capitals or the shape of an apostrophe is logged as the book has it, unless the reviewer asks to keep their spelling, or that difference is the correction. If the book has several spellings, the log and the draft check take the nearest. But if one is ruled out, the draft check holds any spelling that the book lacks to that one.
+- A wording is logged as it was typed if the book's spelling would take it into or out of a circle or a ruling, or if it's in capitals that fit two of the book's wordings and have the letters of neither.
 - The log form shows no list of wordings when it has none to suggest.
 - The book follows corrections until it reaches a wording that nobody has replaced, a circle or a ruling. So a wording that only leads into an unsettled circle has no answer yet.
 - A correction that leads out of a circle or a ruling is listed there, and doesn't make its replacement recommended.

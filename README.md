@@ -10,10 +10,11 @@ Everyone can see each circle drawn, and a table of who keeps undoing whom. NOTES
 
 ## Limits
 - A ruling or an unsettled circle covers its wordings in every *spelling*: with any capitals, and either shape of apostrophe. So "sie" can't stay right once "Sie" is ruled out, unless a lead chose "sie" itself.
+- Capitals can lose something, as "SCHLIESSEN" does of "schließen" and "ΣΥΝΔΕΣΗ" of "σύνδεση", so they may fit two wordings. **They count as every wording that they could be.** "MASSE" has to change or wait if either "Maße" or "Masse" does, and "ΠΟΤΕ" if either "πότε" or "ποτέ" does, though each pair stays two wordings. The exception is where one entry is about both, and the capitals have the very letters of one: once "schliessen" is chosen over "schließen", "SCHLIESSEN" is right.
 - After a ruling between two spellings, only the very one that was chosen is right, even at the start of a sentence. So once "e-mail" is chosen over "E-Mail", the draft "E-mail us" is told to use "e-mail".
 - The draft check can't tell which meaning a draft has, so it gives each answer with its meaning.
 - The draft check finds wordings that overlap, by one rule for all scripts. In those without spaces that can raise a false alarm, where the end of one word and the start of the next spell a wording of the book.
-- The book doesn't know that a language is Turkish, so "Işık" and "ışık" are two wordings.
+- The book doesn't know that a language is Turkish, so "Işık" and "ışık" are two wordings, though "IŞIK" counts as either.
 - A correction can't be moved once a ruling rests on it. Only its last move is kept.
 - The CSV is for spreadsheets. A wording that one might run or change, such as "-ize", gets a ' before it, which a translation tool would keep.
 
@@ -30,7 +31,7 @@ Open http://127.0.0.1:8081 and sign in with those, as the first lead. The empty 
 The proofs all have these limits:
 - **They stop at what the server answers.** All that the page does is only tested, including finding wordings in a draft and sending back what a person really saw. So is writing the CSV's rows out as a file.
 - **They're about whole wordings.** A longer wording that contains a ruled-out one is another wording. The book can recommend it, and the draft check then passes the words inside it.
-- **Which spellings count as one wording is only tested.** "In any spelling" below means those that the book matches. It misses "SS" as the capital of "ß" (REVIEWS.md).
+- **Which spellings count as one wording is only tested.** "In any spelling" below means those that the book matches.
 - **They go by ids to tell what came first.** That a newly logged correction gets a later id than every decision so far is only tested. For a move, it's checked on every change.
 - **They say what happens if a request succeeds.** That a fair request is accepted is only tested.
 - **They take the word of Stet's store and accounts.**

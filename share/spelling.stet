@@ -23,7 +23,17 @@ pub fn is_invisible(char: Char) -> Bool {
   }
 }
 
-// Two wordings have the same key if they differ only in capitals or the shape of an apostrophe.
+// Whether these are spellings of one wording. Capitals can lose what tells two wordings apart, so
+// "MASSE" is alike to both "Masse" and "Maße", which aren't alike to each other.
+pub fn are_alike(one: Str, other: Str) -> Bool {
+  (key, other_key) = (loose_key(one), loose_key(other))
+  key == other_key
+    or (rough_key(key) == rough_key(other_key)
+      and (is_in_capitals(one, other) or is_in_capitals(other, one)))
+}
+
+// Two wordings have the same key if they have the same letters, whatever their capitals or the
+// shape of an apostrophe.
 pub fn loose_key(text: Str) -> Text {
   if is_plain(text) { unicode.lower(text) } else { straightened(lowered(tidy(text))) }
 }
@@ -45,6 +55,57 @@ fn is_plain(text: Str) -> Bool {
 pub fn lowered(text: Str) -> Text { unicode.lower(text.replace("İ", "i")) }
 
 pub fn straightened(text: Str) -> Text { text.replace("’", "'") }
+
+// What's left of a loose key in capitals. Wordings that are alike share it, but so do some others.
+pub fn rough_key(key: Str) -> Text {
+  is_greek = key.chars.list().any(char => char is 'Ͱ'..='Ͽ' | 'ἀ'..='ῼ')
+  if is_greek { without_greek_marks(raised(key), keeps_dots: false) } else { unicode.upper(key) }
+}
+
+// Whether each word has the wording's letters, or is that word in capitals. One capital by itself
+// may only begin a sentence, where "Η" is another word than "ή".
+pub fn is_in_capitals(spelled: Str, wording: Str) -> Bool {
+  (words, smalls) = (words_of(spelled), words_of(wording).map(word => lowered(word)))
+  if words.size != smalls.size or tidy(spelled).char_count() == 1 { return false }
+  for i, word in words {
+    is_same = lowered(word) == smalls[i]
+    if not is_same and not capitals_of(smalls[i]).has(unicode.nfd(word.replace("İ", "I"))) {
+      return false
+    }
+  }
+
+  true
+}
+
+fn words_of(text: Str) -> List<Text> {
+  unicode.split_where(tidy(text), char => not unicode.is_word_char(char)).map(word => Text(word))
+}
+
+// Greek capitals drop their accents. Where one set two vowels apart, careful writers put dots on
+// the second, as in "ΤΣΑΪ" for "τσάι".
+fn capitals_of(word: Str) -> List<Text> {
+  capitals = raised(word)
+  dotted = capitals.replace("\u{301}Ι", "Ι\u{308}").replace("\u{301}Υ", "Υ\u{308}")
+  [capitals, without_greek_marks(capitals), without_greek_marks(dotted)]
+}
+
+// In capitals, with each accent as a character of its own.
+fn raised(text: Str) -> Text { unicode.upper(unicode.nfd(text)) }
+
+fn without_greek_marks(text: Str, keeps_dots: Bool = true) -> Text {
+  var bare = "", is_greek = false
+  for char in text.chars {
+    if unicode.mark_category(char) is none {
+      is_greek = unicode.script(char) is :greek
+    } else if is_greek and not (keeps_dots and char == '\u{308}') {
+      continue
+    }
+
+    bare.push_char(char)
+  }
+
+  bare
+}
 
 // How far apart two spellings of one wording are. The first letter counts for least, since any
 // wording can begin a sentence.

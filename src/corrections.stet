@@ -3,10 +3,11 @@ import calls
 import server/backend { Now, Tx, User }
 import ../share/spelling
 import ./access
+import ./model/chapter { Chapter }
 import ./model/correction { Correction, Move, Reason, Scope, SourceTerm, Wording }
 import ./model/effect { Effect }
 import ./model/ruling { RuledWordings }
-import ./model/spellings { are_alike, key_of }
+import ./model/spellings { Spellings, are_alike, key_of }
 import ./state { State }
 
 // What a reviewer types.
@@ -26,7 +27,7 @@ export mutation log(
   proposal: Proposal,
 ) -> Text {
   access.permit(tx.role, :log)
-  (replaced, replacement) = spelled(proposal, access.chapter(db, scope).corrections)
+  (replaced, replacement) = spelled(proposal, access.chapter(db, scope))
   id = tx.new_id()
   db.corrections.insert(id, Correction {
     id,
@@ -96,11 +97,11 @@ export mutation move(
     fail calls.invalid("It's already under {db.place_name(destination)}.")
   }
 
-  known = access.chapter(db, destination).corrections
+  chapter = access.chapter(db, destination)
   (replaced, replacement) = if keeps_spelling {
     (logged.replaced, logged.replacement)
   } else {
-    as_the_book_spells(logged.replaced, logged.replacement, known)
+    as_the_book_spells(logged.replaced, logged.replacement, chapter)
   }
 
   last_move = Move { id: tx.new_id(), origin: logged.scope, mover_id: tx.user_id, at: tx.now }
@@ -126,7 +127,7 @@ export query preview(
 ) -> Preview? {
   access.permit(user.role, :log)
   chapter = access.chapter(db, scope)
-  (replaced, replacement) = spelled(proposal, chapter.corrections) catch _ { return none }
+  (replaced, replacement) = spelled(proposal, chapter) catch _ { return none }
   added = Correction {
     id: "",
     scope,
@@ -220,7 +221,7 @@ fn wordings_in(corrections: [Correction]) -> List<Wording> {
 
 // The two wordings as they'll be saved. Each takes the book's spelling, so that a capital at the
 // start of a sentence doesn't hide a circle.
-fn spelled(proposal: Proposal, earlier: [Correction]) -> (Wording, Wording) {
+fn spelled(proposal: Proposal, chapter: Chapter) -> (Wording, Wording) {
   replaced = tidied(proposal.replaced, "replaced")
   replacement = tidied(proposal.replacement, "replacement")
   if replaced == replacement {
@@ -228,18 +229,21 @@ fn spelled(proposal: Proposal, earlier: [Correction]) -> (Wording, Wording) {
   }
 
   if proposal.keeps_spelling { return (replaced, replacement) }
-  as_the_book_spells(replaced, replacement, earlier)
+  as_the_book_spells(replaced, replacement, chapter)
 }
 
 fn as_the_book_spells(
   replaced: Wording,
   replacement: Wording,
-  earlier: [Correction],
+  chapter: Chapter,
 ) -> (Wording, Wording) {
   claim are_alike(result.0, replaced) and are_alike(result.1, replacement)
 
-  known = wordings_in(earlier)
-  (known_spelling(replaced, replacement, known), known_spelling(replacement, replaced, known))
+  known = Spellings(Set.of(wordings_in(chapter.corrections).map(it => Text(it))))
+  (
+    known_spelling(replaced, replacement, known, chapter),
+    known_spelling(replacement, replaced, known, chapter),
+  )
 }
 
 fn tidied(typed: Str, field: Str) -> Wording {
@@ -249,13 +253,17 @@ fn tidied(typed: Str, field: Str) -> Wording {
 
 // If the correction's other side is the same wording, then the capitals or apostrophes that set the
 // two apart are its point, and stay as they were typed.
-fn known_spelling(wording: Wording, other_side: Str, known: [Wording]) -> Wording {
+fn known_spelling(
+  wording: Wording,
+  other_side: Str,
+  known: Spellings,
+  chapter: Chapter,
+) -> Wording {
   claim are_alike(result, wording)
 
-  if known.has(wording) { return wording }
-  key = key_of(wording)
-  var spellings = known.filter(it => key_of(it) == key)
-  if key_of(other_side) == key {
+  if known.wordings.has(wording) { return wording }
+  var spellings = spellings_to_take(wording, other_side, known)
+  if key_of(other_side) == key_of(wording) {
     if not has_same_capitals(wording, other_side) {
       spellings.retain(it => has_same_capitals(it, wording))
     }
@@ -265,7 +273,23 @@ fn known_spelling(wording: Wording, other_side: Str, known: [Wording]) -> Wordin
     }
   }
 
-  spellings.min_by(it => spelling.distance(it, wording)) else wording
+  nearest = spellings.min_by(it => spelling.distance(it, wording)) else return wording
+
+  // "MASSE" mustn't slip out from under a ruling on "Maße" by becoming "Masse", nor the reverse.
+  if not chapter.are_in_same_disputes(nearest, wording) { return wording }
+  Wording.of(nearest) else wording
+}
+
+// Those with the same letters. Failing that, those of the one wording that these capitals could be.
+fn spellings_to_take(wording: Str, other_side: Str, known: Spellings) -> List<Text> {
+  claim every it in result { are_alike(it, wording) }
+
+  (key, alike) = (key_of(wording), known.of(wording))
+  same = alike.filter(it => key_of(it) == key)
+  is_unclear = Set.of(alike.map(it => key_of(it))).size > 1
+  is_the_point = spelling.rough_key(spelling.loose_key(other_side))
+    == spelling.rough_key(spelling.loose_key(wording))
+  if is_unclear or is_the_point { same } else { alike }
 }
 
 fn has_same_capitals(one: Str, other: Str) -> Bool {

@@ -6,8 +6,12 @@ import ./main { play }
 import ./model/examples { correction_at }
 import ./people { invited }
 
+fn book_of(corrections: List<Correction>) -> Chapter {
+  Chapter { scope: examples.scope, corrections, rulings: [] }
+}
+
 test "a wording takes the book's spelling, unless the spelling is the point" {
-  book = [correction_at(1, "log in", "l’accès")]
+  book = book_of([correction_at(1, "log in", "l’accès")])
   typed = Proposal { replaced: " L'accès", replacement: "Log  In" }
   expect spelled(typed, book) == ("l’accès", "log in")
   expect spelled(Proposal { ..typed, keeps_spelling: true }, book) == ("L'accès", "Log In")
@@ -16,14 +20,23 @@ test "a wording takes the book's spelling, unless the spelling is the point" {
 }
 
 test "a straight apostrophe doesn't change which side of a dispute about capitals is meant" {
-  book = [correction_at(1, "l’Internet", "l’internet")]
+  book = book_of([correction_at(1, "l’Internet", "l’internet")])
   expect spelled(Proposal { replaced: "le net", replacement: "l'internet" }, book).1 == "l’internet"
 }
 
 test "a straight apostrophe doesn't hide a circle about capitals" {
-  book = [correction_at(1, "l’Internet", "l’internet")]
+  book = book_of([correction_at(1, "l’Internet", "l’internet")])
   expect spelled(Proposal { replaced: "l'internet", replacement: "l'Internet" }, book)
     == ("l’internet", "l’Internet")
+}
+
+test "capitals take the book's ß or accents, unless that's the point or a guess" {
+  book = examples.chapter_of("schließen>σύνδεση πότε>ποτέ Maße>Masse")
+  expect spelled(Proposal { replaced: "ΣΥΝΔΕΣΗ", replacement: "SCHLIESSEN" }, book)
+    == ("σύνδεση", "schließen")
+  expect spelled(Proposal { replaced: "SCHLIESSEN", replacement: "schließen" }, book)
+    == ("SCHLIESSEN", "schließen")
+  expect spelled(Proposal { replaced: "ΠΟΤΕ", replacement: "MASSE" }, book) == ("ΠΟΤΕ", "Masse")
 }
 
 test "a wording is logged in the book's nearest spelling" (
@@ -32,7 +45,7 @@ test "a wording is logged in the book's nearest spelling" (
   more: List<Spelling>,
 ) {
   known = [first] + more
-  book = known.map(it => correction_at(1, it.written(), "le net"))
+  book = book_of(known.map(it => correction_at(1, it.written(), "le net")))
   logged = spelled(Proposal { replaced: "le web", replacement: typed.written() }, book)
   expect is_nearest(Text(logged.1), typed, known)
 }
@@ -42,7 +55,7 @@ test "a correction of spelling is undone, whatever else is typed differently" (o
   curled = Spelling { ..one, is_curly: not one.is_curly }
   both = Spelling { ..flipped, is_curly: curled.is_curly }
   (other, typed) = each((flipped, curled), (curled, flipped))
-  book = [correction_at(1, one.written(), other.written())]
+  book = book_of([correction_at(1, one.written(), other.written())])
   expect spelled(Proposal { replaced: both.written(), replacement: typed.written() }, book)
     == (other.written(), one.written())
 }
@@ -53,7 +66,7 @@ test "respelling never takes away what a correction changes" (
   known: List<Spelling>,
 ) {
   if from == to { return }
-  book = known.map(it => correction_at(1, it.written(), "le net"))
+  book = book_of(known.map(it => correction_at(1, it.written(), "le net")))
   (replaced, replacement) =
     spelled(Proposal { replaced: from.written(), replacement: to.written() }, book)
   if from.is_curly != to.is_curly {

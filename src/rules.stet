@@ -5,7 +5,7 @@ import ../share/spelling
 import ./model/chapter { Chapter }
 import ./model/correction { Correction, Scope }
 import ./model/ruling { Reading, Ruling }
-import ./model/spellings { are_alike, key_of }
+import ./model/spellings { is_spelling_of, key_of }
 import ./roles { Role }
 import ./state { State }
 
@@ -59,12 +59,6 @@ fn says_the_same(previous: Correction, moved: Correction) -> Bool {
     and reason == previous.reason
     and is_spelling_of(replaced, previous.replaced)
     and is_spelling_of(replacement, previous.replacement)
-}
-
-fn is_spelling_of(spelled: Str, wording: Str) -> Bool {
-  claim result == are_alike(spelled, wording)
-
-  key_of(spelled) == key_of(wording)
 }
 
 pub fn moves_are_signed(before: State, after: State, tx: Tx) -> Bool {
@@ -122,8 +116,7 @@ fn is_beneath(logged: Correction, ruling: Ruling, rulings: [Ruling]) -> Bool {
   claim result
     == (ruling.covers(logged.replaced, rulings) and logged.arrival_id() <= ruling.latest.id)
 
-  key = key_of(logged.replaced)
-  is_spelling = ruling.wordings.any(wording => key_of(wording) == key)
+  is_spelling = ruling.wordings.any(wording => is_spelling_of(wording, logged.replaced))
     and not rulings.any(other => other.wordings.has(logged.replaced))
   (ruling.wordings.has(logged.replaced) or is_spelling)
     and not (ruling.latest.id < logged.arrival_id())

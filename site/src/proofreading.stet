@@ -9,7 +9,7 @@ pub data Markup { found: List<Text>, pieces: List<Piece> }
 // A stretch of the draft, and the wording whose mark it takes, if any.
 pub data Piece { text: Text, wording: Text? = none }
 
-// A word, a run of spaces or a single sign. `key` is what it's compared by.
+// A word, a run of spaces or a single sign. `key` is rough, so a match still has to be checked.
 data Token { text: Text, key: Text }
 
 // One of the book's wordings, ready to be compared.
@@ -42,21 +42,49 @@ fn matches_in(tokens: [Token], index: Index) -> List<Match> {
     patterns = index.get(token.key) else continue
     reached = matches.last()?.end else 0
     fitting = patterns.filter(
-      it => start + it.tokens.size > reached and starts_with(tokens[start..], it.tokens)
+      it => start + it.tokens.size > reached
+        and starts_with(tokens[start..], it.tokens)
+        and is_spelled(it.term, text_of(tokens[start..start + it.tokens.size]))
     )
     length = fitting.map(it => it.tokens.size).max() else continue
     end = start + length
-    term = nearest(fitting.filter(it => it.tokens.size == length), text_of(tokens[start..end]))
+    term = meant(fitting.filter(it => it.tokens.size == length), text_of(tokens[start..end]))
     matches.push(Match { wording: term.wording, seriousness: seriousness(term.advice), start, end })
   }
 
   matches
 }
 
+fn is_spelled(term: Term, written: Str) -> Bool {
+  written == term.wording
+    or if term.is_exact_only {
+      spelling.tidy(written) == spelling.tidy(term.wording)
+    } else {
+      spelling.are_alike(term.wording, written)
+    }
+}
+
+// Capitals that could be either of two wordings get the more serious advice. But if one entry is
+// about both, as when a lead chose "ss" over "ß", they're the one whose very letters they have.
+fn meant(spellings: [Pattern], written: Str) -> Term {
+  if spellings.size == 1 { return spellings[0].term }
+  typed = spelling.tidy(written)
+  var by_key = Map<Text, List<Pattern>>()
+  for it in spellings {
+    by_key.get_or_insert(spelling.loose_key(it.term.wording), []).push(it)
+  }
+
+  own = by_key.swap_remove(spelling.loose_key(typed)).map(patterns => nearest(patterns, typed))
+  if own is some(term) and term.wording == typed { return term }
+  others =
+    by_key.map((_, patterns) => nearest(patterns, typed)).filter(it => it.headword != own?.headword)
+  ([own].filter_map(it => it) + others).min_by(it => (-seriousness(it.advice), not it.is_ruled_out))
+    else panic("a match has a spelling")
+}
+
 // The book can have a wording in several spellings, as when reviewers have corrected its capitals.
 // If a lead has ruled one out, then no spelling passes just for being near the one that they chose.
-fn nearest(spellings: [Pattern], written: Str) -> Term {
-  typed = spelling.tidy(written)
+fn nearest(spellings: [Pattern], typed: Str) -> Term {
   best = spellings.min_by(it => {
     rank = if text_of(it.tokens) == typed { 0 } else if it.term.is_ruled_out { 1 } else { 2 }
     (rank, spelling.distance(it.term.wording, typed))
@@ -119,7 +147,7 @@ fn tokens_of(text: Str) -> List<Token> {
     runs[runs.size - 1].1.add(character)
   }
 
-  runs.map(((_, run)) => Token { text: run, key: spelling.loose_key(run) })
+  runs.map(((_, run)) => Token { text: run, key: spelling.rough_key(spelling.loose_key(run)) })
 }
 
 type Kind = word | space | single

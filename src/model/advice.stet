@@ -5,6 +5,7 @@ import ../../share/answer { Answer, have_wording }
 import ./chapter { Chapter, Outcome, circling_wording, fair_answer, held_back_wording }
 import ./entry { Lookup, are_among }
 import ./ruling { Ruling, has_own_ruling }
+import ./spellings { key_of }
 
 pub type Advice =
   | keep(List<Answer>)
@@ -20,8 +21,16 @@ pub fn Advice.answers(self) -> List<Answer> {
 }
 
 // `headword` finds the entry that explains the advice. `is_ruled_out` marks the very spelling that
-// a lead turned down, whose advice also goes for the spellings that aren't listed.
-pub data Term { key wording: Text, advice: Advice, headword: Text, is_ruled_out: Bool = false }
+// a lead turned down, whose advice also goes for the spellings that aren't listed. `is_exact_only`
+// marks a disputed wording's spelling that has other letters, as "MASSE" has for "Maße". Its advice
+// goes for no further spelling, since that may be another wording, as "Masse" is.
+pub data Term {
+  key wording: Text,
+  advice: Advice,
+  headword: Text,
+  is_ruled_out: Bool = false,
+  is_exact_only: Bool = false,
+}
 
 // As much of an entry as the advice needs. `leading_in` has its misspellings too, and `put_in` has
 // the replacements that its own wordings' corrections name.
@@ -31,6 +40,7 @@ data Outline {
   put_in: List<Text>,
   narrowed: Map<Text, List<Answer>>,
   depending: List<Text>,
+  exact_only: Set<Text>,
 }
 
 fn Outline.new(lookup: Lookup, outcome: Outcome) -> Outline {
@@ -42,9 +52,8 @@ fn Outline.new(lookup: Lookup, outcome: Outcome) -> Outline {
   corrections = lookup.mentioning(outcome.wordings() + others)
   put_in = Set.of(corrections.map(it => Text(it.replacement))).keys()
   prove every wording in put_in { lookup.chapter.has_logged(wording) }
-  misspellings = entry.misspellings(outcome, others, corrections)
-  leading_in =
-    misspellings.filter(wording => not lookup.ends.has(wording)) + lookup.leading_to(outcome)
+  misspellings = lookup.answered_by(outcome, entry.misspellings(outcome, others, corrections))
+  leading_in = misspellings + lookup.leading_to(outcome)
   proposed = put_in.filter(wording => not lookup.is_end(wording))
   prove every wording in leading_in + proposed { fits(lookup.chapter, outcome, wording) }
   prove every wording: Text {
@@ -67,7 +76,14 @@ fn Outline.new(lookup: Lookup, outcome: Outcome) -> Outline {
     put_in: proposed,
     narrowed: lookup.narrowed(outcome),
     depending: lookup.depending(outcome),
+    exact_only: with_other_letters(misspellings, outcome),
   }
+}
+
+fn with_other_letters(spellings: [Text], outcome: Outcome) -> Set<Text> {
+  if spellings.is_empty() { return Set() }
+  keys = Set.of(outcome.wordings().map(it => key_of(it)))
+  Set.of(spellings.filter(it => not keys.has(key_of(it))))
 }
 
 // A wording's own entry has the first say, then those that it leads to, and last those that it was
@@ -148,6 +164,7 @@ fn Outline.own_advice(self, wording: Text) -> Advice {
 fn advise(edit found: Map<Text, Term>, wording: Str, entry: Outline) {
   headword = entry.outcome.headword()
   edit term = found.get_or_insert(wording, Term { wording, advice: :wait, headword })
+  if entry.exact_only.has(wording) { term.is_exact_only = true }
   added = entry.narrowed.get(wording) else entry.outcome.answers()
   if added.is_empty() { return }
   term.headword = headword
@@ -178,7 +195,9 @@ pub spec fn hold_back_circles(terms: [Term], chapter: Chapter) -> Bool {
     if chapter.is_circling(wording) { say_only(terms, wording, :wait) }
   })
     and every term in terms {
-      if chapter.is_held_back(term.wording) { term.advice is :wait }
+      if chapter.is_held_back(term.wording) and not chapter.is_ruled(term.wording) {
+        term.advice is :wait
+      }
     }
 }
 

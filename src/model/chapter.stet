@@ -7,7 +7,7 @@ import ./circles { Step, Trail }
 import ./correction { Correction, Scope }
 import ./ruling { RuledWordings, Ruling, has_own_ruling }
 import ./sets { union_of }
-import ./spellings { Spellings, are_alike, has_alike }
+import ./spellings { Spellings, are_alike, has_alike, is_spelling_of }
 
 // Both lists are oldest first. For a correction that's by when it was logged, and not moved.
 pub data Chapter { scope: Scope, corrections: List<Correction>, rulings: List<Ruling> }
@@ -201,6 +201,17 @@ pub fn Chapter.disputed(self) -> Spellings {
   }
 
   found
+}
+
+// Whether each unsettled circle and each ruling covers both of these, or neither.
+pub fn Chapter.are_in_same_disputes(self, one: Str, other: Str) -> Bool {
+  @outcomes()
+    .filter(it => it is not :agreed(_))
+    .map(it => it.wordings())
+    .all(
+      wordings => wordings.any(it => is_spelling_of(it, one))
+        == wordings.any(it => is_spelling_of(it, other))
+    )
 }
 
 // The choices for a ruling without a circle: the wording, and then its direct replacements. There

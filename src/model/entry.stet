@@ -8,7 +8,7 @@ import ./chapter { Chapter, Outcome, fair_answer, held_back_wording, spelling_of
 import ./correction { Correction, Scope }
 import ./ruling { RuledWordings, Ruling, has_own_ruling, may_be_overruled }
 import ./sets { union_of }
-import ./spellings { Spellings, are_alike, has_alike, key_of }
+import ./spellings { Spellings, are_alike, has_alike, is_spelling_of, key_of }
 
 pub data Entry {
   scope: Scope,
@@ -133,6 +133,19 @@ pub fn Lookup.other_spellings(self, outcome: Outcome) -> List<Text> {
   @covered.variants_of(own)
 }
 
+// Those of an outcome's spellings that it gives advice on. Capitals can be alike to both a circle's
+// wording and a ruling's, and then only the ruling answers for them.
+pub fn Lookup.answered_by(self, outcome: Outcome, spellings: [Text]) -> List<Text> {
+  claim every wording: Text {
+    result.has(wording)
+      == (spellings.has(wording)
+        and not @ends.has(wording)
+        and (outcome is :ruled(_) or not @chapter.is_ruled(wording)))
+  }
+
+  spellings.filter(it => not @ends.has(it) and (outcome is :ruled(_) or not @ruled.covers(it)))
+}
+
 // Whether an entry answers for this wording, so that its own corrections aren't followed.
 pub fn Lookup.is_end(self, wording: Text) -> Bool {
   claim if @ends.has(wording) { result }
@@ -225,13 +238,14 @@ pub fn Lookup.depending(self, outcome: Outcome) -> List<Text> {
   }
 
   prove every wording: Text {
-    (any it in beneath { are_alike(it.replaced, wording) })
-      == ruling.saw_replaced(wording, @chapter.corrections, @chapter.rulings)
+    (any it in beneath {
+      are_alike(it.replaced, wording) and ruling.has_none_nearer(it.replaced, wording)
+    }) == ruling.saw_replaced(wording, @chapter.corrections, @chapter.rulings)
   }
 
   chosen = ruling.latest.answers.map(it => it.wording)
   prove every wording: Text { chosen.has(wording) == ruling.latest.chooses(wording) }
-  found = chosen.filter(wording => is_replaced_in(beneath, wording))
+  found = chosen.filter(wording => is_replaced_in(beneath, wording, ruling))
   prove every wording in found {
     chosen.has(wording) and ruling.saw_replaced(wording, @chapter.corrections, @chapter.rulings)
   }
@@ -239,11 +253,14 @@ pub fn Lookup.depending(self, outcome: Outcome) -> List<Text> {
   found
 }
 
-fn is_replaced_in(corrections: [Correction], wording: Str) -> Bool {
-  claim result == any it in corrections { are_alike(it.replaced, wording) }
+fn is_replaced_in(corrections: [Correction], wording: Str, ruling: Ruling) -> Bool {
+  claim result == any it in corrections {
+    are_alike(it.replaced, wording) and ruling.has_none_nearer(it.replaced, wording)
+  }
 
-  key = key_of(wording)
-  corrections.any(it => key_of(it.replaced) == key)
+  corrections.any(
+    it => is_spelling_of(it.replaced, wording) and ruling.may_mean(it.replaced, wording)
+  )
 }
 
 pub fn Lookup.mentioning(self, wordings: [Text]) -> List<Correction> {
@@ -306,7 +323,11 @@ pub fn misspellings(outcome: Outcome, others: [Text], corrections: [Correction])
   claim every wording in result { others.has(wording) }
   claim every wording in others {
     if outcome is :ruled(ruling) {
-      if has_alike(ruling.wordings.filter(it => not ruling.latest.chooses(it)), wording) {
+      if any it in ruling.wordings {
+        not ruling.latest.chooses(it)
+          and are_alike(it, wording)
+          and ruling.has_none_nearer(wording, it)
+      } {
         result.has(wording)
       }
     } else {
@@ -322,14 +343,16 @@ pub fn misspellings(outcome: Outcome, others: [Text], corrections: [Correction])
     key = key_of(it.replacement)
     chosen = ruling.latest.answers.filter(answer => key_of(answer.wording) == key)
     if ruling.latest.chooses(it.replacement) {
-      if key_of(it.replaced) == key { turned_down.add(it.replaced) }
+      if is_spelling_of(it.replaced, it.replacement) { turned_down.add(it.replaced) }
     } else if not chosen.any(answer => spelling.is_capitalized(it.replacement, answer.wording)) {
       turned_down.add(it.replacement)
     }
   }
 
   ruled_out = Spellings(Set.of(ruling.wordings.filter(it => not ruling.latest.chooses(it))))
-  others.filter(it => ruled_out.covers(it) or turned_down.has(it))
+  others.filter(
+    it => turned_down.has(it) or ruled_out.of(it).any(wording => ruling.may_mean(it, wording))
+  )
 }
 
 // The corrections that send a wording which leads here to somewhere else as well.

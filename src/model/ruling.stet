@@ -3,7 +3,7 @@ import server/store
 import ../../share/answer { Answer, are_same, have_wording }
 import ./correction { Correction, Reason, Scope, Wording }
 import ./sets { union_of }
-import ./spellings { Spellings, are_alike, has_alike, key_of }
+import ./spellings { Spellings, are_alike, has_alike, have_same_letters, is_spelling_of, key_of }
 
 // It gives one answer, or one for each of several meanings.
 pub data Decision { id: Text, answers: List<Answer>, reason: Reason, lead_id: Text, at: Moment }
@@ -29,7 +29,7 @@ pub fn Decision.chooses(self, wording: Str) -> Bool { have_wording(@answers, wor
 pub fn Decision.is_by_meaning(self) -> Bool { @answers.size > 1 }
 
 // The answer for the meaning that this correction is for. There's at most one, since no two names
-// are alike.
+// have the same letters.
 pub fn Decision.answers_for(self, correction: Correction) -> List<Answer> {
   claim every answer: Answer {
     result.has(answer) == (@answers.has(answer) and is_for(correction, answer))
@@ -81,6 +81,15 @@ pub fn Decision.added_to(self, wordings: [Text]) -> List<Text> {
   }
 
   all
+}
+
+// Capitals can be alike to two of a ruling's wordings. If they have the very letters of one, as
+// "SCHLIESSEN" has those of "schliessen", they don't mean the other.
+pub fn Ruling.may_mean(self, spelling: Str, wording: Str) -> Bool {
+  claim result == @has_none_nearer(spelling, wording)
+
+  key = key_of(spelling)
+  key_of(wording) == key or not @wordings.any(it => key_of(it) == key)
 }
 
 // The id of the decision that made today's choice. Upholding it doesn't move this.
@@ -186,7 +195,9 @@ fn Ruling.has_choices_swapped_by(self, reading: Reading) -> Bool {
   logged = reading.correction
   if not @is_corrected_by(reading) or not @latest.chooses(logged.replacement) { return false }
   @latest.answers.any(
-    it => it.wording != logged.replacement and key_of(it.wording) == key_of(logged.replaced)
+    it => it.wording != logged.replacement
+      and is_spelling_of(it.wording, logged.replaced)
+      and @may_mean(logged.replaced, it.wording)
   )
 }
 
@@ -195,9 +206,12 @@ fn Ruling.is_choice_opposed(self, chosen: Str, reading: Reading) -> Bool {
   proved require reading.rulings.has(self)
   claim result == @goes_against(chosen, reading.correction, reading.rulings)
 
-  if reading.correction.replacement == chosen { return false }
+  replacement = reading.correction.replacement
+  if replacement == chosen { return false }
   @is_corrected_by(reading)
-    or reading.put_in.any(wording => wording != chosen and @wordings.has(wording))
+    or reading.put_in.any(
+      wording => wording != chosen and @wordings.has(wording) and @may_mean(replacement, wording)
+    )
 }
 
 // Whether this corrects one of the ruling's wordings, and a lead has decided with it in view.
@@ -238,9 +252,9 @@ pub fn Ruling.stance_of(self, reading: Reading) -> Stance {
   }
 
   // Nor can they bring one back by spelling it in a way that no lead has ruled on.
-  claim if is_new
-      and has_alike(rejected, logged.replacement)
-      and not has_own_ruling(logged.replacement, rulings) {
+  claim if is_new and not has_own_ruling(logged.replacement, rulings) and any wording in rejected {
+    are_alike(wording, logged.replacement) and @has_none_nearer(logged.replacement, wording)
+  } {
     result is :challenge
   }
 
@@ -318,16 +332,25 @@ pub spec fn Ruling.covers(self, spelling: Str, rulings: [Ruling]) -> Bool {
   any wording in @wordings { stands_for(spelling, wording, rulings) }
 }
 
+pub spec fn Ruling.has_none_nearer(self, spelling: Str, wording: Str) -> Bool {
+  have_same_letters(spelling, wording)
+    or not any other in @wordings { have_same_letters(spelling, other) }
+}
+
 pub spec fn Ruling.rules_out(self, spelling: Str, rulings: [Ruling]) -> Bool {
   not @latest.chooses(spelling) and any wording in @wordings {
-    not @latest.chooses(wording) and stands_for(spelling, wording, rulings)
+    not @latest.chooses(wording)
+      and stands_for(spelling, wording, rulings)
+      and @has_none_nearer(spelling, wording)
   }
 }
 
 spec fn Ruling.goes_against(self, chosen: Str, logged: Correction, rulings: [Ruling]) -> Bool {
   logged.replacement != chosen
     and (@covers(logged.replaced, rulings) or any wording in @wordings {
-      wording != chosen and stands_for(logged.replacement, wording, rulings)
+      wording != chosen
+        and stands_for(logged.replacement, wording, rulings)
+        and @has_none_nearer(logged.replacement, wording)
     })
 }
 
@@ -336,13 +359,14 @@ spec fn Ruling.swaps_choices(self, logged: Correction, rulings: [Ruling]) -> Boo
     any other in @latest.answers {
       one.wording != other.wording
         and are_alike(one.wording, logged.replaced)
+        and @has_none_nearer(logged.replaced, one.wording)
         and other.wording == logged.replacement
     }
   }
 }
 
 pub spec fn is_for(correction: Correction, answer: Answer) -> Bool {
-  answer.meaning is some(name) and are_alike(name, correction.source_term)
+  answer.meaning is some(name) and have_same_letters(name, correction.source_term)
 }
 
 // NOTES.md's definition, kept apart from `is_opposed_by` so that one slip can't change both.
@@ -375,6 +399,7 @@ pub spec fn Ruling.saw_replaced(
     it.arrival_id() <= @latest.id
       and @covers(it.replaced, rulings)
       and are_alike(it.replaced, wording)
+      and @has_none_nearer(it.replaced, wording)
   }
 }
 

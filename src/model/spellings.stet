@@ -2,25 +2,42 @@
 import ../../share/spelling
 import ./sets { union_of }
 
-// All the spellings of one wording have the same key. It's never none, but as an optional it lets
-// proofs speak of any text's key without showing that the Unicode library returns.
+// Spellings that have the same letters have the same key. It's never none, but as an optional it
+// lets proofs speak of any text's key without showing that the Unicode library returns.
 pub fn key_of(wording: Str) -> Text? { spelling.loose_key(wording) }
 
-pub type Spellings { pub readonly wordings: Set<Text>, by_key: Map<Text?, List<Text>> }
-  claim is_index_of(@by_key, @wordings.keys())
+fn rough_key_of(key: Text?) -> Text? { spelling.rough_key(try key) }
+
+fn in_capitals(spelled: Str, wording: Str) -> Bool? { spelling.is_in_capitals(spelled, wording) }
+
+pub fn is_spelling_of(spelled: Str, wording: Str) -> Bool {
+  claim result == are_alike(spelled, wording)
+
+  spelling.are_alike(spelled, wording)
+}
+
+// It keeps each wording's key, since one wording can have a great many spellings to compare.
+data Keyed { wording: Text, key: Text? }
+
+// Under their rough keys.
+type Index = Map<Text?, List<Keyed>>
+
+pub type Spellings { pub readonly wordings: Set<Text>, index: Index }
+  claim is_index_of(@index, @wordings.keys())
 
 pub fn Spellings.new(take wordings: Set<Text>) -> Spellings {
   claim every wording: Text { result.wordings.has(wording) == wordings.has(wording) }
 
-  var by_key = Map<Text?, List<Text>>()
+  var index: Index = Map()
   listed = wordings.keys()
   for at, wording in listed {
-    invariant is_index_of(by_key, listed[..at])
+    invariant is_index_of(index, listed[..at])
 
-    by_key.get_or_insert(key_of(wording), []).push(wording)
+    key = key_of(wording)
+    index.get_or_insert(rough_key_of(key), []).push(Keyed { wording, key })
   }
 
-  Spellings { wordings, by_key }
+  Spellings { wordings, index }
 }
 
 pub fn Spellings.of(self, wording: Str) -> List<Text> {
@@ -29,7 +46,9 @@ pub fn Spellings.of(self, wording: Str) -> List<Text> {
   }
 
   if @wordings.is_empty() { return [] }
-  @by_key.get(key_of(wording)) else []
+  key = key_of(wording)
+  near = @index.get(rough_key_of(key)) else return []
+  near.filter(it => it.key == key or is_spelling_of(it.wording, wording)).map(it => it.wording)
 }
 
 // The spellings of any of these, apart from themselves.
@@ -46,29 +65,51 @@ pub fn Spellings.variants_of(self, wordings: [Text]) -> List<Text> {
 pub fn Spellings.covers(self, wording: Str) -> Bool {
   claim result == any other in @wordings { are_alike(other, wording) }
 
-  not @wordings.is_empty() and (@wordings.has(wording) or @by_key.has(key_of(wording)))
+  if @wordings.is_empty() { return false }
+  if @wordings.has(wording) { return true }
+  key = key_of(wording)
+  near = @index.get(rough_key_of(key)) else return false
+  near.any(it => it.key == key or is_spelling_of(it.wording, wording))
 }
 
 // ## What's proved
 
-// The proofs know only that a spelling always has the same key. Tests say which spellings share
-// one.
-pub spec fn wording_key(wording: Str) -> Text? {
+// The proofs know only that each wording is alike to those with its key, that being alike goes both
+// ways, and that it never changes. Tests say which spellings are alike.
+pub spec fn are_alike(one: Str, other: Str) -> Bool {
+  have_same_letters(one, other) or is_capitals_of(one, other) or is_capitals_of(other, one)
+}
+
+pub spec fn have_same_letters(one: Str, other: Str) -> Bool {
+  wording_key(one) == wording_key(other)
+}
+
+spec fn wording_key(wording: Str) -> Text? {
   opaque
   if wording.size <= Size.max_items() { key_of(wording) } else { none }
 }
 
-pub spec fn are_alike(one: Str, other: Str) -> Bool { wording_key(one) == wording_key(other) }
+spec fn rough_wording_key(wording: Str) -> Text? { rough_key_of(wording_key(wording)) }
+
+spec fn is_capitals_of(spelled: Str, wording: Str) -> Bool {
+  opaque
+  spelled.size <= Size.max_items()
+    and wording.size <= Size.max_items()
+    and rough_wording_key(spelled) == rough_wording_key(wording)
+    and in_capitals(spelled, wording) == true
+}
 
 pub spec fn has_alike(wordings: [Text], wording: Str) -> Bool {
   any other in wordings { are_alike(other, wording) }
 }
 
-spec fn is_index_of(by_key: Map<Text?, List<Text>>, wordings: [Text]) -> Bool {
-  (every _, found in by_key { found.size > 0 }) and every key: Text? {
-    every wording: Text {
-      (by_key.get(key) is some(found) and found.has(wording))
-        == (wordings.has(wording) and wording_key(wording) == key)
+spec fn is_index_of(index: Index, wordings: [Text]) -> Bool {
+  every rough_key: Text? {
+    every it: Keyed {
+      (index.get(rough_key) is some(found) and found.has(it))
+        == (wordings.has(it.wording)
+          and wording_key(it.wording) == it.key
+          and rough_wording_key(it.wording) == rough_key)
     }
   }
 }

@@ -14,7 +14,7 @@ spec fn Outline.lists(self, wording: Text) -> Bool {
 }
 
 spec fn fits(chapter: Chapter, outcome: Outcome, wording: Text) -> Bool {
-  chapter.covers(outcome, wording)
+  (chapter.covers(outcome, wording) and (outcome is :ruled(_) or not chapter.is_ruled(wording)))
     or not (chapter.is_ruled(wording) or chapter.is_held_back(wording))
 }
 
@@ -111,7 +111,10 @@ proof fn follows_from_entries(chapter: Chapter, entries: [Outline], terms: [Term
 }
 
 spec fn Term.suits(self, chapter: Chapter) -> Bool {
-  (if chapter.is_held_back(@wording) or chapter.is_circling(@wording) { @advice is :wait })
+  (if (chapter.is_held_back(@wording) or chapter.is_circling(@wording))
+      and not chapter.is_ruled(@wording) {
+    @advice is :wait
+  })
     and (if chapter.is_ruled(@wording) { @follows_a_ruling(chapter) })
     and if chapter.has_separate_rulings() {
       every ruling in chapter.rulings {
@@ -134,7 +137,8 @@ proof fn backed_term(chapter: Chapter, entries: [Outline], term: Term) {
   claim term.suits(chapter)
 
   wording = term.wording
-  if chapter.is_held_back(wording) or chapter.is_circling(wording) {
+  if (chapter.is_held_back(wording) or chapter.is_circling(wording))
+      and not chapter.is_ruled(wording) {
     held_back_wording(chapter, wording)
     prove every entry in entries {
       if entry.lists(wording) { entry.outcome is :unsettled(_) }

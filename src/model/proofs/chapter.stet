@@ -89,7 +89,7 @@ pub proof fn circling_wording(chapter: Chapter, wording: Text) {
 
 pub proof fn held_back_wording(chapter: Chapter, wording: Text) {
   require chapter.is_held_back(wording)
-  claim not chapter.is_ruled(wording)
+  claim not has_own_ruling(wording, chapter.rulings)
   claim if chapter.outcomes() returns outcomes {
     any outcome in outcomes { outcome is :unsettled(circle) and has_alike(circle, wording) }
   }
@@ -115,11 +115,11 @@ pub proof fn fair_answer(chapter: Chapter, outcome: Outcome) {
   }
 }
 
-// Whether a wording is ruled on doesn't depend on how it's spelled.
+// No spelling of a circle's wording is itself one of a ruling's.
 pub proof fn spelling_of(chapter: Chapter, outcome: Outcome, spelling: Text) {
   require chapter.outcomes() returns _, chapter.outcomes().has(outcome)
   require has_alike(outcome.wordings(), spelling)
-  claim chapter.is_ruled(spelling) == (outcome is :ruled(_))
+  claim if outcome is :ruled(_) { chapter.is_ruled(spelling) }
   claim if has_own_ruling(spelling, chapter.rulings) { outcome is :ruled(_) }
   claim if outcome is not :agreed(_) {
     chapter.covers(outcome, spelling)
