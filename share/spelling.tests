@@ -5,22 +5,75 @@ fn all_chars() -> List<Char> {
     .filter(char => unicode.category(char) is not (:unassigned | :private_use))
 }
 
-// These show nothing by themselves, but change how the characters next to them are drawn: joiners,
-// fillers, variation selectors and the tags of a flag.
-fn shapes_its_neighbors(char: Char) -> Bool {
-  char is '\u{34f}' | '\u{115f}'..='\u{1160}' | '\u{17b4}'..='\u{17b5}' | '\u{180b}'..='\u{180f}'
-    or char is '\u{200c}'..='\u{200d}' | '\u{3164}' | '\u{fe00}'..='\u{fe0f}' | '\u{ffa0}'
-    or char is '\u{e0020}'..='\u{e007f}' | '\u{e0100}'..='\u{e01ef}'
+// Unicode lists most of these. The others are control codes, and marks that stand in for a note or
+// a picture.
+fn shows_nothing(char: Char) -> Bool {
+  unicode.is_default_ignorable(char)
+    or (unicode.category(char) is :control and not char.is_space())
+    or char is '\u{fff9}'..='\u{fffc}'
+}
+
+pub fn unseen_chars() -> List<Char> { all_chars().filter(shows_nothing) }
+
+// In scripts that spell with no joiner or variation selector.
+pub const plain_wordings: List<Text> = [
+  "log in", "Acme™ 2.0", "l’été", "σύνδεση", "вход", "כניסה", "ログイン", "로그인", "เข้าสู่",
+]
+
+// The wording with something put before one of its characters, or after them all.
+pub fn with_inserted(wording: Str, inserted: Str) -> List<Text> {
+  starts = unicode.char_indices(wording).list().map(it => Int(it.0)) + [wording.size]
+  starts.map(at => "{wording[..at]}{inserted}{wording[at..]}")
 }
 
 test "a character is left out of a wording just if nobody could see that it's there" {
-  mistaken = all_chars().filter(char => {
-    is_control = unicode.category(char) is :control and not char.is_space()
-    shows_nothing = unicode.is_default_ignorable(char) or is_control
-    (tidy("a{char}b") == "ab") != (shows_nothing and not shapes_its_neighbors(char))
-  })
-
+  mistaken = all_chars().filter(char => (tidy("a{char}b") == "ab") != shows_nothing(char))
   expect mistaken.map(char => Int(u32(char)).hex(4)) == []
+}
+
+test "no character that shows nothing makes another wording, wherever it's put" {
+  for char in unseen_chars() {
+    for wording in plain_wordings {
+      disguised = with_inserted(wording, "{char}") + with_inserted(wording, "\u{200d}{char}{char}")
+      expect disguised.filter(it => loose_key(it) != loose_key(wording)) == []
+    }
+  }
+
+  expect tidy("log\u{2800}in\u{2800}") == "log in"
+}
+
+test "a script that spells with some of them doesn't count the others" {
+  for char in unseen_chars() {
+    is_selector = char is '\u{fe00}'..='\u{fe0d}' | '\u{e0100}'..='\u{e01ef}'
+    expect (loose_key("登{char}录") == "登录") != is_selector
+    for wording in ["سیستم", "नमक"] {
+      expect (loose_key("{char}{wording}{char}") == wording) != (char == '\u{200d}')
+    }
+
+    expect (loose_key("می{char}شود") == "میشود") != (char is '\u{200c}' | '\u{200d}')
+  }
+
+  expect tidy("می\u{200c}\u{200c}شود") == "می\u{200c}شود"
+}
+
+test "a joiner or a selector that changes how a wording is drawn is saved with it" {
+  wording = each(
+    "می\u{200c}خواهم",
+    "ه\u{200d}.ش",
+    "خانهٔ\u{200c}ما",
+    "क्\u{200d}ष",
+    "অ্যাপ র\u{200d}\u{09cd}যাম",
+    "അവന്\u{200d}",
+    "ශ්\u{200d}රී",
+    "ᠬᠠᠷ\u{180e}ᠠ ᠠ\u{180b}",
+    "葛\u{e0100}飾",
+    "ל\u{5b7}\u{34f}\u{5b4}ם",
+    "❤\u{fe0f}\u{200d}🔥 👩🏽\u{200d}💻 1\u{fe0f}\u{20e3}",
+    "🏴\u{e0067}\u{e0062}\u{e0073}\u{e0063}\u{e0074}\u{e007f}",
+  )
+
+  expect tidy(wording) == wording
+  expect loose_key(wording) != name_key(wording)
 }
 
 test "no character that may show nothing makes a different name" {

@@ -1,4 +1,4 @@
-import ../../share/spelling { Spelling, is_nearest }
+import ../../share/spelling { Spelling, is_nearest, plain_wordings, unseen_chars, with_inserted }
 
 fn term(wording: Str, advice: Advice) -> Term { Term { wording, advice, headword: wording } }
 
@@ -19,6 +19,25 @@ test "a wording is found whole, whatever its capitals, spaces and apostrophes" {
   expect marked("L’accès, l'acces", ["l'accès"]) == "[L’accès=l'accès], l'acces"
   expect marked("log\u{202c} in", ["\u{202a}log in"]) == "[log\u{202c} in=\u{202a}log in]"
   expect marked("Waren\u{ad}korb", ["Korb", "Warenkorb"]) == "[Waren\u{ad}korb=Warenkorb]"
+}
+
+test "no character that shows nothing hides a wording, in the draft or in the book" {
+  // Most of them are variation selectors and tags, so a few of those stand for the rest.
+  for char in unseen_chars().filter(it => it < '\u{e0022}' or it == '\u{e0100}') {
+    for wording in plain_wordings {
+      missed = with_inserted(wording, "{char}").filter(it => {
+        mark_up("({it})", [term(wording, :wait)]).found != [wording]
+          or mark_up(wording, [term(it, :wait)]).found != [it]
+      })
+
+      expect missed == []
+    }
+  }
+}
+
+test "a wording isn't found without a joiner that it's spelled with" {
+  (joined, apart) = each(("میشود", "می\u{200c}شود"), ("កខ", "ក\u{200c}ខ"))
+  expect marked(joined, [apart]) == joined and marked(apart, [joined]) == apart
 }
 
 test "a Turkish wording is found at the start of a sentence" {
