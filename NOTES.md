@@ -57,7 +57,7 @@ A wording's *spellings* differ only in capitals or the shape of an apostrophe. A
 - Another spelling of a ruling's choice counts as that choice, and has no row in the CSV. It's told to change only if it's also a spelling of a ruled-out wording, was corrected to the chosen spelling, or was proposed for the ruling with more than a first capital added. It then gets every answer.
 - Capitals that could be the wordings of two disputes are listed in both, and can challenge each. If one is a ruling and the other a circle, the CSV gives them the ruling's advice alone. A single capital is no word in capitals, so "Η" isn't "ή".
 - If an earlier release gave two spellings a ruling each, a third spelling is covered by both. Once it's logged it can get both answers, and a correction of it can challenge both.
-- Extra spaces, invisible characters and how an accent was typed never make a different wording. Accents do, and so do the joiners and variation selectors that some scripts spell with.
+- Extra spaces, invisible characters and how an accent was typed never make a different wording. Accents do, and so do joiners and variation selectors where a script spells with them (README.md, Limits). The empty Braille cell counts as a space.
 - A wording that differs from one in the book only in capitals or the shape of an apostrophe is logged as the book has it, unless the reviewer asks to keep their spelling, or that difference is the correction. If the book has several spellings, the log and the draft check take the nearest. But if one is ruled out, the draft check holds any spelling that the book lacks to that one.
 - A wording is logged as it was typed if the book's spelling would take it into or out of a circle or a ruling, or if it's in capitals that fit two of the book's wordings and have the letters of neither.
 - The log form shows no list of wordings when it has none to suggest.

@@ -11,6 +11,11 @@ Everyone can see each circle drawn, and a table of who keeps undoing whom. NOTES
 ## Limits
 - A ruling or an unsettled circle covers its wordings in every *spelling*: with any capitals, and either shape of apostrophe. So "sie" can't stay right once "Sie" is ruled out, unless a lead chose "sie" itself.
 - Capitals can lose something, as "SCHLIESSEN" does of "schließen" and "ΣΥΝΔΕΣΗ" of "σύνδεση", so they may fit two wordings. **They count as every wording that they could be.** "MASSE" has to change or wait if either "Maße" or "Masse" does, and "ΠΟΤΕ" if either "πότε" or "ποτέ" does, though each pair stays two wordings. The exception is where one entry is about both, and the capitals have the very letters of one: once "schliessen" is chosen over "schließen", "SCHLIESSEN" is right.
+- A character that shows nothing makes no other wording, except where a script spells with it. So a wording can still be disguised by one of these:
+  - Joiners count in Persian, Arabic, the scripts of India and any other that may use them: U+200C between two letters, and U+200D beside one. They don't in Latin, Greek, Cyrillic, Armenian, Georgian, Hebrew, Ethiopic, Thai, Lao, Chinese, Japanese or Korean.
+  - Variation selectors count after a Chinese character or a Myanmar or Mongolian letter, and U+034F does before a Hebrew point.
+  - What joins two emoji or makes a flag counts too. A sign's emoji form, as of ™, is only another spelling.
+- A saved correction is never rewritten. If an earlier release kept such a character in it, or capitals that it didn't match, rulings and circles cover it as another spelling, but it closes no circle.
 - After a ruling between two spellings, only the very one that was chosen is right, even at the start of a sentence. So once "e-mail" is chosen over "E-Mail", the draft "E-mail us" is told to use "e-mail".
 - The draft check can't tell which meaning a draft has, so it gives each answer with its meaning.
 - The draft check finds wordings that overlap, by one rule for all scripts. In those without spaces that can raise a false alarm, where the end of one word and the start of the next spell a wording of the book.

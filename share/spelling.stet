@@ -4,24 +4,79 @@ import unicode
 
 // Removes the differences that nobody can see, which often come with text that's pasted.
 pub fn tidy(text: Str) -> Text {
+  var kept = "", base = ' ', unseen = List<Char>()
+  for char in "{text} ".chars {
+    if is_unseen(char) {
+      unseen.push(char)
+      continue
+    }
+
+    for it in unseen {
+      is_repeated = kept.ends_with("{it}") and not is_tag(it)
+      if has_effect(it, base, char) and not is_repeated { kept.push_char(it) }
+    }
+
+    unseen.clear()
+    shown = if is_space(char) { ' ' } else { char }
+    kept.push_char(shown)
+    if unicode.script(shown) is not :inherited { base = shown }
+  }
+
+  unicode.nfc(unicode.words(kept).join(" "))
+}
+
+// Whether it shows nothing by itself: a soft hyphen, a mark of direction, a joiner or the like.
+fn is_unseen(char: Char) -> Bool {
+  unicode.is_default_ignorable(char)
+    or (unicode.category(char) is :control and not char.is_space())
+    or char is '\u{fff9}'..='\u{fffc}'
+}
+
+fn is_tag(char: Char) -> Bool { char is '\u{e0020}'..='\u{e007f}' }
+
+// The empty Braille cell looks like one too.
+pub fn is_space(char: Char) -> Bool { char.is_space() or char == '\u{2800}' }
+
+// Whether an unseen character can change how its neighbors are drawn. `base` is the character
+// before it, apart from any accents.
+fn has_effect(unseen: Char, base: Char, next: Char) -> Bool {
+  script = unicode.script(base)
+  match unseen {
+    '\u{200c}' => uses_joiners(base) and uses_joiners(next)
+    '\u{200d}' =>
+      uses_joiners(base) or uses_joiners(next) or (is_picture(base) and is_picture(next))
+    '\u{34f}' => script is :hebrew and unicode.mark_category(next) is not none
+    '\u{180b}'..='\u{180f}' => script is :mongolian
+    '\u{fe00}'..='\u{fe0d}' | '\u{e0100}'..='\u{e01ef}' => script is :han | :myanmar
+    '\u{fe0e}' | '\u{fe0f}' => (base > '\u{7f}' and script is :common) or next == '\u{20e3}'
+    else => is_tag(unseen) and base == '🏴'
+  }
+}
+
+// A script that isn't known to do without them keeps them, so that no spelling is damaged.
+fn uses_joiners(char: Char) -> Bool {
+  script = unicode.script(char)
+  script is not (:common | :inherited | :unknown | :latin | :greek | :cyrillic | :armenian)
+    and script is not (:georgian | :hebrew | :ethiopic | :thai | :lao)
+    and script is not (:han | :hiragana | :katakana | :bopomofo | :hangul)
+}
+
+fn is_picture(char: Char) -> Bool {
+  char >= '←' and unicode.category(char) is :other_symbol | :modifier_symbol | :math_symbol
+}
+
+// Leaves out even those that a script spells with.
+pub fn without_unseen(text: Str) -> Text {
   var visible = ""
   for char in text.chars {
-    if not is_invisible(char) { visible.push_char(char) }
+    if not is_unseen(char) { visible.push_char(char) }
   }
 
-  unicode.nfc(unicode.words(visible).join(" "))
+  visible
 }
 
-// A soft hyphen, a mark of direction, a control code or the like. The zero-width joiners and the
-// Mongolian vowel separator aren't, since scripts spell with them, and nor are a flag's tags.
-pub fn is_invisible(char: Char) -> Bool {
-  if char is '\u{200c}' | '\u{200d}' | '\u{180e}' | '\u{e0020}'..='\u{e007f}' { return false }
-  match unicode.category(char) {
-    :format => unicode.is_default_ignorable(char)
-    :control => not char.is_space()
-    else => false
-  }
-}
+// A sign's emoji form is saved as it was typed, but is only another spelling of the sign.
+fn without_emoji_forms(text: Str) -> Text { text.replace("\u{fe0f}", "").replace("\u{fe0e}", "") }
 
 // Whether these are spellings of one wording. Capitals can lose what tells two wordings apart, so
 // "MASSE" is alike to both "Masse" and "Maße", which aren't alike to each other.
@@ -35,7 +90,11 @@ pub fn are_alike(one: Str, other: Str) -> Bool {
 // Two wordings have the same key if they have the same letters, whatever their capitals or the
 // shape of an apostrophe.
 pub fn loose_key(text: Str) -> Text {
-  if is_plain(text) { unicode.lower(text) } else { straightened(lowered(tidy(text))) }
+  if is_plain(text) {
+    unicode.lower(text)
+  } else {
+    straightened(lowered(tidy(without_emoji_forms(text))))
+  }
 }
 
 // Whether the text has nothing to tidy or straighten, which is quick to tell for common alphabets.
@@ -66,7 +125,7 @@ pub fn rough_key(key: Str) -> Text {
 // may only begin a sentence, where "Η" is another word than "ή".
 pub fn is_in_capitals(spelled: Str, wording: Str) -> Bool {
   (words, smalls) = (words_of(spelled), words_of(wording).map(word => lowered(word)))
-  if words.size != smalls.size or tidy(spelled).char_count() == 1 { return false }
+  if words.size != smalls.size or without_unseen(spelled).char_count() == 1 { return false }
   for i, word in words {
     is_same = lowered(word) == smalls[i]
     if not is_same and not capitals_of(smalls[i]).has(unicode.nfd(word.replace("İ", "I"))) {
@@ -78,7 +137,9 @@ pub fn is_in_capitals(spelled: Str, wording: Str) -> Bool {
 }
 
 fn words_of(text: Str) -> List<Text> {
-  unicode.split_where(tidy(text), char => not unicode.is_word_char(char)).map(word => Text(word))
+  unicode
+    .split_where(tidy(without_emoji_forms(text)), char => not unicode.is_word_char(char))
+    .map(word => Text(word))
 }
 
 // Greek capitals drop their accents. Where one set two vowels apart, careful writers put dots on
@@ -126,14 +187,7 @@ pub fn is_capitalized(spelled: Str, wording: Str) -> Bool {
 
 // For the names of people, clients and languages. A joiner or a variation selector may show
 // nothing, so it mustn't be all that tells two of them apart.
-pub fn name_key(name: Str) -> Text {
-  var visible = ""
-  for char in name.chars {
-    if not unicode.is_default_ignorable(char) { visible.push_char(char) }
-  }
-
-  loose_key(visible)
-}
+pub fn name_key(name: Str) -> Text { loose_key(without_unseen(name)) }
 
 // A search ignores accents as well.
 pub fn search_key(text: Str) -> Text { text_search.fold(loose_key(text)) }

@@ -39,7 +39,7 @@ test "no character that shows nothing makes another wording, wherever it's put" 
     }
   }
 
-  expect tidy("log\u{2800}in\u{2800}") == "log in"
+  expect tidy("log\u{2800}in\u{2800}\u{fe0f}") == "log in"
 }
 
 test "a script that spells with some of them doesn't count the others" {
@@ -53,7 +53,7 @@ test "a script that spells with some of them doesn't count the others" {
     expect (loose_key("می{char}شود") == "میشود") != (char is '\u{200c}' | '\u{200d}')
   }
 
-  expect tidy("می\u{200c}\u{200c}شود") == "می\u{200c}شود"
+  expect tidy("می\u{200c}\u{200b}\u{200c}شود") == "می\u{200c}شود"
 }
 
 test "a joiner or a selector that changes how a wording is drawn is saved with it" {
@@ -88,7 +88,7 @@ test "every capital is the same as its small letter" {
 }
 
 test "the short cut for plain text gives the same key" (drawn: Text) {
-  expect loose_key(drawn) == straightened(lowered(tidy(drawn)))
+  expect loose_key(drawn) == straightened(lowered(tidy(without_emoji_forms(drawn))))
 }
 
 test "no character, and no way to space it, gets the wrong key by the short cut" {

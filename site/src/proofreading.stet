@@ -68,6 +68,9 @@ fn is_spelled(term: Term, written: Str) -> Bool {
 // about both, as when a lead chose "ss" over "ß", they're the one whose very letters they have.
 fn meant(spellings: [Pattern], written: Str) -> Term {
   if spellings.size == 1 { return spellings[0].term }
+
+  // An earlier release could save two wordings that differ only in what's now tidied away.
+  if spellings.first_where(it => it.term.wording == written) is some(exact) { return exact.term }
   typed = spelling.tidy(written)
   var by_key = Map<Text, List<Pattern>>()
   for it in spellings {
@@ -139,21 +142,27 @@ fn index_of(terms: [Term]) -> Index {
 fn tokens_of(text: Str) -> List<Token> {
   var runs = List<(Kind, Text)>()
   for character in unicode.graphemes(text) {
-    char = character.chars.list().first() else panic("a character isn't empty")
-    kind = kind_of(char)
-    continues_run = runs.last() is some((last, _))
-      and (spelling.is_invisible(char) or (kind == last and kind != :single))
+    first = spelling.without_unseen(character).chars.list().first()
+    kind = first.map(char => kind_of(char)) else :single
+
+    // A mark only comes by itself if something unseen has parted it from its letter.
+    is_attached = first.map(char => unicode.mark_category(char) is not none) else true
+    continues_run =
+      runs.last() is some((last, _)) and (is_attached or (kind == last and kind != :single))
     if not continues_run { runs.push((kind, "")) }
     runs[runs.size - 1].1.add(character)
   }
 
-  runs.map(((_, run)) => Token { text: run, key: spelling.rough_key(spelling.loose_key(run)) })
+  runs.map(((_, run)) => Token {
+    text: run,
+    key: spelling.rough_key(spelling.loose_key(spelling.without_unseen(run))),
+  })
 }
 
 type Kind = word | space | single
 
 fn kind_of(char: Char) -> Kind {
-  if char.is_space() { return :space }
+  if spelling.is_space(char) { return :space }
   if unicode.is_word_char(char) and not is_unspaced(char) { :word } else { :single }
 }
 

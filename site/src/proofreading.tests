@@ -40,6 +40,10 @@ test "a wording isn't found without a joiner that it's spelled with" {
   expect marked(joined, [apart]) == joined and marked(apart, [joined]) == apart
 }
 
+test "wordings that were saved with and without an unseen character each keep their advice" {
+  expect marked("ok\u{200d}, ok", ["ok", "ok\u{200d}"]) == "[ok\u{200d}=ok\u{200d}], [ok=ok]"
+}
+
 test "a Turkish wording is found at the start of a sentence" {
   expect marked("İptal edin", ["iptal"]) == "[İptal=iptal] edin"
 }
@@ -89,7 +93,7 @@ fn letters_of(script: Str) -> List<Char> {
 
 test "a wording in an unspaced script is found, whatever its last letter and what follows" {
   script = each("Hiragana", "Katakana", "Hangul", "Thai", "Lao", "Khmer", "Myanmar")
-  letters = letters_of(script).filter(it => not spelling.is_invisible(it))
+  letters = letters_of(script).filter(it => not unicode.is_default_ignorable(it))
   missed = letters.filter(last => {
     wording = spelling.tidy("{letters[0]}{last}")
     draft = "A{unicode.nfd(wording)}1"
