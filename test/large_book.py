@@ -1,33 +1,14 @@
 #!/usr/bin/env python3
 """Fills the built server with years' worth of corrections, and checks and times its answers."""
-import http.client
 import itertools
-import json
-import os
 import random
-import subprocess
 import time
-import uuid
 from concurrent.futures import ThreadPoolExecutor
+
+from built_server import call, running
 
 CLIENTS, PAIRS_PER_CLIENT, CIRCLE_SIZE = 20, 475, 500
 TANGLE_SIZE = 1500
-LOGIN = {"email": "lead@example.com", "password": "a-long-test-password"}
-headers = {"content-type": "application/json", "origin": os.environ["URL"].rstrip("/")}
-
-
-def call(route, **arguments):
-    connection = http.client.HTTPConnection("127.0.0.1", int(os.environ["PORT"]), timeout=60)
-    once = {"idempotency-key": str(uuid.uuid4())}
-    body = json.dumps(arguments, ensure_ascii=False).encode()
-    connection.request("POST", f"/_calls/{route}", body, headers | once)
-    reply = connection.getresponse()
-    body = reply.read()
-    connection.close()
-    assert reply.status == 200, (route, reply.status, body)
-    if cookies := reply.headers.get_all("set-cookie"):
-        headers["cookie"] = "; ".join(cookie.split(";")[0] for cookie in cookies)
-    return json.loads(body)
 
 
 def timed(route, **arguments):
@@ -39,15 +20,6 @@ def timed(route, **arguments):
 
 def recommended(entry):
     return [it["wording"] for it in entry["answers"]]
-
-
-def sign_in_once_started():
-    for _ in range(300):
-        try:
-            return call("account/sign_in", **LOGIN)
-        except ConnectionRefusedError:
-            time.sleep(0.1)
-    raise TimeoutError("the server didn't start")
 
 
 def log_all(steps, **options):
@@ -191,19 +163,12 @@ def check_meanings():
     assert timed("corrections/meanings", scope=scope, replaced="HUB", replacement="") == names
 
 
-settings = {"ADMIN_EMAIL": LOGIN["email"], "ADMIN_PASSWORD": LOGIN["password"]}
-with open("server.log", "w") as output:
-    server = subprocess.Popen([os.environ["PROGRAM"]], env=os.environ | settings, stdout=output, stderr=output)
-    try:
-        sign_in_once_started()
-        scope = fill()
-        check(scope)
-        check_moves(scope)
-        check_long_text(scope)
-        for name, steps in tangles():
-            check_tangle(name, steps)
-        check_spellings()
-        check_meanings()
-    finally:
-        server.terminate()
-        server.wait()
+with running():
+    scope = fill()
+    check(scope)
+    check_moves(scope)
+    check_long_text(scope)
+    for name, steps in tangles():
+        check_tangle(name, steps)
+    check_spellings()
+    check_meanings()
