@@ -36,6 +36,7 @@ A wording's *spellings* differ only in capitals or the shape of an apostrophe. A
 - Corrections form a circle only within the same client and language.
 - The book never recommends a wording that's in an unsettled circle or ruled out, in any spelling, unless a lead chose that very spelling.
 - A wording that was chosen by meaning is never recommended or called right without its meaning, or for another meaning, on any screen or in the CSV.
+- What the page shows of a correction or a ruling never reads as its opposite. Wordings, meanings and source terms that stand side by side come in the order that English ones would, whichever way their script runs.
 - The draft check never passes a wording that has to change, has to wait or depends on the meaning, unless it's inside a longer wording of the book.
 
 ### Rulings

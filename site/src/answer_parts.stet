@@ -1,15 +1,16 @@
 // The book's answers, in words. Each of these gives a wording's meaning along with it.
 import locale
 import ../../share/answer { Answer }
+import ./quoting { quoted }
 
 // What follows a wording, to say which of these answers' meanings it's for. It's empty if none.
 pub fn for_meanings(answers: [Answer]) -> Text {
-  names = answers.filter_map(it => it.meaning.map(name => "“{name}”"))
+  names = answers.filter_map(it => it.meaning.map(name => quoted(name)))
   if names.is_empty() { "" } else { " for {names.join(" or ")}" }
 }
 
 pub fn quoted_answers(answers: [Answer]) -> Text {
-  locale.list(answers.map(it => "“{it.wording}”{for_meanings([it])}"), :conjunction)
+  locale.list(answers.map(it => "{quoted(it.wording)}{for_meanings([it])}"), :conjunction)
 }
 
 // Wordings and meanings can be in any script, so each is kept in its own direction.

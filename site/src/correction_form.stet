@@ -8,6 +8,7 @@ import ../../src/model/correction { Scope, SourceTerm, Wording }
 import ../../src/model/effect { Effect }
 import ./answer_parts { quoted_answers }
 import ./layout { Field }
+import ./quoting { quoted }
 
 pub view CorrectionForm(scope: Scope?) {
   var replaced = ""
@@ -138,7 +139,7 @@ pub view Forecast(
       <EffectNotice effect={preview.effect}/>
       if preview.is_respelled {
         <p class="muted">
-          "To match the book's spelling, this will be {verb} as “{preview.replaced}” → “{preview.replacement}”."
+          "To match the book's spelling, this will be {verb} as {quoted(preview.replaced)} → {quoted(preview.replacement)}."
         </p>
       }
       if preview.is_respelled or @keeps_spelling {
@@ -155,10 +156,10 @@ view EffectNotice(effect: Effect) {
   match effect {
     :ordinary => {}
     :closes_circle(wordings) => <p class="alert danger">
-      "This closes a circle. The book won't recommend {quoted(wordings)} until a lead rules."
+      "This closes a circle. The book won't recommend {any_of(wordings)} until a lead rules."
     </p>
     :touches_circle(wordings) => <p class="alert warning">
-      "Reviewers already disagree over {quoted(wordings)}. The lead will see this when they rule."
+      "Reviewers already disagree over {any_of(wordings)}. The lead will see this when they rule."
     </p>
     :challenges(answers) => <p class="alert warning">
       "A lead chose {quoted_answers(answers)}. This will be shown as a challenge, and the ruling stands."
@@ -170,6 +171,6 @@ view EffectNotice(effect: Effect) {
   }
 }
 
-fn quoted(wordings: [Text]) -> Text {
-  locale.list(wordings.map(wording => "“{wording}”"), :disjunction)
+fn any_of(wordings: [Text]) -> Text {
+  locale.list(wordings.map(wording => quoted(wording)), :disjunction)
 }

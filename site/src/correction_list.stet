@@ -7,6 +7,7 @@ import ../../src/corrections
 import ../../src/entries { ShownCorrection }
 import ./answer_parts { quoted_answers }
 import ./move_dialog { Sighting }
+import ./quoting { quoted }
 
 // Draws nothing if there are none.
 pub view CorrectionList(title: Str, about: Str = "", shown: List<ShownCorrection>, ...div) {
@@ -29,7 +30,7 @@ pub view Change(replaced: Str, replacement: Str) {
 
 pub view MoveOrWithdraw(shown: Sighting) {
   fn withdraw(take seen: Sighting) {
-    detail = "“{seen.replaced}” → “{seen.replacement}” will be taken out of the book."
+    detail = "{quoted(seen.replaced)} → {quoted(seen.replacement)} will be taken out of the book."
     if await dialog.confirm(
       "Withdraw this correction?",
       detail: detail,

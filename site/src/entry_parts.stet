@@ -4,6 +4,7 @@ import ../../share/answer { have_wording }
 import ../../src/model/correction { Scope }
 import ../../src/summary { Status, Summary }
 import ./answer_parts { Answers }
+import ./quoting { quoted }
 
 pub fn entry_link(scope: Scope, wording: Str) -> Href {
   "/entries/{scope.client_id}/{scope.language_id}?wording={wording}"
@@ -60,11 +61,13 @@ pub view Advice(entry: Summary) {
     </p>
   }
   for i, fork in entry.forks key i {
-    <p class="aside">"“{fork.replaced}” has also been corrected to “{fork.replacement}”."</p>
+    <p class="aside">
+      "{quoted(fork.replaced)} has also been corrected to {quoted(fork.replacement)}."
+    </p>
   }
   if not entry.leaving.is_empty() {
     <p class="aside">
-      "Proposed, but not adopted: {Set.of(entry.leaving.map(arrow => "“{arrow.replacement}”")).keys().join(", ")}"
+      "Proposed, but not adopted: {Set.of(entry.leaving.map(arrow => quoted(arrow.replacement))).keys().join(", ")}"
     </p>
   }
 }
@@ -78,6 +81,9 @@ view Struck(wordings: List<Text>) {
 
 pub fn place_of(entry: Summary) -> Text {
   var parts: List<Text> = [entry.client, entry.language]
-  if not entry.source_terms.is_empty() { parts.push("for “{entry.source_terms.join("”, “")}”") }
+  if not entry.source_terms.is_empty() {
+    parts.push("for {entry.source_terms.map(term => quoted(term)).join(", ")}")
+  }
+
   parts.join(" · ")
 }

@@ -9,6 +9,7 @@ import ./correction_list { CorrectionList }
 import ./entry_parts { Advice, Headline, StatusBadge, place_of }
 import ./layout { Shell }
 import ./meaning_fields { source_terms_of }
+import ./quoting { quoted }
 import ./ruling_form { RulingForm }
 
 // An entry is found by any of its wordings, so a link to a circle still works once it's ruled on.
@@ -50,7 +51,7 @@ pub view EntryPage(wording: Text, found: Detail?) {
     </div>
   } else {
     <div class="empty">
-      <h1>"“{wording}” isn't in the book"</h1>
+      <h1>"{quoted(wording)} isn't in the book"</h1>
       <p>"Its corrections may have been moved or withdrawn."</p>
       <a href="/">"Go to the book"</a>
     </div>

@@ -5,6 +5,7 @@ import ./correction_list { CorrectionList }
 import ./entry_screen { EntryPage }
 import ./layout { Heading, Shell }
 import ./meaning_fields { source_terms_of }
+import ./quoting { quoted }
 import ./ruling_form { RulingForm }
 
 // Once a ruling or a circle covers the wording, this shows that entry in place of the form.
@@ -18,7 +19,7 @@ view OpeningScreen(
 
   if @opening is some(opening) {
     <Heading
-      title="Rule on “{wording}”"
+      title="Rule on {quoted(wording)}"
       about="{opening.client} · {opening.language}. It's in no circle, so the book follows its corrections until you rule."
     />
     <div class="with-aside">
