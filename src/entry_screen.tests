@@ -4,6 +4,7 @@ import server/scenarios { becomes_true, wait }
 import ./agency { Agency, in_a_circle, split, split_answers }
 import ./main { play }
 import ./people { invited }
+import ./corrections
 
 with scenarios, test_tabs
 
@@ -125,6 +126,28 @@ test "an entry opens whatever characters its wording has" {
     tab = team.bo.open_tab("/")
     tab.click("Use Q&A/50% + #1? تم")
     expect tab.texts(css("#corrections .change")) == ["FAQ → Q&A/50% + #1? تم"]
+  })
+}
+
+test "a link to advice that's gone shows what became of it, and so does a tab that's left open" {
+  play(() => {
+    team = Agency()
+    id = team.logged(team.ann, "Handy", "Smartphone")
+    tab = team.bo.open_tab("/")
+    tab.click("Use Smartphone")
+    link = tab.address()
+    heading = each("Use Handy", "Handy or Mobiltelefon?", "“Smartphone” isn't in the book")
+    match heading {
+      "Use Handy" => team.lead.send(team.ruling_on("Handy", "Handy"))
+      "Handy or Mobiltelefon?" => {
+        team.log(team.ann, "Handy", "Mobiltelefon")
+        team.log(team.bo, "Mobiltelefon", "Handy")
+      }
+      else => team.ann.send(Server.corrections.withdraw(id))
+    }
+
+    expect becomes_true(15s, () => tab.texts(css("h1")) == [heading])
+    expect team.ann.open_tab(link).texts(css("h1")) == [heading]
   })
 }
 
