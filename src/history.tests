@@ -12,7 +12,7 @@ import ./main { play }
 import ./model/advice { Advice }
 import ./model/correction { Scope }
 import ./people { invited }
-import ./plain_book { Logged, PlainBook, distinct_sorted, fault_in, in_order }
+import ./plain_book { Logged, PlainBook, distinct_sorted, fault_in, in_order, is_alike }
 import ./rulings { Dispute }
 
 with scenarios
@@ -393,9 +393,15 @@ fn expect_same_entries(lead: TestClient, place: Place) {
   for wording in wordings {
     expect_same_opening(lead, place, wording)
     found = lead.send(Server.entries.one(place.scope, wording))
-    is_known = model.wordings().has(wording) and model.only_proposed_for(wording).is_empty()
-    expect (found is not none) == is_known
+    expect (found is not none) == model.wordings().any(it => is_alike(it, wording))
     detail = found else continue
+    sides = detail.corrections.flat_map(it => [Text(it.replaced), Text(it.replacement)])
+    if not model.wordings().has(wording) {
+      expect sides.any(it => is_alike(it, wording))
+      continue
+    }
+
+    expect sides.has(wording)
     disputed = model.disputed_with(wording)
     listed = model.listed_under(detail.summary.wordings)
     expect detail.corrections.map(it => it.id) == listed.map(it => it.id)
@@ -418,7 +424,13 @@ fn expect_same_entries(lead: TestClient, place: Place) {
     if disputed.is_empty() {
       given = detail.summary.narrowed.first_where(it => it.wording == wording)?.answers
         else detail.summary.answers
-      expect given.all(it => model.answers_for(wording).has(it))
+      proposed_for = model.only_proposed_for(wording)
+      if proposed_for.is_empty() {
+        expect given.all(it => model.answers_for(wording).has(it))
+      } else {
+        expect proposed_for.any(it => given == model.answers_for(it))
+      }
+
       continue
     }
 

@@ -16,7 +16,7 @@ pub data Logged {
 
 // Whether two spellings are of one wording. The tests' only letters are ASCII's and ß, and they
 // have no wording with a small ss.
-fn is_alike(one: Str, other: Str) -> Bool { in_capitals(one) == in_capitals(other) }
+pub fn is_alike(one: Str, other: Str) -> Bool { in_capitals(one) == in_capitals(other) }
 
 fn in_capitals(text: Str) -> Text { text.replace("’", "'").replace("ß", "SS").upper_ascii() }
 

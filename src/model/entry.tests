@@ -39,6 +39,12 @@ test "no correction is lost, and no advice is made up" (steps: List<(Letter, Let
   expect entries.map(entry => entry.outcome) == chapter.outcomes()
   for correction in chapter.corrections {
     expect (find(chapter, correction.replaced) else never).corrections.has(correction)
+    for spelled in [Text(correction.replacement), correction.replacement.upper_ascii()] {
+      listed = find(chapter, spelled)?.corrections else []
+      expect listed.any(
+        it => it.replacement == correction.replacement or it.replaced == correction.replacement
+      )
+    }
   }
 
   for entry in entries {
