@@ -37,6 +37,7 @@ A wording's *spellings* differ only in capitals or the shape of an apostrophe. A
 - The book never recommends a wording that's in an unsettled circle or ruled out, in any spelling, unless a lead chose that very spelling.
 - A wording that was chosen by meaning is never recommended or called right without its meaning, or for another meaning, on any screen or in the CSV.
 - What the page shows of a correction or a ruling never reads as its opposite. Wordings, meanings and source terms that stand side by side come in the order that English ones would, whichever way their script runs.
+- An entry's link never says that a wording isn't in the book while a correction there has it, in any spelling.
 - The draft check never passes a wording that has to change, has to wait or depends on the meaning, unless it's inside a longer wording of the book.
 
 ### Rulings
@@ -64,7 +65,7 @@ A wording's *spellings* differ only in capitals or the shape of an apostrophe. A
 - The log form shows no list of wordings when it has none to suggest.
 - The book follows corrections until it reaches a wording that nobody has replaced, a circle or a ruling. So a wording that only leads into an unsettled circle has no answer yet.
 - A correction that leads out of a circle or a ruling is listed there, and doesn't make its replacement recommended.
-- If such a replacement appears nowhere else, the draft check and the CSV give it every answer of all the rulings that it was proposed for, or else say to wait.
+- If such a replacement appears nowhere else, the draft check and the CSV give it every answer of all the rulings that it was proposed for, or else say to wait. A link to it shows the dispute that it was first proposed for.
 - A correction opposes a choice if it replaces any spelling of the ruling's wordings with anything but the very spelling that was chosen, or brings in any spelling of another of them. In a book from an earlier release, one that came before the ruling was last upheld counts as answered.
 - A lead answers challenges by upholding the ruling or changing it. Upheld, they stay as answered challenges. Changed, they join the earlier disagreement, or the related corrections if what they replaced isn't one of the ruling's wordings.
 - A ruling can be changed to any wording that a reviewer has proposed for one of its own, including another spelling of them, unless that's in an unsettled circle or has another ruling, in any spelling. Its page lists the corrections of those proposals, in any spelling, and they count as part of the dispute.

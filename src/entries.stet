@@ -50,7 +50,7 @@ pub data Detail {
   open_to_ruling: List<Text>,  // the replaced wordings that they may rule on without a circle
 }
 
-// Gives none if no entry has the wording, as when its last correction has been withdrawn.
+// Gives none if no correction has the wording, as when its last has been withdrawn.
 export query one(user: User, db: State, scope: Scope, wording: Text) -> Detail? {
   // A ruled wording's page is its ruling's, with every challenge listed and counted.
   claim if succeeds and db.is_valid() {

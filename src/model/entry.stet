@@ -283,7 +283,8 @@ pub fn Lookup.mentioning(self, wordings: [Text]) -> List<Correction> {
   positions.map(position => corrections[position])
 }
 
-// The entry that's about this wording, or else the first that it leads to.
+// The entry that's about this wording, or else the first that it leads to, or else one that lists
+// it.
 pub fn find(chapter: Chapter, wording: Str) -> Entry? {
   claim if result is some(entry) {
     entry.is_from(chapter)
@@ -306,10 +307,29 @@ pub fn find(chapter: Chapter, wording: Str) -> Entry? {
     }
   }
 
-  found = lookup.outcomes.first_where(outcome => outcome.wordings().has(wording))
-    else lookup.outcomes.first_where(outcome => lookup.other_spellings(outcome).has(wording))
-    else lookup.outcomes.first_where(outcome => lookup.leading_to(outcome).has(wording))
-  lookup.entry_for(try found)
+  lookup.entry_for(try (lookup.outcome_about(wording) else lookup.outcome_listing(wording)))
+}
+
+fn Lookup.outcome_about(self, wording: Str) -> Outcome? {
+  claim if result is some(outcome) { @outcomes.has(outcome) }
+  claim if any outcome in @outcomes { outcome.wordings().has(wording) } {
+    result is some(found) and found.wordings().has(wording)
+  }
+
+  @outcomes.first_where(outcome => outcome.wordings().has(wording))
+    else @outcomes.first_where(outcome => @other_spellings(outcome).has(wording))
+    else @outcomes.first_where(outcome => @leading_to(outcome).has(wording))
+}
+
+// For a wording that the book only has in another spelling, or that was only proposed in a dispute.
+// Whatever a correction replaced has an entry, which lists that correction.
+fn Lookup.outcome_listing(self, wording: Str) -> Outcome? {
+  claim if result is some(outcome) { @outcomes.has(outcome) }
+
+  typed = spelling.tidy(wording)
+  logged = Spellings(Set.of(@mentions.keys())).of(typed)
+  nearest = try logged.min_by(it => (it != wording, spelling.distance(it, typed)))
+  @outcome_about(nearest) else @outcome_about((try @mentioning([nearest]).first()).replaced)
 }
 
 pub fn Entry.ruling(self) -> Ruling? {
