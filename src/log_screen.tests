@@ -42,6 +42,20 @@ test "a reviewer is warned of a circle, and it's logged once whatever the networ
   })
 }
 
+test "an Enter straight after typing logs the correction once" {
+  play(() => {
+    team = Agency()
+    tab = bo_types(team, "Handy", "")
+    tab.set_network(:late_reply(500ms), only: "corrections/preview")
+    tab.paste(css("#replacement"), "Smartphone")
+    tab.press("enter")
+    wait(5s)
+    expect tab.texts(css(".form-error")) == []
+    expect tab.texts(css("aside .change")) == ["Handy → Smartphone"]
+    expect tab.value(css("#replaced")) == "" and tab.value(css("#replacement")) == ""
+  })
+}
+
 test "a reviewer can keep their own spelling" {
   play(() => {
     team = Agency()
