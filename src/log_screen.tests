@@ -56,6 +56,40 @@ test "an Enter straight after typing logs the correction once" {
   })
 }
 
+test "the form saves what it would after a pause, whichever of its queries is unanswered" {
+  play(() => {
+    team = Agency()
+    team.log(team.ann, "du", "Sie")
+    tab = bo_types(team, "sie", "e")
+    keeps_spelling = each(false, true)
+    if keeps_spelling {
+      tab.click("Keep my spelling, since it's a different wording")
+    }
+
+    tab.type("Source term (optional)", "she")
+    tab.type("Why (optional)", "It's a man.")
+    wait(1s)
+
+    late = each("preview", "suggest", "meanings")
+    tab.set_network(:late_reply(2s), only: "corrections/{late}")
+    tab.paste(css("#replacement"), "r")
+    if each(false, true) {
+      tab.click("Log correction")
+    } else {
+      tab.press("enter")
+      tab.press("enter")
+    }
+
+    wait(5s)
+    expect tab.texts(css(".form-error, .field-error, .forecast, [role=option]")) == []
+    expect tab.texts(css("aside .change")) == [if keeps_spelling { "sie → er" } else { "Sie → er" }]
+    saved = team.entry("er").corrections.last() else never
+    expect (saved.source_term, saved.reason) == ("she", "It's a man.")
+    fields = [css("#replaced"), css("#replacement"), "Source term (optional)", "Why (optional)"]
+    expect fields.all(field => tab.value(field) == "")
+  })
+}
+
 test "a reviewer can keep their own spelling" {
   play(() => {
     team = Agency()
