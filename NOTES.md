@@ -62,7 +62,7 @@ A wording's *spellings* differ only in capitals or the shape of an apostrophe. A
 - Extra spaces, invisible characters and how an accent was typed never make a different wording. Accents do, and so do joiners and variation selectors where a script spells with them (README.md, Limits). The empty Braille cell counts as a space.
 - A wording that differs from one in the book only in capitals or the shape of an apostrophe is logged as the book has it, unless the reviewer asks to keep their spelling, or that difference is the correction. If the book has several spellings, the log and the draft check take the nearest. But if one is ruled out, the draft check holds any spelling that the book lacks to that one.
 - A wording is logged as it was typed if the book's spelling would take it into or out of a circle or a ruling, or if it's in capitals that fit two of the book's wordings and have the letters of neither.
-- The log form shows no list of wordings when it has none to suggest.
+- The log form shows no list of wordings when it has none to suggest. It doesn't wait for its warnings, so a correction that's sent before they've come is logged all the same.
 - The book follows corrections until it reaches a wording that nobody has replaced, a circle or a ruling. So a wording that only leads into an unsettled circle has no answer yet.
 - A correction that leads out of a circle or a ruling is listed there, and doesn't make its replacement recommended.
 - If such a replacement appears nowhere else, the draft check and the CSV give it every answer of all the rulings that it was proposed for, or else say to wait. A link to it shows the dispute that it was first proposed for.

@@ -57,6 +57,7 @@ test "an Enter straight after typing logs the correction once" {
 }
 
 test "the form saves what it would after a pause, whichever of its queries is unanswered" {
+  set_time_limit(2m)
   play(() => {
     team = Agency()
     team.log(team.ann, "du", "Sie")

@@ -4,11 +4,15 @@ import locale
 import widgets/combobox { Combobox }
 import widgets/toasts
 import ../../src/corrections { Proposal }
-import ../../src/model/correction { Scope, SourceTerm, Wording }
+import ../../src/model/correction { Reason, Scope, SourceTerm, Wording }
 import ../../src/model/effect { Effect }
 import ./answer_parts { quoted_answers }
 import ./layout { Field }
 import ./quoting { quoted }
+
+// Just the form's named fields. If it read one that it lacks, Stet would take that to be on its
+// way, and refuse the form whenever a query is loading.
+data Typed { replaced: Wording, replacement: Wording, source_term: SourceTerm, reason: Reason }
 
 pub view CorrectionForm(scope: Scope?) {
   var replaced = ""
@@ -16,10 +20,13 @@ pub view CorrectionForm(scope: Scope?) {
   var source_term = ""
   var keeps_spelling = false
 
-  fn log(proposal: Proposal) {
+  fn log(typed: Typed) {
     chosen = scope else fail calls.invalid("Choose a client and a language first.")
     _ = await Server.corrections.log(chosen, Proposal {
-      ..proposal,
+      replaced: typed.replaced,
+      replacement: typed.replacement,
+      source_term: typed.source_term,
+      reason: typed.reason,
       keeps_spelling: @keeps_spelling,
     })
 
