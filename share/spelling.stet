@@ -26,7 +26,7 @@ pub fn tidy(text: Str) -> Text {
 }
 
 // Whether it shows nothing by itself: a soft hyphen, a mark of direction, a joiner or the like.
-fn is_unseen(char: Char) -> Bool {
+pub fn is_unseen(char: Char) -> Bool {
   unicode.is_default_ignorable(char)
     or (unicode.category(char) is :control and not char.is_space())
     or char is '\u{fff9}'..='\u{fffc}'
@@ -82,9 +82,10 @@ fn without_emoji_forms(text: Str) -> Text { text.replace("\u{fe0f}", "").replace
 // "MASSE" is alike to both "Masse" and "Maße", which aren't alike to each other.
 pub fn are_alike(one: Str, other: Str) -> Bool {
   (key, other_key) = (loose_key(one), loose_key(other))
-  key == other_key
-    or (rough_key(key) == rough_key(other_key)
-      and (is_in_capitals(one, other) or is_in_capitals(other, one)))
+  if key == other_key { return true }
+  if rough_key(key) != rough_key(other_key) { return false }
+  (words, others) = (words_of(one), words_of(other))
+  are_in_capitals(words, others) or are_in_capitals(others, words)
 }
 
 // Two wordings have the same key if they have the same letters, whatever their capitals or the
@@ -117,29 +118,38 @@ pub fn straightened(text: Str) -> Text { text.replace("’", "'") }
 
 // What's left of a loose key in capitals. Wordings that are alike share it, but so do some others.
 pub fn rough_key(key: Str) -> Text {
-  is_greek = key.chars.list().any(char => char is 'Ͱ'..='Ͽ' | 'ἀ'..='ῼ')
-  if is_greek { without_greek_marks(raised(key), keeps_dots: false) } else { unicode.upper(key) }
+  for char in key.chars {
+    if is_greek(char) { return without_greek_marks(raised(key), keeps_dots: false) }
+  }
+
+  unicode.upper(key)
 }
 
-// Whether each word has the wording's letters, or is that word in capitals. One capital by itself
-// may only begin a sentence, where "Η" is another word than "ή".
-pub fn is_in_capitals(spelled: Str, wording: Str) -> Bool {
-  (words, smalls) = (words_of(spelled), words_of(wording).map(word => lowered(word)))
-  if words.size != smalls.size or without_unseen(spelled).char_count() == 1 { return false }
+fn is_greek(char: Char) -> Bool { char is 'Ͱ'..='Ͽ' | 'ἀ'..='ῼ' }
+
+// One word of a wording: in small letters, as it's written, and each way to put it in capitals.
+pub type Word { small: Text, written: Text, capitals: List<Text> }
+
+// One capital by itself may only begin a sentence, where "Η" is another word than "ή". So a wording
+// of one letter is never taken for another's capitals.
+pub fn words_of(text: Str) -> List<Word> {
+  whole = tidy(without_emoji_forms(text))
+  is_one_letter = whole.char_count() == 1
+  unicode.split_where(whole, char => not unicode.is_word_char(char)).map(word => Word {
+    small: lowered(word),
+    written: if is_one_letter { "" } else { unicode.nfd(word.replace("İ", "I")) },
+    capitals: capitals_of(lowered(word)),
+  })
+}
+
+// Whether each word has the same letters as the other wording's, or is that word in capitals.
+pub fn are_in_capitals(words: [Word], others: [Word]) -> Bool {
+  if words.size != others.size { return false }
   for i, word in words {
-    is_same = lowered(word) == smalls[i]
-    if not is_same and not capitals_of(smalls[i]).has(unicode.nfd(word.replace("İ", "I"))) {
-      return false
-    }
+    if word.small != others[i].small and not others[i].capitals.has(word.written) { return false }
   }
 
   true
-}
-
-fn words_of(text: Str) -> List<Text> {
-  unicode
-    .split_where(tidy(without_emoji_forms(text)), char => not unicode.is_word_char(char))
-    .map(word => Text(word))
 }
 
 // Greek capitals drop their accents. Where one set two vowels apart, careful writers put dots on
@@ -154,11 +164,11 @@ fn capitals_of(word: Str) -> List<Text> {
 fn raised(text: Str) -> Text { unicode.upper(unicode.nfd(text)) }
 
 fn without_greek_marks(text: Str, keeps_dots: Bool = true) -> Text {
-  var bare = "", is_greek = false
+  var bare = "", follows_greek = false
   for char in text.chars {
-    if unicode.mark_category(char) is none {
-      is_greek = unicode.script(char) is :greek
-    } else if is_greek and not (keeps_dots and char == '\u{308}') {
+    if char is not '\u{300}'..='\u{36f}' {
+      follows_greek = is_greek(char)
+    } else if follows_greek and not (keeps_dots and char == '\u{308}') {
       continue
     }
 

@@ -7,7 +7,7 @@ import ./model/chapter { Chapter }
 import ./model/correction { Correction, Move, Reason, Scope, SourceTerm, Wording }
 import ./model/effect { Effect }
 import ./model/ruling { RuledWordings }
-import ./model/spellings { Spellings, are_alike, key_of }
+import ./model/spellings { are_alike, key_of, spellings_among }
 import ./state { State }
 
 // What a reviewer types.
@@ -239,7 +239,7 @@ fn as_the_book_spells(
 ) -> (Wording, Wording) {
   claim are_alike(result.0, replaced) and are_alike(result.1, replacement)
 
-  known = Spellings(Set.of(wordings_in(chapter.corrections).map(it => Text(it))))
+  known = wordings_in(chapter.corrections).map(it => Text(it))
   (
     known_spelling(replaced, replacement, known, chapter),
     known_spelling(replacement, replaced, known, chapter),
@@ -253,15 +253,10 @@ fn tidied(typed: Str, field: Str) -> Wording {
 
 // If the correction's other side is the same wording, then the capitals or apostrophes that set the
 // two apart are its point, and stay as they were typed.
-fn known_spelling(
-  wording: Wording,
-  other_side: Str,
-  known: Spellings,
-  chapter: Chapter,
-) -> Wording {
+fn known_spelling(wording: Wording, other_side: Str, known: [Text], chapter: Chapter) -> Wording {
   claim are_alike(result, wording)
 
-  if known.wordings.has(wording) { return wording }
+  if known.has(wording) { return wording }
   var spellings = spellings_to_take(wording, other_side, known)
   if key_of(other_side) == key_of(wording) {
     if not has_same_capitals(wording, other_side) {
@@ -277,14 +272,14 @@ fn known_spelling(
 
   // "MASSE" mustn't slip out from under a ruling on "Maße" by becoming "Masse", nor the reverse.
   if not chapter.are_in_same_disputes(nearest, wording) { return wording }
-  Wording.of(nearest) else wording
+  Wording.of(nearest) else panic("a correction has it")
 }
 
 // Those with the same letters. Failing that, those of the one wording that these capitals could be.
-fn spellings_to_take(wording: Str, other_side: Str, known: Spellings) -> List<Text> {
+fn spellings_to_take(wording: Str, other_side: Str, known: [Text]) -> List<Text> {
   claim every it in result { are_alike(it, wording) }
 
-  (key, alike) = (key_of(wording), known.of(wording))
+  (key, alike) = (key_of(wording), spellings_among(known, wording))
   same = alike.filter(it => key_of(it) == key)
   is_unclear = Set.of(alike.map(it => key_of(it))).size > 1
   is_the_point = spelling.rough_key(spelling.loose_key(other_side))

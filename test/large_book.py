@@ -139,6 +139,24 @@ def check_spellings():
     assert len(terms) == TANGLE_SIZE and [it["wording"] for it in terms if "keep" in it["advice"]] == [chosen]
 
 
+def check_lookalikes(name, parts, gap):
+    """Hundreds of wordings have the same capitals, so each is compared with all the others."""
+    print(f"{name}:")
+    scope = {kind + "_id": call("labels/add", kind=kind, name=name) for kind in ("client", "language")}
+    waiting_before = call("disputes/waiting_count")
+    wordings = [gap.join(it) for it in itertools.islice(itertools.product(parts, repeat=11), TANGLE_SIZE)]
+    circling, others = wordings[: TANGLE_SIZE // 2], wordings[TANGLE_SIZE // 2 :]
+    pairs = list(zip(circling[::2], circling[1::2]))
+    steps = [step for pair in pairs for step in (pair, pair[::-1])] + [(it, "end") for it in others]
+    log_all([(scope, *step) for step in steps], keeps_spelling=True)
+
+    start = time.monotonic()
+    assert timed("disputes/waiting_count") == len(timed("disputes/waiting")) == waiting_before + len(pairs)
+    assert {it["wording"] for it in timed("book/terms", scope=scope)} == {*wordings, "end"}
+    assert time.monotonic() - start < 20  # They take under a second.
+    call("labels/set_archived", id=scope["client_id"], is_archived=True)
+
+
 def check_meanings():
     """A lead gives six meanings to a wording with hundreds of replacements, and long chains lead into it."""
     print("meanings:")
@@ -171,4 +189,6 @@ with running():
     for name, steps in tangles():
         check_tangle(name, steps)
     check_spellings()
+    check_lookalikes("accents", ["πο", "πό"], "")
+    check_lookalikes("capitals", ["aß", "ASS"], " ")
     check_meanings()

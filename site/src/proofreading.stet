@@ -142,7 +142,7 @@ fn index_of(terms: [Term]) -> Index {
 fn tokens_of(text: Str) -> List<Token> {
   var runs = List<(Kind, Text)>()
   for character in unicode.graphemes(text) {
-    first = spelling.without_unseen(character).chars.list().first()
+    first = character.chars.list().first_where(char => not spelling.is_unseen(char))
     kind = first.map(char => kind_of(char)) else :single
 
     // A mark only comes by itself if something unseen has parted it from its letter.

@@ -8,7 +8,7 @@ import ./chapter { Chapter, Outcome, fair_answer, held_back_wording, spelling_of
 import ./correction { Correction, Scope }
 import ./ruling { RuledWordings, Ruling, has_own_ruling, may_be_overruled }
 import ./sets { union_of }
-import ./spellings { Spellings, are_alike, has_alike, is_spelling_of, key_of }
+import ./spellings { Spellings, are_alike, has_alike, is_spelling_of, key_of, spellings_among }
 
 pub data Entry {
   scope: Scope,
@@ -327,7 +327,7 @@ fn Lookup.outcome_listing(self, wording: Str) -> Outcome? {
   claim if result is some(outcome) { @outcomes.has(outcome) }
 
   typed = spelling.tidy(wording)
-  logged = Spellings(Set.of(@mentions.keys())).of(typed)
+  logged = spellings_among(@mentions.keys(), typed)
   nearest = try logged.min_by(it => (it != wording, spelling.distance(it, typed)))
   @outcome_about(nearest) else @outcome_about((try @mentioning([nearest]).first()).replaced)
 }

@@ -1,5 +1,5 @@
 // Wordings that can be looked up in any spelling: with other capitals, or the other apostrophe.
-import ../../share/spelling
+import ../../share/spelling { Word }
 import ./sets { union_of }
 
 // Spellings that have the same letters have the same key. It's never none, but as an optional it
@@ -8,7 +8,11 @@ pub fn key_of(wording: Str) -> Text? { spelling.loose_key(wording) }
 
 fn rough_key_of(key: Text?) -> Text? { spelling.rough_key(try key) }
 
-fn in_capitals(spelled: Str, wording: Str) -> Bool? { spelling.is_in_capitals(spelled, wording) }
+fn words_of(wording: Str) -> List<Word>? { spelling.words_of(wording) }
+
+fn in_capitals(words: List<Word>?, others: List<Word>?) -> Bool? {
+  spelling.are_in_capitals(try words, try others)
+}
 
 pub fn is_spelling_of(spelled: Str, wording: Str) -> Bool {
   claim result == are_alike(spelled, wording)
@@ -16,8 +20,32 @@ pub fn is_spelling_of(spelled: Str, wording: Str) -> Bool {
   spelling.are_alike(spelled, wording)
 }
 
-// It keeps each wording's key, since one wording can have a great many spellings to compare.
-data Keyed { wording: Text, key: Text? }
+// For one wording, this is quicker than making `Spellings` of them all.
+pub fn spellings_among(wordings: [Text], wording: Str) -> List<Text> {
+  claim every it in result { wordings.has(it) and are_alike(it, wording) }
+
+  rough_key = rough_key_of(key_of(wording))
+  wordings.filter(it => rough_key_of(key_of(it)) == rough_key and is_spelling_of(it, wording))
+}
+
+// A wording that's ready to be compared, since a great many can share a rough key.
+type Keyed { wording: Text, key: Text?, words: List<Word>? }
+  claim @key == wording_key(@wording) and @words == wording_words(@wording)
+
+fn Keyed.new(wording: Str) -> Keyed {
+  claim result.wording == wording
+
+  Keyed { wording, key: key_of(wording), words: words_of(wording) }
+}
+
+fn Keyed.is_alike(self, other: Keyed) -> Bool {
+  proved require rough_wording_key(@wording) == rough_wording_key(other.wording)
+  claim result == are_alike(@wording, other.wording)
+
+  @key == other.key
+    or in_capitals(@words, other.words) == true
+    or in_capitals(other.words, @words) == true
+}
 
 // Under their rough keys.
 type Index = Map<Text?, List<Keyed>>
@@ -33,8 +61,7 @@ pub fn Spellings.new(take wordings: Set<Text>) -> Spellings {
   for at, wording in listed {
     invariant is_index_of(index, listed[..at])
 
-    key = key_of(wording)
-    index.get_or_insert(rough_key_of(key), []).push(Keyed { wording, key })
+    index.get_or_insert(rough_key_of(key_of(wording)), []).push(Keyed(wording))
   }
 
   Spellings { wordings, index }
@@ -45,10 +72,41 @@ pub fn Spellings.of(self, wording: Str) -> List<Text> {
     result.has(other) == (@wordings.has(other) and are_alike(other, wording))
   }
 
+  near = @near(wording)
+  if near.is_empty() { return [] }
+  keyed = Keyed(wording)
+  var alike = List<Text>()
+  for at, it in near {
+    invariant every other: Text {
+      alike.has(other)
+        == (are_alike(other, wording) and any done in near[..at] { done.wording == other })
+    }
+
+    if it.is_alike(keyed) { alike.push(it.wording) }
+  }
+
+  alike
+}
+
+// Those with the same rough key, which is all that can be alike.
+fn Spellings.near(self, wording: Str) -> [Keyed] {
+  from self
+  claim every it in result {
+    @wordings.has(it.wording) and rough_wording_key(it.wording) == rough_wording_key(wording)
+  }
+
+  claim every other in @wordings {
+    if are_alike(other, wording) {
+      any it in result { it.wording == other }
+    }
+  }
+
+  prove every other in @wordings {
+    if are_alike(other, wording) { rough_wording_key(other) == rough_wording_key(wording) }
+  }
+
   if @wordings.is_empty() { return [] }
-  key = key_of(wording)
-  near = @index.get(rough_key_of(key)) else return []
-  near.filter(it => it.key == key or is_spelling_of(it.wording, wording)).map(it => it.wording)
+  if @index.get(rough_key_of(key_of(wording))) is some(found) { found } else { [] }
 }
 
 // The spellings of any of these, apart from themselves.
@@ -65,11 +123,11 @@ pub fn Spellings.variants_of(self, wordings: [Text]) -> List<Text> {
 pub fn Spellings.covers(self, wording: Str) -> Bool {
   claim result == any other in @wordings { are_alike(other, wording) }
 
-  if @wordings.is_empty() { return false }
   if @wordings.has(wording) { return true }
-  key = key_of(wording)
-  near = @index.get(rough_key_of(key)) else return false
-  near.any(it => it.key == key or is_spelling_of(it.wording, wording))
+  near = @near(wording)
+  if near.is_empty() { return false }
+  keyed = Keyed(wording)
+  near.any(it => it.is_alike(keyed))
 }
 
 // ## What's proved
@@ -77,6 +135,8 @@ pub fn Spellings.covers(self, wording: Str) -> Bool {
 // The proofs know only that each wording is alike to those with its key, that being alike goes both
 // ways, and that it never changes. Tests say which spellings are alike.
 pub spec fn are_alike(one: Str, other: Str) -> Bool {
+  claim if result { rough_wording_key(one) == rough_wording_key(other) }
+
   have_same_letters(one, other) or is_capitals_of(one, other) or is_capitals_of(other, one)
 }
 
@@ -89,14 +149,22 @@ spec fn wording_key(wording: Str) -> Text? {
   if wording.size <= Size.max_items() { key_of(wording) } else { none }
 }
 
-spec fn rough_wording_key(wording: Str) -> Text? { rough_key_of(wording_key(wording)) }
+spec fn rough_wording_key(wording: Str) -> Text? {
+  opaque
+  if wording.size <= Size.max_items() { rough_key_of(key_of(wording)) } else { none }
+}
+
+spec fn wording_words(wording: Str) -> List<Word>? {
+  opaque
+  if wording.size <= Size.max_items() { words_of(wording) } else { none }
+}
 
 spec fn is_capitals_of(spelled: Str, wording: Str) -> Bool {
   opaque
   spelled.size <= Size.max_items()
     and wording.size <= Size.max_items()
     and rough_wording_key(spelled) == rough_wording_key(wording)
-    and in_capitals(spelled, wording) == true
+    and in_capitals(words_of(spelled), words_of(wording)) == true
 }
 
 pub spec fn has_alike(wordings: [Text], wording: Str) -> Bool {
@@ -105,11 +173,9 @@ pub spec fn has_alike(wordings: [Text], wording: Str) -> Bool {
 
 spec fn is_index_of(index: Index, wordings: [Text]) -> Bool {
   every rough_key: Text? {
-    every it: Keyed {
-      (index.get(rough_key) is some(found) and found.has(it))
-        == (wordings.has(it.wording)
-          and wording_key(it.wording) == it.key
-          and rough_wording_key(it.wording) == rough_key)
+    every wording: Text {
+      (index.get(rough_key) is some(found) and any it in found { it.wording == wording })
+        == (wordings.has(wording) and rough_wording_key(wording) == rough_key)
     }
   }
 }

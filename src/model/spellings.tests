@@ -32,15 +32,15 @@ table Part   | small: Str | capitals: Str {
   one_vowel  | "ταί"      | "ΤΑΙ"
 }
 
-data Word { first: Part, second: Part? }
+data Drawn { first: Part, second: Part? }
 
-fn Word.written(self, is_in_capitals: Bool) -> Text {
+fn Drawn.written(self, is_in_capitals: Bool) -> Text {
   parts = [some(@first), @second].filter_map(it => it)
   parts.map(it => if is_in_capitals { it.capitals } else { it.small }).join("")
 }
 
 test "a wording is covered whichever of its words are in capitals" (
-  words: List<(Word, Bool)>,
+  words: List<(Drawn, Bool)>,
   has_hyphens: Bool,
 ) {
   gap = if has_hyphens { "-" } else { " " }
