@@ -173,6 +173,7 @@ pub fn Ruling.is_opposed_by(self, reading: Reading) -> Bool {
 
   if not @is_touched_by(reading) { return false }
   meant = @latest.answers_for(reading.correction)
+  prove meant.is_empty() != any answer in @latest.answers { is_for(reading.correction, answer) }
   if not meant.is_empty() {
     return meant.all(it => @is_choice_opposed(it.wording, reading))
   }
@@ -184,6 +185,9 @@ pub fn Ruling.is_opposed_by(self, reading: Reading) -> Bool {
 // Whether the correction takes out or puts in one of the ruling's wordings.
 fn Ruling.is_touched_by(self, reading: Reading) -> Bool {
   proved require reading.rulings.has(self)
+  claim result
+    == (@covers(reading.correction.replaced, reading.rulings)
+      or @covers(reading.correction.replacement, reading.rulings))
 
   @is_corrected_by(reading) or reading.put_in.any(wording => @wordings.has(wording))
 }
