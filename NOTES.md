@@ -1,9 +1,7 @@
 # Notes
 
 ## Open questions
-- **Can a correction be moved once a ruling rests on it?** Here it can't, even by a lead, since the disagreement beneath a ruling is never removed. It can still be logged again in the right place.
-- **Is an old correction that's moved in beside a ruling earlier or later than that ruling?** Here it's later, since no lead has seen it there. So it can be a challenge, though the date that's shown is before the ruling's.
-- **Can someone withdraw a correction that has been moved since they saw it?** Here they're told where it went, and have to ask again. They may only have wanted it out of the wrong place.
+- **Should corrections that an earlier release saved close a circle, if only an unseen character or SS kept them apart?** Here they don't, since nobody rewrites a correction and a circle is made of exact spellings. So "a" → "b" and "b" → "a" with U+200D stay a chain, until the second is logged again.
 
 ### Decided by the owner
 - Several people can be leads, and any lead can change any ruling.
@@ -17,6 +15,17 @@
 - Two unsettled circles stay two if they share a wording only in other spellings. Each lists the other's corrections of it, and a ruling on either covers it, which can end the other.
 - Respelling a meaning's name, as "map" to "Map", changes the ruling and doesn't uphold it.
 - A wording's "direct replacements" are those of its exact spelling. The lead is shown the other spellings' corrections too.
+- A correction that a ruling rests on can't be moved, even by a lead, and even if it's a misfiled challenge.
+- A correction that's moved in beside a ruling is later than that ruling, whatever its date.
+- Someone who withdraws a correction that has been moved is told where it went, and has to ask again.
+- A longer wording that contains a ruled-out one is another wording, and can be recommended.
+- A reviewer's correction can get a lead's choice marked for change at the start of a sentence.
+- A non-breaking hyphen, or U+02BC for an apostrophe, makes another wording.
+- One client's tangle can stop everyone's CSV.
+- Disabling a lead doesn't end the invitations that they sent.
+- One challenge can get a common word marked for change in all of that client's drafts.
+- Spaces can't be corrected.
+- A third spelling can pass where no lead has ruled, as "IPhone" does after "iphone" → "iPhone".
 
 ## Rules that always hold
 A wording's *spellings* differ only in capitals or the shape of an apostrophe. A word that's all in capitals may also have SS for ß, or lack its Greek accents, and so can be a spelling of two wordings (README.md, Limits). A correction is *for* a meaning if its source term is that meaning's name, in any spelling that has the same letters.
@@ -66,7 +75,7 @@ A wording's *spellings* differ only in capitals or the shape of an apostrophe. A
 - The book follows corrections until it reaches a wording that nobody has replaced, a circle or a ruling. So a wording that only leads into an unsettled circle has no answer yet.
 - A correction that leads out of a circle or a ruling is listed there, and doesn't make its replacement recommended.
 - If such a replacement appears nowhere else, the draft check and the CSV give it every answer of all the rulings that it was proposed for, or else say to wait. A link to it shows the dispute that it was first proposed for.
-- A correction opposes a choice if it replaces any spelling of the ruling's wordings with anything but the very spelling that was chosen, or brings in any spelling of another of them. In a book from an earlier release, one that came before the ruling was last upheld counts as answered.
+- A correction opposes a choice if it replaces any spelling of the ruling's wordings with anything but the very spelling that was chosen, or brings in any spelling of another of them. Capitals that have the very letters of one of its wordings aren't a spelling of the others. In a book from an earlier release, one that came before the ruling was last upheld counts as answered.
 - A lead answers challenges by upholding the ruling or changing it. Upheld, they stay as answered challenges. Changed, they join the earlier disagreement, or the related corrections if what they replaced isn't one of the ruling's wordings.
 - A ruling can be changed to any wording that a reviewer has proposed for one of its own, including another spelling of them, unless that's in an unsettled circle or has another ruling, in any spelling. Its page lists the corrections of those proposals, in any spelling, and they count as part of the dispute.
 - Withdrawing or moving a correction can dissolve an unsettled circle. A correction of a ruled wording, in any spelling, can't be withdrawn or moved once a lead has decided with it in view.

@@ -10,7 +10,7 @@ Everyone can see each circle drawn, and a table of who keeps undoing whom. NOTES
 
 ## Limits
 - A ruling or an unsettled circle covers its wordings in every *spelling*: with any capitals, and either shape of apostrophe. So "sie" can't stay right once "Sie" is ruled out, unless a lead chose "sie" itself.
-- Capitals can lose something, as "SCHLIESSEN" does of "schließen" and "ΣΥΝΔΕΣΗ" of "σύνδεση", so they may fit two wordings. **They count as every wording that they could be.** "MASSE" has to change or wait if either "Maße" or "Masse" does, and "ΠΟΤΕ" if either "πότε" or "ποτέ" does, though each pair stays two wordings. The exception is where one entry is about both, and the capitals have the very letters of one: once "schliessen" is chosen over "schließen", "SCHLIESSEN" is right.
+- Capitals can lose something, as "SCHLIESSEN" does of "schließen" and "ΣΥΝΔΕΣΗ" of "σύνδεση", so they may fit two wordings. **They count as every wording that they could be.** So a ruling or a circle on either "Maße" or "Masse" covers "MASSE", and one on either "πότε" or "ποτέ" covers "ΠΟΤΕ", though each pair stays two wordings. A draft gets the more serious advice of the two. The exception is where one entry is about both, and the capitals have the very letters of one: once "schliessen" is chosen over "schließen", "SCHLIESSEN" is right.
 - A character that shows nothing makes no other wording, except where a script spells with it. So a wording can still be disguised by one of these:
   - Joiners count in Persian, Arabic, the scripts of India and any other that may use them: U+200C between two letters, and U+200D beside one. They don't in Latin, Greek, Cyrillic, Armenian, Georgian, Hebrew, Ethiopic, Thai, Lao, Chinese, Japanese or Korean.
   - Variation selectors count after a Chinese character or a Myanmar or Mongolian letter, and U+034F does before a Hebrew point.
@@ -58,9 +58,9 @@ The proofs all have these limits:
 - Every unsettled circle is within one entry, and any two wordings of that entry really are on a circle together. A circle is made of exact spellings, so giving a correction the book's spelling is what keeps a capital from hiding one. That's only tested.
 - No search result, entry, draft check or CSV row recommends a wording that's in an unsettled circle or ruled out, in any spelling, unless a lead chose that very spelling.
 - A wording that was chosen by meaning is only recommended along with a meaning that it was chosen for.
-- The draft check and the CSV say to wait for each wording of an unsettled circle. In the draft check, no other spelling of it gets different advice.
+- The draft check and the CSV say to wait for each wording of an unsettled circle. In the draft check, no other spelling of it is listed with different advice, unless a ruling covers that spelling too.
 - Each wording of a ruling, spelled as the ruling has it, gets the ruling's answers on its entry, and the advice that NOTES.md describes in the draft check and the CSV. Nothing that a reviewer logs, moves or withdraws later changes that.
-- The draft check knows every logged spelling of a ruled-out wording. No spelling of a ruling's wording waits there, or gets any answer but that of a ruling that covers it. A reviewer's later correction can still get another spelling of the lead's choice marked for change, such as "Sign in" for "sign in".
+- The draft check knows every logged spelling of a ruled-out wording, apart from capitals that have the very letters of that ruling's choice. No spelling of a ruling's wording waits there, or gets any answer but that of a ruling that covers it. A reviewer's later correction can still get another spelling of the lead's choice marked for change, such as "Sign in" for "sign in".
 - A correction is a challenge exactly when it opposes a ruling, as NOTES.md defines that, and came after the ruling's present choices were made. It's open until a lead upholds the ruling, and is then answered.
 - A ruling's entry lists all of its challenges, and counts the open ones. Any other entry that lists a challenge marks it as one.
 - Every unsettled circle, and every ruling with an open challenge, is on the waiting list, unless its client or language is archived.
@@ -87,6 +87,9 @@ The proofs all have these limits:
 - Which other spellings of a ruling's choice are told to change, and the CSV's rows for any other spelling, apart from what they never recommend.
 - Which wordings a lead is offered to rule on without a circle, and that no fair choice is left out.
 - That nothing but a challenge is marked as one on another entry, and that the waiting list has nothing extra.
+- That a link finds an entry for every wording that a correction has.
+- Which of two wordings the draft check takes capitals for, and that "Masse" isn't taken for "Maße" by way of "MASSE".
+- That right-to-left wordings are drawn in the same order as English ones, which test/right_to_left.py measures in Chromium.
 - Which entries a search finds, the count in the header, and who undoes whom.
 - The warnings and the meanings that a reviewer is given before they log or move a correction.
 - Who may read what, and who may manage accounts. One test tries the routes as outsiders with a member's email address changed, and package.stet stops the book's own modules from looking up an account.
@@ -98,7 +101,7 @@ Each search works the book out afresh, which took under 50 ms for the 10,000 cor
 Entries overlap where a wording was replaced in several ways, or its spellings are in several circles, so the work can grow with the square of one such tangle. The script checks that the book's queries answer for tangles of 1,500 corrections. From about 2,300, that client's draft check or the CSV can run out of memory, and from 3,000 to 4,000 so can the Circles screen, and at 10,000 a search took 20 seconds. The count in the header, which every screen waits for, builds no entries, so a lead can still withdraw corrections or archive the client.
 
 ## Finding your way
-- src/model/ has the ideas, as plain functions. Start at chapter.stet. Its folder proofs/ has the lemmas, which you can skip.
+- src/model/ has the ideas, as plain functions. Start at chapter.stet. Its folder proofs/ has the lemmas, which you can skip. share/spelling.stet says when two texts are one wording.
 - src/state.stet, rules.stet and access.stet say what's saved and who may change it. No table is private, since everyone who is signed in may read the whole book. The rest of src/ is what the page calls.
 - site/src/ is the page, and share/ is what both sides use.
 
