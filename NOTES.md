@@ -66,6 +66,7 @@ A wording's *spellings* differ only in capitals or the shape of an apostrophe. A
 - Circles that share a wording are one circle, and get one ruling. A circle is made of exact spellings.
 - A ruling or an unsettled circle covers its wordings in every spelling, whichever was logged first, and its entry lists their corrections. Each spelling of a circle's wording waits, and each spelling of a ruled-out one gets the ruling's answer.
 - Another spelling of a ruling's choice counts as that choice, and has no row in the CSV. It's told to change only if it's also a spelling of a ruled-out wording, was corrected to the chosen spelling, or was proposed for the ruling with more than a first capital added. It then gets every answer.
+- If a spelling has the very letters of one of a ruling's wordings, as "MASSE" has those of "Masse", that ruling doesn't take it for any with other letters, such as "Maße". That goes for what opposes it, what it rules out and which choices depend on the meaning.
 - Capitals that could be the wordings of two disputes are listed in both, and can challenge each. If one is a ruling and the other a circle, the CSV gives them the ruling's advice alone. A single capital is no word in capitals, so "Η" isn't "ή".
 - If an earlier release gave two spellings a ruling each, a third spelling is covered by both. Once it's logged it can get both answers, and a correction of it can challenge both.
 - Extra spaces, invisible characters and how an accent was typed never make a different wording. Accents do, and so do joiners and variation selectors where a script spells with them (README.md, Limits). The empty Braille cell counts as a space.
@@ -75,7 +76,7 @@ A wording's *spellings* differ only in capitals or the shape of an apostrophe. A
 - The book follows corrections until it reaches a wording that nobody has replaced, a circle or a ruling. So a wording that only leads into an unsettled circle has no answer yet.
 - A correction that leads out of a circle or a ruling is listed there, and doesn't make its replacement recommended.
 - If such a replacement appears nowhere else, the draft check and the CSV give it every answer of all the rulings that it was proposed for, or else say to wait. A link to it shows the dispute that it was first proposed for.
-- A correction opposes a choice if it replaces any spelling of the ruling's wordings with anything but the very spelling that was chosen, or brings in any spelling of another of them. Capitals that have the very letters of one of its wordings aren't a spelling of the others. In a book from an earlier release, one that came before the ruling was last upheld counts as answered.
+- A correction opposes a choice if it replaces any spelling of the ruling's wordings with anything but the very spelling that was chosen, or brings in any spelling of another of them. In a book from an earlier release, one that came before the ruling was last upheld counts as answered.
 - A lead answers challenges by upholding the ruling or changing it. Upheld, they stay as answered challenges. Changed, they join the earlier disagreement, or the related corrections if what they replaced isn't one of the ruling's wordings.
 - A ruling can be changed to any wording that a reviewer has proposed for one of its own, including another spelling of them, unless that's in an unsettled circle or has another ruling, in any spelling. Its page lists the corrections of those proposals, in any spelling, and they count as part of the dispute.
 - Withdrawing or moving a correction can dissolve an unsettled circle. A correction of a ruled wording, in any spelling, can't be withdrawn or moved once a lead has decided with it in view.

@@ -288,6 +288,15 @@ test "where a lead chose ss over ß, SS is their choice" {
   })
 }
 
+test "a ruling that has both ß and SS doesn't take a correction of one for the other" {
+  play(() => {
+    team = Agency()
+    team.log(team.ann, "MASSE", "Maße")
+    team.lead.send(team.ruling_on("MASSE", "MASSE for weight, Maße for size"))
+    expect findings(team, "Maße") == ["Maße is right for “size”"]
+  })
+}
+
 // The last of each three is the capitals of both the others.
 const lookalikes: List<Text> = ["Maße", "Masse", "MASSE", "πότε", "ποτέ", "ΠΟΤΕ", "x", "y"]
 

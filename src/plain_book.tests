@@ -33,12 +33,19 @@ pub fn PlainRuling.chose(self, wording: Str) -> Bool { @answers().any(it => it.w
 
 fn PlainRuling.covers(self, wording: Str) -> Bool { @wordings.any(it => is_alike(it, wording)) }
 
+// Where a ruling has both "dß" and "DSS", each means only itself.
+fn PlainRuling.takes_for(self, spelling: Str, wording: Str) -> Bool {
+  alike = @wordings.filter(it => is_alike(it, spelling))
+  letter_for_letter = alike.filter(it => it.contains("ß") == spelling.contains("ß"))
+  (if letter_for_letter.is_empty() { alike } else { letter_for_letter }).has(wording)
+}
+
 pub fn PlainRuling.meant_by(self, logged: Logged) -> Answer? {
   @answers().first_where(it => it.meaning is some(name) and is_alike(name, logged.source_term))
 }
 
 fn PlainRuling.would_oppose(self, logged: Logged, only_answer: Str) -> Bool {
-  brings_in_another = @wordings.any(it => it != only_answer and is_alike(it, logged.replacement))
+  brings_in_another = @wordings.any(it => it != only_answer and @takes_for(logged.replacement, it))
   logged.replacement != only_answer and (@covers(logged.replaced) or brings_in_another)
 }
 
@@ -47,7 +54,7 @@ fn PlainRuling.is_opposed_by(self, logged: Logged) -> Bool {
   chosen = @answers().map(it => it.wording)
   for one in chosen {
     for other in chosen {
-      if one != other and is_alike(one, logged.replaced) and other == logged.replacement {
+      if one != other and @takes_for(logged.replaced, one) and other == logged.replacement {
         return true
       }
     }
@@ -73,7 +80,7 @@ pub fn PlainRuling.stance_of(self, logged: Logged) -> Stance {
 pub fn PlainRuling.depends(self, wording: Str) -> Bool {
   @answers().size > 1
     and @chose(wording)
-    and @before_latest.any(it => is_alike(it.replaced, wording))
+    and @before_latest.any(it => @takes_for(it.replaced, wording))
 }
 
 pub data PlainBook { logged: List<Logged> = [], rulings: List<PlainRuling> = [] }
