@@ -117,6 +117,18 @@ pub fn Spellings.variants_of(self, wordings: [Text]) -> List<Text> {
   }
 
   (own, alike) = (Set.of(wordings), union_of(wordings, wording => @of(wording)).keys())
+  prove every wording in wordings {
+    every other in @of(wording) { alike.has(other) }
+  }
+
+  prove every other: Text {
+    has_alike(wordings, other) == any wording in wordings { are_alike(other, wording) }
+  }
+
+  prove every other: Text {
+    alike.has(other) == (@wordings.has(other) and has_alike(wordings, other))
+  }
+
   alike.filter(other => not own.has(other))
 }
 
